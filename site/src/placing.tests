@@ -1,0 +1,63 @@
+import ./calendar { Calendar, Month }
+import ./days { Day }
+
+pub fn in_2027(month: Month, day: Int) -> Day { Calendar.revised.day_of(2027, month, day) }
+
+pub const year_2027 = Alignment { calendar: :revised, year: 2027, pascha: in_2027(5, 2) }
+
+// In 2027 the saint's two days, 28 and 29 April, fall in Holy Week.
+pub const spring: List<Season> = [
+  Season { id: 1, name: "Saint", anchor: :date(4, 28), length: 2 },
+  Season { id: 2, name: "Holy Week", anchor: :pascha(-6), length: 6 },
+  Season { id: 3, name: "Bright Week", anchor: :pascha(0), length: 7 },
+]
+
+pub const in_holy_week = Pair { fixed: 1, movable: 2 }
+pub const in_bright_week = Pair { fixed: 1, movable: 3 }
+
+fn first_days(house_rules: [Rule]) -> List<Day> {
+  place(spring, house_rules, year_2027)
+    .filter(placed => Calendar.revised.year_span(2027).has(placed.proper.first))
+    .map(placed => placed.kept().first)
+}
+
+test "nothing moves without a rule that transfers it this year" {
+  proper = [in_2027(4, 28), in_2027(4, 26), in_2027(5, 2)]
+  expect first_days([]) == proper
+  expect first_days([Rule { pair: in_holy_week, ruling: :combine(3) }]) == proper
+  expect first_days([Rule { pair: in_bright_week, ruling: :transfer(:fixed, :after(1)) }]) == proper
+  expect first_days([
+    Rule { pair: in_holy_week, only_in: 2028, ruling: :transfer(:fixed, :after(1)) },
+  ]) == proper
+}
+
+test "a transfer goes where its rule says" {
+  cases: List<(rules.Destination, Day)> = [
+    (:before(1), in_2027(4, 24)),
+    (:after(3), in_2027(5, 4)),
+    (:pascha(8), in_2027(5, 10)),
+  ]
+  for (destination, expected) in cases {
+    rule = Rule { pair: in_holy_week, ruling: :transfer(:fixed, destination) }
+    expect first_days([rule]) == [expected, in_2027(4, 26), in_2027(5, 2)]
+  }
+}
+
+test "a rule may transfer the movable season, and leaves the rest of its cycle alone" {
+  rule = Rule { pair: in_holy_week, ruling: :transfer(:movable, :before(1)) }
+  expect first_days([rule]) == [in_2027(4, 28), in_2027(4, 22), in_2027(5, 2)]
+}
+
+test "one transfer may lead to another, in whichever order the rules were written" {
+  onward =
+    [in_bright_week, in_holy_week].map(pair => Rule { pair, ruling: :transfer(:fixed, :after(1)) })
+  expect first_days(onward)[0] == in_2027(5, 9)
+  expect first_days(onward.reversed())[0] == in_2027(5, 9)
+}
+
+test "a season that began last December meets this year's movable cycle" {
+  winter = Season { id: 1, name: "Winter", anchor: :date(12, 25), length: 60 }
+  triodion = Season { id: 2, name: "Publican", anchor: :pascha(-70) }
+  found = overlaps(place([winter, triodion], [], year_2027))
+  expect found.map(overlap => overlap.shared) == [Span.between(in_2027(2, 21), in_2027(2, 21))]
+}

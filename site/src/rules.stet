@@ -1,0 +1,74 @@
+// The house's rules for what happens when a fixed season meets a movable one.
+import json { Json }
+import ./calendar { Year }
+import ./days { Day, Span }
+import ./seasons { Cycle, Length, Offset, SeasonId }
+
+// A combination of two seasons. It's what a rule is about, and what a booklet is made for.
+pub data Pair { fixed: SeasonId, movable: SeasonId }
+pub Pair is Json
+
+pub fn Pair.id_in(self, cycle: Cycle) -> SeasonId {
+  match cycle {
+    :fixed => @fixed
+    :movable => @movable
+  }
+}
+
+pub fn Pair.has(self, id: SeasonId) -> Bool { @fixed == id or @movable == id }
+
+// A transferred season ends some days before the one that it met, begins some days after it, or
+// begins at a distance from Pascha.
+pub type Destination = before(days: Length) | after(days: Length) | pascha(offset: Offset)
+
+pub fn Destination.first_day(self, length: Length, met: Span, pascha: Day) -> Day {
+  match self {
+    :before(gap) => met.first - gap - (length - 1)
+    :after(gap) => met.last + gap
+    :pascha(offset) => pascha + offset
+  }
+}
+
+// The two are sung together from a booklet or from the usual books, or else one of them gives way.
+pub type Ruling =
+  | combine(copying_days: Length)
+  | usual_books
+  | transfer(mover: Cycle, destination: Destination)
+
+// A rule stands for every year, unless it names one. So the scribe's decision about a single
+// meeting is a house rule too, and nothing but a rule can move a feast.
+pub data Rule { pair: Pair, only_in: Year? = none, ruling: Ruling }
+pub Rule is Json
+
+pub fn Rule.covers(self, pair: Pair, year: Year) -> Bool {
+  @pair == pair and (@only_in is none or @only_in == year)
+}
+
+pub fn Rule.transfers(self, id: SeasonId) -> Bool {
+  @ruling is :transfer(mover, _) and @pair.id_in(mover) == id
+}
+
+pub fn rule_for(rules: [Rule], pair: Pair, year: Year) -> Rule? {
+  claim (result is none) == not rules.any(rule => rule.covers(pair, year))
+  claim if result is some(rule) { rules.has(rule) and rule.covers(pair, year) }
+
+  // A rule for one year comes before a standing rule.
+  claim if rules.any(rule => rule.pair == pair and rule.only_in == year) {
+    result is some(chosen) and chosen.only_in == year
+  }
+
+  if rules.first_where(rule => rule.pair == pair and rule.only_in == year) is some(own) {
+    return own
+  }
+
+  rules.first_where(rule => rule.pair == pair and rule.only_in is none)
+}
+
+test "a rule for one year is an exception to the standing rule" {
+  pair = Pair { fixed: 1, movable: 2 }
+  standing = Rule { pair, ruling: :combine(5) }
+  exception = Rule { pair, only_in: 2030, ruling: :usual_books }
+  expect rule_for([standing, exception], pair, 2030) == exception
+  expect rule_for([standing, exception], pair, 2031) == standing
+  expect rule_for([exception], pair, 2031) is none
+}

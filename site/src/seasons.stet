@@ -1,0 +1,64 @@
+// Feast seasons, and the days that they take in a year before any rule has moved them.
+import json { Json }
+import ./calendar { Calendar, Month, Year, longest_month }
+import ./days { Day, Span }
+
+// Within these distances a movable season stays in its Pascha's own year, however early or late
+// that Pascha is.
+pub const max_days_before = 80
+pub const max_days_after = 230
+
+// A longer season would run into its own next year.
+pub const max_length = 365
+
+pub type SeasonId = Int
+pub type Length = Int where 1 <= it <= max_length
+
+// A distance from Pascha in days, which is negative before it.
+pub type Offset = Int where -max_days_before <= it <= max_days_after
+
+pub type Cycle = fixed | movable
+pub Cycle is Json
+
+// What a season's first day is tied to.
+pub type Anchor = date(month: Month, day: Int) | pascha(offset: Offset)
+
+pub fn Anchor.has_room_for(self, length: Length) -> Bool {
+  match self {
+    :date(month, day) => 1 <= day <= longest_month(month)
+    :pascha(offset) => offset + length - 1 <= max_days_after
+  }
+}
+
+// A feast of one day is a season of length 1. Nobody copies during a season of rest.
+pub data Season {
+  key id: SeasonId,
+  name: Text,
+  anchor: Anchor,
+  length: Length = 1,
+  is_rest: Bool = false,
+} where anchor.has_room_for(length)
+
+pub Season is Json
+
+pub fn Season.cycle(self) -> Cycle {
+  match @anchor {
+    :date(_, _) => :fixed
+    :pascha(_) => :movable
+  }
+}
+
+// How the two cycles lie against each other in one year.
+pub data Alignment { calendar: Calendar, year: Year, pascha: Day }
+
+pub fn Season.starting_on(self, first: Day) -> Span { Span { first, last: first + @length - 1 } }
+
+// A fixed season may run over New Year, so its days are given for the years on either side too.
+pub fn Season.proper_spans(self, alignment: Alignment) -> List<Span> {
+  match @anchor {
+    :pascha(offset) => [@starting_on(alignment.pascha + offset)]
+    :date(month, day) => [-1, 0, 1].map(step => {
+      @starting_on(alignment.calendar.day_of(alignment.year + step, month, day))
+    })
+  }
+}
