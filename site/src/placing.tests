@@ -1,19 +1,6 @@
-import ./calendar { Calendar, Month }
+import ./calendar { Calendar }
 import ./days { Day }
-
-pub fn in_2027(month: Month, day: Int) -> Day { Calendar.revised.day_of(2027, month, day) }
-
-pub const year_2027 = Alignment { calendar: :revised, year: 2027, pascha: in_2027(5, 2) }
-
-// In 2027 the saint's two days, 28 and 29 April, fall in Holy Week.
-pub const spring: List<Season> = [
-  Season { id: 1, name: "Saint", anchor: :date(4, 28), length: 2 },
-  Season { id: 2, name: "Holy Week", anchor: :pascha(-6), length: 6 },
-  Season { id: 3, name: "Bright Week", anchor: :pascha(0), length: 7 },
-]
-
-pub const in_holy_week = Pair { fixed: 1, movable: 2 }
-pub const in_bright_week = Pair { fixed: 1, movable: 3 }
+import ./fixtures { in_2027, in_bright_week, in_holy_week, spring, year_2027 }
 
 fn first_days(house_rules: [Rule]) -> List<Day> {
   place(spring, house_rules, year_2027)
