@@ -1,0 +1,37 @@
+// Works out which booklets a year's meetings call for.
+import ./days { Day }
+import ./meetings { Meeting }
+import ./rules { Pair }
+import ./seasons { Length }
+
+// The choir is to have it on the morning of the day that it's due.
+pub data Booklet { pair: Pair, copying_days: Length, first_sung: Day, due: Day }
+  where due <= first_sung
+
+pub type RehearsalDays = Int where 0 <= it <= 365
+
+// `meetings` is in order of date, so a combination that comes twice is wanted for the first time.
+pub fn wanted(meetings: [Meeting], made: [Pair], rehearsal_days: RehearsalDays) -> List<Booklet> {
+  claim every listed in result { not made.has(listed.pair) }
+  claim every later in 0..result.size {
+    every earlier in 0..later { result[earlier].pair != result[later].pair }
+  }
+
+  claim every sung in meetings {
+    if sung.outcome is :combined(_) and not made.has(sung.pair) {
+      result.any(listed => listed.pair == sung.pair)
+    }
+  }
+
+  var booklets = List<Booklet>()
+  for meeting in meetings {
+    :combined(copying_days) = meeting.outcome else continue
+    pair = meeting.pair
+    if made.has(pair) or booklets.any(booklet => booklet.pair == pair) { continue }
+
+    first_sung = meeting.shared.first
+    booklets.push(Booklet { pair, copying_days, first_sung, due: first_sung - rehearsal_days })
+  }
+
+  booklets
+}

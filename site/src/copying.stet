@@ -1,0 +1,115 @@
+// Lays copying time before each booklet, as late as the scribes' other work allows.
+import ./booklets { Booklet }
+import ./days { Day, Span, is_sunday }
+import ./seasons { Length }
+
+// Nothing is laid before `earliest`, since the days of rest aren't known before then.
+pub data Workdays { earliest: Day, rests: List<Span> }
+
+pub fn Workdays.has(self, day: Day) -> Bool {
+  not is_sunday(day) and not @rests.any(rest => rest.has(day))
+}
+
+// Counts the workdays from `first` up to the day before `end`.
+spec fn workdays_between(workdays: Workdays, first: Day, end: Day) -> Int {
+  decreases end - first
+
+  if first >= end { return 0 }
+  workdays_between(workdays, first + 1, end) + if workdays.has(first) { 1 } else { 0 }
+}
+
+// Returns the latest span before `end` that has `count` workdays, and begins and ends on one.
+fn Workdays.last_run(self, count: Length, end: Day) -> Span? {
+  claim if result is some(run) {
+    run.last < end and workdays_between(self, run.first, run.last + 1) == count
+  }
+
+  var last = end - 1
+  while last >= @earliest and not @has(last) { last -= 1 }
+
+  var first = last + 1, found = 0
+  while found < count {
+    invariant first <= last + 1 and found == workdays_between(self, first, last + 1)
+
+    if first <= @earliest { return none }
+    first -= 1
+    if @has(first) { found += 1 }
+  }
+
+  Span { first, last }
+}
+
+// A scribe, by their place in the house's list, and the days that they give to one booklet.
+pub data Stint { scribe: Size, span: Span }
+
+// A job has no stint if there's no room for it.
+pub data Job { booklet: Booklet, stint: Stint? }
+
+// The scribe has just the days that the booklet takes, and has finished before it's due.
+pub spec fn is_timely(job: Job, workdays: Workdays) -> Bool {
+  stint = job.stint else return true
+  stint.span.last < job.booklet.due
+    and workdays_between(workdays, stint.span.first, stint.span.last + 1)
+      == job.booklet.copying_days
+}
+
+pub spec fn clash(one: Job, other: Job) -> Bool {
+  one.stint is some(a)
+    and other.stint is some(b)
+    and a.scribe == b.scribe
+    and a.span.first <= b.span.last
+    and b.span.first <= a.span.last
+}
+
+// The last booklet is placed first, and the earlier ones make way for it. So finishing the first
+// booklet never disturbs the rest. The jobs are returned in that order too.
+pub fn schedule(booklets: [Booklet], scribes: Size, workdays: Workdays) -> List<Job> {
+  claim result.size == booklets.size
+  claim every i in 0..result.size { result[i].booklet == booklets[booklets.size - 1 - i] }
+  claim every job in result { is_timely(job, workdays) }
+  claim every i in 0..result.size {
+    every j in 0..i { not clash(result[i], result[j]) }
+  }
+
+  var jobs = List<Job>()
+  for booklet in reverse booklets {
+    stint = best_stint(booklet, jobs, scribes, workdays)
+    jobs.push(Job { booklet, stint })
+  }
+
+  jobs
+}
+
+// Chooses the scribe who can begin latest, and among equals the one who has the least to do.
+fn best_stint(booklet: Booklet, jobs: [Job], scribes: Size, workdays: Workdays) -> Stint? {
+  claim is_timely(Job { booklet, stint: result }, workdays)
+  claim every job in jobs { not clash(Job { booklet, stint: result }, job) }
+
+  var offers = List<Stint>()
+  for scribe in 0..scribes {
+    span =
+      workdays.last_run(booklet.copying_days, free_until(jobs, scribe, booklet.due)) else continue
+    offers.push(Stint { scribe, span })
+  }
+
+  offers.min_by(offer => (-offer.span.first, workload(jobs, offer.scribe)))
+}
+
+// Returns the day on which the scribe begins other work, or `due` if that's sooner.
+fn free_until(jobs: [Job], scribe: Size, due: Day) -> Day {
+  claim result <= due
+  claim every other in jobs {
+    if other.stint is some(taken) and taken.scribe == scribe { result <= taken.span.first }
+  }
+
+  var end = due
+  for job in jobs {
+    if job.stint is some(stint) and stint.scribe == scribe { end = min(end, stint.span.first) }
+  }
+
+  end
+}
+
+fn workload(jobs: [Job], scribe: Size) -> Int {
+  jobs.filter(job => job.stint?.scribe == scribe).sum(job => job.booklet.copying_days)
+}
