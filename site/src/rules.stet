@@ -44,6 +44,10 @@ pub fn Rule.covers(self, pair: Pair, year: Year) -> Bool {
   @pair == pair and (@only_in is none or @only_in == year)
 }
 
+pub fn Rule.has_scope_of(self, other: Rule) -> Bool {
+  @pair == other.pair and @only_in == other.only_in
+}
+
 pub fn Rule.transfers(self, id: SeasonId) -> Bool {
   @ruling is :transfer(mover, _) and @pair.id_in(mover) == id
 }

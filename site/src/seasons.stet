@@ -48,6 +48,14 @@ pub fn Season.cycle(self) -> Cycle {
   }
 }
 
+// A number by which the seasons of one cycle can be put in order.
+pub fn Season.place_in_cycle(self) -> Int {
+  match @anchor {
+    :date(month, day) => month * 31 + day
+    :pascha(offset) => offset
+  }
+}
+
 // How the two cycles lie against each other in one year.
 pub data Alignment { calendar: Calendar, year: Year, pascha: Day }
 
