@@ -19,6 +19,11 @@ pub fn Span.length(self) -> Int { @last - @first + 1 }
 
 pub fn Span.has(self, day: Day) -> Bool { @first <= day <= @last }
 
+// Returns the shortest span that covers both.
+pub fn Span.joined_with(self, other: Span) -> Span {
+  Span { first: min(@first, other.first), last: max(@last, other.last) }
+}
+
 // Returns the days that are in both spans, if there are any.
 pub fn Span.shared_with(self, other: Span) -> Span? {
   claim every day: Day {

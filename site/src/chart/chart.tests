@@ -1,0 +1,39 @@
+// These measure the drawing itself, in a real browser.
+import test_tabs { BrowserTab, css, open_tab, wait }
+
+with test_tabs
+
+// Returns the days of the year that each match covers, where 1 is New Year's Day.
+fn days_covered(tab: BrowserTab, target: Str) -> List<(Int, Int)> {
+  year = tab.bounding_box(css("#chart .year"))
+  tab.bounding_boxes(target).map(box => {
+    first = ((box.x - year.x) * 366.0 / year.width).round().to_int_clamped(-999, 999)
+    (first + 1, first + (box.width * 366.0 / year.width).round().to_int_clamped(0, 999))
+  })
+}
+
+fn bar(name: Str) -> Text { css(".season button", text: name) }
+
+test "a change of year slides the movable seasons, and leaves the fixed ones" {
+  tab = open_tab("/")
+  expect days_covered(tab, bar("Hypapante")) == [(33, 40)]
+  expect days_covered(tab, bar("Great Lent")) == [(74, 113)]
+  expect days_covered(tab, css(".pascha")) == [(122, 122)]
+  tab.set_reduced_motion(true)
+  tab.click("Previous year")
+  wait(1s)
+  expect days_covered(tab, bar("Hypapante")) == [(33, 40)]
+  expect days_covered(tab, bar("Great Lent")) == [(54, 93)]
+  expect days_covered(tab, css(".wash"))[2] == (54, 93)
+}
+
+test "a transferred feast leaves an outline on its own date, at every scale" {
+  tab = open_tab("/")
+  for zoom in Zoom.all {
+    tab.click(zoom.label)
+    expect days_covered(tab, css(".vacated")) == [(113, 113)]
+    expect days_covered(tab, bar("St George")) == [(123, 123)]
+    expect days_covered(tab, css(".month"))[2] == (60, 90)
+    expect days_covered(tab, css(".today")) == [(60, 60)]
+  }
+}

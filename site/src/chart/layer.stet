@@ -1,0 +1,63 @@
+// The seasons of one cycle, as bars in lanes.
+import ../days { Day, Span }
+import ../lanes
+import ../placing { Observance }
+import ../planner
+import ../seasons { Cycle }
+import ./scale { Stretch, Zoom }
+
+// `origin` is the day at the layer's left edge.
+pub view Layer(cycle: Cycle, origin: Day, zoom: Zoom) {
+  live observances = planner.shown.observances
+    .filter(placed => placed.season.cycle() == cycle and is_in_sight(placed))
+    .sorted_by(placed => reach(placed, zoom).first)
+  live packed = lanes.pack(@observances.map(placed => reach(placed, zoom)))
+
+  <div class="lanes" style.--lanes={@packed.count}>
+    for i, placed in @observances key bar_key(placed) {
+      <Bar placed={placed} origin={origin} lane={@packed.of[i]}/>
+    }
+  </div>
+}
+
+fn is_in_sight(placed: Observance) -> Bool {
+  placed.kept().shared_with(planner.shown.span) is not none
+}
+
+// A bar keeps its key from year to year, so that it glides to its new place. A season that runs
+// over New Year has a bar at each end of the chart.
+fn bar_key(placed: Observance) -> Text {
+  "{placed.season.id} {planner.records.calendar.date_of(placed.proper.first).year - planner.year}"
+}
+
+fn in_sight(span: Span) -> Span { span.shared_with(planner.shown.span) else span }
+
+// The room for a bar, its label, and the outline that a transfer leaves behind.
+fn reach(placed: Observance, zoom: Zoom) -> Span {
+  zoom.room_for(in_sight(placed.kept()), placed.season.name).joined_with(placed.proper)
+}
+
+view Bar(placed: Observance, origin: Day, lane: Size) {
+  live kept = placed.kept()
+  live description = "{placed.season.name}, {planner.dates.span(@kept)}"
+    + if @kept == placed.proper {
+      ""
+    } else {
+      ", transferred from {planner.dates.span(placed.proper)}"
+    }
+
+  if @kept != placed.proper {
+    <Stretch
+      class="trail"
+      span={Span.between(placed.proper.first, @kept.first)}
+      origin={origin}
+      lane={lane}
+    />
+    <Stretch class="vacated" span={placed.proper} origin={origin} lane={lane}/>
+  }
+  <Stretch class="season" span={in_sight(@kept)} origin={origin} lane={lane}>
+    <button class="plain" aria-label={@description} data-tip={@description}>
+      <span>{placed.season.name}</span>
+    </button>
+  </Stretch>
+}

@@ -1,0 +1,52 @@
+// How dates and distances are written.
+import ./calendar { Calendar, Month }
+import ./days { Day, Span }
+
+const months: List<Text> = [
+  "January", "February", "March", "April", "May", "June", "July", "August", "September", "October",
+  "November", "December",
+]
+
+const weekdays: List<Text> = [
+  "Sunday", "Monday", "Tuesday", "Wednesday", "Thursday", "Friday", "Saturday",
+]
+
+pub fn month_name(month: Month) -> Text { months[month - 1] }
+
+pub fn weekday_name(day: Day) -> Text { weekdays[days.weekday(day)] }
+
+pub fn day_count(count: Int) -> Text { count.with_noun("day", "days") }
+
+pub fn from_pascha(offset: Int) -> Text {
+  if offset == 0 { return "Pascha itself" }
+  "{day_count(offset.abs())} {if offset < 0 { "before" } else { "after" }} Pascha"
+}
+
+// Writes dates by one calendar, and leaves out the year that's understood.
+pub data Dates { calendar: Calendar, year: Int }
+
+pub fn Dates.date(self, day: Day) -> Text {
+  date = @calendar.date_of(day)
+  text = "{date.day} {month_name(date.month)}"
+  if date.year == @year { text } else { "{text} {date.year}" }
+}
+
+pub fn Dates.with_weekday(self, day: Day) -> Text { "{weekday_name(day)} {@date(day)}" }
+
+pub fn Dates.span(self, span: Span) -> Text {
+  if span.length() == 1 { return @with_weekday(span.first) }
+
+  (first, last) = (@calendar.date_of(span.first), @calendar.date_of(span.last))
+  if (first.year, first.month) == (last.year, last.month) {
+    return "{first.day}–{@date(span.last)}"
+  }
+
+  "{@date(span.first)} – {@date(span.last)}"
+}
+
+test "a span names each month and year only where it has to" {
+  dates = Dates { calendar: :revised, year: 1970 }
+  expect dates.span(Span.between(0, 0)) == "Thursday 1 January"
+  expect dates.span(Span.between(0, 30)) == "1–31 January"
+  expect dates.span(Span.between(-1, 31)) == "31 December 1969 – 1 February"
+}

@@ -1,0 +1,181 @@
+/* The views give every position in days and lanes, and this sheet turns those into lengths. */
+
+#chart {
+  container-type: inline-size;
+  overflow-x: auto;
+  border: 1px solid var(--ruling);
+  border-radius: var(--radius);
+  background: var(--leaf);
+  box-shadow: 0 2px 10px #3a28101a;
+}
+
+.year {
+  --day: max(var(--least), 100cqw / var(--across));
+  --lane-height: 34px;
+  --glide: 700ms cubic-bezier(0.5, 0, 0.2, 1);
+
+  position: relative;
+  width: calc(366 * var(--day));
+  overflow: clip;
+  font-size: 12.5px;
+  line-height: 16px;
+  user-select: none;
+  print-color-adjust: exact;
+}
+
+.stretch {
+  position: absolute;
+  left: calc(var(--first) * var(--day));
+  width: calc(var(--days) * var(--day));
+}
+
+/* The sheet's place is animated in days, so a change of scale doesn't set it sliding. */
+@property --slide { syntax: "<number>"; inherits: false; initial-value: 0 }
+
+.sliding {
+  --slide: var(--pascha);
+
+  translate: calc(var(--slide) * var(--day));
+  transition: --slide var(--glide);
+}
+
+@media (prefers-reduced-motion: reduce) {
+  .year { --glide: 0s }
+}
+
+/* The rulers */
+
+.ruler { position: relative; color: var(--faded-ink) }
+.months { height: 46px; border-bottom: 1px solid var(--lapis) }
+.weeks { height: 22px; color: var(--cinnabar) }
+
+.month {
+  height: 100%;
+  box-shadow: -1px 0 var(--ruling);
+
+  b { display: block; padding: 5px 7px; color: var(--lapis); font: 600 15px var(--font-heading) }
+}
+
+.tick {
+  bottom: 0;
+  display: flex;
+  justify-content: center;
+  padding-bottom: 5px;
+  background: linear-gradient(currentColor 0 0) bottom / 1px 5px no-repeat;
+  font-size: 10.5px;
+}
+
+.zoom-year .tick { font-size: 9px }
+.zoom-days .tick.sunday { color: var(--cinnabar); font-weight: 700 }
+
+/* The sliding sheet */
+
+.cycles { position: relative }
+.overlay { position: absolute; inset: 0; pointer-events: none }
+.overlay > * { top: 6px; bottom: 0 }
+
+.vellum {
+  border: 1px solid color-mix(in srgb, var(--cinnabar) 45%, transparent);
+  border-radius: 8px 8px 0 0;
+  background: linear-gradient(#d9a5210d, #d9862126);
+  box-shadow: 0 0 10px #3a281033;
+}
+
+.wash {
+  border-left: 1px solid color-mix(in srgb, var(--cinnabar) 18%, transparent);
+  background: color-mix(in srgb, var(--cinnabar) 8%, transparent);
+}
+
+.pascha, .today {
+  display: flex;
+  align-items: start;
+  justify-content: center;
+  background: linear-gradient(var(--tint) 0 0) center / 1.5px 100% no-repeat;
+  pointer-events: none;
+
+  span {
+    padding: 0 6px;
+    border-radius: 0 0 4px 4px;
+    background: var(--tint);
+    color: var(--leaf);
+    font-size: 10.5px;
+    white-space: nowrap;
+  }
+}
+
+.pascha { --tint: var(--cinnabar); font-weight: 700; letter-spacing: 0.1em }
+.today { --tint: var(--faded-ink); top: 46px; bottom: 0; background-size: 1px 100% }
+
+/* The seasons */
+
+.cycle { position: relative }
+.cycle.fixed { padding-top: 24px }
+
+.lanes {
+  position: relative;
+  height: calc(max(var(--lanes), 3) * var(--lane-height) + 6px);
+}
+
+/* Each cycle's first lane is the one that's nearest to the other cycle. */
+.fixed .lanes > .stretch { bottom: calc(var(--lane) * var(--lane-height) + 6px) }
+.movable .lanes > .stretch { top: calc(var(--lane) * var(--lane-height) + 6px) }
+
+.season, .vacated, .trail { height: 12px }
+
+.season button {
+  position: absolute;
+  inset: 0;
+  min-height: 0;
+  padding: 0;
+  border-radius: 3px;
+  background: var(--tint);
+  box-shadow: 0 0 0 0.5px var(--leaf);
+  color: var(--tint);
+  font: inherit;
+
+  span { position: absolute; left: 0; white-space: nowrap }
+  &:hover span { text-decoration: underline }
+}
+
+.fixed .season span { bottom: 100% }
+.movable .season span { top: 100%; padding-top: 1px }
+
+.vacated { border: 1px solid var(--tint); border-radius: 3px; background: var(--leaf) }
+
+.trail {
+  background: repeating-linear-gradient(90deg, var(--tint) 0 3px, transparent 0 6px) center / 100% 1.5px no-repeat;
+}
+
+/* The legend */
+
+.chart footer {
+  display: flex;
+  flex-wrap: wrap;
+  align-items: center;
+  gap: 0.5rem 1rem;
+  margin-top: 0.5rem;
+  color: var(--faded-ink);
+  font-size: 0.82rem;
+}
+
+.legend {
+  display: flex;
+  flex-wrap: wrap;
+  gap: 0.25rem 1rem;
+  margin: 0 auto 0 0;
+  padding: 0;
+  list-style: none;
+  print-color-adjust: exact;
+
+  li { margin: 0 }
+
+  li::before {
+    content: "";
+    display: inline-block;
+    width: 0.7rem;
+    height: 0.7rem;
+    margin-right: 0.35rem;
+    border-radius: 3px;
+    background: var(--tint);
+  }
+}
