@@ -1,5 +1,6 @@
 @import "stet/look";
 @import "./styles/chart.css";
+@import "./styles/lists.css";
 
 @palette { color: #a5311f; gray: warm }
 

@@ -1,6 +1,7 @@
 // A monastery's year planner, which slides the cycle of Pascha over the fixed feasts.
 import widgets/tooltips
 import ./chart/chart { Chart }
+import ./meeting_list { MeetingList }
 import ./year_bar { YearBar }
 
 view Page() {
@@ -15,6 +16,7 @@ view Page() {
     </header>
     <YearBar/>
     <Chart/>
+    <div class="agenda"><MeetingList/></div>
     <tooltips.Tooltips/>
   </main>
 }

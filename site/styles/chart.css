@@ -109,11 +109,11 @@
 /* The seasons */
 
 .cycle { position: relative }
-.cycle.fixed { padding-top: 24px }
+.cycle.fixed { padding-top: 30px }
 
 .lanes {
   position: relative;
-  height: calc(max(var(--lanes), 3) * var(--lane-height) + 6px);
+  height: calc(max(var(--lanes), 2) * var(--lane-height) + 6px);
 }
 
 /* Each cycle's first lane is the one that's nearest to the other cycle. */
@@ -144,6 +144,28 @@
 
 .trail {
   background: repeating-linear-gradient(90deg, var(--tint) 0 3px, transparent 0 6px) center / 100% 1.5px no-repeat;
+}
+
+/* The meetings */
+
+.met { --tint: var(--gold) }
+
+.seam {
+  position: relative;
+  height: calc(max(var(--lanes), 1) * 26px + 8px);
+  background: linear-gradient(var(--gold) 0 0) center / 100% 1px no-repeat;
+}
+
+.meeting { top: calc(var(--lane) * 26px + 5px); z-index: 1; display: flex; justify-content: center }
+.meeting.lit .medal { scale: 1.25 }
+.shaft { top: 7px; bottom: 22px; background: color-mix(in srgb, var(--gold) 42%, transparent) }
+.shaft.lit { background: var(--gold); box-shadow: 0 0 12px var(--gold) }
+
+/* What follows from the sheet's place shows once the sheet has come to rest. */
+.arriving { animation: arrive var(--glide) }
+
+@keyframes arrive {
+  0%, 60% { opacity: 0 }
 }
 
 /* The legend */

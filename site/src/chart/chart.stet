@@ -6,6 +6,7 @@ import ../seasons
 import ./layer { Layer }
 import ./rulers { MonthRuler, PaschaRuler }
 import ./scale { Stretch, Zoom }
+import ./seam { Seam, Shafts }
 
 // How far across the window Pascha is put, which leaves room for Lent and its copying.
 const pascha_percent = 65
@@ -36,7 +37,9 @@ pub view Chart() {
         <MonthRuler zoom={@zoom}/>
         <div class="cycles">
           <Overlay/>
+          <Shafts/>
           <div class="cycle fixed"><Layer cycle={:fixed} origin={@new_year} zoom={@zoom}/></div>
+          <Seam zoom={@zoom}/>
           <div class="cycle movable sliding">
             <Layer cycle={:movable} origin={planner.shown.pascha} zoom={@zoom}/>
             <PaschaRuler/>
@@ -57,6 +60,7 @@ pub view Chart() {
       <ul class="legend">
         <li class="fixed">"Fixed, by the month"</li>
         <li class="movable">"Movable, from Pascha"</li>
+        <li class="met">"Meeting"</li>
       </ul>
       <div class="segmented" role="group" aria-label="Scale">
         for choice in Zoom.all {

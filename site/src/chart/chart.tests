@@ -37,3 +37,11 @@ test "a transferred feast leaves an outline on its own date, at every scale" {
     expect days_covered(tab, css(".today")) == [(60, 60)]
   }
 }
+
+test "gold marks the days on which two seasons are kept together" {
+  tab = open_tab("/")
+  expect days_covered(tab, css(".shaft"))
+    == [(68, 68), (84, 84), (123, 123), (128, 128), (175, 175)]
+  expect days_covered(tab, css(".meeting.settled")) == [(113, 113)]
+  expect days_covered(tab, css(".meeting.undecided")) == [(175, 175)]
+}

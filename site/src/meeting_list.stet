@@ -1,0 +1,42 @@
+// The year's meetings, numbered as they are on the chart.
+import ./marks { PairName, outcome_class }
+import ./meetings { Meeting }
+import ./phrases
+import ./planner
+
+pub view MeetingList() {
+  live undecided = planner.shown.undecided_count()
+
+  <section class="meetings">
+    <header>
+      <h2>"Meetings in {planner.year}"</h2>
+      if @undecided > 0 { <p class="urgent">"{@undecided} for you to decide"</p> }
+    </header>
+    if planner.shown.meetings.is_empty() {
+      <p class="empty">"No fixed feast meets a movable one this year."</p>
+    }
+    <ol class="entries">
+      for i, meeting in planner.shown.meetings key i {
+        <MeetingEntry number={i + 1} meeting={meeting}/>
+      }
+    </ol>
+  </section>
+}
+
+view MeetingEntry(number: Int, meeting: Meeting) {
+  <li
+    id="meeting-{number}"
+    tabindex="-1"
+    class={outcome_class(meeting.outcome)}
+    class.lit={marks.lit == meeting.pair}
+    on.pointerenter={marks.light(meeting.pair)}
+    on.pointerleave={marks.light(none)}
+  >
+    <span class="medal">"{number}"</span>
+    <div>
+      <h3><PairName pair={meeting.pair}/></h3>
+      <p class="when">{planner.dates.span(meeting.shared)}</p>
+      <p class="outcome">{phrases.outcome(planner.records, meeting, planner.dates)}</p>
+    </div>
+  </li>
+}

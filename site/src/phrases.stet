@@ -1,0 +1,20 @@
+// How a house's rules and meetings are put into words.
+import ./house { House }
+import ./meetings { Meeting }
+import ./rules { Pair }
+import ./words { Dates }
+
+pub fn title(house: House, pair: Pair) -> Text {
+  "{house.name_of(pair.fixed)} with {house.name_of(pair.movable)}"
+}
+
+pub fn outcome(house: House, meeting: Meeting, dates: Dates) -> Text {
+  match meeting.outcome {
+    :undecided if meeting.rule is none => "No rule covers this meeting."
+    :undecided => "They still meet after the transfer that their rule calls for."
+    :combined(_) if house.made.has(meeting.pair) => "Combined. The booklet is on the shelf."
+    :combined(_) => "Combined. There is no booklet yet."
+    :usual_books => "Both are sung from the usual books."
+    :transferred(season, to) => "{house.name_of(season)} is transferred to {dates.span(to)}."
+  }
+}

@@ -1,0 +1,76 @@
+/* The lists under the chart. */
+
+.agenda {
+  display: grid;
+  grid-template-columns: repeat(auto-fit, minmax(min(26rem, 100%), 1fr));
+  align-items: start;
+  gap: 2rem;
+}
+
+section > header {
+  display: flex;
+  flex-wrap: wrap;
+  align-items: baseline;
+  justify-content: space-between;
+  gap: 0.25rem 1rem;
+  margin-bottom: 0.6rem;
+
+  h2 { font-size: 1.35rem; font-weight: 500 }
+  p { color: var(--faded-ink) }
+  p.urgent { color: var(--cinnabar); font-weight: 600 }
+}
+
+.name { color: var(--tint) }
+
+.entries {
+  display: grid;
+  gap: 0.5rem;
+  margin: 0;
+  padding: 0;
+  list-style: none;
+
+  li {
+    display: grid;
+    grid-template-columns: auto minmax(0, 1fr) auto;
+    align-items: start;
+    gap: 0.5rem 0.75rem;
+    margin: 0;
+    padding: 0.7rem 0.85rem;
+    border: 1px solid var(--ruling);
+    border-radius: var(--radius);
+    background: var(--leaf);
+    overflow-wrap: anywhere;
+    break-inside: avoid;
+  }
+
+  li.undecided { border-color: var(--cinnabar) }
+  li.lit, li:focus { outline: 2px solid var(--gold); outline-offset: -1px }
+  h3 { font-size: 1.12rem; font-weight: 600; line-height: 24px }
+  h3 i { font-weight: 400 }
+  .when { color: var(--faded-ink) }
+}
+
+.medal {
+  display: grid;
+  flex: none;
+  place-items: center;
+  width: 24px;
+  height: 24px;
+  min-height: 0;
+  padding: 0;
+  border: 1.5px solid var(--gold-text);
+  border-radius: 50%;
+  background: var(--leaf);
+  color: var(--gold-text);
+  font: 700 12px/1 var(--font-sans);
+  print-color-adjust: exact;
+
+  .combined > & { background: radial-gradient(circle at 35% 30%, #fbe9a6, #d9a521); color: #3b2a00 }
+
+  .undecided > & {
+    border-color: var(--cinnabar);
+    border-radius: 4px;
+    background: var(--cinnabar);
+    color: var(--leaf);
+  }
+}
