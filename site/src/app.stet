@@ -1,6 +1,7 @@
 // A monastery's year planner, which slides the cycle of Pascha over the fixed feasts.
 import widgets/tooltips
 import ./chart/chart { Chart }
+import ./job_list { JobList }
 import ./meeting_list { MeetingList }
 import ./year_bar { YearBar }
 
@@ -16,7 +17,7 @@ view Page() {
     </header>
     <YearBar/>
     <Chart/>
-    <div class="agenda"><MeetingList/></div>
+    <div class="agenda"><MeetingList/><JobList/></div>
     <tooltips.Tooltips/>
   </main>
 }

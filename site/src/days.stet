@@ -11,6 +11,8 @@ pub fn is_sunday(day: Day) -> Bool { weekday(day) == 0 }
 // A run of days, which includes both of its ends.
 pub data Span { first: Day, last: Day } where first <= last
 
+pub fn Span.of_day(day: Day) -> Span { Span { first: day, last: day } }
+
 pub fn Span.between(one: Day, other: Day) -> Span {
   Span { first: min(one, other), last: max(one, other) }
 }

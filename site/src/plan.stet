@@ -74,3 +74,6 @@ fn workdays_for(house: House, year: Year) -> Workdays {
 pub fn Plan.undecided_count(self) -> Size {
   @meetings.count(meeting => meeting.outcome == :undecided)
 }
+
+// Cuts off whatever part of a span runs over the year's ends. One that's wholly outside is kept.
+pub fn Plan.in_sight(self, span: Span) -> Span { span.shared_with(@span) else span }

@@ -158,7 +158,7 @@
 
 .meeting { top: calc(var(--lane) * 26px + 5px); z-index: 1; display: flex; justify-content: center }
 .meeting.lit .medal { scale: 1.25 }
-.shaft { top: 7px; bottom: 22px; background: color-mix(in srgb, var(--gold) 42%, transparent) }
+.shaft { top: 22px; bottom: 22px; background: color-mix(in srgb, var(--gold) 42%, transparent) }
 .shaft.lit { background: var(--gold); box-shadow: 0 0 12px var(--gold) }
 
 /* What follows from the sheet's place shows once the sheet has come to rest. */
@@ -166,6 +166,49 @@
 
 @keyframes arrive {
   0%, 60% { opacity: 0 }
+}
+
+/* The desks */
+
+.chart { --hatching: repeating-linear-gradient(135deg, var(--ruling) 0 1.5px, transparent 0 5px) }
+.copying { --tint: var(--verdigris) }
+.desks { position: relative }
+.rest { top: 0; bottom: 0; background: var(--hatching) }
+
+.desk {
+  position: relative;
+  border-top: 1px solid var(--ruling);
+
+  b { position: sticky; left: 0; display: block; width: fit-content; padding: 4px 8px 0; font: italic 14px/14px var(--font-heading) }
+  .lanes { height: calc(max(var(--lanes), 1) * var(--lane-height) + 2px) }
+  .lanes > .stretch { top: calc(var(--lane) * var(--lane-height) + 15px); height: 12px }
+}
+
+.stint {
+  border-radius: 3px;
+  background: var(--tint);
+  color: var(--tint);
+
+  span { position: absolute; bottom: 100%; white-space: nowrap }
+  &.lit { box-shadow: 0 0 0 3px var(--gold) }
+}
+
+.thread::before {
+  content: "";
+  position: absolute;
+  inset: -8px calc(var(--day) / 2) 5px 0;
+  border: solid var(--tint);
+  border-width: 0 1px 1px 0;
+  border-bottom-right-radius: 6px;
+}
+
+.deadline::before {
+  content: "";
+  position: absolute;
+  inset: 2px calc(50% - 4px);
+  rotate: 45deg;
+  background: var(--ink);
+  box-shadow: 0 0 0 1px var(--leaf);
 }
 
 /* The legend */
@@ -200,4 +243,7 @@
     border-radius: 3px;
     background: var(--tint);
   }
+
+  .ready::before { rotate: 45deg; scale: 0.75; border-radius: 0; background: var(--ink) }
+  .resting::before { outline: 1px solid var(--ruling); background: var(--hatching) }
 }

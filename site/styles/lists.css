@@ -74,3 +74,8 @@ section > header {
     color: var(--leaf);
   }
 }
+
+.quill { color: var(--verdigris); font-size: 1.15rem; line-height: 24px }
+.jobs:focus { outline: none }
+.jobs .status { margin-top: 0.2rem; white-space: normal }
+.note { margin-top: 0.6rem; color: var(--faded-ink) }

@@ -3,6 +3,7 @@
 import ../days { Span }
 import ../planner
 import ../seasons
+import ./desks { Desks }
 import ./layer { Layer }
 import ./rulers { MonthRuler, PaschaRuler }
 import ./scale { Stretch, Zoom }
@@ -45,12 +46,9 @@ pub view Chart() {
             <PaschaRuler/>
           </div>
         </div>
+        <Desks zoom={@zoom}/>
         if planner.shown.span.has(planner.today) {
-          <Stretch
-            class="today"
-            span={Span.between(planner.today, planner.today)}
-            origin={@new_year}
-          >
+          <Stretch class="today" span={Span.of_day(planner.today)} origin={@new_year}>
             <span>"Today"</span>
           </Stretch>
         }
@@ -61,6 +59,9 @@ pub view Chart() {
         <li class="fixed">"Fixed, by the month"</li>
         <li class="movable">"Movable, from Pascha"</li>
         <li class="met">"Meeting"</li>
+        <li class="copying">"Copying"</li>
+        <li class="ready">"Ready by"</li>
+        <li class="resting">"No copying"</li>
       </ul>
       <div class="segmented" role="group" aria-label="Scale">
         for choice in Zoom.all {
@@ -85,7 +86,7 @@ view Overlay() {
         key placed.season.id {
       <Stretch class="wash" span={placed.kept()} origin={planner.shown.pascha}/>
     }
-    <Stretch class="pascha" span={Span.between(0, 0)} origin={0}>
+    <Stretch class="pascha" span={Span.of_day(0)} origin={0}>
       <span lang="el">"ΠΑΣΧΑ"</span>
     </Stretch>
   </div>

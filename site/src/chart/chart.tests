@@ -45,3 +45,13 @@ test "gold marks the days on which two seasons are kept together" {
   expect days_covered(tab, css(".meeting.settled")) == [(113, 113)]
   expect days_covered(tab, css(".meeting.undecided")) == [(175, 175)]
 }
+
+test "each scribe's copying is drawn at that scribe's desk, and leads to its feast" {
+  tab = open_tab("/")
+  expect days_covered(tab, css(".desk:not(:last-child) .stint")) == [(47, 60), (93, 113)]
+  expect days_covered(tab, css(".desk:last-child .stint")) == [(49, 76)]
+  expect days_covered(tab, css(".deadline")) == [(61, 61), (116, 116), (77, 77)]
+  expect days_covered(tab, css(".thread")) == [(60, 68), (113, 123), (76, 84)]
+  rests = days_covered(tab, css(".rest")).filter(((first, _)) => first > 0)
+  expect rests.sorted() == [(84, 84), (114, 121), (122, 128), (359, 365)]
+}

@@ -30,11 +30,10 @@ fn bar_key(placed: Observance) -> Text {
   "{placed.season.id} {planner.records.calendar.date_of(placed.proper.first).year - planner.year}"
 }
 
-fn in_sight(span: Span) -> Span { span.shared_with(planner.shown.span) else span }
-
 // The room for a bar, its label, and the outline that a transfer leaves behind.
 fn reach(placed: Observance, zoom: Zoom) -> Span {
-  zoom.room_for(in_sight(placed.kept()), placed.season.name).joined_with(placed.proper)
+  zoom.room_for(planner.shown.in_sight(placed.kept()), placed.season.name)
+    .joined_with(placed.proper)
 }
 
 view Bar(placed: Observance, origin: Day, lane: Size) {
@@ -55,7 +54,7 @@ view Bar(placed: Observance, origin: Day, lane: Size) {
     />
     <Stretch class="vacated" span={placed.proper} origin={origin} lane={lane}/>
   }
-  <Stretch class="season" span={in_sight(@kept)} origin={origin} lane={lane}>
+  <Stretch class="season" span={planner.shown.in_sight(@kept)} origin={origin} lane={lane}>
     <button class="plain" aria-label={@description} data-tip={@description}>
       <span>{placed.season.name}</span>
     </button>

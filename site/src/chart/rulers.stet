@@ -22,7 +22,7 @@ view MonthScale(month: Month, zoom: Zoom) {
         <Stretch
           class="tick"
           class.sunday={is_sunday(day)}
-          span={Span.between(day, day)}
+          span={Span.of_day(day)}
           origin={@span.first}
         >
           "{day - @span.first + 1}"
@@ -36,7 +36,7 @@ pub view PaschaRuler() {
   <div class="ruler weeks" aria-hidden="true">
     for week in -(seasons.max_days_before / 7)..=seasons.max_days_after / 7 {
       offset = week * 7
-      <Stretch class="tick" span={Span.between(offset, offset)} origin={0}>
+      <Stretch class="tick" span={Span.of_day(offset)} origin={0}>
         if offset < 0 { "−{-offset}" } else if offset > 0 { "{offset}" } else { "0" }
       </Stretch>
     }

@@ -1,0 +1,79 @@
+// The scribes' desks, under the two cycles. Each booklet has a bar for its copying, a diamond on
+// the day that it's due, and a thread that runs on to its feast.
+import ../booklets { Booklet }
+import ../days { Span }
+import ../lanes
+import ../marks
+import ../phrases
+import ../planner
+import ./scale { Stretch, Zoom }
+
+pub view Desks(zoom: Zoom) {
+  <div class="desks copying">
+    for i, rest in planner.shown.workdays.rests key i {
+      <Stretch class="rest" span={rest} origin={planner.shown.span.first}/>
+    }
+    for scribe, name in planner.records.scribes key scribe {
+      <Desk scribe={scribe} name={name} zoom={zoom}/>
+    }
+  </div>
+}
+
+data Work { booklet: Booklet, span: Span, label: Text }
+
+fn work_of(scribe: Size) -> List<Work> {
+  planner.shown.jobs.filter_map(job => {
+    stint = try job.stint
+    if stint.scribe != scribe { return none }
+    Work {
+      booklet: job.booklet,
+      span: stint.span,
+      label: planner.records.name_of(job.booklet.pair.fixed),
+    }
+  })
+}
+
+fn Work.thread(self) -> Span { Span.between(@span.last, @booklet.first_sung) }
+
+view Desk(scribe: Size, name: Str, zoom: Zoom) {
+  live works = work_of(scribe)
+  live packed = lanes.pack(@works.map(work => {
+    zoom.room_for(planner.shown.in_sight(work.span), work.label).joined_with(work.thread())
+  }))
+
+  <div class="desk">
+    <b>{name}</b>
+    <div class="lanes" style.--lanes={@packed.count}>
+      for i, work in @works key "{planner.year} {i}" { <WorkBar work={work} lane={@packed.of[i]}/> }
+    </div>
+  </div>
+}
+
+view WorkBar(work: Work, lane: Size) {
+  live origin = planner.shown.span.first
+  live pair = work.booklet.pair
+  live description = "Copy {phrases.title(planner.records, @pair)}, {planner.dates.span(work.span)}"
+
+  <Stretch class="thread arriving" span={work.thread()} origin={@origin} lane={lane}/>
+  <Stretch
+    class="stint arriving"
+    class.lit={marks.lit == @pair}
+    span={planner.shown.in_sight(work.span)}
+    origin={@origin}
+    lane={lane}
+    role="img"
+    aria-label={@description}
+    data-tip={@description}
+    on.pointerenter={marks.light(@pair)}
+    on.pointerleave={marks.light(none)}
+  >
+    <span>{work.label}</span>
+  </Stretch>
+  <Stretch
+    class="deadline arriving"
+    span={Span.of_day(work.booklet.due)}
+    origin={@origin}
+    lane={lane}
+    data-tip="Ready by {planner.dates.date(work.booklet.due)}"
+  />
+}

@@ -1,0 +1,44 @@
+// How a job that isn't finished stands on a given day.
+import ./copying { Job, Workdays }
+import ./days { Day }
+import ./words { day_count }
+
+pub type Progress =
+  | ahead(days: Int)
+  | under_way(days_left: Int)
+  | no_room
+  | late(days: Int)
+  | missed
+
+pub fn progress(job: Job, workdays: Workdays, today: Day) -> Progress {
+  if today > job.booklet.first_sung { return :missed }
+  if today >= job.booklet.due { return :late(today - job.booklet.due) }
+
+  stint = job.stint else return :no_room
+  if today < stint.span.first { return :ahead(stint.span.first - today) }
+
+  var days_left = 0
+  for day in today..=stint.span.last {
+    if workdays.has(day) { days_left += 1 }
+  }
+
+  :under_way(days_left)
+}
+
+pub fn Progress.label(self) -> Text {
+  match self {
+    :ahead(count) => "Begins in {day_count(count)}"
+    :under_way(0) => "Should be finished"
+    :under_way(count) => "Should be under way, with {day_count(count)} of copying left"
+    :no_room => "No scribe has time for it"
+    :late(0) => "Due today"
+    :late(count) => "Overdue by {day_count(count)}"
+    :missed => "Its day has passed"
+  }
+}
+
+pub table tone(progress: Progress) -> Literal {
+  :ahead(_) or :missed => "quiet"
+  :under_way(_)        => "warning"
+  :no_room or :late(_) => "danger"
+}

@@ -1,0 +1,25 @@
+import ./booklets { Booklet }
+import ./fixtures { in_2027, in_holy_week }
+
+test "a job goes from ahead to missed as the days pass" {
+  workdays = Workdays { earliest: in_2027(1, 1), rests: [] }
+  booklet = Booklet {
+    pair: in_holy_week,
+    copying_days: 7,
+    first_sung: in_2027(3, 17),
+    due: in_2027(3, 15),
+  }
+
+  job = copying.schedule([booklet], 1, workdays)[0]
+  expect [5, 6, 13, 14, 15, 17, 18].map(day => progress(job, workdays, in_2027(3, day)).label())
+    == [
+      "Begins in 1 day",
+      "Should be under way, with 7 days of copying left",
+      "Should be under way, with 1 day of copying left",
+      "Should be finished",
+      "Due today",
+      "Overdue by 2 days",
+      "Its day has passed",
+    ]
+  expect progress(Job { booklet, stint: none }, workdays, in_2027(3, 5)) == :no_room
+}
