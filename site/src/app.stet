@@ -1,12 +1,20 @@
 // A monastery's year planner, which slides the cycle of Pascha over the fixed feasts.
+import widgets/shortcuts
+import widgets/toasts
 import widgets/tooltips
 import ./chart/chart { Chart }
 import ./job_list { JobList }
 import ./meeting_list { MeetingList }
+import ./planner
+import ./toolbar { Toolbar }
 import ./year_bar { YearBar }
 
 view Page() {
-  <main>
+  var keys = shortcuts.Listener()
+
+  <main
+    on.keydown={if @keys.press(event, toolbar.commands) is some(command) { toolbar.run(command) }}
+  >
     <header class="masthead">
       <hgroup>
         <h1>
@@ -14,10 +22,18 @@ view Page() {
         </h1>
         <p>"Where the two cycles meet, and when each chant booklet must be ready."</p>
       </hgroup>
+      <Toolbar/>
     </header>
+    if planner.is_unreadable {
+      <p class="alert danger" role="alert">
+        "The records in this browser couldn’t be read, so this is the sample house. "
+        "Your next change will be saved in their place."
+      </p>
+    }
     <YearBar/>
     <Chart/>
     <div class="agenda"><MeetingList/><JobList/></div>
+    <toasts.ToastList/>
     <tooltips.Tooltips/>
   </main>
 }

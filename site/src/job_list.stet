@@ -1,9 +1,13 @@
 // The combinations that have no booklet yet, and when each is to be copied.
 import icons { Icon }
+import widgets/toasts
 import ./copying { Job }
 import ./marks { PairName }
+import ./phrases
 import ./planner
 import ./progress { tone }
+import ./row_button { RowButton }
+import ./rules { Pair }
 import ./words { day_count }
 
 pub view JobList() {
@@ -54,5 +58,15 @@ view JobEntry(job: Job) {
       }
       <p class="status {tone(@standing)}">{@standing.label()}</p>
     </div>
+    <RowButton
+      label="Mark as made"
+      subject={phrases.title(planner.records, @booklet.pair)}
+      on.press={mark_made(@booklet.pair)}
+    />
   </li>
+}
+
+fn mark_made(pair: Pair) {
+  planner.change(house => house.mark_made(pair))
+  toasts.show("{phrases.title(planner.records, pair)} is on the shelf.", kind: :success)
 }

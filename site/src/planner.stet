@@ -1,16 +1,31 @@
 // The page's state: the house's records, the year that's shown, and the plan that follows.
 import locale
+import storage
 import time
+import extra/undo
 import ./calendar { Year }
 import ./days { Day }
+import ./house { House }
 import ./plan { plan_year }
 import ./sample { sample_house }
 import ./words { Dates }
 
-pub var records = sample_house()
+live saved = storage.slot(
+  "house",
+  sample_house(),
+  from_text: house.from_json,
+  on.outside_change: @history.clear(),
+)
+
+var history = undo.History<House>.new()
+
 pub var today: Day = local_date().day_number()
 pub var year: Year = nearest_year(local_date().year)
 
+pub live records = @saved.value
+pub live is_unreadable = @saved.is_unreadable
+pub live can_undo = @history.can_undo()
+pub live can_redo = @history.can_redo()
 pub live shown = plan_year(@records, @year)
 pub live dates = Dates { calendar: @records.calendar, year: @year }
 pub live current_year = nearest_year(@records.calendar.date_of(@today).year)
@@ -28,3 +43,24 @@ task follow_the_date {
 }
 
 pub fn show_year(number: Int) { @year = nearest_year(number) }
+
+// Every change to the records comes through here, so that it's saved and can be undone.
+pub fn change<E>(make_change: pure fn(edit House) fails E) fails E {
+  before = @saved.change(latest => {
+    unchanged = copy latest
+    make_change(edit latest)
+    unchanged
+  })
+
+  if before != @records { @history.record(before) }
+}
+
+pub fn undo_change() {
+  var restored = copy @records
+  if @history.undo(edit restored) { @saved.set(restored) }
+}
+
+pub fn redo_change() {
+  var restored = copy @records
+  if @history.redo(edit restored) { @saved.set(restored) }
+}

@@ -9,6 +9,8 @@ pub view YearBar() {
       <button
         class="ghost icon"
         aria-label="Previous year"
+        data-tip="Previous year"
+        data-tip-keys="["
         disabled={planner.year == calendar.first_year}
         on.click={planner.show_year(planner.year - 1)}
       >
@@ -23,6 +25,8 @@ pub view YearBar() {
       <button
         class="ghost icon"
         aria-label="Next year"
+        data-tip="Next year"
+        data-tip-keys="]"
         disabled={planner.year == calendar.last_year}
         on.click={planner.show_year(planner.year + 1)}
       >
