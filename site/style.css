@@ -1,6 +1,7 @@
 @import "stet/look";
 @import "./styles/chart.css";
 @import "./styles/lists.css";
+@import "./styles/dialogs.css";
 
 @palette { color: #a5311f; gray: warm }
 

@@ -3,6 +3,8 @@ import widgets/shortcuts
 import widgets/toasts
 import widgets/tooltips
 import ./chart/chart { Chart }
+import ./dialogs/rule_dialog { RuleDialog }
+import ./editing
 import ./job_list { JobList }
 import ./meeting_list { MeetingList }
 import ./planner
@@ -33,7 +35,16 @@ view Page() {
     <YearBar/>
     <Chart/>
     <div class="agenda"><MeetingList/><JobList/></div>
+    <OpenDialog/>
     <toasts.ToastList/>
     <tooltips.Tooltips/>
   </main>
+}
+
+view OpenDialog() {
+  editor = editing.editor else return
+
+  match editor {
+    :rule(pair, original) => <RuleDialog pair={pair} original={original}/>
+  }
 }

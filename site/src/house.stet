@@ -23,6 +23,7 @@ pub data House {
 pub House is Json
 
 pub data NameTaken {}
+pub data NoSuchSeason {}
 
 pub fn is_same_name(one: Str, other: Str) -> Bool {
   unicode.name_key(one) == unicode.name_key(other)
@@ -38,7 +39,7 @@ pub fn House.seasons_of(self, cycle: Cycle) -> List<Season> {
 
 pub fn House.name_of(self, id: SeasonId) -> Text {
   if @seasons.first_where(season => season.id == id) is some(kept) { return kept.name }
-  @retired.first_where(season => season.id == id)?.name else panic("no season has this id")
+  @retired.first_where(season => season.id == id)?.name else "A removed season"
 }
 
 pub fn House.unused_id(self) -> SeasonId {
@@ -82,8 +83,12 @@ pub fn House.remove_season(edit self, id: SeasonId) {
   @rules.retain(rule => not rule.pair.has(id))
 }
 
-// It takes the place of any rule for the same combination and the same years.
-pub fn House.save_rule(edit self, rule: Rule) {
+// The rule takes the place of any other for the same combination and years. If it began as an
+// exception for one year, that exception goes too. A standing rule outlasts an exception to it.
+pub fn House.revise_rule(edit self, original: Rule?, rule: Rule) {
+  if not is_among(rule.pair, @seasons) { fail NoSuchSeason {} }
+
+  if original is some(former) and former.only_in is not none { @remove_rule(former) }
   @remove_rule(rule)
   @rules.push(rule)
 }
@@ -113,7 +118,7 @@ pub fn from_json(text: Str) -> House? {
   if is_sound { house } else { none }
 }
 
-pub fn is_among(pair: Pair, seasons: [Season]) -> Bool {
+fn is_among(pair: Pair, seasons: [Season]) -> Bool {
   Cycle.all.all(
     cycle => seasons.any(season => season.id == pair.id_in(cycle) and season.cycle() == cycle)
   )

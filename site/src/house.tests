@@ -35,8 +35,8 @@ test "a season that's drawn again gets its booklets back, even if it's misspelle
 
 test "a rule replaces only the one for the same years" {
   var house = small_house()
-  house.save_rule(Rule { pair: in_holy_week, only_in: 2027, ruling: :usual_books })
-  house.save_rule(Rule { pair: in_holy_week, ruling: :combine(9) })
+  house.revise_rule(none, Rule { pair: in_holy_week, only_in: 2027, ruling: :usual_books })
+  house.revise_rule(none, Rule { pair: in_holy_week, ruling: :combine(9) })
   expect house.rules.map(rule => rule.ruling) == [:combine(3), :usual_books, :combine(9)]
 }
 

@@ -1,8 +1,10 @@
 // The year's meetings, numbered as they are on the chart.
+import ./editing
 import ./marks { PairName, outcome_class }
 import ./meetings { Meeting }
 import ./phrases
 import ./planner
+import ./row_button { RowButton }
 
 pub view MeetingList() {
   live undecided = planner.shown.undecided_count()
@@ -24,6 +26,8 @@ pub view MeetingList() {
 }
 
 view MeetingEntry(number: Int, meeting: Meeting) {
+  live is_undecided = meeting.outcome == :undecided
+
   <li
     id="meeting-{number}"
     tabindex="-1"
@@ -38,5 +42,11 @@ view MeetingEntry(number: Int, meeting: Meeting) {
       <p class="when">{planner.dates.span(meeting.shared)}</p>
       <p class="outcome">{phrases.outcome(planner.records, meeting, planner.dates)}</p>
     </div>
+    <RowButton
+      label={if @is_undecided { "Decide" } else { "Change rule" }}
+      subject={phrases.title(planner.records, meeting.pair)}
+      is_primary={@is_undecided}
+      on.press={editing.open(:rule(meeting.pair, meeting.rule))}
+    />
   </li>
 }

@@ -12,7 +12,7 @@ pub const max_days_after = 230
 pub const max_length = 365
 
 pub type SeasonId = Int
-pub type Length = Int where 1 <= it <= max_length
+pub type Length = Int where 1 <= it <= max_length, "Give a number of days from 1 to 365."
 
 // A distance from Pascha in days, which is negative before it.
 pub type Offset = Int where -max_days_before <= it <= max_days_after

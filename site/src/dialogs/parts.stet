@@ -1,0 +1,52 @@
+// The frame and the fields that the dialogs share.
+import widgets/dialog
+import ../editing
+import ../seasons { Offset }
+
+// A click outside doesn't close it, since that would lose a form that's half filled.
+pub view FormDialog(title: Str, on.save, children: view()) {
+  <dialog.AlertDialog class="editor" aria-label={title} on.close={editing.close()}>
+    <form on.submit={on.save()}>
+      <h2>{title}</h2>
+      children()
+    </form>
+  </dialog.AlertDialog>
+}
+
+pub view Buttons(problem: Text?, can_remove: Bool, remove_label: Str = "Remove", on.remove) {
+  if problem is some(message) { <p class="alert danger" role="alert">{message}</p> }
+  <footer>
+    if can_remove {
+      <button type="button" class="ghost remove" on.click={on.remove()}>{remove_label}</button>
+    }
+    <button type="button" on.click={editing.close()}>"Cancel"</button>
+    <button class="primary">"Save"</button>
+  </footer>
+}
+
+pub type Side = before | after
+pub type Distance = Int where 0 <= it <= 999, "Give a number of days, with no sign."
+
+// A distance from Pascha, as it's typed.
+pub data OffsetEntry { days: Distance?, side: Side }
+
+pub fn OffsetEntry.new(offset: Offset) -> OffsetEntry {
+  OffsetEntry { days: offset.abs(), side: if offset < 0 { :before } else { :after } }
+}
+
+pub fn OffsetEntry.offset(self) -> Offset? {
+  count: Int = try @days
+  Offset.of(if @side == :before { -count } else { count })
+}
+
+pub const offset_limits: Text = "The movable cycle runs from {seasons.max_days_before} days before Pascha to {seasons.max_days_after} days after it."
+
+pub view OffsetFields(edit entry: OffsetEntry) {
+  <label>"Days from Pascha"<input inputmode="numeric" required value={edit @entry.days}/></label>
+  <label>
+    "Counted"
+    <select value={edit @entry.side}>
+      for side in Side.all { <option value={side.name}>"{side.name} Pascha"</option> }
+    </select>
+  </label>
+}

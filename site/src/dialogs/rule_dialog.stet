@@ -1,0 +1,67 @@
+// The dialog in which the scribe decides a meeting, or changes a rule.
+import widgets/toasts
+import ../calendar { Year }
+import ../editing
+import ../house { House }
+import ../phrases
+import ../plan { plan_year }
+import ../planner
+import ../rules { Pair, Rule }
+import ../words { Dates }
+import ./parts { Buttons, FormDialog }
+import ./ruling_fields { RulingEntry, RulingFields }
+
+pub view RuleDialog(pair: Pair, original: Rule?) {
+  var entry = original.map(rule => RulingEntry(rule.ruling)) else RulingEntry {}
+  var is_for_one_year = original?.only_in is not none
+  var problem: Text? = none
+
+  live year = original?.only_in else planner.year
+  live rule = @entry.ruling()
+    .map(ruling => Rule { pair, ruling, only_in: if @is_for_one_year { @year } else { none } })
+
+  fn save() {
+    written = @rule else {
+      @problem = parts.offset_limits
+      return
+    }
+
+    former = original
+    planner.change(house => house.revise_rule(former, written)) catch _ {
+      @problem = "One of these seasons has been removed in another tab."
+      return
+    }
+
+    editing.close()
+  }
+
+  fn remove() {
+    removed = original else return
+    planner.change(house => house.remove_rule(removed))
+    toasts.show("The rule is removed.")
+    editing.close()
+  }
+
+  <FormDialog title={phrases.title(planner.records, pair)} on.save={save()}>
+    <RulingFields pair={pair} entry={edit @entry}/>
+    <label><input type="checkbox" checked={edit @is_for_one_year}/>"In {@year} only"</label>
+    if @rule is some(rule) {
+      <div class="preview" role="status">
+        <p>{preview(planner.records, original, rule, @year)}</p>
+        if planner.records.rules.any(other => other.has_scope_of(rule) and other != original) {
+          <p>"This replaces another rule of the house for these two seasons."</p>
+        }
+      </div>
+    }
+    <Buttons problem={@problem} can_remove={original is not none} on.remove={remove()}/>
+  </FormDialog>
+}
+
+// Says what would come of the meeting if the rule were saved.
+fn preview(take trial: House, original: Rule?, rule: Rule, year: Year) -> Text {
+  trial.revise_rule(original, rule) catch _ { return "" }
+  dates = Dates { calendar: trial.calendar, year }
+  found = plan_year(trial, year).meetings.filter(meeting => meeting.pair == rule.pair)
+  if found.is_empty() { return "They don’t meet in {year}." }
+  "In {year}: {found.map(meeting => phrases.outcome(trial, meeting, dates)).join(" ")}"
+}

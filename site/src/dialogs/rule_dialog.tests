@@ -1,0 +1,72 @@
+import test_tabs { css, open_tab, role }
+import ../visits { go_to_year }
+
+with test_tabs
+
+const forerunner = "Birth of the Forerunner with Pentecost"
+
+test "deciding to combine two feasts lays copying before them" {
+  tab = open_tab("/")
+  tab.click("Decide: {forerunner}")
+  tab.type("Days of copying", "5")
+  tab.click("Save")
+  expect tab.count(css(".undecided")) == 0
+  expect tab.texts(css(".jobs h3"))[3] == forerunner
+  expect tab.texts(css(".jobs .when"))[3] == "Fr Ioasaph, 11–16 June (5 days of copying)"
+}
+
+test "a movable season is transferred for one year, and no other" {
+  tab = open_tab("/")
+  tab.click("Decide: {forerunner}")
+  tab.click("Transfer one of them")
+  tab.type("Transfer", "Pentecost")
+  tab.type("Days after", "3")
+  tab.click("In 2027 only")
+  expect tab.texts(css(".preview p")) == ["In 2027: Pentecost is transferred to 27 June – 3 July."]
+  tab.click("Save")
+  expect tab.is_visible("Pentecost, 27 June – 3 July, transferred from 20–26 June")
+
+  // Pascha falls on 2 May in 2032 as well.
+  go_to_year(tab, 2032)
+  expect tab.is_visible("Pentecost, 20–26 June") and tab.is_visible("Decide: {forerunner}")
+}
+
+test "an exception leaves the standing rule, until it's made the standing rule itself" {
+  tab = open_tab("/")
+  tab.click("Change rule: Annunciation with Great Lent")
+  tab.click("Sing both from the usual books")
+  tab.click("In 2027 only")
+  tab.click("Save")
+  expect tab.count(css(".jobs li")) == 2
+  go_to_year(tab, 2032)
+  expect tab.count(css(".jobs li")) == 3
+
+  go_to_year(tab, 2027)
+  tab.click("Change rule: Annunciation with Great Lent")
+  tab.click("In 2027 only")
+  tab.click("Combine them, with a booklet")
+  expect tab.has_text(css(".preview"), "replaces another rule")
+  tab.click("Save")
+  expect tab.is_visible("42 days at the desk in all")
+}
+
+test "without its rule, a transferred feast goes back to its date and awaits a decision" {
+  tab = open_tab("/")
+  tab.click("Change rule: St George with Great Lent")
+  tab.click("Remove")
+  expect tab.is_visible("St George, Friday 23 April") and tab.is_visible("2 for you to decide")
+}
+
+test "a rule that's unfinished, out of range or canceled changes nothing" {
+  tab = open_tab("/")
+  tab.click("Decide: {forerunner}")
+  tab.type("Days of copying", "0")
+  tab.click("Save")
+  tab.click("Transfer one of them")
+  tab.type("To", "a day counted from Pascha")
+  tab.type("Days from Pascha", "231")
+  tab.click("Save")
+  expect tab.has_text(role(:alert), "230 days after")
+  tab.press("escape")
+  expect tab.is_visible("1 for you to decide") and tab.is_disabled("Undo")
+}
