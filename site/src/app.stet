@@ -4,6 +4,7 @@ import widgets/toasts
 import widgets/tooltips
 import ./chart/chart { Chart }
 import ./dialogs/rule_dialog { RuleDialog }
+import ./dialogs/season_dialog { SeasonDialog }
 import ./editing
 import ./job_list { JobList }
 import ./meeting_list { MeetingList }
@@ -46,5 +47,7 @@ view OpenDialog() {
 
   match editor {
     :rule(pair, original) => <RuleDialog pair={pair} original={original}/>
+    :new_season(season) => <SeasonDialog key={season.id} season={season} is_new={true}/>
+    :season(season) => <SeasonDialog key={season.id} season={season} is_new={false}/>
   }
 }

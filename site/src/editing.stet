@@ -1,7 +1,8 @@
 // Which dialog is open.
 import ./rules { Pair, Rule }
+import ./seasons { Season }
 
-pub type Editor = rule(pair: Pair, original: Rule?)
+pub type Editor = rule(pair: Pair, original: Rule?) | new_season(Season) | season(Season)
 
 pub var editor: Editor? = none
 

@@ -57,6 +57,7 @@ pub fn House.save_season(edit self, season: Season) {
     none => @seasons.push(season)
   }
 
+  @retired.retain(other => other.id != season.id)
   @inherit_booklets(season)
 }
 

@@ -70,3 +70,23 @@ pub fn Season.proper_spans(self, alignment: Alignment) -> List<Span> {
     })
   }
 }
+
+// The days of the year on which a season of this cycle can be drawn.
+pub fn Alignment.extent(self, cycle: Cycle) -> Span {
+  match cycle {
+    :fixed => @calendar.year_span(@year)
+    :movable => Span.between(@pascha - max_days_before, @pascha + max_days_after)
+  }
+}
+
+// Returns a season that takes just these days in this year, and has no name or id yet.
+pub fn Alignment.season_over(self, span: Span, cycle: Cycle) -> Season? {
+  date = @calendar.date_of(span.first)
+  anchor: Anchor = match cycle {
+    :fixed => :date(date.month, date.day)
+    :movable => :pascha(try Offset.of(span.first - @pascha))
+  }
+
+  length = try Length.of(span.length())
+  if anchor.has_room_for(length) { Season { id: 0, name: "", anchor, length } } else { none }
+}

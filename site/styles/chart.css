@@ -146,6 +146,27 @@
   background: repeating-linear-gradient(90deg, var(--tint) 0 3px, transparent 0 6px) center / 100% 1.5px no-repeat;
 }
 
+/* Drawing a season */
+
+.ground { top: 0; bottom: 0; display: grid; cursor: crosshair }
+.cycle > :not(.ground) { pointer-events: none }
+.season { pointer-events: auto }
+
+.stroke {
+  top: 0;
+  bottom: 0;
+  z-index: 2;
+  outline: 1.5px dashed var(--tint);
+  background: color-mix(in srgb, var(--tint) 22%, transparent);
+
+  span { position: absolute; padding: 2px 6px; background: var(--tint); color: var(--leaf); white-space: nowrap }
+}
+
+/* A finger that drags scrolls the chart. */
+@media (hover: none) and (pointer: coarse) {
+  .hint { display: none }
+}
+
 /* The meetings */
 
 .met { --tint: var(--gold) }

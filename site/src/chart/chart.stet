@@ -63,6 +63,7 @@ pub view Chart() {
         <li class="ready">"Ready by"</li>
         <li class="resting">"No copying"</li>
       </ul>
+      <p class="hint">"Drag along either cycle to draw a season."</p>
       <div class="segmented" role="group" aria-label="Scale">
         for choice in Zoom.all {
           <button class="small" aria-pressed={choice == @zoom} on.click={@zoom = choice}>

@@ -1,10 +1,12 @@
 // The seasons of one cycle, as bars in lanes.
 import ../days { Day, Span }
+import ../editing
 import ../lanes
 import ../placing { Observance }
 import ../planner
 import ../seasons { Cycle }
 import ./scale { Stretch, Zoom }
+import ./sketch { Sketch }
 
 // `origin` is the day at the layer's left edge.
 pub view Layer(cycle: Cycle, origin: Day, zoom: Zoom) {
@@ -13,6 +15,7 @@ pub view Layer(cycle: Cycle, origin: Day, zoom: Zoom) {
     .sorted_by(placed => reach(placed, zoom).first)
   live packed = lanes.pack(@observances.map(placed => reach(placed, zoom)))
 
+  <Sketch key={planner.year} cycle={cycle} origin={origin}/>
   <div class="lanes" style.--lanes={@packed.count}>
     for i, placed in @observances key bar_key(placed) {
       <Bar placed={placed} origin={origin} lane={@packed.of[i]}/>
@@ -55,7 +58,12 @@ view Bar(placed: Observance, origin: Day, lane: Size) {
     <Stretch class="vacated" span={placed.proper} origin={origin} lane={lane}/>
   }
   <Stretch class="season" span={planner.shown.in_sight(@kept)} origin={origin} lane={lane}>
-    <button class="plain" aria-label={@description} data-tip={@description}>
+    <button
+      class="plain"
+      aria-label={@description}
+      data-tip={@description}
+      on.click={editing.open(:season(placed.season))}
+    >
       <span>{placed.season.name}</span>
     </button>
   </Stretch>

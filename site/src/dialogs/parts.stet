@@ -1,7 +1,14 @@
 // The frame and the fields that the dialogs share.
 import widgets/dialog
+import ../calendar { Month }
 import ../editing
 import ../seasons { Offset }
+import ../words { month_name }
+
+// What's wrong with a form, in words for the scribe.
+pub data Problem { message: Text }
+
+pub fn Problem.new(message: Str) -> Problem { Problem { message } }
 
 // A click outside doesn't close it, since that would lose a form that's half filled.
 pub view FormDialog(title: Str, on.save, children: view()) {
@@ -13,11 +20,11 @@ pub view FormDialog(title: Str, on.save, children: view()) {
   </dialog.AlertDialog>
 }
 
-pub view Buttons(problem: Text?, can_remove: Bool, remove_label: Str = "Remove", on.remove) {
+pub view Buttons(problem: Text?, can_remove: Bool, on.remove) {
   if problem is some(message) { <p class="alert danger" role="alert">{message}</p> }
   <footer>
     if can_remove {
-      <button type="button" class="ghost remove" on.click={on.remove()}>{remove_label}</button>
+      <button type="button" class="ghost remove" on.click={on.remove()}>"Remove"</button>
     }
     <button type="button" on.click={editing.close()}>"Cancel"</button>
     <button class="primary">"Save"</button>
@@ -47,6 +54,28 @@ pub view OffsetFields(edit entry: OffsetEntry) {
     "Counted"
     <select value={edit @entry.side}>
       for side in Side.all { <option value={side.name}>"{side.name} Pascha"</option> }
+    </select>
+  </label>
+}
+
+// A day of the house's calendar, as it's typed. A browser's date field only knows the civil one.
+pub data DateEntry { month: Month = 1, day: Int? = 1 }
+
+pub fn DateEntry.checked_day(self) -> Int {
+  number = @day else fail Problem("Give the day of the month.")
+  if not (1 <= number <= calendar.longest_month(@month)) {
+    fail Problem("{month_name(@month)} has no day {number}.")
+  }
+
+  number
+}
+
+pub view DateFields(edit entry: DateEntry) {
+  <label>"Day"<input inputmode="numeric" required value={edit @entry.day}/></label>
+  <label>
+    "Month"
+    <select value={edit @entry.month}>
+      for month in 1..=12 { <option value="{month}">{month_name(month)}</option> }
     </select>
   </label>
 }

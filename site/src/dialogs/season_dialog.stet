@@ -1,0 +1,70 @@
+// The dialog in which a season is named, dated or removed.
+import unicode
+import widgets/toasts
+import ../editing
+import ../planner
+import ../seasons { Anchor, Length, Season }
+import ./parts { Buttons, DateEntry, DateFields, FormDialog, OffsetEntry, OffsetFields, Problem }
+
+// A season stays in the cycle that it was drawn in, since its rules and booklets depend on that.
+pub view SeasonDialog(season: Season, is_new: Bool) {
+  var name: Text = season.name
+  var date = if season.anchor is :date(month, day) {
+    DateEntry { month, day }
+  } else {
+    DateEntry {}
+  }
+
+  var from_pascha = OffsetEntry(if season.anchor is :pascha(offset) { offset } else { 0 })
+  var length: Length? = season.length
+  var is_rest = season.is_rest
+  var problem: Text? = none
+
+  fn entered() -> Season {
+    trimmed = unicode.trim(@name)
+    if trimmed.is_empty() { fail Problem("Give the season a name.") }
+
+    days = @length else fail Problem("Say how many days it lasts.")
+    anchor: Anchor = match season.cycle() {
+      :fixed => :date(@date.month, @date.checked_day())
+      :movable => :pascha(@from_pascha.offset() else fail Problem(parts.offset_limits))
+    }
+
+    if not anchor.has_room_for(days) { fail Problem(parts.offset_limits) }
+
+    Season { id: season.id, name: trimmed, anchor, length: days, is_rest: @is_rest }
+  }
+
+  <FormDialog
+    title={if is_new { "A new {season.cycle().name} season" } else { season.name }}
+    on.save={save(entered(), is_new) catch found { @problem = found.message }}
+  >
+    <label>"Name"<input autofocus autocomplete="off" value={edit @name}/></label>
+    <div class="fields">
+      match season.cycle() {
+        :fixed => <DateFields entry={edit @date}/>
+        :movable => <OffsetFields entry={edit @from_pascha}/>
+      }
+      <label>"Length in days"<input inputmode="numeric" required value={edit @length}/></label>
+    </div>
+    <label><input type="checkbox" checked={edit @is_rest}/>"Nobody copies on these days"</label>
+    <Buttons problem={@problem} can_remove={not is_new} on.remove={remove(season)}/>
+  </FormDialog>
+}
+
+fn save(season: Season, is_new: Bool) {
+  planner.change(house => {
+    // A new season's id is chosen only now, since another tab may have added one meanwhile.
+    house.save_season(Season { ..season, id: if is_new { house.unused_id() } else { season.id } })
+  }) catch _ {
+    fail Problem("Another season already has that name.")
+  }
+
+  editing.close()
+}
+
+fn remove(season: Season) {
+  planner.change(house => house.remove_season(season.id))
+  toasts.show("{season.name} is removed, with its rules. Its booklets stay on the shelf.")
+  editing.close()
+}

@@ -1,0 +1,53 @@
+import test_tabs { css, open_tab, role, wait }
+
+with test_tabs
+
+const charalambos = "St Charalambos, Wednesday 10 February"
+
+test "a season can be redated, and made a time of rest" {
+  tab = open_tab("/")
+  tab.click(charalambos)
+  tab.type("Month", "April")
+  tab.type("Day", "12")
+  tab.type("Length in days", "2")
+  tab.click("Nobody copies on these days")
+  tab.click("Save")
+  expect tab.is_visible("St Charalambos, 12–13 April")
+  expect tab.texts(css(".jobs .when"))[2] == "Fr Ioasaph, 1–23 April (18 days of copying)"
+}
+
+test "a season's mistakes are explained, and nothing is saved" {
+  tab = open_tab("/")
+  tab.click(charalambos)
+  for (name, day, problem) in [
+    (" ", "10", "Give the season a name."),
+    ("st george", "10", "Another season already has that name."),
+    ("St Cassian", "30", "February has no day 30."),
+  ] {
+    tab.type("Name", name)
+    tab.type("Day", day)
+    tab.click("Save")
+    expect tab.texts(css("dialog .alert")) == [problem]
+  }
+
+  tab.click("Cancel")
+  tab.click("All Saints, Sunday 27 June")
+  tab.type("Length in days", "176")
+  tab.click("Save")
+  expect tab.has_text(role(:alert), "230 days after")
+  tab.click("Cancel")
+  expect tab.is_disabled("Undo")
+}
+
+test "a season that's saved after another tab removed it comes back, with its booklets" {
+  (one, other) = (open_tab("/"), open_tab("/"))
+  for tab in [one, other] { tab.click("Bright Week, 2–8 May") }
+  other.click("Remove")
+  expect other.count(css(".meetings li")) == 4
+  wait(1s)
+  one.type("Name", "Renewal Week")
+  one.click("Save")
+  one.reload()
+  one.click("Decide: St John the Theologian with Renewal Week")
+  expect one.has_text(css(".preview"), "The booklet is on the shelf.")
+}
