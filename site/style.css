@@ -1,4 +1,5 @@
 @import "stet/look";
+@import "./styles/years.css";
 @import "./styles/chart.css";
 @import "./styles/lists.css";
 @import "./styles/dialogs.css";
@@ -54,25 +55,3 @@ h1, h2, h3 { font-family: var(--font-heading); letter-spacing: 0 }
   h1 span { color: var(--tint) }
   p { margin: 0; color: var(--faded-ink) }
 }
-
-.year-bar { display: flex; flex-wrap: wrap; align-items: center; gap: 0.5rem 1.25rem }
-
-.year-picker {
-  display: flex;
-  align-items: center;
-
-  input {
-    width: 2.7em;
-    height: auto;
-    padding: 0;
-    border-color: transparent;
-    background: none;
-    box-shadow: none;
-    font: 500 2.75rem/1.15 var(--font-heading);
-    text-align: center;
-  }
-
-  input:hover { border-color: var(--ruling) }
-}
-
-.pascha-date h2 { color: var(--cinnabar); font-size: 1.45rem; font-weight: 500 }

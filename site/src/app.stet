@@ -3,6 +3,7 @@ import widgets/shortcuts
 import widgets/toasts
 import widgets/tooltips
 import ./chart/chart { Chart }
+import ./dialogs/pascha_dialog { PaschaDialog }
 import ./dialogs/rule_dialog { RuleDialog }
 import ./dialogs/season_dialog { SeasonDialog }
 import ./editing
@@ -49,5 +50,6 @@ view OpenDialog() {
     :rule(pair, original) => <RuleDialog pair={pair} original={original}/>
     :new_season(season) => <SeasonDialog key={season.id} season={season} is_new={true}/>
     :season(season) => <SeasonDialog key={season.id} season={season} is_new={false}/>
+    :pascha(year) => <PaschaDialog key={year} year={year}/>
   }
 }

@@ -16,3 +16,14 @@ test "changing the year changes Pascha" {
   go_to_year(tab, 1700)
   expect tab.is_disabled("Previous year")
 }
+
+test "the strip of years says what each leaves to do, and leads to it" {
+  tab = open_tab("/")
+  expect tab.is_visible("2027: Pascha on 2 May, 1 to decide, 3 to copy")
+
+  // Here St Charalambos is in the Publican's Week, and St George is on the Sunday of Thomas.
+  tab.click("2028: Pascha on 16 April, 1 to decide, 2 to copy")
+  expect tab.texts(css(".jobs h3"))
+    == ["Hypapante with Publican’s Week", "Annunciation with Great Lent"]
+  expect tab.texts(css(".year-strip [aria-pressed=true] b")) == ["1", "2"]
+}

@@ -1,6 +1,7 @@
 // How a house's rules and meetings are put into words.
 import ./house { House }
 import ./meetings { Meeting }
+import ./paschalion { reckoned }
 import ./rules { Pair }
 import ./words { Dates }
 
@@ -16,5 +17,13 @@ pub fn outcome(house: House, meeting: Meeting, dates: Dates) -> Text {
     :combined(_) => "Combined. There is no booklet yet."
     :usual_books => "Both are sung from the usual books."
     :transferred(season, to) => "{house.name_of(season)} is transferred to {dates.span(to)}."
+  }
+}
+
+pub fn pascha_source(house: House, dates: Dates) -> Text {
+  match house.paschalion.entered(dates.year) {
+    none => "Reckoned by the page"
+    some(day) if day == reckoned(dates.year) => "Entered by the scribe"
+    some(_) => "Entered, though the reckoning gives {dates.date(reckoned(dates.year))}"
   }
 }

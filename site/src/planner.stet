@@ -10,6 +10,9 @@ import ./plan { plan_year }
 import ./sample { sample_house }
 import ./words { Dates }
 
+// The full moons of Pascha repeat after this many years.
+const lunar_cycle = 19
+
 live saved = storage.slot(
   "house",
   sample_house(),
@@ -27,8 +30,18 @@ pub live is_unreadable = @saved.is_unreadable
 pub live can_undo = @history.can_undo()
 pub live can_redo = @history.can_redo()
 pub live shown = plan_year(@records, @year)
-pub live dates = Dates { calendar: @records.calendar, year: @year }
+pub live dates = dates_in(@year)
 pub live current_year = nearest_year(@records.calendar.date_of(@today).year)
+
+// These turn a whole cycle at a time, so that they stay still while one of them is chosen.
+live first_nearby = @year - (@year - (@current_year - 1)).floor_mod(lunar_cycle)
+
+pub live nearby_years =
+  List.filled_by(lunar_cycle, i => @first_nearby + i).filter_map(number => Year.of(number))
+
+pub fn dates_in(understood: Year) -> Dates {
+  Dates { calendar: @records.calendar, year: understood }
+}
 
 fn local_date() -> time.Date { locale.local_date(Clock.now()) else time.date(Clock.now()) }
 

@@ -1,7 +1,10 @@
 // The controls that change the year, and that year's date of Pascha.
 import icons { Icon }
 import ./calendar
+import ./editing
+import ./phrases
 import ./planner
+import ./year_strip { YearStrip }
 
 pub view YearBar() {
   <section class="year-bar" aria-label="Choose a year">
@@ -35,6 +38,13 @@ pub view YearBar() {
     </div>
     <div class="pascha-date">
       <h2>"Pascha, {planner.dates.date(planner.shown.pascha)}"</h2>
+      <p>
+        "{planner.records.calendar.label}. {phrases.pascha_source(planner.records, planner.dates)}."
+      </p>
+      <button class="link" on.click={editing.open(:pascha(planner.year))}>
+        "Enter Pascha’s date"
+      </button>
     </div>
+    <YearStrip/>
   </section>
 }

@@ -1,0 +1,31 @@
+import test_tabs { css, open_tab }
+
+with test_tabs
+
+test "the movable cycle follows the date that the scribe enters, until that's removed" {
+  tab = open_tab("/")
+  tab.click("Enter Pascha’s date")
+  tab.type("Day", "25")
+  tab.type("Month", "April")
+  tab.click("Save")
+  expect tab.is_visible("Pascha, 25 April") and tab.is_visible("Pentecost, 13–19 June")
+  expect tab.has_text(css(".pascha-date"), "Entered, though the reckoning gives 2 May")
+
+  tab.click("Enter Pascha’s date")
+  tab.click("Remove")
+  expect tab.is_visible("Pascha, 2 May") and tab.is_visible("Pentecost, 20–26 June")
+}
+
+test "a date that can't be Pascha is explained" {
+  tab = open_tab("/")
+  tab.click("Enter Pascha’s date")
+  for (day, problem) in [
+    ("3", "Pascha is a Sunday, but 3 May 2027 is a Monday."),
+    ("9", "Pascha must fall within 4 April – 8 May."),
+    ("32", "May has no day 32."),
+  ] {
+    tab.type("Day", day)
+    tab.click("Save")
+    expect tab.texts(css("dialog .alert")) == [problem]
+  }
+}
