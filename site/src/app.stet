@@ -2,13 +2,12 @@
 import widgets/shortcuts
 import widgets/toasts
 import widgets/tooltips
+import ./books/books { Books }
 import ./chart/chart { Chart }
 import ./dialogs/pascha_dialog { PaschaDialog }
 import ./dialogs/rule_dialog { RuleDialog }
 import ./dialogs/season_dialog { SeasonDialog }
 import ./editing
-import ./job_list { JobList }
-import ./meeting_list { MeetingList }
 import ./planner
 import ./toolbar { Toolbar }
 import ./year_bar { YearBar }
@@ -36,7 +35,7 @@ view Page() {
     }
     <YearBar/>
     <Chart/>
-    <div class="agenda"><MeetingList/><JobList/></div>
+    <Books/>
     <OpenDialog/>
     <toasts.ToastList/>
     <tooltips.Tooltips/>

@@ -1,13 +1,12 @@
 // The combinations that have no booklet yet, and when each is to be copied.
 import icons { Icon }
-import widgets/toasts
+import ./books/shelf
 import ./copying { Job }
 import ./marks { PairName }
 import ./phrases
 import ./planner
 import ./progress { tone }
 import ./row_button { RowButton }
-import ./rules { Pair }
 import ./words { day_count }
 
 pub view JobList() {
@@ -61,12 +60,7 @@ view JobEntry(job: Job) {
     <RowButton
       label="Mark as made"
       subject={phrases.title(planner.records, @booklet.pair)}
-      on.press={mark_made(@booklet.pair)}
+      on.press={shelf.mark_made(@booklet.pair)}
     />
   </li>
-}
-
-fn mark_made(pair: Pair) {
-  planner.change(house => house.mark_made(pair))
-  toasts.show("{phrases.title(planner.records, pair)} is on the shelf.", kind: :success)
 }

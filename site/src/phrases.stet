@@ -2,11 +2,28 @@
 import ./house { House }
 import ./meetings { Meeting }
 import ./paschalion { reckoned }
-import ./rules { Pair }
-import ./words { Dates }
+import ./rules { Pair, Rule }
+import ./words { Dates, day_count }
 
 pub fn title(house: House, pair: Pair) -> Text {
   "{house.name_of(pair.fixed)} with {house.name_of(pair.movable)}"
+}
+
+pub fn ruling(house: House, rule: Rule) -> Text {
+  match rule.ruling {
+    :combine(days) => "Combine, with a booklet that takes {day_count(days)} to copy"
+    :usual_books => "Sing both from the usual books"
+    :transfer(mover, destination) => {
+      staying = house.name_of(rule.pair.id_in(mover.other()))
+      place = match destination {
+        :before(gap) => "{day_count(gap)} before {staying}"
+        :after(gap) => "{day_count(gap)} after {staying}"
+        :pascha(offset) => words.from_pascha(offset)
+      }
+
+      "Transfer {house.name_of(rule.pair.id_in(mover))} to {place}"
+    }
+  }
 }
 
 pub fn outcome(house: House, meeting: Meeting, dates: Dates) -> Text {

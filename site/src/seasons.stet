@@ -20,6 +20,10 @@ pub type Offset = Int where -max_days_before <= it <= max_days_after
 pub type Cycle = fixed | movable
 pub Cycle is Json
 
+pub fn Cycle.other(self) -> Cycle {
+  if self == :fixed { :movable } else { :fixed }
+}
+
 // What a season's first day is tied to.
 pub type Anchor = date(month: Month, day: Int) | pascha(offset: Offset)
 

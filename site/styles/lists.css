@@ -79,3 +79,18 @@ section > header {
 .jobs:focus { outline: none }
 .jobs .status { margin-top: 0.2rem; white-space: normal }
 .note { margin-top: 0.6rem; color: var(--faded-ink) }
+
+[role="tabpanel"] { min-height: 24rem }
+.pair-picker select { width: auto; max-width: 100% }
+.pair-picker i { align-self: center }
+
+.ledger {
+  --background: var(--leaf);
+
+  padding: 0 0.85rem;
+  border: 1px solid var(--ruling);
+  border-radius: var(--radius);
+  background: var(--leaf);
+
+  td, tbody th { white-space: normal; overflow-wrap: anywhere }
+}

@@ -76,8 +76,7 @@ pub view RulingFields(pair: Pair, edit entry: RulingEntry) {
 }
 
 view TransferFields(pair: Pair, edit entry: RulingEntry) {
-  live staying =
-    planner.records.name_of(if @entry.mover == :fixed { pair.movable } else { pair.fixed })
+  live staying = planner.records.name_of(pair.id_in(@entry.mover.other()))
 
   <div class="fields">
     <label>

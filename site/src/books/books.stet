@@ -1,0 +1,36 @@
+// The tabs under the chart.
+import widgets/tabs
+import ../job_list { JobList }
+import ../meeting_list { MeetingList }
+import ./rule_book { RuleBook }
+import ./season_book { SeasonBook }
+import ./shelf { Shelf }
+
+table Book | title: Str {
+  work     | "The year’s work"
+  seasons  | "Seasons"
+  rules    | "House rules"
+  shelf    | "Shelf"
+}
+
+pub view Books() {
+  var open = Book.work
+
+  <tabs.Tabs
+    id="books"
+    aria-label="The house’s books"
+    items={Book.all}
+    selected={@open}
+    on.select={@open = value}
+  >
+    view label(book) { {book.title} }
+  </tabs.Tabs>
+  <tabs.Panel id="books">
+    match @open {
+      :work => <div class="agenda"><MeetingList/><JobList/></div>
+      :seasons => <SeasonBook/>
+      :rules => <RuleBook/>
+      :shelf => <Shelf/>
+    }
+  </tabs.Panel>
+}

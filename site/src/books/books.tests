@@ -1,0 +1,62 @@
+import test_tabs { BrowserTab, css, open_tab }
+
+with test_tabs
+
+// Returns the cells that follow the one with this text.
+fn cells_after(tab: BrowserTab, first: Str, count: Size) -> List<Text> {
+  cells = tab.texts(css("tbody :is(td, th)"))
+  at = cells.find(first) else return []
+  cells[at + 1..at + 1 + count]
+}
+
+fn pick(tab: BrowserTab, fixed: Str, movable: Str, button: Str) {
+  tab.type("A fixed season", fixed)
+  tab.type("A movable season", movable)
+  tab.click(button)
+}
+
+test "the seasons are listed, and one can be added without the pointer" {
+  tab = open_tab("/")
+  tab.click("Seasons")
+  expect cells_after(tab, "Great Lent", 2) == ["48 days before Pascha", "40 days"]
+  expect cells_after(tab, "Nativity", 2) == ["25 December", "7 days, no copying"]
+  tab.click("Add a movable season")
+  tab.type("Name", "Akathist")
+  tab.type("Days from Pascha", "15")
+  tab.type("Counted", "before Pascha")
+  tab.click("Save")
+  expect tab.is_visible("Akathist, Saturday 17 April")
+}
+
+test "a rule can be written years before it's needed" {
+  tab = open_tab("/")
+  tab.click("House rules")
+  expect cells_after(tab, "St George with Great Lent", 3)
+    == ["Transfer St George to 1 day after Pascha", "Every year", "2027"]
+
+  // Pascha is on 8 April in 2029, so the Ascension's nine days begin on 17 May.
+  expect cells_after(tab, "Sts Constantine & Helen with Ascension", 3)
+    == ["Combine, with a booklet that takes 14 days to copy", "Every year", "2029"]
+
+  pick(tab, "Nativity", "Pentecost", "Write a rule")
+  tab.click("Transfer one of them")
+  tab.type("To", "before Pentecost")
+  tab.click("In 2027 only")
+  tab.click("Save")
+  expect cells_after(tab, "Nativity with Pentecost", 3)
+    == ["Transfer Nativity to 1 day before Pentecost", "2027 only", "Not in 100 years"]
+  tab.click("Change: Nativity with Pentecost, 2027 only")
+  tab.click("Remove")
+  expect cells_after(tab, "Nativity with Pentecost", 3).is_empty()
+}
+
+test "the shelf decides what's copied" {
+  tab = open_tab("/")
+  tab.click("Shelf")
+  for _ in 0..2 { pick(tab, "St George", "Bright Week", "Put on the shelf") }
+  expect tab.count("Take off: St George with Bright Week") == 1
+  tab.click("Take off: St John the Theologian with Bright Week")
+  expect cells_after(tab, "Forty Martyrs with Great Lent", 1) == ["2028"]
+  tab.click("The year’s work")
+  expect tab.texts(css(".jobs h3"))[2..] == ["St John the Theologian with Bright Week"]
+}

@@ -1,0 +1,72 @@
+// The booklets that have been made.
+import fields
+import extra/data_table { column }
+import widgets/toasts
+import ../outlook
+import ../phrases
+import ../planner
+import ../row_button { RowButton }
+import ../rules { Pair }
+import ./pairs { PairPicker, YearLink }
+
+pub data BookletRow { index: Int, title: Text, next: Int? }
+pub BookletRow is fields.Fields
+
+pub view Shelf() {
+  live next = outlook.next_meetings(planner.records, planner.today)
+  live rows = List.filled_by(planner.records.made.size, index => {
+    pair = planner.records.made[index]
+    BookletRow { index, title: phrases.title(planner.records, pair), next: @next.get(pair) }
+  })
+
+  live columns = [
+    column("title", "Booklet"),
+    column("next", "Next meeting", width: 160),
+    data_table.actions_column("Actions", width: 100),
+  ]
+  live table = data_table.table(
+    @rows,
+    row => "{row.index} {row.title}",
+    @columns,
+    default_sort: "title",
+    is_paged: false,
+  )
+
+  <section>
+    <header>
+      <h2>"Booklets already made"</h2>
+      <PairPicker button="Put on the shelf" on.pick={mark_made(value)}/>
+    </header>
+    <data_table.Table
+      class="ledger"
+      table={@table}
+      label="Booklets"
+      empty="The shelf is empty. Add any booklets that the house already has."
+    >
+      view cell(row, field) {
+        match field {
+          "next" => <YearLink year={row.next}/>
+          "actions" => <RowButton
+            label="Take off"
+            subject={row.title}
+            on.press={take_off(planner.records.made[row.index])}
+          />
+          else => "{row.title}"
+        }
+      }
+    </data_table.Table>
+    <p class="note">
+      "A booklet on the shelf is never scheduled. Take one off only if it was marked by mistake, or is lost."
+    </p>
+  </section>
+}
+
+pub fn mark_made(pair: Pair) {
+  planner.change(house => house.mark_made(pair))
+  toasts.show("{phrases.title(planner.records, pair)} is on the shelf.", kind: :success)
+}
+
+fn take_off(pair: Pair) {
+  planner.change(house => house.mark_lost(pair))
+  toasts.show("{phrases.title(planner.records, pair)} is off the shelf.")
+}
