@@ -8,7 +8,7 @@ import ./seasons { Length }
 pub data Booklet { pair: Pair, copying_days: Length, first_sung: Day, due: Day }
   where due <= first_sung
 
-pub type RehearsalDays = Int where 0 <= it <= 365
+pub type RehearsalDays = Int where 0 <= it <= 365, "Give a number of days from 0 to 365."
 
 // `meetings` is in order of date, so a combination that comes twice is wanted for the first time.
 pub fn wanted(meetings: [Meeting], made: [Pair], rehearsal_days: RehearsalDays) -> List<Booklet> {

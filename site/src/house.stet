@@ -25,9 +25,7 @@ pub House is Json
 pub data NameTaken {}
 pub data NoSuchSeason {}
 
-pub fn is_same_name(one: Str, other: Str) -> Bool {
-  unicode.name_key(one) == unicode.name_key(other)
-}
+fn is_same_name(one: Str, other: Str) -> Bool { unicode.name_key(one) == unicode.name_key(other) }
 
 pub fn House.alignment(self, year: Year) -> Alignment {
   Alignment { calendar: @calendar, year, pascha: @paschalion.pascha(year) }
@@ -106,6 +104,11 @@ pub fn House.mark_made(edit self, pair: Pair) {
 }
 
 pub fn House.mark_lost(edit self, pair: Pair) { @made.retain(other => other != pair) }
+
+pub fn House.add_scribe(edit self, name: Str) {
+  if @scribes.any(other => is_same_name(other, name)) { fail NameTaken {} }
+  @scribes.push(name)
+}
 
 // Reads a saved house. It may have been edited by hand, so its ids are checked too.
 pub fn from_json(text: Str) -> House? {

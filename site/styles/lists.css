@@ -84,13 +84,17 @@ section > header {
 .pair-picker select { width: auto; max-width: 100% }
 .pair-picker i { align-self: center }
 
-.ledger {
-  --background: var(--leaf);
-
-  padding: 0 0.85rem;
+.leaf, .ledger {
+  padding: 0.85rem;
   border: 1px solid var(--ruling);
   border-radius: var(--radius);
   background: var(--leaf);
+}
+
+.ledger {
+  --background: var(--leaf);
+
+  padding-block: 0;
 
   td, tbody th { white-space: normal; overflow-wrap: anywhere }
 }

@@ -3,14 +3,16 @@ import widgets/tabs
 import ../job_list { JobList }
 import ../meeting_list { MeetingList }
 import ./rule_book { RuleBook }
+import ./scriptorium { Scriptorium }
 import ./season_book { SeasonBook }
 import ./shelf { Shelf }
 
-table Book | title: Str {
-  work     | "The year’s work"
-  seasons  | "Seasons"
-  rules    | "House rules"
-  shelf    | "Shelf"
+table Book    | title: Str {
+  work        | "The year’s work"
+  seasons     | "Seasons"
+  rules       | "House rules"
+  shelf       | "Shelf"
+  scriptorium | "Scriptorium"
 }
 
 pub view Books() {
@@ -31,6 +33,7 @@ pub view Books() {
       :seasons => <SeasonBook/>
       :rules => <RuleBook/>
       :shelf => <Shelf/>
+      :scriptorium => <Scriptorium/>
     }
   </tabs.Panel>
 }

@@ -1,0 +1,90 @@
+// Who copies, how early the choir needs its booklets, and which calendar the house keeps.
+import unicode
+import ../booklets { RehearsalDays }
+import ../calendar { Calendar }
+import ../planner
+import ../row_button { RowButton }
+
+pub view Scriptorium() {
+  <div class="agenda"><Scribes/><Customs/></div>
+}
+
+view Scribes() {
+  var typed = ""
+  var is_taken = false
+
+  fn add_scribe() {
+    name: Text = unicode.trim(@typed)
+    planner.change(house => house.add_scribe(name)) catch _ {
+      @is_taken = true
+      return
+    }
+
+    @typed = ""
+  }
+
+  <section>
+    <header>
+      <h2>"Scribes"</h2><p>"Each copies one booklet at a time, and never on a Sunday."</p>
+    </header>
+    <div class="leaf stack">
+      if planner.records.scribes.is_empty() {
+        <p>"Nothing can be copied until you add a scribe."</p>
+      }
+      <ul class="list scribes" tabindex="-1">
+        for i, name in planner.records.scribes key "{i} {name}" {
+          <li>
+            <div>{name}</div>
+            <RowButton label="Remove" subject={name} on.press={remove_scribe(name)}/>
+          </li>
+        }
+      </ul>
+      <form class="row" on.submit={add_scribe()}>
+        <label>"Another scribe"<input value={edit @typed} on.input={@is_taken = false}/></label>
+        <button disabled={unicode.trim(@typed).is_empty()}>"Add"</button>
+      </form>
+      if @is_taken {
+        <p class="alert danger" role="alert">"The house already has a scribe of that name."</p>
+      }
+    </div>
+  </section>
+}
+
+view Customs() {
+  <section>
+    <header><h2>"Customs"</h2></header>
+    <div class="leaf stack">
+      <label>
+        "Days for rehearsal"
+        <input
+          aria-label="Days for rehearsal"
+          inputmode="numeric"
+          value={planner.records.rehearsal_days}
+          on.change={set_rehearsal(value)}
+        />
+        <small>"A booklet is due this many days before it is first sung."</small>
+      </label>
+      <label>
+        "Calendar"
+        <select
+          aria-label="Calendar"
+          value={planner.records.calendar}
+          on.change={set_calendar(value)}
+        >
+          for choice in Calendar.all { <option value={choice.name}>{choice.label}</option> }
+        </select>
+        <small>
+          "Every date on this page is by this calendar. Today is {planner.dates.date(planner.today)}."
+        </small>
+      </label>
+    </div>
+  </section>
+}
+
+fn remove_scribe(name: Str) {
+  planner.change(house => house.scribes.retain(other => other != name))
+}
+
+fn set_rehearsal(days: RehearsalDays) { planner.change(house => house.rehearsal_days = days) }
+
+fn set_calendar(chosen: Calendar) { planner.change(house => house.calendar = chosen) }
