@@ -1,4 +1,5 @@
 // A monastery's year planner, which slides the cycle of Pascha over the fixed feasts.
+import widgets/dialog
 import widgets/shortcuts
 import widgets/toasts
 import widgets/tooltips
@@ -37,6 +38,7 @@ view Page() {
     <Chart/>
     <Books/>
     <OpenDialog/>
+    <dialog.ConfirmDialog/>
     <toasts.ToastList/>
     <tooltips.Tooltips/>
   </main>

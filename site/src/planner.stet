@@ -27,6 +27,7 @@ pub var year: Year = nearest_year(local_date().year)
 
 pub live records = @saved.value
 pub live is_unreadable = @saved.is_unreadable
+pub live is_sample = @records == sample_house()
 pub live can_undo = @history.can_undo()
 pub live can_redo = @history.can_redo()
 pub live shown = plan_year(@records, @year)

@@ -4,9 +4,10 @@ import ../booklets { RehearsalDays }
 import ../calendar { Calendar }
 import ../planner
 import ../row_button { RowButton }
+import ./records { Records }
 
 pub view Scriptorium() {
-  <div class="agenda"><Scribes/><Customs/></div>
+  <div class="agenda"><Scribes/><Customs/><Records/></div>
 }
 
 view Scribes() {
