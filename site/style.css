@@ -3,6 +3,7 @@
 @import "./styles/chart.css";
 @import "./styles/lists.css";
 @import "./styles/dialogs.css";
+@import "./styles/print.css";
 
 @palette { color: #a5311f; gray: warm }
 
@@ -19,6 +20,12 @@
   --parchment: light-dark(#f3ead6, #191511);
   --leaf: light-dark(#fdf9ee, #241e18);
   --ruling: light-dark(#dccdab, #453a2d);
+
+  --background: var(--leaf);
+  --secondary: light-dark(#e9dcbe, #3a3025);
+  --muted: light-dark(#ece1c7, #30281f);
+  --accent: light-dark(#e6d7b4, #40352a);
+  --border: var(--ruling);
 
   --font-heading: "Iowan Old Style", "Palatino Linotype", Palatino, Georgia, "Liberation Serif", serif;
   --font-sans: Seravek, "Segoe UI", "Liberation Sans", system-ui, sans-serif;

@@ -24,7 +24,12 @@ view Page() {
         <h1>
           <span class="fixed">"Fixed"</span>" and "<span class="movable">"Movable"</span>" Feasts"
         </h1>
-        <p>"Where the two cycles meet, and when each chant booklet must be ready."</p>
+        <p>
+          "Where the two cycles meet, and when each chant booklet must be ready. "
+          if planner.is_sample {
+            <i class="sample-note">"This is a sample house. Start your own under Scriptorium."</i>
+          }
+        </p>
       </hgroup>
       <Toolbar/>
     </header>

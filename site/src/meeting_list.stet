@@ -22,11 +22,6 @@ pub view MeetingList() {
         <MeetingEntry number={i + 1} meeting={meeting}/>
       }
     </ol>
-    if planner.is_sample {
-      <p class="note sample-note">
-        "This is a sample house. Change it to suit yours, or start an empty one under Scriptorium."
-      </p>
-    }
   </section>
 }
 

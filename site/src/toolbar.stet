@@ -1,15 +1,17 @@
 // The commands that apply to the whole page, with their buttons and their keys.
 import icons { Icon }
 import widgets/shortcuts
+import ./chart/chart
 import ./planner
 
-pub type Command = previous_year | next_year | undo | redo
+pub type Command = previous_year | next_year | undo | redo | print
 
 pub const commands: List<shortcuts.Command<Command>> = [
   shortcuts.Command { id: Command.previous_year, label: "Previous year", keys: "[" },
   shortcuts.Command { id: Command.next_year, label: "Next year", keys: "]" },
   shortcuts.Command { id: Command.undo, label: "Undo", keys: "mod+z" },
   shortcuts.Command { id: Command.redo, label: "Redo", keys: "mod+shift+z" },
+  shortcuts.Command { id: Command.print, label: "Print", keys: "mod+p" },
 ]
 
 pub fn run(command: Command) {
@@ -18,6 +20,7 @@ pub fn run(command: Command) {
     :next_year => planner.show_year(planner.year + 1)
     :undo => planner.undo_change()
     :redo => planner.redo_change()
+    :print => chart.print()
   }
 }
 
@@ -29,5 +32,6 @@ pub view Toolbar() {
     <button class="ghost" disabled={not planner.can_redo} on.click={run(:redo)}>
       <Icon name={icons.redo_2}/>"Redo"
     </button>
+    <button class="ghost" on.click={run(:print)}><Icon name={icons.printer}/>"Print"</button>
   </div>
 }

@@ -43,6 +43,9 @@
   .year { --glide: 0s }
 }
 
+/* A name stays in sight for as long as what it names does. */
+.month b, .desk b, .season span { position: sticky; left: 0; display: block; width: fit-content }
+
 /* The rulers */
 
 .ruler { position: relative; color: var(--faded-ink) }
@@ -53,7 +56,7 @@
   height: 100%;
   box-shadow: -1px 0 var(--ruling);
 
-  b { display: block; padding: 5px 7px; color: var(--lapis); font: 600 15px var(--font-heading) }
+  b { padding: 5px 7px; color: var(--lapis); font: 600 15px var(--font-heading) }
 }
 
 .tick {
@@ -125,6 +128,11 @@
 .season button {
   position: absolute;
   inset: 0;
+  display: flex;
+  align-items: start;
+  justify-content: start;
+  width: 100%;
+  height: 100%;
   min-height: 0;
   padding: 0;
   border-radius: 3px;
@@ -133,12 +141,13 @@
   color: var(--tint);
   font: inherit;
 
-  span { position: absolute; left: 0; white-space: nowrap }
+  span { flex: none; white-space: nowrap }
+  &:has(.flipped) { justify-content: end }
   &:hover span { text-decoration: underline }
 }
 
-.fixed .season span { bottom: 100% }
-.movable .season span { top: 100%; padding-top: 1px }
+.fixed .season span { margin-top: -16px }
+.movable .season span { margin-top: 12px; padding-top: 1px }
 
 .vacated { border: 1px solid var(--tint); border-radius: 3px; background: var(--leaf) }
 
@@ -200,7 +209,7 @@
   position: relative;
   border-top: 1px solid var(--ruling);
 
-  b { position: sticky; left: 0; display: block; width: fit-content; padding: 4px 8px 0; font: italic 14px/14px var(--font-heading) }
+  b { padding: 4px 8px 0; font: italic 14px/14px var(--font-heading) }
   .lanes { height: calc(max(var(--lanes), 1) * var(--lane-height) + 2px) }
   .lanes > .stretch { top: calc(var(--lane) * var(--lane-height) + 15px); height: 12px }
 }

@@ -82,6 +82,8 @@ section > header {
 
 [role="tabpanel"] { min-height: 24rem }
 .pair-picker select { width: auto; max-width: 100% }
+[role="tablist"] { flex-wrap: wrap }
+.leaf form > button { align-self: end }
 .pair-picker i { align-self: center }
 
 .leaf, .ledger {
@@ -92,9 +94,13 @@ section > header {
 }
 
 .ledger {
-  --background: var(--leaf);
-
+  margin-inline: 0;
   padding-block: 0;
 
   td, tbody th { white-space: normal; overflow-wrap: anywhere }
+}
+
+@media (max-width: 34rem) {
+  .entries li { grid-template-columns: auto minmax(0, 1fr) }
+  .entries li > button { grid-column: 2; justify-self: start }
 }

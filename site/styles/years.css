@@ -59,7 +59,7 @@
 }
 
 /* Pascha is a red egg on a thread, a pixel higher for each day that it's later. */
-.lateness { position: relative; width: 1px; background: var(--ruling) }
+.lateness { position: relative; height: 100%; width: 1px; background: var(--ruling) }
 
 .lateness::after {
   content: "";

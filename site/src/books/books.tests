@@ -60,3 +60,12 @@ test "the shelf decides what's copied" {
   tab.click("The year’s work")
   expect tab.texts(css(".jobs h3"))[2..] == ["St John the Theologian with Bright Week"]
 }
+
+test "every tab fits a phone" {
+  tab = open_tab("/")
+  tab.resize(360, 740)
+  for book in Book.all {
+    tab.click(book.title)
+    expect not tab.overflows_horizontally(css("html"))
+  }
+}

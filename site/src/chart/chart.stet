@@ -12,9 +12,18 @@ import ./seam { Seam, Shafts }
 // How far across the window Pascha is put, which leaves room for Lent and its copying.
 const pascha_percent = 65
 
-pub view Chart() {
-  var zoom = Zoom.half
+var zoom = Zoom.half
 
+// Paper has the whole year, so the labels are first given the room that they need at that scale.
+pub action print() {
+  skip if running
+
+  @zoom = :year
+  await next_draw()
+  Window.print()
+}
+
+pub view Chart() {
   live new_year = planner.shown.span.first
   live pascha_day = planner.shown.pascha - @new_year
 

@@ -29,8 +29,8 @@ test "a change of year slides the movable seasons, and leaves the fixed ones" {
 
 test "a transferred feast leaves an outline on its own date, at every scale" {
   tab = open_tab("/")
-  for zoom in Zoom.all {
-    tab.click(zoom.label)
+  for choice in Zoom.all {
+    tab.click(choice.label)
     expect days_covered(tab, css(".vacated")) == [(113, 113)]
     expect days_covered(tab, bar("St George")) == [(123, 123)]
     expect days_covered(tab, css(".month"))[2] == (60, 90)
@@ -54,4 +54,18 @@ test "each scribe's copying is drawn at that scribe's desk, and leads to its fea
   expect days_covered(tab, css(".thread")) == [(60, 68), (113, 123), (76, 84)]
   rests = days_covered(tab, css(".rest")).filter(((first, _)) => first > 0)
   expect rests.sorted() == [(84, 84), (114, 121), (122, 128), (359, 365)]
+}
+
+test "no name is cut off or covers another, at any scale" {
+  tab = open_tab("/")
+  tab.resize(390, 800)
+  for choice in Zoom.all {
+    tab.click(choice.label)
+    year = tab.bounding_box(css("#chart .year"))
+    labels = tab.bounding_boxes(css(".season span, .stint span, .meeting .medal"))
+    for i, label in labels {
+      expect label.x + label.width <= year.x + year.width
+      expect not labels[..i].any(other => other.overlaps(label))
+    }
+  }
 }

@@ -18,7 +18,12 @@ pub view Layer(cycle: Cycle, origin: Day, zoom: Zoom) {
   <Sketch key={planner.year} cycle={cycle} origin={origin}/>
   <div class="lanes" style.--lanes={@packed.count}>
     for i, placed in @observances key bar_key(placed) {
-      <Bar placed={placed} origin={origin} lane={@packed.of[i]}/>
+      <Bar
+        placed={placed}
+        origin={origin}
+        lane={@packed.of[i]}
+        is_flipped={is_label_flipped(placed, zoom)}
+      />
     }
   </div>
 }
@@ -33,13 +38,23 @@ fn bar_key(placed: Observance) -> Text {
   "{placed.season.id} {planner.records.calendar.date_of(placed.proper.first).year - planner.year}"
 }
 
-// The room for a bar, its label, and the outline that a transfer leaves behind.
-fn reach(placed: Observance, zoom: Zoom) -> Span {
+fn room(placed: Observance, zoom: Zoom) -> Span {
   zoom.room_for(planner.shown.in_sight(placed.kept()), placed.season.name)
-    .joined_with(placed.proper)
 }
 
-view Bar(placed: Observance, origin: Day, lane: Size) {
+// A label that would run off the end of the year ends where its bar does.
+fn is_label_flipped(placed: Observance, zoom: Zoom) -> Bool {
+  room(placed, zoom).last > planner.shown.span.last
+}
+
+// The room for a bar, its label, and the outline that a transfer leaves behind.
+fn reach(placed: Observance, zoom: Zoom) -> Span {
+  needed = room(placed, zoom)
+  first = if is_label_flipped(placed, zoom) { needed.first - needed.length() } else { needed.first }
+  Span.between(first, needed.last).joined_with(placed.proper)
+}
+
+view Bar(placed: Observance, origin: Day, lane: Size, is_flipped: Bool) {
   live kept = placed.kept()
   live description = "{placed.season.name}, {planner.dates.span(@kept)}"
     + if @kept == placed.proper {
@@ -64,7 +79,7 @@ view Bar(placed: Observance, origin: Day, lane: Size) {
       data-tip={@description}
       on.click={editing.open(:season(placed.season))}
     >
-      <span>{placed.season.name}</span>
+      <span class.flipped={is_flipped}>{placed.season.name}</span>
     </button>
   </Stretch>
 }
