@@ -27,8 +27,9 @@ test "the meetings of 2027 are listed in order, each with what comes of it" {
   expect tab.is_visible("1 for you to decide")
 }
 
-test "a medal on the chart leads to its meeting" {
+test "a medal on the chart leads to its meeting, whichever tab is open" {
   tab = open_tab("/")
+  tab.click("Scriptorium")
   tab.click("Meeting 2: Annunciation with Great Lent")
   expect tab.is_focused(css("#meeting-2"))
 }

@@ -15,9 +15,14 @@ table Book    | title: Str {
   scriptorium | "Scriptorium"
 }
 
-pub view Books() {
-  var open = Book.work
+var open = Book.work
 
+pub fn show_meeting(number: Int) {
+  @open = :work
+  Window.focus("meeting-{number}")
+}
+
+pub view Books() {
   <tabs.Tabs
     id="books"
     aria-label="The house’s books"

@@ -1,4 +1,5 @@
 // The band between the two cycles, where each meeting has a numbered medal.
+import ../books/books
 import ../days { Span }
 import ../lanes
 import ../marks { outcome_class }
@@ -26,7 +27,7 @@ pub view Seam(zoom: Zoom) {
           class="medal plain"
           aria-label={description}
           data-tip={description}
-          on.click={Window.focus("meeting-{i + 1}")}
+          on.click={books.show_meeting(i + 1)}
           on.pointerenter={marks.light(meeting.pair)}
           on.pointerleave={marks.light(none)}
         >
