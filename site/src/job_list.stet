@@ -3,6 +3,7 @@ import icons { Icon }
 import ./books/shelf
 import ./copying { Job }
 import ./marks { PairName }
+import ./outlook
 import ./phrases
 import ./planner
 import ./progress { tone }
@@ -29,6 +30,11 @@ pub view JobList() {
     </ol>
     if planner.shown.undecided_count() > 0 {
       <p class="note">"Nothing is copied for a meeting until you have decided it."</p>
+    }
+    if outlook.early_start(planner.records, planner.year) is some(day) {
+      <p class="note early-start">
+        "Copying for {planner.year + 1} has to begin on {planner.dates.date(day)}, before this year is out."
+      </p>
     }
   </section>
 }

@@ -31,3 +31,15 @@ test "a page that's left open overnight moves on a day" {
   expect tab.texts(css(".jobs .status"))
     == ["Due today", "Should be under way, with 14 days of copying left", "Begins in 32 days"]
 }
+
+test "a year warns of copying that the next one needs from it" {
+  tab = open_tab("/")
+  expect tab.count(css(".early-start")) == 0
+  tab.click("Change rule: Annunciation with Great Lent")
+  tab.type("Days of copying", "68")
+  tab.click("Save")
+
+  // It's due on 18 March 2028. That year has 66 workdays before then, and Nativity's week has none.
+  expect tab.texts(css(".early-start"))
+    == ["Copying for 2028 has to begin on 23 December, before this year is out."]
+}

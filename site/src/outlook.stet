@@ -1,13 +1,15 @@
-// Looks ahead for the next year in which each combination comes round.
+// Looks ahead, past the year that's shown.
 import ./calendar { Year }
 import ./days { Day }
 import ./house { House }
 import ./meetings { meetings }
 import ./placing { place }
+import ./plan { plan_year }
 import ./rules { Pair }
 
 pub const years_searched = 100
 
+// Finds the next year in which each combination comes round.
 pub fn next_meetings(house: House, today: Day) -> Map<Pair, Year> {
   this_year = house.calendar.date_of(today).year
   var next = Map<Pair, Year>()
@@ -20,4 +22,11 @@ pub fn next_meetings(house: House, today: Day) -> Map<Pair, Year> {
   }
 
   next
+}
+
+// Returns the day on which copying for the next year begins, if that's before this one is out.
+pub fn early_start(house: House, year: Year) -> Day? {
+  next = plan_year(house, try Year.of(year + 1))
+  first = try next.jobs.filter_map(job => job.stint.map(stint => stint.span.first)).min()
+  if first < next.span.first { first } else { none }
 }
