@@ -26,6 +26,8 @@
   --muted: light-dark(#ece1c7, #30281f);
   --accent: light-dark(#e6d7b4, #40352a);
   --border: var(--ruling);
+  --muted-foreground: var(--faded-ink);
+  --input: light-dark(#80705a, #94866f);
 
   --font-heading: "Iowan Old Style", "Palatino Linotype", Palatino, Georgia, "Liberation Serif", serif;
   --font-sans: Seravek, "Segoe UI", "Liberation Sans", system-ui, sans-serif;
