@@ -39,8 +39,10 @@ pub fn overlaps(observances: [Observance]) -> List<Overlap> {
   }
 
   var found = List<Overlap>()
-  for fixed in 0..observances.size {
-    for movable in 0..observances.size {
+  for movable in 0..observances.size {
+    if observances[movable].season.cycle() != :movable { continue }
+
+    for fixed in 0..observances.size {
       if overlap_at(observances, fixed, movable) is some(overlap) { found.push(overlap) }
     }
   }
