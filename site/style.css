@@ -22,11 +22,14 @@
   --ruling: light-dark(#dccdab, #453a2d);
 
   --background: var(--leaf);
-  --secondary: light-dark(#e9dcbe, #3a3025);
-  --muted: light-dark(#ece1c7, #30281f);
-  --accent: light-dark(#e6d7b4, #40352a);
+  --secondary: light-dark(#f0e4c6, #3a3025);
+  --muted: light-dark(#efe4ca, #30281f);
+  --accent: light-dark(#f0e3c2, #40352a);
   --border: var(--ruling);
   --muted-foreground: var(--faded-ink);
+  --primary-text: var(--cinnabar);
+  --success-mark: var(--verdigris);
+  --warning-mark: var(--gold-text);
   --input: light-dark(#80705a, #94866f);
 
   --font-heading: "Iowan Old Style", "Palatino Linotype", Palatino, Georgia, "Liberation Serif", serif;
