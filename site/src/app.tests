@@ -27,3 +27,15 @@ test "the strip of years says what each leaves to do, and leads to it" {
     == ["Hypapante with Publican’s Week", "Annunciation with Great Lent"]
   expect tab.texts(css(".year-strip [aria-pressed=true] b")) == ["1", "2"]
 }
+
+test "nothing that's clicked or typed makes the page panic" {
+  set_time_limit(120s)
+  tab = open_tab("/")
+  tab.run_random_steps(120)
+}
+
+test "the strip draws each Pascha by how long after 4 April it falls" {
+  tab = open_tab("/")
+  expect tab.attribute(css("[aria-pressed=true] .lateness"), "style") is some(style)
+    and style.contains(": 28")
+}

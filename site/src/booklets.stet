@@ -23,6 +23,14 @@ pub fn wanted(meetings: [Meeting], made: [Pair], rehearsal_days: RehearsalDays) 
     }
   }
 
+  claim every listed in result {
+    meetings.any(sung => {
+      sung.pair == listed.pair
+        and sung.outcome == :combined(listed.copying_days)
+        and listed.due == sung.shared.first - rehearsal_days
+    })
+  }
+
   var booklets = List<Booklet>()
   for meeting in meetings {
     :combined(copying_days) = meeting.outcome else continue

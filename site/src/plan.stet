@@ -6,6 +6,7 @@ import ./days { Day, Span }
 import ./house { House }
 import ./meetings { Meeting }
 import ./placing { Observance, place }
+import ./rules { Pair }
 
 // The meetings and the jobs are in order of date.
 pub data Plan {
@@ -16,6 +17,13 @@ pub data Plan {
   meetings: List<Meeting>,
   workdays: Workdays,
   jobs: List<Job>,
+}
+
+spec fn do_meet(one: Observance, other: Observance) -> Bool {
+  one.season.anchor is :date(_, _)
+    and other.season.anchor is :pascha(_)
+    and one.kept().first <= other.kept().last
+    and other.kept().first <= one.kept().last
 }
 
 pub fn plan_year(house: House, year: Year) -> Plan {
@@ -29,6 +37,16 @@ pub fn plan_year(house: House, year: Year) -> Plan {
     }
   }
 
+  // Wherever a fixed and a movable observance share a day with no rule, the scribe is asked.
+  claim every one in result.observances {
+    every other in result.observances {
+      pair = Pair { fixed: one.season.id, movable: other.season.id }
+      if do_meet(one, other) and not house.rules.any(rule => rule.covers(pair, year)) {
+        result.meetings.any(meeting => meeting.pair == pair and meeting.outcome == :undecided)
+      }
+    }
+  }
+
   // A booklet that has been made is never scheduled again.
   claim every job in result.jobs { not house.made.has(job.booklet.pair) }
 
@@ -38,6 +56,17 @@ pub fn plan_year(house: House, year: Year) -> Plan {
       house.made.has(meeting.pair) or result.jobs.any(job => job.booklet.pair == meeting.pair)
     }
   }
+
+  // Nobody copies a booklet that no rule asks for, or is still copying when rehearsals begin.
+  claim every job in result.jobs {
+    result.meetings.any(meeting => {
+      meeting.pair == job.booklet.pair
+        and meeting.outcome == :combined(job.booklet.copying_days)
+        and job.booklet.due == meeting.shared.first - house.rehearsal_days
+    })
+  }
+
+  claim every job in result.jobs { copying.is_timely(job, result.workdays) }
 
   alignment = house.alignment(year)
   observances = place(house.seasons, house.rules, alignment)

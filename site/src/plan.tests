@@ -1,6 +1,5 @@
 // Compares whole plans with a slow model that walks through the year a day at a time.
 import time
-import ./rules { Pair }
 import ./sample { sample_house }
 import ./seasons { Season }
 
