@@ -69,3 +69,13 @@ test "every tab fits a phone" {
     expect not tab.overflows_horizontally(css("html"))
   }
 }
+
+test "writing a rule that exists opens it, and its next year can be visited" {
+  tab = open_tab("/")
+  tab.click("House rules")
+  pick(tab, "Annunciation", "Great Lent", "Write a rule")
+  expect tab.value("Days of copying") == "24"
+  tab.click("Cancel")
+  tab.click(css("tbody .link", text: "2030"))
+  expect tab.is_visible("St George, Monday 29 April, transferred from Tuesday 23 April")
+}

@@ -69,3 +69,18 @@ test "no name is cut off or covers another, at any scale" {
     }
   }
 }
+
+test "the rulers number the Sundays, by the month and from Pascha" {
+  tab = open_tab("/")
+  expect tab.texts(css(".month:nth-child(3) .tick")) == ["7", "14", "21", "28"]
+  expect days_covered(tab, css(".month:nth-child(3) .tick"))[0] == (66, 66)
+  expect days_covered(tab, css(".weeks .tick", text: "−56")) == [(66, 66)]
+}
+
+test "a season that runs over New Year shows at both ends of the chart" {
+  tab = open_tab("/")
+  tab.click("Nativity, 25–31 December")
+  tab.type("Length in days", "11")
+  tab.click("Save")
+  expect days_covered(tab, bar("Nativity")) == [(1, 4), (359, 365)]
+}
