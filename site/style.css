@@ -22,14 +22,12 @@
   --ruling: light-dark(#dccdab, #453a2d);
 
   --background: var(--leaf);
-  --secondary: light-dark(#f0e4c6, #3a3025);
-  --muted: light-dark(#efe4ca, #30281f);
-  --accent: light-dark(#f0e3c2, #40352a);
+  --secondary: light-dark(#f7eed8, #332a20);
+  --muted: light-dark(#f7eed8, #30281f);
+  --accent: light-dark(#faeecb, #362c20);
   --border: var(--ruling);
   --muted-foreground: var(--faded-ink);
   --primary-text: var(--cinnabar);
-  --success-mark: var(--verdigris);
-  --warning-mark: var(--gold-text);
   --input: light-dark(#80705a, #94866f);
 
   --font-heading: "Iowan Old Style", "Palatino Linotype", Palatino, Georgia, "Liberation Serif", serif;
@@ -50,6 +48,11 @@ main {
 
 h1, h2, h3, p { margin: 0 }
 h1, h2, h3 { font-family: var(--font-heading); letter-spacing: 0 }
+
+/* The fill of a button is close to the parchment's, so it has a ruled edge too. */
+:is(button:not(.plain, .ghost, .link, .primary, [role], th *, .segmented *), .segmented) {
+  border: 1px solid var(--ruling);
+}
 
 .fixed { --tint: var(--lapis) }
 .movable { --tint: var(--cinnabar) }

@@ -82,7 +82,7 @@ section > header {
 
 [role="tabpanel"] { min-height: 24rem }
 .pair-picker select { width: auto; max-width: 100% }
-[role="tablist"] { flex-wrap: wrap }
+[role="tablist"] { flex-wrap: wrap; gap: 0 clamp(0.6rem, 2.5vw, 1.25rem) }
 .leaf form > button { align-self: end }
 .pair-picker i { align-self: center }
 

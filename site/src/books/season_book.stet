@@ -27,7 +27,7 @@ view CycleTable(cycle: Cycle, title: Str) {
   // The seasons are in order of date, so sorting by the index sorts by when they begin.
   live columns = [
     column("name", "Season"),
-    column("index", "Begins"),
+    column("index", "Begins", width: if cycle == :fixed { 150 } else { 200 }),
     column("length", "Lasts", sortable: false),
     data_table.actions_column("Actions", width: 100),
   ]
