@@ -35,7 +35,8 @@
 .sliding {
   --slide: var(--pascha);
 
-  translate: calc(var(--slide) * var(--day));
+  /* A sticky name would take no account of a transform. */
+  left: calc(var(--slide) * var(--day));
   transition: --slide var(--glide);
 }
 
@@ -74,7 +75,7 @@
 /* The sliding sheet */
 
 .cycles { position: relative }
-.overlay { position: absolute; inset: 0; pointer-events: none }
+.overlay { position: absolute; top: 0; bottom: 0; pointer-events: none }
 .overlay > * { top: 6px; bottom: 0 }
 
 .vellum {
@@ -147,7 +148,7 @@
 }
 
 .fixed .season span { margin-top: -16px }
-.movable .season span { margin-top: 12px; padding-top: 1px }
+.movable .season span { margin: 12px 8px 0 0; padding-top: 1px }
 
 .vacated { border: 1px solid var(--tint); border-radius: 3px; background: var(--leaf) }
 

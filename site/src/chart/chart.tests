@@ -84,3 +84,12 @@ test "a season that runs over New Year shows at both ends of the chart" {
   tab.click("Save")
   expect days_covered(tab, bar("Nativity")) == [(1, 4), (359, 365)]
 }
+
+test "a long season's name is at its start, or at the chart's edge once that has scrolled away" {
+  tab = open_tab("/")
+  name = css(".season span", text: "Great Lent")
+  expect tab.bounding_box(name).x == tab.bounding_box(bar("Great Lent")).x
+  tab.click("Days")
+  wait(1s)
+  expect (tab.bounding_box(name).x - tab.bounding_box(css("#chart")).x).abs() <= 2.0
+}
