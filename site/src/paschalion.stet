@@ -32,6 +32,7 @@ pub fn Paschalion.entered(self, year: Int) -> Day? {
 
 pub fn Paschalion.pascha(self, year: Int) -> Day {
   claim is_sunday(result)
+  claim if @entered(year) is some(day) { result == day }
 
   @entered(year) else reckoned(year)
 }
@@ -39,6 +40,9 @@ pub fn Paschalion.pascha(self, year: Int) -> Day {
 pub fn Paschalion.enter(edit self, year: calendar.Year, day: Day) {
   claim succeeds == (is_sunday(day) and limits(year).has(day))
   claim if succeeds { @pascha(year) == day } else { identical(self, old self) }
+  claim every other: Int {
+    other == year or @entered(other) == (old self).entered(other)
+  }
 
   if not limits(year).has(day) { fail Refusal.out_of_season }
   if not is_sunday(day) { fail Refusal.not_a_sunday }
@@ -46,4 +50,11 @@ pub fn Paschalion.enter(edit self, year: calendar.Year, day: Day) {
   @entries.insert(0, Entry { year, day })
 }
 
-pub fn Paschalion.forget(edit self, year: Int) { @entries.retain(entry => entry.year != year) }
+pub fn Paschalion.forget(edit self, year: Int) {
+  claim @entered(year) is none
+  claim every other: Int {
+    other == year or @entered(other) == (old self).entered(other)
+  }
+
+  @entries.retain(entry => entry.year != year)
+}

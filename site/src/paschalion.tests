@@ -34,3 +34,31 @@ test "a date that can't be Pascha is refused, even from a saved file" {
   expect json.try_decode<Paschalion>(`{"entries":[{"year":2027,"day":20940}]}`) is not none
   expect json.try_decode<Paschalion>(`{"entries":[{"year":2027,"day":20941}]}`) is none
 }
+
+type NearYear = Int where 2026 <= it <= 2029
+type Week = Int where 0 <= it <= 4
+type Step = enter(NearYear, Week) | forget(NearYear)
+
+test "entering or forgetting one year's date keeps every other year's" (steps: List<Step>) {
+  var dates = Paschalion(), model = Map<Int, Day>()
+  for step in steps {
+    match step {
+      :enter(year, week) => {
+        last = limits(year).last
+        sunday = last - days.weekday(last) - 7 * week
+        dates.enter(year, sunday)
+        model[year] = sunday
+      }
+      :forget(year) => {
+        dates.forget(year)
+        _ = model.swap_remove(year)
+      }
+    }
+
+    dates = json.decode<Paschalion>(json.encode(dates))
+    for year in 2025..=2030 {
+      expect dates.entered(year) == model.get(year)
+      expect dates.pascha(year) == (model.get(year) else reckoned(year))
+    }
+  }
+}

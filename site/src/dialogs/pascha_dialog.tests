@@ -1,4 +1,5 @@
 import test_tabs { css, open_tab }
+import ../visits { go_to_year }
 
 with test_tabs
 
@@ -28,4 +29,23 @@ test "a date that can't be Pascha is explained" {
     tab.click("Save")
     expect tab.texts(css("dialog .alert")) == [problem]
   }
+}
+
+test "a year keeps its date while another's is entered and removed" {
+  tab = open_tab("/")
+  for (year, day) in [(2027, "25"), (2028, "23")] {
+    go_to_year(tab, year)
+    tab.click("Enter Pascha’s date")
+    tab.type("Day", day)
+    tab.type("Month", "April")
+    tab.click("Save")
+  }
+
+  expect tab.is_visible("Pascha, 23 April")
+  tab.click("Enter Pascha’s date")
+  tab.click("Remove")
+  expect tab.is_visible("Pascha, 16 April")
+  tab.reload()
+  go_to_year(tab, 2027)
+  expect tab.is_visible("Pascha, 25 April")
 }
