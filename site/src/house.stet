@@ -7,18 +7,33 @@ import ./paschalion { Paschalion }
 import ./rules { Pair, Rule }
 import ./seasons { Alignment, Cycle, Season, SeasonId }
 
-pub data House {
-  calendar: Calendar = :revised,
-  paschalion: Paschalion = Paschalion(),
-  seasons: List<Season>,
+pub type House {
+  pub calendar: Calendar = :revised,
+  pub paschalion: Paschalion = Paschalion(),
+  pub readonly seasons: List<Season>,
 
   // Seasons that have been removed are remembered, since their booklets stay on the shelf.
-  retired: List<Season> = [],
-  rules: List<Rule> = [],
-  made: List<Pair> = [],
-  scribes: List<Text>,
-  rehearsal_days: RehearsalDays = 7,
+  pub readonly retired: List<Season> = [],
+  pub readonly rules: List<Rule> = [],
+  pub readonly made: List<Pair> = [],
+  pub scribes: List<Text>,
+  pub rehearsal_days: RehearsalDays = 7,
 }
+  // Saved records are refused unless these hold, so a change that broke one would lose the shelf.
+  claim have_own_ids(@seasons) and have_own_ids(@retired)
+  claim have_own_scopes(@rules)
+  claim every rule in @rules { is_among(rule.pair, @seasons) }
+  claim every pair in @made { is_known(pair, @seasons, @retired) }
+
+  // allow(slow-guard): a house has a few hundred seasons at most.
+  claim every kept in @seasons {
+    every removed in @retired { kept.id != removed.id }
+  }
+
+  // allow(slow-guard): each booklet is copied by hand, so there are never many.
+  claim every i in 0..@made.size {
+    every j in 0..i { @made[i] != @made[j] }
+  }
 
 pub House is Json
 
@@ -26,6 +41,45 @@ pub data NameTaken {}
 pub data NoSuchSeason {}
 
 fn is_same_name(one: Str, other: Str) -> Bool { unicode.name_key(one) == unicode.name_key(other) }
+
+fn have_own_ids(seasons: [Season]) -> Bool {
+  every i in 0..seasons.size {
+    every j in 0..i { seasons[i].id != seasons[j].id }
+  }
+}
+
+fn have_own_scopes(rules: [Rule]) -> Bool {
+  every i in 0..rules.size {
+    every j in 0..i {
+      rules[i].pair != rules[j].pair or rules[i].only_in != rules[j].only_in
+    }
+  }
+}
+
+fn has_season(seasons: [Season], id: SeasonId, cycle: Cycle) -> Bool {
+  seasons.any(season => season.id == id and season.cycle() == cycle)
+}
+
+fn is_among(pair: Pair, seasons: [Season]) -> Bool {
+  has_season(seasons, pair.fixed, :fixed) and has_season(seasons, pair.movable, :movable)
+}
+
+fn is_known(pair: Pair, kept: [Season], retired: [Season]) -> Bool {
+  (has_season(kept, pair.fixed, :fixed) or has_season(retired, pair.fixed, :fixed))
+    and (has_season(kept, pair.movable, :movable) or has_season(retired, pair.movable, :movable))
+}
+
+// A new house has nothing on its shelf.
+pub fn House.new(
+  take seasons: List<Season>,
+  take rules: List<Rule> = [],
+  take scribes: List<Text> = [],
+) -> House {
+  require have_own_ids(seasons) and have_own_scopes(rules)
+  require every rule in rules { is_among(rule.pair, seasons) }
+
+  House { seasons, rules, scribes }
+}
 
 pub fn House.alignment(self, year: Year) -> Alignment {
   Alignment { calendar: @calendar, year, pascha: @paschalion.pascha(year) }
@@ -46,6 +100,14 @@ pub fn House.unused_id(self) -> SeasonId {
 
 // Adds a season, or replaces the one that has its id.
 pub fn House.save_season(edit self, season: Season) {
+  claim if succeeds { @seasons.has(season) } else { identical(self, old self) }
+
+  // A dialog may outlast the records that it was opened on, and its id may now be another season's.
+  opposite = season.cycle().other()
+  if has_season(@seasons, season.id, opposite) or has_season(@retired, season.id, opposite) {
+    fail NoSuchSeason {}
+  }
+
   if @seasons.any(other => other.id != season.id and is_same_name(other.name, season.name)) {
     fail NameTaken {}
   }
@@ -62,16 +124,43 @@ pub fn House.save_season(edit self, season: Season) {
 // A season that's removed and then drawn again is still the same feast. It takes over the old one's
 // booklets, which would otherwise be copied a second time.
 fn House.inherit_booklets(edit self, heir: Season) {
+  proved require @seasons.has(heir)
+
   index = @retired.find_where(
     other => other.cycle() == heir.cycle() and is_same_name(other.name, heir.name)
   ) else return
   former = @retired.remove(index).id
-  for pair in replace(edit @made, []) {
-    @mark_made(Pair {
-      fixed: if pair.fixed == former { heir.id } else { pair.fixed },
-      movable: if pair.movable == former { heir.id } else { pair.movable },
-    })
+  @made = handed_on(@made, former, heir.id)
+}
+
+spec fn with_heir(pair: Pair, former: SeasonId, heir: SeasonId) -> Pair {
+  Pair {
+    fixed: if pair.fixed == former { heir } else { pair.fixed },
+    movable: if pair.movable == former { heir } else { pair.movable },
   }
+}
+
+fn handed_on(made: [Pair], former: SeasonId, heir: SeasonId) -> List<Pair> {
+  claim every earlier in made { result.has(with_heir(earlier, former, heir)) }
+  claim every kept in result {
+    made.any(earlier => kept == with_heir(earlier, former, heir))
+  }
+
+  claim every i in 0..result.size {
+    every j in 0..i { result[i] != result[j] }
+  }
+
+  var shelf = List<Pair>()
+  for pair in made {
+    renamed = Pair {
+      fixed: if pair.fixed == former { heir } else { pair.fixed },
+      movable: if pair.movable == former { heir } else { pair.movable },
+    }
+
+    if not shelf.has(renamed) { shelf.push(renamed) }
+  }
+
+  shelf
 }
 
 pub fn House.remove_season(edit self, id: SeasonId) {
@@ -97,9 +186,11 @@ pub fn House.remove_rule(edit self, rule: Rule) {
 }
 
 pub fn House.mark_made(edit self, pair: Pair) {
-  claim @made.has(pair)
+  claim succeeds == is_known(pair, @seasons, @retired)
+  claim if succeeds { @made.has(pair) }
   claim every earlier in old @made { @made.has(earlier) }
 
+  if not is_known(pair, @seasons, @retired) { fail NoSuchSeason {} }
   if not @made.has(pair) { @made.push(pair) }
 }
 
@@ -110,20 +201,5 @@ pub fn House.add_scribe(edit self, name: Str) {
   @scribes.push(name)
 }
 
-// Reads a saved house. It may have been edited by hand, so its ids are checked too.
-pub fn from_json(text: Str) -> House? {
-  house = try json.try_decode<House>(text)
-  known = house.seasons + house.retired
-  is_sound = Set.of(known.map(season => season.id)).size == known.size
-    and Set.of(house.made).size == house.made.size
-    and Set.of(house.rules.map(rule => (rule.pair, rule.only_in))).size == house.rules.size
-    and house.made.all(pair => is_among(pair, known))
-    and house.rules.all(rule => is_among(rule.pair, house.seasons))
-  if is_sound { house } else { none }
-}
-
-fn is_among(pair: Pair, seasons: [Season]) -> Bool {
-  Cycle.all.all(
-    cycle => seasons.any(season => season.id == pair.id_in(cycle) and season.cycle() == cycle)
-  )
-}
+// Reads a saved house. It may have been edited by hand, so the reader tests the type's claims.
+pub fn from_json(text: Str) -> House? { json.try_decode<House>(text) }

@@ -54,3 +54,20 @@ test "a saved house reads back, unless its ids are muddled" {
     expect from_json(json.encode(muddled)) is none
   }
 }
+
+test "a change that would leave the records unreadable is refused" {
+  var house = small_house()
+  house.remove_season(2)
+  before = copy house
+  for id in [2, 3] {
+    stranger = Season { id, name: "Stranger", anchor: :date(2, 10) }
+    expect house.save_season(stranger) fails NoSuchSeason {}
+  }
+
+  for pair in [Pair { fixed: 1, movable: 9 }, Pair { fixed: 3, movable: 1 }] {
+    expect house.mark_made(pair) fails NoSuchSeason {}
+    expect house.revise_rule(none, Rule { pair, ruling: :usual_books }) fails NoSuchSeason {}
+  }
+
+  expect house == before
+}

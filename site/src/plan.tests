@@ -18,7 +18,7 @@ fn is_kept_on(season: Season, day: Day, pascha: Day) -> Bool {
 }
 
 test "with no rules, every day that two seasons share is left to the scribe" {
-  house = House { ..sample_house(), rules: [] }
+  house = House(sample_house().seasons, scribes: ["Loukas"])
   for year in 2024..=2042 {
     plan = plan_year(house, year)
     var expected = Set<(Pair, Day)>(), listed = Set<(Pair, Day)>()
@@ -54,7 +54,8 @@ test "over a century, each booklet is copied once" {
 }
 
 test "copying that begins in the year before keeps that year's days of rest" {
-  house = House { ..sample_house(), rehearsal_days: 64 }
+  var house = sample_house()
+  house.rehearsal_days = 64
   job = plan_year(house, 2027).jobs[0]
   span = job.stint?.span else panic("there's room for it")
 

@@ -41,8 +41,8 @@ fn rule(fixed: Feast, movable: Feast, ruling: Ruling) -> Rule {
 }
 
 pub fn sample_house() -> House {
-  House {
-    seasons: Feast.all.map(feast => feast.season()),
+  var sample = House(
+    Feast.all.map(feast => feast.season()),
     rules: [
       rule(:hypapante, :publican, :combine(10)),
       rule(:forty_martyrs, :cheesefare, :combine(12)),
@@ -55,7 +55,11 @@ pub fn sample_house() -> House {
       rule(:theologian, :mid_pentecost, :usual_books),
       rule(:constantine, :ascension, :combine(14)),
     ],
-    made: [pair(:forty_martyrs, :lent), pair(:theologian, :bright_week)],
     scribes: ["Fr Ioasaph", "Fr Loukas"],
+  )
+  for made in [pair(:forty_martyrs, :lent), pair(:theologian, :bright_week)] {
+    sample.mark_made(made) catch _ { panic("the sample has these seasons") }
   }
+
+  sample
 }

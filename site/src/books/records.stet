@@ -26,9 +26,7 @@ pub view Records() {
         </uploads.FileButton>
       </div>
       <div class="row">
-        <button
-          on.click={start_over(House { seasons: [], scribes: ["The scribe"] }, "an empty house")}
-        >
+        <button on.click={start_over(House([], scribes: ["The scribe"]), "an empty house")}>
           "Start an empty house"
         </button>
         <button on.click={start_over(sample_house(), "the sample house")}>

@@ -62,7 +62,11 @@ pub view Shelf() {
 }
 
 pub fn mark_made(pair: Pair) {
-  planner.change(house => house.mark_made(pair))
+  planner.change(house => house.mark_made(pair)) catch _ {
+    toasts.show("One of these seasons is no longer in the records.", kind: :error)
+    return
+  }
+
   toasts.show("{phrases.title(planner.records, pair)} is on the shelf.", kind: :success)
 }
 

@@ -2,6 +2,7 @@
 import unicode
 import widgets/toasts
 import ../editing
+import ../house { NameTaken, NoSuchSeason }
 import ../planner
 import ../seasons { Anchor, Length, Season }
 import ./parts { Buttons, DateEntry, DateFields, FormDialog, OffsetEntry, OffsetFields, Problem }
@@ -56,8 +57,11 @@ fn save(season: Season, is_new: Bool) {
   planner.change(house => {
     // A new season's id is chosen only now, since another tab may have added one meanwhile.
     house.save_season(Season { ..season, id: if is_new { house.unused_id() } else { season.id } })
-  }) catch _ {
-    fail Problem("Another season already has that name.")
+  }) catch refusal {
+    fail Problem(match refusal {
+      NameTaken(_) => "Another season already has that name."
+      NoSuchSeason(_) => "The records have been replaced, and no longer have this season."
+    })
   }
 
   editing.close()

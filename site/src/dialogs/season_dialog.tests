@@ -51,3 +51,30 @@ test "a season that's saved after another tab removed it comes back, with its bo
   one.click("Decide: St John the Theologian with Renewal Week")
   expect one.has_text(css(".preview"), "The booklet is on the shelf.")
 }
+
+test "a dialog that outlasts its records can't spoil the ones that replaced them" {
+  (one, other) = (open_tab("/"), open_tab("/"))
+  one.click(charalambos)
+  for button in ["Scriptorium", "Start an empty house", "Replace", "Seasons"] {
+    other.click(button)
+  }
+
+  // The second of these is movable, and gets the id that St Charalambos had.
+  for (cycle, name) in [("fixed", "Saint"), ("movable", "Pascha")] {
+    other.click("Add a {cycle} season")
+    other.type("Name", name)
+    other.click("Save")
+  }
+
+  other.click("Shelf")
+  other.type("A fixed season", "Saint")
+  other.type("A movable season", "Pascha")
+  other.click("Put on the shelf")
+  wait(1s)
+  one.click("Save")
+  expect one.texts(css("dialog .alert"))
+    == ["The records have been replaced, and no longer have this season."]
+  one.reload()
+  one.click("Shelf")
+  expect one.is_visible("Take off: Saint with Pascha")
+}
