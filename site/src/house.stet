@@ -35,6 +35,12 @@ pub type House {
     every j in 0..i { @made[i] != @made[j] }
   }
 
+  // These cover any method that's added later, and no other file can write the shelf.
+  claim every pub method except [mark_made, mark_lost, save_season] { @made == old @made }
+  claim every pub method except [mark_lost] {
+    keeps_booklets(old @made, @made, old @retired, @seasons)
+  }
+
 pub House is Json
 
 pub data NameTaken {}
@@ -69,6 +75,29 @@ fn is_known(pair: Pair, kept: [Season], retired: [Season]) -> Bool {
     and (has_season(kept, pair.movable, :movable) or has_season(retired, pair.movable, :movable))
 }
 
+// Each booklet is still on the shelf, for the same two feasts.
+spec fn keeps_booklets(before: [Pair], after: [Pair], removed: [Season], drawn: [Season]) -> Bool {
+  every earlier in before {
+    any kept in after {
+      is_same_feast(earlier.fixed, kept.fixed, removed, drawn)
+        and is_same_feast(earlier.movable, kept.movable, removed, drawn)
+    }
+  }
+}
+
+// A feast keeps its id, unless it was removed and has been drawn again.
+spec fn is_same_feast(was: SeasonId, now: SeasonId, removed: [Season], drawn: [Season]) -> Bool {
+  was == now or any former in removed {
+    any heir in drawn {
+      former.id == was and heir.id == now and is_namesake(former, heir)
+    }
+  }
+}
+
+spec fn is_namesake(one: Season, other: Season) -> Bool {
+  (one.anchor is :pascha(_)) == (other.anchor is :pascha(_)) and is_same_name(one.name, other.name)
+}
+
 // A new house has nothing on its shelf.
 pub fn House.new(
   take seasons: List<Season>,
@@ -95,12 +124,19 @@ pub fn House.name_of(self, id: SeasonId) -> Text {
 }
 
 pub fn House.unused_id(self) -> SeasonId {
+  // A new season never takes another's place, or seems to have booklets that were made for another.
+  claim every season in @seasons + @retired { season.id != result }
+  claim every pair in @made { pair.fixed != result and pair.movable != result }
+
   ((@seasons + @retired).map(season => season.id).max() else 0) + 1
 }
 
 // Adds a season, or replaces the one that has its id.
 pub fn House.save_season(edit self, season: Season) {
   claim if succeeds { @seasons.has(season) } else { identical(self, old self) }
+  claim every other in old @seasons { other.id == season.id or @seasons.has(other) }
+  claim @rules == old @rules
+  claim if succeeds { is_inherited(old @made, @made, old @retired, season) }
 
   // A dialog may outlast the records that it was opened on, and its id may now be another season's.
   opposite = season.cycle().other()
@@ -125,12 +161,28 @@ pub fn House.save_season(edit self, season: Season) {
 // booklets, which would otherwise be copied a second time.
 fn House.inherit_booklets(edit self, heir: Season) {
   proved require @seasons.has(heir)
+  claim @seasons == old @seasons and @rules == old @rules
+  claim is_inherited(old @made, @made, old @retired, heir)
+  claim keeps_booklets(old @made, @made, old @retired, @seasons)
 
   index = @retired.find_where(
     other => other.cycle() == heir.cycle() and is_same_name(other.name, heir.name)
   ) else return
   former = @retired.remove(index).id
   @made = handed_on(@made, former, heir.id)
+}
+
+// A removed season that's drawn again gets all of its booklets. Any other leaves the shelf alone.
+spec fn is_inherited(before: [Pair], after: [Pair], removed: [Season], heir: Season) -> Bool {
+  if not removed.any(other => other.id != heir.id and is_namesake(other, heir)) {
+    return after == before
+  }
+
+  any former in removed {
+    former.id != heir.id
+      and is_namesake(former, heir)
+      and is_handed_on(before, after, former.id, heir.id)
+  }
 }
 
 spec fn with_heir(pair: Pair, former: SeasonId, heir: SeasonId) -> Pair {
@@ -140,12 +192,13 @@ spec fn with_heir(pair: Pair, former: SeasonId, heir: SeasonId) -> Pair {
   }
 }
 
-fn handed_on(made: [Pair], former: SeasonId, heir: SeasonId) -> List<Pair> {
-  claim every earlier in made { result.has(with_heir(earlier, former, heir)) }
-  claim every kept in result {
-    made.any(earlier => kept == with_heir(earlier, former, heir))
-  }
+spec fn is_handed_on(before: [Pair], after: [Pair], former: SeasonId, heir: SeasonId) -> Bool {
+  before.all(earlier => after.has(with_heir(earlier, former, heir)))
+    and after.all(kept => before.any(earlier => kept == with_heir(earlier, former, heir)))
+}
 
+fn handed_on(made: [Pair], former: SeasonId, heir: SeasonId) -> List<Pair> {
+  claim is_handed_on(made, result, former, heir)
   claim every i in 0..result.size {
     every j in 0..i { result[i] != result[j] }
   }
@@ -189,12 +242,19 @@ pub fn House.mark_made(edit self, pair: Pair) {
   claim succeeds == is_known(pair, @seasons, @retired)
   claim if succeeds { @made.has(pair) }
   claim every earlier in old @made { @made.has(earlier) }
+  claim every kept in @made { kept == pair or (old @made).has(kept) }
 
   if not is_known(pair, @seasons, @retired) { fail NoSuchSeason {} }
   if not @made.has(pair) { @made.push(pair) }
 }
 
-pub fn House.mark_lost(edit self, pair: Pair) { @made.retain(other => other != pair) }
+pub fn House.mark_lost(edit self, pair: Pair) {
+  claim every other: Pair {
+    @made.has(other) == ((old @made).has(other) and other != pair)
+  }
+
+  @made.retain(other => other != pair)
+}
 
 pub fn House.add_scribe(edit self, name: Str) {
   if @scribes.any(other => is_same_name(other, name)) { fail NameTaken {} }

@@ -71,3 +71,57 @@ test "a change that would leave the records unreadable is refused" {
 
   expect house == before
 }
+
+type FewIds = Int where 1 <= it <= 5
+type Name = Int where 0 <= it <= 3
+
+type Change =
+  | draw(Name, Cycle)
+  | save(FewIds, Name, Cycle)
+  | remove(FewIds)
+  | write_rule(FewIds, FewIds)
+  | make(FewIds, FewIds)
+
+fn named(id: SeasonId, name: Name, cycle: Cycle) -> Season {
+  anchor: seasons.Anchor = if cycle == :fixed { :date(4, 28) } else { :pascha(0) }
+  Season { id, name: ["Saint", "Holy Week", "Bright Week", "Other"][name], anchor }
+}
+
+fn apply(edit house: House, change: Change) {
+  match change {
+    :draw(name, cycle) => house.save_season(named(house.unused_id(), name, cycle))
+    :save(id, name, cycle) => house.save_season(named(id, name, cycle))
+    :remove(id) => house.remove_season(id)
+    :write_rule(fixed, movable) =>
+      house.revise_rule(none, Rule { pair: Pair { fixed, movable }, ruling: :combine(1) })
+    :make(fixed, movable) => house.mark_made(Pair { fixed, movable })
+  }
+}
+
+fn titles(house: House) -> List<(Text, Text)> {
+  house.made.map(pair => (house.name_of(pair.fixed), house.name_of(pair.movable)))
+}
+
+test "after any changes the records read back, and no title has left the shelf" (
+  changes: List<Change>,
+) {
+  var house = small_house()
+  for change in changes {
+    before = titles(house)
+    apply(edit house, change) catch _ { continue }
+    expect from_json(json.encode(house)) == house
+
+    // A season that's renamed takes its booklets' titles with it.
+    if change is not :save(_, _, _) { expect before.all(title => titles(house).has(title)) }
+  }
+}
+
+test "a movable season gets its booklets back too, but a namesake in the other cycle doesn't" {
+  var house = small_house()
+  house.remove_season(2)
+  house.save_season(Season { id: 4, name: "Holy Week", anchor: :date(4, 1) })
+  expect house.made == [in_holy_week]
+  house.remove_season(4)
+  house.save_season(Season { ..spring[1], id: 5, name: "HOLY WEEK" })
+  expect house.made == [Pair { fixed: 1, movable: 5 }]
+}
