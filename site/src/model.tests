@@ -1,0 +1,121 @@
+// A slow planner that walks through the year a day at a time, as README.md describes it. It has its
+// own calendar, and calls nothing of the real planner's but the date of Pascha.
+import ./calendar { Calendar }
+import ./days { Day, Span }
+import ./house { House }
+import ./meetings { Meeting, Outcome }
+import ./rules { Pair, Rule }
+import ./seasons { Season }
+
+pub data Keeping { season: Season, first: Day, moved_by: List<Meeting> = [] }
+pub data Diary { days: Span, keepings: List<Keeping>, meetings: List<Meeting> }
+
+fn Keeping.last(self) -> Day { @first + @season.length - 1 }
+
+fn Keeping.is_on(self, day: Day) -> Bool { @first <= day <= @last() }
+
+fn month_lengths(calendar: Calendar, year: Int) -> List<Int> {
+  is_dropped = calendar == :revised and year % 400 is 100 | 200 | 300
+  february = if year % 4 == 0 and not is_dropped { 29 } else { 28 }
+  [31, february, 31, 30, 31, 30, 31, 31, 30, 31, 30, 31]
+}
+
+// Day 0 is 1 January 1970, and the Old Calendar began that year 13 days later.
+fn new_year(calendar: Calendar, year: Int) -> Day {
+  var day = if calendar == :julian { 13 } else { 0 }
+  for passed in 1970..year { day += month_lengths(calendar, passed).sum() }
+  for passed in year..1970 { day -= month_lengths(calendar, passed).sum() }
+  day
+}
+
+fn before_transfers(house: House, year: Int) -> List<Keeping> {
+  house.seasons.flat_map(season => match season.anchor {
+    :pascha(offset) => [Keeping { season, first: house.paschalion.pascha(year) + offset }]
+    :date(month, number) => [year - 1, year, year + 1].map(near => {
+      lengths = month_lengths(house.calendar, near)
+      passed = lengths[..month - 1].sum() + min(number, lengths[month - 1]) - 1
+      Keeping { season, first: new_year(house.calendar, near) + passed }
+    })
+  })
+}
+
+// Lists each fixed and movable keeping that coincide, by their places, as the days go by.
+fn encounters(house: House, year: Int, keepings: [Keeping]) -> List<(Int, Int, Meeting)> {
+  var found = List<(Int, Int, Meeting)>()
+  first = keepings.map(keeping => keeping.first).min() else return []
+  last = keepings.map(keeping => keeping.last()).max() else return []
+  for day in first..=last {
+    for m, movable in keepings {
+      if movable.season.anchor is not :pascha(_) or not movable.is_on(day) { continue }
+
+      for f, fixed in keepings {
+        if fixed.season.anchor is :pascha(_) or not fixed.is_on(day) { continue }
+
+        if found.find_where(seen => seen.0 == f and seen.1 == m) is some(at) {
+          found[at].2.shared.last = day
+        } else {
+          pair = Pair { fixed: fixed.season.id, movable: movable.season.id }
+          found.push((f, m, meeting_on(day, pair, house, year)))
+        }
+      }
+    }
+  }
+
+  found
+}
+
+fn meeting_on(day: Day, pair: Pair, house: House, year: Int) -> Meeting {
+  var rule: Rule? = none
+  for written in house.rules.filter(written => written.pair == pair) {
+    match written.only_in {
+      some(only) => if only == year { rule = written }
+      none => if rule is none { rule = written }
+    }
+  }
+
+  outcome: Outcome = match rule?.ruling {
+    some(:combine(count)) => :combined(count)
+    some(:usual_books) => :usual_books
+    else => :undecided
+  }
+
+  Meeting { pair, shared: Span { first: day, last: day }, rule, outcome }
+}
+
+pub fn diary(house: House, year: Int) -> Diary {
+  var keepings = before_transfers(house, year)
+  while transfer_one(house, year, edit keepings) {}
+
+  parted = keepings.flat_map(keeping => keeping.moved_by)
+  standing = encounters(house, year, keepings).map(encounter => encounter.2)
+  Diary {
+    days: Span {
+      first: new_year(house.calendar, year),
+      last: new_year(house.calendar, year + 1) - 1,
+    },
+    keepings,
+    meetings: (parted + standing).sorted_by(meeting => meeting.shared.first),
+  }
+}
+
+fn transfer_one(house: House, year: Int, edit keepings: List<Keeping>) -> Bool {
+  for (fixed, movable, meeting) in encounters(house, year, keepings) {
+    rule = meeting.rule else continue
+    :transfer(cycle, destination) = rule.ruling else continue
+    met = copy keepings[if cycle == :fixed { movable } else { fixed }]
+    edit mover = keepings[if cycle == :fixed { fixed } else { movable }]
+    if mover.moved_by.any(earlier => earlier.rule == rule) { continue }
+
+    match destination {
+      :before(gap) => while met.first - mover.last() < gap { mover.first -= 1 }
+      :after(gap) => while mover.first - met.last() < gap { mover.first += 1 }
+      :pascha(offset) => mover.first = house.paschalion.pascha(year) + offset
+    }
+
+    to = Span { first: mover.first, last: mover.last() }
+    mover.moved_by.push(Meeting { ..meeting, outcome: :transferred(mover.season.id, to) })
+    return true
+  }
+
+  false
+}

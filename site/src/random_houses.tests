@@ -1,0 +1,78 @@
+// Houses for the tests to plan. Their seasons are crowded into the spring, so that many meet.
+import random { Rng }
+import ./calendar { Calendar, Year }
+import ./days
+import ./house { House }
+import ./paschalion
+import ./rules { Destination, Pair, Rule, Ruling }
+import ./seasons { Anchor, Cycle, Length, Offset, Season }
+
+pub fn random_house(seed: Int) -> (House, Year) {
+  var rng = random.new(seed)
+  year: Year = one_of(edit rng, [1700, 1701, 1900, 2027, 2028, 2100, 2700, rng.between(1700, 2700)])
+  var house = House([], scribes: List.filled_by(rng.below(4), i => "Scribe {i}"))
+  house.calendar = one_of(edit rng, Calendar.all)
+  house.rehearsal_days = one_of(edit rng, [0, 7, 7, 60, 365])
+  for id in 1..=rng.between(2, 9) { house.save_season(random_season(edit rng, id)) }
+
+  last_year = Year.of(year - 1) else year
+  for entered in [last_year, year] {
+    latest = paschalion.limits(entered).last
+    sunday = latest - days.weekday(latest) - 7 * rng.below(5)
+    if rng.chance(0.3) { house.paschalion.enter(entered, sunday) }
+  }
+
+  var scopes: List<Year?> = [none, none, year, last_year]
+  for fixed in house.seasons_of(:fixed) {
+    for movable in house.seasons_of(:movable) {
+      pair = Pair { fixed: fixed.id, movable: movable.id }
+      rng.shuffle(edit scopes)
+      for only_in in scopes[..rng.below(4)] {
+        house.revise_rule(none, Rule { pair, only_in, ruling: random_ruling(edit rng) })
+      }
+
+      if rng.chance(0.2) { house.mark_made(pair) }
+    }
+  }
+
+  if rng.chance(0.2) { house.remove_season(1) }
+  (house, year)
+}
+
+fn one_of<T: Copy>(edit rng: Rng, choices: [T]) -> T { choices[rng.below(choices.size)] }
+
+fn random_length(edit rng: Rng) -> Length {
+  longest = one_of(edit rng, [1, 7, 40, 40, 90, 365])
+  rng.between(1, longest)
+}
+
+fn random_offset(edit rng: Rng) -> Offset {
+  if rng.chance(0.15) { one_of(edit rng, [-80, 0, 230]) } else { rng.between(-60, 20) }
+}
+
+fn random_season(edit rng: Rng, id: Int) -> Season {
+  var length = random_length(edit rng)
+  anchor: Anchor = if rng.chance(0.5) {
+    offset = random_offset(edit rng)
+    length = min(length, 231 - offset)
+    :pascha(offset)
+  } else if rng.chance(0.3) {
+    one_of(edit rng, [Anchor.date(1, 1), :date(2, 29), :date(12, 31)])
+  } else {
+    :date(rng.between(2, 4), rng.between(1, 28))
+  }
+
+  Season { id, name: "Season {id}", anchor, length, is_rest: rng.chance(0.25) }
+}
+
+fn random_ruling(edit rng: Rng) -> Ruling {
+  count = random_length(edit rng)
+  offset = random_offset(edit rng)
+  mover = one_of(edit rng, Cycle.all)
+  destination = one_of(edit rng, [Destination.before(count), :after(count), :pascha(offset)])
+  match rng.below(10) {
+    0..=4 => :combine(count)
+    5 => :usual_books
+    else => :transfer(mover, destination)
+  }
+}
