@@ -3,11 +3,11 @@ import ./booklets { Booklet }
 import ./days { Day, Span, is_sunday }
 import ./seasons { Length }
 
-// Nothing is laid before `earliest`, since the days of rest aren't known before then.
-pub data Workdays { earliest: Day, rests: List<Span> }
+// Nothing is laid before `earliest` or after `latest`, where the days of rest aren't known.
+pub data Workdays { earliest: Day, latest: Day, rests: List<Span> }
 
 pub fn Workdays.has(self, day: Day) -> Bool {
-  not is_sunday(day) and not @rests.any(rest => rest.has(day))
+  @earliest <= day <= @latest and not is_sunday(day) and not @rests.any(rest => rest.has(day))
 }
 
 // Counts the workdays from `first` up to the day before `end`.

@@ -3,7 +3,7 @@ import ./fixtures { in_2027, in_holy_week }
 // In 2027, March begins on a Monday.
 fn march(day: Int) -> Day { in_2027(3, day) }
 
-const from_march = Workdays { earliest: march(1), rests: [] }
+const from_march = Workdays { earliest: march(1), latest: march(31), rests: [] }
 
 fn due_on(day: Int, copying_days: Length) -> Booklet {
   Booklet { pair: in_holy_week, copying_days, first_sung: march(day), due: march(day) }

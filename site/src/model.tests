@@ -1,6 +1,8 @@
 // A slow planner that walks through the year a day at a time, as README.md describes it. It has its
 // own calendar, and calls nothing of the real planner's but the date of Pascha.
+import ./booklets { Booklet }
 import ./calendar { Calendar }
+import ./copying { Job, Stint }
 import ./days { Day, Span }
 import ./house { House }
 import ./meetings { Meeting, Outcome }
@@ -118,4 +120,62 @@ fn transfer_one(house: House, year: Int, edit keepings: List<Keeping>) -> Bool {
   }
 
   false
+}
+
+// Lists the days on which a scribe can copy, in this year and the one before.
+pub fn open_days(house: House, year: Int) -> List<Day> {
+  diaries = [max(year - 1, 1700), year].map(near => diary(house, near))
+  var open = List<Day>()
+  for day in diaries[0].days.first..=diaries[1].days.last {
+    // Day 3 was a Sunday.
+    if (day - 3) % 7 != 0 and not is_day_of_rest(day, diaries[0], diaries[1]) { open.push(day) }
+  }
+
+  open
+}
+
+// A day goes by its own year's diary, and by whatever the other year transfers onto it.
+fn is_day_of_rest(day: Day, last_year: Diary, this_year: Diary) -> Bool {
+  is_this_year = day >= this_year.days.first
+  rests_on(day, this_year, is_own_year: is_this_year)
+    or rests_on(day, last_year, is_own_year: not is_this_year)
+}
+
+fn rests_on(day: Day, year: Diary, is_own_year: Bool) -> Bool {
+  year.keepings.any(
+    keeping => keeping.season.is_rest
+      and keeping.is_on(day)
+      and (is_own_year or not keeping.moved_by.is_empty())
+  )
+}
+
+pub fn jobs(house: House, meetings: [Meeting], open: [Day]) -> List<Job> {
+  var listed = List<Job>()
+  for meeting in meetings {
+    :combined(copying_days) = meeting.outcome else continue
+    (pair, first_sung) = (meeting.pair, meeting.shared.first)
+    if house.made.has(pair) or listed.any(job => job.booklet.pair == pair) { continue }
+
+    due = first_sung - house.rehearsal_days
+    listed.push(Job { booklet: Booklet { pair, copying_days, first_sung, due }, stint: none })
+  }
+
+  var desks = house.scribes.map(_ => Set<Day>())
+  for i in reverse 0..listed.size { listed[i].stint = book(edit desks, listed[i].booklet, open) }
+  listed
+}
+
+// Each desk has the days that its scribe has given away. Any other day will do, wherever it lies.
+fn book(edit desks: List<Set<Day>>, booklet: Booklet, open: [Day]) -> Stint? {
+  var offers = List<(Size, List<Day>)>()
+  for scribe, desk in desks {
+    free = open.filter(day => day < booklet.due and not desk.has(day))
+    if free.size >= booklet.copying_days {
+      offers.push((scribe, free[free.size - booklet.copying_days..]))
+    }
+  }
+
+  (scribe, taken) = try offers.min_by(((scribe, free)) => (-free[0], desks[scribe].size))
+  for day in taken { desks[scribe].add(day) }
+  Stint { scribe, span: Span { first: taken[0], last: taken[taken.size - 1] } }
 }

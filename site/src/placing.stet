@@ -3,6 +3,7 @@ import ./calendar { Year }
 import ./days { Span }
 import ./rules { Pair, Rule, rule_for }
 import ./seasons { Alignment, Season }
+import ./terms { are_lawfully_moved, final_days, has_cause, is_in_force, lays_out }
 
 // `shared` has the days on which the two seasons met, before the transfer parted them.
 pub data Transfer { rule: Rule, shared: Span, to: Span }
@@ -79,6 +80,9 @@ pub fn place(seasons: [Season], rules: [Rule], alignment: Alignment) -> List<Obs
 
   claim every placed in result { placed.kept().length() == placed.season.length }
 
+  claim lays_out(result, seasons, alignment)
+  claim are_lawfully_moved(result, rules, alignment)
+
   var observances = unmoved(seasons, alignment)
   while next_transfer(observances, rules, alignment) is some((index, transfer)) {
     observances[index].transfers.push(transfer)
@@ -88,6 +92,9 @@ pub fn place(seasons: [Season], rules: [Rule], alignment: Alignment) -> List<Obs
 }
 
 fn unmoved(seasons: [Season], alignment: Alignment) -> List<Observance> {
+  claim lays_out(result, seasons, alignment)
+  claim every placed in result { placed.transfers.is_empty() }
+
   seasons.flat_map(season => season.proper_spans(alignment)
     .map(proper => Observance { season, proper }))
 }
@@ -101,6 +108,14 @@ fn next_transfer(
   claim if result is some((index, transfer)) {
     index < observances.size
       and is_lawful(transfer, observances[index].season, rules, alignment.year)
+      and is_in_force(transfer.rule, rules, alignment.year)
+      and has_cause(
+        transfer,
+        observances[index].season,
+        final_days(observances[index]),
+        observances,
+        alignment.pascha,
+      )
   }
 
   for overlap in overlaps(observances) {

@@ -72,7 +72,7 @@ pub fn plan_year(house: House, year: Year) -> Plan {
   observances = place(house.seasons, house.rules, alignment)
   found = meetings.meetings(observances, house.rules, year)
   wanted = booklets.wanted(found, house.made, house.rehearsal_days)
-  workdays = workdays_for(house, year)
+  workdays = workdays_for(house, year, observances)
   Plan {
     year,
     span: house.calendar.year_span(year),
@@ -85,19 +85,27 @@ pub fn plan_year(house: House, year: Year) -> Plan {
 }
 
 // Copying for an early feast may have to begin in the year before.
-fn workdays_for(house: House, year: Year) -> Workdays {
-  first = Year.of(year - 1) else year
-  var rests = List<Span>()
-  for each_year in first..=year {
-    span = house.calendar.year_span(each_year)
-    for placed in place(house.seasons, house.rules, house.alignment(each_year)) {
-      if placed.season.is_rest and placed.kept().shared_with(span) is some(rest) {
-        rests.push(rest)
-      }
-    }
+fn workdays_for(house: House, year: Year, observances: [Observance]) -> Workdays {
+  span = house.calendar.year_span(year)
+  rests = rests_of(observances, span)
+  last_year = Year.of(year - 1)
+    else return Workdays { earliest: span.first, latest: span.last, rests }
+  last_span = house.calendar.year_span(last_year)
+  earlier = place(house.seasons, house.rules, house.alignment(last_year))
+  Workdays {
+    earliest: last_span.first,
+    latest: span.last,
+    rests: rests_of(earlier, last_span) + rests,
   }
+}
 
-  Workdays { earliest: house.calendar.year_span(first).first, rests }
+// Outside its own year a season may yet be moved by that year's plan. But no other plan knows of a
+// transfer, so those days count wherever they fall.
+fn rests_of(observances: [Observance], year_span: Span) -> List<Span> {
+  observances.filter_map(placed => {
+    if not placed.season.is_rest { return none }
+    if placed.transfers.is_empty() { placed.kept().shared_with(year_span) } else { placed.kept() }
+  })
 }
 
 pub fn Plan.undecided_count(self) -> Size {

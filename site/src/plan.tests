@@ -1,7 +1,9 @@
 // Compares whole plans with a slow model that walks through the year a day at a time.
 import time
+import ./fixtures { in_2027, in_holy_week, spring }
 import ./model
 import ./random_houses { random_house }
+import ./rules { Rule }
 import ./sample { sample_house }
 import ./seasons { Season }
 
@@ -49,6 +51,12 @@ fn expect_as_modeled(house: House, year: Year) {
   expect plan.observances.map(placed => (placed.season, placed.kept().first))
     == diary.keepings.map(keeping => (keeping.season, keeping.first))
   expect plan.meetings == diary.meetings
+
+  open = model.open_days(house, year)
+  expect plan.jobs == model.jobs(house, diary.meetings, open)
+
+  days = List.filled_by(1200, i => diary.days.first - 400 + i)
+  expect days.filter(day => plan.workdays.has(day)) == open
 }
 
 test "the sample is planned as the model plans it, on either calendar" {
@@ -90,6 +98,8 @@ fn awkward_cases(plan: Plan) -> List<(Text, Bool)> {
       plan.meetings.any(met => met.outcome == :undecided and met.rule is not none),
     ),
     ("a rule is for this year only", plan.meetings.any(met => met.rule?.only_in is not none)),
+    ("a job has no room", plan.jobs.any(job => job.stint is none)),
+    ("a third scribe is needed", plan.jobs.any(job => job.stint?.scribe == 2)),
   ]
 }
 
@@ -115,4 +125,54 @@ test "copying that begins in the year before keeps that year's days of rest" {
   // It's due on Monday 4 January and takes 12 days, and nobody copies from 25 to 31 December.
   expect "{time.Date.from_day_number(span.first)}" == "2026-12-14"
   expect "{time.Date.from_day_number(span.last)}" == "2027-01-02"
+}
+
+// The retreat meets the Publican's Week in 2027, or else Bright Week in 2026.
+fn house_with_retreat(anchor: seasons.Anchor, rule: Rule) -> House {
+  retreat = Season { id: 4, name: "Retreat", anchor, length: 7, is_rest: true }
+  publican = Season { id: 5, name: "Publican", anchor: :pascha(-70), length: 7 }
+  House(
+    spring + [retreat, publican],
+    rules: [rule, Rule { pair: in_holy_week, ruling: :combine(1) }],
+    scribes: ["Loukas"],
+  )
+}
+
+test "nobody copies in a season of rest that's transferred back into the year before" {
+  var house = house_with_retreat(:date(2, 21), Rule {
+    pair: Pair { fixed: 4, movable: 5 },
+    ruling: :transfer(:fixed, :before(52)),
+  })
+
+  // The retreat is now from 25 to 31 December, and the booklet is due on New Year's Day.
+  house.rehearsal_days = 117
+  expect plan_year(house, 2027).jobs[0].stint?.span == Span.of_day(in_2027(1, 1) - 8)
+}
+
+test "nobody copies in a season of rest that last year transferred into this one" {
+  var house = house_with_retreat(:date(4, 12), Rule {
+    pair: Pair { fixed: 4, movable: 3 },
+    ruling: :transfer(:fixed, :after(365)),
+  })
+
+  // It's due on 21 April. This year's retreat begins on Monday the 12th, and last year's on the
+  // 18th.
+  expect plan_year(house, 2027).jobs[0].stint?.span == Span.of_day(in_2027(4, 10))
+}
+
+test "a booklet for a meeting that's transferred into next year is copied before this one ends" {
+  theophany = Season { id: 4, name: "Theophany", anchor: :date(1, 1), length: 14, is_rest: true }
+  house = House(
+    spring + [theophany],
+    rules: [
+      Rule { pair: in_holy_week, ruling: :transfer(:movable, :after(260)) },
+      Rule { pair: Pair { fixed: 4, movable: 2 }, ruling: :combine(1) },
+    ],
+    scribes: ["Loukas"],
+  )
+
+  // They meet on 14 January, so it's due on the 7th, in next year's season of rest.
+  job = plan_year(house, 2027).jobs[0]
+  expect job.booklet.due == in_2027(12, 31) + 7
+  expect job.stint?.span == Span.of_day(in_2027(12, 31))
 }

@@ -2,7 +2,7 @@ import ./booklets { Booklet }
 import ./fixtures { in_2027, in_holy_week }
 
 test "a job goes from ahead to missed as the days pass" {
-  workdays = Workdays { earliest: in_2027(1, 1), rests: [] }
+  workdays = Workdays { earliest: in_2027(1, 1), latest: in_2027(12, 31), rests: [] }
   booklet = Booklet {
     pair: in_holy_week,
     copying_days: 7,

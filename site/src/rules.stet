@@ -3,6 +3,7 @@ import json { Json }
 import ./calendar { Year }
 import ./days { Day, Span }
 import ./seasons { Cycle, Length, Offset, SeasonId }
+import ./terms { has_rule, is_in_force }
 
 // A combination of two seasons. It's what a rule is about, and what a booklet is made for.
 pub data Pair { fixed: SeasonId, movable: SeasonId }
@@ -53,13 +54,8 @@ pub fn Rule.transfers(self, id: SeasonId) -> Bool {
 }
 
 pub fn rule_for(rules: [Rule], pair: Pair, year: Year) -> Rule? {
-  claim (result is none) == not rules.any(rule => rule.covers(pair, year))
-  claim if result is some(rule) { rules.has(rule) and rule.covers(pair, year) }
-
-  // A rule for one year comes before a standing rule.
-  claim if rules.any(rule => rule.pair == pair and rule.only_in == year) {
-    result is some(chosen) and chosen.only_in == year
-  }
+  claim (result is none) == not has_rule(rules, pair, year)
+  claim if result is some(chosen) { chosen.pair == pair and is_in_force(chosen, rules, year) }
 
   if rules.first_where(rule => rule.pair == pair and rule.only_in == year) is some(own) {
     return own
