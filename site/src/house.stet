@@ -4,7 +4,7 @@ import unicode
 import ./booklets { RehearsalDays }
 import ./calendar { Calendar, Year }
 import ./paschalion { Paschalion }
-import ./rules { Pair, Rule }
+import ./rules { Pair, Rule, have_own_scopes }
 import ./seasons { Alignment, Cycle, Season, SeasonId }
 
 pub type House {
@@ -51,14 +51,6 @@ fn is_same_name(one: Str, other: Str) -> Bool { unicode.name_key(one) == unicode
 fn have_own_ids(seasons: [Season]) -> Bool {
   every i in 0..seasons.size {
     every j in 0..i { seasons[i].id != seasons[j].id }
-  }
-}
-
-fn have_own_scopes(rules: [Rule]) -> Bool {
-  every i in 0..rules.size {
-    every j in 0..i {
-      rules[i].pair != rules[j].pair or rules[i].only_in != rules[j].only_in
-    }
   }
 }
 

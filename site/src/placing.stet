@@ -1,9 +1,12 @@
 // Lays the two cycles over each other, and carries out the transfers that the rules call for.
 import ./calendar { Year }
 import ./days { Span }
-import ./rules { Pair, Rule, rule_for }
+import ./rules { Pair, Rule, have_own_scopes, rule_for }
 import ./seasons { Alignment, Season }
-import ./terms { are_lawfully_moved, final_days, has_cause, is_in_force, lays_out }
+import ./terms {
+  are_lawfully_moved, final_days, has_cause, is_in_force, is_pair_of, is_shared_by, do_meet,
+  lays_out, no_transfer_is_due,
+}
 
 // `shared` has the days on which the two seasons met, before the transfer parted them.
 pub data Transfer { rule: Rule, shared: Span, to: Span }
@@ -12,12 +15,22 @@ pub data Transfer { rule: Rule, shared: Span, to: Span }
 // is to record a transfer, with the rule that made it.
 pub data Observance { season: Season, proper: Span, transfers: List<Transfer> = [] }
 
-pub fn Observance.kept(self) -> Span { @transfers.last()?.to else @proper }
+pub fn Observance.kept(self) -> Span {
+  claim result == final_days(self)
+
+  @transfers.last()?.to else @proper
+}
 
 // Two observances, by their places in a list, and the days that they share.
 pub data Overlap { fixed: Size, movable: Size, pair: Pair, shared: Span }
 
 pub fn overlap_at(observances: [Observance], fixed: Size, movable: Size) -> Overlap? {
+  require fixed < observances.size and movable < observances.size
+  claim (result is not none) == do_meet(observances[fixed], observances[movable])
+  claim if result is some(found) {
+    found.fixed == fixed and found.movable == movable and is_real(found, observances)
+  }
+
   one = observances[fixed]
   other = observances[movable]
   if one.season.cycle() != :fixed or other.season.cycle() != :movable { return none }
@@ -26,24 +39,45 @@ pub fn overlap_at(observances: [Observance], fixed: Size, movable: Size) -> Over
   Overlap { fixed, movable, pair: Pair { fixed: one.season.id, movable: other.season.id }, shared }
 }
 
-pub fn overlaps(observances: [Observance]) -> List<Overlap> {
-  claim every listed in result {
-    listed.fixed < observances.size
-      and listed.movable < observances.size
-      and overlap_at(observances, listed.fixed, listed.movable) == listed
-  }
+spec fn is_real(overlap: Overlap, observances: [Observance]) -> Bool {
+  observances.get(overlap.fixed) is some(one)
+    and observances.get(overlap.movable) is some(other)
+    and is_pair_of(overlap.pair, one.season, other.season)
+    and is_shared_by(overlap.shared, final_days(one), final_days(other))
+}
 
-  claim every one in 0..observances.size {
-    every other in 0..observances.size {
-      if overlap_at(observances, one, other) is some(real) { result.has(real) }
-    }
+spec fn has_overlap(found: [Overlap], observances: [Observance], fixed: Int, movable: Int) -> Bool {
+  one = observances.get(fixed) else return true
+  other = observances.get(movable) else return true
+  not do_meet(one, other)
+    or found.any(listed => listed.fixed == fixed and listed.movable == movable)
+}
+
+spec fn has_each_overlap(found: [Overlap], observances: [Observance]) -> Bool {
+  every one in 0..observances.size {
+    every other in 0..observances.size { has_overlap(found, observances, one, other) }
   }
+}
+
+pub fn overlaps(observances: [Observance]) -> List<Overlap> {
+  claim every listed in result { is_real(listed, observances) }
+  claim has_each_overlap(result, observances)
 
   var found = List<Overlap>()
   for movable in 0..observances.size {
+    invariant every listed in found { is_real(listed, observances) }
+    invariant every one in 0..observances.size {
+      every other in 0..movable { has_overlap(found, observances, one, other) }
+    }
+
     if observances[movable].season.cycle() != :movable { continue }
 
+    spec earlier = found
     for fixed in 0..observances.size {
+      invariant every listed in found { is_real(listed, observances) }
+      invariant every listed in earlier { found.has(listed) }
+      invariant every one in 0..fixed { has_overlap(found, observances, one, movable) }
+
       if overlap_at(observances, fixed, movable) is some(overlap) { found.push(overlap) }
     }
   }
@@ -51,37 +85,12 @@ pub fn overlaps(observances: [Observance]) -> List<Overlap> {
   found.sorted_by(overlap => overlap.shared.first)
 }
 
-// The transfer was made by a rule of the house that holds in this year and names this season, and
-// it moved the whole season.
-spec fn is_lawful(transfer: Transfer, season: Season, rules: [Rule], year: Year) -> Bool {
-  rules.has(transfer.rule)
-    and (transfer.rule.only_in is none or transfer.rule.only_in == year)
-    and transfer.rule.transfers(season.id)
-    and transfer.to.length() == season.length
-}
-
 // Meetings are settled in the order of their dates, and a transfer may bring about another.
 pub fn place(seasons: [Season], rules: [Rule], alignment: Alignment) -> List<Observance> {
-  // A movable observance keeps its exact distance from Pascha, unless a rule transfers it.
-  claim every placed in result {
-    if placed.season.anchor is :pascha(offset) and placed.transfers.is_empty() {
-      placed.kept().first - alignment.pascha == offset
-    }
-  }
-
-  claim every placed in result {
-    every transfer in placed.transfers { is_lawful(transfer, placed.season, rules, alignment.year) }
-  }
-
-  // However the rules are written, no feast is dropped from the year or cut short.
-  claim every season in seasons {
-    any placed in result { placed.season == season }
-  }
-
-  claim every placed in result { placed.kept().length() == placed.season.length }
-
+  proved require have_own_scopes(rules)
   claim lays_out(result, seasons, alignment)
   claim are_lawfully_moved(result, rules, alignment)
+  claim no_transfer_is_due(result, rules, alignment.year)
 
   var observances = unmoved(seasons, alignment)
   while next_transfer(observances, rules, alignment) is some((index, transfer)) {
@@ -105,9 +114,11 @@ fn next_transfer(
   rules: [Rule],
   alignment: Alignment,
 ) -> (Size, Transfer)? {
+  proved require have_own_scopes(rules)
+  claim if result is none { no_transfer_is_due(observances, rules, alignment.year) }
   claim if result is some((index, transfer)) {
     index < observances.size
-      and is_lawful(transfer, observances[index].season, rules, alignment.year)
+      and transfer.to.last == transfer.to.first + observances[index].season.length - 1
       and is_in_force(transfer.rule, rules, alignment.year)
       and has_cause(
         transfer,
@@ -118,7 +129,10 @@ fn next_transfer(
       )
   }
 
-  for overlap in overlaps(observances) {
+  found = overlaps(observances)
+  for at, overlap in found {
+    invariant every passed in found[..at] { is_spent(passed, observances, rules, alignment.year) }
+
     rule = rule_for(rules, overlap.pair, alignment.year) else continue
     :transfer(cycle, destination) = rule.ruling else continue
     (moving, staying) = match cycle {
@@ -135,5 +149,26 @@ fn next_transfer(
     return (moving, Transfer { rule, shared: overlap.shared, to: mover.season.starting_on(first) })
   }
 
+  proof all_are_spent(found, observances, rules, alignment.year)
   none
+}
+
+spec fn is_spent(overlap: Overlap, observances: [Observance], rules: [Rule], year: Year) -> Bool {
+  every rule in rules {
+    if rule.pair == overlap.pair
+        and is_in_force(rule, rules, year)
+        and rule.ruling is :transfer(cycle, _) {
+      observances.get(if cycle == :fixed { overlap.fixed } else { overlap.movable }) is some(mover)
+        and mover.transfers.any(transfer => transfer.rule == rule)
+    }
+  }
+}
+
+proof fn all_are_spent(found: [Overlap], observances: [Observance], rules: [Rule], year: Year) {
+  require has_each_overlap(found, observances)
+  require every overlap in found {
+    is_real(overlap, observances) and is_spent(overlap, observances, rules, year)
+  }
+
+  claim no_transfer_is_due(observances, rules, year)
 }

@@ -7,6 +7,8 @@ import ./house { House }
 import ./meetings { Meeting }
 import ./placing { Observance, place }
 import ./rules { Pair }
+import ./seasons { Alignment }
+import ./terms
 
 // The meetings and the jobs are in order of date.
 pub data Plan {
@@ -19,21 +21,30 @@ pub data Plan {
   jobs: List<Job>,
 }
 
-spec fn do_meet(one: Observance, other: Observance) -> Bool {
-  one.season.anchor is :date(_, _)
-    and other.season.anchor is :pascha(_)
-    and one.kept().first <= other.kept().last
-    and other.kept().first <= one.kept().last
-}
-
 pub fn plan_year(house: House, year: Year) -> Plan {
-  // A movable observance keeps its exact distance from Pascha, unless a house rule transfers it.
+  spec alignment_due = Alignment {
+    calendar: house.calendar,
+    year,
+    pascha: house.paschalion.pascha(year),
+  }
+
+  claim result.year == year and result.pascha == house.paschalion.pascha(year)
+  claim terms.lays_out(result.observances, house.seasons, alignment_due)
+  claim terms.are_lawfully_moved(result.observances, house.rules, alignment_due)
+  claim terms.no_transfer_is_due(result.observances, house.rules, year)
+
+  // However the rules are written, no feast is dropped from the plan or cut short.
+  claim every season in house.seasons { result.observances.any(placed => placed.season == season) }
+  claim every placed in result.observances {
+    placed.kept().last == placed.kept().first + placed.season.length - 1
+  }
+
+  // A movable observance keeps its exact distance from Pascha, unless on those very days it met a
+  // fixed one to which this year's rule makes it give way.
   claim every placed in result.observances {
     if placed.season.anchor is :pascha(offset) {
-      placed.kept().first == house.paschalion.pascha(year) + offset
-        or house.rules.any(
-          rule => rule.transfers(placed.season.id) and rule.covers(rule.pair, year)
-        )
+      placed.kept().first == result.pascha + offset
+        or terms.had_to_give_way(placed, result.observances, house.rules, year)
     }
   }
 
@@ -41,7 +52,7 @@ pub fn plan_year(house: House, year: Year) -> Plan {
   claim every one in result.observances {
     every other in result.observances {
       pair = Pair { fixed: one.season.id, movable: other.season.id }
-      if do_meet(one, other) and not house.rules.any(rule => rule.covers(pair, year)) {
+      if terms.do_meet(one, other) and not house.rules.any(rule => rule.covers(pair, year)) {
         result.meetings.any(meeting => meeting.pair == pair and meeting.outcome == :undecided)
       }
     }
@@ -70,6 +81,7 @@ pub fn plan_year(house: House, year: Year) -> Plan {
 
   alignment = house.alignment(year)
   observances = place(house.seasons, house.rules, alignment)
+  proof terms.first_transfer_has_cause(observances, house.rules, alignment)
   found = meetings.meetings(observances, house.rules, year)
   wanted = booklets.wanted(found, house.made, house.rehearsal_days)
   workdays = workdays_for(house, year, observances)

@@ -49,8 +49,13 @@ pub fn Rule.has_scope_of(self, other: Rule) -> Bool {
   @pair == other.pair and @only_in == other.only_in
 }
 
-pub fn Rule.transfers(self, id: SeasonId) -> Bool {
-  @ruling is :transfer(mover, _) and @pair.id_in(mover) == id
+// No two rules are for the same combination and years, so only one can be in force.
+pub fn have_own_scopes(rules: [Rule]) -> Bool {
+  every i in 0..rules.size {
+    every j in 0..i {
+      rules[i].pair != rules[j].pair or rules[i].only_in != rules[j].only_in
+    }
+  }
 }
 
 pub fn rule_for(rules: [Rule], pair: Pair, year: Year) -> Rule? {

@@ -30,6 +30,10 @@ pub spec fn is_pair_of(pair: Pair, fixed: Season, movable: Season) -> Bool {
     and pair.movable == movable.id
 }
 
+pub spec fn share_a_day(one: Span, other: Span) -> Bool {
+  one.first <= other.last and other.first <= one.last
+}
+
 // A span is never empty, so this also says that the other two do meet.
 pub spec fn is_shared_by(shared: Span, one: Span, other: Span) -> Bool {
   shared.first == max(one.first, other.first) and shared.last == min(one.last, other.last)
@@ -78,6 +82,12 @@ pub spec fn days_after(placed: Observance, transfers: Int) -> Span {
 
 pub spec fn final_days(placed: Observance) -> Span { days_after(placed, placed.transfers.size) }
 
+pub spec fn do_meet(fixed: Observance, movable: Observance) -> Bool {
+  fixed.season.anchor is :date(_, _)
+    and movable.season.anchor is :pascha(_)
+    and share_a_day(final_days(fixed), final_days(movable))
+}
+
 pub spec fn has_lain_on(placed: Observance, days: Span) -> Bool {
   placed.proper == days or any transfer in placed.transfers { transfer.to == days }
 }
@@ -125,7 +135,57 @@ pub spec fn are_lawfully_moved(
   every placed in observances {
     every i, transfer in placed.transfers {
       is_in_force(transfer.rule, rules, alignment.year)
+        and transfer.to.last == transfer.to.first + placed.season.length - 1
         and has_cause(transfer, placed.season, days_after(placed, i), observances, alignment.pascha)
     }
+  }
+}
+
+// If one that should give way still meets the other, its rule has had its one try.
+pub spec fn no_transfer_is_due(observances: [Observance], rules: [Rule], year: Year) -> Bool {
+  every mover in observances {
+    every other in observances {
+      every rule in rules {
+        is_called_for = is_in_force(rule, rules, year)
+          and gives_way(rule, mover.season, other.season)
+          and share_a_day(final_days(mover), final_days(other))
+        if is_called_for { mover.transfers.any(transfer => transfer.rule == rule) }
+      }
+    }
+  }
+}
+
+pub spec fn had_to_give_way(
+  placed: Observance,
+  observances: [Observance],
+  rules: [Rule],
+  year: Year,
+) -> Bool {
+  any other in observances {
+    rules.any(
+      rule => is_in_force(rule, rules, year) and gives_way(rule, placed.season, other.season)
+    ) and any met: Span { has_lain_on(other, met) and share_a_day(placed.proper, met) }
+  }
+}
+
+pub proof fn first_transfer_has_cause(
+  observances: [Observance],
+  rules: [Rule],
+  alignment: Alignment,
+) {
+  require are_lawfully_moved(observances, rules, alignment)
+  claim every placed in observances {
+    if not placed.transfers.is_empty() {
+      had_to_give_way(placed, observances, rules, alignment.year)
+    }
+  } by {
+    prove is_in_force(placed.transfers[0].rule, rules, alignment.year)
+    prove has_cause(
+      placed.transfers[0],
+      placed.season,
+      placed.proper,
+      observances,
+      alignment.pascha,
+    )
   }
 }
