@@ -1,9 +1,10 @@
 // The meetings of a year, and what comes of each.
 import ./calendar { Year }
 import ./days { Span }
-import ./placing { Observance, Overlap, Transfer, overlap_at, overlaps }
+import ./placing { Observance, Overlap, Transfer, overlaps }
 import ./rules { Pair, Rule, rule_for }
 import ./seasons { Length, SeasonId }
+import ./terms
 
 pub type Outcome =
   | undecided
@@ -15,26 +16,16 @@ pub data Meeting { pair: Pair, shared: Span, rule: Rule?, outcome: Outcome }
 
 // Lists the meetings that transfers have parted, with those that still stand, in order of date.
 pub fn meetings(observances: [Observance], rules: [Rule], year: Year) -> List<Meeting> {
-  // A meeting that no rule covers is left for the scribe to decide.
-  claim every one in 0..observances.size {
-    every other in 0..observances.size {
-      if overlap_at(observances, one, other) is some(overlap) {
-        rules.any(rule => rule.covers(overlap.pair, year)) or result.has(Meeting {
-          pair: overlap.pair,
-          shared: overlap.shared,
-          rule: none,
-          outcome: :undecided,
-        })
-      }
+  proved require every placed in observances {
+    every transfer in placed.transfers {
+      transfer.rule.ruling is :transfer(_, _) and terms.is_in_force(transfer.rule, rules, year)
     }
   }
 
-  // The page never combines two feasts on its own authority.
-  claim every meeting in result {
-    if meeting.outcome is :combined(days) {
-      rules.any(rule => rule.covers(meeting.pair, year) and rule.ruling == :combine(days))
-    }
-  }
+  claim terms.lists_each_meeting(result, observances)
+  claim terms.lists_each_transfer(result, observances)
+  claim every meeting in result { terms.really_happens(meeting, observances) }
+  claim every meeting in result { terms.follows_its_rule(meeting, rules, year) }
 
   parted = observances.flat_map(
     moved => moved.transfers.map(transfer => parted_by(transfer, moved.season.id))

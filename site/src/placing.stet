@@ -24,7 +24,7 @@ pub fn Observance.kept(self) -> Span {
 // Two observances, by their places in a list, and the days that they share.
 pub data Overlap { fixed: Size, movable: Size, pair: Pair, shared: Span }
 
-pub fn overlap_at(observances: [Observance], fixed: Size, movable: Size) -> Overlap? {
+fn overlap_at(observances: [Observance], fixed: Size, movable: Size) -> Overlap? {
   require fixed < observances.size and movable < observances.size
   claim (result is not none) == do_meet(observances[fixed], observances[movable])
   claim if result is some(found) {

@@ -6,9 +6,11 @@ import ./days { Day, Span }
 import ./house { House }
 import ./meetings { Meeting }
 import ./placing { Observance, place }
-import ./rules { Pair }
+import ./rules { Rule, have_own_scopes }
 import ./seasons { Alignment }
 import ./terms
+
+part proofs/plan
 
 // The meetings and the jobs are in order of date.
 pub data Plan {
@@ -48,13 +50,19 @@ pub fn plan_year(house: House, year: Year) -> Plan {
     }
   }
 
+  // The meetings that are listed are just those that happen, and each goes by its rule.
+  claim terms.lists_each_meeting(result.meetings, result.observances)
+  claim terms.lists_each_transfer(result.meetings, result.observances)
+  claim every meeting in result.meetings { terms.really_happens(meeting, result.observances) }
+  claim every meeting in result.meetings { terms.follows_its_rule(meeting, house.rules, year) }
+
   // Wherever a fixed and a movable observance share a day with no rule, the scribe is asked.
-  claim every one in result.observances {
-    every other in result.observances {
-      pair = Pair { fixed: one.season.id, movable: other.season.id }
-      if terms.do_meet(one, other) and not house.rules.any(rule => rule.covers(pair, year)) {
-        result.meetings.any(meeting => meeting.pair == pair and meeting.outcome == :undecided)
-      }
+  claim terms.asks_where_no_rule_is(result.meetings, result.observances, house.rules, year)
+
+  // The scribe is never asked what a rule settles.
+  claim every meeting in result.meetings {
+    if meeting.outcome == :undecided {
+      terms.no_rule_settles(meeting.pair, result.observances, house.rules, year)
     }
   }
 
@@ -81,8 +89,17 @@ pub fn plan_year(house: House, year: Year) -> Plan {
 
   alignment = house.alignment(year)
   observances = place(house.seasons, house.rules, alignment)
-  proof terms.first_transfer_has_cause(observances, house.rules, alignment)
+  proof first_transfer_has_cause(observances, house.rules, alignment)
   found = meetings.meetings(observances, house.rules, year)
+  proof uncovered_is_undecided(found, observances, house.rules, year)
+  prove every meeting in found {
+    if meeting.outcome == :undecided {
+      terms.no_rule_settles(meeting.pair, observances, house.rules, year)
+    }
+  } by {
+    undecided_is_unsettled(meeting, observances, house.rules, year)
+  }
+
   wanted = booklets.wanted(found, house.made, house.rehearsal_days)
   workdays = workdays_for(house, year, observances)
   Plan {

@@ -3,7 +3,7 @@ import time
 import ./fixtures { in_2027, in_holy_week, spring }
 import ./model
 import ./random_houses { random_house }
-import ./rules { Rule }
+import ./rules { Pair }
 import ./sample { sample_house }
 import ./seasons { Season }
 

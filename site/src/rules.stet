@@ -41,10 +41,6 @@ pub type Ruling =
 pub data Rule { pair: Pair, only_in: Year? = none, ruling: Ruling }
 pub Rule is Json
 
-pub fn Rule.covers(self, pair: Pair, year: Year) -> Bool {
-  @pair == pair and (@only_in is none or @only_in == year)
-}
-
 pub fn Rule.has_scope_of(self, other: Rule) -> Bool {
   @pair == other.pair and @only_in == other.only_in
 }

@@ -2,6 +2,7 @@
 // none of the planner's own helpers, so that a slip in one of those can't hide in both.
 import ./calendar { Year }
 import ./days { Day, Span }
+import ./meetings { Meeting }
 import ./placing { Observance, Transfer }
 import ./rules { Destination, Pair, Rule }
 import ./seasons { Alignment, Season }
@@ -168,24 +169,84 @@ pub spec fn had_to_give_way(
   }
 }
 
-pub proof fn first_transfer_has_cause(
+// Meetings
+
+// The meeting is the one between these two, where they lie after the transfers.
+pub spec fn is_meeting_of(meeting: Meeting, fixed: Observance, movable: Observance) -> Bool {
+  is_pair_of(meeting.pair, fixed.season, movable.season)
+    and is_shared_by(meeting.shared, final_days(fixed), final_days(movable))
+    and meeting.outcome is not :transferred(_, _)
+}
+
+pub spec fn reports(meeting: Meeting, transfer: Transfer, moved: Season) -> Bool {
+  meeting.rule == transfer.rule
+    and meeting.shared == transfer.shared
+    and meeting.outcome == :transferred(moved.id, transfer.to)
+}
+
+// The two share just those days, or did until a transfer parted them.
+pub spec fn really_happens(meeting: Meeting, observances: [Observance]) -> Bool {
+  any placed in observances {
+    observances.any(movable => is_meeting_of(meeting, placed, movable))
+      or placed.transfers.any(transfer => reports(meeting, transfer, placed.season))
+  }
+}
+
+pub spec fn lists_each_meeting(meetings: [Meeting], observances: [Observance]) -> Bool {
+  every fixed in observances {
+    every movable in observances {
+      if do_meet(fixed, movable) {
+        meetings.any(meeting => is_meeting_of(meeting, fixed, movable))
+      }
+    }
+  }
+}
+
+pub spec fn lists_each_transfer(meetings: [Meeting], observances: [Observance]) -> Bool {
+  every placed in observances {
+    every transfer in placed.transfers {
+      meetings.any(meeting => reports(meeting, transfer, placed.season))
+    }
+  }
+}
+
+// What comes of the meeting is what the rule in force says, and with no rule it's undecided.
+pub spec fn follows_its_rule(meeting: Meeting, rules: [Rule], year: Year) -> Bool {
+  rule = meeting.rule
+    else return not has_rule(rules, meeting.pair, year) and meeting.outcome == :undecided
+  rule.pair == meeting.pair and is_in_force(rule, rules, year) and match rule.ruling {
+    :combine(days) => meeting.outcome == :combined(days)
+    :usual_books => meeting.outcome == :usual_books
+    :transfer(_, _) => meeting.outcome is :transferred(_, _) | :undecided
+  }
+}
+
+pub spec fn asks_where_no_rule_is(
+  meetings: [Meeting],
   observances: [Observance],
   rules: [Rule],
-  alignment: Alignment,
-) {
-  require are_lawfully_moved(observances, rules, alignment)
-  claim every placed in observances {
-    if not placed.transfers.is_empty() {
-      had_to_give_way(placed, observances, rules, alignment.year)
+  year: Year,
+) -> Bool {
+  every one in observances {
+    every other in observances {
+      pair = Pair { fixed: one.season.id, movable: other.season.id }
+      if do_meet(one, other) and not has_rule(rules, pair, year) {
+        meetings.any(meeting => meeting.pair == pair and meeting.outcome == :undecided)
+      }
     }
-  } by {
-    prove is_in_force(placed.transfers[0].rule, rules, alignment.year)
-    prove has_cause(
-      placed.transfers[0],
-      placed.season,
-      placed.proper,
-      observances,
-      alignment.pascha,
-    )
+  }
+}
+
+// The pair has no rule in force, or only a transfer that has already been made.
+pub spec fn no_rule_settles(
+  pair: Pair,
+  observances: [Observance],
+  rules: [Rule],
+  year: Year,
+) -> Bool {
+  every rule in rules {
+    if rule.pair == pair and is_in_force(rule, rules, year) {
+      observances.any(placed => placed.transfers.any(transfer => transfer.rule == rule))
+    }
   }
 }

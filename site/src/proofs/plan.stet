@@ -1,0 +1,59 @@
+// Lemmas for the claims on plan_year.
+part of plan
+
+proof fn first_transfer_has_cause(observances: [Observance], rules: [Rule], alignment: Alignment) {
+  require terms.are_lawfully_moved(observances, rules, alignment)
+  claim every placed in observances {
+    if not placed.transfers.is_empty() {
+      terms.had_to_give_way(placed, observances, rules, alignment.year)
+    }
+  } by {
+    prove terms.is_in_force(placed.transfers[0].rule, rules, alignment.year)
+    prove terms.has_cause(
+      placed.transfers[0],
+      placed.season,
+      placed.proper,
+      observances,
+      alignment.pascha,
+    )
+  }
+}
+
+proof fn undecided_is_unsettled(
+  meeting: Meeting,
+  observances: [Observance],
+  rules: [Rule],
+  year: Year,
+) {
+  require have_own_scopes(rules) and terms.no_transfer_is_due(observances, rules, year)
+  require terms.really_happens(meeting, observances)
+    and terms.follows_its_rule(meeting, rules, year)
+  require meeting.outcome == :undecided
+  claim terms.no_rule_settles(meeting.pair, observances, rules, year)
+
+  if meeting.rule is some(rule) {
+    prove every other in rules {
+      if other.pair == rule.pair and terms.is_in_force(other, rules, year) { other == rule }
+    }
+
+    prove every fixed in observances {
+      every movable in observances {
+        if terms.is_meeting_of(meeting, fixed, movable) {
+          fixed.transfers.any(transfer => transfer.rule == rule)
+            or movable.transfers.any(transfer => transfer.rule == rule)
+        }
+      }
+    }
+  }
+}
+
+proof fn uncovered_is_undecided(
+  found: [Meeting],
+  observances: [Observance],
+  rules: [Rule],
+  year: Year,
+) {
+  require terms.lists_each_meeting(found, observances)
+  require every meeting in found { terms.follows_its_rule(meeting, rules, year) }
+  claim terms.asks_where_no_rule_is(found, observances, rules, year)
+}
