@@ -3,6 +3,7 @@ import ./days { Day }
 import ./meetings { Meeting }
 import ./rules { Pair }
 import ./seasons { Length }
+import ./terms
 
 // The choir is to have it on the morning of the day that it's due.
 pub data Booklet { pair: Pair, copying_days: Length, first_sung: Day, due: Day }
@@ -12,6 +13,7 @@ pub type RehearsalDays = Int where 0 <= it <= 365, "Give a number of days from 0
 
 // `meetings` is in order of date, so a combination that comes twice is wanted for the first time.
 pub fn wanted(meetings: [Meeting], made: [Pair], rehearsal_days: RehearsalDays) -> List<Booklet> {
+  proved require terms.are_in_order(meetings)
   claim every listed in result { not made.has(listed.pair) }
   claim every later in 0..result.size {
     every earlier in 0..later { result[earlier].pair != result[later].pair }
@@ -23,13 +25,7 @@ pub fn wanted(meetings: [Meeting], made: [Pair], rehearsal_days: RehearsalDays) 
     }
   }
 
-  claim every listed in result {
-    meetings.any(sung => {
-      sung.pair == listed.pair
-        and sung.outcome == :combined(listed.copying_days)
-        and listed.due == sung.shared.first - rehearsal_days
-    })
-  }
+  claim every listed in result { terms.is_called_for(listed, meetings, rehearsal_days) }
 
   var booklets = List<Booklet>()
   for meeting in meetings {

@@ -22,6 +22,7 @@ pub fn meetings(observances: [Observance], rules: [Rule], year: Year) -> List<Me
     }
   }
 
+  claim terms.are_in_order(result)
   claim terms.lists_each_meeting(result, observances)
   claim terms.lists_each_transfer(result, observances)
   claim every meeting in result { terms.really_happens(meeting, observances) }

@@ -51,6 +51,7 @@ pub fn plan_year(house: House, year: Year) -> Plan {
   }
 
   // The meetings that are listed are just those that happen, and each goes by its rule.
+  claim terms.are_in_order(result.meetings)
   claim terms.lists_each_meeting(result.meetings, result.observances)
   claim terms.lists_each_transfer(result.meetings, result.observances)
   claim every meeting in result.meetings { terms.really_happens(meeting, result.observances) }
@@ -76,21 +77,31 @@ pub fn plan_year(house: House, year: Year) -> Plan {
     }
   }
 
+  claim every rule in house.rules {
+    if terms.is_to_be_combined(rule, result.observances, house.rules, year) {
+      house.made.has(rule.pair) or result.jobs.any(job => job.booklet.pair == rule.pair)
+    }
+  }
+
   // Nobody copies a booklet that no rule asks for, or is still copying when rehearsals begin.
   claim every job in result.jobs {
-    result.meetings.any(meeting => {
-      meeting.pair == job.booklet.pair
-        and meeting.outcome == :combined(job.booklet.copying_days)
-        and job.booklet.due == meeting.shared.first - house.rehearsal_days
-    })
+    terms.is_called_for(job.booklet, result.meetings, house.rehearsal_days)
   }
 
   claim every job in result.jobs { copying.is_timely(job, result.workdays) }
+
+  // No booklet is listed twice, and no scribe has two at once.
+  claim every i, job in result.jobs {
+    every j, other in result.jobs {
+      i == j or (job.booklet.pair != other.booklet.pair and not copying.clash(job, other))
+    }
+  }
 
   alignment = house.alignment(year)
   observances = place(house.seasons, house.rules, alignment)
   proof first_transfer_has_cause(observances, house.rules, alignment)
   found = meetings.meetings(observances, house.rules, year)
+  proof ruled_is_combined(found, observances, house.rules, year)
   proof uncovered_is_undecided(found, observances, house.rules, year)
   prove every meeting in found {
     if meeting.outcome == :undecided {

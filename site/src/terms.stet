@@ -1,5 +1,6 @@
 // The words in which the claims about a plan are put. They restate README.md, and on purpose call
 // none of the planner's own helpers, so that a slip in one of those can't hide in both.
+import ./booklets { Booklet }
 import ./calendar { Year }
 import ./days { Day, Span }
 import ./meetings { Meeting }
@@ -147,10 +148,10 @@ pub spec fn no_transfer_is_due(observances: [Observance], rules: [Rule], year: Y
   every mover in observances {
     every other in observances {
       every rule in rules {
-        is_called_for = is_in_force(rule, rules, year)
+        is_due = is_in_force(rule, rules, year)
           and gives_way(rule, mover.season, other.season)
           and share_a_day(final_days(mover), final_days(other))
-        if is_called_for { mover.transfers.any(transfer => transfer.rule == rule) }
+        if is_due { mover.transfers.any(transfer => transfer.rule == rule) }
       }
     }
   }
@@ -247,6 +248,44 @@ pub spec fn no_rule_settles(
   every rule in rules {
     if rule.pair == pair and is_in_force(rule, rules, year) {
       observances.any(placed => placed.transfers.any(transfer => transfer.rule == rule))
+    }
+  }
+}
+
+pub spec fn are_in_order(meetings: [Meeting]) -> Bool {
+  every later in 0..meetings.size {
+    every earlier in 0..later {
+      meetings[earlier].shared.first <= meetings[later].shared.first
+    }
+  }
+}
+
+// Booklets
+
+// The booklet is for a combined meeting, and is due in time for the first at which it's sung.
+pub spec fn is_called_for(booklet: Booklet, meetings: [Meeting], rehearsal_days: Int) -> Bool {
+  is_sung = any sung in meetings {
+    sung.pair == booklet.pair
+      and sung.outcome == :combined(booklet.copying_days)
+      and sung.shared.first == booklet.first_sung
+  }
+
+  is_sung and booklet.due == booklet.first_sung - rehearsal_days and every sung in meetings {
+    if sung.pair == booklet.pair and sung.outcome is :combined(_) {
+      booklet.first_sung <= sung.shared.first
+    }
+  }
+}
+
+pub spec fn is_to_be_combined(
+  rule: Rule,
+  observances: [Observance],
+  rules: [Rule],
+  year: Year,
+) -> Bool {
+  rule.ruling is :combine(_) and is_in_force(rule, rules, year) and any fixed in observances {
+    any movable in observances {
+      is_pair_of(rule.pair, fixed.season, movable.season) and do_meet(fixed, movable)
     }
   }
 }

@@ -57,3 +57,13 @@ proof fn uncovered_is_undecided(
   require every meeting in found { terms.follows_its_rule(meeting, rules, year) }
   claim terms.asks_where_no_rule_is(found, observances, rules, year)
 }
+
+proof fn ruled_is_combined(found: [Meeting], observances: [Observance], rules: [Rule], year: Year) {
+  require have_own_scopes(rules) and terms.lists_each_meeting(found, observances)
+  require every meeting in found { terms.follows_its_rule(meeting, rules, year) }
+  claim every rule in rules {
+    if terms.is_to_be_combined(rule, observances, rules, year) {
+      found.any(meeting => meeting.pair == rule.pair and meeting.outcome is :combined(_))
+    }
+  }
+}
