@@ -24,15 +24,13 @@ pub data Plan {
 }
 
 pub fn plan_year(house: House, year: Year) -> Plan {
-  spec alignment_due = Alignment {
-    calendar: house.calendar,
-    year,
-    pascha: house.paschalion.pascha(year),
-  }
+  spec aligned = terms.alignment_of(house, year)
+  claim result.year == year and result.span == house.calendar.year_span(year)
+  claim result.pascha == house.paschalion.pascha(year)
 
-  claim result.year == year and result.pascha == house.paschalion.pascha(year)
-  claim terms.lays_out(result.observances, house.seasons, alignment_due)
-  claim terms.are_lawfully_moved(result.observances, house.rules, alignment_due)
+  // Each season starts from its proper days, and is transferred just when a meeting calls for it.
+  claim terms.lays_out(result.observances, house.seasons, aligned)
+  claim terms.are_lawfully_moved(result.observances, house.rules, aligned)
   claim terms.no_transfer_is_due(result.observances, house.rules, year)
 
   // However the rules are written, no feast is dropped from the plan or cut short.
@@ -90,6 +88,17 @@ pub fn plan_year(house: House, year: Year) -> Plan {
 
   claim every job in result.jobs { copying.is_timely(job, result.workdays) }
 
+  // The workdays are the house's own, so nobody copies while the plan keeps a season of rest.
+  claim every day: Day {
+    result.workdays.has(day) == terms.is_workday(day, house, year, result.observances)
+  }
+
+  claim every placed in result.observances {
+    every day in result.span.first..=result.span.last {
+      if placed.season.is_rest and placed.kept().has(day) { not result.workdays.has(day) }
+    }
+  }
+
   // No booklet is listed twice, and no scribe has two at once.
   claim every i, job in result.jobs {
     every j, other in result.jobs {
@@ -126,6 +135,10 @@ pub fn plan_year(house: House, year: Year) -> Plan {
 
 // Copying for an early feast may have to begin in the year before.
 fn workdays_for(house: House, year: Year, observances: [Observance]) -> Workdays {
+  claim every day: Day {
+    result.has(day) == terms.is_workday(day, house, year, observances)
+  }
+
   span = house.calendar.year_span(year)
   rests = rests_of(observances, span)
   last_year = Year.of(year - 1)
@@ -142,6 +155,10 @@ fn workdays_for(house: House, year: Year, observances: [Observance]) -> Workdays
 // Outside its own year a season may yet be moved by that year's plan. But no other plan knows of a
 // transfer, so those days count wherever they fall.
 fn rests_of(observances: [Observance], year_span: Span) -> List<Span> {
+  claim every day: Day {
+    result.any(rest => rest.has(day)) == terms.rests_on(day, observances, year_span)
+  }
+
   observances.filter_map(placed => {
     if not placed.season.is_rest { return none }
     if placed.transfers.is_empty() { placed.kept().shared_with(year_span) } else { placed.kept() }

@@ -1,10 +1,11 @@
-// The words in which the claims about a plan are put. They restate README.md, and on purpose call
-// none of the planner's own helpers, so that a slip in one of those can't hide in both.
+// The words in which the claims about a plan are put. They restate README.md, and on purpose don't
+// share the planner's helpers for rules and spans, so that a slip in one can't hide in both.
 import ./booklets { Booklet }
 import ./calendar { Year }
-import ./days { Day, Span }
+import ./days { Day, Span, is_sunday }
+import ./house { House }
 import ./meetings { Meeting }
-import ./placing { Observance, Transfer }
+import ./placing { Observance, Transfer, place }
 import ./rules { Destination, Pair, Rule }
 import ./seasons { Alignment, Season }
 
@@ -24,6 +25,10 @@ pub spec fn is_in_force(rule: Rule, rules: [Rule], year: Year) -> Bool {
 }
 
 // Seasons and their days
+
+pub spec fn alignment_of(house: House, year: Year) -> Alignment {
+  Alignment { calendar: house.calendar, year, pascha: house.paschalion.pascha(year) }
+}
 
 pub spec fn is_pair_of(pair: Pair, fixed: Season, movable: Season) -> Bool {
   fixed.anchor is :date(_, _)
@@ -288,4 +293,27 @@ pub spec fn is_to_be_combined(
       is_pair_of(rule.pair, fixed.season, movable.season) and do_meet(fixed, movable)
     }
   }
+}
+
+// Workdays
+
+// A year's plan keeps a season of rest on this day of its own, or has transferred one onto it.
+pub spec fn rests_on(day: Day, observances: [Observance], year_span: Span) -> Bool {
+  any placed in observances {
+    placed.season.is_rest
+      and final_days(placed).first <= day <= final_days(placed).last
+      and (year_span.first <= day <= year_span.last or not placed.transfers.is_empty())
+  }
+}
+
+// It's in this year or the one before, and is neither a Sunday nor a day of rest. Last year's
+// seasons are taken from `place`, whose claims hold for that year as for this.
+pub spec fn is_workday(day: Day, house: House, year: Year, observances: [Observance]) -> Bool {
+  span = house.calendar.year_span(year)
+  if day > span.last or is_sunday(day) or rests_on(day, observances, span) { return false }
+
+  last_year = Year.of(year - 1) else return day >= span.first
+  last_span = house.calendar.year_span(last_year)
+  earlier = place(house.seasons, house.rules, alignment_of(house, last_year))
+  day >= last_span.first and not rests_on(day, earlier, last_span)
 }
