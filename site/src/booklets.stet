@@ -11,9 +11,16 @@ pub data Booklet { pair: Pair, copying_days: Length, first_sung: Day, due: Day }
 
 pub type RehearsalDays = Int where 0 <= it <= 365, "Give a number of days from 0 to 365."
 
+pub spec fn are_due_in_order(booklets: [Booklet]) -> Bool {
+  every later in 0..booklets.size {
+    every earlier in 0..later { booklets[earlier].due <= booklets[later].due }
+  }
+}
+
 // `meetings` is in order of date, so a combination that comes twice is wanted for the first time.
 pub fn wanted(meetings: [Meeting], made: [Pair], rehearsal_days: RehearsalDays) -> List<Booklet> {
   proved require terms.are_in_order(meetings)
+  claim are_due_in_order(result)
   claim every listed in result { not made.has(listed.pair) }
   claim every later in 0..result.size {
     every earlier in 0..later { result[earlier].pair != result[later].pair }

@@ -1,5 +1,5 @@
 // Lays copying time before each booklet, as late as the scribes' other work allows.
-import ./booklets { Booklet }
+import ./booklets { Booklet, are_due_in_order }
 import ./days { Day, Span, is_sunday }
 import ./seasons { Length }
 
@@ -7,6 +7,8 @@ import ./seasons { Length }
 pub data Workdays { earliest: Day, latest: Day, rests: List<Span> }
 
 pub fn Workdays.has(self, day: Day) -> Bool {
+  claim if result { day >= @earliest }
+
   @earliest <= day <= @latest and not is_sunday(day) and not @rests.any(rest => rest.has(day))
 }
 
@@ -24,12 +26,27 @@ fn Workdays.last_run(self, count: Length, end: Day) -> Span? {
     run.last < end and workdays_between(self, run.first, run.last + 1) == count
   }
 
+  claim if result is some(run) {
+    @has(run.first) and @has(run.last) and every day in run.last + 1..end { not @has(day) }
+  }
+
+  claim if result is none { workdays_between(self, @earliest, end) < count }
+
   var last = end - 1
-  while last >= @earliest and not @has(last) { last -= 1 }
+  while last >= @earliest and not @has(last) {
+    invariant last < end and workdays_between(self, last + 1, end) == 0
+    invariant every day in last + 1..end { not @has(day) }
+    invariant last == end - 1 or last + 1 >= @earliest
+
+    last -= 1
+  }
 
   var first = last + 1, found = 0
   while found < count {
     invariant first <= last + 1 and found == workdays_between(self, first, last + 1)
+    invariant found == workdays_between(self, first, end)
+    invariant found < count or @has(first)
+    invariant first == last + 1 or first >= @earliest
 
     if first <= @earliest { return none }
     first -= 1
@@ -61,20 +78,56 @@ pub spec fn clash(one: Job, other: Job) -> Bool {
     and b.span.first <= a.span.last
 }
 
+// Every workday from `first` up to the day before `end` is taken by one of this scribe's jobs.
+spec fn is_busy(scribe: Int, first: Day, end: Day, jobs: [Job], workdays: Workdays) -> Bool {
+  every day in first..end {
+    if workdays.has(day) { jobs.any(job => takes(job, scribe, day)) }
+  }
+}
+
+spec fn takes(job: Job, scribe: Int, day: Day) -> Bool {
+  job.stint is some(stint) and stint.scribe == scribe and stint.span.first <= day <= stint.span.last
+}
+
+// A job goes to one of the house's scribes, who has no idle workday from then until it's due. It
+// goes without only if each of them is busy from some day on, and has too few workdays before that.
+pub spec fn is_fitted_in(job: Job, jobs: [Job], scribes: Size, workdays: Workdays) -> Bool {
+  due = job.booklet.due
+  if job.stint is some(stint) {
+    return stint.scribe < scribes and is_busy(stint.scribe, stint.span.first, due, jobs, workdays)
+  }
+
+  every scribe in 0..scribes { lacks_time(scribe, job.booklet, jobs, workdays) }
+}
+
+spec fn lacks_time(scribe: Int, booklet: Booklet, jobs: [Job], workdays: Workdays) -> Bool {
+  any day: Day {
+    is_busy(scribe, day, booklet.due, jobs, workdays)
+      and workdays_between(workdays, workdays.earliest, day) < booklet.copying_days
+  }
+}
+
 // The last booklet is placed first, and the earlier ones make way for it. So finishing the first
 // booklet never disturbs the rest. The jobs are returned in that order too.
 pub fn schedule(booklets: [Booklet], scribes: Size, workdays: Workdays) -> List<Job> {
+  proved require are_due_in_order(booklets)
   claim result.size == booklets.size
   claim every i in 0..result.size { result[i].booklet == booklets[booklets.size - 1 - i] }
   claim every job in result { is_timely(job, workdays) }
+  claim every job in result { is_fitted_in(job, result, scribes, workdays) }
   claim every i in 0..result.size {
     every j in 0..i { not clash(result[i], result[j]) }
   }
 
   var jobs = List<Job>()
-  for booklet in reverse booklets {
+  for at, booklet in reverse booklets {
+    invariant every job in jobs { is_fitted_in(job, jobs, scribes, workdays) }
+    invariant every job in jobs { booklets[..at].all(sooner => sooner.due <= job.booklet.due) }
+
     stint = best_stint(booklet, jobs, scribes, workdays)
+    spec before = jobs
     jobs.push(Job { booklet, stint })
+    proof stay_fitted_in(before, jobs, scribes, workdays)
   }
 
   jobs
@@ -82,8 +135,14 @@ pub fn schedule(booklets: [Booklet], scribes: Size, workdays: Workdays) -> List<
 
 // Chooses the scribe who can begin latest, and among equals the one who has the least to do.
 fn best_stint(booklet: Booklet, jobs: [Job], scribes: Size, workdays: Workdays) -> Stint? {
-  claim is_timely(Job { booklet, stint: result }, workdays)
-  claim every job in jobs { not clash(Job { booklet, stint: result }, job) }
+  proved require every job in jobs {
+    booklet.due <= job.booklet.due and is_fitted_in(job, jobs, scribes, workdays)
+  }
+
+  spec chosen = Job { booklet, stint: result }
+  claim is_fitted_in(chosen, jobs + [chosen], scribes, workdays)
+  claim is_timely(chosen, workdays)
+  claim every job in jobs { not clash(chosen, job) }
 
   var offers = List<Stint>()
   for scribe in 0..scribes {
@@ -98,6 +157,10 @@ fn best_stint(booklet: Booklet, jobs: [Job], scribes: Size, workdays: Workdays) 
 // Returns the day on which the scribe begins other work, or `due` if that's sooner.
 fn free_until(jobs: [Job], scribe: Size, due: Day) -> Day {
   claim result <= due
+  claim result == due or any other in jobs {
+    other.stint is some(taken) and taken.scribe == scribe and result == taken.span.first
+  }
+
   claim every other in jobs {
     if other.stint is some(taken) and taken.scribe == scribe { result <= taken.span.first }
   }
@@ -112,4 +175,10 @@ fn free_until(jobs: [Job], scribe: Size, due: Day) -> Day {
 
 fn workload(jobs: [Job], scribe: Size) -> Int {
   jobs.filter(job => job.stint?.scribe == scribe).sum(job => job.booklet.copying_days)
+}
+
+// More work only makes the scribes busier.
+pub proof fn stay_fitted_in(jobs: [Job], more: [Job], scribes: Size, workdays: Workdays) {
+  require every job in jobs { more.has(job) and is_fitted_in(job, jobs, scribes, workdays) }
+  claim every job in jobs { is_fitted_in(job, more, scribes, workdays) }
 }

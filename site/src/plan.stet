@@ -88,6 +88,11 @@ pub fn plan_year(house: House, year: Year) -> Plan {
 
   claim every job in result.jobs { copying.is_timely(job, result.workdays) }
 
+  // Copying time is laid for every job, unless no scribe has room for it.
+  claim every job in result.jobs {
+    copying.is_fitted_in(job, result.jobs, house.scribes.size, result.workdays)
+  }
+
   // The workdays are the house's own, so nobody copies while the plan keeps a season of rest.
   claim every day: Day {
     result.workdays.has(day) == terms.is_workday(day, house, year, result.observances)
@@ -122,6 +127,8 @@ pub fn plan_year(house: House, year: Year) -> Plan {
 
   wanted = booklets.wanted(found, house.made, house.rehearsal_days)
   workdays = workdays_for(house, year, observances)
+  last_first = copying.schedule(wanted, house.scribes.size, workdays)
+  proof copying.stay_fitted_in(last_first, last_first.reversed(), house.scribes.size, workdays)
   Plan {
     year,
     span: house.calendar.year_span(year),
@@ -129,7 +136,7 @@ pub fn plan_year(house: House, year: Year) -> Plan {
     observances,
     meetings: found,
     workdays,
-    jobs: copying.schedule(wanted, house.scribes.size, workdays).reversed(),
+    jobs: last_first.reversed(),
   }
 }
 
