@@ -8,6 +8,8 @@ import ./terms {
   lays_out, no_transfer_is_due,
 }
 
+part proofs/placing
+
 // `shared` has the days on which the two seasons met, before the transfer parted them.
 pub data Transfer { rule: Rule, shared: Span, to: Span }
 
@@ -91,9 +93,13 @@ pub fn place(seasons: [Season], rules: [Rule], alignment: Alignment) -> List<Obs
   claim lays_out(result, seasons, alignment)
   claim are_lawfully_moved(result, rules, alignment)
   claim no_transfer_is_due(result, rules, alignment.year)
+  claim terminates
 
   var observances = unmoved(seasons, alignment)
   while next_transfer(observances, rules, alignment) is some((index, transfer)) {
+    decreases observances.sum(placed => unused_rules(placed.transfers, rules))
+
+    proof transfer_uses_a_rule(observances[index].transfers, transfer, rules)
     observances[index].transfers.push(transfer)
   }
 
@@ -119,6 +125,7 @@ fn next_transfer(
   claim if result is some((index, transfer)) {
     index < observances.size
       and transfer.to.last == transfer.to.first + observances[index].season.length - 1
+      and observances[index].transfers.all(earlier => earlier.rule != transfer.rule)
       and is_in_force(transfer.rule, rules, alignment.year)
       and has_cause(
         transfer,
@@ -151,24 +158,4 @@ fn next_transfer(
 
   proof all_are_spent(found, observances, rules, alignment.year)
   none
-}
-
-spec fn is_spent(overlap: Overlap, observances: [Observance], rules: [Rule], year: Year) -> Bool {
-  every rule in rules {
-    if rule.pair == overlap.pair
-        and is_in_force(rule, rules, year)
-        and rule.ruling is :transfer(cycle, _) {
-      observances.get(if cycle == :fixed { overlap.fixed } else { overlap.movable }) is some(mover)
-        and mover.transfers.any(transfer => transfer.rule == rule)
-    }
-  }
-}
-
-proof fn all_are_spent(found: [Overlap], observances: [Observance], rules: [Rule], year: Year) {
-  require has_each_overlap(found, observances)
-  require every overlap in found {
-    is_real(overlap, observances) and is_spent(overlap, observances, rules, year)
-  }
-
-  claim no_transfer_is_due(observances, rules, year)
 }

@@ -25,6 +25,7 @@ pub data Plan {
 
 pub fn plan_year(house: House, year: Year) -> Plan {
   spec aligned = terms.alignment_of(house, year)
+  claim terminates
   claim result.year == year and result.span == house.calendar.year_span(year)
   claim result.pascha == house.paschalion.pascha(year)
 
