@@ -210,6 +210,11 @@ fn handed_on(made: [Pair], former: SeasonId, heir: SeasonId) -> List<Pair> {
 
 pub fn House.remove_season(edit self, id: SeasonId) {
   claim @made == old @made
+  claim every other in old @seasons { @seasons.has(other) == (other.id != id) }
+  claim every other: Rule {
+    @rules.has(other)
+      == ((old @rules).has(other) and other.pair.fixed != id and other.pair.movable != id)
+  }
 
   index = @seasons.find_where(season => season.id == id) else return
   @retired.push(@seasons.remove(index))
@@ -219,6 +224,20 @@ pub fn House.remove_season(edit self, id: SeasonId) {
 // The rule takes the place of any other for the same combination and years. If it began as an
 // exception for one year, that exception goes too. A standing rule outlasts an exception to it.
 pub fn House.revise_rule(edit self, original: Rule?, rule: Rule) {
+  claim succeeds == is_among(rule.pair, @seasons)
+  claim if succeeds { @rules.has(rule) } else { identical(self, old self) }
+  claim every other in @rules { other == rule or (old @rules).has(other) }
+
+  // One decision never undoes another that the scribe wasn't changing.
+  claim every other in old @rules {
+    @rules.has(other)
+      or (other.pair == rule.pair and other.only_in == rule.only_in)
+      or (other.only_in is not none
+        and original is some(was)
+        and other.pair == was.pair
+        and other.only_in == was.only_in)
+  }
+
   if not is_among(rule.pair, @seasons) { fail NoSuchSeason {} }
 
   if original is some(former) and former.only_in is not none { @remove_rule(former) }
@@ -227,6 +246,11 @@ pub fn House.revise_rule(edit self, original: Rule?, rule: Rule) {
 }
 
 pub fn House.remove_rule(edit self, rule: Rule) {
+  claim every other: Rule {
+    @rules.has(other)
+      == ((old @rules).has(other) and (other.pair != rule.pair or other.only_in != rule.only_in))
+  }
+
   @rules.retain(other => not other.has_scope_of(rule))
 }
 
