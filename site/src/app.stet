@@ -4,14 +4,19 @@ import widgets/shortcuts
 import widgets/toasts
 import widgets/tooltips
 import ./books/books { Books }
+import ./books/shelf
 import ./chart/chart { Chart }
 import ./dialogs/pascha_dialog { PaschaDialog }
 import ./dialogs/rule_dialog { RuleDialog }
 import ./dialogs/season_dialog { SeasonDialog }
 import ./editing
+import ./house { House }
 import ./planner
 import ./toolbar { Toolbar }
 import ./year_bar { YearBar }
+
+// Nothing on the page takes a booklet off the shelf but the button that says so.
+claim never uses House.mark_lost except [shelf.take_off]
 
 view Page() {
   var keys = shortcuts.Listener()

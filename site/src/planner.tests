@@ -53,3 +53,28 @@ test "the page says so if it can't read what was saved" {
   tab.reload()
   expect tab.has_text(css(".alert"), "couldn’t be read")
 }
+
+test "a booklet stays made through each kind of change to the records" {
+  tab = open_tab("/")
+  tab.click("Mark as made: {annunciation}")
+  changes: List<List<Text>> = [
+    ["Enter Pascha’s date", "Save", "Enter Pascha’s date", "Remove"],
+    ["Change rule: {annunciation}", "Remove", "Decide: {annunciation}", "Save"],
+    ["Great Lent, 15 March – 23 April", "Save"],
+    ["Annunciation, Thursday 25 March", "Remove", "Seasons", "Add a fixed season"],
+  ]
+  for buttons in changes {
+    for button in buttons { tab.click(button) }
+  }
+
+  tab.type("Name", "Annunciation")
+  tab.type("Day", "25")
+  tab.type("Month", "March")
+  for button in ["Save", "Scriptorium", "Remove: Fr Loukas"] { tab.click(button) }
+  tab.type("Days for rehearsal", "3")
+  tab.type("Calendar", "Old Calendar")
+  tab.reload()
+  for button in ["Decide: {annunciation}", "Save"] { tab.click(button) }
+  expect tab.is_visible("Change rule: {annunciation}")
+  expect not tab.texts(css(".jobs h3")).has(annunciation)
+}
