@@ -78,3 +78,14 @@ test "a booklet stays made through each kind of change to the records" {
   expect tab.is_visible("Change rule: {annunciation}")
   expect not tab.texts(css(".jobs h3")).has(annunciation)
 }
+
+test "Undo takes back only the last change" {
+  tab = open_tab("/")
+  tab.click("Mark as made: {annunciation}")
+  tab.click("Change rule: St George with Great Lent")
+  tab.click("Remove")
+  tab.click("Undo")
+  tab.reload()
+  expect tab.texts(css(".jobs h3"))
+    == ["Forty Martyrs with Cheesefare Week", "St George with Bright Week"]
+}

@@ -49,3 +49,16 @@ test "a year keeps its date while another's is entered and removed" {
   go_to_year(tab, 2027)
   expect tab.is_visible("Pascha, 25 April")
 }
+
+test "a house on the Old Calendar enters Pascha by that calendar" {
+  tab = open_tab("/")
+  tab.click("Scriptorium")
+  tab.type("Calendar", "Old Calendar")
+  tab.click("Enter Pascha’s date")
+  expect tab.value("Day") == "19"
+  tab.type("Day", "12")
+  tab.click("Save")
+  expect tab.is_visible("Pascha, 12 April")
+  tab.type("Calendar", "New Calendar")
+  expect tab.is_visible("Pascha, 25 April")
+}

@@ -70,3 +70,30 @@ test "a rule that's unfinished, out of range or canceled changes nothing" {
   tab.press("escape")
   expect tab.is_visible("1 for you to decide") and tab.is_disabled("Undo")
 }
+
+test "a transfer that doesn't part two feasts leaves them for the scribe" {
+  tab = open_tab("/")
+  tab.click("Decide: {forerunner}")
+  tab.click("Transfer one of them")
+  tab.type("To", "a day counted from Pascha")
+  tab.type("Days from Pascha", "50")
+  tab.click("Save")
+  expect tab.is_visible("1 for you to decide")
+  expect tab.texts(css(".meetings .undecided .outcome"))
+    == ["They still meet after the transfer that their rule calls for."]
+}
+
+test "a rule for one year keeps that year when it's changed from another" {
+  tab = open_tab("/")
+  tab.click("Decide: {forerunner}")
+  tab.click("In 2027 only")
+  tab.click("Save")
+  go_to_year(tab, 2032)
+  tab.click("House rules")
+  tab.click("Change: {forerunner}, 2027 only")
+  tab.click("Sing both from the usual books")
+  tab.click("Save")
+  expect tab.is_visible("Change: {forerunner}, 2027 only")
+  tab.click("The year’s work")
+  expect tab.is_visible("Decide: {forerunner}")
+}

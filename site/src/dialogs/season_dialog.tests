@@ -78,3 +78,28 @@ test "a dialog that outlasts its records can't spoil the ones that replaced them
   one.click("Shelf")
   expect one.is_visible("Take off: Saint with Pascha")
 }
+
+test "a season that's opened and saved keeps its days, and its rest" {
+  tab = open_tab("/")
+  for bar in [
+    "Great Lent, 15 March – 23 April",
+    "Bright Week, 2–8 May",
+    "Pentecost, 20–26 June",
+    "Nativity, 25–31 December",
+  ] {
+    tab.click(bar)
+    tab.click("Save")
+    expect tab.count(css("dialog")) == 0 and tab.is_visible(bar) and tab.is_disabled("Undo")
+  }
+}
+
+test "a new fixed season is dated by the house's calendar" {
+  tab = open_tab("/")
+  tab.click("Scriptorium")
+  tab.type("Calendar", "Old Calendar")
+  tab.click("Seasons")
+  tab.click("Add a fixed season")
+  tab.type("Name", "Founder")
+  tab.click("Save")
+  expect tab.is_visible("Founder, Sunday 19 April")
+}
