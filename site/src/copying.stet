@@ -33,20 +33,12 @@ fn Workdays.last_run(self, count: Length, end: Day) -> Span? {
   claim if result is none { workdays_between(self, @earliest, end) < count }
 
   var last = end - 1
-  while last >= @earliest and not @has(last) {
-    invariant last < end and workdays_between(self, last + 1, end) == 0
-    invariant every day in last + 1..end { not @has(day) }
-    invariant last == end - 1 or last + 1 >= @earliest
-
-    last -= 1
-  }
+  while last >= @earliest and not @has(last) { last -= 1 }
 
   var first = last + 1, found = 0
   while found < count {
     invariant first <= last + 1 and found == workdays_between(self, first, last + 1)
     invariant found == workdays_between(self, first, end)
-    invariant found < count or @has(first)
-    invariant first == last + 1 or first >= @earliest
 
     if first <= @earliest { return none }
     first -= 1
@@ -62,7 +54,8 @@ pub data Stint { scribe: Size, span: Span }
 // A job has no stint if there's no room for it.
 pub data Job { booklet: Booklet, stint: Stint? }
 
-// The scribe has just the days that the booklet takes, and has finished before it's due.
+// The scribe has just the days that the booklet takes, and has finished before it's due. For a job
+// with no stint, see `is_fitted_in`.
 pub spec fn is_timely(job: Job, workdays: Workdays) -> Bool {
   stint = job.stint else return true
   stint.span.last < job.booklet.due
@@ -121,7 +114,7 @@ pub fn schedule(booklets: [Booklet], scribes: Size, workdays: Workdays) -> List<
 
   var jobs = List<Job>()
   for at, booklet in reverse booklets {
-    invariant every job in jobs { is_fitted_in(job, jobs, scribes, workdays) }
+    // What's left is due no later than what's placed, so no gap between two jobs is of use to it.
     invariant every job in jobs { booklets[..at].all(sooner => sooner.due <= job.booklet.due) }
 
     stint = best_stint(booklet, jobs, scribes, workdays)

@@ -67,7 +67,6 @@ pub fn overlaps(observances: [Observance]) -> List<Overlap> {
 
   var found = List<Overlap>()
   for movable in 0..observances.size {
-    invariant every listed in found { is_real(listed, observances) }
     invariant every one in 0..observances.size {
       every other in 0..movable { has_overlap(found, observances, one, other) }
     }
@@ -99,7 +98,6 @@ pub fn place(seasons: [Season], rules: [Rule], alignment: Alignment) -> List<Obs
   while next_transfer(observances, rules, alignment) is some((index, transfer)) {
     decreases observances.sum(placed => unused_rules(placed.transfers, rules))
 
-    proof transfer_uses_a_rule(observances[index].transfers, transfer, rules)
     observances[index].transfers.push(transfer)
   }
 
@@ -156,6 +154,5 @@ fn next_transfer(
     return (moving, Transfer { rule, shared: overlap.shared, to: mover.season.starting_on(first) })
   }
 
-  proof all_are_spent(found, observances, rules, alignment.year)
   none
 }

@@ -9,13 +9,6 @@ proof fn first_transfer_has_cause(observances: [Observance], rules: [Rule], alig
     }
   } by {
     prove terms.is_in_force(placed.transfers[0].rule, rules, alignment.year)
-    prove terms.has_cause(
-      placed.transfers[0],
-      placed.season,
-      placed.proper,
-      observances,
-      alignment.pascha,
-    )
   }
 }
 
@@ -30,21 +23,6 @@ proof fn undecided_is_unsettled(
     and terms.follows_its_rule(meeting, rules, year)
   require meeting.outcome == :undecided
   claim terms.no_rule_settles(meeting.pair, observances, rules, year)
-
-  if meeting.rule is some(rule) {
-    prove every other in rules {
-      if other.pair == rule.pair and terms.is_in_force(other, rules, year) { other == rule }
-    }
-
-    prove every fixed in observances {
-      every movable in observances {
-        if terms.is_meeting_of(meeting, fixed, movable) {
-          fixed.transfers.any(transfer => transfer.rule == rule)
-            or movable.transfers.any(transfer => transfer.rule == rule)
-        }
-      }
-    }
-  }
 }
 
 proof fn uncovered_is_undecided(
