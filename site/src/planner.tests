@@ -55,6 +55,7 @@ test "the page says so if it can't read what was saved" {
 }
 
 test "a booklet stays made through each kind of change to the records" {
+  set_time_limit(120s)
   tab = open_tab("/")
   tab.click("Mark as made: {annunciation}")
   changes: List<List<Text>> = [

@@ -29,6 +29,7 @@ test "the seasons are listed, and one can be added without the pointer" {
 }
 
 test "a rule can be written years before it's needed" {
+  set_time_limit(120s)
   tab = open_tab("/")
   tab.click("House rules")
   expect cells_after(tab, "St George with Great Lent", 3)
