@@ -103,3 +103,40 @@ test "a new fixed season is dated by the house's calendar" {
   tab.click("Save")
   expect tab.is_visible("Founder, Sunday 19 April")
 }
+
+test "a dialog that outlasts its records can't give another feast's booklet to its own" {
+  (one, other) = (open_tab("/"), open_tab("/"))
+  one.click("Hypapante, 2–9 February")
+  for button in ["Scriptorium", "Start an empty house", "Replace", "Seasons"] {
+    other.click(button)
+  }
+
+  // The first of these is fixed, and gets the id that Hypapante had.
+  for (cycle, name) in [("fixed", "Saint"), ("movable", "Pascha")] {
+    other.click("Add a {cycle} season")
+    other.type("Name", name)
+    other.click("Save")
+  }
+
+  other.click("Shelf")
+  other.type("A fixed season", "Saint")
+  other.type("A movable season", "Pascha")
+  other.click("Put on the shelf")
+  wait(1s)
+  one.click("Save")
+  one.reload()
+  one.click("Shelf")
+  expect one.is_visible("Take off: Saint with Pascha")
+}
+
+test "renaming a season doesn't take back the days that another tab has given it" {
+  (one, other) = (open_tab("/"), open_tab("/"))
+  for tab in [one, other] { tab.click(charalambos) }
+  other.type("Length in days", "3")
+  other.click("Save")
+  wait(1s)
+  one.type("Name", "St Haralambos")
+  one.click("Save")
+  wait(1s)
+  expect other.is_visible("St Charalambos, 10–12 February")
+}
