@@ -1,5 +1,8 @@
-// Which dialog is open.
-import ./calendar { Year }
+// Which dialog is open, and the one way in which a dialog can change the records.
+import ./calendar { Calendar, Year }
+import ./days { Day }
+import ./house { House }
+import ./planner
 import ./rules { Pair, Rule }
 import ./seasons { Season }
 
@@ -9,8 +12,53 @@ pub type Editor =
   | season(Season)
   | pascha(Year)
 
-pub var editor: Editor? = none
+// What's wrong with a form, in words for the scribe.
+pub data Problem { message: Text }
 
-pub fn open(chosen: Editor) { @editor = chosen }
+pub fn Problem.new(message: Str) -> Problem { Problem { message } }
+
+// The part of the records that a dialog is about.
+type Subject =
+  | nothing_yet
+  | season(Season?)
+  | rules(fixed: Season?, movable: Season?, rules: List<Rule>)
+  | pascha(calendar: Calendar, entered: Day?)
+
+fn subject_of(dialog: Editor, records: House) -> Subject {
+  match dialog {
+    :new_season(_) => :nothing_yet
+    :season(season) => :season(records.season(season.id))
+    :rule(pair, _) => :rules(
+      records.season(pair.fixed),
+      records.season(pair.movable),
+      records.rules.filter(rule => rule.pair == pair),
+    )
+    :pascha(year) => :pascha(records.calendar, records.paschalion.entered(year))
+  }
+}
+
+pub var editor: Editor? = none
+var subject_at_opening: Subject = :nothing_yet
+
+pub fn open(chosen: Editor) {
+  @editor = chosen
+  @subject_at_opening = subject_of(chosen, planner.records)
+}
 
 pub fn close() { @editor = none }
+
+// Makes the open dialog's change, and closes it. Another tab may have changed its subject
+// meanwhile, or replaced the records so that the same ids now belong to other feasts.
+pub fn finish<E>(make_change: pure fn(edit House) fails E) fails E | Problem {
+  dialog = @editor else panic("only an open dialog has buttons")
+  shown = copy @subject_at_opening
+  planner.change(latest => {
+    if subject_of(dialog, latest) != shown {
+      fail Problem("This has been changed since you opened it. Cancel, and open it again.")
+    }
+
+    make_change(edit latest)
+  })
+
+  close()
+}

@@ -110,10 +110,13 @@ pub fn House.seasons_of(self, cycle: Cycle) -> List<Season> {
   @seasons.filter(season => season.cycle() == cycle).sorted_by(season => season.place_in_cycle())
 }
 
-pub fn House.name_of(self, id: SeasonId) -> Text {
-  if @seasons.first_where(season => season.id == id) is some(kept) { return kept.name }
-  @retired.first_where(season => season.id == id)?.name else "A removed season"
+// Finds a season, even one that has been removed.
+pub fn House.season(self, id: SeasonId) -> Season? {
+  if @seasons.first_where(season => season.id == id) is some(kept) { return kept }
+  @retired.first_where(season => season.id == id)
 }
+
+pub fn House.name_of(self, id: SeasonId) -> Text { @season(id)?.name else "A removed season" }
 
 pub fn House.unused_id(self) -> SeasonId {
   // A new season never takes another's place, or seems to have booklets that were made for another.
@@ -130,7 +133,7 @@ pub fn House.save_season(edit self, season: Season) {
   claim @rules == old @rules
   claim if succeeds { is_inherited(old @made, @made, old @retired, season) }
 
-  // A dialog may outlast the records that it was opened on, and its id may now be another season's.
+  // An id stays in its cycle, since rules and booklets depend on that.
   opposite = season.cycle().other()
   if has_season(@seasons, season.id, opposite) or has_season(@retired, season.id, opposite) {
     fail NoSuchSeason {}

@@ -1,14 +1,9 @@
 // The frame and the fields that the dialogs share.
 import widgets/dialog
 import ../calendar { Month }
-import ../editing
+import ../editing { Problem }
 import ../seasons { Offset }
 import ../words { month_name }
-
-// What's wrong with a form, in words for the scribe.
-pub data Problem { message: Text }
-
-pub fn Problem.new(message: Str) -> Problem { Problem { message } }
 
 // A click outside doesn't close it, since that would lose a form that's half filled.
 pub view FormDialog(title: Str, on.save, children: view()) {

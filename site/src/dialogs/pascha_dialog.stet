@@ -1,10 +1,10 @@
 // The dialog in which the scribe enters a year's date of Pascha.
 import ../calendar { Year }
-import ../editing
+import ../editing { Problem }
 import ../paschalion
 import ../planner
 import ../words
-import ./parts { Buttons, DateEntry, DateFields, FormDialog, Problem }
+import ./parts { Buttons, DateEntry, DateFields, FormDialog }
 
 pub view PaschaDialog(year: Year) {
   var entry = current_date(year)
@@ -22,7 +22,7 @@ pub view PaschaDialog(year: Year) {
     <Buttons
       problem={@problem}
       can_remove={planner.records.paschalion.entered(year) is not none}
-      on.remove={forget(year)}
+      on.remove={forget(year) catch found { @problem = found.message }}
     />
   </FormDialog>
 }
@@ -35,18 +35,13 @@ fn current_date(year: Year) -> DateEntry {
 fn enter(year: Year, entry: DateEntry) {
   dates = planner.dates_in(year)
   day = dates.calendar.day_of(year, entry.month, entry.checked_day())
-  planner.change(house => house.paschalion.enter(year, day)) catch refusal {
+  editing.finish(house => house.paschalion.enter(year, day)) catch paschalion.Refusal(refusal) {
     fail Problem(match refusal {
       :out_of_season => "Pascha must fall within {dates.span(paschalion.limits(year))}."
       :not_a_sunday =>
         "Pascha is a Sunday, but {dates.date(day)} {year} is a {words.weekday_name(day)}."
     })
   }
-
-  editing.close()
 }
 
-fn forget(year: Year) {
-  planner.change(house => house.paschalion.forget(year))
-  editing.close()
-}
+fn forget(year: Year) { editing.finish(house => house.paschalion.forget(year)) }

@@ -1,8 +1,8 @@
 // The dialog in which the scribe decides a meeting, or changes a rule.
 import widgets/toasts
 import ../calendar { Year }
-import ../editing
-import ../house { House }
+import ../editing { Problem }
+import ../house { House, NoSuchSeason }
 import ../phrases
 import ../plan { plan_year }
 import ../planner
@@ -21,28 +21,23 @@ pub view RuleDialog(pair: Pair, original: Rule?) {
     .map(ruling => Rule { pair, ruling, only_in: if @is_for_one_year { @year } else { none } })
 
   fn save() {
-    written = @rule else {
-      @problem = parts.offset_limits
-      return
-    }
-
+    written = @rule else fail Problem(parts.offset_limits)
     former = original
-    planner.change(house => house.revise_rule(former, written)) catch _ {
-      @problem = "One of these seasons has been removed in another tab."
-      return
+    editing.finish(house => house.revise_rule(former, written)) catch NoSuchSeason(_) {
+      fail Problem("One of these seasons has been removed in another tab.")
     }
-
-    editing.close()
   }
 
   fn remove() {
     removed = original else return
-    planner.change(house => house.remove_rule(removed))
+    editing.finish(house => house.remove_rule(removed))
     toasts.show("The rule is removed.")
-    editing.close()
   }
 
-  <FormDialog title={phrases.title(planner.records, pair)} on.save={save()}>
+  <FormDialog
+    title={phrases.title(planner.records, pair)}
+    on.save={save() catch found { @problem = found.message }}
+  >
     <RulingFields pair={pair} entry={edit @entry}/>
     <label><input type="checkbox" checked={edit @is_for_one_year}/>"In {@year} only"</label>
     if @rule is some(rule) {
@@ -53,7 +48,11 @@ pub view RuleDialog(pair: Pair, original: Rule?) {
         }
       </div>
     }
-    <Buttons problem={@problem} can_remove={original is not none} on.remove={remove()}/>
+    <Buttons
+      problem={@problem}
+      can_remove={original is not none}
+      on.remove={remove() catch found { @problem = found.message }}
+    />
   </FormDialog>
 }
 

@@ -1,11 +1,10 @@
 // The dialog in which a season is named, dated or removed.
 import unicode
 import widgets/toasts
-import ../editing
+import ../editing { Problem }
 import ../house { NameTaken, NoSuchSeason }
-import ../planner
 import ../seasons { Anchor, Length, Season }
-import ./parts { Buttons, DateEntry, DateFields, FormDialog, OffsetEntry, OffsetFields, Problem }
+import ./parts { Buttons, DateEntry, DateFields, FormDialog, OffsetEntry, OffsetFields }
 
 // A season stays in the cycle that it was drawn in, since its rules and booklets depend on that.
 pub view SeasonDialog(season: Season, is_new: Bool) {
@@ -49,26 +48,28 @@ pub view SeasonDialog(season: Season, is_new: Bool) {
       <label>"Length in days"<input inputmode="numeric" required value={edit @length}/></label>
     </div>
     <label><input type="checkbox" checked={edit @is_rest}/>"Nobody copies on these days"</label>
-    <Buttons problem={@problem} can_remove={not is_new} on.remove={remove(season)}/>
+    <Buttons
+      problem={@problem}
+      can_remove={not is_new}
+      on.remove={remove(season) catch found { @problem = found.message }}
+    />
   </FormDialog>
 }
 
 fn save(season: Season, is_new: Bool) {
-  planner.change(house => {
+  editing.finish(house => {
     // A new season's id is chosen only now, since another tab may have added one meanwhile.
     house.save_season(Season { ..season, id: if is_new { house.unused_id() } else { season.id } })
   }) catch refusal {
-    fail Problem(match refusal {
-      NameTaken(_) => "Another season already has that name."
-      NoSuchSeason(_) => "The records have been replaced, and no longer have this season."
-    })
+    fail match refusal {
+      Problem(outdated) => outdated
+      NameTaken(_) => Problem("Another season already has that name.")
+      NoSuchSeason(_) => panic("the id is unused, or still this season's")
+    }
   }
-
-  editing.close()
 }
 
 fn remove(season: Season) {
-  planner.change(house => house.remove_season(season.id))
+  editing.finish(house => house.remove_season(season.id))
   toasts.show("{season.name} is removed, with its rules. Its booklets stay on the shelf.")
-  editing.close()
 }

@@ -73,7 +73,7 @@ test "a dialog that outlasts its records can't spoil the ones that replaced them
   wait(1s)
   one.click("Save")
   expect one.texts(css("dialog .alert"))
-    == ["The records have been replaced, and no longer have this season."]
+    == ["This has been changed since you opened it. Cancel, and open it again."]
   one.reload()
   one.click("Shelf")
   expect one.is_visible("Take off: Saint with Pascha")
