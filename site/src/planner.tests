@@ -90,3 +90,21 @@ test "Undo takes back only the last change" {
   expect tab.texts(css(".jobs h3"))
     == ["Forty Martyrs with Cheesefare Week", "St George with Bright Week"]
 }
+
+test "a season that's typed again with the keyboard's own apostrophe still has its booklet" {
+  tab = open_tab("/")
+  go_to_year(tab, 2028)
+  tab.click("Mark as made: Hypapante with Publican’s Week")
+  for button in ["Publican’s Week, 6–12 February", "Remove", "Seasons", "Add a movable season"] {
+    tab.click(button)
+  }
+
+  tab.type("Name", "Publican's Week")
+  tab.type("Days from Pascha", "70")
+  tab.type("Counted", "before Pascha")
+  for button in ["Save", "The year’s work", "Decide: Hypapante with Publican's Week", "Save"] {
+    tab.click(button)
+  }
+
+  expect tab.texts(css(".jobs h3")) == [annunciation]
+}
