@@ -125,3 +125,25 @@ test "a movable season gets its booklets back too, but a namesake in the other c
   house.save_season(Season { ..spring[1], id: 5, name: "HOLY WEEK" })
   expect house.made == [Pair { fixed: 1, movable: 5 }]
 }
+
+// Each row has the ways in which a scribe might type one name.
+const spellings: List<List<Text>> = [
+  ["Publican’s Week", "Publican's Week", "PUBLICANʼS WEEK", "publican‘s  week"],
+  ["Εὐαγγελισμός", "Ευαγγελισμός", "ΕΥΑΓΓΕΛΙΣΜΟΣ", "ευαγγελισμοσ"],
+  ["Τῇ Κυριακῇ", "Τη Κυριακή", "ΤΗ\u{a0}ΚΥΡΙΑΚΗ"],
+  ["Α΄ Νηστειῶν", "Αʹ Νηστειών", "Α' ΝΗΣΤΕΙΩΝ", "Α´ Νηστειών"],
+  ["Β΄ Νηστειών"],
+  ["Mid-Pentecost", "Mid‑Pentecost", "Mid–Pentecost"],
+  ["Pascha -7"],
+  ["Pascha +7"],
+  ["Pascha 7"],
+]
+
+test "a removed season's booklets go to any spelling of its name, and to no other name" {
+  (one, other) = (each(spellings), each(spellings))
+  var house = small_house()
+  house.save_season(Season { ..spring[0], name: each(one) })
+  house.remove_season(1)
+  house.save_season(Season { ..spring[0], id: 4, name: each(other) })
+  expect house.made == [Pair { fixed: if one == other { 4 } else { 1 }, movable: 2 }]
+}
