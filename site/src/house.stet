@@ -1,8 +1,8 @@
 // All that the scribe records, and the changes that can be made to it.
 import json { Json }
-import unicode
 import ./booklets { RehearsalDays }
 import ./calendar { Calendar, Year }
+import ./names { is_same_name }
 import ./paschalion { Paschalion }
 import ./rules { Pair, Rule, have_own_scopes }
 import ./seasons { Alignment, Cycle, Season, SeasonId }
@@ -45,8 +45,6 @@ pub House is Json
 
 pub data NameTaken {}
 pub data NoSuchSeason {}
-
-fn is_same_name(one: Str, other: Str) -> Bool { unicode.name_key(one) == unicode.name_key(other) }
 
 fn have_own_ids(seasons: [Season]) -> Bool {
   every i in 0..seasons.size {
@@ -164,6 +162,7 @@ fn House.inherit_booklets(edit self, heir: Season) {
     other => other.cycle() == heir.cycle() and is_same_name(other.name, heir.name)
   ) else return
   former = @retired.remove(index).id
+  prove every earlier in @made { is_known(with_heir(earlier, former, heir.id), @seasons, @retired) }
   @made = handed_on(@made, former, heir.id)
 }
 
