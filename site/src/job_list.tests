@@ -43,3 +43,14 @@ test "a year warns of copying that the next one needs from it" {
   expect tab.texts(css(".early-start"))
     == ["Copying for 2028 has to begin on 23 December, before this year is out."]
 }
+
+test "a booklet is overdue for as long as its meeting lasts" {
+  tab = open_tab("/")
+  tab.click("Forty Martyrs, Tuesday 9 March")
+  tab.type("Length in days", "4")
+  tab.click("Save")
+
+  // The two are sung together from 9 to 12 March, and this is the 10th.
+  wait(24h * 9)
+  expect tab.texts(css(".jobs .status"))[0] == "Overdue by 8 days"
+}
