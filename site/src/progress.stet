@@ -1,6 +1,7 @@
 // How a job that isn't finished stands on a given day.
 import ./copying { Job, Workdays }
 import ./days { Day }
+import ./meetings { Meeting }
 import ./words { day_count }
 
 pub type Progress =
@@ -10,7 +11,15 @@ pub type Progress =
   | late(days: Int)
   | missed
 
-pub fn progress(job: Job, workdays: Workdays, today: Day) -> Progress {
+pub fn progress(job: Job, meetings: [Meeting], workdays: Workdays, today: Day) -> Progress {
+  spec is_needed = any sung in meetings {
+    sung.pair == job.booklet.pair and sung.outcome is :combined(_) and today <= sung.shared.last
+  }
+
+  // From the day that it's due, a booklet is called late until the last service that needs it.
+  claim (result == :missed) == not is_needed
+  claim (result is :late(_)) == (is_needed and today >= job.booklet.due)
+
   if today > job.booklet.first_sung { return :missed }
   if today >= job.booklet.due { return :late(today - job.booklet.due) }
 

@@ -10,8 +10,17 @@ test "a job goes from ahead to missed as the days pass" {
     due: in_2027(3, 15),
   }
 
+  sung = Meeting {
+    pair: in_holy_week,
+    shared: days.Span.of_day(booklet.first_sung),
+    rule: none,
+    outcome: :combined(7),
+  }
+
   job = copying.schedule([booklet], 1, workdays)[0]
-  expect [5, 6, 13, 14, 15, 17, 18].map(day => progress(job, workdays, in_2027(3, day)).label())
+  expect [5, 6, 13, 14, 15, 17, 18].map(
+    day => progress(job, [sung], workdays, in_2027(3, day)).label()
+  )
     == [
       "Begins in 1 day",
       "Should be under way, with 7 days of copying left",
@@ -21,5 +30,5 @@ test "a job goes from ahead to missed as the days pass" {
       "Overdue by 2 days",
       "Its day has passed",
     ]
-  expect progress(Job { booklet, stint: none }, workdays, in_2027(3, 5)) == :no_room
+  expect progress(Job { booklet, stint: none }, [sung], workdays, in_2027(3, 5)) == :no_room
 }
