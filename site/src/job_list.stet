@@ -41,7 +41,8 @@ pub view JobList() {
 
 view JobEntry(job: Job) {
   live booklet = job.booklet
-  live standing = progress.progress(job, planner.shown.meetings, planner.shown.workdays, planner.today)
+  live standing =
+    progress.progress(job, planner.shown.meetings, planner.shown.workdays, planner.today)
 
   <li
     class.lit={marks.lit == @booklet.pair}

@@ -20,7 +20,8 @@ pub fn progress(job: Job, meetings: [Meeting], workdays: Workdays, today: Day) -
   claim (result == :missed) == not is_needed
   claim (result is :late(_)) == (is_needed and today >= job.booklet.due)
 
-  if today > job.booklet.first_sung { return :missed }
+  services = meetings.filter(sung => sung.pair == job.booklet.pair and sung.outcome is :combined(_))
+  if services.all(sung => sung.shared.last < today) { return :missed }
   if today >= job.booklet.due { return :late(today - job.booklet.due) }
 
   stint = job.stint else return :no_room
