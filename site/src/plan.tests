@@ -176,3 +176,22 @@ test "a booklet for a meeting that's transferred into next year is copied before
   expect job.booklet.due == in_2027(12, 31) + 7
   expect job.stint?.span == Span.of_day(in_2027(12, 31))
 }
+
+test "nobody copies in a season of rest that next year transfers back into this one" {
+  house = House(
+    [
+      Season { id: 1, name: "Saint", anchor: :date(12, 10) },
+      Season { id: 2, name: "Vigil", anchor: :pascha(222) },
+      Season { id: 3, name: "Retreat", anchor: :date(2, 6), length: 7, is_rest: true },
+      Season { id: 4, name: "Publican", anchor: :pascha(-70), length: 7 },
+    ],
+    rules: [
+      Rule { pair: Pair { fixed: 1, movable: 2 }, ruling: :combine(1) },
+      Rule { pair: Pair { fixed: 3, movable: 4 }, ruling: :transfer(:fixed, :before(66)) },
+    ],
+    scribes: ["Loukas"],
+  )
+
+  // It's due on 3 December, and the retreat of 2028 is kept from 26 November to 2 December.
+  expect plan_year(house, 2027).jobs[0].stint?.span == Span.of_day(in_2027(11, 25))
+}
