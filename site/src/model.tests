@@ -124,24 +124,21 @@ fn transfer_one(house: House, year: Int, edit keepings: List<Keeping>) -> Bool {
 
 // Lists the days on which a scribe can copy, in this year and the one before.
 pub fn open_days(house: House, year: Int) -> List<Day> {
-  diaries = [max(year - 1, 1700), year].map(near => diary(house, near))
+  diaries = [year - 2, year - 1, year, year + 1]
+    .filter(near => 1700 <= near <= 2700)
+    .map(near => diary(house, near))
   var open = List<Day>()
-  for day in diaries[0].days.first..=diaries[1].days.last {
+  for day in new_year(house.calendar, max(year - 1, 1700))..new_year(house.calendar, year + 1) {
     // Day 3 was a Sunday.
-    if (day - 3) % 7 != 0 and not is_day_of_rest(day, diaries[0], diaries[1]) { open.push(day) }
+    if (day - 3) % 7 != 0 and not diaries.any(near => rests_on(day, near)) { open.push(day) }
   }
 
   open
 }
 
-// A day goes by its own year's diary, and by whatever the other year transfers onto it.
-fn is_day_of_rest(day: Day, last_year: Diary, this_year: Diary) -> Bool {
-  is_this_year = day >= this_year.days.first
-  rests_on(day, this_year, is_own_year: is_this_year)
-    or rests_on(day, last_year, is_own_year: not is_this_year)
-}
-
-fn rests_on(day: Day, year: Diary, is_own_year: Bool) -> Bool {
+// A day goes by its own year's diary, and by whatever another year transfers onto it.
+fn rests_on(day: Day, year: Diary) -> Bool {
+  is_own_year = year.days.first <= day <= year.days.last
   year.keepings.any(
     keeping => keeping.season.is_rest
       and keeping.is_on(day)

@@ -306,14 +306,22 @@ pub spec fn rests_on(day: Day, observances: [Observance], year_span: Span) -> Bo
   }
 }
 
-// It's in this year or the one before, and is neither a Sunday nor a day of rest. Last year's
-// seasons are taken from `place`, whose claims hold for that year as for this.
+// The same of another year, whose seasons are taken from `place`. Its claims hold for any year.
+pub spec fn rests_by_plan_of(number: Int, day: Day, house: House) -> Bool {
+  year = Year.of(number) else return false
+  observances = place(house.seasons, house.rules, alignment_of(house, year))
+  rests_on(day, observances, house.calendar.year_span(year))
+}
+
+// It's in this year or the one before, and isn't a Sunday. Nor is it a day of rest by the plans of
+// those two years, or of the years on either side, which may transfer a season into them.
 pub spec fn is_workday(day: Day, house: House, year: Year, observances: [Observance]) -> Bool {
   span = house.calendar.year_span(year)
-  if day > span.last or is_sunday(day) or rests_on(day, observances, span) { return false }
-
-  last_year = Year.of(year - 1) else return day >= span.first
-  last_span = house.calendar.year_span(last_year)
-  earlier = place(house.seasons, house.rules, alignment_of(house, last_year))
-  day >= last_span.first and not rests_on(day, earlier, last_span)
+  last_span = house.calendar.year_span(Year.of(year - 1) else year)
+  last_span.first <= day <= span.last
+    and not is_sunday(day)
+    and not rests_on(day, observances, span)
+    and not rests_by_plan_of(year - 2, day, house)
+    and not rests_by_plan_of(year - 1, day, house)
+    and not rests_by_plan_of(year + 1, day, house)
 }
