@@ -148,16 +148,23 @@ fn workdays_for(house: House, year: Year, observances: [Observance]) -> Workdays
   }
 
   span = house.calendar.year_span(year)
-  rests = rests_of(observances, span)
-  last_year = Year.of(year - 1)
-    else return Workdays { earliest: span.first, latest: span.last, rests }
-  last_span = house.calendar.year_span(last_year)
-  earlier = place(house.seasons, house.rules, house.alignment(last_year))
-  Workdays {
-    earliest: last_span.first,
-    latest: span.last,
-    rests: rests_of(earlier, last_span) + rests,
+  last_span = house.calendar.year_span(Year.of(year - 1) else year)
+
+  // The years on either side of those two may transfer a season of rest into them.
+  rests = rests_by_plan_of(year - 2, house)
+    + rests_by_plan_of(year - 1, house)
+    + rests_of(observances, span)
+    + rests_by_plan_of(year + 1, house)
+  Workdays { earliest: last_span.first, latest: span.last, rests }
+}
+
+fn rests_by_plan_of(number: Int, house: House) -> List<Span> {
+  claim every day: Day {
+    result.any(rest => rest.has(day)) == terms.rests_by_plan_of(number, day, house)
   }
+
+  year = Year.of(number) else return []
+  rests_of(place(house.seasons, house.rules, house.alignment(year)), house.calendar.year_span(year))
 }
 
 // Outside its own year a season may yet be moved by that year's plan. But no other plan knows of a

@@ -52,8 +52,7 @@ test "each scribe's copying is drawn at that scribe's desk, and leads to its fea
   expect days_covered(tab, css(".desk:last-child .stint")) == [(49, 76)]
   expect days_covered(tab, css(".deadline")) == [(61, 61), (116, 116), (77, 77)]
   expect days_covered(tab, css(".thread")) == [(60, 68), (113, 123), (76, 84)]
-  rests = days_covered(tab, css(".rest")).filter(((first, _)) => first > 0)
-  expect rests.sorted() == [(84, 84), (114, 121), (122, 128), (359, 365)]
+  expect days_covered(tab, css(".rest")).sorted() == [(84, 84), (114, 121), (122, 128), (359, 365)]
 }
 
 test "no name is cut off or covers another, at any scale" {

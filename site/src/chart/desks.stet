@@ -9,8 +9,10 @@ import ../planner
 import ./scale { Stretch, Zoom }
 
 pub view Desks(zoom: Zoom) {
+  live rests = planner.shown.workdays.rests.filter_map(rest => rest.shared_with(planner.shown.span))
+
   <div class="desks copying">
-    for i, rest in planner.shown.workdays.rests key i {
+    for i, rest in @rests key i {
       <Stretch class="rest" span={rest} origin={planner.shown.span.first}/>
     }
     for scribe, name in planner.records.scribes key scribe {
