@@ -92,3 +92,12 @@ test "a long season's name is at its start, or at the chart's edge once that has
   wait(1s)
   expect (tab.bounding_box(name).x - tab.bounding_box(css("#chart")).x).abs() <= 2.0
 }
+
+test "a feast that's transferred into next year still leaves its outline" {
+  tab = open_tab("/")
+  tab.click("Decide: Birth of the Forerunner with Pentecost")
+  tab.click("Transfer one of them")
+  tab.type("Days after", "200")
+  tab.click("Save")
+  expect days_covered(tab, css(".vacated")) == [(113, 113), (175, 175)]
+}
