@@ -101,3 +101,24 @@ test "a feast that's transferred into next year still leaves its outline" {
   tab.click("Save")
   expect days_covered(tab, css(".vacated")) == [(113, 113), (175, 175)]
 }
+
+test "wherever a rule sends a season, it has an outline on its own days and a button in sight" {
+  (name, proper) = each(("Birth of the Forerunner", (175, 175)), ("Pentecost", (171, 177)))
+  (side, gap) = (each("before", "after"), each(100, 200))
+  tab = open_tab("/")
+  tab.click("Decide: Birth of the Forerunner with Pentecost")
+  tab.click("Transfer one of them")
+  tab.type("Transfer", name)
+  tab.type(
+    "To",
+    "{side} {if name == "Pentecost" { "Birth of the Forerunner" } else { "Pentecost" }}",
+  )
+  tab.type("Days {side}", "{gap}")
+  tab.click("Save")
+  wait(1s)
+  expect days_covered(tab, css(".vacated")).has(proper)
+
+  // Its button has to be on the chart, and not past the edge where only the Tab key finds it.
+  [(first, last)] = days_covered(tab, bar(name)) else panic("it has one button")
+  expect 1 <= first <= last <= 365
+}
