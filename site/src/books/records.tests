@@ -49,3 +49,14 @@ test "an empty house has a sentence in place of each list" {
     expect tab.has_text(css("[role=tabpanel]"), sentence)
   }
 }
+
+test "a season can be added to a copy that has the largest id there is" {
+  tab = open_tab("/")
+  tab.click("Scriptorium")
+  season = `{"id": 9223372036854775807, "name": "Pascha", "anchor": {"pascha": 0}}`
+  open_copy(tab, "\{\"seasons\": [{season}], \"scribes\": []}")
+  for button in ["Replace", "Seasons", "Add a fixed season"] { tab.click(button) }
+  tab.type("Name", "Founder")
+  tab.click("Save")
+  expect tab.is_visible("Meeting 1: Founder with Pascha")
+}
