@@ -162,7 +162,10 @@ fn House.inherit_booklets(edit self, heir: Season) {
     other => other.cycle() == heir.cycle() and is_same_name(other.name, heir.name)
   ) else return
   former = @retired.remove(index).id
-  prove every earlier in @made { is_known(with_heir(earlier, former, heir.id), @seasons, @retired) }
+  prove every earlier in @made {
+    is_known(with_heir(earlier, former, heir.id), @seasons, @retired)
+  }
+
   @made = handed_on(@made, former, heir.id)
 }
 

@@ -147,3 +147,12 @@ test "a removed season's booklets go to any spelling of its name, and to no othe
   house.save_season(Season { ..spring[0], id: 4, name: each(other) })
   expect house.made == [Pair { fixed: if one == other { 4 } else { 1 }, movable: 2 }]
 }
+
+test "a new season can be added whatever ids the records have" (ids: Set<Int>) {
+  var seasons = List<Season>()
+  for id in ids { seasons.push(Season { ..spring[0], id }) }
+
+  var house = House(seasons)
+  house.save_season(Season { ..spring[1], id: house.unused_id() })
+  expect house.seasons.size == ids.size + 1
+}
