@@ -121,7 +121,10 @@ pub fn House.unused_id(self) -> SeasonId {
   claim every season in @seasons + @retired { season.id != result }
   claim every pair in @made { pair.fixed != result and pair.movable != result }
 
-  ((@seasons + @retired).map(season => season.id).max() else 0) + 1
+  var id = 1
+  while @season(id) is not none { id += 1 }
+
+  id
 }
 
 // Adds a season, or replaces the one that has its id.
