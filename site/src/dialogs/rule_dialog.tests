@@ -97,3 +97,11 @@ test "a rule for one year keeps that year when it's changed from another" {
   tab.click("The year’s work")
   expect tab.is_visible("Decide: {forerunner}")
 }
+
+test "days of copying that are only a space are asked for" {
+  tab = open_tab("/")
+  tab.click("Decide: {forerunner}")
+  tab.type("Days of copying", " ")
+  tab.click("Save")
+  expect tab.texts(css("dialog .alert")) == ["Say how many days it takes to copy."]
+}
