@@ -105,3 +105,22 @@ test "days of copying that are only a space are asked for" {
   tab.click("Save")
   expect tab.texts(css("dialog .alert")) == ["Say how many days it takes to copy."]
 }
+
+test "whichever number a rule lacks, the dialog asks for that one" {
+  (target, field, problem) = each(
+    ("", "Days of copying", "Say how many days it takes to copy."),
+    ("before Pentecost", "Days before", "Say how many days before it."),
+    ("after Pentecost", "Days after", "Say how many days after it."),
+    ("a day counted from Pascha", "Days from Pascha", "Say how many days from Pascha."),
+  )
+  tab = open_tab("/")
+  tab.click("Decide: {forerunner}")
+  if not target.is_empty() {
+    tab.click("Transfer one of them")
+    tab.type("To", target)
+  }
+
+  tab.type(field, " ")
+  tab.click("Save")
+  expect tab.texts(css("dialog .alert")) == [problem] and tab.is_disabled("Undo")
+}
