@@ -36,9 +36,9 @@ pub fn OffsetEntry.new(offset: Offset) -> OffsetEntry {
   OffsetEntry { days: offset.abs(), side: if offset < 0 { :before } else { :after } }
 }
 
-pub fn OffsetEntry.offset(self) -> Offset? {
-  count: Int = try @days
-  Offset.of(if @side == :before { -count } else { count })
+pub fn OffsetEntry.offset(self) -> Offset {
+  count: Int = @days else fail Problem("Say how many days from Pascha.")
+  Offset.of(if @side == :before { -count } else { count }) else fail Problem(offset_limits)
 }
 
 pub const offset_limits: Text = "The movable cycle runs from {seasons.max_days_before} days before Pascha to {seasons.max_days_after} days after it."

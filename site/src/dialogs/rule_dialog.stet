@@ -17,11 +17,14 @@ pub view RuleDialog(pair: Pair, original: Rule?) {
   var problem: Text? = none
 
   live year = original?.only_in else planner.year
-  live rule = @entry.ruling()
-    .map(ruling => Rule { pair, ruling, only_in: if @is_for_one_year { @year } else { none } })
+  live rule: Rule? = entered() catch _ { none }
+
+  fn entered() -> Rule {
+    Rule { pair, ruling: @entry.ruling(), only_in: if @is_for_one_year { @year } else { none } }
+  }
 
   fn save() {
-    written = @rule else fail Problem(parts.offset_limits)
+    written = entered()
     former = original
     editing.finish(house => house.revise_rule(former, written)) catch NoSuchSeason(_) {
       fail Problem("One of these seasons has been removed in another tab.")

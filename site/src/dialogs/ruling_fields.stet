@@ -1,4 +1,5 @@
 // The part of the rule dialog that says what's to be done.
+import ../editing { Problem }
 import ../planner
 import ../rules { Pair, Ruling }
 import ../seasons { Cycle, Length }
@@ -37,14 +38,19 @@ pub fn RulingEntry.new(ruling: Ruling) -> RulingEntry {
   }
 }
 
-pub fn RulingEntry.ruling(self) -> Ruling? {
+pub fn RulingEntry.ruling(self) -> Ruling {
   match (@kind, @target) {
-    (:combine, _) => :combine(try @copying_days)
+    (:combine, _) =>
+      :combine(@copying_days else fail Problem("Say how many days it takes to copy."))
     (:usual_books, _) => :usual_books
-    (:transfer, :before) => :transfer(@mover, :before(try @gap))
-    (:transfer, :after) => :transfer(@mover, :after(try @gap))
-    (:transfer, :pascha) => :transfer(@mover, :pascha(try @from_pascha.offset()))
+    (:transfer, :before) => :transfer(@mover, :before(@checked_gap()))
+    (:transfer, :after) => :transfer(@mover, :after(@checked_gap()))
+    (:transfer, :pascha) => :transfer(@mover, :pascha(@from_pascha.offset()))
   }
+}
+
+fn RulingEntry.checked_gap(self) -> Length {
+  @gap else fail Problem("Say how many days {@target.name} it.")
 }
 
 test "a ruling that's opened and saved is unchanged" (ruling: Ruling) {

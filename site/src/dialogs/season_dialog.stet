@@ -27,7 +27,7 @@ pub view SeasonDialog(season: Season, is_new: Bool) {
     days = @length else fail Problem("Say how many days it lasts.")
     anchor: Anchor = match season.cycle() {
       :fixed => :date(@date.month, @date.checked_day())
-      :movable => :pascha(@from_pascha.offset() else fail Problem(parts.offset_limits))
+      :movable => :pascha(@from_pascha.offset())
     }
 
     if not anchor.has_room_for(days) { fail Problem(parts.offset_limits) }
