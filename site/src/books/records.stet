@@ -60,7 +60,7 @@ action start_over(fresh: House, description: Text) {
 fn replace_records(replacement: House, description: Str) {
   is_sure = await dialog.confirm(
     "Replace the records with {description}?",
-    detail: "That replaces the seasons, rules, dates, scribes and shelf. You can undo it until you leave the page.",
+    detail: "That replaces the seasons, rules, dates, scribes and shelf. You can undo it until you leave the page, or change the records in another tab.",
     accept: "Replace",
     is_destructive: true,
   )
