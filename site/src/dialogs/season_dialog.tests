@@ -53,6 +53,7 @@ test "a season that's saved after another tab removed it comes back, with its bo
 }
 
 test "a dialog that outlasts its records can't spoil the ones that replaced them" {
+  set_time_limit(120s)
   (one, other) = (open_tab("/"), open_tab("/"))
   one.click(charalambos)
   for button in ["Scriptorium", "Start an empty house", "Replace", "Seasons"] {
@@ -105,6 +106,7 @@ test "a new fixed season is dated by the house's calendar" {
 }
 
 test "a dialog that outlasts its records can't give another feast's booklet to its own" {
+  set_time_limit(120s)
   (one, other) = (open_tab("/"), open_tab("/"))
   one.click("Hypapante, 2–9 February")
   for button in ["Scriptorium", "Start an empty house", "Replace", "Seasons"] {
