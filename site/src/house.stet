@@ -41,6 +41,11 @@ pub type House {
     keeps_booklets(old @made, @made, old @retired, @seasons)
   }
 
+  // A booklet is found by its seasons' names, so nothing else may rename or forget one.
+  claim every pub method except [save_season, remove_season] {
+    @seasons == old @seasons and @retired == old @retired
+  }
+
 pub House is Json
 
 pub data NameTaken {}
@@ -129,8 +134,22 @@ pub fn House.unused_id(self) -> SeasonId {
 
 // Adds a season, or replaces the one that has its id.
 pub fn House.save_season(edit self, season: Season) {
+  spec is_in_other_cycle = any other in old @seasons + old @retired {
+    other.id == season.id and (other.anchor is :pascha(_)) != (season.anchor is :pascha(_))
+  }
+
+  spec is_name_taken = any other in old @seasons {
+    other.id != season.id and is_same_name(other.name, season.name)
+  }
+
+  claim fails == (is_in_other_cycle or is_name_taken)
   claim if succeeds { @seasons.has(season) } else { identical(self, old self) }
   claim every other in old @seasons { other.id == season.id or @seasons.has(other) }
+  claim every other in @seasons { other == season or (old @seasons).has(other) }
+  claim every other in old @retired {
+    @retired.has(other) or other.id == season.id or is_namesake(other, season)
+  }
+
   claim @rules == old @rules
   claim if succeeds { is_inherited(old @made, @made, old @retired, season) }
 
@@ -158,6 +177,7 @@ pub fn House.save_season(edit self, season: Season) {
 fn House.inherit_booklets(edit self, heir: Season) {
   proved require @seasons.has(heir)
   claim @seasons == old @seasons and @rules == old @rules
+  claim every other in old @retired { @retired.has(other) or is_namesake(other, heir) }
   claim is_inherited(old @made, @made, old @retired, heir)
   claim keeps_booklets(old @made, @made, old @retired, @seasons)
 
@@ -219,6 +239,8 @@ fn handed_on(made: [Pair], former: SeasonId, heir: SeasonId) -> List<Pair> {
 pub fn House.remove_season(edit self, id: SeasonId) {
   claim @made == old @made
   claim every other in old @seasons { @seasons.has(other) == (other.id != id) }
+  claim every other in old @seasons { other.id != id or @retired.has(other) }
+  claim every other in old @retired { @retired.has(other) }
   claim every other: Rule {
     @rules.has(other)
       == ((old @rules).has(other) and other.pair.fixed != id and other.pair.movable != id)
@@ -235,6 +257,13 @@ pub fn House.revise_rule(edit self, original: Rule?, rule: Rule) {
   claim succeeds == is_among(rule.pair, @seasons)
   claim if succeeds { @rules.has(rule) } else { identical(self, old self) }
   claim every other in @rules { other == rule or (old @rules).has(other) }
+
+  // An exception that's made the standing rule doesn't stay behind and overrule it.
+  claim if succeeds and original is some(was) and was.only_in is not none {
+    every other in @rules {
+      other == rule or other.pair != was.pair or other.only_in != was.only_in
+    }
+  }
 
   // One decision never undoes another that the scribe wasn't changing.
   claim every other in old @rules {
@@ -281,6 +310,9 @@ pub fn House.mark_lost(edit self, pair: Pair) {
 }
 
 pub fn House.add_scribe(edit self, name: Str) {
+  claim fails == (old @scribes).any(other => is_same_name(other, name))
+  claim if succeeds { @scribes == old @scribes + [name] } else { identical(self, old self) }
+
   if @scribes.any(other => is_same_name(other, name)) { fail NameTaken {} }
   @scribes.push(name)
 }

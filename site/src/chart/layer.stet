@@ -30,7 +30,9 @@ pub view Layer(cycle: Cycle, origin: Day, zoom: Zoom) {
 
 fn is_in_year(span: Span) -> Bool { span.shared_with(planner.shown.span) is not none }
 
-fn is_in_sight(placed: Observance) -> Bool { is_in_year(placed.kept()) or is_in_year(placed.proper) }
+fn is_in_sight(placed: Observance) -> Bool {
+  is_in_year(placed.kept()) or is_in_year(placed.proper)
+}
 
 // A season that's transferred out of the year has its name at the outline that it leaves.
 fn named_days(placed: Observance) -> Span {
@@ -77,7 +79,13 @@ view Bar(placed: Observance, origin: Day, lane: Size, is_flipped: Bool) {
     />
     <Stretch class="vacated" span={placed.proper} origin={origin} lane={lane}/>
   }
-  <Stretch class="season" class.away={not is_in_year(@kept)} span={named_days(placed)} origin={origin} lane={lane}>
+  <Stretch
+    class="season"
+    class.away={not is_in_year(@kept)}
+    span={named_days(placed)}
+    origin={origin}
+    lane={lane}
+  >
     <button
       class="plain"
       aria-label={@description}
