@@ -1,4 +1,5 @@
-import test_tabs { css, open_tab }
+import test_tabs { BrowserTab, css, open_tab }
+import ./visits { add_fixed_season, add_movable_season, go_to_year }
 
 with test_tabs
 
@@ -32,4 +33,53 @@ test "a medal on the chart leads to its meeting, whichever tab is open" {
   tab.click("Scriptorium")
   tab.click("Meeting 2: Annunciation with Great Lent")
   expect tab.is_focused(css("#meeting-2"))
+}
+
+const catherine = "St Catherine with Late Week"
+
+// In 2027 the Late Week is from 21 to 27 November. This leaves the dialog open.
+fn transfer_catherine(gap: Int) -> BrowserTab {
+  tab = open_tab("/")
+  add_fixed_season(tab, "St Catherine", 25, "November")
+  add_movable_season(tab, "Late Week", 203, 7)
+  tab.click("Decide: {catherine}")
+  tab.click("Transfer one of them")
+  tab.type("Days after", "{gap}")
+  tab
+}
+
+test "a feast can be transferred to the last day of the year" {
+  set_time_limit(120s)
+  tab = transfer_catherine(34)
+  tab.click("Save")
+  expect tab.is_visible("St Catherine, Friday 31 December, transferred from Thursday 25 November")
+}
+
+test "a feast that its rule would transfer over New Year stays, and is left for the scribe" {
+  set_time_limit(120s)
+  tab = transfer_catherine(each(35, 72))
+  expect tab.texts(css(".preview p")) == ["In 2027: Its rule would transfer it over New Year."]
+  tab.click("Save")
+  expect tab.is_visible("St Catherine, Thursday 25 November")
+  expect tab.texts(css(".meetings .undecided .outcome"))
+    == ["No rule covers this meeting.", "Its rule would transfer it over New Year."]
+
+  for button in ["Decide: {catherine}", "Combine them, with a booklet", "In 2027 only", "Save"] {
+    tab.click(button)
+  }
+
+  expect tab.texts(css(".jobs h3")).last() == catherine
+  expect tab.texts(css(".jobs .due")).last()
+    == "Ready by Thursday 18 November, to be sung on 25 November."
+}
+
+test "a rule that would cross New Year in one year works in another" {
+  set_time_limit(120s)
+  tab = transfer_catherine(35)
+  tab.click("Save")
+
+  // Pascha is on 30 April in 2062, so the Late Week ends on the 25th.
+  go_to_year(tab, 2062)
+  expect tab.texts(css(".meetings .outcome")).last()
+    == "St Catherine is transferred to Saturday 30 December."
 }
