@@ -40,6 +40,14 @@ pub fn plan_year(house: House, year: Year) -> Plan {
     placed.kept().last == placed.kept().first + placed.season.length - 1
   }
 
+  // No transfer takes a season into or out of the year, where another plan would know nothing of
+  // it.
+  claim every placed in result.observances {
+    every transfer in placed.transfers {
+      terms.lies_within(placed.proper, result.span) and terms.lies_within(transfer.to, result.span)
+    }
+  }
+
   // A movable observance keeps its exact distance from Pascha, unless on those very days it met a
   // fixed one to which this year's rule makes it give way.
   claim every placed in result.observances {

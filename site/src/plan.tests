@@ -103,6 +103,29 @@ fn awkward_cases(plan: Plan) -> List<(Text, Bool)> {
   ]
 }
 
+test "wherever two seasons are kept on one day, by any year's plan, that day's year lists them" {
+  for seed in 0..300 {
+    (house, year) = random_house(seed)
+    plans = [year - 1, year, year + 1]
+      .filter_map(number => Year.of(number))
+      .map(near => plan_year(house, near))
+    kept = plans.flat_map(
+      plan => plan.observances.filter(
+        placed => plan.span.has(placed.proper.first) or not placed.transfers.is_empty()
+      )
+    )
+    plan = plan_year(house, year)
+    for fixed in kept.filter(placed => placed.season.cycle() == :fixed) {
+      for movable in kept.filter(placed => placed.season.cycle() == :movable) {
+        shared = fixed.kept().shared_with(movable.kept()) else continue
+        pair = Pair { fixed: fixed.season.id, movable: movable.season.id }
+        expect shared.shared_with(plan.span) is none
+          or plan.meetings.any(meeting => meeting.pair == pair and meeting.shared == shared)
+      }
+    }
+  }
+}
+
 test "over a century, each booklet is copied once" {
   var house = sample_house(), copied = 0
   for year in 2027..2127 {

@@ -41,6 +41,10 @@ pub spec fn share_a_day(one: Span, other: Span) -> Bool {
   one.first <= other.last and other.first <= one.last
 }
 
+pub spec fn lies_within(inner: Span, outer: Span) -> Bool {
+  outer.first <= inner.first and inner.last <= outer.last
+}
+
 // A span is never empty, so this also says that the other two do meet.
 pub spec fn is_shared_by(shared: Span, one: Span, other: Span) -> Bool {
   shared.first == max(one.first, other.first) and shared.last == min(one.last, other.last)
