@@ -8,7 +8,7 @@ fn meeting_on(day: Day, pair: Pair, outcome: Outcome) -> Meeting {
 
 test "a combination that comes twice wants one booklet, unless that has been made" {
   found = [
-    meeting_on(50, in_bright_week, :undecided),
+    meeting_on(50, in_bright_week, :undecided(:no_rule)),
     meeting_on(60, in_bright_week, :usual_books),
     meeting_on(100, in_holy_week, :combined(4)),
     meeting_on(200, in_holy_week, :combined(4)),

@@ -21,6 +21,8 @@ pub fn Span.length(self) -> Int { @last - @first + 1 }
 
 pub fn Span.has(self, day: Day) -> Bool { @first <= day <= @last }
 
+pub fn Span.covers(self, other: Span) -> Bool { @has(other.first) and @has(other.last) }
+
 // Returns the shortest span that covers both.
 pub fn Span.joined_with(self, other: Span) -> Span {
   Span { first: min(@first, other.first), last: max(@last, other.last) }

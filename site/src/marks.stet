@@ -9,7 +9,7 @@ pub var lit: Pair? = none
 pub fn light(pair: Pair?) { @lit = pair }
 
 pub table outcome_class(outcome: Outcome) -> Literal {
-  :undecided                         => "undecided"
+  :undecided(_)                      => "undecided"
   :combined(_)                       => "combined"
   :usual_books or :transferred(_, _) => "settled"
 }

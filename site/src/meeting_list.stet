@@ -26,7 +26,7 @@ pub view MeetingList() {
 }
 
 view MeetingEntry(number: Int, meeting: Meeting) {
-  live is_undecided = meeting.outcome == :undecided
+  live is_undecided = meeting.outcome is :undecided(_)
 
   <li
     id="meeting-{number}"

@@ -61,8 +61,13 @@ test "a feast that its rule would transfer over New Year stays, and is left for 
   expect tab.texts(css(".preview p")) == ["In 2027: Its rule would transfer it over New Year."]
   tab.click("Save")
   expect tab.is_visible("St Catherine, Thursday 25 November")
-  expect tab.texts(css(".meetings .undecided .outcome"))
-    == ["No rule covers this meeting.", "Its rule would transfer it over New Year."]
+
+  // The first two are the Forerunner's, and the Entry of the Theotokos with the Late Week.
+  expect tab.texts(css(".meetings .undecided .outcome")) == [
+    "No rule covers this meeting.",
+    "No rule covers this meeting.",
+    "Its rule would transfer it over New Year.",
+  ]
 
   for button in ["Decide: {catherine}", "Combine them, with a booklet", "In 2027 only", "Save"] {
     tab.click(button)

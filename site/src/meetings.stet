@@ -2,12 +2,15 @@
 import ./calendar { Year }
 import ./days { Span }
 import ./placing { Observance, Overlap, Transfer, overlaps }
-import ./rules { Pair, Rule, rule_for }
-import ./seasons { Length, SeasonId }
+import ./rules { Pair, Rule, have_own_scopes, rule_for }
+import ./seasons { Alignment, Length, SeasonId }
 import ./terms
 
+// Why a meeting is left for the scribe. In the last two cases, its rule is a transfer.
+pub type Reason = no_rule | still_meet | over_new_year
+
 pub type Outcome =
-  | undecided
+  | undecided(Reason)
   | combined(copying_days: Length)
   | usual_books
   | transferred(season: SeasonId, to: Span)
@@ -15,10 +18,12 @@ pub type Outcome =
 pub data Meeting { pair: Pair, shared: Span, rule: Rule?, outcome: Outcome }
 
 // Lists the meetings that transfers have parted, with those that still stand, in order of date.
-pub fn meetings(observances: [Observance], rules: [Rule], year: Year) -> List<Meeting> {
+pub fn meetings(observances: [Observance], rules: [Rule], alignment: Alignment) -> List<Meeting> {
+  proved require have_own_scopes(rules) and terms.no_transfer_is_due(observances, rules, alignment)
   proved require every placed in observances {
     every transfer in placed.transfers {
-      transfer.rule.ruling is :transfer(_, _) and terms.is_in_force(transfer.rule, rules, year)
+      transfer.rule.ruling is :transfer(_, _)
+        and terms.is_in_force(transfer.rule, rules, alignment.year)
     }
   }
 
@@ -26,12 +31,16 @@ pub fn meetings(observances: [Observance], rules: [Rule], year: Year) -> List<Me
   claim terms.lists_each_meeting(result, observances)
   claim terms.lists_each_transfer(result, observances)
   claim every meeting in result { terms.really_happens(meeting, observances) }
-  claim every meeting in result { terms.follows_its_rule(meeting, rules, year) }
+  claim every meeting in result { terms.follows_its_rule(meeting, rules, alignment.year) }
+  claim every meeting in result {
+    terms.gives_true_reason(meeting, observances, rules, alignment)
+  }
 
   parted = observances.flat_map(
     moved => moved.transfers.map(transfer => parted_by(transfer, moved.season.id))
   )
-  standing = overlaps(observances).map(overlap => judge(overlap, rules, year))
+  standing =
+    overlaps(observances).map(overlap => judge(overlap, observances, rules, alignment.year))
   (parted + standing).sorted_by(meeting => meeting.shared.first)
 }
 
@@ -45,15 +54,19 @@ fn parted_by(transfer: Transfer, season: SeasonId) -> Meeting {
   }
 }
 
-fn judge(overlap: Overlap, rules: [Rule], year: Year) -> Meeting {
+fn judge(overlap: Overlap, observances: [Observance], rules: [Rule], year: Year) -> Meeting {
   rule = rule_for(rules, overlap.pair, year)
   outcome: Outcome = match rule?.ruling {
-    none => :undecided
+    none => :undecided(:no_rule)
     some(:combine(days)) => :combined(days)
     some(:usual_books) => :usual_books
 
-    // The transfer has been made and the two still meet, so only the scribe can settle it.
-    some(:transfer(_, _)) => :undecided
+    // Every transfer that stays in the year has been made, so only the scribe can settle this.
+    some(:transfer(cycle, _)) => {
+      mover = observances[if cycle == :fixed { overlap.fixed } else { overlap.movable }]
+      is_made = mover.transfers.any(transfer => transfer.rule == rule)
+      :undecided(if is_made { :still_meet } else { :over_new_year })
+    }
   }
 
   Meeting { pair: overlap.pair, shared: overlap.shared, rule, outcome }

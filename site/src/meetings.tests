@@ -2,13 +2,13 @@ import ./fixtures { in_2027, in_bright_week, in_holy_week, spring, year_2027 }
 
 fn outcomes(house_rules: [Rule]) -> List<(Pair, Outcome)> {
   placed = placing.place(spring, house_rules, year_2027)
-  meetings(placed, house_rules, 2027).map(meeting => (meeting.pair, meeting.outcome))
+  meetings(placed, house_rules, year_2027).map(meeting => (meeting.pair, meeting.outcome))
 }
 
 test "a meeting is undecided until a rule covers it" {
-  expect outcomes([]) == [(in_holy_week, :undecided)]
+  expect outcomes([]) == [(in_holy_week, :undecided(:no_rule))]
   expect outcomes([Rule { pair: in_bright_week, ruling: :combine(4) }])
-    == [(in_holy_week, :undecided)]
+    == [(in_holy_week, :undecided(:no_rule))]
   expect outcomes([Rule { pair: in_holy_week, ruling: :combine(4) }])
     == [(in_holy_week, :combined(4))]
   expect outcomes([Rule { pair: in_holy_week, ruling: :usual_books }])
@@ -18,7 +18,7 @@ test "a meeting is undecided until a rule covers it" {
 test "a meeting that a transfer brings about needs a rule of its own" {
   moved = Outcome.transferred(1, Span.between(in_2027(5, 3), in_2027(5, 4)))
   rule = Rule { pair: in_holy_week, ruling: :transfer(:fixed, :pascha(1)) }
-  expect outcomes([rule]) == [(in_holy_week, moved), (in_bright_week, :undecided)]
+  expect outcomes([rule]) == [(in_holy_week, moved), (in_bright_week, :undecided(:no_rule))]
 }
 
 test "rules that pass a feast to and fro leave it to the scribe" {
@@ -26,5 +26,5 @@ test "rules that pass a feast to and fro leave it to the scribe" {
     Rule { pair: in_holy_week, ruling: :transfer(:fixed, :after(1)) },
     Rule { pair: in_bright_week, ruling: :transfer(:fixed, :before(1)) },
   ])
-  expect found.size == 3 and found.has((in_holy_week, :undecided))
+  expect found.size == 3 and found.has((in_holy_week, :undecided(:still_meet)))
 }

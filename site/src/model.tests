@@ -78,7 +78,7 @@ fn meeting_on(day: Day, pair: Pair, house: House, year: Int) -> Meeting {
   outcome: Outcome = match rule?.ruling {
     some(:combine(count)) => :combined(count)
     some(:usual_books) => :usual_books
-    else => :undecided
+    else => :undecided(:no_rule)
   }
 
   Meeting { pair, shared: Span { first: day, last: day }, rule, outcome }
@@ -89,7 +89,13 @@ pub fn diary(house: House, year: Int) -> Diary {
   while transfer_one(house, year, edit keepings) {}
 
   parted = keepings.flat_map(keeping => keeping.moved_by)
-  standing = encounters(house, year, keepings).map(encounter => encounter.2)
+  standing = encounters(house, year, keepings).map(((fixed, movable, meeting)) => {
+    some(:transfer(cycle, _)) = meeting.rule?.ruling else return meeting
+    mover = keepings[if cycle == :fixed { fixed } else { movable }]
+    is_moved = mover.moved_by.any(earlier => earlier.rule == meeting.rule)
+    Meeting { ..meeting, outcome: :undecided(if is_moved { :still_meet } else { :over_new_year }) }
+  })
+
   Diary {
     days: Span {
       first: new_year(house.calendar, year),
@@ -108,10 +114,17 @@ fn transfer_one(house: House, year: Int, edit keepings: List<Keeping>) -> Bool {
     edit mover = keepings[if cycle == :fixed { fixed } else { movable }]
     if mover.moved_by.any(earlier => earlier.rule == rule) { continue }
 
+    from = mover.first
     match destination {
       :before(gap) => while met.first - mover.last() < gap { mover.first -= 1 }
       :after(gap) => while mover.first - met.last() < gap { mover.first += 1 }
       :pascha(offset) => mover.first = house.paschalion.pascha(year) + offset
+    }
+
+    if min(from, mover.first) < new_year(house.calendar, year)
+        or max(from, mover.first) + mover.season.length > new_year(house.calendar, year + 1) {
+      mover.first = from
+      continue
     }
 
     to = Span { first: mover.first, last: mover.last() }

@@ -15,8 +15,8 @@ pub fn next_meetings(house: House, today: Day) -> Map<Pair, Year> {
   var next = Map<Pair, Year>()
   for number in this_year..this_year + years_searched {
     year = Year.of(number) else continue
-    observances = place(house.seasons, house.rules, house.alignment(year))
-    for meeting in meetings(observances, house.rules, year) {
+    alignment = house.alignment(year)
+    for meeting in meetings(place(house.seasons, house.rules, alignment), house.rules, alignment) {
       if meeting.shared.last >= today and not next.has(meeting.pair) { next[meeting.pair] = year }
     }
   }

@@ -28,8 +28,9 @@ pub fn ruling(house: House, rule: Rule) -> Text {
 
 pub fn outcome(house: House, meeting: Meeting, dates: Dates) -> Text {
   match meeting.outcome {
-    :undecided if meeting.rule is none => "No rule covers this meeting."
-    :undecided => "They still meet after the transfer that their rule calls for."
+    :undecided(:no_rule) => "No rule covers this meeting."
+    :undecided(:still_meet) => "They still meet after the transfer that their rule calls for."
+    :undecided(:over_new_year) => "Its rule would transfer it over New Year."
     :combined(_) if house.made.has(meeting.pair) => "Combined. The booklet is on the shelf."
     :combined(_) => "Combined. There is no booklet yet."
     :usual_books => "Both are sung from the usual books."

@@ -1,11 +1,10 @@
 // Lays the two cycles over each other, and carries out the transfers that the rules call for.
-import ./calendar { Year }
 import ./days { Span }
 import ./rules { Pair, Rule, have_own_scopes, rule_for }
 import ./seasons { Alignment, Season }
 import ./terms {
   are_lawfully_moved, final_days, has_cause, is_in_force, is_pair_of, is_shared_by, do_meet,
-  lays_out, no_transfer_is_due,
+  lays_out, lies_within, no_transfer_is_due, stay_in_year, would_cross_new_year,
 }
 
 part proofs/placing
@@ -91,7 +90,8 @@ pub fn place(seasons: [Season], rules: [Rule], alignment: Alignment) -> List<Obs
   proved require have_own_scopes(rules)
   claim lays_out(result, seasons, alignment)
   claim are_lawfully_moved(result, rules, alignment)
-  claim no_transfer_is_due(result, rules, alignment.year)
+  claim no_transfer_is_due(result, rules, alignment)
+  claim stay_in_year(result, alignment.calendar.year_span(alignment.year))
   claim terminates
 
   var observances = unmoved(seasons, alignment)
@@ -119,12 +119,14 @@ fn next_transfer(
   alignment: Alignment,
 ) -> (Size, Transfer)? {
   proved require have_own_scopes(rules)
-  claim if result is none { no_transfer_is_due(observances, rules, alignment.year) }
+  claim if result is none { no_transfer_is_due(observances, rules, alignment) }
   claim if result is some((index, transfer)) {
     index < observances.size
       and transfer.to.last == transfer.to.first + observances[index].season.length - 1
       and observances[index].transfers.all(earlier => earlier.rule != transfer.rule)
       and is_in_force(transfer.rule, rules, alignment.year)
+      and lies_within(final_days(observances[index]), alignment.calendar.year_span(alignment.year))
+      and lies_within(transfer.to, alignment.calendar.year_span(alignment.year))
       and has_cause(
         transfer,
         observances[index].season,
@@ -134,9 +136,10 @@ fn next_transfer(
       )
   }
 
+  year_span = alignment.calendar.year_span(alignment.year)
   found = overlaps(observances)
   for at, overlap in found {
-    invariant every passed in found[..at] { is_spent(passed, observances, rules, alignment.year) }
+    invariant every passed in found[..at] { is_spent(passed, observances, rules, alignment) }
 
     rule = rule_for(rules, overlap.pair, alignment.year) else continue
     :transfer(cycle, destination) = rule.ruling else continue
@@ -151,7 +154,12 @@ fn next_transfer(
 
     first =
       destination.first_day(mover.season.length, observances[staying].kept(), alignment.pascha)
-    return (moving, Transfer { rule, shared: overlap.shared, to: mover.season.starting_on(first) })
+    to = mover.season.starting_on(first)
+
+    // Another year's plan wouldn't know of the transfer, and so would miss the meetings there.
+    if year_span.covers(mover.kept()) and year_span.covers(to) {
+      return (moving, Transfer { rule, shared: overlap.shared, to })
+    }
   }
 
   none

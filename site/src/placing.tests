@@ -48,3 +48,21 @@ test "a season that began last December meets this year's movable cycle" {
   found = overlaps(place([winter, triodion], [], year_2027))
   expect found.map(overlap => overlap.shared) == [Span.between(in_2027(2, 21), in_2027(2, 21))]
 }
+
+test "a season is transferred only if all its days are in the year, both before and after" {
+  cases: List<(rules.Destination, Day)> = [
+    (:before(114), in_2027(1, 1)),
+    (:before(115), in_2027(4, 28)),
+    (:after(243), in_2027(12, 30)),
+    (:after(244), in_2027(4, 28)),
+  ]
+  for (destination, expected) in cases {
+    rule = Rule { pair: in_holy_week, ruling: :transfer(:fixed, destination) }
+    expect first_days([rule])[0] == expected
+  }
+
+  winter = Season { id: 1, name: "Winter", anchor: :date(12, 31), length: 120 }
+  rule = Rule { pair: in_holy_week, ruling: :transfer(:fixed, :pascha(7)) }
+  placed = place([winter, spring[1]], [rule], year_2027)
+  expect overlaps(placed).size == 1 and placed.all(it => it.transfers.is_empty())
+}

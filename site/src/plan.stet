@@ -32,7 +32,7 @@ pub fn plan_year(house: House, year: Year) -> Plan {
   // Each season starts from its proper days, and is transferred just when a meeting calls for it.
   claim terms.lays_out(result.observances, house.seasons, aligned)
   claim terms.are_lawfully_moved(result.observances, house.rules, aligned)
-  claim terms.no_transfer_is_due(result.observances, house.rules, year)
+  claim terms.no_transfer_is_due(result.observances, house.rules, aligned)
 
   // However the rules are written, no feast is dropped from the plan or cut short.
   claim every season in house.seasons { result.observances.any(placed => placed.season == season) }
@@ -42,11 +42,7 @@ pub fn plan_year(house: House, year: Year) -> Plan {
 
   // No transfer takes a season into or out of the year, where another plan would know nothing of
   // it.
-  claim every placed in result.observances {
-    every transfer in placed.transfers {
-      terms.lies_within(placed.proper, result.span) and terms.lies_within(transfer.to, result.span)
-    }
-  }
+  claim terms.stay_in_year(result.observances, result.span)
 
   // A movable observance keeps its exact distance from Pascha, unless on those very days it met a
   // fixed one to which this year's rule makes it give way.
@@ -69,9 +65,7 @@ pub fn plan_year(house: House, year: Year) -> Plan {
 
   // The scribe is never asked what a rule settles.
   claim every meeting in result.meetings {
-    if meeting.outcome == :undecided {
-      terms.no_rule_settles(meeting.pair, result.observances, house.rules, year)
-    }
+    terms.gives_true_reason(meeting, result.observances, house.rules, aligned)
   }
 
   // A booklet that has been made is never scheduled again.
@@ -123,16 +117,9 @@ pub fn plan_year(house: House, year: Year) -> Plan {
   alignment = house.alignment(year)
   observances = place(house.seasons, house.rules, alignment)
   proof first_transfer_has_cause(observances, house.rules, alignment)
-  found = meetings.meetings(observances, house.rules, year)
+  found = meetings.meetings(observances, house.rules, alignment)
   proof ruled_is_combined(found, observances, house.rules, year)
   proof uncovered_is_undecided(found, observances, house.rules, year)
-  prove every meeting in found {
-    if meeting.outcome == :undecided {
-      terms.no_rule_settles(meeting.pair, observances, house.rules, year)
-    }
-  } by {
-    undecided_is_unsettled(meeting, observances, house.rules, year)
-  }
 
   wanted = booklets.wanted(found, house.made, house.rehearsal_days)
   workdays = workdays_for(house, year, observances)
@@ -189,7 +176,7 @@ fn rests_of(observances: [Observance], year_span: Span) -> List<Span> {
 }
 
 pub fn Plan.undecided_count(self) -> Size {
-  @meetings.count(meeting => meeting.outcome == :undecided)
+  @meetings.count(meeting => meeting.outcome is :undecided(_))
 }
 
 // Cuts off whatever part of a span runs over the year's ends. One that's wholly outside is kept.

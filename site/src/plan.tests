@@ -85,17 +85,28 @@ test "the model agrees on houses that between them have each awkward case" {
 
 fn awkward_cases(plan: Plan) -> List<(Text, Bool)> {
   moved = plan.observances.filter(placed => not placed.transfers.is_empty())
+  held_back = plan.observances.filter(
+    placed => plan.meetings.any(
+      met => met.outcome == :undecided(:over_new_year)
+        and met.rule?.ruling is some(:transfer(cycle, _))
+        and met.pair.id_in(cycle) == placed.season.id
+        and placed.kept().covers(met.shared)
+    )
+  )
   [
     ("a movable season is transferred", moved.any(placed => placed.season.cycle() == :movable)),
     ("one transfer leads to another", moved.any(placed => placed.transfers.size > 1)),
     (
-      "last year's season is transferred",
-      moved.any(placed => placed.proper.first < plan.span.first),
+      "a rule would transfer a season that runs over New Year",
+      held_back.any(placed => not plan.span.covers(placed.proper)),
     ),
-    ("a transfer leaves the year", moved.any(placed => placed.kept().first > plan.span.last)),
+    (
+      "a rule would transfer a season out of the year",
+      held_back.any(placed => plan.span.covers(placed.proper)),
+    ),
     (
       "two still meet after a transfer",
-      plan.meetings.any(met => met.outcome == :undecided and met.rule is not none),
+      plan.meetings.any(met => met.outcome == :undecided(:still_meet)),
     ),
     ("a rule is for this year only", plan.meetings.any(met => met.rule?.only_in is not none)),
     ("a job has no room", plan.jobs.any(job => job.stint is none)),
@@ -161,29 +172,28 @@ fn house_with_retreat(anchor: seasons.Anchor, rule: Rule) -> House {
   )
 }
 
-test "nobody copies in a season of rest that's transferred back into the year before" {
+test "a season of rest isn't transferred back into the year before" {
   var house = house_with_retreat(:date(2, 21), Rule {
     pair: Pair { fixed: 4, movable: 5 },
     ruling: :transfer(:fixed, :before(52)),
   })
 
-  // The retreat is now from 25 to 31 December, and the booklet is due on New Year's Day.
+  // The retreat would have been from 25 to 31 December, and the booklet is due on New Year's Day.
   house.rehearsal_days = 117
-  expect plan_year(house, 2027).jobs[0].stint?.span == Span.of_day(in_2027(1, 1) - 8)
+  expect plan_year(house, 2027).jobs[0].stint?.span == Span.of_day(in_2027(1, 1) - 1)
 }
 
-test "nobody copies in a season of rest that last year transferred into this one" {
+test "last year doesn't transfer a season of rest into this one" {
   var house = house_with_retreat(:date(4, 12), Rule {
     pair: Pair { fixed: 4, movable: 3 },
     ruling: :transfer(:fixed, :after(365)),
   })
 
-  // It's due on 21 April. This year's retreat begins on Monday the 12th, and last year's on the
-  // 18th.
-  expect plan_year(house, 2027).jobs[0].stint?.span == Span.of_day(in_2027(4, 10))
+  // It's due on 21 April. This year's retreat ends on the 18th, when last year's would have begun.
+  expect plan_year(house, 2027).jobs[0].stint?.span == Span.of_day(in_2027(4, 20))
 }
 
-test "a booklet for a meeting that's transferred into next year is copied before this one ends" {
+test "no booklet is wanted for a meeting that a transfer into next year would bring about" {
   theophany = Season { id: 4, name: "Theophany", anchor: :date(1, 1), length: 14, is_rest: true }
   house = House(
     spring + [theophany],
@@ -194,13 +204,13 @@ test "a booklet for a meeting that's transferred into next year is copied before
     scribes: ["Loukas"],
   )
 
-  // They meet on 14 January, so it's due on the 7th, in next year's season of rest.
-  job = plan_year(house, 2027).jobs[0]
-  expect job.booklet.due == in_2027(12, 31) + 7
-  expect job.stint?.span == Span.of_day(in_2027(12, 31))
+  // They would have met on 14 January.
+  plan = plan_year(house, 2027)
+  expect plan.meetings.map(meeting => meeting.outcome) == [:undecided(:over_new_year)]
+  expect plan.jobs.is_empty() and plan.workdays.latest == in_2027(12, 31)
 }
 
-test "nobody copies in a season of rest that next year transfers back into this one" {
+test "next year doesn't transfer a season of rest back into this one" {
   house = House(
     [
       Season { id: 1, name: "Saint", anchor: :date(12, 10) },
@@ -215,6 +225,6 @@ test "nobody copies in a season of rest that next year transfers back into this 
     scribes: ["Loukas"],
   )
 
-  // It's due on 3 December, and the retreat of 2028 is kept from 26 November to 2 December.
-  expect plan_year(house, 2027).jobs[0].stint?.span == Span.of_day(in_2027(11, 25))
+  // It's due on 3 December, and the retreat of 2028 would have been from 26 November to 2 December.
+  expect plan_year(house, 2027).jobs[0].stint?.span == Span.of_day(in_2027(12, 2))
 }

@@ -152,14 +152,48 @@ pub spec fn are_lawfully_moved(
   }
 }
 
-// If one that should give way still meets the other, its rule has had its one try.
-pub spec fn no_transfer_is_due(observances: [Observance], rules: [Rule], year: Year) -> Bool {
+// Some day of the season is outside the year, or would be if it gave way to `other` by this rule.
+pub spec fn would_cross_new_year(
+  rule: Rule,
+  mover: Observance,
+  other: Observance,
+  alignment: Alignment,
+) -> Bool {
+  year = alignment.calendar.year_span(alignment.year)
+  first = match rule.ruling {
+    :transfer(_, :before(gap)) => final_days(other).first - gap - mover.season.length + 1
+    :transfer(_, :after(gap)) => final_days(other).last + gap
+    :transfer(_, :pascha(offset)) => alignment.pascha + offset
+    else => return false
+  }
+
+  not lies_within(final_days(mover), year)
+    or first < year.first
+    or first + mover.season.length - 1 > year.last
+}
+
+pub spec fn stay_in_year(observances: [Observance], year: Span) -> Bool {
+  every placed in observances {
+    every transfer in placed.transfers {
+      lies_within(placed.proper, year) and lies_within(transfer.to, year)
+    }
+  }
+}
+
+// If one that should give way still meets the other, its rule has had its one try, or would take it
+// over New Year.
+pub spec fn no_transfer_is_due(
+  observances: [Observance],
+  rules: [Rule],
+  alignment: Alignment,
+) -> Bool {
   every mover in observances {
     every other in observances {
       every rule in rules {
-        is_due = is_in_force(rule, rules, year)
+        is_due = is_in_force(rule, rules, alignment.year)
           and gives_way(rule, mover.season, other.season)
           and share_a_day(final_days(mover), final_days(other))
+          and not would_cross_new_year(rule, mover, other, alignment)
         if is_due { mover.transfers.any(transfer => transfer.rule == rule) }
       }
     }
@@ -223,11 +257,12 @@ pub spec fn lists_each_transfer(meetings: [Meeting], observances: [Observance]) 
 // What comes of the meeting is what the rule in force says, and with no rule it's undecided.
 pub spec fn follows_its_rule(meeting: Meeting, rules: [Rule], year: Year) -> Bool {
   rule = meeting.rule
-    else return not has_rule(rules, meeting.pair, year) and meeting.outcome == :undecided
+    else return not has_rule(rules, meeting.pair, year) and meeting.outcome == :undecided(:no_rule)
   rule.pair == meeting.pair and is_in_force(rule, rules, year) and match rule.ruling {
     :combine(days) => meeting.outcome == :combined(days)
     :usual_books => meeting.outcome == :usual_books
-    :transfer(_, _) => meeting.outcome is :transferred(_, _) | :undecided
+    :transfer(_, _) =>
+      meeting.outcome is :transferred(_, _) | :undecided(:still_meet | :over_new_year)
   }
 }
 
@@ -241,22 +276,32 @@ pub spec fn asks_where_no_rule_is(
     every other in observances {
       pair = Pair { fixed: one.season.id, movable: other.season.id }
       if do_meet(one, other) and not has_rule(rules, pair, year) {
-        meetings.any(meeting => meeting.pair == pair and meeting.outcome == :undecided)
+        meetings.any(meeting => meeting.pair == pair and meeting.outcome == :undecided(:no_rule))
       }
     }
   }
 }
 
-// The pair has no rule in force, or only a transfer that has already been made.
-pub spec fn no_rule_settles(
-  pair: Pair,
+// A meeting that's left for the scribe gives the true reason why no rule settles it.
+pub spec fn gives_true_reason(
+  meeting: Meeting,
   observances: [Observance],
   rules: [Rule],
-  year: Year,
+  alignment: Alignment,
 ) -> Bool {
-  every rule in rules {
-    if rule.pair == pair and is_in_force(rule, rules, year) {
-      observances.any(placed => placed.transfers.any(transfer => transfer.rule == rule))
+  :undecided(reason) = meeting.outcome else return true
+  rule = meeting.rule
+    else return reason == :no_rule and not has_rule(rules, meeting.pair, alignment.year)
+  any mover in observances {
+    any other in observances {
+      is_made = mover.transfers.any(transfer => transfer.rule == rule)
+      gives_way(rule, mover.season, other.season)
+        and is_shared_by(meeting.shared, final_days(mover), final_days(other))
+        and match reason {
+          :no_rule => false
+          :still_meet => is_made
+          :over_new_year => not is_made and would_cross_new_year(rule, mover, other, alignment)
+        }
     }
   }
 }

@@ -93,16 +93,17 @@ test "a long season's name is at its start, or at the chart's edge once that has
   expect (tab.bounding_box(name).x - tab.bounding_box(css("#chart")).x).abs() <= 2.0
 }
 
-test "a feast that's transferred into next year still leaves its outline" {
+test "a feast that its rule would transfer into next year is drawn on its own day" {
   tab = open_tab("/")
   tab.click("Decide: Birth of the Forerunner with Pentecost")
   tab.click("Transfer one of them")
   tab.type("Days after", "200")
   tab.click("Save")
-  expect days_covered(tab, css(".vacated")) == [(113, 113), (175, 175)]
+  expect days_covered(tab, css(".vacated")) == [(113, 113)]
+  expect days_covered(tab, bar("Birth of the Forerunner")) == [(175, 175)]
 }
 
-test "wherever a rule sends a season, it has an outline on its own days and a button in sight" {
+test "whatever a rule asks, a season has its outline or its bar on its own days, and is in sight" {
   (name, proper) = each(("Birth of the Forerunner", (175, 175)), ("Pentecost", (171, 177)))
   (side, gap) = (each("before", "after"), each(100, 200))
   tab = open_tab("/")
@@ -116,7 +117,10 @@ test "wherever a rule sends a season, it has an outline on its own days and a bu
   tab.type("Days {side}", "{gap}")
   tab.click("Save")
   wait(1s)
-  expect days_covered(tab, css(".vacated")).has(proper)
+
+  // A transfer by 200 days would cross New Year, so it isn't made.
+  expect days_covered(tab, css(".vacated")).has(proper) == (gap == 100)
+  expect days_covered(tab, bar(name)).has(proper) == (gap == 200)
 
   // Its button has to be on the chart, and not past the edge where only the Tab key finds it.
   [(first, last)] = days_covered(tab, bar(name)) else panic("it has one button")

@@ -12,19 +12,6 @@ proof fn first_transfer_has_cause(observances: [Observance], rules: [Rule], alig
   }
 }
 
-proof fn undecided_is_unsettled(
-  meeting: Meeting,
-  observances: [Observance],
-  rules: [Rule],
-  year: Year,
-) {
-  require have_own_scopes(rules) and terms.no_transfer_is_due(observances, rules, year)
-  require terms.really_happens(meeting, observances)
-    and terms.follows_its_rule(meeting, rules, year)
-  require meeting.outcome == :undecided
-  claim terms.no_rule_settles(meeting.pair, observances, rules, year)
-}
-
 proof fn uncovered_is_undecided(
   found: [Meeting],
   observances: [Observance],
