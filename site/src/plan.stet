@@ -145,11 +145,7 @@ fn workdays_for(house: House, year: Year, observances: [Observance]) -> Workdays
   span = house.calendar.year_span(year)
   last_span = house.calendar.year_span(Year.of(year - 1) else year)
 
-  // The years on either side of those two may transfer a season of rest into them.
-  rests = rests_by_plan_of(year - 2, house)
-    + rests_by_plan_of(year - 1, house)
-    + rests_of(observances, span)
-    + rests_by_plan_of(year + 1, house)
+  rests = rests_by_plan_of(year - 1, house) + rests_of(observances, span)
   Workdays { earliest: last_span.first, latest: span.last, rests }
 }
 
@@ -162,8 +158,7 @@ fn rests_by_plan_of(number: Int, house: House) -> List<Span> {
   rests_of(place(house.seasons, house.rules, house.alignment(year)), house.calendar.year_span(year))
 }
 
-// Outside its own year a season may yet be moved by that year's plan. But no other plan knows of a
-// transfer, so those days count wherever they fall.
+// Outside this year a season may yet be moved by that year's plan, so those days don't count.
 fn rests_of(observances: [Observance], year_span: Span) -> List<Span> {
   claim every day: Day {
     result.any(rest => rest.has(day)) == terms.rests_on(day, observances, year_span)
@@ -171,7 +166,7 @@ fn rests_of(observances: [Observance], year_span: Span) -> List<Span> {
 
   observances.filter_map(placed => {
     if not placed.season.is_rest { return none }
-    if placed.transfers.is_empty() { placed.kept().shared_with(year_span) } else { placed.kept() }
+    placed.kept().shared_with(year_span)
   })
 }
 

@@ -346,12 +346,12 @@ pub spec fn is_to_be_combined(
 
 // Workdays
 
-// A year's plan keeps a season of rest on this day of its own, or has transferred one onto it.
+// A year's plan keeps a season of rest on this day of its own.
 pub spec fn rests_on(day: Day, observances: [Observance], year_span: Span) -> Bool {
   any placed in observances {
     placed.season.is_rest
       and final_days(placed).first <= day <= final_days(placed).last
-      and (year_span.first <= day <= year_span.last or not placed.transfers.is_empty())
+      and year_span.first <= day <= year_span.last
   }
 }
 
@@ -362,15 +362,13 @@ pub spec fn rests_by_plan_of(number: Int, day: Day, house: House) -> Bool {
   rests_on(day, observances, house.calendar.year_span(year))
 }
 
-// It's in this year or the one before, and isn't a Sunday. Nor is it a day of rest by the plans of
-// those two years, or of the years on either side, which may transfer a season into them.
+// It's in this year or the one before, and isn't a Sunday. Nor is it a day of rest by its own
+// year's plan.
 pub spec fn is_workday(day: Day, house: House, year: Year, observances: [Observance]) -> Bool {
   span = house.calendar.year_span(year)
   last_span = house.calendar.year_span(Year.of(year - 1) else year)
   last_span.first <= day <= span.last
     and not is_sunday(day)
     and not rests_on(day, observances, span)
-    and not rests_by_plan_of(year - 2, day, house)
     and not rests_by_plan_of(year - 1, day, house)
-    and not rests_by_plan_of(year + 1, day, house)
 }

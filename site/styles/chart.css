@@ -151,7 +151,6 @@
 .movable .season span { margin: 12px 8px 0 0; padding-top: 1px }
 
 .vacated { border: 1px solid var(--tint); border-radius: 3px; background: var(--leaf) }
-.season.away button { background: none; box-shadow: none }
 
 .trail {
   background: repeating-linear-gradient(90deg, var(--tint) 0 3px, transparent 0 6px) center / 100% 1.5px no-repeat;

@@ -28,15 +28,8 @@ pub view Layer(cycle: Cycle, origin: Day, zoom: Zoom) {
   </div>
 }
 
-fn is_in_year(span: Span) -> Bool { span.shared_with(planner.shown.span) is not none }
-
 fn is_in_sight(placed: Observance) -> Bool {
-  is_in_year(placed.kept()) or is_in_year(placed.proper)
-}
-
-// A season that's transferred out of the year has its name at the outline that it leaves.
-fn named_days(placed: Observance) -> Span {
-  planner.shown.in_sight(if is_in_year(placed.kept()) { placed.kept() } else { placed.proper })
+  placed.kept().shared_with(planner.shown.span) is not none
 }
 
 // A bar keeps its key from year to year, so that it glides to its new place. A season that runs
@@ -46,7 +39,7 @@ fn bar_key(placed: Observance) -> Text {
 }
 
 fn room(placed: Observance, zoom: Zoom) -> Span {
-  zoom.room_for(named_days(placed), placed.season.name)
+  zoom.room_for(planner.shown.in_sight(placed.kept()), placed.season.name)
 }
 
 // A label that would run off the end of the year ends where its bar does.
@@ -79,13 +72,7 @@ view Bar(placed: Observance, origin: Day, lane: Size, is_flipped: Bool) {
     />
     <Stretch class="vacated" span={placed.proper} origin={origin} lane={lane}/>
   }
-  <Stretch
-    class="season"
-    class.away={not is_in_year(@kept)}
-    span={named_days(placed)}
-    origin={origin}
-    lane={lane}
-  >
+  <Stretch class="season" span={planner.shown.in_sight(@kept)} origin={origin} lane={lane}>
     <button
       class="plain"
       aria-label={@description}
