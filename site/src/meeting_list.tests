@@ -88,3 +88,45 @@ test "a rule that would cross New Year in one year works in another" {
   expect tab.texts(css(".meetings .outcome")).last()
     == "St Catherine is transferred to Saturday 30 December."
 }
+
+const george = "St George with Great Friday"
+
+fn transfer_george(tab: BrowserTab, days_after_pascha: Int, is_for_one_year: Bool) {
+  tab.click("Transfer one of them")
+  tab.type("To", "a day counted from Pascha")
+  tab.type("Days from Pascha", "{days_after_pascha}")
+  if is_for_one_year { tab.click("In 2038 only") }
+  for button in ["Save", "The year’s work"] { tab.click(button) }
+}
+
+// In 2038 St George is on Great Friday, and the rule for Holy Week would put him on Bright Monday.
+fn transfer_george_from_great_friday(is_for_one_year: Bool) -> BrowserTab {
+  tab = open_tab("/")
+  add_movable_season(tab, "Great Friday", -2, 1)
+  go_to_year(tab, 2038)
+  tab.click("House rules")
+  tab.type("A fixed season", "St George")
+  tab.type("A movable season", "Great Friday")
+  tab.click("Write a rule")
+  transfer_george(tab, 2, is_for_one_year)
+  tab
+}
+
+test "the rule for Great Friday comes before Holy Week's, for one year or for all" {
+  set_time_limit(120s)
+  tab = transfer_george_from_great_friday(each(true, false))
+  expect tab.is_visible("St George, Tuesday 27 April, transferred from Friday 23 April")
+  at = tab.texts(css(".meetings h3")).find(george) else panic("the meeting is listed")
+  expect tab.texts(css(".meetings .outcome"))[at] == "St George is transferred to Tuesday 27 April."
+}
+
+test "a decision for the year comes before a standing rule for shorter seasons" {
+  set_time_limit(120s)
+  tab = transfer_george_from_great_friday(false)
+  for button in ["House rules", "Change: St George with Palms & Holy Week, Every year"] {
+    tab.click(button)
+  }
+
+  transfer_george(tab, 3, true)
+  expect tab.is_visible("St George, Wednesday 28 April, transferred from Friday 23 April")
+}
