@@ -107,7 +107,14 @@ pub fn diary(house: House, year: Int) -> Diary {
 }
 
 fn transfer_one(house: House, year: Int, edit keepings: List<Keeping>) -> Bool {
-  for (fixed, movable, meeting) in encounters(house, year, keepings) {
+  in_turn = encounters(house, year, keepings).sorted_by(
+    ((fixed, movable, meeting)) => (
+      meeting.shared.first,
+      if meeting.rule?.only_in == year { 0 } else { 1 },
+      keepings[fixed].season.length + keepings[movable].season.length,
+    )
+  )
+  for (fixed, movable, meeting) in in_turn {
     rule = meeting.rule else continue
     :transfer(cycle, destination) = rule.ruling else continue
     met = copy keepings[if cycle == :fixed { movable } else { fixed }]

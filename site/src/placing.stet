@@ -3,8 +3,9 @@ import ./days { Span }
 import ./rules { Pair, Rule, have_own_scopes, rule_for }
 import ./seasons { Alignment, Season }
 import ./terms {
-  are_lawfully_moved, final_days, has_cause, is_in_force, is_pair_of, is_shared_by, do_meet,
-  lays_out, lies_within, no_transfer_is_due, stay_in_year, would_cross_new_year,
+  are_lawfully_moved, final_days, gives_way, goes_first, has_cause, is_in_force, is_pair_of,
+  is_shared_by, do_meet, lays_out, lies_within, no_transfer_is_due, stay_in_year,
+  would_cross_new_year,
 }
 
 part proofs/placing
@@ -134,6 +135,14 @@ fn next_transfer(
         observances,
         alignment.pascha,
       )
+  }
+
+  claim if result is some((index, transfer)) {
+    any met in observances {
+      days = observances[index].season.length + met.season.length
+      gives_way(transfer.rule, observances[index].season, met.season)
+        and goes_first(transfer, days, observances, rules, alignment)
+    }
   }
 
   year_span = alignment.calendar.year_span(alignment.year)

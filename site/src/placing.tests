@@ -66,3 +66,26 @@ test "a season is transferred only if all its days are in the year, both before 
   placed = place([winter, spring[1]], [rule], year_2027)
   expect overlaps(placed).size == 1 and placed.all(it => it.transfers.is_empty())
 }
+
+test "of two transfers on one day, this year's goes first, then the shorter, then the first drawn" {
+  (length, decided, is_drawn_first) = (each(1, 4, 5), each(0, 2, 4), each(true, false))
+  week = Season { ..spring[1], anchor: :pascha(-4), length: 4 }
+  rival = Season { id: 4, name: "Rival", anchor: :pascha(-4), length }
+  house_rules = [2, 4].map(id => Rule {
+    pair: Pair { fixed: 1, movable: id },
+    only_in: if id == decided { 2027 } else { none },
+    ruling: :transfer(:fixed, :pascha(10 * id)),
+  })
+
+  drawn = if is_drawn_first { [spring[0], rival, week] } else { [spring[0], week, rival] }
+  winner = if decided != 0 {
+    decided
+  } else if length == 1 or (length == 4 and is_drawn_first) {
+    4
+  } else {
+    2
+  }
+
+  expect place(drawn, house_rules, year_2027)[1].transfers.map(it => it.rule.pair.movable)
+    == [winner]
+}

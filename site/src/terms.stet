@@ -180,8 +180,21 @@ pub spec fn stay_in_year(observances: [Observance], year: Span) -> Bool {
   }
 }
 
-// If one that should give way still meets the other, its rule has had its one try, or would take it
-// over New Year.
+// `mover` meets `other` and should give way. A rule has only one try, and never crosses New Year.
+pub spec fn is_due(
+  rule: Rule,
+  mover: Observance,
+  other: Observance,
+  rules: [Rule],
+  alignment: Alignment,
+) -> Bool {
+  is_in_force(rule, rules, alignment.year)
+    and gives_way(rule, mover.season, other.season)
+    and share_a_day(final_days(mover), final_days(other))
+    and not would_cross_new_year(rule, mover, other, alignment)
+    and mover.transfers.all(transfer => transfer.rule != rule)
+}
+
 pub spec fn no_transfer_is_due(
   observances: [Observance],
   rules: [Rule],
@@ -189,12 +202,33 @@ pub spec fn no_transfer_is_due(
 ) -> Bool {
   every mover in observances {
     every other in observances {
+      every rule in rules { not is_due(rule, mover, other, rules, alignment) }
+    }
+  }
+}
+
+// The transfer is of a meeting whose seasons have `days` added together. No other that's due begins
+// sooner, or on the same day has a decision for this year where it has none, or else fewer days.
+pub spec fn goes_first(
+  transfer: Transfer,
+  days: Int,
+  observances: [Observance],
+  rules: [Rule],
+  alignment: Alignment,
+) -> Bool {
+  every mover in observances {
+    every other in observances {
       every rule in rules {
-        is_due = is_in_force(rule, rules, alignment.year)
-          and gives_way(rule, mover.season, other.season)
-          and share_a_day(final_days(mover), final_days(other))
-          and not would_cross_new_year(rule, mover, other, alignment)
-        if is_due { mover.transfers.any(transfer => transfer.rule == rule) }
+        begins = max(final_days(mover).first, final_days(other).first)
+        if is_due(rule, mover, other, rules, alignment) {
+          if begins != transfer.shared.first {
+            transfer.shared.first < begins
+          } else if rule.only_in != transfer.rule.only_in {
+            transfer.rule.only_in == alignment.year
+          } else {
+            days <= mover.season.length + other.season.length
+          }
+        }
       }
     }
   }
