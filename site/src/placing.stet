@@ -3,9 +3,8 @@ import ./days { Span }
 import ./rules { Pair, Rule, have_own_scopes, rule_for }
 import ./seasons { Alignment, Season }
 import ./terms {
-  are_lawfully_moved, final_days, gives_way, goes_first, has_cause, is_in_force, is_pair_of,
+  are_lawfully_moved, final_days, gives_way, goes_first, has_cause, is_due, is_in_force, is_pair_of,
   is_shared_by, do_meet, lays_out, lies_within, no_transfer_is_due, stay_in_year,
-  would_cross_new_year,
 }
 
 part proofs/placing
@@ -64,6 +63,9 @@ spec fn has_each_overlap(found: [Overlap], observances: [Observance]) -> Bool {
 pub fn overlaps(observances: [Observance]) -> List<Overlap> {
   claim every listed in result { is_real(listed, observances) }
   claim has_each_overlap(result, observances)
+  claim every later in 0..result.size {
+    every earlier in 0..later { result[earlier].shared.first <= result[later].shared.first }
+  }
 
   var found = List<Overlap>()
   for movable in 0..observances.size {
@@ -96,10 +98,12 @@ pub fn place(seasons: [Season], rules: [Rule], alignment: Alignment) -> List<Obs
   claim terminates
 
   var observances = unmoved(seasons, alignment)
-  while next_transfer(observances, rules, alignment) is some((index, transfer)) {
+  while next_transfer(observances, rules, alignment) is some(due) {
     decreases observances.sum(placed => unused_rules(placed.transfers, rules))
 
-    observances[index].transfers.push(transfer)
+    spec made = observances[due.mover].transfers
+    prove unused_rules(made + [due.transfer], rules) < unused_rules(made, rules)
+    observances[due.mover].transfers.push(due.transfer)
   }
 
   observances
@@ -113,63 +117,81 @@ fn unmoved(seasons: [Season], alignment: Alignment) -> List<Observance> {
     .map(proper => Observance { season, proper }))
 }
 
-// Returns the earliest transfer that's still to be made, and which observance it moves.
-fn next_transfer(
+// A transfer that's still to be made. `mover` is the observance's place in the list, and `days` is
+// the lengths of the two seasons that meet, added together.
+data Due { mover: Size, transfer: Transfer, days: Int }
+
+// Of those that begin on one day, a decision for this year is first, and then the shorter seasons.
+fn Due.rank(self) -> (Int, Int, Int) {
+  (@transfer.shared.first, if @transfer.rule.only_in is none { 1 } else { 0 }, @days)
+}
+
+fn next_transfer(observances: [Observance], rules: [Rule], alignment: Alignment) -> Due? {
+  proved require have_own_scopes(rules)
+  claim if result is none { no_transfer_is_due(observances, rules, alignment) }
+  claim if result is some(due) { is_lawful(due, observances, rules, alignment) }
+  claim if result is some(due) {
+    goes_first(due.transfer, due.days, observances, rules, alignment)
+  }
+
+  var next: Due? = none
+  found = overlaps(observances)
+  for at, overlap in found {
+    invariant if next is some(best) { is_lawful(best, observances, rules, alignment) }
+    invariant every passed in found[..at] { yields_to(passed, next, observances, rules, alignment) }
+
+    if next is some(best) and best.transfer.shared.first < overlap.shared.first { break }
+
+    due = due_at(overlap, observances, rules, alignment) else continue
+    if next is some(best) and best.rank() <= due.rank() { continue }
+    next = due
+  }
+
+  prove every passed in found { yields_to(passed, next, observances, rules, alignment) }
+  next
+}
+
+fn due_at(
+  overlap: Overlap,
   observances: [Observance],
   rules: [Rule],
   alignment: Alignment,
-) -> (Size, Transfer)? {
-  proved require have_own_scopes(rules)
-  claim if result is none { no_transfer_is_due(observances, rules, alignment) }
-  claim if result is some((index, transfer)) {
-    index < observances.size
-      and transfer.to.last == transfer.to.first + observances[index].season.length - 1
-      and observances[index].transfers.all(earlier => earlier.rule != transfer.rule)
-      and is_in_force(transfer.rule, rules, alignment.year)
-      and lies_within(final_days(observances[index]), alignment.calendar.year_span(alignment.year))
-      and lies_within(transfer.to, alignment.calendar.year_span(alignment.year))
-      and has_cause(
-        transfer,
-        observances[index].season,
-        final_days(observances[index]),
-        observances,
-        alignment.pascha,
-      )
-  }
-
-  claim if result is some((index, transfer)) {
-    any met in observances {
-      days = observances[index].season.length + met.season.length
-      gives_way(transfer.rule, observances[index].season, met.season)
-        and goes_first(transfer, days, observances, rules, alignment)
+) -> Due? {
+  proved require have_own_scopes(rules) and is_real(overlap, observances)
+  spec one = observances[overlap.fixed]
+  spec other = observances[overlap.movable]
+  claim if result is some(due) { is_lawful(due, observances, rules, alignment) }
+  claim every asked in rules {
+    if is_due(asked, one, other, rules, alignment) or is_due(asked, other, one, rules, alignment) {
+      result is some(due)
+        and due.transfer.rule == asked
+        and due.transfer.shared == overlap.shared
+        and due.days == one.season.length + other.season.length
     }
   }
 
+  rule = try rule_for(rules, overlap.pair, alignment.year)
+  :transfer(cycle, destination) = rule.ruling else return none
+  (moving, staying) = match cycle {
+    :fixed => (overlap.fixed, overlap.movable)
+    :movable => (overlap.movable, overlap.fixed)
+  }
+
+  // A rule moves an observance only once. Otherwise two rules could pass it to and fro for ever.
+  mover = observances[moving]
+  if mover.transfers.any(earlier => earlier.rule == rule) { return none }
+
+  met = observances[staying]
+  first = destination.first_day(mover.season.length, met.kept(), alignment.pascha)
+  to = mover.season.starting_on(first)
+
+  // Another year's plan wouldn't know of the transfer, and so would miss the meetings there.
   year_span = alignment.calendar.year_span(alignment.year)
-  found = overlaps(observances)
-  for at, overlap in found {
-    invariant every passed in found[..at] { is_spent(passed, observances, rules, alignment) }
+  if not (year_span.covers(mover.kept()) and year_span.covers(to)) { return none }
 
-    rule = rule_for(rules, overlap.pair, alignment.year) else continue
-    :transfer(cycle, destination) = rule.ruling else continue
-    (moving, staying) = match cycle {
-      :fixed => (overlap.fixed, overlap.movable)
-      :movable => (overlap.movable, overlap.fixed)
-    }
-
-    // A rule moves an observance only once. Otherwise two rules could pass it to and fro for ever.
-    mover = observances[moving]
-    if mover.transfers.any(earlier => earlier.rule == rule) { continue }
-
-    first =
-      destination.first_day(mover.season.length, observances[staying].kept(), alignment.pascha)
-    to = mover.season.starting_on(first)
-
-    // Another year's plan wouldn't know of the transfer, and so would miss the meetings there.
-    if year_span.covers(mover.kept()) and year_span.covers(to) {
-      return (moving, Transfer { rule, shared: overlap.shared, to })
-    }
+  Due {
+    mover: moving,
+    transfer: Transfer { rule, shared: overlap.shared, to },
+    days: mover.season.length + met.season.length,
   }
-
-  none
 }
