@@ -1,5 +1,6 @@
 // All that the scribe records, and the changes that can be made to it.
 import json { Json }
+import ./begun { Mark, have_own_jobs }
 import ./booklets { RehearsalDays }
 import ./calendar { Calendar, Year }
 import ./names { is_same_name }
@@ -16,6 +17,9 @@ pub type House {
   pub readonly retired: List<Season> = [],
   pub readonly rules: List<Rule> = [],
   pub readonly made: List<Pair> = [],
+
+  // The newest mark is first.
+  pub readonly begun: List<Mark> = [],
   pub scribes: List<Text>,
   pub rehearsal_days: RehearsalDays = 7,
 }
@@ -35,10 +39,22 @@ pub type House {
     every j in 0..i { @made[i] != @made[j] }
   }
 
+  claim have_own_jobs(@begun)
+
+  // A booklet that has been made has no mark.
+  // allow(slow-guard): there are few marks, since they go when their booklet is made.
+  claim every mark in @begun {
+    is_known(mark.pair, @seasons, @retired) and not @made.has(mark.pair)
+  }
+
   // These cover any method that's added later, and no other file can write the shelf.
   claim every pub method except [mark_made, mark_lost, save_season] { @made == old @made }
   claim every pub method except [mark_lost] {
     keeps_booklets(old @made, @made, old @retired, @seasons)
+  }
+
+  claim every pub method except [mark_begun, mark_not_begun, mark_made, save_season, add_scribe] {
+    @begun == old @begun
   }
 
   // A booklet is found by its seasons' names, so nothing else may rename or forget one.
@@ -50,6 +66,7 @@ pub House is Json
 
 pub data NameTaken {}
 pub data NoSuchSeason {}
+pub data NotNeeded {}
 
 fn have_own_ids(seasons: [Season]) -> Bool {
   every i in 0..seasons.size {
@@ -152,6 +169,9 @@ pub fn House.save_season(edit self, season: Season) {
 
   claim @rules == old @rules
   claim if succeeds { is_inherited(old @made, @made, old @retired, season) }
+  claim if succeeds {
+    inherits_marks(old @begun, @begun, @made, old @retired, season)
+  }
 
   // An id stays in its cycle, since rules and booklets depend on that.
   opposite = season.cycle().other()
@@ -173,13 +193,14 @@ pub fn House.save_season(edit self, season: Season) {
 }
 
 // A season that's removed and then drawn again is still the same feast. It takes over the old one's
-// booklets, which would otherwise be copied a second time.
+// booklets, made or begun, which would otherwise be copied a second time.
 fn House.inherit_booklets(edit self, heir: Season) {
   proved require @seasons.has(heir)
   claim @seasons == old @seasons and @rules == old @rules
   claim every other in old @retired { @retired.has(other) or is_namesake(other, heir) }
   claim is_inherited(old @made, @made, old @retired, heir)
   claim keeps_booklets(old @made, @made, old @retired, @seasons)
+  claim inherits_marks(old @begun, @begun, @made, old @retired, heir)
 
   index = @retired.find_where(
     other => other.cycle() == heir.cycle() and is_same_name(other.name, heir.name)
@@ -190,6 +211,7 @@ fn House.inherit_booklets(edit self, heir: Season) {
   }
 
   @made = handed_on(@made, former, heir.id)
+  @begun = marks_handed_on(@begun, @made, former, heir.id)
 }
 
 // A removed season that's drawn again gets all of its booklets. Any other leaves the shelf alone.
@@ -225,15 +247,76 @@ fn handed_on(made: [Pair], former: SeasonId, heir: SeasonId) -> List<Pair> {
 
   var shelf = List<Pair>()
   for pair in made {
-    renamed = Pair {
-      fixed: if pair.fixed == former { heir } else { pair.fixed },
-      movable: if pair.movable == former { heir } else { pair.movable },
-    }
-
+    renamed = pair.replacing(former, heir)
     if not shelf.has(renamed) { shelf.push(renamed) }
   }
 
   shelf
+}
+
+// The same goes for the marks.
+spec fn inherits_marks(
+  before: [Mark],
+  after: [Mark],
+  made: [Pair],
+  removed: [Season],
+  heir: Season,
+) -> Bool {
+  if not removed.any(other => other.id != heir.id and is_namesake(other, heir)) {
+    return after == before
+  }
+
+  any former in removed {
+    former.id != heir.id
+      and is_namesake(former, heir)
+      and are_marks_handed_on(before, after, made, former.id, heir.id)
+  }
+}
+
+// A mark is dropped only if its booklet turns out to be made, or the heir had its own for that job.
+spec fn are_marks_handed_on(
+  before: [Mark],
+  after: [Mark],
+  made: [Pair],
+  former: SeasonId,
+  heir: SeasonId,
+) -> Bool {
+  keeps_each = every earlier in before {
+    pair = with_heir(earlier.pair, former, heir)
+    after.has(Mark { ..earlier, pair })
+      or made.has(pair)
+      or (pair != earlier.pair and before.any(own => own.year == earlier.year and own.pair == pair))
+  }
+
+  keeps_each and every kept in after {
+    before.any(earlier => kept == Mark { ..earlier, pair: with_heir(earlier.pair, former, heir) })
+  }
+}
+
+fn marks_handed_on(marks: [Mark], made: [Pair], former: SeasonId, heir: SeasonId) -> List<Mark> {
+  proved require have_own_jobs(marks)
+  proved require marks.all(mark => mark.pair.fixed != former)
+    or marks.all(mark => mark.pair.movable != former)
+  claim are_marks_handed_on(marks, result, made, former, heir)
+  claim have_own_jobs(result) and every mark in result { not made.has(mark.pair) }
+
+  var kept = List<Mark>()
+  for at, mark in marks {
+    invariant have_own_jobs(kept)
+    invariant every passed in kept {
+      any i in 0..at {
+        passed == Mark { ..marks[i], pair: with_heir(marks[i].pair, former, heir) }
+          and (passed.pair == marks[i].pair
+            or not marks.any(own => own.is_for(passed.year, passed.pair)))
+      }
+    }
+
+    pair = mark.pair.replacing(former, heir)
+    has_own = pair != mark.pair and marks.any(own => own.is_for(mark.year, pair))
+    if not has_own and not made.has(pair) { kept.push(Mark { ..mark, pair }) }
+  }
+
+  kept
 }
 
 pub fn House.remove_season(edit self, id: SeasonId) {
@@ -296,9 +379,32 @@ pub fn House.mark_made(edit self, pair: Pair) {
   claim if succeeds { @made.has(pair) }
   claim every earlier in old @made { @made.has(earlier) }
   claim every kept in @made { kept == pair or (old @made).has(kept) }
+  claim @begun == (old @begun).filter(mark => mark.pair != pair)
 
   if not is_known(pair, @seasons, @retired) { fail NoSuchSeason {} }
   if not @made.has(pair) { @made.push(pair) }
+  @begun.retain(mark => mark.pair != pair)
+}
+
+// The mark takes the place of any other for that booklet in that year.
+pub fn House.mark_begun(edit self, mark: Mark) {
+  claim succeeds == (is_among(mark.pair, @seasons) and not @made.has(mark.pair))
+  claim if succeeds {
+    @begun
+      == [mark] + (old @begun).filter(other => other.year != mark.year or other.pair != mark.pair)
+  } else {
+    identical(self, old self)
+  }
+
+  if not is_among(mark.pair, @seasons) or @made.has(mark.pair) { fail NotNeeded {} }
+  @mark_not_begun(mark.year, mark.pair)
+  @begun.insert(0, mark)
+}
+
+pub fn House.mark_not_begun(edit self, year: Year, pair: Pair) {
+  claim @begun == (old @begun).filter(mark => mark.year != year or mark.pair != pair)
+
+  @begun.retain(mark => not mark.is_for(year, pair))
 }
 
 pub fn House.mark_lost(edit self, pair: Pair) {
@@ -309,12 +415,20 @@ pub fn House.mark_lost(edit self, pair: Pair) {
   @made.retain(other => other != pair)
 }
 
+// A scribe who was removed gets their marks back, however the name is typed this time.
 pub fn House.add_scribe(edit self, name: Str) {
   claim fails == (old @scribes).any(other => is_same_name(other, name))
   claim if succeeds { @scribes == old @scribes + [name] } else { identical(self, old self) }
+  claim @begun.size == (old @begun).size and every i, was in old @begun {
+    is_theirs = succeeds and is_same_name(was.scribe, name)
+    @begun[i] == if is_theirs { Mark { ..was, scribe: name } } else { was }
+  }
 
   if @scribes.any(other => is_same_name(other, name)) { fail NameTaken {} }
   @scribes.push(name)
+  for edit mark in @begun {
+    if is_same_name(mark.scribe, name) { mark.scribe = name }
+  }
 }
 
 // Reads a saved house. It may have been edited by hand, so the reader tests the type's claims.

@@ -1,4 +1,4 @@
-import ./fixtures { in_bright_week, in_holy_week, spring }
+import ./fixtures { in_2027, in_bright_week, in_holy_week, spring }
 
 fn small_house() -> House {
   House {
@@ -7,6 +7,10 @@ fn small_house() -> House {
     made: [in_holy_week],
     scribes: ["Loukas"],
   }
+}
+
+fn marked(pair: Pair, year: Year = 2027, scribe: Str = "Loukas") -> Mark {
+  Mark { year, pair, scribe, first: in_2027(3, 1) }
 }
 
 test "two seasons can't have one name" {
@@ -50,6 +54,9 @@ test "a saved house reads back, unless its ids are muddled" {
     House { ..house, made: [Pair { fixed: 2, movable: 1 }] },
     House { ..house, made: house.made + house.made },
     House { ..house, rules: house.rules + house.rules },
+    House { ..house, begun: [marked(in_holy_week)] },
+    House { ..house, begun: [marked(in_bright_week), marked(in_bright_week)] },
+    House { ..house, begun: [marked(Pair { fixed: 1, movable: 9 })] },
   ] {
     expect from_json(json.encode(muddled)) is none
   }
@@ -66,6 +73,7 @@ test "a change that would leave the records unreadable is refused" {
 
   for pair in [Pair { fixed: 1, movable: 9 }, Pair { fixed: 3, movable: 1 }] {
     expect house.mark_made(pair) fails NoSuchSeason {}
+    expect house.mark_begun(marked(pair)) fails NotNeeded {}
     expect house.revise_rule(none, Rule { pair, ruling: :usual_books }) fails NoSuchSeason {}
   }
 
@@ -81,6 +89,7 @@ type Change =
   | remove(FewIds)
   | write_rule(FewIds, FewIds)
   | make(FewIds, FewIds)
+  | begin(FewIds, FewIds)
 
 fn named(id: SeasonId, name: Name, cycle: Cycle) -> Season {
   anchor: seasons.Anchor = if cycle == :fixed { :date(4, 28) } else { :pascha(0) }
@@ -95,6 +104,7 @@ fn apply(edit house: House, change: Change) {
     :write_rule(fixed, movable) =>
       house.revise_rule(none, Rule { pair: Pair { fixed, movable }, ruling: :combine(1) })
     :make(fixed, movable) => house.mark_made(Pair { fixed, movable })
+    :begin(fixed, movable) => house.mark_begun(marked(Pair { fixed, movable }))
   }
 }
 
@@ -155,4 +165,63 @@ test "a new season can be added whatever ids the records have" (ids: Set<Int>) {
   var house = House(seasons)
   house.save_season(Season { ..spring[1], id: house.unused_id() })
   expect house.seasons.size == ids.size + 1
+}
+
+test "a mark is for one year, and making the booklet removes every year's" {
+  var house = small_house()
+  expect house.mark_begun(marked(in_holy_week)) fails NotNeeded {}
+  for year in [2027, 2028] { house.mark_begun(marked(in_bright_week, year)) }
+  again = marked(in_bright_week, scribe: "Markos")
+  house.mark_begun(again)
+  expect house.begun == [again, marked(in_bright_week, 2028)]
+  house.mark_not_begun(2028, in_bright_week)
+  expect house.begun == [again]
+
+  house.mark_begun(marked(in_bright_week, 2028))
+  house.mark_made(in_bright_week)
+  house.mark_lost(in_bright_week)
+  expect house.begun.is_empty()
+}
+
+test "a season or a scribe that comes back gets its marks back" {
+  var house = small_house()
+  house.mark_begun(marked(in_bright_week))
+  house.remove_season(1)
+  house.save_season(Season { ..spring[0], id: 4 })
+  house.scribes.clear()
+  for name in ["Markos", "LOUKAS"] { house.add_scribe(name) }
+  expect house.begun == [marked(Pair { fixed: 4, movable: 3 }, scribe: "LOUKAS")]
+}
+
+test "a season that takes a removed one's name keeps its own marks, unless those booklets are made" {
+  var house = small_house()
+  house.save_season(Season { ..spring[0], id: 4, name: "Siant" })
+  for movable in [2, 3] { house.mark_begun(marked(Pair { fixed: 4, movable })) }
+  house.mark_begun(marked(in_bright_week, scribe: "Markos"))
+  house.remove_season(1)
+  house.save_season(Season { ..spring[0], id: 4 })
+  expect house.begun == [marked(Pair { fixed: 4, movable: 3 })]
+}
+
+test "records from before there were marks open with nothing begun" {
+  saved = """
+    \{"calendar": "revised", "paschalion": \{"entries": []}, "seasons": [
+    \{"id": 1, "name": "Saint", "anchor": \{"date": [4, 28]}, "length": 2, "is_rest": false},
+    \{"id": 2, "name": "Holy Week", "anchor": \{"pascha": -6}, "length": 6, "is_rest": false},
+    \{"id": 3, "name": "Bright Week", "anchor": \{"pascha": 0}, "length": 7, "is_rest": false}],
+    "retired": [], "rules": [\{"pair": \{"fixed": 1, "movable": 2}, "ruling": \{"combine": 3}},
+    \{"pair": \{"fixed": 1, "movable": 3}, "ruling": \{"combine": 3}}],
+    "made": [\{"fixed": 1, "movable": 2}], "scribes": ["Loukas"], "rehearsal_days": 7}
+    """
+  expect from_json(saved) == small_house()
+}
+
+test "a saved mark is refused if no plan of its year could have shown its day" {
+  var house = small_house()
+  house.mark_begun(marked(in_bright_week))
+  saved = json.encode(house)
+  expect from_json(saved) == house
+  for day in [Int.min_value(), 0, Int.max_value()] {
+    expect from_json(saved.replace("{in_2027(3, 1)}", "{day}")) is none
+  }
 }

@@ -18,6 +18,13 @@ pub fn Pair.id_in(self, cycle: Cycle) -> SeasonId {
 
 pub fn Pair.has(self, id: SeasonId) -> Bool { @fixed == id or @movable == id }
 
+pub fn Pair.replacing(self, former: SeasonId, heir: SeasonId) -> Pair {
+  Pair {
+    fixed: if @fixed == former { heir } else { @fixed },
+    movable: if @movable == former { heir } else { @movable },
+  }
+}
+
 // A transferred season ends some days before the one that it met, begins some days after it, or
 // begins at a distance from Pascha.
 pub type Destination = before(days: Length) | after(days: Length) | pascha(offset: Offset)
