@@ -13,7 +13,7 @@ pub fn Workdays.has(self, day: Day) -> Bool {
 }
 
 // Counts the workdays from `first` up to the day before `end`.
-spec fn workdays_between(workdays: Workdays, first: Day, end: Day) -> Int {
+pub spec fn workdays_between(workdays: Workdays, first: Day, end: Day) -> Int {
   decreases end - first
 
   if first >= end { return 0 }
@@ -51,8 +51,11 @@ fn Workdays.last_run(self, count: Length, end: Day) -> Span? {
 // A scribe, by their place in the house's list, and the days that they give to one booklet.
 pub data Stint { scribe: Size, span: Span }
 
+// A job that's marked as begun is displaced if it no longer fits as planned, and is laid afresh.
+pub type Start = unmarked | begun | displaced
+
 // A job has no stint if there's no room for it.
-pub data Job { booklet: Booklet, stint: Stint? }
+pub data Job { booklet: Booklet, stint: Stint?, start: Start = :unmarked }
 
 // The scribe has just the days that the booklet takes, and has finished before it's due. For a job
 // with no stint, see `is_fitted_in`.

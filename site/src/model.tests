@@ -1,5 +1,6 @@
 // A slow planner that walks through the year a day at a time, as README.md describes it. It has its
 // own calendar, and calls nothing of the real planner's but the date of Pascha.
+import ./begun { Mark }
 import ./booklets { Booklet }
 import ./calendar { Calendar }
 import ./copying { Job, Stint }
@@ -166,7 +167,7 @@ fn rests_on(day: Day, year: Diary) -> Bool {
   )
 }
 
-pub fn jobs(house: House, meetings: [Meeting], open: [Day]) -> List<Job> {
+pub fn jobs(house: House, year: Int, meetings: [Meeting], open: [Day]) -> List<Job> {
   var listed = List<Job>()
   for meeting in meetings {
     :combined(copying_days) = meeting.outcome else continue
@@ -177,22 +178,56 @@ pub fn jobs(house: House, meetings: [Meeting], open: [Day]) -> List<Job> {
     listed.push(Job { booklet: Booklet { pair, copying_days, first_sung, due }, stint: none })
   }
 
+  // Each desk has the days that its scribe has given away.
   var desks = house.scribes.map(_ => Set<Day>())
-  for i in reverse 0..listed.size { listed[i].stint = book(edit desks, listed[i].booklet, open) }
+  for mark in house.begun.filter(mark => mark.year == year).sorted_by(mark => mark.first) {
+    i = listed.find_where(job => job.booklet.pair == mark.pair) else continue
+    listed[i].stint = carry_on(edit desks, mark, house, listed[i].booklet, open)
+    listed[i].start = if listed[i].stint is none { :displaced } else { :begun }
+  }
+
+  var loads = house.scribes.map(_ => 0)
+  for edit job in reverse listed {
+    if job.start != :begun { job.stint = book(edit desks, loads, job.booklet, open) }
+    if job.stint is some(stint) { loads[stint.scribe] += job.booklet.copying_days }
+  }
+
   listed
 }
 
-// Each desk has the days that its scribe has given away. Any other day will do, wherever it lies.
-fn book(edit desks: List<Set<Day>>, booklet: Booklet, open: [Day]) -> Stint? {
+fn carry_on(
+  edit desks: List<Set<Day>>,
+  mark: Mark,
+  house: House,
+  booklet: Booklet,
+  open: [Day],
+) -> Stint? {
+  scribe = try house.scribes.find(mark.scribe)
+  ahead = open.filter(day => mark.first <= day < booklet.due)
+  if ahead.size < booklet.copying_days { return none }
+
+  taken = ahead[..booklet.copying_days]
+  if taken.any(day => desks[scribe].has(day)) { return none }
+
+  for day in taken { desks[scribe].add(day) }
+  Stint { scribe, span: Span { first: mark.first, last: taken[taken.size - 1] } }
+}
+
+// A scribe offers their last open days in a row, wherever those lie, with no other booklet between.
+fn book(edit desks: List<Set<Day>>, loads: [Int], booklet: Booklet, open: [Day]) -> Stint? {
   var offers = List<(Size, List<Day>)>()
   for scribe, desk in desks {
-    free = open.filter(day => day < booklet.due and not desk.has(day))
-    if free.size >= booklet.copying_days {
-      offers.push((scribe, free[free.size - booklet.copying_days..]))
+    var run = List<Day>()
+    for day in reverse open.filter(day => day < booklet.due) {
+      if desk.has(day) { run.clear() } else { run.insert(0, day) }
+      if run.size == booklet.copying_days {
+        offers.push((scribe, run))
+        break
+      }
     }
   }
 
-  (scribe, taken) = try offers.min_by(((scribe, free)) => (-free[0], desks[scribe].size))
+  (scribe, taken) = try offers.min_by(((scribe, free)) => (-free[0], loads[scribe]))
   for day in taken { desks[scribe].add(day) }
   Stint { scribe, span: Span { first: taken[0], last: taken[taken.size - 1] } }
 }

@@ -91,6 +91,12 @@ pub fn plan_year(house: House, year: Year) -> Plan {
 
   claim every job in result.jobs { copying.is_timely(job, result.workdays) }
 
+  // A begun booklet keeps its scribe and its first day, or else the plan says that it no longer
+  // fits.
+  claim every job in result.jobs {
+    terms.goes_by_its_mark(job, result.jobs, house.begun, year, house.scribes, result.workdays)
+  }
+
   // Copying time is laid for every job, unless no scribe has room for it.
   claim every job in result.jobs {
     copying.is_fitted_in(job, result.jobs, house.scribes.size, result.workdays)

@@ -2,7 +2,7 @@
 import time
 import ./fixtures { in_2027, in_holy_week, spring }
 import ./model
-import ./random_houses { random_house }
+import ./random_houses { busy_house, random_house }
 import ./rules { Pair }
 import ./sample { sample_house }
 import ./seasons { Season }
@@ -53,7 +53,7 @@ fn expect_as_modeled(house: House, year: Year) {
   expect plan.meetings == diary.meetings
 
   open = model.open_days(house, year)
-  expect plan.jobs == model.jobs(house, diary.meetings, open)
+  expect plan.jobs == model.jobs(house, year, diary.meetings, open)
 
   days = List.filled_by(1200, i => diary.days.first - 400 + i)
   expect days.filter(day => plan.workdays.has(day)) == open
@@ -68,6 +68,10 @@ test "the sample is planned as the model plans it, on either calendar" {
 test "any house is planned as the model plans it" (seed: Int) {
   (house, year) = random_house(seed)
   expect_as_modeled(house, year)
+}
+
+test "a busy house's jobs are laid round its begun ones as the model lays them" (seed: Int) {
+  expect_as_modeled(busy_house(seed), 2027)
 }
 
 test "the model agrees on houses that between them have each awkward case" {
@@ -110,6 +114,8 @@ fn awkward_cases(plan: Plan) -> List<(Text, Bool)> {
     ),
     ("a rule is for this year only", plan.meetings.any(met => met.rule?.only_in is not none)),
     ("a job has no room", plan.jobs.any(job => job.stint is none)),
+    ("a job is begun", plan.jobs.any(job => job.start == :begun)),
+    ("a begun job no longer fits", plan.jobs.any(job => job.start == :displaced)),
     ("a third scribe is needed", plan.jobs.any(job => job.stint?.scribe == 2)),
   ]
 }

@@ -1,9 +1,11 @@
 // Houses for the tests to plan. Their seasons are crowded into the spring, so that many meet.
 import random { Rng }
+import ./begun { Mark }
 import ./calendar { Calendar, Year }
 import ./days
 import ./house { House }
 import ./paschalion
+import ./plan { plan_year }
 import ./rules { Destination, Pair, Rule, Ruling }
 import ./seasons { Anchor, Cycle, Length, Offset, Season }
 
@@ -36,7 +38,41 @@ pub fn random_house(seed: Int) -> (House, Year) {
   }
 
   if rng.chance(0.2) { house.remove_season(1) }
+  mark_some(edit rng, edit house, year)
   (house, year)
+}
+
+// In 2027 a dozen saints need booklets within a few weeks, so the scribes' work is close together.
+pub fn busy_house(seed: Int) -> House {
+  var rng = random.new(seed)
+  var house = House(
+    [Season { id: 0, name: "Lent", anchor: :pascha(-70), length: 70 }],
+    scribes: List.filled_by(rng.between(1, 3), i => "Scribe {i}"),
+  )
+  for id in 1..=12 {
+    anchor = Anchor.date(rng.between(3, 4), rng.between(1, 28))
+    house.save_season(Season { id, name: "Saint {id}", anchor, is_rest: rng.chance(0.3) })
+    ruling = Ruling.combine(one_of(edit rng, [1, 2, 3, 6, 12, 300]))
+    house.revise_rule(none, Rule { pair: Pair { fixed: id, movable: 0 }, ruling })
+  }
+
+  for year in [2027, 2028] { mark_some(edit rng, edit house, year) }
+  house
+}
+
+// Some marks are as the plan shows them, and others as an earlier plan might have.
+fn mark_some(edit rng: Rng, edit house: House, year: Year) {
+  plan = plan_year(house, year)
+  for job in plan.jobs {
+    stint = job.stint else continue
+    if rng.chance(0.5) { continue }
+
+    other = "Scribe {rng.below(3)}"
+    scribe = if rng.chance(0.7) { house.scribes[stint.scribe] } else { other }
+    days = stint.span.first + one_of(edit rng, [0, 0, 1, -1, -5, -20])
+    first = days.clamp(plan.workdays.earliest, plan.workdays.latest)
+    house.mark_begun(Mark { year, pair: job.booklet.pair, scribe, first })
+  }
 }
 
 fn one_of<T: Copy>(edit rng: Rng, choices: [T]) -> T { choices[rng.below(choices.size)] }

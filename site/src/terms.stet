@@ -1,7 +1,9 @@
 // The words in which the claims about a plan are put. They restate README.md, and on purpose don't
 // share the planner's helpers for rules and spans, so that a slip in one can't hide in both.
+import ./begun { Mark }
 import ./booklets { Booklet }
 import ./calendar { Year }
+import ./copying { Job, Workdays, workdays_between }
 import ./days { Day, Span, is_sunday }
 import ./house { House }
 import ./meetings { Meeting }
@@ -376,6 +378,51 @@ pub spec fn is_to_be_combined(
       is_pair_of(rule.pair, fixed.season, movable.season) and do_meet(fixed, movable)
     }
   }
+}
+
+// Begun booklets
+
+// The job has its mark's scribe and first day, or else says that it no longer fits, with good
+// cause.
+pub spec fn goes_by_its_mark(
+  job: Job,
+  jobs: [Job],
+  marks: [Mark],
+  year: Year,
+  scribes: [Text],
+  workdays: Workdays,
+) -> Bool {
+  is_marked = marks.any(mark => mark.year == year and mark.pair == job.booklet.pair)
+  is_marked == (job.start != :unmarked) and every mark in marks {
+    if mark.year == year and mark.pair == job.booklet.pair {
+      if job.start == :begun {
+        job.stint is some(stint)
+          and scribes.get(stint.scribe) == mark.scribe
+          and stint.span.first == mark.first
+          and workdays.has(stint.span.last)
+      } else {
+        no_longer_fits(mark, job.booklet, jobs, scribes, workdays)
+      }
+    }
+  }
+}
+
+// Its scribe is gone, or it would end too late, or its scribe is then at a booklet begun no later.
+pub spec fn no_longer_fits(
+  mark: Mark,
+  booklet: Booklet,
+  jobs: [Job],
+  scribes: [Text],
+  workdays: Workdays,
+) -> Bool {
+  not scribes.has(mark.scribe)
+    or workdays_between(workdays, mark.first, booklet.due) < booklet.copying_days
+    or any other in jobs {
+      other.start == :begun
+        and other.stint is some(stint)
+        and scribes.get(stint.scribe) == mark.scribe
+        and stint.span.first <= mark.first <= stint.span.last
+    }
 }
 
 // Workdays
