@@ -1,8 +1,11 @@
 // Booklets that a scribe has begun.
 import json { Json }
+import ./booklets { Booklet }
 import ./calendar { Calendar, Year }
+import ./copying { Job, Stint, Workdays, is_timely, none_clash }
 import ./days { Day, Span }
 import ./rules { Pair }
+import ./terms { goes_by_its_mark, no_longer_fits }
 
 // Who began a booklet in one year's plan, and when. It holds the scribe's name, since removing
 // another changes their place in the list, and a day, which a change of calendar leaves alone.
@@ -25,4 +28,82 @@ pub fn have_own_jobs(marks: [Mark]) -> Bool {
       marks[i].year != marks[j].year or marks[i].pair != marks[j].pair
     }
   }
+}
+
+// Lists a job for each booklet, and gives each that's begun its stint, if that still fits. Of two
+// that one scribe began on one day, the one whose mark comes first keeps its place.
+pub fn list_jobs(
+  booklets: [Booklet],
+  marks: [Mark],
+  year: Year,
+  scribes: [Text],
+  workdays: Workdays,
+) -> List<Job> {
+  proved require have_own_jobs(marks) and every later in 0..booklets.size {
+    every earlier in 0..later { booklets[earlier].pair != booklets[later].pair }
+  }
+
+  claim result.size == booklets.size
+    and every i in 0..result.size { result[i].booklet == booklets[i] }
+  claim none_clash(result)
+  claim every job in result {
+    is_timely(job, workdays) and (job.stint is none or job.start == :begun)
+  }
+
+  claim every job in result {
+    goes_by_its_mark(job, result, marks, year, scribes, workdays)
+  }
+
+  var jobs = booklets.map(booklet => Job { booklet, stint: none })
+  in_turn = marks.sorted_by(mark => mark.first)
+  for at, mark in in_turn {
+    invariant jobs.size == booklets.size
+      and every i in 0..jobs.size { jobs[i].booklet == booklets[i] }
+    invariant none_clash(jobs)
+    invariant every job in jobs {
+      is_timely(job, workdays) and (job.stint is none or job.start == :begun)
+    }
+
+    invariant every job in jobs {
+      goes_by_its_mark(job, jobs, in_turn[..at], year, scribes, workdays)
+    }
+
+    invariant every job in jobs {
+      if job.stint is some(stint) { in_turn[at..].all(next => stint.span.first <= next.first) }
+    }
+
+    index = jobs.find_where(job => mark.is_for(year, job.booklet.pair)) else continue
+    booklet = booklets[index]
+    stint = mark.stint(booklet, jobs, scribes, workdays)
+    spec before = jobs
+    jobs[index] = Job { booklet, stint, start: if stint is none { :displaced } else { :begun } }
+    prove every job in before { job.stint is none or jobs.has(job) }
+  }
+
+  jobs
+}
+
+// Of `jobs`, only those that were begun no later have their stints yet.
+fn Mark.stint(self, booklet: Booklet, jobs: [Job], scribes: [Text], workdays: Workdays) -> Stint? {
+  proved require every job in jobs {
+    if job.stint is some(stint) { job.start == :begun and stint.span.first <= @first }
+  }
+
+  spec kept = Job { booklet, stint: result, start: :begun }
+  claim if result is none { no_longer_fits(self, booklet, jobs, scribes, workdays) }
+  claim if result is some(stint) {
+    scribes.get(stint.scribe) == @scribe
+      and stint.span.first == @first
+      and workdays.has(stint.span.last)
+  }
+
+  claim is_timely(kept, workdays) and jobs.all(job => not copying.clash(kept, job))
+
+  scribe = try scribes.find(@scribe)
+  is_busy = jobs.any(
+    job => job.stint is some(stint) and stint.scribe == scribe and @first <= stint.span.last
+  )
+  if is_busy { return none }
+
+  Stint { scribe, span: try workdays.run_from(@first, booklet.copying_days, booklet.due) }
 }

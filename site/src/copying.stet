@@ -1,7 +1,9 @@
 // Lays copying time before each booklet, as late as the scribes' other work allows.
-import ./booklets { Booklet, are_due_in_order }
+import ./booklets { Booklet }
 import ./days { Day, Span, is_sunday }
 import ./seasons { Length }
+
+part proofs/copying
 
 // Nothing is laid before `earliest` or after `latest`, where the days of rest aren't known.
 pub data Workdays { earliest: Day, latest: Day, rests: List<Span> }
@@ -20,32 +22,104 @@ pub spec fn workdays_between(workdays: Workdays, first: Day, end: Day) -> Int {
   workdays_between(workdays, first + 1, end) + if workdays.has(first) { 1 } else { 0 }
 }
 
-// Returns the latest span before `end` that has `count` workdays, and begins and ends on one.
-fn Workdays.last_run(self, count: Length, end: Day) -> Span? {
+// Returns the span from `first` that ends on its `count`th workday, if that comes before `end`.
+pub fn Workdays.run_from(self, first: Day, count: Length, end: Day) -> Span? {
   claim if result is some(run) {
-    run.last < end and workdays_between(self, run.first, run.last + 1) == count
+    run.first == first
+      and run.last < end
+      and @has(run.last)
+      and workdays_between(self, first, run.last + 1) == count
+  }
+
+  claim if result is none { workdays_between(self, first, end) < count }
+
+  var found = 0
+  for last in first..end {
+    invariant found < count and found == workdays_between(self, first, last)
+
+    proof workdays_add_up(self, first, last, last + 1)
+    if @has(last) { found += 1 }
+    if found == count { return Span { first, last } }
+  }
+
+  none
+}
+
+// Returns the latest span from `from` to before `end` that has `count` workdays, and begins and
+// ends on one.
+fn Workdays.last_run(self, count: Length, from: Day, end: Day) -> Span? {
+  claim if result is some(run) {
+    from <= run.first
+      and run.last < end
+      and workdays_between(self, run.first, run.last + 1) == count
   }
 
   claim if result is some(run) {
     @has(run.first) and @has(run.last) and every day in run.last + 1..end { not @has(day) }
   }
 
-  claim if result is none { workdays_between(self, @earliest, end) < count }
+  claim if result is some(run) { workdays_between(self, run.first + 1, end) < count }
+  claim if result is none { workdays_between(self, from, end) < count }
 
   var last = end - 1
-  while last >= @earliest and not @has(last) { last -= 1 }
+  while last >= from and not @has(last) { last -= 1 }
 
   var first = last + 1, found = 0
   while found < count {
     invariant first <= last + 1 and found == workdays_between(self, first, last + 1)
     invariant found == workdays_between(self, first, end)
 
-    if first <= @earliest { return none }
+    if first <= from { return none }
     first -= 1
     if @has(first) { found += 1 }
   }
 
   Span { first, last }
+}
+
+// The same, in the latest gap between the spans that are `taken` where the booklet has room.
+fn Workdays.last_free_run(self, booklet: Booklet, taken: [Span]) -> Span? {
+  claim if result is some(run) { is_room(run, booklet, taken, self) }
+  claim if result is some(run) {
+    workdays_between(self, run.first, run.last + 1) == booklet.copying_days
+  }
+
+  claim every other: Span {
+    if is_room(other, booklet, taken, self) { result is some(run) and other.first <= run.first }
+  }
+
+  claim any edge: Day {
+    is_edge(edge, booklet, taken) and reaches(result, edge, booklet, self)
+  }
+
+  var end = booklet.due
+  latest_first = taken.sorted_by(span => -span.last)
+  for at, span in latest_first {
+    invariant is_edge(end, booklet, taken) and latest_first[..at].all(passed => end <= passed.first)
+    invariant every other: Span {
+      if is_room(other, booklet, taken, self) { other.last < end }
+    }
+
+    found = @last_run(booklet.copying_days, span.last + 1, end)
+    if found is some(run) {
+      proof too_short_within(self, run.first + 1, end, booklet.copying_days)
+      prove reaches(found, end, booklet, self)
+      return run
+    }
+
+    proof too_short_within(self, span.last + 1, end, booklet.copying_days)
+    end = min(end, span.first)
+  }
+
+  found = @last_run(booklet.copying_days, @earliest, end)
+  proof too_short_within(
+    self,
+    if found is some(run) { run.first + 1 } else { @earliest },
+    end,
+    booklet.copying_days,
+  )
+  prove reaches(found, end, booklet, self)
+  found
 }
 
 // A scribe, by their place in the house's list, and the days that they give to one booklet.
@@ -85,15 +159,49 @@ spec fn takes(job: Job, scribe: Int, day: Day) -> Bool {
   job.stint is some(stint) and stint.scribe == scribe and stint.span.first <= day <= stint.span.last
 }
 
-// A job goes to one of the house's scribes, who has no idle workday from then until it's due. It
-// goes without only if each of them is busy from some day on, and has too few workdays before that.
+// A job goes to one of the house's scribes. Unless it's begun, it's laid as late as it fits.
 pub spec fn is_fitted_in(job: Job, jobs: [Job], scribes: Size, workdays: Workdays) -> Bool {
-  due = job.booklet.due
+  if job.stint is some(stint) and stint.scribe >= scribes { return false }
+  job.start == :begun
+    or (is_latest(job, jobs, scribes, workdays) and leaves_no_gap(job, jobs, scribes, workdays))
+}
+
+// No scribe has free days in a row, before it's due, in which they could begin it later. For a job
+// with no stint, none has such days at all.
+spec fn is_latest(job: Job, jobs: [Job], scribes: Size, workdays: Workdays) -> Bool {
+  every scribe in 0..scribes {
+    every span: Span {
+      is_enough = span.last < job.booklet.due
+        and workdays_between(workdays, span.first, span.last + 1) >= job.booklet.copying_days
+      if is_enough and jobs.all(other => other == job or not is_in_the_way(other, scribe, span)) {
+        job.stint is some(stint) and span.first <= stint.span.first
+      }
+    }
+  }
+}
+
+spec fn is_in_the_way(job: Job, scribe: Int, span: Span) -> Bool {
+  job.stint is some(stint)
+    and stint.scribe == scribe
+    and stint.span.first <= span.last
+    and span.first <= stint.span.last
+}
+
+// Only a begun booklet leaves gaps. Any other scribe has no idle workday from a job until it's due,
+// and lacks time for one only if they're busy from some day on, with too few workdays before that.
+spec fn leaves_no_gap(job: Job, jobs: [Job], scribes: Size, workdays: Workdays) -> Bool {
   if job.stint is some(stint) {
-    return stint.scribe < scribes and is_busy(stint.scribe, stint.span.first, due, jobs, workdays)
+    return has_begun(stint.scribe, jobs)
+      or is_busy(stint.scribe, stint.span.first, job.booklet.due, jobs, workdays)
   }
 
-  every scribe in 0..scribes { lacks_time(scribe, job.booklet, jobs, workdays) }
+  every scribe in 0..scribes {
+    has_begun(scribe, jobs) or lacks_time(scribe, job.booklet, jobs, workdays)
+  }
+}
+
+spec fn has_begun(scribe: Int, jobs: [Job]) -> Bool {
+  jobs.any(job => job.start == :begun and job.stint is some(stint) and stint.scribe == scribe)
 }
 
 spec fn lacks_time(scribe: Int, booklet: Booklet, jobs: [Job], workdays: Workdays) -> Bool {
@@ -103,78 +211,102 @@ spec fn lacks_time(scribe: Int, booklet: Booklet, jobs: [Job], workdays: Workday
   }
 }
 
-// The last booklet is placed first, and the earlier ones make way for it. So finishing the first
-// booklet never disturbs the rest. The jobs are returned in that order too.
-pub fn schedule(booklets: [Booklet], scribes: Size, workdays: Workdays) -> List<Job> {
-  proved require are_due_in_order(booklets)
-  claim result.size == booklets.size
-  claim every i in 0..result.size { result[i].booklet == booklets[booklets.size - 1 - i] }
-  claim every job in result { is_timely(job, workdays) }
-  claim every job in result { is_fitted_in(job, result, scribes, workdays) }
-  claim every i in 0..result.size {
-    every j in 0..i { not clash(result[i], result[j]) }
+pub spec fn none_clash(jobs: [Job]) -> Bool {
+  every i in 0..jobs.size {
+    every j in 0..jobs.size { i == j or not clash(jobs[i], jobs[j]) }
+  }
+}
+
+// Lays each job that isn't begun. The last is placed first, and the earlier ones make way for it.
+// So finishing the first booklet never disturbs the rest.
+pub fn schedule(listed: [Job], scribes: Size, workdays: Workdays) -> List<Job> {
+  proved require none_clash(listed) and every later in 0..listed.size {
+    every earlier in 0..later { listed[earlier].booklet.due <= listed[later].booklet.due }
   }
 
-  var jobs = List<Job>()
-  for at, booklet in reverse booklets {
-    // What's left is due no later than what's placed, so no gap between two jobs is of use to it.
-    invariant every job in jobs { booklets[..at].all(sooner => sooner.due <= job.booklet.due) }
+  proved require every job in listed {
+    is_timely(job, workdays)
+      and (job.stint is none or (job.start == :begun and is_fitted_in(job, [], scribes, workdays)))
+  }
 
-    stint = best_stint(booklet, jobs, scribes, workdays)
+  claim are_laid_from(0, result, listed) and none_clash(result)
+  claim every job in result { is_timely(job, workdays) }
+  claim every job in result { is_fitted_in(job, result, scribes, workdays) }
+
+  var jobs: List<Job> = listed
+  for i in reverse 0..listed.size {
+    invariant are_laid_from(i, jobs, listed) and none_clash(jobs)
+    invariant every job in jobs { is_timely(job, workdays) }
+    invariant every k in i..jobs.size { is_fitted_in(jobs[k], jobs, scribes, workdays) }
+
+    if jobs[i].start == :begun { continue }
+
     spec before = jobs
-    jobs.push(Job { booklet, stint })
-    proof stay_fitted_in(before, jobs, scribes, workdays)
+    jobs[i].stint = best_stint(jobs[i], jobs, jobs[i + 1..], scribes, workdays)
+    proof stays_fitted_in(jobs[i], before + [jobs[i]], jobs, scribes, workdays)
+    prove every k in i + 1..jobs.size { is_fitted_in(jobs[k], jobs, scribes, workdays) } by {
+      stays_fitted_in(jobs[k], before, jobs, scribes, workdays)
+    }
   }
 
   jobs
 }
 
-// Chooses the scribe who can begin latest, and among equals the one who has the least to do.
-fn best_stint(booklet: Booklet, jobs: [Job], scribes: Size, workdays: Workdays) -> Stint? {
-  proved require every job in jobs {
-    booklet.due <= job.booklet.due and is_fitted_in(job, jobs, scribes, workdays)
+// Chooses the scribe who can begin latest, and among equals the one who has the least to do. Only
+// the `later` jobs count for that, so that marking an earlier one as begun moves no other.
+fn best_stint(job: Job, jobs: [Job], later: [Job], scribes: Size, workdays: Workdays) -> Stint? {
+  proved require every other in jobs {
+    other.stint is none
+      or other.start == :begun
+      or (job.booklet.due <= other.booklet.due and leaves_no_gap(other, jobs, scribes, workdays))
   }
 
-  spec chosen = Job { booklet, stint: result }
-  claim is_fitted_in(chosen, jobs + [chosen], scribes, workdays)
+  spec chosen = Job { ..job, stint: result }
+  claim if result is some(stint) { stint.scribe < scribes }
+  claim is_latest(chosen, jobs + [chosen], scribes, workdays)
+  claim leaves_no_gap(chosen, jobs + [chosen], scribes, workdays)
   claim is_timely(chosen, workdays)
-  claim every job in jobs { not clash(chosen, job) }
+  claim every other in jobs { not clash(chosen, other) }
 
   var offers = List<Stint>()
   for scribe in 0..scribes {
-    span =
-      workdays.last_run(booklet.copying_days, free_until(jobs, scribe, booklet.due)) else continue
+    invariant every offer in offers {
+      offer.scribe < scribe and is_offer(offer.scribe, offer.span, job.booklet, jobs, workdays)
+    }
+
+    invariant every passed in 0..scribe {
+      offers.any(offer => offer.scribe == passed)
+        or is_offer(passed, none, job.booklet, jobs, workdays)
+    }
+
+    span = offer_of(scribe, job.booklet, jobs, workdays) else continue
     offers.push(Stint { scribe, span })
   }
 
-  offers.min_by(offer => (-offer.span.first, workload(jobs, offer.scribe)))
+  offers.min_by(offer => (-offer.span.first, workload(later, offer.scribe)))
 }
 
-// Returns the day on which the scribe begins other work, or `due` if that's sooner.
-fn free_until(jobs: [Job], scribe: Size, due: Day) -> Day {
-  claim result <= due
-  claim result == due or any other in jobs {
-    other.stint is some(taken) and taken.scribe == scribe and result == taken.span.first
+fn offer_of(scribe: Size, booklet: Booklet, jobs: [Job], workdays: Workdays) -> Span? {
+  proved require every other in jobs {
+    if other.stint is some(stint) and stint.scribe == scribe and not has_begun(scribe, jobs) {
+      is_busy(scribe, stint.span.first, booklet.due, jobs, workdays)
+    }
   }
 
-  claim every other in jobs {
-    if other.stint is some(taken) and taken.scribe == scribe { result <= taken.span.first }
+  claim is_offer(scribe, result, booklet, jobs, workdays)
+
+  taken = jobs.filter_map(job => if job.stint?.scribe == scribe { job.stint?.span } else { none })
+  prove every job in jobs {
+    if job.stint is some(stint) and stint.scribe == scribe { taken.has(stint.span) }
   }
 
-  var end = due
-  for job in jobs {
-    if job.stint is some(stint) and stint.scribe == scribe { end = min(end, stint.span.first) }
+  prove every span in taken {
+    jobs.any(job => job.stint is some(stint) and stint.scribe == scribe and stint.span == span)
   }
 
-  end
+  workdays.last_free_run(booklet, taken)
 }
 
 fn workload(jobs: [Job], scribe: Size) -> Int {
   jobs.filter(job => job.stint?.scribe == scribe).sum(job => job.booklet.copying_days)
-}
-
-// More work only makes the scribes busier.
-pub proof fn stay_fitted_in(jobs: [Job], more: [Job], scribes: Size, workdays: Workdays) {
-  require every job in jobs { more.has(job) and is_fitted_in(job, jobs, scribes, workdays) }
-  claim every job in jobs { is_fitted_in(job, more, scribes, workdays) }
 }

@@ -9,8 +9,9 @@ fn due_on(day: Int, copying_days: Length) -> Booklet {
   Booklet { pair: in_holy_week, copying_days, first_sung: march(day), due: march(day) }
 }
 
-fn desks(wanted: [Booklet], scribes: Size, workdays: Workdays) -> List<Text> {
-  schedule(wanted, scribes, workdays).reversed().map(job => {
+fn desks(wanted: [Booklet], scribes: Size, workdays: Workdays, begun: [Job] = []) -> List<Text> {
+  listed = wanted.map(booklet => Job { booklet, stint: none }) + begun
+  schedule(listed, scribes, workdays).map(job => {
     stint = job.stint else return "no room"
     "{stint.scribe}: {stint.span.first - march(1) + 1}-{stint.span.last - march(1) + 1}"
   })
@@ -40,4 +41,12 @@ test "a booklet for which there's no room is still listed" {
   expect desks([due_on(5, 4)], 1, from_march) == ["0: 1-4"]
   expect desks([due_on(5, 5)], 1, from_march) == ["no room"]
   expect desks([due_on(5, 1)], 0, from_march) == ["no room"]
+}
+
+test "a job isn't split round a begun one, and a shorter job takes the gap that it leaves" {
+  stint = Stint { scribe: 0, span: Span.between(march(10), march(11)) }
+  begun = [Job { booklet: due_on(31, 2), stint, start: :begun }]
+  expect desks([due_on(16, 3)], 1, from_march, begun: begun) == ["0: 12-15", "0: 10-11"]
+  expect desks([due_on(15, 2), due_on(16, 4)], 1, from_march, begun: begun)
+    == ["0: 12-13", "0: 5-9", "0: 10-11"]
 }

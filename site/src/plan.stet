@@ -1,4 +1,5 @@
 // The plan for one year, which is worked out afresh from the house's records.
+import ./begun
 import ./booklets
 import ./calendar { Year }
 import ./copying { Job, Workdays }
@@ -129,8 +130,7 @@ pub fn plan_year(house: House, year: Year) -> Plan {
 
   wanted = booklets.wanted(found, house.made, house.rehearsal_days)
   workdays = workdays_for(house, year, observances)
-  last_first = copying.schedule(wanted, house.scribes.size, workdays)
-  proof copying.stay_fitted_in(last_first, last_first.reversed(), house.scribes.size, workdays)
+  listed = begun.list_jobs(wanted, house.begun, year, house.scribes, workdays)
   Plan {
     year,
     span: house.calendar.year_span(year),
@@ -138,7 +138,7 @@ pub fn plan_year(house: House, year: Year) -> Plan {
     observances,
     meetings: found,
     workdays,
-    jobs: last_first.reversed(),
+    jobs: copying.schedule(listed, house.scribes.size, workdays),
   }
 }
 

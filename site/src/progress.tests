@@ -17,7 +17,7 @@ test "a job goes from ahead to missed as the days pass" {
     outcome: :combined(7),
   }
 
-  job = copying.schedule([booklet], 1, workdays)[0]
+  job = copying.schedule([Job { booklet, stint: none }], 1, workdays)[0]
   expect [5, 6, 13, 14, 15, 17, 18].map(
     day => progress(job, [sung], workdays, in_2027(3, day)).label()
   )

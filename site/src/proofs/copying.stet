@@ -1,0 +1,85 @@
+// What the proofs use to show that each job is laid as late as it fits.
+part of copying
+
+proof fn workdays_add_up(workdays: Workdays, first: Day, middle: Day, end: Day) {
+  require first <= middle <= end
+  claim workdays_between(workdays, first, end)
+    == workdays_between(workdays, first, middle) + workdays_between(workdays, middle, end)
+}
+
+// Days that are too few for a booklet have no part that's enough, even with days before `earliest`.
+proof fn too_short_within(workdays: Workdays, from: Day, end: Day, count: Length) {
+  require workdays_between(workdays, from, end) < count
+  claim every span: Span {
+    if span.last < end and (from <= span.first or from <= workdays.earliest) {
+      workdays_between(workdays, span.first, span.last + 1) < count
+    }
+  }
+}
+
+spec fn is_room(span: Span, booklet: Booklet, taken: [Span], workdays: Workdays) -> Bool {
+  span.last < booklet.due
+    and workdays_between(workdays, span.first, span.last + 1) >= booklet.copying_days
+    and taken.all(other => other.last < span.first or span.last < other.first)
+}
+
+// The booklet is due on this day, or before that other work begins on it.
+spec fn is_edge(day: Day, booklet: Booklet, taken: [Span]) -> Bool {
+  day == booklet.due or (day < booklet.due and taken.any(span => span.first == day))
+}
+
+// The run ends on the last workday before the edge, or there are too few of those for one.
+spec fn reaches(found: Span?, edge: Day, booklet: Booklet, workdays: Workdays) -> Bool {
+  run = found else return workdays_between(workdays, workdays.earliest, edge) < booklet.copying_days
+  every day in run.last + 1..edge { not workdays.has(day) }
+}
+
+spec fn is_free(
+  scribe: Int,
+  span: Span,
+  booklet: Booklet,
+  jobs: [Job],
+  workdays: Workdays,
+) -> Bool {
+  span.last < booklet.due
+    and workdays_between(workdays, span.first, span.last + 1) >= booklet.copying_days
+    and jobs.all(job => not is_in_the_way(job, scribe, span))
+}
+
+// The scribe's latest free days for the booklet, or none if they have no room for it.
+spec fn is_offer(
+  scribe: Int,
+  found: Span?,
+  booklet: Booklet,
+  jobs: [Job],
+  workdays: Workdays,
+) -> Bool {
+  is_last = every span: Span {
+    if is_free(scribe, span, booklet, jobs, workdays) {
+      found is some(run) and span.first <= run.first
+    }
+  }
+
+  run = found
+    else return is_last and (has_begun(scribe, jobs) or lacks_time(scribe, booklet, jobs, workdays))
+  is_last
+    and is_free(scribe, run, booklet, jobs, workdays)
+    and workdays_between(workdays, run.first, run.last + 1) == booklet.copying_days
+    and (has_begun(scribe, jobs) or is_busy(scribe, run.last + 1, booklet.due, jobs, workdays))
+}
+
+// Nothing has changed but the stints, from `first` on, of the jobs that aren't begun.
+pub spec fn are_laid_from(first: Int, jobs: [Job], listed: [Job]) -> Bool {
+  jobs.size == listed.size and every i in 0..jobs.size {
+    jobs[i].booklet == listed[i].booklet
+      and jobs[i].start == listed[i].start
+      and (jobs[i].stint == listed[i].stint or (first <= i and jobs[i].start != :begun))
+  }
+}
+
+// More work only makes the scribes busier.
+proof fn stays_fitted_in(job: Job, jobs: [Job], more: [Job], scribes: Size, workdays: Workdays) {
+  require is_fitted_in(job, jobs, scribes, workdays)
+  require every other in jobs { other.stint is none or more.has(other) }
+  claim is_fitted_in(job, more, scribes, workdays)
+}
