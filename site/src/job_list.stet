@@ -1,13 +1,16 @@
 // The combinations that have no booklet yet, and when each is to be copied.
 import icons { Icon }
+import widgets/toasts
+import ./begun { Mark }
 import ./books/shelf
-import ./copying { Job }
+import ./copying { Job, Stint }
 import ./marks { PairName }
 import ./outlook
 import ./phrases
 import ./planner
 import ./progress { tone }
 import ./row_button { RowButton }
+import ./rules { Pair }
 import ./words { day_count }
 
 pub view JobList() {
@@ -43,6 +46,7 @@ view JobEntry(job: Job) {
   live booklet = job.booklet
   live standing =
     progress.progress(job, planner.shown.meetings, planner.shown.workdays, planner.today)
+  live title = phrases.title(planner.records, @booklet.pair)
 
   <li
     class.lit={marks.lit == @booklet.pair}
@@ -62,12 +66,45 @@ view JobEntry(job: Job) {
           "({day_count(@booklet.copying_days)} of copying)"
         </p>
       }
-      <p class="status {tone(@standing)}">{@standing.label()}</p>
+      match job.start {
+        :unmarked => {}
+        :begun => <p class="begun">"Begun"</p>
+        :displaced => <p class="begun displaced">"Begun, but it no longer fits as planned"</p>
+      }
+      // A job that's begun isn't also said to begin later.
+      if job.start != :begun or @standing is not :ahead(_) {
+        <p class="status {tone(@standing)}">{@standing.label()}</p>
+      }
     </div>
-    <RowButton
-      label="Mark as made"
-      subject={phrases.title(planner.records, @booklet.pair)}
-      on.press={shelf.mark_made(@booklet.pair)}
-    />
+    <div class="actions" tabindex="-1">
+      <RowButton label="Mark as made" subject={@title} on.press={shelf.mark_made(@booklet.pair)}/>
+      if job.start != :begun and job.stint is some(stint) {
+        <RowButton
+          label="Mark as begun"
+          subject={@title}
+          on.press={mark_begun(@booklet.pair, stint)}
+        />
+      }
+      if job.start != :unmarked {
+        <RowButton
+          label="Mark as not begun"
+          subject={@title}
+          on.press={mark_not_begun(@booklet.pair)}
+        />
+      }
+    </div>
   </li>
+}
+
+fn mark_begun(pair: Pair, stint: Stint) {
+  scribe = planner.records.scribes[stint.scribe]
+  mark = Mark { year: planner.year, pair, scribe, first: stint.span.first }
+  planner.change(house => house.mark_begun(mark)) catch _ {
+    toasts.show("That booklet is no longer to be copied.", kind: :error)
+  }
+}
+
+fn mark_not_begun(pair: Pair) {
+  year = planner.year
+  planner.change(house => house.mark_not_begun(year, pair))
 }

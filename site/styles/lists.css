@@ -76,7 +76,10 @@ section > header {
 }
 
 .quill { color: var(--verdigris); font-size: 1.15rem; line-height: 24px }
-.jobs:focus { outline: none }
+.jobs:focus, .jobs .actions:focus { outline: none }
+.jobs .actions { display: grid; gap: 0.35rem }
+.jobs .begun { margin-top: 0.2rem; color: var(--verdigris); font-weight: 600 }
+.jobs .displaced { color: var(--cinnabar) }
 .jobs .status { margin-top: 0.2rem; white-space: normal }
 .note { margin-top: 0.6rem; color: var(--faded-ink) }
 
@@ -102,5 +105,6 @@ section > header {
 
 @media (max-width: 34rem) {
   .entries li { grid-template-columns: auto minmax(0, 1fr) }
-  .entries li > button { grid-column: 2; justify-self: start }
+  .entries li > :is(button, .actions) { grid-column: 2; justify-self: start }
+  .jobs .actions { display: flex; flex-wrap: wrap }
 }
