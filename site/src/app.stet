@@ -13,6 +13,7 @@ import ./editing
 import ./house { House }
 import ./planner
 import ./toolbar { Toolbar }
+import ./unreadable { UnreadableWarning }
 import ./year_bar { YearBar }
 
 // Nothing on the page takes a booklet off the shelf but the button that says so.
@@ -41,12 +42,7 @@ view Page() {
       </hgroup>
       <Toolbar/>
     </header>
-    if planner.is_unreadable {
-      <p class="alert danger" role="alert">
-        "The records in this browser couldn’t be read, so this is the sample house. "
-        "Your next change will be saved in their place."
-      </p>
-    }
+    if planner.is_unreadable { <UnreadableWarning/> }
     <YearBar/>
     <Chart/>
     <Books/>

@@ -13,8 +13,10 @@ import ./words { Dates }
 // The full moons of Pascha repeat after this many years.
 const lunar_cycle = 19
 
+pub const records_key = "house"
+
 live saved = storage.slot(
-  "house",
+  records_key,
   sample_house(),
   from_text: house.from_json,
   on.outside_change: @history.clear(),

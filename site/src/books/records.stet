@@ -7,6 +7,7 @@ import widgets/toasts
 import ../house { House }
 import ../planner
 import ../sample { sample_house }
+import ../unreadable { UnreadableRecords }
 
 pub view Records() {
   <section>
@@ -33,6 +34,7 @@ pub view Records() {
           "Restore the sample"
         </button>
       </div>
+      <UnreadableRecords/>
     </div>
   </section>
 }
