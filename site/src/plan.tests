@@ -156,6 +156,21 @@ test "over a century, each booklet is copied once" {
   expect copied == 5 and house.made.size == 7
 }
 
+test "Great Friday's rule moves St George in 2038, whichever season was drawn first" {
+  sample = sample_house()
+  friday = Season { id: 99, name: "Great Friday", anchor: :pascha(-2) }
+  pair = Pair { fixed: 5, movable: 99 }
+  only_in: Year? = each(none, some(2038))
+  house = House(
+    each([friday] + sample.seasons, sample.seasons + [friday]),
+    rules: sample.rules + [Rule { pair, only_in, ruling: :transfer(:fixed, :pascha(2)) }],
+  )
+  tuesday = Span.of_day(house.calendar.day_of(2038, 4, 27))
+  parted = plan_year(house, 2038).meetings.filter(meeting => meeting.outcome is :transferred(_, _))
+  expect parted.map(meeting => (meeting.pair, meeting.outcome))
+    == [(pair, :transferred(5, tuesday))]
+}
+
 test "copying that begins in the year before keeps that year's days of rest" {
   var house = sample_house()
   house.rehearsal_days = 64
