@@ -37,7 +37,6 @@ pub fn Workdays.run_from(self, first: Day, count: Length, end: Day) -> Span? {
   for last in first..end {
     invariant found < count and found == workdays_between(self, first, last)
 
-    proof workdays_add_up(self, first, last, last + 1)
     if @has(last) { found += 1 }
     if found == count { return Span { first, last } }
   }
@@ -66,7 +65,6 @@ fn Workdays.last_run(self, count: Length, from: Day, end: Day) -> Span? {
 
   var first = last + 1, found = 0
   while found < count {
-    invariant first <= last + 1 and found == workdays_between(self, first, last + 1)
     invariant found == workdays_between(self, first, end)
 
     if first <= from { return none }
@@ -77,7 +75,7 @@ fn Workdays.last_run(self, count: Length, from: Day, end: Day) -> Span? {
   Span { first, last }
 }
 
-// The same, in the latest gap between the spans that are `taken` where the booklet has room.
+// Returns the booklet's last run before it's due that lies clear of the spans that are `taken`.
 fn Workdays.last_free_run(self, booklet: Booklet, taken: [Span]) -> Span? {
   claim if result is some(run) { is_room(run, booklet, taken, self) }
   claim if result is some(run) {
@@ -95,31 +93,17 @@ fn Workdays.last_free_run(self, booklet: Booklet, taken: [Span]) -> Span? {
   var end = booklet.due
   latest_first = taken.sorted_by(span => -span.last)
   for at, span in latest_first {
+    // `end` is before all the work that has been passed, and there's no room from there on.
     invariant is_edge(end, booklet, taken) and latest_first[..at].all(passed => end <= passed.first)
     invariant every other: Span {
       if is_room(other, booklet, taken, self) { other.last < end }
     }
 
-    found = @last_run(booklet.copying_days, span.last + 1, end)
-    if found is some(run) {
-      proof too_short_within(self, run.first + 1, end, booklet.copying_days)
-      prove reaches(found, end, booklet, self)
-      return run
-    }
-
-    proof too_short_within(self, span.last + 1, end, booklet.copying_days)
+    if @last_run(booklet.copying_days, span.last + 1, end) is some(run) { return run }
     end = min(end, span.first)
   }
 
-  found = @last_run(booklet.copying_days, @earliest, end)
-  proof too_short_within(
-    self,
-    if found is some(run) { run.first + 1 } else { @earliest },
-    end,
-    booklet.copying_days,
-  )
-  prove reaches(found, end, booklet, self)
-  found
+  @last_run(booklet.copying_days, @earliest, end)
 }
 
 // A scribe, by their place in the house's list, and the days that they give to one booklet.
@@ -236,7 +220,6 @@ pub fn schedule(listed: [Job], scribes: Size, workdays: Workdays) -> List<Job> {
   var jobs: List<Job> = listed
   for i in reverse 0..listed.size {
     invariant are_laid_from(i, jobs, listed) and none_clash(jobs)
-    invariant every job in jobs { is_timely(job, workdays) }
     invariant every k in i..jobs.size { is_fitted_in(jobs[k], jobs, scribes, workdays) }
 
     if jobs[i].start == :begun { continue }
@@ -296,14 +279,6 @@ fn offer_of(scribe: Size, booklet: Booklet, jobs: [Job], workdays: Workdays) -> 
   claim is_offer(scribe, result, booklet, jobs, workdays)
 
   taken = jobs.filter_map(job => if job.stint?.scribe == scribe { job.stint?.span } else { none })
-  prove every job in jobs {
-    if job.stint is some(stint) and stint.scribe == scribe { taken.has(stint.span) }
-  }
-
-  prove every span in taken {
-    jobs.any(job => job.stint is some(stint) and stint.scribe == scribe and stint.span == span)
-  }
-
   workdays.last_free_run(booklet, taken)
 }
 

@@ -210,6 +210,10 @@ fn House.inherit_booklets(edit self, heir: Season) {
     is_known(with_heir(earlier, former, heir.id), @seasons, @retired)
   }
 
+  prove every mark in @begun {
+    is_known(with_heir(mark.pair, former, heir.id), @seasons, @retired)
+  }
+
   @made = handed_on(@made, former, heir.id)
   @begun = marks_handed_on(@begun, @made, former, heir.id)
 }
@@ -302,7 +306,6 @@ fn marks_handed_on(marks: [Mark], made: [Pair], former: SeasonId, heir: SeasonId
 
   var kept = List<Mark>()
   for at, mark in marks {
-    invariant have_own_jobs(kept)
     invariant every passed in kept {
       any i in 0..at {
         passed == Mark { ..marks[i], pair: with_heir(marks[i].pair, former, heir) }

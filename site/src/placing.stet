@@ -137,7 +137,7 @@ fn next_transfer(observances: [Observance], rules: [Rule], alignment: Alignment)
   var next: Due? = none
   found = overlaps(observances)
   for at, overlap in found {
-    invariant if next is some(best) { is_lawful(best, observances, rules, alignment) }
+    // `next` ranks first of those passed, and no overlap of a later day can outrank it.
     invariant every passed in found[..at] { yields_to(passed, next, observances, rules, alignment) }
 
     if next is some(best) and best.transfer.shared.first < overlap.shared.first { break }

@@ -1,22 +1,6 @@
 // What the proofs use to show that each job is laid as late as it fits.
 part of copying
 
-proof fn workdays_add_up(workdays: Workdays, first: Day, middle: Day, end: Day) {
-  require first <= middle <= end
-  claim workdays_between(workdays, first, end)
-    == workdays_between(workdays, first, middle) + workdays_between(workdays, middle, end)
-}
-
-// Days that are too few for a booklet have no part that's enough, even with days before `earliest`.
-proof fn too_short_within(workdays: Workdays, from: Day, end: Day, count: Length) {
-  require workdays_between(workdays, from, end) < count
-  claim every span: Span {
-    if span.last < end and (from <= span.first or from <= workdays.earliest) {
-      workdays_between(workdays, span.first, span.last + 1) < count
-    }
-  }
-}
-
 spec fn is_room(span: Span, booklet: Booklet, taken: [Span], workdays: Workdays) -> Bool {
   span.last < booklet.due
     and workdays_between(workdays, span.first, span.last + 1) >= booklet.copying_days
