@@ -3,8 +3,10 @@
 // A day is counted from 1 January 1970 of the civil calendar, so a distance is a subtraction.
 pub type Day = Int
 
-// Returns 0 for a Sunday, and so on up to 6 for a Saturday.
-pub fn weekday(day: Day) -> Int { (day.floor_mod(7) + 4) % 7 }
+// It's 0 for a Sunday, and so on up to 6 for a Saturday.
+pub type Weekday = Int where 0 <= it <= 6
+
+pub fn weekday(day: Day) -> Weekday { (day.floor_mod(7) + 4) % 7 }
 
 pub fn is_sunday(day: Day) -> Bool { weekday(day) == 0 }
 

@@ -31,6 +31,9 @@ fn new_year(calendar: Calendar, year: Int) -> Day {
   day
 }
 
+// Day 3 was a Sunday.
+fn falls_on(day: Day, weekday: Int) -> Bool { (day - 3 - weekday) % 7 == 0 }
+
 fn before_transfers(house: House, year: Int) -> List<Keeping> {
   house.seasons.flat_map(season => match season.anchor {
     :pascha(offset) => [Keeping { season, first: house.paschalion.pascha(year) + offset }]
@@ -127,6 +130,8 @@ fn transfer_one(house: House, year: Int, edit keepings: List<Keeping>) -> Bool {
       :before(gap) => while met.first - mover.last() < gap { mover.first -= 1 }
       :after(gap) => while mover.first - met.last() < gap { mover.first += 1 }
       :pascha(offset) => mover.first = house.paschalion.pascha(year) + offset
+      :previous(weekday) => while mover.first == from or not falls_on(mover.first, weekday) { mover.first -= 1 }
+      :next(weekday) => while mover.first == from or not falls_on(mover.first, weekday) { mover.first += 1 }
     }
 
     if min(from, mover.first) < new_year(house.calendar, year)
@@ -150,8 +155,7 @@ pub fn open_days(house: House, year: Int) -> List<Day> {
     .map(near => diary(house, near))
   var open = List<Day>()
   for day in new_year(house.calendar, max(year - 1, 1700))..new_year(house.calendar, year + 1) {
-    // Day 3 was a Sunday.
-    if (day - 3) % 7 != 0 and not diaries.any(near => rests_on(day, near)) { open.push(day) }
+    if not falls_on(day, 0) and not diaries.any(near => rests_on(day, near)) { open.push(day) }
   }
 
   open

@@ -19,6 +19,8 @@ pub fn ruling(house: House, rule: Rule) -> Text {
         :before(gap) => "{day_count(gap)} before {staying}"
         :after(gap) => "{day_count(gap)} after {staying}"
         :pascha(offset) => words.from_pascha(offset)
+        :previous(weekday) => "the previous {words.weekday_name(weekday)}"
+        :next(weekday) => "the next {words.weekday_name(weekday)}"
       }
 
       "Transfer {house.name_of(rule.pair.id_in(mover))} to {place}"

@@ -182,7 +182,8 @@ fn due_at(
   if mover.transfers.any(earlier => earlier.rule == rule) { return none }
 
   met = observances[staying]
-  first = destination.first_day(mover.season.length, met.kept(), alignment.pascha)
+  first =
+    destination.first_day(mover.kept().first, mover.season.length, met.kept(), alignment.pascha)
   to = mover.season.starting_on(first)
 
   // Another year's plan wouldn't know of the transfer, and so would miss the meetings there.

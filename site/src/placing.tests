@@ -89,3 +89,33 @@ test "of two transfers on one day, this year's goes first, then the shorter, the
   expect place(drawn, house_rules, year_2027)[1].transfers.map(it => it.rule.pair.movable)
     == [winner]
 }
+
+test "a transfer to a weekday goes one to seven days from where the season began" {
+  // The saint's two days begin on Wednesday 28 April.
+  cases: List<(rules.Destination, Day)> = [
+    (:next(4), in_2027(4, 29)),
+    (:next(0), in_2027(5, 2)),
+    (:next(3), in_2027(5, 5)),
+    (:previous(2), in_2027(4, 27)),
+    (:previous(6), in_2027(4, 24)),
+    (:previous(3), in_2027(4, 21)),
+  ]
+  for (destination, expected) in cases {
+    rule = Rule { pair: in_holy_week, ruling: :transfer(:fixed, destination) }
+    expect first_days([rule])[0] == expected
+  }
+}
+
+test "a second transfer counts its weekday from where the first left the season" {
+  onward =
+    [in_holy_week, in_bright_week].map(pair => Rule { pair, ruling: :transfer(:fixed, :next(1)) })
+  expect first_days(onward)[0] == in_2027(5, 10)
+}
+
+test "a transfer to a weekday doesn't cross New Year either" {
+  // It begins on Sunday 3 January.
+  winter = Season { id: 1, name: "Winter", anchor: :date(1, 3), length: 115 }
+  (weekday, expected) = each((5, in_2027(1, 1)), (4, in_2027(1, 3)))
+  rule = Rule { pair: in_holy_week, ruling: :transfer(:fixed, :previous(weekday)) }
+  expect place([winter, spring[1]], [rule], year_2027)[1].kept().first == expected
+}

@@ -105,7 +105,8 @@ fn random_ruling(edit rng: Rng) -> Ruling {
   count = random_length(edit rng)
   offset = random_offset(edit rng)
   mover = one_of(edit rng, Cycle.all)
-  destination = one_of(edit rng, [Destination.before(count), :after(count), :pascha(offset)])
+  weekday = rng.below(7)
+  destination = one_of(edit rng, [Destination.before(count), :after(count), :pascha(offset), :previous(weekday), :next(weekday)])
   match rng.below(10) {
     0..=4 => :combine(count)
     5 => :usual_books

@@ -1,7 +1,7 @@
 // The house's rules for what happens when a fixed season meets a movable one.
 import json { Json }
 import ./calendar { Year }
-import ./days { Day, Span }
+import ./days { Day, Span, Weekday, weekday }
 import ./seasons { Cycle, Length, Offset, SeasonId }
 import ./terms { has_rule, is_in_force }
 
@@ -26,14 +26,21 @@ pub fn Pair.replacing(self, former: SeasonId, heir: SeasonId) -> Pair {
 }
 
 // A transferred season ends some days before the one that it met, begins some days after it, or
-// begins at a distance from Pascha.
-pub type Destination = before(days: Length) | after(days: Length) | pascha(offset: Offset)
+// begins at a distance from Pascha. Or it begins on a weekday, one to seven days from where it did.
+pub type Destination =
+  | before(days: Length)
+  | after(days: Length)
+  | pascha(offset: Offset)
+  | previous(weekday: Weekday)
+  | next(weekday: Weekday)
 
-pub fn Destination.first_day(self, length: Length, met: Span, pascha: Day) -> Day {
+pub fn Destination.first_day(self, from: Day, length: Length, met: Span, pascha: Day) -> Day {
   match self {
     :before(gap) => met.first - gap - (length - 1)
     :after(gap) => met.last + gap
     :pascha(offset) => pascha + offset
+    :previous(chosen) => from - 7 + (chosen - weekday(from)).floor_mod(7)
+    :next(chosen) => from + 7 - (weekday(from) - chosen).floor_mod(7)
   }
 }
 

@@ -11,6 +11,9 @@ import ./placing { Observance, Transfer, place }
 import ./rules { Destination, Pair, Rule }
 import ./seasons { Alignment, Season }
 
+// Day 3 was a Sunday.
+spec fn weekday_of(day: Int) -> Int { (day - 3).floor_mod(7) }
+
 // Rules
 
 pub spec fn has_rule(rules: [Rule], pair: Pair, year: Year) -> Bool {
@@ -114,11 +117,15 @@ pub spec fn gives_way(rule: Rule, mover: Season, other: Season) -> Bool {
   }
 }
 
-spec fn lands_as_ruled(transfer: Transfer, met: Span, pascha: Day) -> Bool {
+spec fn lands_as_ruled(transfer: Transfer, from: Span, met: Span, pascha: Day) -> Bool {
   match transfer.rule.ruling {
     :transfer(_, :before(gap)) => transfer.to.last == met.first - gap
     :transfer(_, :after(gap)) => transfer.to.first == met.last + gap
     :transfer(_, :pascha(offset)) => transfer.to.first == pascha + offset
+    :transfer(_, :previous(chosen)) =>
+      weekday_of(transfer.to.first) == chosen and 1 <= from.first - transfer.to.first <= 7
+    :transfer(_, :next(chosen)) =>
+      weekday_of(transfer.to.first) == chosen and 1 <= transfer.to.first - from.first <= 7
     else => false
   }
 }
@@ -135,7 +142,7 @@ pub spec fn has_cause(
     gives_way(transfer.rule, season, other.season) and any met: Span {
       has_lain_on(other, met)
         and is_shared_by(transfer.shared, from, met)
-        and lands_as_ruled(transfer, met, pascha)
+        and lands_as_ruled(transfer, from, met, pascha)
     }
   }
 }
@@ -162,10 +169,13 @@ pub spec fn would_cross_new_year(
   alignment: Alignment,
 ) -> Bool {
   year = alignment.calendar.year_span(alignment.year)
+  from = final_days(mover).first
   first = match rule.ruling {
     :transfer(_, :before(gap)) => final_days(other).first - gap - mover.season.length + 1
     :transfer(_, :after(gap)) => final_days(other).last + gap
     :transfer(_, :pascha(offset)) => alignment.pascha + offset
+    :transfer(_, :previous(chosen)) => from - 1 - weekday_of(from - 1 - chosen)
+    :transfer(_, :next(chosen)) => from + 7 - weekday_of(from - chosen)
     else => return false
   }
 

@@ -1,6 +1,6 @@
 // How dates and distances are written.
 import ./calendar { Calendar, Month }
-import ./days { Day, Span }
+import ./days { Day, Span, Weekday }
 
 const months: List<Text> = [
   "January", "February", "March", "April", "May", "June", "July", "August", "September", "October",
@@ -13,7 +13,10 @@ const weekdays: List<Text> = [
 
 pub fn month_name(month: Month) -> Text { months[month - 1] }
 
-pub fn weekday_name(day: Day) -> Text { weekdays[days.weekday(day)] }
+// The weekdays are listed from Monday, so that Saturday and Sunday stand together.
+pub const week: List<Weekday> = [1, 2, 3, 4, 5, 6, 0]
+
+pub fn weekday_name(weekday: Weekday) -> Text { weekdays[weekday] }
 
 pub fn day_count(count: Int) -> Text { count.with_noun("day", "days") }
 
@@ -31,7 +34,7 @@ pub fn Dates.date(self, day: Day) -> Text {
   if date.year == @year { text } else { "{text} {date.year}" }
 }
 
-pub fn Dates.with_weekday(self, day: Day) -> Text { "{weekday_name(day)} {@date(day)}" }
+pub fn Dates.with_weekday(self, day: Day) -> Text { "{weekday_name(days.weekday(day))} {@date(day)}" }
 
 pub fn Dates.span(self, span: Span) -> Text {
   if span.length() == 1 { return @with_weekday(span.first) }

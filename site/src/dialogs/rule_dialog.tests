@@ -124,3 +124,14 @@ test "whichever number a rule lacks, the dialog asks for that one" {
   tab.click("Save")
   expect tab.texts(css("dialog .alert")) == [problem] and tab.is_disabled("Undo")
 }
+
+test "a feast can be transferred to the next or the previous weekday" {
+  (side, kept) = each(("next", "Monday 28 June"), ("previous", "Monday 21 June"))
+  tab = open_tab("/")
+  for button in ["Decide: {forerunner}", "Transfer one of them"] { tab.click(button) }
+  tab.type("To", "the {side} chosen weekday")
+  tab.type("Weekday", "Monday")
+  for button in ["Save", "House rules"] { tab.click(button) }
+  expect tab.is_visible("Birth of the Forerunner, {kept}, transferred from Thursday 24 June")
+  expect tab.is_visible("Transfer Birth of the Forerunner to the {side} Monday")
+}

@@ -1,8 +1,10 @@
 // The part of the rule dialog that says what's to be done.
+import ../days { Weekday }
 import ../editing { Problem }
 import ../planner
 import ../rules { Pair, Ruling }
 import ../seasons { Cycle, Length }
+import ../words
 import ./parts { OffsetEntry, OffsetFields }
 
 pub table Kind | label: Str {
@@ -11,7 +13,7 @@ pub table Kind | label: Str {
   transfer     | "Transfer one of them"
 }
 
-pub type Target = before | after | pascha
+pub type Target = before | after | pascha | previous | next
 
 // It has every kind's fields, so that nothing typed is lost while another kind is tried.
 pub data RulingEntry {
@@ -21,6 +23,7 @@ pub data RulingEntry {
   target: Target = :after,
   gap: Length? = 1,
   from_pascha: OffsetEntry = OffsetEntry(1),
+  weekday: Weekday = 6,
 }
 
 pub fn RulingEntry.new(ruling: Ruling) -> RulingEntry {
@@ -35,6 +38,18 @@ pub fn RulingEntry.new(ruling: Ruling) -> RulingEntry {
       target: :pascha,
       from_pascha: OffsetEntry(offset),
     }
+    :transfer(mover, :previous(weekday)) => RulingEntry {
+      kind: :transfer,
+      mover,
+      target: :previous,
+      weekday,
+    }
+    :transfer(mover, :next(weekday)) => RulingEntry {
+      kind: :transfer,
+      mover,
+      target: :next,
+      weekday,
+    }
   }
 }
 
@@ -46,6 +61,8 @@ pub fn RulingEntry.ruling(self) -> Ruling {
     (:transfer, :before) => :transfer(@mover, :before(@checked_gap()))
     (:transfer, :after) => :transfer(@mover, :after(@checked_gap()))
     (:transfer, :pascha) => :transfer(@mover, :pascha(@from_pascha.offset()))
+    (:transfer, :previous) => :transfer(@mover, :previous(@weekday))
+    (:transfer, :next) => :transfer(@mover, :next(@weekday))
   }
 }
 
@@ -99,13 +116,22 @@ view TransferFields(pair: Pair, edit entry: RulingEntry) {
         <option value="before">"before {@staying}"</option>
         <option value="after">"after {@staying}"</option>
         <option value="pascha">"a day counted from Pascha"</option>
+        <option value="previous">"the previous chosen weekday"</option>
+        <option value="next">"the next chosen weekday"</option>
       </select>
     </label>
-    if @entry.target == :pascha {
-      <OffsetFields entry={edit @entry.from_pascha}/>
-    } else {
-      <label>
+    match @entry.target {
+      :before | :after => <label>
         "Days {@entry.target.name}"<input inputmode="numeric" required value={edit @entry.gap}/>
+      </label>
+      :pascha => <OffsetFields entry={edit @entry.from_pascha}/>
+      :previous | :next => <label>
+        "Weekday"
+        <select value={edit @entry.weekday}>
+          for weekday in words.week {
+            <option value="{weekday}">{words.weekday_name(weekday)}</option>
+          }
+        </select>
       </label>
     }
   </div>
