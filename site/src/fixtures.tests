@@ -1,8 +1,9 @@
 // A small year that the tests of the rules share.
 import ./calendar { Calendar, Month }
-import ./days { Day }
+import ./chosen_days { ChosenDays, Run }
+import ./days { Day, Weekday }
 import ./rules { Pair }
-import ./seasons { Alignment, Season }
+import ./seasons { Alignment, Offset, Season }
 
 pub fn in_2027(month: Month, day: Int) -> Day { Calendar.revised.day_of(2027, month, day) }
 
@@ -17,3 +18,13 @@ pub const spring: List<Season> = [
 
 pub const in_holy_week = Pair { fixed: 1, movable: 2 }
 pub const in_bright_week = Pair { fixed: 1, movable: 3 }
+
+pub fn on_weekdays(chosen: [Weekday]) -> ChosenDays {
+  var is_chosen = [false; 7]
+  for weekday in chosen { is_chosen[weekday] = true }
+  :weekdays(is_chosen)
+}
+
+pub fn from_pascha(first: Offset, last: Offset) -> ChosenDays { :from_pascha(Run { first, last }) }
+
+pub const weekend = on_weekdays([6, 0])

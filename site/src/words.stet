@@ -1,5 +1,6 @@
 // How dates and distances are written.
 import ./calendar { Calendar, Month }
+import ./chosen_days { ChosenDays, Run, Weekdays }
 import ./days { Day, Span, Weekday }
 
 const months: List<Text> = [
@@ -23,6 +24,33 @@ pub fn day_count(count: Int) -> Text { count.with_noun("day", "days") }
 pub fn from_pascha(offset: Int) -> Text {
   if offset == 0 { return "Pascha itself" }
   "{day_count(offset.abs())} {if offset < 0 { "before" } else { "after" }} Pascha"
+}
+
+pub fn chosen_days(chosen: ChosenDays) -> Text {
+  match chosen {
+    :any_day => "any day"
+    :weekdays(is_chosen) => some_weekdays(is_chosen)
+    :from_pascha(run) => run_from_pascha(run)
+  }
+}
+
+fn some_weekdays(is_chosen: Weekdays) -> Text {
+  names = week.filter(weekday => is_chosen[weekday]).map(weekday => weekday_name(weekday))
+  last = names[names.size - 1]
+  if names.size == 1 { return last }
+
+  start = week.find_where(weekday => is_chosen[weekday]) else panic("at least one is chosen")
+  is_unbroken = week[start..start + names.size].all(weekday => is_chosen[weekday])
+  if is_unbroken and names.size > 3 { return "{names[0]} to {last}" }
+  "{names[..names.size - 1].join(", ")} or {last}"
+}
+
+fn run_from_pascha(run: Run) -> Text {
+  end = from_pascha(run.last)
+  if run.first == run.last { return end }
+  if run.last == -1 { return "{day_count(-run.first)} to {end}" }
+  if run.last < 0 or run.first > 0 { return "{run.first.abs()} to {end}" }
+  "{from_pascha(run.first)} to {end}"
 }
 
 // Writes dates by one calendar, and leaves out the year that's understood.
