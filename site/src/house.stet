@@ -67,6 +67,7 @@ pub House is Json
 pub data NameTaken {}
 pub data NoSuchSeason {}
 pub data NotNeeded {}
+pub data SharesDay { other: Rule }
 
 fn have_own_ids(seasons: [Season]) -> Bool {
   every i in 0..seasons.size {
@@ -337,41 +338,50 @@ pub fn House.remove_season(edit self, id: SeasonId) {
   @rules.retain(rule => not rule.pair.has(id))
 }
 
-// The rule takes the place of any other for the same combination and years. If it began as an
-// exception for one year, that exception goes too. A standing rule outlasts an exception to it.
+// The rule takes the place of any other for the same combination, days and years, and of the one
+// that it began as, unless that outlasts it. It's refused if it would tie with any that's left.
 pub fn House.revise_rule(edit self, original: Rule?, rule: Rule) {
-  claim succeeds == is_among(rule.pair, @seasons)
+  spec is_in_the_way = any other in old @rules {
+    not is_replaced(other, original, rule) and other.ties_with(rule)
+  }
+
+  claim succeeds == (is_among(rule.pair, @seasons) and not is_in_the_way)
   claim if succeeds { @rules.has(rule) } else { identical(self, old self) }
   claim every other in @rules { other == rule or (old @rules).has(other) }
 
-  // An exception that's made the standing rule doesn't stay behind and overrule it.
-  claim if succeeds and original is some(was) and was.only_in is not none {
-    every other in @rules {
-      other == rule or other.pair != was.pair or other.only_in != was.only_in
-    }
+  // A rule that's changed doesn't stay behind and overrule what it became.
+  claim if succeeds {
+    every other in @rules { other == rule or not is_replaced(other, original, rule) }
   }
 
   // One decision never undoes another that the scribe wasn't changing.
-  claim every other in old @rules {
-    @rules.has(other)
-      or (other.pair == rule.pair and other.only_in == rule.only_in)
-      or (other.only_in is not none
-        and original is some(was)
-        and other.pair == was.pair
-        and other.only_in == was.only_in)
-  }
+  claim every other in old @rules { @rules.has(other) or is_replaced(other, original, rule) }
 
   if not is_among(rule.pair, @seasons) { fail NoSuchSeason {} }
 
-  if original is some(former) and former.only_in is not none { @remove_rule(former) }
-  @remove_rule(rule)
-  @rules.push(rule)
+  var others = @rules.filter(other => not other.has_scope_of(rule))
+  if original is some(former) and not former.outlasts(rule) {
+    others.retain(other => not other.has_scope_of(former))
+  }
+
+  if others.first_where(other => other.ties_with(rule)) is some(other) { fail SharesDay { other } }
+  @rules = others + [rule]
+}
+
+spec fn is_replaced(other: Rule, original: Rule?, rule: Rule) -> Bool {
+  if is_same_scope(other, rule) { return true }
+  was = original else return false
+  is_same_scope(other, was)
+    and (was.only_in is not none or (was.days != :any_day and rule.only_in is none))
+}
+
+spec fn is_same_scope(one: Rule, other: Rule) -> Bool {
+  one.pair == other.pair and one.days == other.days and one.only_in == other.only_in
 }
 
 pub fn House.remove_rule(edit self, rule: Rule) {
   claim every other: Rule {
-    @rules.has(other)
-      == ((old @rules).has(other) and (other.pair != rule.pair or other.only_in != rule.only_in))
+    @rules.has(other) == ((old @rules).has(other) and not is_same_scope(other, rule))
   }
 
   @rules.retain(other => not other.has_scope_of(rule))

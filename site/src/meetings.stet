@@ -1,5 +1,4 @@
 // The meetings of a year, and what comes of each.
-import ./calendar { Year }
 import ./days { Span }
 import ./placing { Observance, Overlap, Transfer, overlaps }
 import ./rules { Pair, Rule, have_own_scopes, rule_for }
@@ -23,7 +22,7 @@ pub fn meetings(observances: [Observance], rules: [Rule], alignment: Alignment) 
   proved require every placed in observances {
     every transfer in placed.transfers {
       transfer.rule.ruling is :transfer(_, _)
-        and terms.is_in_force(transfer.rule, rules, alignment.year)
+        and terms.is_in_force(transfer.rule, rules, transfer.shared.first, alignment)
     }
   }
 
@@ -31,7 +30,7 @@ pub fn meetings(observances: [Observance], rules: [Rule], alignment: Alignment) 
   claim terms.lists_each_meeting(result, observances)
   claim terms.lists_each_transfer(result, observances)
   claim every meeting in result { terms.really_happens(meeting, observances) }
-  claim every meeting in result { terms.follows_its_rule(meeting, rules, alignment.year) }
+  claim every meeting in result { terms.follows_its_rule(meeting, rules, alignment) }
   claim every meeting in result {
     terms.gives_true_reason(meeting, observances, rules, alignment)
   }
@@ -39,8 +38,7 @@ pub fn meetings(observances: [Observance], rules: [Rule], alignment: Alignment) 
   parted = observances.flat_map(
     moved => moved.transfers.map(transfer => parted_by(transfer, moved.season.id))
   )
-  standing =
-    overlaps(observances).map(overlap => judge(overlap, observances, rules, alignment.year))
+  standing = overlaps(observances).map(overlap => judge(overlap, observances, rules, alignment))
   (parted + standing).sorted_by(meeting => meeting.shared.first)
 }
 
@@ -54,8 +52,13 @@ fn parted_by(transfer: Transfer, season: SeasonId) -> Meeting {
   }
 }
 
-fn judge(overlap: Overlap, observances: [Observance], rules: [Rule], year: Year) -> Meeting {
-  rule = rule_for(rules, overlap.pair, year)
+fn judge(
+  overlap: Overlap,
+  observances: [Observance],
+  rules: [Rule],
+  alignment: Alignment,
+) -> Meeting {
+  rule = rule_for(rules, overlap.pair, overlap.shared.first, alignment)
   outcome: Outcome = match rule?.ruling {
     none => :undecided(:no_rule)
     some(:combine(days)) => :combined(days)

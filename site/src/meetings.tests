@@ -1,4 +1,4 @@
-import ./fixtures { in_2027, in_bright_week, in_holy_week, spring, year_2027 }
+import ./fixtures { in_2027, in_bright_week, in_holy_week, on_weekdays, spring, year_2027 }
 
 fn outcomes(house_rules: [Rule]) -> List<(Pair, Outcome)> {
   placed = placing.place(spring, house_rules, year_2027)
@@ -27,4 +27,20 @@ test "rules that pass a feast to and fro leave it to the scribe" {
     Rule { pair: in_bright_week, ruling: :transfer(:fixed, :before(1)) },
   ])
   expect found.size == 3 and found.has((in_holy_week, :undecided(:still_meet)))
+}
+
+test "a meeting goes by the first day that its seasons share, and so does one after a transfer" {
+  // They share Wednesday and Thursday.
+  on_thursday = Rule { pair: in_holy_week, days: on_weekdays([4]), ruling: :usual_books }
+  expect outcomes([on_thursday]) == [(in_holy_week, :undecided(:no_rule))]
+
+  on_wednesday = Rule {
+    pair: in_holy_week,
+    days: on_weekdays([3]),
+    ruling: :transfer(:fixed, :next(4)),
+  }
+
+  moved = (in_holy_week, Outcome.transferred(1, Span.between(in_2027(4, 29), in_2027(4, 30))))
+  expect outcomes([on_wednesday]) == [moved, (in_holy_week, :undecided(:no_rule))]
+  expect outcomes([on_wednesday, on_thursday]) == [moved, (in_holy_week, :usual_books)]
 }

@@ -3,6 +3,7 @@
 import ./begun { Mark }
 import ./booklets { Booklet }
 import ./calendar { Calendar }
+import ./chosen_days { ChosenDays }
 import ./copying { Job, Stint }
 import ./days { Day, Span }
 import ./house { House }
@@ -70,13 +71,29 @@ fn encounters(house: House, year: Int, keepings: [Keeping]) -> List<(Int, Int, M
   found
 }
 
+// Returns 1, 2 or 3, as README.md lists the kinds.
+fn kind(days: ChosenDays) -> Int {
+  if days is :from_pascha(_) { 3 } else if days is :weekdays(_) { 2 } else { 1 }
+}
+
+fn includes(days: ChosenDays, day: Day, pascha: Day) -> Bool {
+  match days {
+    :any_day => true
+    :weekdays(is_chosen) => any weekday in 0..7 { is_chosen[weekday] and falls_on(day, weekday) }
+    :from_pascha(run) => any offset in run.first..=run.last { pascha + offset == day }
+  }
+}
+
 fn meeting_on(day: Day, pair: Pair, house: House, year: Int) -> Meeting {
+  pascha = house.paschalion.pascha(year)
+  covering =
+    house.rules.filter(written => written.pair == pair and includes(written.days, day, pascha))
+  decisions = covering.filter(written => written.only_in == year)
+  standing = covering.filter(written => written.only_in is none)
   var rule: Rule? = none
-  for written in house.rules.filter(written => written.pair == pair) {
-    match written.only_in {
-      some(only) => if only == year { rule = written }
-      none => if rule is none { rule = written }
-    }
+  for written in standing.sorted_by(it => kind(it.days))
+      + decisions.sorted_by(it => kind(it.days)) {
+    rule = written
   }
 
   outcome: Outcome = match rule?.ruling {
@@ -130,8 +147,12 @@ fn transfer_one(house: House, year: Int, edit keepings: List<Keeping>) -> Bool {
       :before(gap) => while met.first - mover.last() < gap { mover.first -= 1 }
       :after(gap) => while mover.first - met.last() < gap { mover.first += 1 }
       :pascha(offset) => mover.first = house.paschalion.pascha(year) + offset
-      :previous(weekday) => while mover.first == from or not falls_on(mover.first, weekday) { mover.first -= 1 }
-      :next(weekday) => while mover.first == from or not falls_on(mover.first, weekday) { mover.first += 1 }
+      :previous(weekday) => while mover.first == from or not falls_on(mover.first, weekday) {
+        mover.first -= 1
+      }
+      :next(weekday) => while mover.first == from or not falls_on(mover.first, weekday) {
+        mover.first += 1
+      }
     }
 
     if min(from, mover.first) < new_year(house.calendar, year)

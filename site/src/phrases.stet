@@ -9,6 +9,11 @@ pub fn title(house: House, pair: Pair) -> Text {
   "{house.name_of(pair.fixed)} with {house.name_of(pair.movable)}"
 }
 
+// Names a rule by its days and years, which tell it from its pair's others.
+pub fn scope(rule: Rule) -> Text {
+  words.chosen_days(rule.days) + (rule.only_in.map(year => ", in {year} only") else "")
+}
+
 pub fn ruling(house: House, rule: Rule) -> Text {
   match rule.ruling {
     :combine(days) => "Combine, with a booklet that takes {day_count(days)} to copy"

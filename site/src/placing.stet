@@ -170,7 +170,7 @@ fn due_at(
     }
   }
 
-  rule = try rule_for(rules, overlap.pair, alignment.year)
+  rule = try rule_for(rules, overlap.pair, overlap.shared.first, alignment)
   :transfer(cycle, destination) = rule.ruling else return none
   (moving, staying) = match cycle {
     :fixed => (overlap.fixed, overlap.movable)

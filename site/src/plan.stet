@@ -50,7 +50,7 @@ pub fn plan_year(house: House, year: Year) -> Plan {
   claim every placed in result.observances {
     if placed.season.anchor is :pascha(offset) {
       placed.kept().first == result.pascha + offset
-        or terms.had_to_give_way(placed, result.observances, house.rules, year)
+        or terms.had_to_give_way(placed, result.observances, house.rules, aligned)
     }
   }
 
@@ -59,10 +59,19 @@ pub fn plan_year(house: House, year: Year) -> Plan {
   claim terms.lists_each_meeting(result.meetings, result.observances)
   claim terms.lists_each_transfer(result.meetings, result.observances)
   claim every meeting in result.meetings { terms.really_happens(meeting, result.observances) }
-  claim every meeting in result.meetings { terms.follows_its_rule(meeting, house.rules, year) }
+  claim every meeting in result.meetings { terms.follows_its_rule(meeting, house.rules, aligned) }
+
+  // No rule decides a meeting whose day it doesn't cover.
+  claim every meeting in result.meetings {
+    if meeting.rule is some(rule) {
+      terms.is_among(meeting.shared.first, rule.days, result.pascha)
+    } else {
+      meeting.outcome is :undecided(_)
+    }
+  }
 
   // Wherever a fixed and a movable observance share a day with no rule, the scribe is asked.
-  claim terms.asks_where_no_rule_is(result.meetings, result.observances, house.rules, year)
+  claim terms.asks_where_no_rule_is(result.meetings, result.observances, house.rules, aligned)
 
   // The scribe is never asked what a rule settles.
   claim every meeting in result.meetings {
@@ -80,7 +89,7 @@ pub fn plan_year(house: House, year: Year) -> Plan {
   }
 
   claim every rule in house.rules {
-    if terms.is_to_be_combined(rule, result.observances, house.rules, year) {
+    if terms.is_to_be_combined(rule, result.observances, house.rules, aligned) {
       house.made.has(rule.pair) or result.jobs.any(job => job.booklet.pair == rule.pair)
     }
   }
@@ -125,8 +134,8 @@ pub fn plan_year(house: House, year: Year) -> Plan {
   observances = place(house.seasons, house.rules, alignment)
   proof first_transfer_has_cause(observances, house.rules, alignment)
   found = meetings.meetings(observances, house.rules, alignment)
-  proof ruled_is_combined(found, observances, house.rules, year)
-  proof uncovered_is_undecided(found, observances, house.rules, year)
+  proof ruled_is_combined(found, observances, house.rules, alignment)
+  proof uncovered_is_undecided(found, observances, house.rules, alignment)
 
   wanted = booklets.wanted(found, house.made, house.rehearsal_days)
   workdays = workdays_for(house, year, observances)

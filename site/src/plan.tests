@@ -113,6 +113,18 @@ fn awkward_cases(plan: Plan) -> List<(Text, Bool)> {
       plan.meetings.any(met => met.outcome == :undecided(:still_meet)),
     ),
     ("a rule is for this year only", plan.meetings.any(met => met.rule?.only_in is not none)),
+    ("a rule is for weekdays", plan.meetings.any(met => met.rule?.days is some(:weekdays(_)))),
+    (
+      "a rule is for days from Pascha",
+      plan.meetings.any(met => met.rule?.days is some(:from_pascha(_))),
+    ),
+    (
+      "two meet again under another rule",
+      plan.meetings.any(
+        met => met.outcome is :transferred(_, _)
+          and plan.meetings.any(again => again.pair == met.pair and again.rule != met.rule)
+      ),
+    ),
     ("a job has no room", plan.jobs.any(job => job.stint is none)),
     ("a job is begun", plan.jobs.any(job => job.start == :begun)),
     ("a begun job no longer fits", plan.jobs.any(job => job.start == :displaced)),

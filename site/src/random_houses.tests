@@ -2,8 +2,10 @@
 import random { Rng }
 import ./begun { Mark }
 import ./calendar { Calendar, Year }
+import ./chosen_days { ChosenDays }
 import ./days
-import ./house { House }
+import ./fixtures { from_pascha, on_weekdays }
+import ./house { House, SharesDay }
 import ./paschalion
 import ./plan { plan_year }
 import ./rules { Destination, Pair, Rule, Ruling }
@@ -31,6 +33,12 @@ pub fn random_house(seed: Int) -> (House, Year) {
       rng.shuffle(edit scopes)
       for only_in in scopes[..rng.below(4)] {
         house.revise_rule(none, Rule { pair, only_in, ruling: random_ruling(edit rng) })
+      }
+
+      for _ in 0..one_of(edit rng, [0, 2, 5]) {
+        (days, only_in) = (random_days(edit rng), one_of(edit rng, scopes))
+        rule = Rule { pair, days, only_in, ruling: random_ruling(edit rng) }
+        house.revise_rule(none, rule) catch SharesDay(_) { continue }
       }
 
       if rng.chance(0.2) { house.mark_made(pair) }
@@ -101,12 +109,29 @@ fn random_season(edit rng: Rng, id: Int) -> Season {
   Season { id, name: "Season {id}", anchor, length, is_rest: rng.chance(0.25) }
 }
 
+fn random_days(edit rng: Rng) -> ChosenDays {
+  if rng.chance(0.4) {
+    first = random_offset(edit rng)
+    return from_pascha(first, min(first + random_length(edit rng) - 1, 230))
+  }
+
+  var week: List<days.Weekday> = [0, 1, 2, 3, 4, 5, 6]
+  rng.shuffle(edit week)
+  on_weekdays(week[..rng.between(1, 6)])
+}
+
 fn random_ruling(edit rng: Rng) -> Ruling {
   count = random_length(edit rng)
   offset = random_offset(edit rng)
   mover = one_of(edit rng, Cycle.all)
   weekday = rng.below(7)
-  destination = one_of(edit rng, [Destination.before(count), :after(count), :pascha(offset), :previous(weekday), :next(weekday)])
+  destination = one_of(edit rng, [
+    Destination.before(count),
+    :after(count),
+    :pascha(offset),
+    :previous(weekday),
+    :next(weekday),
+  ])
   match rng.below(10) {
     0..=4 => :combine(count)
     5 => :usual_books

@@ -1,8 +1,9 @@
 // The house's rules for what happens when a fixed season meets a movable one.
 import json { Json }
 import ./calendar { Year }
+import ./chosen_days { ChosenDays, particularity }
 import ./days { Day, Span, Weekday, weekday }
-import ./seasons { Cycle, Length, Offset, SeasonId }
+import ./seasons { Alignment, Cycle, Length, Offset, SeasonId }
 import ./terms { has_rule, is_in_force }
 
 // A combination of two seasons. It's what a rule is about, and what a booklet is made for.
@@ -52,38 +53,49 @@ pub type Ruling =
 
 // A rule stands for every year, unless it names one. So the scribe's decision about a single
 // meeting is a house rule too, and nothing but a rule can move a feast.
-pub data Rule { pair: Pair, only_in: Year? = none, ruling: Ruling }
+pub data Rule { pair: Pair, days: ChosenDays = :any_day, only_in: Year? = none, ruling: Ruling }
 pub Rule is Json
 
 pub fn Rule.has_scope_of(self, other: Rule) -> Bool {
-  @pair == other.pair and @only_in == other.only_in
+  @pair == other.pair and @days == other.days and @only_in == other.only_in
 }
 
-// No two rules are for the same combination and years, so only one can be in force.
+// A standing rule is kept beside a decision for one year that's made from it. If it's for any day,
+// it's also kept when it's given days.
+pub fn Rule.outlasts(self, revised: Rule) -> Bool {
+  @only_in is none and (revised.only_in is not none or @days == :any_day)
+}
+
+// On some day neither would come before the other.
+pub fn Rule.ties_with(self, other: Rule) -> Bool {
+  @pair == other.pair and @only_in == other.only_in and @days.ties_with(other.days)
+}
+
+// No two rules of one kind, for the same combination and years, share a day. So only one can be in
+// force on it.
 pub fn have_own_scopes(rules: [Rule]) -> Bool {
   every i in 0..rules.size {
-    every j in 0..i {
-      rules[i].pair != rules[j].pair or rules[i].only_in != rules[j].only_in
-    }
+    every j in 0..i { not rules[i].ties_with(rules[j]) }
   }
 }
 
-pub fn rule_for(rules: [Rule], pair: Pair, year: Year) -> Rule? {
-  claim (result is none) == not has_rule(rules, pair, year)
-  claim if result is some(chosen) { chosen.pair == pair and is_in_force(chosen, rules, year) }
-
-  if rules.first_where(rule => rule.pair == pair and rule.only_in == year) is some(own) {
-    return own
-  }
-
-  rules.first_where(rule => rule.pair == pair and rule.only_in is none)
+// A decision for the year comes before any standing rule, and then the most particular does.
+fn Rule.rank(self) -> (Int, Int) {
+  (if @only_in is none { 0 } else { 1 }, particularity(@days))
 }
 
-test "a rule for one year is an exception to the standing rule" {
-  pair = Pair { fixed: 1, movable: 2 }
-  standing = Rule { pair, ruling: :combine(5) }
-  exception = Rule { pair, only_in: 2030, ruling: :usual_books }
-  expect rule_for([standing, exception], pair, 2030) == exception
-  expect rule_for([standing, exception], pair, 2031) == standing
-  expect rule_for([exception], pair, 2031) is none
+// `day` is the first that the two seasons share.
+pub fn rule_for(rules: [Rule], pair: Pair, day: Day, alignment: Alignment) -> Rule? {
+  claim (result is none) == not has_rule(rules, pair, day, alignment)
+  claim if result is some(chosen) {
+    chosen.pair == pair and is_in_force(chosen, rules, day, alignment)
+  }
+
+  rules
+    .filter(
+      rule => rule.pair == pair
+        and (rule.only_in is none or rule.only_in == alignment.year)
+        and rule.days.covers(day, alignment.pascha)
+    )
+    .max_by(rule => rule.rank())
 }

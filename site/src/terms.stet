@@ -3,6 +3,7 @@
 import ./begun { Mark }
 import ./booklets { Booklet }
 import ./calendar { Year }
+import ./chosen_days { ChosenDays }
 import ./copying { Job, Workdays, workdays_between }
 import ./days { Day, Span, is_sunday }
 import ./house { House }
@@ -11,22 +12,46 @@ import ./placing { Observance, Transfer, place }
 import ./rules { Destination, Pair, Rule }
 import ./seasons { Alignment, Season }
 
+// The days of rules and booklets
+
 // Day 3 was a Sunday.
 spec fn weekday_of(day: Int) -> Int { (day - 3).floor_mod(7) }
 
-// Rules
-
-pub spec fn has_rule(rules: [Rule], pair: Pair, year: Year) -> Bool {
-  any rule in rules {
-    rule.pair == pair and (rule.only_in is none or rule.only_in == year)
+pub spec fn is_among(day: Int, chosen: ChosenDays, pascha: Day) -> Bool {
+  match chosen {
+    :any_day => true
+    :weekdays(is_chosen) => is_chosen[weekday_of(day)]
+    :from_pascha(run) => pascha + run.first <= day <= pascha + run.last
   }
 }
 
-// A standing rule gives way to one that's for this year alone.
-pub spec fn is_in_force(rule: Rule, rules: [Rule], year: Year) -> Bool {
-  if not rules.has(rule) { return false }
-  if rule.only_in is some(only) { return only == year }
-  every other in rules { other.pair != rule.pair or other.only_in != year }
+spec fn is_as_particular(one: ChosenDays, other: ChosenDays) -> Bool {
+  other == :any_day or one is :from_pascha(_) or (one is :weekdays(_) and other is :weekdays(_))
+}
+
+// Rules
+
+pub spec fn covers(rule: Rule, day: Int, alignment: Alignment) -> Bool {
+  (rule.only_in is none or rule.only_in == alignment.year)
+    and is_among(day, rule.days, alignment.pascha)
+}
+
+pub spec fn has_rule(rules: [Rule], pair: Pair, day: Int, alignment: Alignment) -> Bool {
+  any rule in rules { rule.pair == pair and covers(rule, day, alignment) }
+}
+
+// Of a pair's rules that cover the day, one for this year alone comes before any standing rule, and
+// then the most particular wins.
+pub spec fn is_in_force(rule: Rule, rules: [Rule], day: Int, alignment: Alignment) -> Bool {
+  rules.has(rule) and covers(rule, day, alignment) and every other in rules {
+    if other.pair == rule.pair and covers(other, day, alignment) {
+      if other.only_in == rule.only_in {
+        is_as_particular(rule.days, other.days)
+      } else {
+        other.only_in is none
+      }
+    }
+  }
 }
 
 // Seasons and their days
@@ -49,6 +74,9 @@ pub spec fn share_a_day(one: Span, other: Span) -> Bool {
 pub spec fn lies_within(inner: Span, outer: Span) -> Bool {
   outer.first <= inner.first and inner.last <= outer.last
 }
+
+// The day of a meeting between seasons that lie on these days.
+pub spec fn first_shared(one: Span, other: Span) -> Day { max(one.first, other.first) }
 
 // A span is never empty, so this also says that the other two do meet.
 pub spec fn is_shared_by(shared: Span, one: Span, other: Span) -> Bool {
@@ -154,7 +182,7 @@ pub spec fn are_lawfully_moved(
 ) -> Bool {
   every placed in observances {
     every i, transfer in placed.transfers {
-      is_in_force(transfer.rule, rules, alignment.year)
+      is_in_force(transfer.rule, rules, transfer.shared.first, alignment)
         and transfer.to.last == transfer.to.first + placed.season.length - 1
         and has_cause(transfer, placed.season, days_after(placed, i), observances, alignment.pascha)
     }
@@ -200,7 +228,7 @@ pub spec fn is_due(
   rules: [Rule],
   alignment: Alignment,
 ) -> Bool {
-  is_in_force(rule, rules, alignment.year)
+  is_in_force(rule, rules, first_shared(final_days(mover), final_days(other)), alignment)
     and gives_way(rule, mover.season, other.season)
     and share_a_day(final_days(mover), final_days(other))
     and not would_cross_new_year(rule, mover, other, alignment)
@@ -231,7 +259,7 @@ pub spec fn goes_first(
   every mover in observances {
     every other in observances {
       every rule in rules {
-        begins = max(final_days(mover).first, final_days(other).first)
+        begins = first_shared(final_days(mover), final_days(other))
         if is_due(rule, mover, other, rules, alignment) {
           if begins != transfer.shared.first {
             transfer.shared.first < begins
@@ -250,12 +278,15 @@ pub spec fn had_to_give_way(
   placed: Observance,
   observances: [Observance],
   rules: [Rule],
-  year: Year,
+  alignment: Alignment,
 ) -> Bool {
   any other in observances {
-    rules.any(
-      rule => is_in_force(rule, rules, year) and gives_way(rule, placed.season, other.season)
-    ) and any met: Span { has_lain_on(other, met) and share_a_day(placed.proper, met) }
+    any met: Span {
+      has_lain_on(other, met) and share_a_day(placed.proper, met) and any rule in rules {
+        is_in_force(rule, rules, first_shared(placed.proper, met), alignment)
+          and gives_way(rule, placed.season, other.season)
+      }
+    }
   }
 }
 
@@ -300,11 +331,13 @@ pub spec fn lists_each_transfer(meetings: [Meeting], observances: [Observance]) 
   }
 }
 
-// What comes of the meeting is what the rule in force says, and with no rule it's undecided.
-pub spec fn follows_its_rule(meeting: Meeting, rules: [Rule], year: Year) -> Bool {
+// What comes of the meeting is what the rule in force on its day says, or else it's undecided.
+pub spec fn follows_its_rule(meeting: Meeting, rules: [Rule], alignment: Alignment) -> Bool {
+  day = meeting.shared.first
   rule = meeting.rule
-    else return not has_rule(rules, meeting.pair, year) and meeting.outcome == :undecided(:no_rule)
-  rule.pair == meeting.pair and is_in_force(rule, rules, year) and match rule.ruling {
+    else return not has_rule(rules, meeting.pair, day, alignment)
+      and meeting.outcome == :undecided(:no_rule)
+  rule.pair == meeting.pair and is_in_force(rule, rules, day, alignment) and match rule.ruling {
     :combine(days) => meeting.outcome == :combined(days)
     :usual_books => meeting.outcome == :usual_books
     :transfer(_, _) =>
@@ -316,13 +349,16 @@ pub spec fn asks_where_no_rule_is(
   meetings: [Meeting],
   observances: [Observance],
   rules: [Rule],
-  year: Year,
+  alignment: Alignment,
 ) -> Bool {
   every one in observances {
     every other in observances {
       pair = Pair { fixed: one.season.id, movable: other.season.id }
-      if do_meet(one, other) and not has_rule(rules, pair, year) {
-        meetings.any(meeting => meeting.pair == pair and meeting.outcome == :undecided(:no_rule))
+      day = first_shared(final_days(one), final_days(other))
+      if do_meet(one, other) and not has_rule(rules, pair, day, alignment) {
+        meetings.any(
+          meeting => is_meeting_of(meeting, one, other) and meeting.outcome == :undecided(:no_rule)
+        )
       }
     }
   }
@@ -336,8 +372,8 @@ pub spec fn gives_true_reason(
   alignment: Alignment,
 ) -> Bool {
   :undecided(reason) = meeting.outcome else return true
-  rule = meeting.rule
-    else return reason == :no_rule and not has_rule(rules, meeting.pair, alignment.year)
+  rule = meeting.rule else return reason == :no_rule
+    and not has_rule(rules, meeting.pair, meeting.shared.first, alignment)
   any mover in observances {
     any other in observances {
       is_made = mover.transfers.any(transfer => transfer.rule == rule)
@@ -381,11 +417,18 @@ pub spec fn is_to_be_combined(
   rule: Rule,
   observances: [Observance],
   rules: [Rule],
-  year: Year,
+  alignment: Alignment,
 ) -> Bool {
-  rule.ruling is :combine(_) and is_in_force(rule, rules, year) and any fixed in observances {
+  rule.ruling is :combine(_) and any fixed in observances {
     any movable in observances {
-      is_pair_of(rule.pair, fixed.season, movable.season) and do_meet(fixed, movable)
+      is_pair_of(rule.pair, fixed.season, movable.season)
+        and do_meet(fixed, movable)
+        and is_in_force(
+          rule,
+          rules,
+          first_shared(final_days(fixed), final_days(movable)),
+          alignment,
+        )
     }
   }
 }

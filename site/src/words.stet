@@ -62,7 +62,9 @@ pub fn Dates.date(self, day: Day) -> Text {
   if date.year == @year { text } else { "{text} {date.year}" }
 }
 
-pub fn Dates.with_weekday(self, day: Day) -> Text { "{weekday_name(days.weekday(day))} {@date(day)}" }
+pub fn Dates.with_weekday(self, day: Day) -> Text {
+  "{weekday_name(days.weekday(day))} {@date(day)}"
+}
 
 pub fn Dates.span(self, span: Span) -> Text {
   if span.length() == 1 { return @with_weekday(span.first) }

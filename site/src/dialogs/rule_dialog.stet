@@ -2,7 +2,7 @@
 import widgets/toasts
 import ../calendar { Year }
 import ../editing { Problem }
-import ../house { House, NoSuchSeason }
+import ../house { House, NoSuchSeason, SharesDay }
 import ../phrases
 import ../plan { plan_year }
 import ../planner
@@ -26,8 +26,14 @@ pub view RuleDialog(pair: Pair, original: Rule?) {
   fn save() {
     written = entered()
     former = original
-    editing.finish(house => house.revise_rule(former, written)) catch NoSuchSeason(_) {
-      fail Problem("One of these seasons has been removed in another tab.")
+    editing.finish(house => house.revise_rule(former, written)) catch refusal {
+      fail match refusal {
+        Problem(outdated) => outdated
+        NoSuchSeason(_) => Problem("One of these seasons has been removed in another tab.")
+        SharesDay(tie) => Problem(
+          "This shares a day with the rule for {phrases.scope(tie.other)}. Choose other days, or change that rule."
+        )
+      }
     }
   }
 

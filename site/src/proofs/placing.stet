@@ -13,7 +13,7 @@ spec fn is_lawful(
   year = alignment.calendar.year_span(alignment.year)
   transfer.to.last == transfer.to.first + mover.season.length - 1
     and mover.transfers.all(earlier => earlier.rule != transfer.rule)
-    and is_in_force(transfer.rule, rules, alignment.year)
+    and is_in_force(transfer.rule, rules, transfer.shared.first, alignment)
     and lies_within(final_days(mover), year)
     and lies_within(transfer.to, year)
     and has_cause(transfer, mover.season, final_days(mover), observances, alignment.pascha)

@@ -5,10 +5,15 @@ proof fn first_transfer_has_cause(observances: [Observance], rules: [Rule], alig
   require terms.are_lawfully_moved(observances, rules, alignment)
   claim every placed in observances {
     if not placed.transfers.is_empty() {
-      terms.had_to_give_way(placed, observances, rules, alignment.year)
+      terms.had_to_give_way(placed, observances, rules, alignment)
     }
   } by {
-    prove terms.is_in_force(placed.transfers[0].rule, rules, alignment.year)
+    prove terms.is_in_force(
+      placed.transfers[0].rule,
+      rules,
+      placed.transfers[0].shared.first,
+      alignment,
+    )
   }
 }
 
@@ -16,18 +21,23 @@ proof fn uncovered_is_undecided(
   found: [Meeting],
   observances: [Observance],
   rules: [Rule],
-  year: Year,
+  alignment: Alignment,
 ) {
   require terms.lists_each_meeting(found, observances)
-  require every meeting in found { terms.follows_its_rule(meeting, rules, year) }
-  claim terms.asks_where_no_rule_is(found, observances, rules, year)
+  require every meeting in found { terms.follows_its_rule(meeting, rules, alignment) }
+  claim terms.asks_where_no_rule_is(found, observances, rules, alignment)
 }
 
-proof fn ruled_is_combined(found: [Meeting], observances: [Observance], rules: [Rule], year: Year) {
+proof fn ruled_is_combined(
+  found: [Meeting],
+  observances: [Observance],
+  rules: [Rule],
+  alignment: Alignment,
+) {
   require have_own_scopes(rules) and terms.lists_each_meeting(found, observances)
-  require every meeting in found { terms.follows_its_rule(meeting, rules, year) }
+  require every meeting in found { terms.follows_its_rule(meeting, rules, alignment) }
   claim every rule in rules {
-    if terms.is_to_be_combined(rule, observances, rules, year) {
+    if terms.is_to_be_combined(rule, observances, rules, alignment) {
       found.any(meeting => meeting.pair == rule.pair and meeting.outcome is :combined(_))
     }
   }
