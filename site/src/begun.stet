@@ -2,14 +2,16 @@
 import json { Json }
 import ./booklets { Booklet }
 import ./calendar { Calendar, Year }
+import ./chosen_days { ChosenDays }
 import ./copying { Job, Stint, Workdays, is_timely, none_clash }
 import ./days { Day, Span }
+import ./editions { Edition }
 import ./rules { Pair }
 import ./terms { goes_by_its_mark, no_longer_fits }
 
 // Who began a booklet in one year's plan, and when. It holds the scribe's name, since removing
 // another changes their place in the list, and a day, which a change of calendar leaves alone.
-pub data Mark { year: Year, pair: Pair, scribe: Text, first: Day }
+pub data Mark { year: Year, pair: Pair, days: ChosenDays = :any_day, scribe: Text, first: Day }
   where copying_years(year).has(first)
 
 pub Mark is Json
@@ -19,13 +21,19 @@ fn copying_years(year: Year) -> Span {
   Span.between(Calendar.revised.day_of(year - 1, 1, 1), Calendar.julian.day_of(year, 12, 31))
 }
 
-pub fn Mark.is_for(self, year: Year, pair: Pair) -> Bool { @year == year and @pair == pair }
+pub fn Mark.edition(self) -> Edition { Edition(@pair, days: @days) }
+
+pub fn Mark.is_for(self, year: Year, edition: Edition) -> Bool {
+  @year == year and @edition() == edition
+}
 
 // No booklet has two marks in one year's plan.
 pub fn have_own_jobs(marks: [Mark]) -> Bool {
   every i in 0..marks.size {
     every j in 0..i {
-      marks[i].year != marks[j].year or marks[i].pair != marks[j].pair
+      marks[i].year != marks[j].year
+        or marks[i].pair != marks[j].pair
+        or marks[i].days != marks[j].days
     }
   }
 }
@@ -40,7 +48,7 @@ pub fn list_jobs(
   workdays: Workdays,
 ) -> List<Job> {
   proved require have_own_jobs(marks) and every later in 0..booklets.size {
-    every earlier in 0..later { booklets[earlier].pair != booklets[later].pair }
+    every earlier in 0..later { booklets[earlier].edition != booklets[later].edition }
   }
 
   claim result.size == booklets.size
@@ -72,7 +80,7 @@ pub fn list_jobs(
       if job.stint is some(stint) { in_turn[at..].all(next => stint.span.first <= next.first) }
     }
 
-    index = jobs.find_where(job => mark.is_for(year, job.booklet.pair)) else continue
+    index = jobs.find_where(job => mark.is_for(year, job.booklet.edition)) else continue
     booklet = booklets[index]
     stint = mark.stint(booklet, jobs, scribes, workdays)
     spec before = jobs

@@ -14,7 +14,7 @@ const annunciation = Pair { fixed: 4, movable: 17 }
 const forerunner = Pair { fixed: 8, movable: 22 }
 
 fn mark_as_shown(edit house: House, year: Year, pair: Pair) {
-  job = plan_year(house, year).jobs.first_where(job => job.booklet.pair == pair)
+  job = plan_year(house, year).jobs.first_where(job => job.booklet.edition.pair() == pair)
   stint = job?.stint else panic("only a job that has copying time is marked")
   house.mark_begun(Mark {
     year,
@@ -77,7 +77,9 @@ test "of two that one scribe began on one day, the one marked last keeps its pla
     house.mark_begun(Mark { year: 2027, pair, scribe: "Fr Loukas", first: in_2027(2, 1) })
   }
 
-  expect plan_year(house, 2027).jobs.filter(job => job.start == :begun).map(job => job.booklet.pair)
+  expect plan_year(house, 2027).jobs
+      .filter(job => job.start == :begun)
+      .map(job => job.booklet.edition.pair())
     == [pairs[1]]
 }
 
@@ -105,7 +107,7 @@ test "marking a job as it's shown makes it begun, and moves nothing" (seed: Int)
     if job.stint is none { continue }
 
     var marked = copy house, expected = copy before
-    mark_as_shown(edit marked, 2027, job.booklet.pair)
+    mark_as_shown(edit marked, 2027, job.booklet.edition.pair())
     expected[i].start = :begun
     expect plan_year(marked, 2027).jobs == expected
   }

@@ -1,12 +1,12 @@
 // Works out which booklets a year's meetings call for.
 import ./days { Day }
+import ./editions { Edition }
 import ./meetings { Meeting }
-import ./rules { Pair }
 import ./seasons { Length }
 import ./terms
 
 // The choir is to have it on the morning of the day that it's due.
-pub data Booklet { pair: Pair, copying_days: Length, first_sung: Day, due: Day }
+pub data Booklet { edition: Edition, copying_days: Length, first_sung: Day, due: Day }
   where due <= first_sung
 
 pub type RehearsalDays = Int where 0 <= it <= 365, "Give a number of days from 0 to 365."
@@ -17,18 +17,17 @@ pub spec fn are_due_in_order(booklets: [Booklet]) -> Bool {
   }
 }
 
-// `meetings` is in order of date, so a combination that comes twice is wanted for the first time.
-pub fn wanted(meetings: [Meeting], made: [Pair], rehearsal_days: RehearsalDays) -> List<Booklet> {
+// `meetings` is in order of date, so a booklet that two of them lack is wanted for the first.
+pub fn wanted(meetings: [Meeting], rehearsal_days: RehearsalDays) -> List<Booklet> {
   proved require terms.are_in_order(meetings)
   claim are_due_in_order(result)
-  claim every listed in result { not made.has(listed.pair) }
   claim every later in 0..result.size {
-    every earlier in 0..later { result[earlier].pair != result[later].pair }
+    every earlier in 0..later { result[earlier].edition != result[later].edition }
   }
 
   claim every sung in meetings {
-    if sung.outcome is :combined(_) and not made.has(sung.pair) {
-      result.any(listed => listed.pair == sung.pair)
+    if sung.outcome is :combined(_) and sung.served_by is none and sung.rule is not none {
+      result.any(listed => terms.lacks(sung, listed.edition))
     }
   }
 
@@ -37,11 +36,11 @@ pub fn wanted(meetings: [Meeting], made: [Pair], rehearsal_days: RehearsalDays) 
   var booklets = List<Booklet>()
   for meeting in meetings {
     :combined(copying_days) = meeting.outcome else continue
-    pair = meeting.pair
-    if made.has(pair) or booklets.any(booklet => booklet.pair == pair) { continue }
+    edition = meeting.lacking() else continue
+    if booklets.any(booklet => booklet.edition == edition) { continue }
 
     first_sung = meeting.shared.first
-    booklets.push(Booklet { pair, copying_days, first_sung, due: first_sung - rehearsal_days })
+    booklets.push(Booklet { edition, copying_days, first_sung, due: first_sung - rehearsal_days })
   }
 
   booklets

@@ -3,10 +3,12 @@ import json { Json }
 import ./begun { Mark, have_own_jobs }
 import ./booklets { RehearsalDays }
 import ./calendar { Calendar, Year }
+import ./editions { Edition }
 import ./names { is_same_name }
 import ./paschalion { Paschalion }
 import ./rules { Pair, Rule, have_own_scopes }
 import ./seasons { Alignment, Cycle, Season, SeasonId }
+import ./terms { is_mark_of }
 
 pub type House {
   pub calendar: Calendar = :revised,
@@ -16,7 +18,7 @@ pub type House {
   // Seasons that have been removed are remembered, since their booklets stay on the shelf.
   pub readonly retired: List<Season> = [],
   pub readonly rules: List<Rule> = [],
-  pub readonly made: List<Pair> = [],
+  pub readonly made: List<Edition> = [],
 
   // The newest mark is first.
   pub readonly begun: List<Mark> = [],
@@ -27,7 +29,7 @@ pub type House {
   claim have_own_ids(@seasons) and have_own_ids(@retired)
   claim have_own_scopes(@rules)
   claim every rule in @rules { is_among(rule.pair, @seasons) }
-  claim every pair in @made { is_known(pair, @seasons, @retired) }
+  claim every edition in @made { is_known(edition.pair(), @seasons, @retired) }
 
   // allow(slow-guard): a house has a few hundred seasons at most.
   claim every kept in @seasons {
@@ -44,7 +46,7 @@ pub type House {
   // A booklet that has been made has no mark.
   // allow(slow-guard): there are few marks, since they go when their booklet is made.
   claim every mark in @begun {
-    is_known(mark.pair, @seasons, @retired) and not @made.has(mark.pair)
+    is_known(mark.pair, @seasons, @retired) and not @made.has(mark.edition())
   }
 
   // These cover any method that's added later, and no other file can write the shelf.
@@ -88,12 +90,18 @@ fn is_known(pair: Pair, kept: [Season], retired: [Season]) -> Bool {
     and (has_season(kept, pair.movable, :movable) or has_season(retired, pair.movable, :movable))
 }
 
-// Each booklet is still on the shelf, for the same two feasts.
-spec fn keeps_booklets(before: [Pair], after: [Pair], removed: [Season], drawn: [Season]) -> Bool {
+// Each booklet is still on the shelf, for the same two feasts and the same days.
+spec fn keeps_booklets(
+  before: [Edition],
+  after: [Edition],
+  removed: [Season],
+  drawn: [Season],
+) -> Bool {
   every earlier in before {
     any kept in after {
       is_same_feast(earlier.fixed, kept.fixed, removed, drawn)
         and is_same_feast(earlier.movable, kept.movable, removed, drawn)
+        and earlier.days == kept.days
     }
   }
 }
@@ -142,7 +150,7 @@ pub fn House.name_of(self, id: SeasonId) -> Text { @season(id)?.name else "A rem
 pub fn House.unused_id(self) -> SeasonId {
   // A new season never takes another's place, or seems to have booklets that were made for another.
   claim every season in @seasons + @retired { season.id != result }
-  claim every pair in @made { pair.fixed != result and pair.movable != result }
+  claim every edition in @made { edition.fixed != result and edition.movable != result }
 
   var id = 1
   while @season(id) is not none { id += 1 }
@@ -208,7 +216,7 @@ fn House.inherit_booklets(edit self, heir: Season) {
   ) else return
   former = @retired.remove(index).id
   prove every earlier in @made {
-    is_known(with_heir(earlier, former, heir.id), @seasons, @retired)
+    is_known(with_heir(earlier.pair(), former, heir.id), @seasons, @retired)
   }
 
   prove every mark in @begun {
@@ -220,7 +228,7 @@ fn House.inherit_booklets(edit self, heir: Season) {
 }
 
 // A removed season that's drawn again gets all of its booklets. Any other leaves the shelf alone.
-spec fn is_inherited(before: [Pair], after: [Pair], removed: [Season], heir: Season) -> Bool {
+spec fn is_inherited(before: [Edition], after: [Edition], removed: [Season], heir: Season) -> Bool {
   if not removed.any(other => other.id != heir.id and is_namesake(other, heir)) {
     return after == before
   }
@@ -239,20 +247,30 @@ spec fn with_heir(pair: Pair, former: SeasonId, heir: SeasonId) -> Pair {
   }
 }
 
-spec fn is_handed_on(before: [Pair], after: [Pair], former: SeasonId, heir: SeasonId) -> Bool {
-  before.all(earlier => after.has(with_heir(earlier, former, heir)))
-    and after.all(kept => before.any(earlier => kept == with_heir(earlier, former, heir)))
+spec fn for_heir(edition: Edition, former: SeasonId, heir: SeasonId) -> Edition {
+  pair = with_heir(edition.pair(), former, heir)
+  Edition { ..edition, fixed: pair.fixed, movable: pair.movable }
 }
 
-fn handed_on(made: [Pair], former: SeasonId, heir: SeasonId) -> List<Pair> {
+spec fn is_handed_on(
+  before: [Edition],
+  after: [Edition],
+  former: SeasonId,
+  heir: SeasonId,
+) -> Bool {
+  before.all(earlier => after.has(for_heir(earlier, former, heir)))
+    and after.all(kept => before.any(earlier => kept == for_heir(earlier, former, heir)))
+}
+
+fn handed_on(made: [Edition], former: SeasonId, heir: SeasonId) -> List<Edition> {
   claim is_handed_on(made, result, former, heir)
   claim every i in 0..result.size {
     every j in 0..i { result[i] != result[j] }
   }
 
-  var shelf = List<Pair>()
-  for pair in made {
-    renamed = pair.replacing(former, heir)
+  var shelf = List<Edition>()
+  for edition in made {
+    renamed = Edition(edition.pair().replacing(former, heir), days: edition.days)
     if not shelf.has(renamed) { shelf.push(renamed) }
   }
 
@@ -263,7 +281,7 @@ fn handed_on(made: [Pair], former: SeasonId, heir: SeasonId) -> List<Pair> {
 spec fn inherits_marks(
   before: [Mark],
   after: [Mark],
-  made: [Pair],
+  made: [Edition],
   removed: [Season],
   heir: Season,
 ) -> Bool {
@@ -282,15 +300,16 @@ spec fn inherits_marks(
 spec fn are_marks_handed_on(
   before: [Mark],
   after: [Mark],
-  made: [Pair],
+  made: [Edition],
   former: SeasonId,
   heir: SeasonId,
 ) -> Bool {
   keeps_each = every earlier in before {
-    pair = with_heir(earlier.pair, former, heir)
-    after.has(Mark { ..earlier, pair })
-      or made.has(pair)
-      or (pair != earlier.pair and before.any(own => own.year == earlier.year and own.pair == pair))
+    passed = Mark { ..earlier, pair: with_heir(earlier.pair, former, heir) }
+    after.has(passed)
+      or made.has(passed.edition())
+      or (passed.pair != earlier.pair
+        and before.any(own => is_mark_of(own, earlier.year, passed.edition())))
   }
 
   keeps_each and every kept in after {
@@ -298,12 +317,12 @@ spec fn are_marks_handed_on(
   }
 }
 
-fn marks_handed_on(marks: [Mark], made: [Pair], former: SeasonId, heir: SeasonId) -> List<Mark> {
+fn marks_handed_on(marks: [Mark], made: [Edition], former: SeasonId, heir: SeasonId) -> List<Mark> {
   proved require have_own_jobs(marks)
   proved require marks.all(mark => mark.pair.fixed != former)
     or marks.all(mark => mark.pair.movable != former)
   claim are_marks_handed_on(marks, result, made, former, heir)
-  claim have_own_jobs(result) and every mark in result { not made.has(mark.pair) }
+  claim have_own_jobs(result) and every mark in result { not made.has(mark.edition()) }
 
   var kept = List<Mark>()
   for at, mark in marks {
@@ -311,13 +330,14 @@ fn marks_handed_on(marks: [Mark], made: [Pair], former: SeasonId, heir: SeasonId
       any i in 0..at {
         passed == Mark { ..marks[i], pair: with_heir(marks[i].pair, former, heir) }
           and (passed.pair == marks[i].pair
-            or not marks.any(own => own.is_for(passed.year, passed.pair)))
+            or not marks.any(own => own.is_for(passed.year, passed.edition())))
       }
     }
 
-    pair = mark.pair.replacing(former, heir)
-    has_own = pair != mark.pair and marks.any(own => own.is_for(mark.year, pair))
-    if not has_own and not made.has(pair) { kept.push(Mark { ..mark, pair }) }
+    renamed = Mark { ..mark, pair: mark.pair.replacing(former, heir) }
+    has_own =
+      renamed.pair != mark.pair and marks.any(own => own.is_for(mark.year, renamed.edition()))
+    if not has_own and not made.has(renamed.edition()) { kept.push(renamed) }
   }
 
   kept
@@ -387,45 +407,45 @@ pub fn House.remove_rule(edit self, rule: Rule) {
   @rules.retain(other => not other.has_scope_of(rule))
 }
 
-pub fn House.mark_made(edit self, pair: Pair) {
-  claim succeeds == is_known(pair, @seasons, @retired)
-  claim if succeeds { @made.has(pair) }
+pub fn House.mark_made(edit self, edition: Edition) {
+  claim succeeds == is_known(edition.pair(), @seasons, @retired)
+  claim if succeeds { @made.has(edition) }
   claim every earlier in old @made { @made.has(earlier) }
-  claim every kept in @made { kept == pair or (old @made).has(kept) }
-  claim @begun == (old @begun).filter(mark => mark.pair != pair)
+  claim every kept in @made { kept == edition or (old @made).has(kept) }
+  claim @begun == (old @begun).filter(mark => not is_mark_of(mark, mark.year, edition))
 
-  if not is_known(pair, @seasons, @retired) { fail NoSuchSeason {} }
-  if not @made.has(pair) { @made.push(pair) }
-  @begun.retain(mark => mark.pair != pair)
+  if not is_known(edition.pair(), @seasons, @retired) { fail NoSuchSeason {} }
+  if not @made.has(edition) { @made.push(edition) }
+  @begun.retain(mark => mark.edition() != edition)
 }
 
 // The mark takes the place of any other for that booklet in that year.
 pub fn House.mark_begun(edit self, mark: Mark) {
-  claim succeeds == (is_among(mark.pair, @seasons) and not @made.has(mark.pair))
+  claim succeeds == (is_among(mark.pair, @seasons) and not @made.has(mark.edition()))
   claim if succeeds {
     @begun
-      == [mark] + (old @begun).filter(other => other.year != mark.year or other.pair != mark.pair)
+      == [mark] + (old @begun).filter(other => not is_mark_of(other, mark.year, mark.edition()))
   } else {
     identical(self, old self)
   }
 
-  if not is_among(mark.pair, @seasons) or @made.has(mark.pair) { fail NotNeeded {} }
-  @mark_not_begun(mark.year, mark.pair)
+  if not is_among(mark.pair, @seasons) or @made.has(mark.edition()) { fail NotNeeded {} }
+  @mark_not_begun(mark.year, mark.edition())
   @begun.insert(0, mark)
 }
 
-pub fn House.mark_not_begun(edit self, year: Year, pair: Pair) {
-  claim @begun == (old @begun).filter(mark => mark.year != year or mark.pair != pair)
+pub fn House.mark_not_begun(edit self, year: Year, edition: Edition) {
+  claim @begun == (old @begun).filter(mark => not is_mark_of(mark, year, edition))
 
-  @begun.retain(mark => not mark.is_for(year, pair))
+  @begun.retain(mark => not mark.is_for(year, edition))
 }
 
-pub fn House.mark_lost(edit self, pair: Pair) {
-  claim every other: Pair {
-    @made.has(other) == ((old @made).has(other) and other != pair)
+pub fn House.mark_lost(edit self, edition: Edition) {
+  claim every other: Edition {
+    @made.has(other) == ((old @made).has(other) and other != edition)
   }
 
-  @made.retain(other => other != pair)
+  @made.retain(other => other != edition)
 }
 
 // A scribe who was removed gets their marks back, however the name is typed this time.

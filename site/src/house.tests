@@ -7,7 +7,7 @@ fn small_house() -> House {
   House {
     seasons: spring,
     rules: [in_holy_week, in_bright_week].map(pair => Rule { pair, ruling: :combine(3) }),
-    made: [in_holy_week],
+    made: [Edition(in_holy_week)],
     scribes: ["Loukas"],
   }
 }
@@ -27,7 +27,7 @@ test "a season that's removed takes its rules with it, and leaves its booklets" 
   var house = small_house()
   house.remove_season(2)
   expect house.rules.map(rule => rule.pair) == [in_bright_week]
-  expect house.made == [in_holy_week] and house.name_of(2) == "Holy Week"
+  expect house.made == [Edition(in_holy_week)] and house.name_of(2) == "Holy Week"
 }
 
 test "a season that's drawn again gets its booklets back, even if it's misspelled at first" {
@@ -35,9 +35,9 @@ test "a season that's drawn again gets its booklets back, even if it's misspelle
   house.remove_season(1)
   again = Season { ..spring[0], id: house.unused_id() }
   house.save_season(Season { ..again, name: "Siant" })
-  expect house.made == [in_holy_week]
+  expect house.made == [Edition(in_holy_week)]
   house.save_season(again)
-  expect house.made == [Pair { fixed: 4, movable: 2 }] and house.retired.is_empty()
+  expect house.made == [Edition(Pair { fixed: 4, movable: 2 })] and house.retired.is_empty()
 }
 
 test "a rule replaces only the one for the same years" {
@@ -94,7 +94,7 @@ test "a saved house reads back, unless its ids are muddled" {
   for muddled in [
     House { ..house, retired: spring },
     House { ..house, seasons: spring[..2] },
-    House { ..house, made: [Pair { fixed: 2, movable: 1 }] },
+    House { ..house, made: [Edition(Pair { fixed: 2, movable: 1 })] },
     House { ..house, made: house.made + house.made },
     House { ..house, rules: house.rules + house.rules },
     House { ..house, rules: [on_days(weekend), on_days(on_weekdays([0, 1]))] },
@@ -116,7 +116,7 @@ test "a change that would leave the records unreadable is refused" {
   }
 
   for pair in [Pair { fixed: 1, movable: 9 }, Pair { fixed: 3, movable: 1 }] {
-    expect house.mark_made(pair) fails NoSuchSeason {}
+    expect house.mark_made(Edition(pair)) fails NoSuchSeason {}
     expect house.mark_begun(marked(pair)) fails NotNeeded {}
     expect house.revise_rule(none, Rule { pair, ruling: :usual_books }) fails NoSuchSeason {}
   }
@@ -127,13 +127,17 @@ test "a change that would leave the records unreadable is refused" {
 type FewIds = Int where 1 <= it <= 5
 type Name = Int where 0 <= it <= 3
 
+type FewDays = Int where 0 <= it <= 3
+
+const few_days: List<ChosenDays> = [:any_day, weekend, on_weekdays([0, 1]), from_pascha(-4, 0)]
+
 type Change =
   | draw(Name, Cycle)
   | save(FewIds, Name, Cycle)
   | remove(FewIds)
-  | write_rule(FewIds, FewIds)
-  | make(FewIds, FewIds)
-  | begin(FewIds, FewIds)
+  | write_rule(FewIds, FewIds, FewDays)
+  | make(FewIds, FewIds, FewDays)
+  | begin(FewIds, FewIds, FewDays)
 
 fn named(id: SeasonId, name: Name, cycle: Cycle) -> Season {
   anchor: seasons.Anchor = if cycle == :fixed { :date(4, 28) } else { :pascha(0) }
@@ -145,15 +149,19 @@ fn apply(edit house: House, change: Change) {
     :draw(name, cycle) => house.save_season(named(house.unused_id(), name, cycle))
     :save(id, name, cycle) => house.save_season(named(id, name, cycle))
     :remove(id) => house.remove_season(id)
-    :write_rule(fixed, movable) =>
-      house.revise_rule(none, Rule { pair: Pair { fixed, movable }, ruling: :combine(1) })
-    :make(fixed, movable) => house.mark_made(Pair { fixed, movable })
-    :begin(fixed, movable) => house.mark_begun(marked(Pair { fixed, movable }))
+    :write_rule(fixed, movable, i) => house.revise_rule(none, Rule {
+      pair: Pair { fixed, movable },
+      days: few_days[i],
+      ruling: :combine(1),
+    })
+    :make(fixed, movable, i) => house.mark_made(Edition { fixed, movable, days: few_days[i] })
+    :begin(fixed, movable, i) =>
+      house.mark_begun(Mark { ..marked(Pair { fixed, movable }), days: few_days[i] })
   }
 }
 
-fn titles(house: House) -> List<(Text, Text)> {
-  house.made.map(pair => (house.name_of(pair.fixed), house.name_of(pair.movable)))
+fn titles(house: House) -> List<(Text, Text, ChosenDays)> {
+  house.made.map(made => (house.name_of(made.fixed), house.name_of(made.movable), made.days))
 }
 
 test "after any changes the records read back, and no title has left the shelf" (
@@ -174,10 +182,10 @@ test "a movable season gets its booklets back too, but a namesake in the other c
   var house = small_house()
   house.remove_season(2)
   house.save_season(Season { id: 4, name: "Holy Week", anchor: :date(4, 1) })
-  expect house.made == [in_holy_week]
+  expect house.made == [Edition(in_holy_week)]
   house.remove_season(4)
   house.save_season(Season { ..spring[1], id: 5, name: "HOLY WEEK" })
-  expect house.made == [Pair { fixed: 1, movable: 5 }]
+  expect house.made == [Edition(Pair { fixed: 1, movable: 5 })]
 }
 
 // Each row has the ways in which a scribe might type one name.
@@ -199,7 +207,7 @@ test "a removed season's booklets go to any spelling of its name, and to no othe
   house.save_season(Season { ..spring[0], name: each(one) })
   house.remove_season(1)
   house.save_season(Season { ..spring[0], id: 4, name: each(other) })
-  expect house.made == [Pair { fixed: if one == other { 4 } else { 1 }, movable: 2 }]
+  expect house.made == [Edition(Pair { fixed: if one == other { 4 } else { 1 }, movable: 2 })]
 }
 
 test "a new season can be added whatever ids the records have" (ids: Set<Int>) {
@@ -218,13 +226,36 @@ test "a mark is for one year, and making the booklet removes every year's" {
   again = marked(in_bright_week, scribe: "Markos")
   house.mark_begun(again)
   expect house.begun == [again, marked(in_bright_week, 2028)]
-  house.mark_not_begun(2028, in_bright_week)
+  house.mark_not_begun(2028, Edition(in_bright_week))
   expect house.begun == [again]
 
   house.mark_begun(marked(in_bright_week, 2028))
-  house.mark_made(in_bright_week)
-  house.mark_lost(in_bright_week)
+  house.mark_made(Edition(in_bright_week))
+  house.mark_lost(Edition(in_bright_week))
   expect house.begun.is_empty()
+}
+
+test "each of a pair's booklets has its own marks and its own place on the shelf" {
+  var house = small_house()
+  (plain, special) = (marked(in_bright_week), Mark { ..marked(in_bright_week), days: weekend })
+  for mark in [plain, special] { house.mark_begun(mark) }
+  expect house.begun == [special, plain]
+  house.mark_made(special.edition())
+  expect house.begun == [plain]
+  house.mark_made(plain.edition())
+  house.mark_lost(special.edition())
+  expect house.made == [Edition(in_holy_week), plain.edition()]
+}
+
+test "booklets and marks keep their days when their season comes back" {
+  var house = small_house()
+  house.mark_made(Edition(in_holy_week, days: weekend))
+  house.mark_begun(Mark { ..marked(in_holy_week), days: from_pascha(-4, -4) })
+  house.remove_season(1)
+  house.save_season(Season { ..spring[0], id: 4 })
+  pair = Pair { fixed: 4, movable: 2 }
+  expect house.made == [Edition(pair), Edition(pair, days: weekend)]
+  expect house.begun == [Mark { ..marked(pair), days: from_pascha(-4, -4) }]
 }
 
 test "a season or a scribe that comes back gets its marks back" {
@@ -247,7 +278,7 @@ test "a season that takes a removed one's name keeps its own marks, unless those
   expect house.begun == [marked(Pair { fixed: 4, movable: 3 })]
 }
 
-test "records from before there were marks open with nothing begun" {
+test "older records open with all for any day, and with nothing begun if they had no marks" {
   saved = """
     \{"calendar": "revised", "paschalion": \{"entries": []}, "seasons": [
     \{"id": 1, "name": "Saint", "anchor": \{"date": [4, 28]}, "length": 2, "is_rest": false},
@@ -258,6 +289,11 @@ test "records from before there were marks open with nothing begun" {
     "made": [\{"fixed": 1, "movable": 2}], "scribes": ["Loukas"], "rehearsal_days": 7}
     """
   expect from_json(saved) == small_house()
+
+  // Nor did the first marks have days.
+  mark = `{"year": 2027, "pair": {"fixed": 1, "movable": 3}, "scribe": "Loukas", "first": 20878}`
+  expect from_json(saved.replace(`"made"`, "\"begun\": [{mark}], \"made\""))
+    == House { ..small_house(), begun: [marked(in_bright_week)] }
 }
 
 test "a saved mark is refused if no plan of its year could have shown its day" {

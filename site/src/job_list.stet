@@ -4,13 +4,13 @@ import widgets/toasts
 import ./begun { Mark }
 import ./books/shelf
 import ./copying { Job, Stint }
+import ./editions { Edition }
 import ./marks { PairName }
 import ./outlook
 import ./phrases
 import ./planner
 import ./progress { tone }
 import ./row_button { RowButton }
-import ./rules { Pair }
 import ./words { day_count }
 
 pub view JobList() {
@@ -27,7 +27,7 @@ pub view JobList() {
       <p class="empty">"No combination in {planner.year} lacks a booklet."</p>
     }
     <ol class="entries">
-      for job in @jobs key "{job.booklet.pair.fixed} {job.booklet.pair.movable}" {
+      for job in @jobs key row_key(job.booklet.edition) {
         <JobEntry job={job}/>
       }
     </ol>
@@ -42,20 +42,25 @@ pub view JobList() {
   </section>
 }
 
+fn row_key(edition: Edition) -> Text {
+  "{edition.fixed} {edition.movable} {words.chosen_days(edition.days)}"
+}
+
 view JobEntry(job: Job) {
   live booklet = job.booklet
+  live edition = @booklet.edition
   live standing =
     progress.progress(job, planner.shown.meetings, planner.shown.workdays, planner.today)
-  live title = phrases.title(planner.records, @booklet.pair)
+  live title = phrases.booklet_title(planner.records, @edition)
 
   <li
-    class.lit={marks.lit == @booklet.pair}
-    on.pointerenter={marks.light(@booklet.pair)}
+    class.lit={marks.lit == @edition.pair()}
+    on.pointerenter={marks.light(@edition.pair())}
     on.pointerleave={marks.light(none)}
   >
     <span class="quill"><Icon name={icons.feather}/></span>
     <div>
-      <h3><PairName pair={@booklet.pair}/></h3>
+      <h3><PairName pair={@edition.pair()}/><i>{phrases.days_suffix(@edition.days)}</i></h3>
       <p class="due">
         <strong>"Ready by {planner.dates.with_weekday(@booklet.due)}"</strong>
         ", to be sung on {planner.dates.date(@booklet.first_sung)}."
@@ -77,34 +82,33 @@ view JobEntry(job: Job) {
       }
     </div>
     <div class="actions" tabindex="-1">
-      <RowButton label="Mark as made" subject={@title} on.press={shelf.mark_made(@booklet.pair)}/>
+      <RowButton label="Mark as made" subject={@title} on.press={shelf.mark_made(@edition)}/>
       if job.start != :begun and job.stint is some(stint) {
-        <RowButton
-          label="Mark as begun"
-          subject={@title}
-          on.press={mark_begun(@booklet.pair, stint)}
-        />
+        <RowButton label="Mark as begun" subject={@title} on.press={mark_begun(@edition, stint)}/>
       }
       if job.start != :unmarked {
-        <RowButton
-          label="Mark as not begun"
-          subject={@title}
-          on.press={mark_not_begun(@booklet.pair)}
-        />
+        <RowButton label="Mark as not begun" subject={@title} on.press={mark_not_begun(@edition)}/>
       }
     </div>
   </li>
 }
 
-fn mark_begun(pair: Pair, stint: Stint) {
+fn mark_begun(edition: Edition, stint: Stint) {
   scribe = planner.records.scribes[stint.scribe]
-  mark = Mark { year: planner.year, pair, scribe, first: stint.span.first }
+  mark = Mark {
+    year: planner.year,
+    pair: edition.pair(),
+    days: edition.days,
+    scribe,
+    first: stint.span.first,
+  }
+
   planner.change(house => house.mark_begun(mark)) catch _ {
     toasts.show("That booklet is no longer to be copied.", kind: :error)
   }
 }
 
-fn mark_not_begun(pair: Pair) {
+fn mark_not_begun(edition: Edition) {
   year = planner.year
-  planner.change(house => house.mark_not_begun(year, pair))
+  planner.change(house => house.mark_not_begun(year, edition))
 }

@@ -1,5 +1,7 @@
 // The meetings of a year, and what comes of each.
-import ./days { Span }
+import ./chosen_days { particularity }
+import ./days { Day, Span }
+import ./editions { Edition }
 import ./placing { Observance, Overlap, Transfer, overlaps }
 import ./rules { Pair, Rule, have_own_scopes, rule_for }
 import ./seasons { Alignment, Length, SeasonId }
@@ -14,10 +16,30 @@ pub type Outcome =
   | usual_books
   | transferred(season: SeasonId, to: Span)
 
-pub data Meeting { pair: Pair, shared: Span, rule: Rule?, outcome: Outcome }
+// `served_by` is the booklet on the shelf from which a combined meeting is sung, if there is one.
+pub data Meeting {
+  pair: Pair,
+  shared: Span,
+  rule: Rule?,
+  outcome: Outcome,
+  served_by: Edition? = none,
+}
+
+// Returns the booklet that has to be copied for this meeting, if one does.
+pub fn Meeting.lacking(self) -> Edition? {
+  claim every edition: Edition { (result == edition) == terms.lacks(self, edition) }
+
+  if @outcome is not :combined(_) or @served_by is not none { return none }
+  Edition(@pair, days: (try @rule).days)
+}
 
 // Lists the meetings that transfers have parted, with those that still stand, in order of date.
-pub fn meetings(observances: [Observance], rules: [Rule], alignment: Alignment) -> List<Meeting> {
+pub fn meetings(
+  observances: [Observance],
+  rules: [Rule],
+  made: [Edition],
+  alignment: Alignment,
+) -> List<Meeting> {
   proved require have_own_scopes(rules) and terms.no_transfer_is_due(observances, rules, alignment)
   proved require every placed in observances {
     every transfer in placed.transfers {
@@ -35,10 +57,13 @@ pub fn meetings(observances: [Observance], rules: [Rule], alignment: Alignment) 
     terms.gives_true_reason(meeting, observances, rules, alignment)
   }
 
+  claim every meeting in result { terms.names_what_serves(meeting, made, alignment.pascha) }
+
   parted = observances.flat_map(
     moved => moved.transfers.map(transfer => parted_by(transfer, moved.season.id))
   )
-  standing = overlaps(observances).map(overlap => judge(overlap, observances, rules, alignment))
+  standing =
+    overlaps(observances).map(overlap => judge(overlap, observances, rules, made, alignment))
   (parted + standing).sorted_by(meeting => meeting.shared.first)
 }
 
@@ -56,6 +81,7 @@ fn judge(
   overlap: Overlap,
   observances: [Observance],
   rules: [Rule],
+  made: [Edition],
   alignment: Alignment,
 ) -> Meeting {
   rule = rule_for(rules, overlap.pair, overlap.shared.first, alignment)
@@ -72,5 +98,25 @@ fn judge(
     }
   }
 
-  Meeting { pair: overlap.pair, shared: overlap.shared, rule, outcome }
+  served_by = if rule is some(asking) and outcome is :combined(_) {
+    serving(made, asking, overlap.shared.first, alignment.pascha)
+  } else {
+    none
+  }
+
+  Meeting { pair: overlap.pair, shared: overlap.shared, rule, outcome, served_by }
+}
+
+// Of the booklets that serve, this is the most particular, and among those the rule's own.
+fn serving(made: [Edition], rule: Rule, day: Day, pascha: Day) -> Edition? {
+  claim (result is none) == made.all(edition => not terms.serves(edition, rule, day, pascha))
+  claim if result is some(found) { made.has(found) and terms.serves(found, rule, day, pascha) }
+
+  made
+    .filter(
+      edition => edition.pair() == rule.pair
+        and edition.days.covers(day, pascha)
+        and particularity(edition.days) >= particularity(rule.days)
+    )
+    .min_by(edition => (-particularity(edition.days), edition.days != rule.days))
 }

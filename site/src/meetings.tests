@@ -1,8 +1,11 @@
-import ./fixtures { in_2027, in_bright_week, in_holy_week, on_weekdays, spring, year_2027 }
+import ./chosen_days { ChosenDays }
+import ./fixtures {
+  from_pascha, in_2027, in_bright_week, in_holy_week, on_weekdays, spring, year_2027,
+}
 
 fn outcomes(house_rules: [Rule]) -> List<(Pair, Outcome)> {
   placed = placing.place(spring, house_rules, year_2027)
-  meetings(placed, house_rules, year_2027).map(meeting => (meeting.pair, meeting.outcome))
+  meetings(placed, house_rules, [], year_2027).map(meeting => (meeting.pair, meeting.outcome))
 }
 
 test "a meeting is undecided until a rule covers it" {
@@ -43,4 +46,27 @@ test "a meeting goes by the first day that its seasons share, and so does one af
   moved = (in_holy_week, Outcome.transferred(1, Span.between(in_2027(4, 29), in_2027(4, 30))))
   expect outcomes([on_wednesday]) == [moved, (in_holy_week, :undecided(:no_rule))]
   expect outcomes([on_wednesday, on_thursday]) == [moved, (in_holy_week, :usual_books)]
+}
+
+test "a booklet serves if it covers the day, and is at least as particular as the rule" {
+  // They meet on the Wednesday, 4 days before Pascha.
+  (wednesday, midweek, holy_week) = (on_weekdays([3]), on_weekdays([2, 3, 4]), from_pascha(-6, -1))
+  cases: List<(ChosenDays, List<ChosenDays>, ChosenDays?)> = [
+    (:any_day, [:any_day], :any_day),
+    (:any_day, [on_weekdays([4]), from_pascha(-3, -3)], none),
+    (:any_day, [:any_day, wednesday], wednesday),
+    (wednesday, [:any_day], none),
+    (wednesday, [midweek], midweek),
+    (wednesday, [midweek, wednesday], wednesday),
+    (wednesday, [wednesday, holy_week], holy_week),
+    (from_pascha(-4, -4), [:any_day, wednesday], none),
+    (from_pascha(-4, -4), [holy_week], holy_week),
+  ]
+  placed = placing.place(spring, [], year_2027)
+  for (days, shelf, expected) in cases {
+    rule = Rule { pair: in_holy_week, days, ruling: :combine(4) }
+    made = shelf.map(chosen => Edition(in_holy_week, days: chosen))
+      + [Edition(in_bright_week, days: days)]
+    expect meetings(placed, [rule], made, year_2027)[0].served_by?.days == expected
+  }
 }

@@ -6,6 +6,7 @@ import ./calendar { Calendar }
 import ./chosen_days { ChosenDays }
 import ./copying { Job, Stint }
 import ./days { Day, Span }
+import ./editions { Edition }
 import ./house { House }
 import ./meetings { Meeting, Outcome }
 import ./rules { Pair, Rule }
@@ -102,7 +103,20 @@ fn meeting_on(day: Day, pair: Pair, house: House, year: Int) -> Meeting {
     else => :undecided(:no_rule)
   }
 
-  Meeting { pair, shared: Span { first: day, last: day }, rule, outcome }
+  var served_by: Edition? = none
+  if rule is some(asking) and asking.ruling is :combine(_) {
+    for made in house.made {
+      if (made.fixed, made.movable) != (pair.fixed, pair.movable) { continue }
+      if not includes(made.days, day, pascha) or kind(made.days) < kind(asking.days) { continue }
+
+      best = served_by.map(earlier => kind(earlier.days)) else 0
+      if kind(made.days) > best or (kind(made.days) == best and made.days == asking.days) {
+        served_by = made
+      }
+    }
+  }
+
+  Meeting { pair, shared: Span { first: day, last: day }, rule, outcome, served_by }
 }
 
 pub fn diary(house: House, year: Int) -> Diary {
@@ -197,16 +211,21 @@ pub fn jobs(house: House, year: Int, meetings: [Meeting], open: [Day]) -> List<J
   for meeting in meetings {
     :combined(copying_days) = meeting.outcome else continue
     (pair, first_sung) = (meeting.pair, meeting.shared.first)
-    if house.made.has(pair) or listed.any(job => job.booklet.pair == pair) { continue }
+    days = meeting.rule?.days else panic("only a rule combines")
+    edition = Edition { fixed: pair.fixed, movable: pair.movable, days }
+    if meeting.served_by is not none or listed.any(job => job.booklet.edition == edition) {
+      continue
+    }
 
     due = first_sung - house.rehearsal_days
-    listed.push(Job { booklet: Booklet { pair, copying_days, first_sung, due }, stint: none })
+    listed.push(Job { booklet: Booklet { edition, copying_days, first_sung, due }, stint: none })
   }
 
   // Each desk has the days that its scribe has given away.
   var desks = house.scribes.map(_ => Set<Day>())
   for mark in house.begun.filter(mark => mark.year == year).sorted_by(mark => mark.first) {
-    i = listed.find_where(job => job.booklet.pair == mark.pair) else continue
+    marked = Edition { fixed: mark.pair.fixed, movable: mark.pair.movable, days: mark.days }
+    i = listed.find_where(job => job.booklet.edition == marked) else continue
     listed[i].stint = carry_on(edit desks, mark, house, listed[i].booklet, open)
     listed[i].start = if listed[i].stint is none { :displaced } else { :begun }
   }

@@ -16,7 +16,12 @@ pub fn next_meetings(house: House, today: Day) -> Map<Pair, Year> {
   for number in this_year..this_year + years_searched {
     year = Year.of(number) else continue
     alignment = house.alignment(year)
-    for meeting in meetings(place(house.seasons, house.rules, alignment), house.rules, alignment) {
+    for meeting in meetings(
+      place(house.seasons, house.rules, alignment),
+      house.rules,
+      house.made,
+      alignment,
+    ) {
       if meeting.shared.last >= today and not next.has(meeting.pair) { next[meeting.pair] = year }
     }
   }

@@ -1,4 +1,6 @@
 // How a house's rules and meetings are put into words.
+import ./chosen_days { ChosenDays }
+import ./editions { Edition }
 import ./house { House }
 import ./meetings { Meeting }
 import ./paschalion { reckoned }
@@ -7,6 +9,19 @@ import ./words { Dates, day_count }
 
 pub fn title(house: House, pair: Pair) -> Text {
   "{house.name_of(pair.fixed)} with {house.name_of(pair.movable)}"
+}
+
+// What follows the seasons in the name of a rule or a booklet.
+pub fn days_suffix(chosen: ChosenDays) -> Text {
+  match chosen {
+    :any_day => ""
+    :weekdays(_) => ", on {words.chosen_days(chosen)}"
+    :from_pascha(_) => ", {words.chosen_days(chosen)}"
+  }
+}
+
+pub fn booklet_title(house: House, edition: Edition) -> Text {
+  title(house, edition.pair()) + days_suffix(edition.days)
 }
 
 // Names a rule by its days and years, which tell it from its pair's others.
@@ -38,7 +53,7 @@ pub fn outcome(house: House, meeting: Meeting, dates: Dates) -> Text {
     :undecided(:no_rule) => "No rule covers this meeting."
     :undecided(:still_meet) => "They still meet after the transfer that their rule calls for."
     :undecided(:over_new_year) => "Its rule would transfer it over New Year."
-    :combined(_) if house.made.has(meeting.pair) => "Combined. The booklet is on the shelf."
+    :combined(_) if meeting.served_by is not none => "Combined. The booklet is on the shelf."
     :combined(_) => "Combined. There is no booklet yet."
     :usual_books => "Both are sung from the usual books."
     :transferred(season, to) => "{house.name_of(season)} is transferred to {dates.span(to)}."

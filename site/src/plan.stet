@@ -79,18 +79,27 @@ pub fn plan_year(house: House, year: Year) -> Plan {
   }
 
   // A booklet that has been made is never scheduled again.
-  claim every job in result.jobs { not house.made.has(job.booklet.pair) }
+  claim every job in result.jobs { not house.made.has(job.booklet.edition) }
+
+  // A meeting's booklet is said to be on the shelf just if one there serves it.
+  claim every meeting in result.meetings {
+    terms.names_what_serves(meeting, house.made, result.pascha)
+  }
 
   // The choir never comes to a combined service whose booklet nobody was told to copy.
   claim every meeting in result.meetings {
     if meeting.outcome is :combined(_) {
-      house.made.has(meeting.pair) or result.jobs.any(job => job.booklet.pair == meeting.pair)
+      meeting.served_by is not none
+        or result.jobs.any(job => terms.lacks(meeting, job.booklet.edition))
     }
   }
 
   claim every rule in house.rules {
-    if terms.is_to_be_combined(rule, result.observances, house.rules, aligned) {
-      house.made.has(rule.pair) or result.jobs.any(job => job.booklet.pair == rule.pair)
+    every day: Day {
+      if terms.is_to_be_combined(rule, day, result.observances, house.rules, aligned) {
+        house.made.any(edition => terms.serves(edition, rule, day, result.pascha))
+          or result.jobs.any(job => terms.serves(job.booklet.edition, rule, day, result.pascha))
+      }
     }
   }
 
@@ -126,18 +135,18 @@ pub fn plan_year(house: House, year: Year) -> Plan {
   // No booklet is listed twice, and no scribe has two at once.
   claim every i, job in result.jobs {
     every j, other in result.jobs {
-      i == j or (job.booklet.pair != other.booklet.pair and not copying.clash(job, other))
+      i == j or (job.booklet.edition != other.booklet.edition and not copying.clash(job, other))
     }
   }
 
   alignment = house.alignment(year)
   observances = place(house.seasons, house.rules, alignment)
   proof first_transfer_has_cause(observances, house.rules, alignment)
-  found = meetings.meetings(observances, house.rules, alignment)
+  found = meetings.meetings(observances, house.rules, house.made, alignment)
   proof ruled_is_combined(found, observances, house.rules, alignment)
   proof uncovered_is_undecided(found, observances, house.rules, alignment)
 
-  wanted = booklets.wanted(found, house.made, house.rehearsal_days)
+  wanted = booklets.wanted(found, house.rehearsal_days)
   workdays = workdays_for(house, year, observances)
   listed = begun.list_jobs(wanted, house.begun, year, house.scribes, workdays)
   Plan {

@@ -125,6 +125,14 @@ fn awkward_cases(plan: Plan) -> List<(Text, Bool)> {
           and plan.meetings.any(again => again.pair == met.pair and again.rule != met.rule)
       ),
     ),
+    (
+      "a booklet serves a rule with other days",
+      plan.meetings.any(met => met.served_by is some(made) and met.rule?.days != made.days),
+    ),
+    (
+      "a begun job has days",
+      plan.jobs.any(job => job.start == :begun and job.booklet.edition.days != :any_day),
+    ),
     ("a job has no room", plan.jobs.any(job => job.stint is none)),
     ("a job is begun", plan.jobs.any(job => job.start == :begun)),
     ("a begun job no longer fits", plan.jobs.any(job => job.start == :displaced)),
@@ -159,7 +167,7 @@ test "over a century, each booklet is copied once" {
   var house = sample_house(), copied = 0
   for year in 2027..2127 {
     for job in plan_year(house, year).jobs {
-      house.mark_made(job.booklet.pair)
+      house.mark_made(job.booklet.edition)
       copied += 1
     }
   }

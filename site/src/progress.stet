@@ -2,6 +2,7 @@
 import ./copying { Job, Workdays }
 import ./days { Day }
 import ./meetings { Meeting }
+import ./terms
 import ./words { day_count }
 
 pub type Progress =
@@ -13,14 +14,14 @@ pub type Progress =
 
 pub fn progress(job: Job, meetings: [Meeting], workdays: Workdays, today: Day) -> Progress {
   spec is_needed = any sung in meetings {
-    sung.pair == job.booklet.pair and sung.outcome is :combined(_) and today <= sung.shared.last
+    terms.lacks(sung, job.booklet.edition) and today <= sung.shared.last
   }
 
   // From the day that it's due, a booklet is called late until the last service that needs it.
   claim (result == :missed) == not is_needed
   claim (result is :late(_)) == (is_needed and today >= job.booklet.due)
 
-  services = meetings.filter(sung => sung.pair == job.booklet.pair and sung.outcome is :combined(_))
+  services = meetings.filter(sung => sung.lacking() == job.booklet.edition)
   if services.all(sung => sung.shared.last < today) { return :missed }
   if today >= job.booklet.due { return :late(today - job.booklet.due) }
 

@@ -1,10 +1,12 @@
 import ./booklets { Booklet }
-import ./fixtures { in_2027, in_holy_week }
+import ./editions { Edition }
+import ./fixtures { in_2027, in_holy_week, weekend }
+import ./rules { Rule }
 
 test "a job goes from ahead to missed as the days pass" {
   workdays = Workdays { earliest: in_2027(1, 1), latest: in_2027(12, 31), rests: [] }
   booklet = Booklet {
-    pair: in_holy_week,
+    edition: Edition(in_holy_week),
     copying_days: 7,
     first_sung: in_2027(3, 17),
     due: in_2027(3, 15),
@@ -13,7 +15,7 @@ test "a job goes from ahead to missed as the days pass" {
   sung = Meeting {
     pair: in_holy_week,
     shared: days.Span.of_day(booklet.first_sung),
-    rule: none,
+    rule: Rule { pair: in_holy_week, ruling: :combine(7) },
     outcome: :combined(7),
   }
 
@@ -31,4 +33,14 @@ test "a job goes from ahead to missed as the days pass" {
       "Its day has passed",
     ]
   expect progress(Job { booklet, stint: none }, [sung], workdays, in_2027(3, 5)) == :no_room
+
+  // A later meeting of the pair keeps it late only if it lacks this very booklet.
+  later = Meeting { ..sung, shared: days.Span.of_day(in_2027(3, 27)) }
+  others = [
+    later,
+    Meeting { ..later, served_by: Edition(in_holy_week, days: weekend) },
+    Meeting { ..later, rule: Rule { pair: in_holy_week, days: weekend, ruling: :combine(7) } },
+  ]
+  expect others.map(other => progress(job, [sung, other], workdays, in_2027(3, 18)))
+    == [:late(3), :missed, :missed]
 }

@@ -6,6 +6,7 @@ import ./calendar { Year }
 import ./chosen_days { ChosenDays }
 import ./copying { Job, Workdays, workdays_between }
 import ./days { Day, Span, is_sunday }
+import ./editions { Edition }
 import ./house { House }
 import ./meetings { Meeting }
 import ./placing { Observance, Transfer, place }
@@ -398,42 +399,73 @@ pub spec fn are_in_order(meetings: [Meeting]) -> Bool {
 
 // Booklets
 
-// The booklet is for a combined meeting, and is due in time for the first at which it's sung.
+spec fn is_for_pair(edition: Edition, pair: Pair) -> Bool {
+  edition.fixed == pair.fixed and edition.movable == pair.movable
+}
+
+// The booklet will do for a meeting that the rule combines on this day.
+pub spec fn serves(edition: Edition, rule: Rule, day: Int, pascha: Day) -> Bool {
+  is_for_pair(edition, rule.pair)
+    and is_among(day, edition.days, pascha)
+    and is_as_particular(edition.days, rule.days)
+}
+
+// A combined meeting names a booklet on the shelf that serves it, unless none does. No other
+// meeting names one.
+pub spec fn names_what_serves(meeting: Meeting, made: [Edition], pascha: Day) -> Bool {
+  if meeting.outcome is not :combined(_) { return meeting.served_by is none }
+  rule = meeting.rule else return false
+  day = meeting.shared.first
+  named = meeting.served_by else return made.all(edition => not serves(edition, rule, day, pascha))
+  made.has(named) and serves(named, rule, day, pascha)
+}
+
+// The meeting is combined, nothing serves it, and this is the booklet with its rule's days.
+pub spec fn lacks(meeting: Meeting, edition: Edition) -> Bool {
+  meeting.outcome is :combined(_)
+    and meeting.served_by is none
+    and is_for_pair(edition, meeting.pair)
+    and meeting.rule is some(rule)
+    and edition.days == rule.days
+}
+
+// Some meeting lacks the booklet, and it's due in time for the first that does.
 pub spec fn is_called_for(booklet: Booklet, meetings: [Meeting], rehearsal_days: Int) -> Bool {
   is_sung = any sung in meetings {
-    sung.pair == booklet.pair
+    lacks(sung, booklet.edition)
       and sung.outcome == :combined(booklet.copying_days)
       and sung.shared.first == booklet.first_sung
   }
 
   is_sung and booklet.due == booklet.first_sung - rehearsal_days and every sung in meetings {
-    if sung.pair == booklet.pair and sung.outcome is :combined(_) {
-      booklet.first_sung <= sung.shared.first
-    }
+    if lacks(sung, booklet.edition) { booklet.first_sung <= sung.shared.first }
   }
 }
 
+// The rule's two seasons meet on this day, and it says to combine them.
 pub spec fn is_to_be_combined(
   rule: Rule,
+  day: Day,
   observances: [Observance],
   rules: [Rule],
   alignment: Alignment,
 ) -> Bool {
-  rule.ruling is :combine(_) and any fixed in observances {
-    any movable in observances {
-      is_pair_of(rule.pair, fixed.season, movable.season)
-        and do_meet(fixed, movable)
-        and is_in_force(
-          rule,
-          rules,
-          first_shared(final_days(fixed), final_days(movable)),
-          alignment,
-        )
+  rule.ruling is :combine(_)
+    and is_in_force(rule, rules, day, alignment)
+    and any fixed in observances {
+      any movable in observances {
+        is_pair_of(rule.pair, fixed.season, movable.season)
+          and do_meet(fixed, movable)
+          and day == first_shared(final_days(fixed), final_days(movable))
+      }
     }
-  }
 }
 
 // Begun booklets
+
+pub spec fn is_mark_of(mark: Mark, year: Year, edition: Edition) -> Bool {
+  mark.year == year and is_for_pair(edition, mark.pair) and mark.days == edition.days
+}
 
 // The job has its mark's scribe and first day, or else says that it no longer fits, with good
 // cause.
@@ -445,9 +477,9 @@ pub spec fn goes_by_its_mark(
   scribes: [Text],
   workdays: Workdays,
 ) -> Bool {
-  is_marked = marks.any(mark => mark.year == year and mark.pair == job.booklet.pair)
+  is_marked = marks.any(mark => is_mark_of(mark, year, job.booklet.edition))
   is_marked == (job.start != :unmarked) and every mark in marks {
-    if mark.year == year and mark.pair == job.booklet.pair {
+    if is_mark_of(mark, year, job.booklet.edition) {
       if job.start == :begun {
         job.stint is some(stint)
           and scribes.get(stint.scribe) == mark.scribe

@@ -2,11 +2,11 @@
 import fields
 import extra/data_table { column }
 import widgets/toasts
+import ../editions { Edition }
 import ../outlook
 import ../phrases
 import ../planner
 import ../row_button { RowButton }
-import ../rules { Pair }
 import ./pairs { PairPicker, YearLink }
 
 pub data BookletRow { index: Int, title: Text, next: Int? }
@@ -15,8 +15,12 @@ pub BookletRow is fields.Fields
 pub view Shelf() {
   live next = outlook.next_meetings(planner.records, planner.today)
   live rows = List.filled_by(planner.records.made.size, index => {
-    pair = planner.records.made[index]
-    BookletRow { index, title: phrases.title(planner.records, pair), next: @next.get(pair) }
+    edition = planner.records.made[index]
+    BookletRow {
+      index,
+      title: phrases.booklet_title(planner.records, edition),
+      next: @next.get(edition.pair()),
+    }
   })
 
   live columns = [
@@ -35,7 +39,7 @@ pub view Shelf() {
   <section>
     <header>
       <h2>"Booklets already made"</h2>
-      <PairPicker button="Put on the shelf" on.pick={mark_made(value)}/>
+      <PairPicker button="Put on the shelf" on.pick={mark_made(Edition(value))}/>
     </header>
     <data_table.Table
       class="ledger"
@@ -61,16 +65,16 @@ pub view Shelf() {
   </section>
 }
 
-pub fn mark_made(pair: Pair) {
-  planner.change(house => house.mark_made(pair)) catch _ {
+pub fn mark_made(edition: Edition) {
+  planner.change(house => house.mark_made(edition)) catch _ {
     toasts.show("One of these seasons is no longer in the records.", kind: :error)
     return
   }
 
-  toasts.show("{phrases.title(planner.records, pair)} is on the shelf.", kind: :success)
+  toasts.show("{phrases.booklet_title(planner.records, edition)} is on the shelf.", kind: :success)
 }
 
-fn take_off(pair: Pair) {
-  planner.change(house => house.mark_lost(pair))
-  toasts.show("{phrases.title(planner.records, pair)} is off the shelf.")
+fn take_off(edition: Edition) {
+  planner.change(house => house.mark_lost(edition))
+  toasts.show("{phrases.booklet_title(planner.records, edition)} is off the shelf.")
 }

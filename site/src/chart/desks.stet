@@ -27,10 +27,11 @@ fn work_of(scribe: Size) -> List<Work> {
   planner.shown.jobs.filter_map(job => {
     stint = try job.stint
     if stint.scribe != scribe { return none }
+    edition = job.booklet.edition
     Work {
       booklet: job.booklet,
       span: stint.span,
-      label: planner.records.name_of(job.booklet.pair.fixed),
+      label: planner.records.name_of(edition.fixed) + phrases.days_suffix(edition.days),
     }
   })
 }
@@ -53,8 +54,9 @@ view Desk(scribe: Size, name: Str, zoom: Zoom) {
 
 view WorkBar(work: Work, lane: Size) {
   live origin = planner.shown.span.first
-  live pair = work.booklet.pair
-  live description = "Copy {phrases.title(planner.records, @pair)}, {planner.dates.span(work.span)}"
+  live pair = work.booklet.edition.pair()
+  live title = phrases.booklet_title(planner.records, work.booklet.edition)
+  live description = "Copy {@title}, {planner.dates.span(work.span)}"
 
   <Stretch class="thread arriving" span={work.thread()} origin={@origin} lane={lane}/>
   <Stretch

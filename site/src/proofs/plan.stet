@@ -37,8 +37,14 @@ proof fn ruled_is_combined(
   require have_own_scopes(rules) and terms.lists_each_meeting(found, observances)
   require every meeting in found { terms.follows_its_rule(meeting, rules, alignment) }
   claim every rule in rules {
-    if terms.is_to_be_combined(rule, observances, rules, alignment) {
-      found.any(meeting => meeting.pair == rule.pair and meeting.outcome is :combined(_))
+    every day: Day {
+      if terms.is_to_be_combined(rule, day, observances, rules, alignment) {
+        found.any(
+          meeting => meeting.rule == rule
+            and meeting.shared.first == day
+            and meeting.outcome is :combined(_)
+        )
+      }
     }
   }
 }
