@@ -1,6 +1,7 @@
 // Looks ahead, past the year that's shown.
 import ./calendar { Year }
 import ./days { Day }
+import ./editions { Edition }
 import ./house { House }
 import ./meetings { meetings }
 import ./placing { place }
@@ -9,10 +10,13 @@ import ./rules { Pair }
 
 pub const years_searched = 100
 
-// Finds the next year in which each combination comes round.
-pub fn next_meetings(house: House, today: Day) -> Map<Pair, Year> {
+// Finds the next year in which each of these combinations comes round on one of its days.
+pub fn next_meetings(house: House, today: Day, asked: [Edition]) -> Map<Edition, Year> {
+  var by_pair = Map<Pair, List<Edition>>()
+  for edition in asked { by_pair.get_or_insert(edition.pair(), []).push(edition) }
+
   this_year = house.calendar.date_of(today).year
-  var next = Map<Pair, Year>()
+  var next = Map<Edition, Year>()
   for number in this_year..this_year + years_searched {
     year = Year.of(number) else continue
     alignment = house.alignment(year)
@@ -22,7 +26,14 @@ pub fn next_meetings(house: House, today: Day) -> Map<Pair, Year> {
       house.made,
       alignment,
     ) {
-      if meeting.shared.last >= today and not next.has(meeting.pair) { next[meeting.pair] = year }
+      if meeting.shared.last < today { continue }
+
+      editions = by_pair.get(meeting.pair) else continue
+      for edition in editions {
+        if edition.days.covers(meeting.shared.first, alignment.pascha) and not next.has(edition) {
+          next[edition] = year
+        }
+      }
     }
   }
 

@@ -7,8 +7,8 @@ import ./paschalion { reckoned }
 import ./rules { Pair, Rule }
 import ./words { Dates, day_count }
 
-pub fn title(house: House, pair: Pair) -> Text {
-  "{house.name_of(pair.fixed)} with {house.name_of(pair.movable)}"
+pub fn title(house: House, pair: Pair, days: ChosenDays = :any_day) -> Text {
+  "{house.name_of(pair.fixed)} with {house.name_of(pair.movable)}{days_suffix(days)}"
 }
 
 // What follows the seasons in the name of a rule or a booklet.
@@ -21,7 +21,7 @@ pub fn days_suffix(chosen: ChosenDays) -> Text {
 }
 
 pub fn booklet_title(house: House, edition: Edition) -> Text {
-  title(house, edition.pair()) + days_suffix(edition.days)
+  title(house, edition.pair(), days: edition.days)
 }
 
 // Names a rule by its days and years, which tell it from its pair's others.

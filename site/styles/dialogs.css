@@ -9,6 +9,8 @@ dialog.editor {
 
 .fields { display: grid; grid-template-columns: repeat(2, minmax(0, 1fr)); gap: 0.75rem }
 
+.weekdays { display: grid; grid-template-columns: repeat(auto-fill, minmax(6.75rem, 1fr)); gap: 0.4rem 0.25rem }
+
 .preview {
   padding: 0.6rem 0.8rem;
   border-radius: var(--radius);

@@ -1,19 +1,7 @@
-import test_tabs { BrowserTab, css, open_tab }
+import test_tabs { css, open_tab }
+import ../visits { cells_after, pick }
 
 with test_tabs
-
-// Returns the cells that follow the one with this text.
-fn cells_after(tab: BrowserTab, first: Str, count: Size) -> List<Text> {
-  cells = tab.texts(css("tbody :is(td, th)"))
-  at = cells.find(first) else return []
-  cells[at + 1..at + 1 + count]
-}
-
-fn pick(tab: BrowserTab, fixed: Str, movable: Str, button: Str) {
-  tab.type("A fixed season", fixed)
-  tab.type("A movable season", movable)
-  tab.click(button)
-}
 
 test "the seasons are listed, and one can be added without the pointer" {
   tab = open_tab("/")

@@ -2,6 +2,7 @@
 import fields
 import extra/data_table { column }
 import ../editing
+import ../editions { edition_of }
 import ../outlook
 import ../phrases
 import ../planner
@@ -13,15 +14,16 @@ pub data RuleRow { index: Int, meeting: Text, ruling: Text, years: Text, next: I
 pub RuleRow is fields.Fields
 
 pub view RuleBook() {
-  live next = outlook.next_meetings(planner.records, planner.today)
+  live next =
+    outlook.next_meetings(planner.records, planner.today, planner.records.rules.map(edition_of))
   live rows = List.filled_by(planner.records.rules.size, index => {
     rule = planner.records.rules[index]
     RuleRow {
       index,
-      meeting: phrases.title(planner.records, rule.pair),
+      meeting: phrases.title(planner.records, rule.pair, days: rule.days),
       ruling: phrases.ruling(planner.records, rule),
       years: rule.only_in.map(year => "{year} only") else "Every year",
-      next: @next.get(rule.pair),
+      next: @next.get(edition_of(rule)),
     }
   })
 
@@ -67,7 +69,9 @@ pub view RuleBook() {
 }
 
 fn write_rule(pair: Pair) {
-  standing = planner.records.rules.first_where(rule => rule.pair == pair and rule.only_in is none)
+  standing = planner.records.rules.first_where(
+    rule => rule.pair == pair and rule.days == :any_day and rule.only_in is none
+  )
   editing.open(:rule(pair, standing))
 }
 

@@ -13,13 +13,13 @@ pub data BookletRow { index: Int, title: Text, next: Int? }
 pub BookletRow is fields.Fields
 
 pub view Shelf() {
-  live next = outlook.next_meetings(planner.records, planner.today)
+  live next = outlook.next_meetings(planner.records, planner.today, planner.records.made)
   live rows = List.filled_by(planner.records.made.size, index => {
     edition = planner.records.made[index]
     BookletRow {
       index,
       title: phrases.booklet_title(planner.records, edition),
-      next: @next.get(edition.pair()),
+      next: @next.get(edition),
     }
   })
 

@@ -43,10 +43,14 @@ pub fn OffsetEntry.offset(self) -> Offset {
 
 pub const offset_limits: Text = "The movable cycle runs from {seasons.max_days_before} days before Pascha to {seasons.max_days_after} days after it."
 
-pub view OffsetFields(edit entry: OffsetEntry) {
-  <label>"Days from Pascha"<input inputmode="numeric" required value={edit @entry.days}/></label>
+pub view OffsetFields(
+  edit entry: OffsetEntry,
+  label: Str = "Days from Pascha",
+  side_label: Str = "Counted",
+) {
+  <label>{label}<input inputmode="numeric" required value={edit @entry.days}/></label>
   <label>
-    "Counted"
+    {side_label}
     <select value={edit @entry.side}>
       for side in Side.all { <option value={side.name}>"{side.name} Pascha"</option> }
     </select>

@@ -8,11 +8,13 @@ import ../plan { plan_year }
 import ../planner
 import ../rules { Pair, Rule }
 import ../words { Dates }
+import ./days_fields { DaysEntry, DaysFields }
 import ./parts { Buttons, FormDialog }
 import ./ruling_fields { RulingEntry, RulingFields }
 
 pub view RuleDialog(pair: Pair, original: Rule?) {
   var entry = original.map(rule => RulingEntry(rule.ruling)) else RulingEntry {}
+  var days_entry = DaysEntry(original?.days else :any_day)
   var is_for_one_year = original?.only_in is not none
   var problem: Text? = none
 
@@ -20,7 +22,12 @@ pub view RuleDialog(pair: Pair, original: Rule?) {
   live rule: Rule? = entered() catch _ { none }
 
   fn entered() -> Rule {
-    Rule { pair, ruling: @entry.ruling(), only_in: if @is_for_one_year { @year } else { none } }
+    Rule {
+      pair,
+      days: @days_entry.days(),
+      ruling: @entry.ruling(),
+      only_in: if @is_for_one_year { @year } else { none },
+    }
   }
 
   fn save() {
@@ -44,9 +51,10 @@ pub view RuleDialog(pair: Pair, original: Rule?) {
   }
 
   <FormDialog
-    title={phrases.title(planner.records, pair)}
+    title={phrases.title(planner.records, pair, days: original?.days else :any_day)}
     on.save={save() catch found { @problem = found.message }}
   >
+    <DaysFields entry={edit @days_entry}/>
     <RulingFields pair={pair} entry={edit @entry}/>
     <label><input type="checkbox" checked={edit @is_for_one_year}/>"In {@year} only"</label>
     if @rule is some(rule) {
