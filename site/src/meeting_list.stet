@@ -27,6 +27,10 @@ pub view MeetingList() {
 
 view MeetingEntry(number: Int, meeting: Meeting) {
   live is_undecided = meeting.outcome is :undecided(_)
+  live title = phrases.title(planner.records, meeting.pair, days: meeting.rule?.days else :any_day)
+
+  // Two meetings of one pair may go by the same rule, or by none.
+  live is_repeated = planner.shown.meetings.count(other => other.pair == meeting.pair) > 1
 
   <li
     id="meeting-{number}"
@@ -41,10 +45,13 @@ view MeetingEntry(number: Int, meeting: Meeting) {
       <h3><PairName pair={meeting.pair}/></h3>
       <p class="when">{planner.dates.span(meeting.shared)}</p>
       <p class="outcome">{phrases.outcome(planner.records, meeting, planner.dates)}</p>
+      if phrases.grounds(meeting) is some(grounds) { <p class="grounds">{grounds}</p> }
     </div>
     <RowButton
       label={if @is_undecided { "Decide" } else { "Change rule" }}
-      subject={phrases.title(planner.records, meeting.pair)}
+      subject={
+        if @is_repeated { "{@title} ({planner.dates.span(meeting.shared)})" } else { @title }
+      }
       is_primary={@is_undecided}
       on.press={editing.open(:rule(meeting.pair, meeting.rule))}
     />

@@ -1,5 +1,8 @@
 import test_tabs { BrowserTab, css, open_tab }
-import ./visits { add_fixed_season, add_movable_season, go_to_year }
+import ./visits {
+  add_fixed_season, add_movable_season, choose_weekdays, combine, go_to_year, jobs_of, meetings_of,
+  save_rule, transfer_to, write_rule,
+}
 
 with test_tabs
 
@@ -25,6 +28,9 @@ test "the meetings of 2027 are listed in order, each with what comes of it" {
     "Combined. The booklet is on the shelf.",
     "No rule covers this meeting.",
   ]
+  expect tab.texts(css(".meetings .grounds"))
+    == List<Text>.filled(4, "Its rule is for any day.")
+      + ["Its rule is for any day. The booklet for any day serves it."]
   expect tab.is_visible("1 for you to decide")
 }
 
@@ -129,4 +135,65 @@ test "a decision for the year comes before a standing rule for shorter seasons" 
 
   transfer_george(tab, 3, true)
   expect tab.is_visible("St George, Wednesday 28 April, transferred from Friday 23 April")
+}
+
+test "the Forty Martyrs go from a weekday to the next Saturday, and meet Lent again by that day" {
+  set_time_limit(120s)
+  title = "Forty Martyrs with Great Lent"
+  tab = open_tab("/")
+  go_to_year(tab, 2028)
+  tab.click("Change rule: {title}")
+  choose_weekdays(tab, ["Monday", "Tuesday", "Wednesday", "Thursday", "Friday"])
+  transfer_to(tab, "next", "Saturday")
+  tab.click("Save")
+  by_weekday = "Its rule is for Monday to Friday."
+  expect meetings_of(tab, title) == [
+    ["Thursday 9 March", "Forty Martyrs is transferred to Saturday 11 March.", by_weekday],
+    [
+      "Saturday 11 March",
+      "Combined. The booklet is on the shelf.",
+      "Its rule is for any day. The booklet for any day serves it.",
+    ],
+  ]
+
+  tab.click("Change rule: {title} (Saturday 11 March)")
+  choose_weekdays(tab, ["Saturday"])
+  combine(tab, 8)
+  tab.click("Save")
+  expect jobs_of(tab, title) == [("{title}, on Saturday", "24 February – 3 March")]
+
+  tab.click("Change rule: {title}, on Monday to Friday (Thursday 9 March)")
+  tab.type("Weekday", "Thursday")
+  tab.click("Save")
+  expect tab.is_visible("Forty Martyrs, Thursday 16 March, transferred from Thursday 9 March")
+  expect jobs_of(tab, title).is_empty()
+  expect meetings_of(tab, title)[1] == [
+    "Thursday 16 March",
+    "They still meet after the transfer that their rule calls for.",
+    by_weekday,
+  ]
+}
+
+test "Hypapante's meeting goes by the first of its days, and not by those that follow" {
+  set_time_limit(120s)
+  title = "Hypapante with Publican’s Week"
+  tab = open_tab("/")
+  go_to_year(tab, 2028)
+  write_rule(tab, "Hypapante", "Publican’s Week")
+  choose_weekdays(tab, ["Monday"])
+  combine(tab, 5)
+  save_rule(tab)
+  expect meetings_of(tab, title)
+    == [["6–9 February", "Combined. There is no booklet yet.", "Its rule is for any day."]]
+  expect jobs_of(tab, title) == [(title, "19–29 January")]
+
+  tab.click("Change rule: {title}")
+  choose_weekdays(tab, ["Sunday"])
+  transfer_to(tab, "previous", "Saturday")
+  tab.click("Save")
+  expect tab.is_visible("Hypapante, 29 January – 5 February, transferred from 2–9 February")
+  expect jobs_of(tab, title).is_empty()
+  go_to_year(tab, 2029)
+  expect meetings_of(tab, title).map(lines => lines[0]) == ["2–3 February"]
+  expect tab.is_visible("Hypapante, 2–9 February")
 }

@@ -60,6 +60,13 @@ pub fn outcome(house: House, meeting: Meeting, dates: Dates) -> Text {
   }
 }
 
+// Says which of the pair's rules a meeting goes by, and which of its booklets serves it.
+pub fn grounds(meeting: Meeting) -> Text? {
+  rule = "Its rule is for {scope(try meeting.rule)}."
+  booklet = meeting.served_by else return rule
+  "{rule} The booklet for {words.chosen_days(booklet.days)} serves it."
+}
+
 pub fn pascha_source(house: House, dates: Dates) -> Text {
   match house.paschalion.entered(dates.year) {
     none => "Reckoned by the page"

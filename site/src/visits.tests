@@ -37,6 +37,52 @@ pub fn pick(tab: BrowserTab, fixed: Str, movable: Str, button: Str) {
   tab.click(button)
 }
 
+// Returns the lines under the title of each of this pair's meetings.
+pub fn meetings_of(tab: BrowserTab, title: Str) -> List<List<Text>> {
+  var found = List<List<Text>>()
+  for i, listed in tab.texts(css(".meetings h3")) {
+    if listed == title {
+      found.push(tab.texts(css(".meetings li:nth-child({i + 1}) p")))
+    }
+  }
+
+  found
+}
+
+// Returns the title of each of this feast's jobs, and its days of copying without their scribe.
+pub fn jobs_of(tab: BrowserTab, feast: Str) -> List<(Text, Text)> {
+  var found = List<(Text, Text)>()
+  for i, title in tab.texts(css(".jobs h3")) {
+    if not title.starts_with(feast) { continue }
+
+    when = tab.texts(css(".jobs li:nth-child({i + 1}) .when"))[0]
+    found.push((title, when.cut_text(", ").1?.cut_text(" (").0 else when))
+  }
+
+  found
+}
+
+// This opens the dialog from House rules, and `save_rule` goes back to the year's work.
+pub fn write_rule(tab: BrowserTab, fixed: Str, movable: Str) {
+  tab.click("House rules")
+  pick(tab, fixed, movable, "Write a rule")
+}
+
+pub fn save_rule(tab: BrowserTab) {
+  for button in ["Save", "The year’s work"] { tab.click(button) }
+}
+
+pub fn combine(tab: BrowserTab, copying_days: Int) {
+  tab.click("Combine them, with a booklet")
+  tab.type("Days of copying", "{copying_days}")
+}
+
+pub fn transfer_to(tab: BrowserTab, side: Str, weekday: Str) {
+  tab.click("Transfer one of them")
+  tab.type("To", "the {side} chosen weekday")
+  tab.type("Weekday", weekday)
+}
+
 pub const days_field = "For a meeting that begins on"
 
 // This clicks each one's box, so it clears any that's already ticked.

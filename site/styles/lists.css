@@ -47,7 +47,7 @@ section > header {
   li.lit, li:focus { outline: 2px solid var(--gold); outline-offset: -1px }
   h3 { font-size: 1.12rem; font-weight: 600; line-height: 24px }
   h3 i { font-weight: 400 }
-  .when { color: var(--faded-ink) }
+  .when, .grounds { color: var(--faded-ink) }
 }
 
 .medal {

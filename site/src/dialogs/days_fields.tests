@@ -1,6 +1,6 @@
 import test_tabs { BrowserTab, css, open_tab }
 import ../visits {
-  cells_after, choose_days_before_pascha, choose_weekdays, days_field, go_to_year, pick,
+  cells_after, choose_days_before_pascha, choose_weekdays, days_field, go_to_year, write_rule,
 }
 import ./parts
 
@@ -8,15 +8,12 @@ with test_tabs
 
 const annunciation = "Annunciation with Great Lent"
 
-fn write_rule(tab: BrowserTab) { pick(tab, "Annunciation", "Great Lent", "Write a rule") }
-
 fn with_weekend_and_clean_week() -> BrowserTab {
   tab = open_tab("/")
-  tab.click("House rules")
-  write_rule(tab)
+  write_rule(tab, "Annunciation", "Great Lent")
   choose_weekdays(tab, ["Saturday", "Sunday"])
   tab.click("Save")
-  write_rule(tab)
+  write_rule(tab, "Annunciation", "Great Lent")
   choose_days_before_pascha(tab, 48, 44)
   tab.click("Save")
   tab
@@ -33,7 +30,7 @@ test "a rule that shares a day with one of its kind is refused, but is taken for
   set_time_limit(120s)
   tab = with_weekend_and_clean_week()
   go_to_year(tab, 2029)
-  write_rule(tab)
+  write_rule(tab, "Annunciation", "Great Lent")
   choose_weekdays(tab, ["Sunday", "Monday"])
   expect_refused(
     tab,
@@ -41,7 +38,7 @@ test "a rule that shares a day with one of its kind is refused, but is taken for
   )
   for button in ["In 2029 only", "Save"] { tab.click(button) }
 
-  write_rule(tab)
+  write_rule(tab, "Annunciation", "Great Lent")
   choose_days_before_pascha(tab, 44, 40)
   expect_refused(
     tab,
