@@ -89,6 +89,15 @@ section > header {
 .leaf form > button { align-self: end }
 .pair-picker i { align-self: center }
 
+/* The Shelf's picker also asks for days, whose fields get a line of their own. */
+section > .pair-picker {
+  margin-bottom: 0.75rem;
+
+  > label { flex: 0 1 auto; display: flex; flex-wrap: wrap; align-items: center; gap: 0.25rem 0.5rem }
+  > .weekdays { flex: 0 0 100% }
+  > .fields { flex: 0 0 100%; grid-template-columns: repeat(auto-fill, minmax(9.5rem, 1fr)) }
+}
+
 .leaf, .ledger {
   padding: 0.85rem;
   border: 1px solid var(--ruling);

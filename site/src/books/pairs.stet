@@ -4,7 +4,7 @@ import ../planner
 import ../rules { Pair }
 import ../seasons { Cycle, SeasonId }
 
-pub view PairPicker(button: Str, on.pick: Pair) {
+pub view PairPicker(button: Str, on.pick: Pair, children: view() = view() {}) {
   var fixed: SeasonId? = none
   var movable: SeasonId? = none
 
@@ -17,6 +17,7 @@ pub view PairPicker(button: Str, on.pick: Pair) {
     <SeasonSelect cycle={:fixed} chosen={edit @fixed}/>
     <i>"with"</i>
     <SeasonSelect cycle={:movable} chosen={edit @movable}/>
+    children()
     <button>{button}</button>
   </form>
 }

@@ -2,11 +2,13 @@
 import fields
 import extra/data_table { column }
 import widgets/toasts
+import ../dialogs/days_fields { DaysEntry, DaysFields }
 import ../editions { Edition }
 import ../outlook
 import ../phrases
 import ../planner
 import ../row_button { RowButton }
+import ../rules { Pair }
 import ./pairs { PairPicker, YearLink }
 
 pub data BookletRow { index: Int, title: Text, next: Int? }
@@ -37,10 +39,8 @@ pub view Shelf() {
   )
 
   <section>
-    <header>
-      <h2>"Booklets already made"</h2>
-      <PairPicker button="Put on the shelf" on.pick={mark_made(Edition(value))}/>
-    </header>
+    <header><h2>"Booklets already made"</h2></header>
+    <BookletPicker/>
     <data_table.Table
       class="ledger"
       table={@table}
@@ -63,6 +63,23 @@ pub view Shelf() {
       "A booklet on the shelf is never scheduled. Take one off only if it was marked by mistake, or is lost."
     </p>
   </section>
+}
+
+view BookletPicker() {
+  var entry = DaysEntry {}
+
+  fn put_on_shelf(pair: Pair) {
+    days = @entry.days() catch found {
+      toasts.show(found.message, kind: :error)
+      return
+    }
+
+    mark_made(Edition(pair, days: days))
+  }
+
+  <PairPicker button="Put on the shelf" on.pick={put_on_shelf(value)}>
+    <DaysFields entry={edit @entry}/>
+  </PairPicker>
 }
 
 pub fn mark_made(edition: Edition) {
