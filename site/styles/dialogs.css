@@ -15,6 +15,9 @@ dialog.editor {
   padding: 0.6rem 0.8rem;
   border-radius: var(--radius);
   background: color-mix(in srgb, var(--gold) 16%, transparent);
+
+  p + p { margin-top: 0.3rem }
+  .urgent { color: var(--cinnabar); font-weight: 600 }
 }
 
 /* On the right, a toast would cover the buttons of the list that raised it. */

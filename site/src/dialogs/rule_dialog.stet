@@ -1,13 +1,11 @@
 // The dialog in which the scribe decides a meeting, or changes a rule.
 import widgets/toasts
-import ../calendar { Year }
 import ../editing { Problem }
-import ../house { House, NoSuchSeason, SharesDay }
+import ../house { NoSuchSeason, SharesDay }
 import ../phrases
-import ../plan { plan_year }
 import ../planner
+import ../preview { preview }
 import ../rules { Pair, Rule }
-import ../words { Dates }
 import ./days_fields { DaysEntry, DaysFields }
 import ./parts { Buttons, FormDialog }
 import ./ruling_fields { RulingEntry, RulingFields }
@@ -57,12 +55,10 @@ pub view RuleDialog(pair: Pair, original: Rule?) {
     <DaysFields entry={edit @days_entry}/>
     <RulingFields pair={pair} entry={edit @entry}/>
     <label><input type="checkbox" checked={edit @is_for_one_year}/>"In {@year} only"</label>
-    if @rule is some(rule) {
+    if @rule is some(rule) and preview(planner.records, original, rule, @year) is some(shown) {
       <div class="preview" role="status">
-        <p>{preview(planner.records, original, rule, @year)}</p>
-        if planner.records.rules.any(other => other.has_scope_of(rule) and other != original) {
-          <p>"This replaces another rule of the house for these two seasons."</p>
-        }
+        for i, line in shown.lines key i { <p>{line}</p> }
+        for i, warning in shown.warnings key i { <p class="urgent">{warning}</p> }
       </div>
     }
     <Buttons
@@ -71,13 +67,4 @@ pub view RuleDialog(pair: Pair, original: Rule?) {
       on.remove={remove() catch found { @problem = found.message }}
     />
   </FormDialog>
-}
-
-// Says what would come of the meeting if the rule were saved.
-fn preview(take trial: House, original: Rule?, rule: Rule, year: Year) -> Text {
-  trial.revise_rule(original, rule) catch _ { return "" }
-  dates = Dates { calendar: trial.calendar, year }
-  found = plan_year(trial, year).meetings.filter(meeting => meeting.pair == rule.pair)
-  if found.is_empty() { return "They don’t meet in {year}." }
-  "In {year}: {found.map(meeting => phrases.outcome(trial, meeting, dates)).join(" ")}"
 }

@@ -1,5 +1,5 @@
 import test_tabs { css, open_tab, role }
-import ../visits { go_to_year }
+import ../visits { choose_weekdays, combine, go_to_year, jobs_of, meetings_of, transfer_to }
 
 with test_tabs
 
@@ -22,7 +22,10 @@ test "a movable season is transferred for one year, and no other" {
   tab.type("Transfer", "Pentecost")
   tab.type("Days after", "3")
   tab.click("In 2027 only")
-  expect tab.texts(css(".preview p")) == ["In 2027: Pentecost is transferred to 27 June – 3 July."]
+  expect tab.texts(css(".preview p")) == [
+    "In 2027: Pentecost is transferred to 27 June – 3 July.",
+    "Its transfer causes a meeting: Sts Peter & Paul with Pentecost, 29–30 June.",
+  ]
   tab.click("Save")
   expect tab.is_visible("Pentecost, 27 June – 3 July, transferred from 20–26 June")
 
@@ -134,4 +137,61 @@ test "a feast can be transferred to the next or the previous weekday" {
   for button in ["Save", "House rules"] { tab.click(button) }
   expect tab.is_visible("Birth of the Forerunner, {kept}, transferred from Thursday 24 June")
   expect tab.is_visible("Transfer Birth of the Forerunner to the {side} Monday")
+}
+
+test "the preview says when a rule doesn't decide the meeting, and names one that it causes" {
+  set_time_limit(120s)
+  tab = open_tab("/")
+  tab.click("Decide: {forerunner}")
+  choose_weekdays(tab, ["Sunday"])
+  combine(tab, 12)
+  expect tab.texts(css(".preview p")) == [
+    "This rule doesn’t decide 2027’s meeting, on Thursday 24 June (53 days after Pascha).",
+    "In 2027: No rule covers this meeting.",
+  ]
+  tab.click("Save")
+  expect meetings_of(tab, forerunner) == [["Thursday 24 June", "No rule covers this meeting."]]
+  go_to_year(tab, 2040)
+  expect jobs_of(tab, forerunner) == [("{forerunner}, on Sunday", "4–16 June")]
+
+  go_to_year(tab, 2027)
+  tab.click("Decide: {forerunner}")
+  choose_weekdays(tab, ["Thursday"])
+  transfer_to(tab, "next", "Sunday")
+  expect tab.texts(css(".preview p")) == [
+    "In 2027: Birth of the Forerunner is transferred to Sunday 27 June.",
+    "Its transfer causes a meeting: Birth of the Forerunner with All Saints, Sunday 27 June.",
+  ]
+  tab.click("Save")
+  expect tab.texts(css(".meetings .undecided h3")) == ["Birth of the Forerunner with All Saints"]
+}
+
+test "the preview warns of a begun booklet that a rule sets aside, whose mark then waits" {
+  set_time_limit(120s)
+  plain = "Annunciation with Great Lent"
+  thursday = "{plain}, on Thursday"
+  tab = open_tab("/")
+  for button in ["Mark as begun: {plain}", "Change rule: {plain}"] { tab.click(button) }
+  expect tab.count(css(".preview .urgent")) == 0
+  choose_weekdays(tab, ["Thursday"])
+  combine(tab, 20)
+  expect tab.texts(css(".preview .urgent"))
+    == ["“{plain}” is begun, but would no longer be needed in 2027."]
+  tab.click("Save")
+  expect jobs_of(tab, plain) == [(thursday, "23 February – 17 March")]
+    and tab.count(css(".begun")) == 0
+
+  for button in [
+    "Mark as made: {thursday}",
+    "Shelf",
+    "Take off: {thursday}",
+    "The year’s work",
+    "Change rule: {thursday}",
+    "Remove",
+  ] {
+    tab.click(button)
+  }
+
+  expect tab.texts(css(".jobs li:nth-child(2) :is(h3, .when, .begun)"))
+    == [plain, "Fr Loukas, 18 February – 17 March (24 days of copying)", "Begun"]
 }

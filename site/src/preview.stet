@@ -1,0 +1,84 @@
+// Says what would come of a year if a rule were saved.
+import ./calendar { Year }
+import ./days { Day }
+import ./house { House }
+import ./meetings { Meeting }
+import ./phrases
+import ./placing { Observance }
+import ./plan { Plan, plan_year }
+import ./rules { Rule }
+import ./words { Dates }
+
+pub data Preview { lines: List<Text>, warnings: List<Text> }
+
+// Returns none if the rule would be refused.
+pub fn preview(house: House, original: Rule?, rule: Rule, year: Year) -> Preview? {
+  var trial = copy house
+  trial.revise_rule(original, rule) catch _ { return none }
+
+  plan = plan_year(trial, year)
+  dates = Dates { calendar: house.calendar, year }
+  var lines = own_meetings(trial, plan, rule, dates)
+  for meeting in caused_by(rule, trial, plan) {
+    lines.push(
+      "Its transfer causes a meeting: {phrases.title(house, meeting.pair)}, {dates.span(meeting.shared)}."
+    )
+  }
+
+  if house.rules.any(other => other.has_scope_of(rule) and other != original) {
+    lines.push("This replaces another rule of the house for these two seasons.")
+  }
+
+  dropped = plan_year(house, year).jobs.filter(
+    job => job.start != :unmarked
+      and plan.jobs.all(kept => kept.booklet.edition != job.booklet.edition)
+  )
+  warnings = dropped.map(
+    job => "“{phrases.booklet_title(house, job.booklet.edition)}” is begun, but would no longer be needed in {year}."
+  )
+  Preview { lines, warnings }
+}
+
+fn own_meetings(trial: House, plan: Plan, rule: Rule, dates: Dates) -> List<Text> {
+  found = plan.meetings.filter(meeting => meeting.pair == rule.pair)
+  if found.is_empty() { return ["They don’t meet in {plan.year}."] }
+
+  outcomes =
+    "In {plan.year}: {found.map(meeting => phrases.outcome(trial, meeting, dates)).join(" ")}"
+  if found.any(meeting => meeting.rule == rule) { return [outcomes] }
+
+  found.map(meeting => {
+    day = meeting.shared.first
+    "This rule doesn’t decide {plan.year}’s meeting, on {dates.with_weekday(day)} ({words.from_pascha(day - plan.pascha)})."
+  }) + [outcomes]
+}
+
+// These are on the days that the rule moves a season onto, or wouldn't begin on their day if it
+// moved none. The first kind counts even where another rule would have made the same transfer.
+fn caused_by(rule: Rule, take trial: House, plan: Plan) -> List<Meeting> {
+  if not plan.meetings.any(met => is_parted_by(rule, met)) { return [] }
+
+  trial.revise_rule(none, Rule { ..rule, ruling: :usual_books }) catch _ {
+    panic("it replaces a rule that has its scope")
+  }
+
+  otherwise = plan_year(trial, plan.year).meetings
+  plan.meetings.filter(meeting => {
+    if is_parted_by(rule, meeting) { return false }
+
+    day = meeting.shared.first
+    plan.observances.any(
+      placed => meeting.pair.has(placed.season.id) and is_moved_onto(day, placed, rule)
+    ) or otherwise.all(other => other.pair != meeting.pair or other.shared.first != day)
+  })
+}
+
+fn is_parted_by(rule: Rule, meeting: Meeting) -> Bool {
+  meeting.rule == rule and meeting.outcome is :transferred(_, _)
+}
+
+fn is_moved_onto(day: Day, placed: Observance, rule: Rule) -> Bool {
+  at = placed.transfers.find_where(transfer => transfer.rule == rule) else return false
+  from = placed.transfers[..at].last()?.to else placed.proper
+  placed.transfers[at].to.has(day) and not from.has(day)
+}
