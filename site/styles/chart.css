@@ -47,6 +47,15 @@
 /* A name stays in sight for as long as what it names does. */
 .month b, .desk b, .season span { position: sticky; left: 0; display: block; width: fit-content }
 
+/* The lines of Pascha and Today pass behind the names. */
+.desk b, .season span, .stint span, .pascha span, .today span { z-index: 1 }
+
+.desk b, .season span, .stint span {
+  border-radius: 3px;
+  background: var(--leaf);
+  box-shadow: -2px 0 var(--leaf), 2px 0 var(--leaf);
+}
+
 /* The rulers */
 
 .ruler { position: relative; color: var(--faded-ink) }
