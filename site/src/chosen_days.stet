@@ -2,6 +2,7 @@
 import json { Json }
 import ./days { Day, weekday }
 import ./seasons { Offset }
+import ./terms { falls_on, is_as_particular }
 
 // Whether each weekday is chosen, from Sunday on.
 pub type Weekdays = [Bool; 7] where it.has(true) and it.has(false)
@@ -35,5 +36,30 @@ pub fn ChosenDays.ties_with(self, other: ChosenDays) -> Bool {
     (:from_pascha(ours), :from_pascha(theirs)) =>
       ours.first <= theirs.last and theirs.first <= ours.last
     else => false
+  }
+}
+
+// The claims about which rules are refused use `ties_with`, so this says what it means.
+pub proof fn ties_are_shared_days(one: ChosenDays, other: ChosenDays) {
+  spec is_one_kind = is_as_particular(one, other) and is_as_particular(other, one)
+
+  // Day 3 was a Sunday, so it can stand for Pascha.
+  spec is_shared = any day: Day { falls_on(day, one, 3) and falls_on(day, other, 3) }
+  claim one.ties_with(other) == (is_one_kind and is_shared)
+
+  match (one, other) {
+    (:any_day, :any_day) => { prove falls_on(0, one, 3) }
+    (:weekdays(ours), :weekdays(theirs)) => {
+      prove every i in 0..7 {
+        if ours[i] and theirs[i] {
+          falls_on(3 + i, one, 3) and falls_on(3 + i, other, 3) and is_shared
+        }
+      }
+    }
+    (:from_pascha(ours), :from_pascha(theirs)) => {
+      spec day = 3 + max(ours.first, theirs.first)
+      prove if one.ties_with(other) { falls_on(day, one, 3) and falls_on(day, other, 3) }
+    }
+    else => {}
   }
 }

@@ -362,7 +362,10 @@ pub fn House.remove_season(edit self, id: SeasonId) {
 // that it began as, unless that outlasts it. It's refused if it would tie with any that's left.
 pub fn House.revise_rule(edit self, original: Rule?, rule: Rule) {
   spec is_in_the_way = any other in old @rules {
-    not is_replaced(other, original, rule) and other.ties_with(rule)
+    not is_replaced(other, original, rule)
+      and other.pair == rule.pair
+      and other.only_in == rule.only_in
+      and rule.days.ties_with(other.days)
   }
 
   claim succeeds == (is_among(rule.pair, @seasons) and not is_in_the_way)
@@ -379,12 +382,11 @@ pub fn House.revise_rule(edit self, original: Rule?, rule: Rule) {
 
   if not is_among(rule.pair, @seasons) { fail NoSuchSeason {} }
 
-  var others = @rules.filter(other => not other.has_scope_of(rule))
-  if original is some(former) and not former.outlasts(rule) {
-    others.retain(other => not other.has_scope_of(former))
-  }
+  changed = if original is some(former) and not former.outlasts(rule) { former } else { rule }
+  others = @rules.filter(other => not other.has_scope_of(rule) and not other.has_scope_of(changed))
+  if others.first_where(other => rule.ties_with(other)) is some(other) { fail SharesDay { other } }
 
-  if others.first_where(other => other.ties_with(rule)) is some(other) { fail SharesDay { other } }
+  prove have_own_scopes(others)
   @rules = others + [rule]
 }
 

@@ -2,7 +2,7 @@
 import ./chosen_days { particularity }
 import ./days { Day, Span }
 import ./editions { Edition }
-import ./placing { Observance, Overlap, Transfer, overlaps }
+import ./placing { Observance, Overlap, Transfer, is_real, overlaps }
 import ./rules { Pair, Rule, have_own_scopes, rule_for }
 import ./seasons { Alignment, Length, SeasonId }
 import ./terms
@@ -84,6 +84,13 @@ fn judge(
   made: [Edition],
   alignment: Alignment,
 ) -> Meeting {
+  proved require is_real(overlap, observances)
+    and terms.no_transfer_is_due(observances, rules, alignment)
+  claim terms.is_meeting_of(result, observances[overlap.fixed], observances[overlap.movable])
+  claim terms.follows_its_rule(result, rules, alignment)
+  claim terms.gives_true_reason(result, observances, rules, alignment)
+  claim terms.names_what_serves(result, made, alignment.pascha)
+
   rule = rule_for(rules, overlap.pair, overlap.shared.first, alignment)
   outcome: Outcome = match rule?.ruling {
     none => :undecided(:no_rule)

@@ -40,7 +40,7 @@ fn overlap_at(observances: [Observance], fixed: Size, movable: Size) -> Overlap?
   Overlap { fixed, movable, pair: Pair { fixed: one.season.id, movable: other.season.id }, shared }
 }
 
-spec fn is_real(overlap: Overlap, observances: [Observance]) -> Bool {
+pub spec fn is_real(overlap: Overlap, observances: [Observance]) -> Bool {
   observances.get(overlap.fixed) is some(one)
     and observances.get(overlap.movable) is some(other)
     and is_pair_of(overlap.pair, one.season, other.season)

@@ -64,7 +64,7 @@ pub fn plan_year(house: House, year: Year) -> Plan {
   // No rule decides a meeting whose day it doesn't cover.
   claim every meeting in result.meetings {
     if meeting.rule is some(rule) {
-      terms.is_among(meeting.shared.first, rule.days, result.pascha)
+      terms.falls_on(meeting.shared.first, rule.days, result.pascha)
     } else {
       meeting.outcome is :undecided(_)
     }

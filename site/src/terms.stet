@@ -18,7 +18,7 @@ import ./seasons { Alignment, Season }
 // Day 3 was a Sunday.
 spec fn weekday_of(day: Int) -> Int { (day - 3).floor_mod(7) }
 
-pub spec fn is_among(day: Int, chosen: ChosenDays, pascha: Day) -> Bool {
+pub spec fn falls_on(day: Int, chosen: ChosenDays, pascha: Day) -> Bool {
   match chosen {
     :any_day => true
     :weekdays(is_chosen) => is_chosen[weekday_of(day)]
@@ -26,7 +26,7 @@ pub spec fn is_among(day: Int, chosen: ChosenDays, pascha: Day) -> Bool {
   }
 }
 
-spec fn is_as_particular(one: ChosenDays, other: ChosenDays) -> Bool {
+pub spec fn is_as_particular(one: ChosenDays, other: ChosenDays) -> Bool {
   other == :any_day or one is :from_pascha(_) or (one is :weekdays(_) and other is :weekdays(_))
 }
 
@@ -34,7 +34,7 @@ spec fn is_as_particular(one: ChosenDays, other: ChosenDays) -> Bool {
 
 pub spec fn covers(rule: Rule, day: Int, alignment: Alignment) -> Bool {
   (rule.only_in is none or rule.only_in == alignment.year)
-    and is_among(day, rule.days, alignment.pascha)
+    and falls_on(day, rule.days, alignment.pascha)
 }
 
 pub spec fn has_rule(rules: [Rule], pair: Pair, day: Int, alignment: Alignment) -> Bool {
@@ -406,7 +406,7 @@ spec fn is_for_pair(edition: Edition, pair: Pair) -> Bool {
 // The booklet will do for a meeting that the rule combines on this day.
 pub spec fn serves(edition: Edition, rule: Rule, day: Int, pascha: Day) -> Bool {
   is_for_pair(edition, rule.pair)
-    and is_among(day, edition.days, pascha)
+    and falls_on(day, edition.days, pascha)
     and is_as_particular(edition.days, rule.days)
 }
 
