@@ -48,7 +48,6 @@ pub proof fn ties_are_shared_days(one: ChosenDays, other: ChosenDays) {
   claim one.ties_with(other) == (is_one_kind and is_shared)
 
   match (one, other) {
-    (:any_day, :any_day) => { prove falls_on(0, one, 3) }
     (:weekdays(ours), :weekdays(theirs)) => {
       prove every i in 0..7 {
         if ours[i] and theirs[i] {

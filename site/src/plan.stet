@@ -4,6 +4,7 @@ import ./booklets
 import ./calendar { Year }
 import ./copying { Job, Workdays }
 import ./days { Day, Span }
+import ./editions { Edition }
 import ./house { House }
 import ./meetings { Meeting }
 import ./placing { Observance, place }
@@ -143,12 +144,13 @@ pub fn plan_year(house: House, year: Year) -> Plan {
   observances = place(house.seasons, house.rules, alignment)
   proof first_transfer_has_cause(observances, house.rules, alignment)
   found = meetings.meetings(observances, house.rules, house.made, alignment)
-  proof ruled_is_combined(found, observances, house.rules, alignment)
   proof uncovered_is_undecided(found, observances, house.rules, alignment)
 
   wanted = booklets.wanted(found, house.rehearsal_days)
   workdays = workdays_for(house, year, observances)
   listed = begun.list_jobs(wanted, house.begun, year, house.scribes, workdays)
+  jobs = copying.schedule(listed, house.scribes.size, workdays)
+  proof ruled_is_provided(found, observances, jobs, house.rules, house.made, alignment)
   Plan {
     year,
     span: house.calendar.year_span(year),
@@ -156,7 +158,7 @@ pub fn plan_year(house: House, year: Year) -> Plan {
     observances,
     meetings: found,
     workdays,
-    jobs: copying.schedule(listed, house.scribes.size, workdays),
+    jobs,
   }
 }
 

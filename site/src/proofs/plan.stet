@@ -48,3 +48,32 @@ proof fn ruled_is_combined(
     }
   }
 }
+
+proof fn ruled_is_provided(
+  found: [Meeting],
+  observances: [Observance],
+  jobs: [Job],
+  rules: [Rule],
+  made: [Edition],
+  alignment: Alignment,
+) {
+  require have_own_scopes(rules) and terms.lists_each_meeting(found, observances)
+  require every meeting in found { terms.follows_its_rule(meeting, rules, alignment) }
+  require every meeting in found { terms.names_what_serves(meeting, made, alignment.pascha) }
+  require every meeting in found {
+    if meeting.outcome is :combined(_) {
+      meeting.served_by is not none or jobs.any(job => terms.lacks(meeting, job.booklet.edition))
+    }
+  }
+
+  claim every rule in rules {
+    every day: Day {
+      if terms.is_to_be_combined(rule, day, observances, rules, alignment) {
+        made.any(edition => terms.serves(edition, rule, day, alignment.pascha))
+          or jobs.any(job => terms.serves(job.booklet.edition, rule, day, alignment.pascha))
+      }
+    }
+  }
+
+  ruled_is_combined(found, observances, rules, alignment)
+}
