@@ -26,7 +26,9 @@ pub fn preview(house: House, original: Rule?, rule: Rule, year: Year) -> Preview
   }
 
   if house.rules.any(other => other.has_scope_of(rule) and other != original) {
-    lines.push("This replaces another rule of the house for these two seasons.")
+    lines.push(
+      "This replaces another rule of these two seasons, the one for {phrases.scope(rule)}."
+    )
   }
 
   dropped = plan_year(house, year).jobs.filter(

@@ -79,3 +79,15 @@ test "the warning is of any pair's begun booklet, but only if that year's plan n
   expect preview(house, none, Rule { pair: in_bright_week, ruling: :combine(9) }, 2027)?.warnings
     == []
 }
+
+test "a rule that would be replaced is named by its days, and one that's refused has no preview" {
+  standing = Rule { pair: in_holy_week, days: weekend, ruling: :usual_books }
+  expect lines_for(Rule { ..standing, ruling: :combine(3) }, others: [standing]).last()
+    == "This replaces another rule of these two seasons, the one for Saturday or Sunday."
+  expect preview(
+    House(spring, rules: [standing]),
+    none,
+    Rule { ..standing, days: on_weekdays([0]) },
+    2027,
+  ) is none
+}
