@@ -1,5 +1,6 @@
 // The dialog in which the scribe enters a year's date of Pascha.
 import ../calendar { Year }
+import ../days { weekday }
 import ../editing { Problem }
 import ../paschalion
 import ../planner
@@ -39,7 +40,7 @@ fn enter(year: Year, entry: DateEntry) {
     fail Problem(match refusal {
       :out_of_season => "Pascha must fall within {dates.span(paschalion.limits(year))}."
       :not_a_sunday =>
-        "Pascha is a Sunday, but {dates.date(day)} {year} is a {words.weekday_name(day)}."
+        "Pascha is a Sunday, but {dates.date(day)} {year} is a {words.weekday_name(weekday(day))}."
     })
   }
 }
