@@ -55,9 +55,14 @@ pub type House {
     keeps_booklets(old @made, @made, old @retired, @seasons)
   }
 
-  claim every pub method except [mark_begun, mark_not_begun, mark_made, save_season, add_scribe] {
-    @begun == old @begun
-  }
+  claim every pub method except [
+    mark_begun,
+    mark_not_begun,
+    mark_made,
+    save_season,
+    add_scribe,
+    rename_scribe,
+  ] { @begun == old @begun }
 
   // A booklet is found by its seasons' names, so nothing else may rename or forget one.
   claim every pub method except [save_season, remove_season] {
@@ -463,6 +468,57 @@ pub fn House.add_scribe(edit self, name: Str) {
   @scribes.push(name)
   for edit mark in @begun {
     if is_same_name(mark.scribe, name) { mark.scribe = name }
+  }
+}
+
+// He keeps his marks, and gets those of any removed scribe of that name, as if he had been added.
+// He's chosen by his place in the list, since a copy that was edited by hand may repeat a name.
+pub fn House.rename_scribe(edit self, place: Size, name: Str) {
+  require place < @scribes.size
+  spec is_new = name != (old @scribes)[place]
+  spec is_name_taken = any i in 0..(old @scribes).size {
+    i != place and is_same_name((old @scribes)[i], name)
+  }
+
+  claim fails == (is_new and is_name_taken)
+  claim if fails or not is_new { identical(self, old self) }
+  claim identical(self, House { ..old self, scribes: @scribes, begun: @begun })
+  claim @scribes.size == (old @scribes).size and every i, was in old @scribes {
+    @scribes[i] == if succeeds and i == place { name } else { was }
+  }
+
+  claim @begun.size == (old @begun).size and every i, was in old @begun {
+    is_his = (old @scribes).find(was.scribe) == place or is_same_name(was.scribe, name)
+    @begun[i] == if succeeds and is_new and is_his { Mark { ..was, scribe: name } } else { was }
+  }
+
+  // Two scribes share a name only if both had those names already.
+  claim every i in 0..@scribes.size {
+    every j in 0..i {
+      if is_same_name(@scribes[i], @scribes[j]) {
+        @scribes[i] == (old @scribes)[i] and @scribes[j] == (old @scribes)[j]
+      }
+    }
+  }
+
+  // No scribe loses a booklet that he has begun. A plan finds him by the name in its mark.
+  claim every i, was in old @begun {
+    if (old @scribes).find(was.scribe) is some(his) { @scribes.find(@begun[i].scribe) == his }
+  }
+
+  former = copy @scribes[place]
+  if name == former { return }
+
+  for i, other in @scribes {
+    if i != place and is_same_name(other, name) { fail NameTaken {} }
+  }
+
+  has_the_marks = @scribes.find(former) == place
+  @scribes[place] = name
+  for edit mark in @begun {
+    if (has_the_marks and mark.scribe == former) or is_same_name(mark.scribe, name) {
+      mark.scribe = name
+    }
   }
 }
 

@@ -268,6 +268,53 @@ test "a season or a scribe that comes back gets its marks back" {
   expect house.begun == [marked(Pair { fixed: 4, movable: 3 }, scribe: "LOUKAS")]
 }
 
+// Each of those who have begun it has marked the Bright Week booklet in a year of his own.
+fn with_scribes(scribes: [Text], begun_by: [Text]) -> House {
+  var house = House { ..small_house(), scribes }
+  for i, scribe in begun_by {
+    year: Year = [2027, 2028][i]
+    house.mark_begun(marked(in_bright_week, year, scribe))
+  }
+
+  house
+}
+
+test "a scribe who's renamed keeps his place and his marks, and leaves none to his old name" {
+  var house = with_scribes(["Loukas", "Markos"], ["Loukas", "Markos"])
+  house.rename_scribe(0, "Iakovos")
+  house.add_scribe("Loukas")
+  expect house == with_scribes(["Iakovos", "Markos", "Loukas"], ["Iakovos", "Markos"])
+}
+
+test "a scribe can take another spelling of his own name, but none of another scribe's" {
+  var house = with_scribes(["Loukas", "Markos"], ["Loukas", "Loukas"])
+  before = copy house
+  expect house.rename_scribe(0, each("Markos", " MÁRKOS")) fails NameTaken {}
+  expect house == before
+  house.rename_scribe(0, "Loukás")
+  expect house == with_scribes(["Loukás", "Markos"], ["Loukás", "Loukás"])
+}
+
+test "a scribe who takes a removed one's name gets that one's marks, however it's typed" {
+  var house = with_scribes(["Lukas"], ["Loukas", "Markos"])
+  house.rename_scribe(0, "LOUKAS")
+  expect house == with_scribes(["LOUKAS"], ["LOUKAS", "Markos"])
+}
+
+test "records that repeat a name still open, and just one of the two is renamed" {
+  twins = with_scribes(["Loukas", "Loukas"], ["Loukas"])
+  expect from_json(json.encode(twins)) == twins
+  for (place, name, expected) in [
+    (0, "Markos", with_scribes(["Markos", "Loukas"], ["Markos"])),
+    (1, "Markos", with_scribes(["Loukas", "Markos"], ["Loukas"])),
+    (1, "Loukas", twins),
+  ] {
+    var house = copy twins
+    house.rename_scribe(place, name)
+    expect house == expected
+  }
+}
+
 test "a season that takes a removed one's name keeps its own marks, unless those booklets are made" {
   var house = small_house()
   house.save_season(Season { ..spring[0], id: 4, name: "Siant" })

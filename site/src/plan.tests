@@ -269,3 +269,12 @@ test "next year doesn't transfer a season of rest back into this one" {
   // It's due on 3 December, and the retreat of 2028 would have been from 26 November to 2 December.
   expect plan_year(house, 2027).jobs[0].stint?.span == Span.of_day(in_2027(12, 2))
 }
+
+test "giving a scribe a new name changes nothing in any year's plan" {
+  house = busy_house(each(0..30))
+  for place in 0..house.scribes.size {
+    var renamed = copy house
+    renamed.rename_scribe(place, "Fr Iakovos")
+    for year in [2027, 2028] { expect plan_year(renamed, year) == plan_year(house, year) }
+  }
+}
