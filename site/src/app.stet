@@ -8,6 +8,7 @@ import ./books/shelf
 import ./chart/chart { Chart }
 import ./dialogs/pascha_dialog { PaschaDialog }
 import ./dialogs/rule_dialog { RuleDialog }
+import ./dialogs/scribe_dialog { ScribeDialog }
 import ./dialogs/season_dialog { SeasonDialog }
 import ./editing
 import ./house { House }
@@ -61,5 +62,6 @@ view OpenDialog() {
     :new_season(season) => <SeasonDialog key={season.id} season={season} is_new={true}/>
     :season(season) => <SeasonDialog key={season.id} season={season} is_new={false}/>
     :pascha(year) => <PaschaDialog key={year} year={year}/>
+    :scribe(name, place) => <ScribeDialog key={place} name={name} place={place}/>
   }
 }

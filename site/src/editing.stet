@@ -11,6 +11,7 @@ pub type Editor =
   | new_season(Season)
   | season(Season)
   | pascha(Year)
+  | scribe(name: Text, place: Size)
 
 // What's wrong with a form, in words for the scribe.
 pub data Problem { message: Text }
@@ -34,6 +35,9 @@ fn subject_of(dialog: Editor, records: House) -> Subject {
       records.rules.filter(rule => rule.pair == pair),
     )
     :pascha(year) => :pascha(records.calendar, records.paschalion.entered(year))
+
+    // A scribe has no id, so his dialog has to look for him in the latest records itself.
+    :scribe(_, _) => :nothing_yet
   }
 }
 

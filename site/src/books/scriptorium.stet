@@ -2,6 +2,8 @@
 import unicode
 import ../booklets { RehearsalDays }
 import ../calendar { Calendar }
+import ../dialogs/scribe_dialog { name_taken }
+import ../editing
 import ../planner
 import ../row_button { RowButton }
 import ./records { Records }
@@ -36,6 +38,7 @@ view Scribes() {
         for i, name in planner.records.scribes key "{i} {name}" {
           <li>
             <div>{name}</div>
+            <RowButton label="Rename" subject={name} on.press={editing.open(:scribe(name, i))}/>
             <RowButton label="Remove" subject={name} on.press={remove_scribe(name)}/>
           </li>
         }
@@ -45,7 +48,7 @@ view Scribes() {
         <button disabled={unicode.trim(@typed).is_empty()}>"Add"</button>
       </form>
       if @is_taken {
-        <p class="alert danger" role="alert">"The house already has a scribe of that name."</p>
+        <p class="alert danger" role="alert">{name_taken}</p>
       }
     </div>
   </section>
