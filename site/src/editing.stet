@@ -24,6 +24,7 @@ type Subject =
   | season(Season?)
   | rules(fixed: Season?, movable: Season?, rules: List<Rule>)
   | pascha(calendar: Calendar, entered: Day?)
+  | scribe(namesakes_below: Int)
 
 fn subject_of(dialog: Editor, records: House) -> Subject {
   match dialog {
@@ -36,8 +37,11 @@ fn subject_of(dialog: Editor, records: House) -> Subject {
     )
     :pascha(year) => :pascha(records.calendar, records.paschalion.entered(year))
 
-    // A scribe has no id, so his dialog has to look for him in the latest records itself.
-    :scribe(_, _) => :nothing_yet
+    // A scribe has no id. If his name turns up further down the list, it may be a newcomer's.
+    :scribe(name, place) => {
+      below = records.scribes[min(place + 1, records.scribes.size)..]
+      :scribe(below.count(other => other == name))
+    }
   }
 }
 

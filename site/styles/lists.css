@@ -86,6 +86,8 @@ section > header {
 [role="tabpanel"] { min-height: 24rem }
 .pair-picker select { width: auto; max-width: 100% }
 [role="tablist"] { flex-wrap: wrap; gap: 0 clamp(0.6rem, 2.5vw, 1.25rem) }
+.scribes li { align-items: center }
+.scribes .row { flex: none; margin-left: auto }
 .leaf form > button { align-self: end }
 .pair-picker i { align-self: center }
 

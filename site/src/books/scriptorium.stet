@@ -35,11 +35,15 @@ view Scribes() {
         <p>"Nothing can be copied until you add a scribe."</p>
       }
       <ul class="list scribes" tabindex="-1">
-        for i, name in planner.records.scribes key "{i} {name}" {
+        // A row outlasts a rename, so that the focus can come back to it.
+        for i, name in planner.records.scribes key i {
           <li>
             <div>{name}</div>
-            <RowButton label="Rename" subject={name} on.press={editing.open(:scribe(name, i))}/>
-            <RowButton label="Remove" subject={name} on.press={remove_scribe(name)}/>
+            <div class="row">
+              <RowButton label="Rename" subject={name} on.press={editing.open(:scribe(name, i))}/>
+              // The key keeps the focus from passing to the Remove of whoever moves up.
+              <RowButton key={name} label="Remove" subject={name} on.press={remove_scribe(name)}/>
+            </div>
           </li>
         }
       </ul>

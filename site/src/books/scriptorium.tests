@@ -40,3 +40,19 @@ test "by the Old Calendar, the same Pascha meets other feasts" {
   expect tab.is_visible("Pascha, 19 April") and tab.is_visible("St George, Thursday 23 April")
   expect tab.is_visible("Meeting 2: St Charalambos with Publican’s Week")
 }
+
+test "Enter pressed again doesn't also remove the scribe who moves up" {
+  tab = open_tab("/")
+  tab.click("Scriptorium")
+  tab.press_in("Remove: Fr Ioasaph", "enter")
+  expect tab.is_focused(css(".scribes"))
+  tab.press("enter")
+  expect tab.texts(css(".desk b")) == ["Fr Loukas"]
+}
+
+test "a double click doesn't also remove the scribe who moves up" {
+  tab = open_tab("/")
+  tab.click("Scriptorium")
+  tab.double_click("Remove: Fr Ioasaph")
+  expect tab.texts(css(".desk b")) == ["Fr Loukas"]
+}

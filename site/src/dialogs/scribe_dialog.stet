@@ -10,32 +10,41 @@ pub const name_taken = "The house already has a scribe of that name."
 pub view ScribeDialog(name: Str, place: Size) {
   var typed: Text = name
   var problem: Text? = none
+  var has_gone = false
 
-  <FormDialog
-    title="Rename {name}"
-    on.save={rename(name, place, @typed) catch found { @problem = found.message }}
-  >
+  // Once he's gone he stays gone, even if another tab then gives his name to someone else.
+  task notice_him_gone {
+    run while not planner.records.scribes.has(name)
+
+    @has_gone = true
+  }
+
+  fn save() {
+    if @has_gone { fail gone(name) }
+    rename(name, place, unicode.trim(@typed))
+  }
+
+  <FormDialog title="Rename {name}" on.save={save() catch found { @problem = found.message }}>
     <label>"Name"<input autofocus autocomplete="off" value={edit @typed}/></label>
     <Buttons problem={@problem} can_remove={false}/>
   </FormDialog>
 }
 
-fn rename(former: Str, place: Size, typed: Str) {
-  name = unicode.trim(typed)
+fn rename(former: Str, place: Size, name: Str) {
   if name.is_empty() { fail Problem("Give the scribe a name.") }
+  if name == former {
+    editing.close()
+    return
+  }
 
   editing.finish(house => {
-    now_at = find_again(house.scribes, former, place) else fail gone(former)
+    // He has moved up the list if another tab has removed someone above him.
+    so_far = house.scribes[..min(place + 1, house.scribes.size)]
+    now_at = so_far.find_last_where(other => other == former) else fail gone(former)
     house.rename_scribe(now_at, name)
   }) catch NameTaken(_) {
     fail Problem(name_taken)
   }
-}
-
-// Another tab may have moved him up the list by removing others, but never down it. So anyone of
-// his name who's further down is another man.
-fn find_again(scribes: [Text], name: Str, place: Size) -> Size? {
-  scribes[..min(place + 1, scribes.size)].find_last_where(other => other == name)
 }
 
 fn gone(name: Str) -> Problem {

@@ -1,4 +1,6 @@
+import json
 import test_tabs { BrowserTab, css, open_tab, wait }
+import ../sample { sample_house }
 import ../visits { go_to_year }
 
 with test_tabs
@@ -24,7 +26,7 @@ fn add_scribe(tab: BrowserTab, name: Str) {
   tab.click("Add")
 }
 
-fn listed(tab: BrowserTab) -> List<Text> { tab.texts(css(".scribes li > div")) }
+fn listed(tab: BrowserTab) -> List<Text> { tab.texts(css(".scribes li > :first-child")) }
 
 fn refusals(tab: BrowserTab) -> List<Text> { tab.texts(css("dialog .alert")) }
 
@@ -83,6 +85,7 @@ test "the very same name leaves nothing to undo, and another spelling of it is a
   tab = open_scriptorium()
   for button in ["Rename: Fr Loukas", "Save"] { tab.click(button) }
   expect tab.count(css("dialog")) == 0 and tab.is_disabled("Undo")
+  expect tab.stored(:local, "house") is none
   save_name(tab, "Fr Loukas", "Fr Loukás")
   tab.click("The year’s work")
   expect tab.texts(css(".jobs .when"))[1]
@@ -119,4 +122,116 @@ test "Save is refused if another tab has removed him" {
   ]
   tab.click("Cancel")
   for either in [tab, other] { expect listed(either) == ["Fr Loukas"] }
+}
+
+test "a scribe is renamed from the keyboard, and the focus comes back to his button" {
+  tab = open_scriptorium()
+  tab.press_in("Rename: Fr Loukas", "enter")
+  expect tab.is_focused("Name") and tab.value("Name") == "Fr Loukas"
+  tab.type("Name", "Fr Markos")
+  tab.press("escape")
+  expect tab.is_focused("Rename: Fr Loukas") and tab.is_disabled("Undo")
+  tab.press("enter")
+  tab.type("Name", "Fr Markos")
+  tab.press("enter")
+  expect listed(tab) == ["Fr Ioasaph", "Fr Markos"] and tab.is_focused("Rename: Fr Markos")
+}
+
+test "a long name, its two buttons and its dialog fit a phone" {
+  tab = open_scriptorium()
+  tab.resize(320, 640)
+  name = "Hieromonk Chrysostomos Papakonstantinopoulos"
+  save_name(tab, "Fr Loukas", name)
+  expect not tab.overflows_horizontally(css("html"))
+  expect not tab.overflows_horizontally(css(".scribes"))
+  expect tab.bounding_box("Rename: {name}").y == tab.bounding_box("Remove: {name}").y
+  tab.click("Rename: {name}")
+  box = tab.bounding_box(css("dialog"))
+  expect box.x >= 0 and box.x + box.width <= 320 and not tab.overflows_horizontally(css("dialog"))
+}
+
+// What another tab does while this one is renaming Fr Loukas.
+type Step = add(Text) | remove(Text) | rename(Text, Text) | undo
+
+fn save_after(steps: [Step]) -> BrowserTab {
+  (tab, other) = (open_scriptorium(), open_scriptorium())
+  type_name(tab, "Fr Loukas", "Fr Iakovos")
+  tab.hide()
+  for step in steps {
+    match step {
+      :add(name) => add_scribe(other, name)
+      :remove(name) => other.click("Remove: {name}")
+      :rename(former, name) => save_name(other, former, name)
+      :undo => other.click("Undo")
+    }
+
+    wait(1s)
+  }
+
+  tab.show()
+  tab.click("Save")
+  tab
+}
+
+const loukas_is_gone =
+  "Fr Loukas has been removed or renamed in another tab. Cancel, and look at the list again."
+
+test "Save is refused if another tab has removed or renamed him, whoever has his name by now" {
+  set_time_limit(120s)
+  renamed = Step.rename("Fr Loukas", "Fr Markos")
+  succeeded = Step.rename("Fr Ioasaph", "Fr Loukas")
+  cases: List<(List<Step>, List<Text>)> = [
+    ([renamed], ["Fr Ioasaph", "Fr Markos"]),
+    ([:rename("Fr Loukas", "Fr Loukás")], ["Fr Ioasaph", "Fr Loukás"]),
+    ([renamed, :add("Fr Loukas")], ["Fr Ioasaph", "Fr Markos", "Fr Loukas"]),
+    ([renamed, succeeded], ["Fr Loukas", "Fr Markos"]),
+    ([:remove("Fr Loukas"), succeeded], ["Fr Loukas"]),
+    ([:remove("Fr Loukas"), :add("Fr Loukas")], ["Fr Ioasaph", "Fr Loukas"]),
+  ]
+  (steps, expected) = each(cases)
+  tab = save_after(steps)
+  expect refusals(tab) == [loukas_is_gone]
+  tab.click("Cancel")
+  expect listed(tab) == expected and tab.is_disabled("Undo")
+}
+
+test "Save renames the same man if another tab has only changed the others" {
+  set_time_limit(120s)
+  cases: List<(List<Step>, List<Text>)> = [
+    ([:remove("Fr Ioasaph"), :add("Fr Markos")], ["Fr Iakovos", "Fr Markos"]),
+    ([:remove("Fr Ioasaph"), :undo], ["Fr Ioasaph", "Fr Iakovos"]),
+    ([:rename("Fr Ioasaph", "Fr Markos")], ["Fr Markos", "Fr Iakovos"]),
+  ]
+  (steps, expected) = each(cases)
+  expect listed(save_after(steps)) == expected
+}
+
+test "Save is refused if another tab has given someone else the name" {
+  tab = save_after([:add("FR IAKOVOS")])
+  expect refusals(tab) == ["The house already has a scribe of that name."]
+}
+
+fn store_scribes(tab: BrowserTab, scribes: [Text]) {
+  var records = sample_house()
+  records.scribes = scribes
+  tab.store(:local, "house", json.encode(records))
+  wait(1s)
+}
+
+test "a tab that hears two changes as one doesn't rename a newcomer who has his name" {
+  tab = open_scriptorium()
+  type_name(tab, "Fr Loukas", "Fr Iakovos")
+  store_scribes(tab, ["Fr Ioasaph", "Fr Markos", "Fr Loukas"])
+  tab.click("Save")
+  expect refusals(tab) == ["This has been changed since you opened it. Cancel, and open it again."]
+}
+
+test "of two scribes with one name, the one whose button was pressed is renamed" {
+  tab = open_scriptorium()
+  store_scribes(tab, ["Fr Loukas", "Fr Loukas"])
+  place = each(0, 1)
+  tab.click(css(".scribes li:nth-child({place + 1}) button", text: "Rename"))
+  tab.type("Name", "Fr Iakovos")
+  tab.click("Save")
+  expect listed(tab)[place] == "Fr Iakovos" and listed(tab)[1 - place] == "Fr Loukas"
 }
