@@ -235,3 +235,31 @@ test "of two scribes with one name, the one whose button was pressed is renamed"
   tab.click("Save")
   expect listed(tab)[place] == "Fr Iakovos" and listed(tab)[1 - place] == "Fr Loukas"
 }
+
+test "spacing or a breathing doesn't make another scribe, and what can't be seen isn't a name" {
+  tab = open_scriptorium()
+  save_name(tab, "Fr Loukas", "π. Λουκάς")
+  for name in ["Ἰάκωβος", "π.Λουκάς"] { add_scribe(tab, name) }
+  expect tab.is_visible("The house already has a scribe of that name.")
+  tab.type("Another scribe", "\u{200b}")
+  expect tab.is_disabled("Add")
+  tab.press_in("Another scribe", "enter")
+
+  save_name(tab, "Fr Ioasaph", "\u{1fbf}Ιάκωβος")
+  expect refusals(tab) == ["The house already has a scribe of that name."]
+  tab.type("Name", "\u{200b}")
+  tab.click("Save")
+  expect refusals(tab) == ["Give the scribe a name."]
+  tab.click("Cancel")
+  expect listed(tab) == ["Fr Ioasaph", "π. Λουκάς", "Ἰάκωβος"]
+}
+
+test "a copy whose scribes' names count as the same opens with them all" {
+  var records = sample_house()
+  records.scribes = ["π. Λουκάς", "π.Λουκάς"]
+  tab = open_scriptorium()
+  tab.add_file("copy.json", "application/json", json.encode(records).bytes)
+  tab.type(css("input[type=file]"), "copy.json")
+  tab.click("Replace")
+  expect listed(tab) == ["π. Λουκάς", "π.Λουκάς"]
+}

@@ -1,4 +1,5 @@
-import test_tabs { css, open_tab, role, wait }
+import test_tabs { BrowserTab, css, open_tab, role, wait }
+import ../visits { add_fixed_season, cells_after, go_to_year, meetings_of }
 
 with test_tabs
 
@@ -21,6 +22,8 @@ test "a season's mistakes are explained, and nothing is saved" {
   tab.click(charalambos)
   for (name, day, problem) in [
     (" ", "10", "Give the season a name."),
+    ("\u{200b}’ \u{384}", "10", "Give the season a name."),
+    ("StGeorge", "10", "Another season already has that name."),
     ("st george", "10", "Another season already has that name."),
     ("St Cassian", "30", "February has no day 30."),
   ] {
@@ -141,4 +144,51 @@ test "renaming a season doesn't take back the days that another tab has given it
   one.click("Save")
   wait(1s)
   expect other.is_visible("St Charalambos, 10–12 February")
+}
+
+fn open_season(tab: BrowserTab, name: Str) {
+  for button in ["Seasons", "Change: {name}"] { tab.click(button) }
+}
+
+fn save_name(tab: BrowserTab, former: Str, name: Str) {
+  open_season(tab, former)
+  tab.type("Name", name)
+  tab.click("Save")
+}
+
+fn remove_named(tab: BrowserTab, name: Str) {
+  open_season(tab, name)
+  tab.click("Remove")
+}
+
+test "a made booklet isn't scheduled again when its season comes back spaced or accented anew" {
+  set_time_limit(120s)
+  constantine = "Sts Constantine & Helen"
+  (first, again) = each(
+    ("Sts Constantine & Helen", "Sts Constantine&Helen"),
+    ("Αγ. Κωνσταντίνος", "Αγ.Κωνσταντίνος"),
+    ("Άγιος", "\u{384}Αγιος"),
+    ("Ἅγιος", "\u{1fde}Αγιος"),
+  )
+  tab = open_tab("/")
+  go_to_year(tab, 2026)
+  tab.click("Mark as made: {constantine} with Ascension")
+  save_name(tab, constantine, first)
+  remove_named(tab, first)
+  add_fixed_season(tab, again, 21, "May")
+  title = "{again} with Ascension"
+  for button in ["Decide: {title}", "Save"] { tab.click(button) }
+  expect meetings_of(tab, title)[0][1] == "Combined. The booklet is on the shelf."
+  expect tab.texts(css(".jobs h3 .fixed")) == ["Hypapante", "Annunciation"]
+  tab.click("Shelf")
+  expect cells_after(tab, title, 1) == ["2029"]
+}
+
+test "seasons whose names differ in a letter or a full stop can all be added" {
+  set_time_limit(120s)
+  tab = open_tab("/")
+  added = ["Α΄ Νηστειών", "Β΄ Νηστειών", "St. George"]
+  for name in added { add_fixed_season(tab, name, 1, "October") }
+  for name in added { expect tab.is_visible("{name}, Friday 1 October") }
+  expect tab.is_visible("St George, Monday 3 May, transferred from Friday 23 April")
 }
