@@ -33,6 +33,7 @@ fn should_not_count(character: Char) -> Bool {
 test "no space, invisible character, accent, breathing or apostrophe counts, wherever it stands" {
   set_time_limit(120s)
   for character in characters_where(should_not_count) {
+    expect is_blank_name("{character}")
     for name in [
       "{character}Αγ.Λουκάς",
       "Αγ.{character}Λουκ{character}άς",
@@ -53,6 +54,7 @@ test "every other letter, digit, sign and mark of punctuation counts, as does a 
 
   for character in counted + ['\u{375}', '\u{941}', '\u{3099}', 'ー'] {
     expect not is_same_name("Αγ.{character}Λουκάς", "Αγ.Λουκάς")
+    expect not is_blank_name("{character}")
   }
 }
 

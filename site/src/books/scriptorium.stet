@@ -4,6 +4,7 @@ import ../booklets { RehearsalDays }
 import ../calendar { Calendar }
 import ../dialogs/scribe_dialog { name_taken }
 import ../editing
+import ../names { is_blank_name }
 import ../planner
 import ../row_button { RowButton }
 import ./records { Records }
@@ -49,7 +50,7 @@ view Scribes() {
       </ul>
       <form class="row" on.submit={add_scribe()}>
         <label>"Another scribe"<input value={edit @typed} on.input={@is_taken = false}/></label>
-        <button disabled={unicode.trim(@typed).is_empty()}>"Add"</button>
+        <button disabled={is_blank_name(@typed)}>"Add"</button>
       </form>
       if @is_taken {
         <p class="alert danger" role="alert">{name_taken}</p>

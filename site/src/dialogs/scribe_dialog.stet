@@ -2,6 +2,7 @@
 import unicode
 import ../editing { Problem }
 import ../house { NameTaken }
+import ../names { is_blank_name }
 import ../planner
 import ./parts { Buttons, FormDialog }
 
@@ -31,7 +32,7 @@ pub view ScribeDialog(name: Str, place: Size) {
 }
 
 fn rename(former: Str, place: Size, name: Str) {
-  if name.is_empty() { fail Problem("Give the scribe a name.") }
+  if is_blank_name(name) { fail Problem("Give the scribe a name.") }
   if name == former {
     editing.close()
     return

@@ -3,6 +3,7 @@ import unicode
 import widgets/toasts
 import ../editing { Problem }
 import ../house { NameTaken, NoSuchSeason }
+import ../names { is_blank_name }
 import ../seasons { Anchor, Length, Season }
 import ./parts { Buttons, DateEntry, DateFields, FormDialog, OffsetEntry, OffsetFields }
 
@@ -22,7 +23,7 @@ pub view SeasonDialog(season: Season, is_new: Bool) {
 
   fn entered() -> Season {
     trimmed = unicode.trim(@name)
-    if trimmed.is_empty() { fail Problem("Give the season a name.") }
+    if is_blank_name(trimmed) { fail Problem("Give the season a name.") }
 
     days = @length else fail Problem("Say how many days it lasts.")
     anchor: Anchor = match season.cycle() {
