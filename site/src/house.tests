@@ -352,3 +352,44 @@ test "a saved mark is refused if no plan of its year could have shown its day" {
     expect from_json(saved.replace("{in_2027(3, 1)}", "{day}")) is none
   }
 }
+
+// Older records may have these, since such names were once told apart.
+const namesakes: List<Season> = [
+  Season { id: 1, name: "Sts Peter & Paul", anchor: :date(4, 28) },
+  Season { id: 4, name: "Sts Peter&Paul", anchor: :date(4, 29) },
+]
+
+// Each has a booklet of its own, and both have begun the same one.
+fn house_of_namesakes() -> House {
+  var house = House(namesakes + spring[1..], scribes: ["Loukas"])
+  for (fixed, days) in [(1, ChosenDays.any_day), (4, weekend)] {
+    house.mark_made(Edition { fixed, movable: 2, days })
+    house.mark_begun(marked(Pair { fixed, movable: 3 }, scribe: "Scribe {fixed}"))
+  }
+
+  house
+}
+
+test "a season that has a namesake, listed or removed, still opens and can be changed by itself" {
+  var house = house_of_namesakes()
+  if each(false, true) { house.remove_season(1) }
+  before = copy house
+  expect from_json(json.encode(house)) == house
+  house.save_season(Season { ..namesakes[1], length: 3 })
+  expect house.season(4)?.length == 3
+  expect house == House { ..before, seasons: house.seasons }
+}
+
+test "a season can't be given another spelling of a name that its listed namesake has too" {
+  var house = house_of_namesakes()
+  expect house.save_season(Season { ..namesakes[1], name: "STS PETER & PAUL" }) fails NameTaken {}
+}
+
+test "a season that's drawn again gets the booklets of every removed one of that name" {
+  var house = house_of_namesakes()
+  for id in each([1, 4], [4, 1]) { house.remove_season(id) }
+  house.save_season(Season { ..namesakes[0], id: 5 })
+  pair = Pair { fixed: 5, movable: 2 }
+  expect house.made == [Edition(pair), Edition(pair, days: weekend)]
+  expect house.begun == [marked(Pair { fixed: 5, movable: 3 }, scribe: "Scribe 4")]
+}
