@@ -187,6 +187,21 @@ pub fn House.save_season(edit self, season: Season) {
     inherits_marks(old @begun, @begun, @made, old @retired, season)
   }
 
+  // Whatever the others are called, a season that keeps its name can be saved, and moves no
+  // booklet.
+  claim every was in old @seasons {
+    if was.id == season.id and was.name == season.name and not is_in_other_cycle {
+      succeeds and @made == old @made and @begun == old @begun
+    }
+  }
+
+  // No booklet is left behind under the name of a season that's drawn again.
+  claim if succeeds and (old @seasons + old @retired).all(other => other.id != season.id) {
+    every former in old @retired {
+      if is_namesake(former, season) { @made.all(edition => not edition.pair().has(former.id)) }
+    }
+  }
+
   // An id stays in its cycle, since rules and booklets depend on that.
   opposite = season.cycle().other()
   if has_season(@seasons, season.id, opposite) or has_season(@retired, season.id, opposite) {
