@@ -163,6 +163,27 @@ pub fn House.unused_id(self) -> SeasonId {
   id
 }
 
+// Returns the removed seasons whose place this one would take if it were saved. Older records may
+// have several of one name, or one beside a listed namesake, which a new name alone merges with it.
+fn House.formers_of(self, heir: Season) -> List<SeasonId> {
+  spec keeps_name = (@seasons + @retired).any(was => was.id == heir.id and was.name == heir.name)
+  claim every id: SeasonId {
+    result.has(id)
+      == (not keeps_name
+        and id != heir.id
+        and @retired.any(other => other.id == id and is_namesake(other, heir)))
+  }
+
+  if @season(heir.id)?.name == heir.name { return [] }
+  @retired
+    .filter(
+      other => other.id != heir.id
+        and other.cycle() == heir.cycle()
+        and is_same_name(other.name, heir.name)
+    )
+    .map(other => other.id)
+}
+
 // Adds a season, or replaces the one that has its id.
 pub fn House.save_season(edit self, season: Season) {
   spec is_in_other_cycle = any other in old @seasons + old @retired {
@@ -173,7 +194,10 @@ pub fn House.save_season(edit self, season: Season) {
     other.id != season.id and is_same_name(other.name, season.name)
   }
 
-  claim fails == (is_in_other_cycle or is_name_taken)
+  spec is_name_new = (old @seasons).all(was => was.id != season.id or was.name != season.name)
+  spec inherited = (old self).formers_of(season)
+
+  claim fails == (is_in_other_cycle or (is_name_new and is_name_taken))
   claim if succeeds { @seasons.has(season) } else { identical(self, old self) }
   claim every other in old @seasons { other.id == season.id or @seasons.has(other) }
   claim every other in @seasons { other == season or (old @seasons).has(other) }
@@ -182,17 +206,15 @@ pub fn House.save_season(edit self, season: Season) {
   }
 
   claim @rules == old @rules
-  claim if succeeds { is_inherited(old @made, @made, old @retired, season) }
+  claim if inherited.is_empty() { @made == old @made and @begun == old @begun }
+  claim if succeeds { is_handed_on(old @made, @made, inherited, season.id) }
   claim if succeeds {
-    inherits_marks(old @begun, @begun, @made, old @retired, season)
+    are_marks_handed_on(old @begun, @begun, @made, inherited, season.id)
   }
 
-  // Whatever the others are called, a season that keeps its name can be saved, and moves no
-  // booklet.
-  claim every was in old @seasons {
-    if was.id == season.id and was.name == season.name and not is_in_other_cycle {
-      succeeds and @made == old @made and @begun == old @begun
-    }
+  // Whatever the others are called, a season that keeps its name can be saved, and moves nothing.
+  claim if not is_name_new and not is_in_other_cycle {
+    succeeds and @made == old @made and @begun == old @begun
   }
 
   // No booklet is left behind under the name of a season that's drawn again.
@@ -208,156 +230,149 @@ pub fn House.save_season(edit self, season: Season) {
     fail NoSuchSeason {}
   }
 
-  if @seasons.any(other => other.id != season.id and is_same_name(other.name, season.name)) {
+  if not @seasons.any(was => was.id == season.id and was.name == season.name)
+      and @seasons.any(other => other.id != season.id and is_same_name(other.name, season.name)) {
     fail NameTaken {}
   }
 
+  formers = @formers_of(season)
   match @seasons.find_where(other => other.id == season.id) {
     some(index) => @seasons[index] = season
     none => @seasons.push(season)
   }
 
   @retired.retain(other => other.id != season.id)
-  @inherit_booklets(season)
+  if not formers.is_empty() { @inherit_booklets(formers, season) }
 }
 
 // A season that's removed and then drawn again is still the same feast. It takes over the old one's
 // booklets, made or begun, which would otherwise be copied a second time.
-fn House.inherit_booklets(edit self, heir: Season) {
+fn House.inherit_booklets(edit self, formers: [SeasonId], heir: Season) {
   proved require @seasons.has(heir)
+  proved require every id in formers {
+    @retired.any(other => other.id == id and is_namesake(other, heir))
+  }
+
   claim @seasons == old @seasons and @rules == old @rules
   claim every other in old @retired { @retired.has(other) or is_namesake(other, heir) }
-  claim is_inherited(old @made, @made, old @retired, heir)
+  claim is_handed_on(old @made, @made, formers, heir.id)
   claim keeps_booklets(old @made, @made, old @retired, @seasons)
-  claim inherits_marks(old @begun, @begun, @made, old @retired, heir)
+  claim are_marks_handed_on(old @begun, @begun, @made, formers, heir.id)
 
-  index = @retired.find_where(
-    other => other.cycle() == heir.cycle() and is_same_name(other.name, heir.name)
-  ) else return
-  former = @retired.remove(index).id
+  @retired.retain(other => not formers.has(other.id))
   prove every earlier in @made {
-    is_known(with_heir(earlier.pair(), former, heir.id), @seasons, @retired)
+    is_known(with_heir(earlier.pair(), formers, heir.id), @seasons, @retired)
   }
 
   prove every mark in @begun {
-    is_known(with_heir(mark.pair, former, heir.id), @seasons, @retired)
+    is_known(with_heir(mark.pair, formers, heir.id), @seasons, @retired)
   }
 
-  @made = handed_on(@made, former, heir.id)
-  @begun = marks_handed_on(@begun, @made, former, heir.id)
+  @made = handed_on(@made, formers, heir.id)
+  @begun = marks_handed_on(@begun, @made, formers, heir.id)
 }
 
-// A removed season that's drawn again gets all of its booklets. Any other leaves the shelf alone.
-spec fn is_inherited(before: [Edition], after: [Edition], removed: [Season], heir: Season) -> Bool {
-  if not removed.any(other => other.id != heir.id and is_namesake(other, heir)) {
-    return after == before
-  }
-
-  any former in removed {
-    former.id != heir.id
-      and is_namesake(former, heir)
-      and is_handed_on(before, after, former.id, heir.id)
-  }
-}
-
-spec fn with_heir(pair: Pair, former: SeasonId, heir: SeasonId) -> Pair {
+spec fn with_heir(pair: Pair, formers: [SeasonId], heir: SeasonId) -> Pair {
   Pair {
-    fixed: if pair.fixed == former { heir } else { pair.fixed },
-    movable: if pair.movable == former { heir } else { pair.movable },
+    fixed: if formers.has(pair.fixed) { heir } else { pair.fixed },
+    movable: if formers.has(pair.movable) { heir } else { pair.movable },
   }
 }
 
-spec fn for_heir(edition: Edition, former: SeasonId, heir: SeasonId) -> Edition {
-  pair = with_heir(edition.pair(), former, heir)
+spec fn for_heir(edition: Edition, formers: [SeasonId], heir: SeasonId) -> Edition {
+  pair = with_heir(edition.pair(), formers, heir)
   Edition { ..edition, fixed: pair.fixed, movable: pair.movable }
 }
 
+// The heir gets all of their booklets, and the rest of the shelf is left alone.
 spec fn is_handed_on(
   before: [Edition],
   after: [Edition],
-  former: SeasonId,
+  formers: [SeasonId],
   heir: SeasonId,
 ) -> Bool {
-  before.all(earlier => after.has(for_heir(earlier, former, heir)))
-    and after.all(kept => before.any(earlier => kept == for_heir(earlier, former, heir)))
+  before.all(earlier => after.has(for_heir(earlier, formers, heir)))
+    and after.all(kept => before.any(earlier => kept == for_heir(earlier, formers, heir)))
 }
 
-fn handed_on(made: [Edition], former: SeasonId, heir: SeasonId) -> List<Edition> {
-  claim is_handed_on(made, result, former, heir)
+fn handed_on(made: [Edition], formers: [SeasonId], heir: SeasonId) -> List<Edition> {
+  claim is_handed_on(made, result, formers, heir)
   claim every i in 0..result.size {
     every j in 0..i { result[i] != result[j] }
   }
 
   var shelf = List<Edition>()
   for edition in made {
-    renamed = Edition(edition.pair().replacing(former, heir), days: edition.days)
+    renamed = Edition(edition.pair().replacing(formers, heir), days: edition.days)
     if not shelf.has(renamed) { shelf.push(renamed) }
   }
 
   shelf
 }
 
-// The same goes for the marks.
-spec fn inherits_marks(
-  before: [Mark],
-  after: [Mark],
-  made: [Edition],
-  removed: [Season],
-  heir: Season,
-) -> Bool {
-  if not removed.any(other => other.id != heir.id and is_namesake(other, heir)) {
-    return after == before
-  }
-
-  any former in removed {
-    former.id != heir.id
-      and is_namesake(former, heir)
-      and are_marks_handed_on(before, after, made, former.id, heir.id)
-  }
-}
-
-// A mark is dropped only if its booklet turns out to be made, or the heir had its own for that job.
+// A mark is dropped only if its booklet turns out to be made, or the heir has another for that job.
+// The heir's own comes before any that's handed on.
 spec fn are_marks_handed_on(
   before: [Mark],
   after: [Mark],
   made: [Edition],
-  former: SeasonId,
+  formers: [SeasonId],
   heir: SeasonId,
 ) -> Bool {
   keeps_each = every earlier in before {
-    passed = Mark { ..earlier, pair: with_heir(earlier.pair, former, heir) }
+    passed = Mark { ..earlier, pair: with_heir(earlier.pair, formers, heir) }
     after.has(passed)
       or made.has(passed.edition())
       or (passed.pair != earlier.pair
-        and before.any(own => is_mark_of(own, earlier.year, passed.edition())))
+        and after.any(other => is_mark_of(other, earlier.year, passed.edition())))
   }
 
   keeps_each and every kept in after {
-    before.any(earlier => kept == Mark { ..earlier, pair: with_heir(earlier.pair, former, heir) })
+    before.any(earlier => kept == Mark { ..earlier, pair: with_heir(earlier.pair, formers, heir) })
   }
 }
 
-fn marks_handed_on(marks: [Mark], made: [Edition], former: SeasonId, heir: SeasonId) -> List<Mark> {
-  proved require have_own_jobs(marks)
-  proved require marks.all(mark => mark.pair.fixed != former)
-    or marks.all(mark => mark.pair.movable != former)
-  claim are_marks_handed_on(marks, result, made, former, heir)
+fn marks_handed_on(
+  marks: [Mark],
+  made: [Edition],
+  formers: [SeasonId],
+  heir: SeasonId,
+) -> List<Mark> {
+  proved require have_own_jobs(marks) and not formers.has(heir)
+  claim are_marks_handed_on(marks, result, made, formers, heir)
   claim have_own_jobs(result) and every mark in result { not made.has(mark.edition()) }
 
   var kept = List<Mark>()
   for at, mark in marks {
     invariant every passed in kept {
       any i in 0..at {
-        passed == Mark { ..marks[i], pair: with_heir(marks[i].pair, former, heir) }
+        passed == Mark { ..marks[i], pair: with_heir(marks[i].pair, formers, heir) }
           and (passed.pair == marks[i].pair
             or not marks.any(own => own.is_for(passed.year, passed.edition())))
       }
     }
 
-    renamed = Mark { ..mark, pair: mark.pair.replacing(former, heir) }
-    has_own =
-      renamed.pair != mark.pair and marks.any(own => own.is_for(mark.year, renamed.edition()))
-    if not has_own and not made.has(renamed.edition()) { kept.push(renamed) }
+    invariant every earlier in marks[..at] {
+      passed = Mark { ..earlier, pair: with_heir(earlier.pair, formers, heir) }
+      kept.has(passed)
+        or made.has(passed.edition())
+        or (passed.pair != earlier.pair
+          and (marks.any(own => own.is_for(earlier.year, passed.edition()))
+            or kept.any(newer => newer.is_for(earlier.year, passed.edition()))))
+    }
+
+    renamed = Mark { ..mark, pair: mark.pair.replacing(formers, heir) }
+    has_other = renamed.pair != mark.pair
+      and (marks.any(own => own.is_for(mark.year, renamed.edition()))
+        or kept.any(newer => newer.is_for(mark.year, renamed.edition())))
+    if not has_other and not made.has(renamed.edition()) { kept.push(renamed) }
+  }
+
+  prove every own in marks {
+    formers.has(own.pair.fixed)
+      or formers.has(own.pair.movable)
+      or kept.has(own)
+      or made.has(own.edition())
   }
 
   kept

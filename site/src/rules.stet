@@ -19,10 +19,10 @@ pub fn Pair.id_in(self, cycle: Cycle) -> SeasonId {
 
 pub fn Pair.has(self, id: SeasonId) -> Bool { @fixed == id or @movable == id }
 
-pub fn Pair.replacing(self, former: SeasonId, heir: SeasonId) -> Pair {
+pub fn Pair.replacing(self, formers: [SeasonId], heir: SeasonId) -> Pair {
   Pair {
-    fixed: if @fixed == former { heir } else { @fixed },
-    movable: if @movable == former { heir } else { @movable },
+    fixed: if formers.has(@fixed) { heir } else { @fixed },
+    movable: if formers.has(@movable) { heir } else { @movable },
   }
 }
 
