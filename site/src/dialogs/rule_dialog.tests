@@ -1,5 +1,7 @@
-import test_tabs { css, open_tab, role }
-import ../visits { choose_weekdays, combine, go_to_year, jobs_of, meetings_of, transfer_to }
+import test_tabs { BrowserTab, css, open_tab, role }
+import ../visits {
+  cells_after, choose_weekdays, combine, days_field, go_to_year, jobs_of, meetings_of, transfer_to,
+}
 
 with test_tabs
 
@@ -194,4 +196,97 @@ test "the preview warns of a begun booklet that a rule sets aside, whose mark th
 
   expect tab.texts(css(".jobs li:nth-child(2) :is(h3, .when, .begun)"))
     == [plain, "Fr Loukas, 18 February – 17 March (24 days of copying)", "Begun"]
+}
+
+const on_saturday = "Birth of the Forerunner, Saturday 26 June, transferred from Thursday 24 June"
+
+// He's then still in Pentecost's week, and this leaves that second meeting to be decided.
+fn transfer_to_saturday(is_for_thursday: Bool, is_for_one_year: Bool = false) -> BrowserTab {
+  tab = open_tab("/")
+  tab.click("Decide: {forerunner}")
+  if is_for_thursday { choose_weekdays(tab, ["Thursday"]) }
+  if is_for_one_year { tab.click("In 2027 only") }
+  transfer_to(tab, "next", "Saturday")
+  tab.click("Save")
+  tab
+}
+
+const decide_saturday = "Decide: {forerunner} (Saturday 26 June)"
+
+fn expect_combined_on_saturday(tab: BrowserTab) {
+  expect tab.is_visible(on_saturday) and tab.count(css(".undecided")) == 0
+  expect tab.texts(css(".jobs li:last-child :is(h3, .due, .when)")) == [
+    "{forerunner}, 55 days after Pascha",
+    "Ready by Saturday 19 June, to be sung on 26 June.",
+    "Fr Ioasaph, 5–18 June (12 days of copying)",
+  ]
+}
+
+test "deciding a second meeting for one year keeps the transfer that caused it" {
+  tab = transfer_to_saturday(true)
+  tab.click(decide_saturday)
+  tab.click("In 2027 only")
+  combine(tab, 12)
+  expect tab.count(css(".preview .urgent")) == 0
+  expect tab.value(days_field) == "one_day" and tab.value("Which day") == "55"
+  expect tab.value("Day counted") == "after"
+  tab.click("Save")
+  expect_combined_on_saturday(tab)
+}
+
+const undone = "This would undo the transfer of Birth of the Forerunner to Saturday 26 June. It would be kept on Thursday 24 June."
+
+test "other days can be chosen for a second meeting, with a warning if that undoes the transfer" {
+  tab = transfer_to_saturday(true)
+  tab.click(decide_saturday)
+  tab.type(days_field, "any day")
+  expect tab.count(css(".preview .urgent")) == 0
+  tab.click("In 2027 only")
+  expect tab.texts(css(".preview .urgent")) == [undone]
+  tab.click("Save")
+  expect tab.is_visible("Birth of the Forerunner, Thursday 24 June")
+}
+
+test "deciding where two seasons still meet adds a rule beside their transfer's" {
+  set_time_limit(120s)
+  tab = transfer_to_saturday(false)
+  expect meetings_of(tab, forerunner)[1][1]
+    == "They still meet after the transfer that their rule calls for."
+  tab.click(decide_saturday)
+  expect not tab.is_visible("Remove") and not tab.is_checked("In 2027 only")
+  combine(tab, 12)
+  tab.click("Save")
+  expect_combined_on_saturday(tab)
+  tab.click("House rules")
+  expect cells_after(tab, forerunner, 2)
+    == ["Transfer Birth of the Forerunner to the next Saturday", "Every year"]
+  expect cells_after(tab, "{forerunner}, 55 days after Pascha", 2)
+    == ["Combine, with a booklet that takes 12 days to copy", "Every year"]
+}
+
+test "where they still meet under a decision for the year, the new rule is for that year too" {
+  tab = transfer_to_saturday(false, is_for_one_year: true)
+  tab.click(decide_saturday)
+  expect tab.is_checked("In 2027 only")
+  combine(tab, 12)
+  tab.click("Save")
+  expect_combined_on_saturday(tab)
+}
+
+test "changing the rule of a second meeting warns too, but changing the transfer's own doesn't" {
+  tab = transfer_to_saturday(true)
+  tab.click(decide_saturday)
+  tab.type(days_field, "any day")
+  tab.click("Save")
+  for button in ["Change rule: {forerunner} (Saturday 26 June)", "In 2027 only"] {
+    tab.click(button)
+  }
+
+  expect tab.texts(css(".preview .urgent")) == [undone]
+  for button in ["Cancel", "Change rule: {forerunner}, on Thursday (Thursday 24 June)"] {
+    tab.click(button)
+  }
+
+  combine(tab, 12)
+  expect tab.texts(css(".preview p")) == ["In 2027: Combined. There is no booklet yet."]
 }
