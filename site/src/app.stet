@@ -58,7 +58,7 @@ view OpenDialog() {
   editor = editing.editor else return
 
   match editor {
-    :rule(pair, original) => <RuleDialog pair={pair} original={original}/>
+    :rule(draft) => <RuleDialog draft={draft}/>
     :new_season(season) => <SeasonDialog key={season.id} season={season} is_new={true}/>
     :season(season) => <SeasonDialog key={season.id} season={season} is_new={false}/>
     :pascha(year) => <PaschaDialog key={year} year={year}/>

@@ -1,13 +1,14 @@
 // Which dialog is open, and the one way in which a dialog can change the records.
 import ./calendar { Calendar, Year }
 import ./days { Day }
+import ./drafts { Draft }
 import ./house { House }
 import ./planner
-import ./rules { Pair, Rule }
+import ./rules { Rule }
 import ./seasons { Season }
 
 pub type Editor =
-  | rule(pair: Pair, original: Rule?)
+  | rule(Draft)
   | new_season(Season)
   | season(Season)
   | pascha(Year)
@@ -30,10 +31,10 @@ fn subject_of(dialog: Editor, records: House) -> Subject {
   match dialog {
     :new_season(_) => :nothing_yet
     :season(season) => :season(records.season(season.id))
-    :rule(pair, _) => :rules(
-      records.season(pair.fixed),
-      records.season(pair.movable),
-      records.rules.filter(rule => rule.pair == pair),
+    :rule(draft) => :rules(
+      records.season(draft.pair.fixed),
+      records.season(draft.pair.movable),
+      records.rules.filter(rule => rule.pair == draft.pair),
     )
     :pascha(year) => :pascha(records.calendar, records.paschalion.entered(year))
 

@@ -1,4 +1,5 @@
 // The year's meetings, numbered as they are on the chart.
+import ./drafts { draft_for }
 import ./editing
 import ./marks { PairName, outcome_class }
 import ./meetings { Meeting }
@@ -53,7 +54,7 @@ view MeetingEntry(number: Int, meeting: Meeting) {
         if @is_repeated { "{@title} ({planner.dates.span(meeting.shared)})" } else { @title }
       }
       is_primary={@is_undecided}
-      on.press={editing.open(:rule(meeting.pair, meeting.rule))}
+      on.press={editing.open(:rule(draft_for(meeting, planner.shown)))}
     />
   </li>
 }

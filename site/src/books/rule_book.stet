@@ -1,6 +1,7 @@
 // All of the house's rules.
 import fields
 import extra/data_table { column }
+import ../drafts { Draft }
 import ../editing
 import ../editions { edition_of }
 import ../outlook
@@ -72,10 +73,10 @@ fn write_rule(pair: Pair) {
   standing = planner.records.rules.first_where(
     rule => rule.pair == pair and rule.days == :any_day and rule.only_in is none
   )
-  editing.open(:rule(pair, standing))
+  editing.open(:rule(Draft(pair, standing)))
 }
 
 fn change_rule(index: Int) {
   rule = planner.records.rules[index]
-  editing.open(:rule(rule.pair, rule))
+  editing.open(:rule(Draft(rule.pair, rule)))
 }

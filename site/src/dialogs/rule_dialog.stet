@@ -1,27 +1,28 @@
 // The dialog in which the scribe decides a meeting, or changes a rule.
 import widgets/toasts
+import ../drafts { Draft }
 import ../editing { Problem }
 import ../house { NoSuchSeason, SharesDay }
 import ../phrases
 import ../planner
 import ../preview { preview }
-import ../rules { Pair, Rule }
+import ../rules { Rule }
 import ./days_fields { DaysEntry, DaysFields }
 import ./parts { Buttons, FormDialog }
 import ./ruling_fields { RulingEntry, RulingFields }
 
-pub view RuleDialog(pair: Pair, original: Rule?) {
-  var entry = original.map(rule => RulingEntry(rule.ruling)) else RulingEntry {}
-  var days_entry = DaysEntry(original?.days else :any_day)
-  var is_for_one_year = original?.only_in is not none
+pub view RuleDialog(draft: Draft) {
+  var entry = draft.original.map(rule => RulingEntry(rule.ruling)) else RulingEntry {}
+  var days_entry = DaysEntry(draft.days)
+  var is_for_one_year = draft.only_in is not none
   var problem: Text? = none
 
-  live year = original?.only_in else planner.year
+  live year = draft.only_in else planner.year
   live rule: Rule? = entered() catch _ { none }
 
   fn entered() -> Rule {
     Rule {
-      pair,
+      pair: draft.pair,
       days: @days_entry.days(),
       ruling: @entry.ruling(),
       only_in: if @is_for_one_year { @year } else { none },
@@ -30,7 +31,7 @@ pub view RuleDialog(pair: Pair, original: Rule?) {
 
   fn save() {
     written = entered()
-    former = original
+    former = draft.original
     editing.finish(house => house.revise_rule(former, written)) catch refusal {
       fail match refusal {
         Problem(outdated) => outdated
@@ -43,19 +44,19 @@ pub view RuleDialog(pair: Pair, original: Rule?) {
   }
 
   fn remove() {
-    removed = original else return
+    removed = draft.original else return
     editing.finish(house => house.remove_rule(removed))
     toasts.show("The rule is removed.")
   }
 
   <FormDialog
-    title={phrases.title(planner.records, pair, days: original?.days else :any_day)}
+    title={phrases.title(planner.records, draft.pair, days: draft.original?.days else :any_day)}
     on.save={save() catch found { @problem = found.message }}
   >
     <DaysFields entry={edit @days_entry}/>
-    <RulingFields pair={pair} entry={edit @entry}/>
+    <RulingFields pair={draft.pair} entry={edit @entry}/>
     <label><input type="checkbox" checked={edit @is_for_one_year}/>"In {@year} only"</label>
-    if @rule is some(rule) and preview(planner.records, original, rule, @year) is some(shown) {
+    if @rule is some(rule) and preview(planner.records, draft.original, rule, @year) is some(shown) {
       <div class="preview" role="status">
         for i, line in shown.lines key i { <p>{line}</p> }
         for i, warning in shown.warnings key i { <p class="urgent">{warning}</p> }
@@ -63,7 +64,7 @@ pub view RuleDialog(pair: Pair, original: Rule?) {
     }
     <Buttons
       problem={@problem}
-      can_remove={original is not none}
+      can_remove={draft.original is not none}
       on.remove={remove() catch found { @problem = found.message }}
     />
   </FormDialog>
