@@ -1,9 +1,11 @@
 // Decides the meetings of random houses, and looks at what becomes of their transfers.
+import ./fixtures { on_weekdays }
 import ./house { House }
 import ./placing { Transfer }
 import ./plan { plan_year }
 import ./preview { preview }
 import ./random_houses { random_house }
+import ./seasons { Season }
 import ./words { Dates }
 
 data SecondMeeting { house: House, plan: Plan, meeting: Meeting }
@@ -33,8 +35,13 @@ test "deciding a second meeting as it's offered settles it, and moves no season"
   for second in second_meetings() {
     (plan, pair, day) = (second.plan, second.meeting.pair, second.meeting.shared.first)
 
-    // No rule can tell apart two meetings that begin on one day, so there it's left to the warning.
-    is_apart = own_transfers(plan, pair).all(made => made.shared.first != day)
+    // No rule can tell apart two meetings that begin on one day, or on one weekday if the second is
+    // too far from Pascha. Those are left to the warning.
+    is_in_reach = -80 <= day - plan.pascha <= 230
+    is_apart = own_transfers(plan, pair).all(
+      made => made.shared.first != day
+        and (is_in_reach or weekday(made.shared.first) != weekday(day))
+    )
     if second.meeting.outcome is not :undecided(_) or not is_apart { continue }
 
     draft = draft_for(second.meeting, plan)
@@ -90,4 +97,18 @@ test "whatever days are chosen for a second meeting, no transfer is undone witho
   }
 
   expect warned >= 50 and quiet >= 50
+}
+
+test "a second meeting that's too far from Pascha for a rule is offered by its weekday" {
+  // In 2027 the last day of the movable cycle is Saturday 18 December.
+  house = House(
+    [
+      Season { id: 1, name: "Forefeast", anchor: :date(12, 18), length: 5 },
+      Season { id: 2, name: "Last Day", anchor: :pascha(230) },
+    ],
+    rules: [Rule { pair: Pair { fixed: 1, movable: 2 }, ruling: :transfer(:movable, :next(1)) }],
+  )
+  plan = plan_year(house, 2027)
+  expect draft_for(plan.meetings[1], plan)
+    == Draft { ..Draft(Pair { fixed: 1, movable: 2 }, none), days: on_weekdays([1]) }
 }

@@ -6,7 +6,7 @@ import ./meetings { Meeting }
 import ./phrases
 import ./placing { Observance }
 import ./plan { Plan, plan_year }
-import ./rules { Rule }
+import ./rules { Pair, Rule }
 import ./words { Dates }
 
 pub data Preview { lines: List<Text>, warnings: List<Text> }
@@ -31,14 +31,46 @@ pub fn preview(house: House, original: Rule?, rule: Rule, year: Year) -> Preview
     )
   }
 
-  dropped = plan_year(house, year).jobs.filter(
+  present = plan_year(house, year)
+  dropped = present.jobs.filter(
     job => job.start != :unmarked
       and plan.jobs.all(kept => kept.booklet.edition != job.booklet.edition)
   )
   warnings = dropped.map(
     job => "“{phrases.booklet_title(house, job.booklet.edition)}” is begun, but would no longer be needed in {year}."
   )
-  Preview { lines, warnings }
+  Preview {
+    lines,
+    warnings: undone_transfers(rule.pair, original, present, plan, dates) + warnings,
+  }
+}
+
+// Where two seasons meet twice, a rule that's meant for the second meeting may take the first from
+// its transfer. A change to the transfer's own rule needs no warning.
+fn undone_transfers(
+  pair: Pair,
+  original: Rule?,
+  present: Plan,
+  trial: Plan,
+  dates: Dates,
+) -> List<Text> {
+  if present.meetings.count(meeting => meeting.pair == pair) < 2 { return [] }
+
+  var warnings = List<Text>()
+  for i, was in present.observances {
+    // No rule changes which observances there are, or their order.
+    placed = trial.observances[i]
+    undone = was.transfers.first_where(
+      made => made.rule.pair == pair and placed.transfers.all(kept => kept.to != made.to)
+    ) else continue
+    if undone.rule == original or placed.kept() == was.kept() { continue }
+
+    warnings.push(
+      "This would undo the transfer of {was.season.name} to {dates.span(undone.to)}. It would be kept on {dates.span(placed.kept())}."
+    )
+  }
+
+  warnings
 }
 
 fn own_meetings(trial: House, plan: Plan, rule: Rule, dates: Dates) -> List<Text> {

@@ -56,7 +56,8 @@ pub view RuleDialog(draft: Draft) {
     <DaysFields entry={edit @days_entry}/>
     <RulingFields pair={draft.pair} entry={edit @entry}/>
     <label><input type="checkbox" checked={edit @is_for_one_year}/>"In {@year} only"</label>
-    if @rule is some(rule) and preview(planner.records, draft.original, rule, @year) is some(shown) {
+    if @rule is some(rule)
+        and preview(planner.records, draft.original, rule, @year) is some(shown) {
       <div class="preview" role="status">
         for i, line in shown.lines key i { <p>{line}</p> }
         for i, warning in shown.warnings key i { <p class="urgent">{warning}</p> }
