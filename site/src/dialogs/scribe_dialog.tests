@@ -263,3 +263,31 @@ test "a copy whose scribes' names count as the same opens with them all" {
   tab.click("Replace")
   expect listed(tab) == ["π. Λουκάς", "π.Λουκάς"]
 }
+
+test "a scribe can't take the name of a removed one who has a booklet marked as begun" {
+  martyrs = "Forty Martyrs with Cheesefare Week"
+  annunciation = css(".jobs li:nth-child(2) :is(.when, .begun)")
+  tab = open_tab("/")
+  for button in [
+    "Mark as begun: {martyrs}",
+    "Mark as begun: Annunciation with Great Lent",
+    "Scriptorium",
+    "Remove: Fr Ioasaph",
+  ] {
+    tab.click(button)
+  }
+
+  save_name(tab, "Fr Loukas", "fr ioasaph")
+  expect refusals(tab) == [
+    "Fr Ioasaph was removed, but “{martyrs}” is still marked as begun by him in 2027. Choose another name, or take that mark off.",
+  ]
+  for button in ["Cancel", "The year’s work"] { tab.click(button) }
+  expect tab.texts(annunciation)
+    == ["Fr Loukas, 18 February – 17 March (24 days of copying)", "Begun"]
+
+  for button in ["Mark as not begun: {martyrs}", "Scriptorium"] { tab.click(button) }
+  save_name(tab, "Fr Loukas", "fr ioasaph")
+  tab.click("The year’s work")
+  expect tab.texts(annunciation)
+    == ["fr ioasaph, 18 February – 17 March (24 days of copying)", "Begun"]
+}

@@ -1,3 +1,4 @@
+import json
 import test_tabs { BrowserTab, css, open_tab, role, wait }
 import ../visits { add_fixed_season, cells_after, go_to_year, meetings_of }
 
@@ -191,4 +192,83 @@ test "seasons whose names differ in a letter or a full stop can all be added" {
   for name in added { add_fixed_season(tab, name, 1, "October") }
   for name in added { expect tab.is_visible("{name}, Friday 1 October") }
   expect tab.is_visible("St George, Monday 3 May, transferred from Friday 23 April")
+}
+
+const question = css("dialog:not(.editor)")
+
+fn shelf_of(tab: BrowserTab) -> List<Text> {
+  tab.click("Shelf")
+  tab.texts(css("tbody tr > :first-child"))
+}
+
+test "a rename asks before it takes a removed season's booklets, and declining changes nothing" {
+  set_time_limit(120s)
+  tab = open_tab("/")
+  remove_named(tab, "Forty Martyrs")
+  before = tab.stored(:local, "house")
+  save_name(tab, "Annunciation", "Forty Martyrs")
+  expect tab.count(question) == 1
+  expect tab.has_text(question, "Is this the same feast as the removed Forty Martyrs?")
+  expect tab.has_text(question, "“Forty Martyrs with Great Lent” (made).")
+  if each(true, false) { tab.click("No") } else { tab.press("escape") }
+  expect tab.count(question) == 0 and tab.value("Name") == "Forty Martyrs"
+  for button in ["Cancel", "The year’s work"] { tab.click(button) }
+  expect tab.stored(:local, "house") == before
+  expect tab.texts(css(".jobs li:first-child :is(h3, .when)"))
+    == ["Annunciation with Great Lent", "Fr Loukas, 18 February – 17 March (24 days of copying)"]
+  expect shelf_of(tab)
+    == ["Forty Martyrs with Great Lent", "St John the Theologian with Bright Week"]
+}
+
+test "agreeing that it's the same feast takes its booklets, made or begun, in one step of Undo" {
+  set_time_limit(120s)
+  tab = open_tab("/")
+  tab.click("Mark as begun: Forty Martyrs with Cheesefare Week")
+  remove_named(tab, "Forty Martyrs")
+  add_fixed_season(tab, "Fourty Martyrs", 9, "March")
+  before = tab.stored(:local, "house")
+  save_name(tab, "Fourty Martyrs", "Forty Martyrs")
+  expect tab.has_text(
+    question,
+    "“Forty Martyrs with Great Lent” (made), “Forty Martyrs with Cheesefare Week” (begun).",
+  )
+  tab.click("Yes, it’s the same")
+  expect tab.count(css("dialog")) == 0
+  tab.click("Undo")
+  expect tab.stored(:local, "house") == before
+  for button in ["Redo", "The year’s work", "Decide: Forty Martyrs with Cheesefare Week", "Save"] {
+    tab.click(button)
+  }
+
+  expect tab.texts(css(".jobs li:first-child .begun")) == ["Begun"]
+  go_to_year(tab, 2028)
+  for button in ["Decide: Forty Martyrs with Great Lent", "Save"] { tab.click(button) }
+  expect meetings_of(tab, "Forty Martyrs with Great Lent")[0][1]
+    == "Combined. The booklet is on the shelf."
+}
+
+test "nothing is asked of a rename to the name of a removed season that has no booklets" {
+  tab = open_tab("/")
+  remove_named(tab, "Theophany")
+  save_name(tab, "Dormition", "Theophany")
+  expect tab.count(css("dialog")) == 0 and tab.is_visible("Theophany, 15–23 August")
+}
+
+test "agreeing takes no booklet that another tab has brought in since the question was asked" {
+  set_time_limit(120s)
+  tab = open_tab("/")
+  tab.click("Mark as begun: Forty Martyrs with Cheesefare Week")
+  remove_named(tab, "Forty Martyrs")
+  with_mark = tab.stored(:local, "house") else panic("it has been saved")
+  var records = house.from_json(with_mark) else panic("it reads back")
+  records.mark_not_begun(2027, records.begun[0].edition())
+  tab.store(:local, "house", json.encode(records))
+  wait(1s)
+  save_name(tab, "Annunciation", "Forty Martyrs")
+  expect tab.count(question) == 1 and not tab.has_text(question, "Cheesefare")
+  tab.store(:local, "house", with_mark)
+  wait(1s)
+  tab.click("Yes, it’s the same")
+  expect tab.stored(:local, "house") == with_mark
+  expect tab.has_text(question, "“Forty Martyrs with Cheesefare Week” (begun)")
 }
