@@ -217,6 +217,11 @@ pub fn House.save_season(edit self, season: Season) {
     succeeds and @made == old @made and @begun == old @begun
   }
 
+  // Renaming a season moves no booklet, made or begun.
+  claim if (old @seasons + old @retired).any(was => was.id == season.id) {
+    @made == old @made and @begun == old @begun
+  }
+
   // No booklet is left behind under the name of a season that's drawn again.
   claim if succeeds and (old @seasons + old @retired).all(other => other.id != season.id) {
     every former in old @retired {
@@ -531,9 +536,9 @@ pub fn House.rename_scribe(edit self, place: Size, name: Str) {
     }
   }
 
-  // No scribe loses a booklet that he has begun. A plan finds him by the name in its mark.
+  // No scribe gains or loses a begun booklet. A plan finds him by the name in its mark.
   claim every i, was in old @begun {
-    if (old @scribes).find(was.scribe) is some(his) { @scribes.find(@begun[i].scribe) == his }
+    @scribes.find(@begun[i].scribe) == (old @scribes).find(was.scribe)
   }
 
   former = copy @scribes[place]

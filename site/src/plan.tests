@@ -278,3 +278,16 @@ test "giving a scribe a new name changes nothing in any year's plan" {
     for year in [2027, 2028] { expect plan_year(renamed, year) == plan_year(house, year) }
   }
 }
+
+test "nor does giving him a removed scribe's name, if that's accepted at all" {
+  var house = busy_house(each(0..30))
+  removed = house.scribes.remove(0)
+  for place in 0..house.scribes.size {
+    var renamed = copy house
+    renamed.rename_scribe(place, removed.upper_ascii()) catch _ {
+      expect renamed == house and house.begun.any(mark => mark.scribe == removed)
+    }
+
+    for year in [2027, 2028] { expect plan_year(renamed, year) == plan_year(house, year) }
+  }
+}
