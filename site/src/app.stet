@@ -20,6 +20,9 @@ import ./year_bar { YearBar }
 // Nothing on the page takes a booklet off the shelf but the button that says so.
 claim never uses House.mark_lost except [shelf.take_off]
 
+// No rename is told that the scribe has agreed until he has said so.
+claim before House.save_season(_, _, agreed) { agreed.is_empty() or dialog.confirm returned true }
+
 // The books always show the records as they are. A dialog doesn't, so its change has to be checked.
 claim never uses planner.change except [Books, editing.finish]
 

@@ -74,6 +74,8 @@ pub House is Json
 pub data NameTaken {}
 pub data NoSuchSeason {}
 pub data NotNeeded {}
+pub data HasMark { mark: Mark }
+pub data TakesBooklets { booklets: List<Edition> }
 pub data SharesDay { other: Rule }
 
 fn have_own_ids(seasons: [Season]) -> Bool {
@@ -184,8 +186,29 @@ fn House.formers_of(self, heir: Season) -> List<SeasonId> {
     .map(other => other.id)
 }
 
-// Adds a season, or replaces the one that has its id.
-pub fn House.save_season(edit self, season: Season) {
+spec fn is_booklet_of(edition: Edition, ids: [SeasonId]) -> Bool {
+  ids.has(edition.fixed) or ids.has(edition.movable)
+}
+
+// Lists these seasons' booklets, made and then begun, with none twice.
+fn House.booklets_of(self, ids: [SeasonId]) -> List<Edition> {
+  claim every edition: Edition {
+    result.has(edition)
+      == (is_booklet_of(edition, ids)
+        and (@made.has(edition) or @begun.any(mark => mark.edition() == edition)))
+  }
+
+  var found = List<Edition>()
+  for edition in @made + @begun.map(mark => mark.edition()) {
+    if ids.any(id => edition.pair().has(id)) and not found.has(edition) { found.push(edition) }
+  }
+
+  found
+}
+
+// Adds a season, or replaces the one that has its id. A rename takes a removed season's booklets
+// only if the scribe has agreed to each, and otherwise fails with the list to ask him about.
+pub fn House.save_season(edit self, season: Season, agreed: [Edition] = []) {
   spec is_in_other_cycle = any other in old @seasons + old @retired {
     other.id == season.id and (other.anchor is :pascha(_)) != (season.anchor is :pascha(_))
   }
@@ -196,8 +219,11 @@ pub fn House.save_season(edit self, season: Season) {
 
   spec is_name_new = (old @seasons).all(was => was.id != season.id or was.name != season.name)
   spec inherited = (old self).formers_of(season)
+  spec is_drawn = (old @seasons + old @retired).all(other => other.id != season.id)
+  spec is_agreed = (old self).booklets_of(inherited).all(edition => agreed.has(edition))
 
-  claim fails == (is_in_other_cycle or (is_name_new and is_name_taken))
+  claim fails
+    == (is_in_other_cycle or (is_name_new and is_name_taken) or not (is_drawn or is_agreed))
   claim if succeeds { @seasons.has(season) } else { identical(self, old self) }
   claim every other in old @seasons { other.id == season.id or @seasons.has(other) }
   claim every other in @seasons { other == season or (old @seasons).has(other) }
@@ -217,13 +243,15 @@ pub fn House.save_season(edit self, season: Season) {
     succeeds and @made == old @made and @begun == old @begun
   }
 
-  // Renaming a season moves no booklet, made or begun.
-  claim if (old @seasons + old @retired).any(was => was.id == season.id) {
-    @made == old @made and @begun == old @begun
+  // Renaming a season moves no booklet, made or begun, that the scribe hasn't agreed to.
+  claim if not is_drawn and agreed.is_empty() { @made == old @made and @begun == old @begun }
+  claim every edition in old @made { is_drawn or @made.has(edition) or agreed.has(edition) }
+  claim every mark in old @begun {
+    is_drawn or @begun.has(mark) or agreed.has(mark.edition()) or @made.has(mark.edition())
   }
 
   // No booklet is left behind under the name of a season that's drawn again.
-  claim if succeeds and (old @seasons + old @retired).all(other => other.id != season.id) {
+  claim if succeeds and is_drawn {
     every former in old @retired {
       if is_namesake(former, season) { @made.all(edition => not edition.pair().has(former.id)) }
     }
@@ -241,6 +269,11 @@ pub fn House.save_season(edit self, season: Season) {
   }
 
   formers = @formers_of(season)
+  booklets = @booklets_of(formers)
+  if @season(season.id) is not none and not booklets.all(edition => agreed.has(edition)) {
+    fail TakesBooklets { booklets }
+  }
+
   match @seasons.find_where(other => other.id == season.id) {
     some(index) => @seasons[index] = season
     none => @seasons.push(season)
@@ -263,6 +296,15 @@ fn House.inherit_booklets(edit self, formers: [SeasonId], heir: Season) {
   claim is_handed_on(old @made, @made, formers, heir.id)
   claim keeps_booklets(old @made, @made, old @retired, @seasons)
   claim are_marks_handed_on(old @begun, @begun, @made, formers, heir.id)
+  claim every edition in old @made { @made.has(edition) or is_booklet_of(edition, formers) }
+  claim every mark in old @begun {
+    @begun.has(mark) or is_booklet_of(mark.edition(), formers) or @made.has(mark.edition())
+  }
+
+  claim if (old @made).all(edition => not is_booklet_of(edition, formers))
+      and (old @begun).all(mark => not is_booklet_of(mark.edition(), formers)) {
+    @made == old @made and @begun == old @begun
+  }
 
   @retired.retain(other => not formers.has(other.id))
   prove every earlier in @made {
@@ -301,7 +343,12 @@ spec fn is_handed_on(
 }
 
 fn handed_on(made: [Edition], formers: [SeasonId], heir: SeasonId) -> List<Edition> {
+  proved require every i in 0..made.size {
+    every j in 0..i { made[i] != made[j] }
+  }
+
   claim is_handed_on(made, result, formers, heir)
+  claim if made.all(edition => not is_booklet_of(edition, formers)) { result == made }
   claim every i in 0..result.size {
     every j in 0..i { result[i] != result[j] }
   }
@@ -345,6 +392,12 @@ fn marks_handed_on(
 ) -> List<Mark> {
   proved require have_own_jobs(marks) and not formers.has(heir)
   claim are_marks_handed_on(marks, result, made, formers, heir)
+  claim if marks.all(
+    mark => not is_booklet_of(mark.edition(), formers) and not made.has(mark.edition())
+  ) {
+    result == marks
+  }
+
   claim have_own_jobs(result) and every mark in result { not made.has(mark.edition()) }
 
   var kept = List<Mark>()
@@ -506,7 +559,7 @@ pub fn House.add_scribe(edit self, name: Str) {
   }
 }
 
-// He keeps his marks, and gets those of any removed scribe of that name, as if he had been added.
+// He keeps his marks. He can't have a name under which a removed scribe still has any.
 // He's chosen by his place in the list, since a copy that was edited by hand may repeat a name.
 pub fn House.rename_scribe(edit self, place: Size, name: Str) {
   require place < @scribes.size
@@ -515,7 +568,11 @@ pub fn House.rename_scribe(edit self, place: Size, name: Str) {
     i != place and is_same_name((old @scribes)[i], name)
   }
 
-  claim fails == (is_new and is_name_taken)
+  spec is_name_marked = any mark in old @begun {
+    not (old @scribes).has(mark.scribe) and is_same_name(mark.scribe, name)
+  }
+
+  claim fails == (is_new and (is_name_taken or is_name_marked))
   claim if fails or not is_new { identical(self, old self) }
   claim identical(self, House { ..old self, scribes: @scribes, begun: @begun })
   claim @scribes.size == (old @scribes).size and every i, was in old @scribes {
@@ -523,7 +580,7 @@ pub fn House.rename_scribe(edit self, place: Size, name: Str) {
   }
 
   claim @begun.size == (old @begun).size and every i, was in old @begun {
-    is_his = (old @scribes).find(was.scribe) == place or is_same_name(was.scribe, name)
+    is_his = (old @scribes).find(was.scribe) == place
     @begun[i] == if succeeds and is_new and is_his { Mark { ..was, scribe: name } } else { was }
   }
 
@@ -548,12 +605,14 @@ pub fn House.rename_scribe(edit self, place: Size, name: Str) {
     if i != place and is_same_name(other, name) { fail NameTaken {} }
   }
 
+  left =
+    @begun.first_where(mark => not @scribes.has(mark.scribe) and is_same_name(mark.scribe, name))
+  if left is some(mark) { fail HasMark { mark } }
+
   has_the_marks = @scribes.find(former) == place
   @scribes[place] = name
   for edit mark in @begun {
-    if (has_the_marks and mark.scribe == former) or is_same_name(mark.scribe, name) {
-      mark.scribe = name
-    }
+    if has_the_marks and mark.scribe == former { mark.scribe = name }
   }
 }
 

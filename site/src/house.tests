@@ -36,7 +36,9 @@ test "a season that's drawn again gets its booklets back, even if it's misspelle
   again = Season { ..spring[0], id: house.unused_id() }
   house.save_season(Season { ..again, name: "Siant" })
   expect house.made == [Edition(in_holy_week)]
-  house.save_season(again)
+  booklets: List<Edition> = [Edition(in_holy_week)]
+  expect house.save_season(again) fails TakesBooklets { booklets }
+  house.save_season(again, agreed: booklets)
   expect house.made == [Edition(Pair { fixed: 4, movable: 2 })] and house.retired.is_empty()
 }
 
@@ -147,7 +149,10 @@ fn named(id: SeasonId, name: Name, cycle: Cycle) -> Season {
 fn apply(edit house: House, change: Change) {
   match change {
     :draw(name, cycle) => house.save_season(named(house.unused_id(), name, cycle))
-    :save(id, name, cycle) => house.save_season(named(id, name, cycle))
+    :save(id, name, cycle) => {
+      everything = house.made + house.begun.map(mark => mark.edition())
+      house.save_season(named(id, name, cycle), agreed: everything)
+    }
     :remove(id) => house.remove_season(id)
     :write_rule(fixed, movable, i) => house.revise_rule(none, Rule {
       pair: Pair { fixed, movable },
@@ -295,10 +300,20 @@ test "a scribe can take another spelling of his own name, but none of another sc
   expect house == with_scribes(["Loukás", "Markos"], ["Loukás", "Loukás"])
 }
 
-test "a scribe who takes a removed one's name gets that one's marks, however it's typed" {
+test "a scribe can't take the name of a removed one who has a mark, however it's typed" {
   var house = with_scribes(["Lukas"], ["Loukas", "Markos"])
-  house.rename_scribe(0, "LOUKAS")
-  expect house == with_scribes(["LOUKAS"], ["LOUKAS", "Markos"])
+  before = copy house
+  mark = marked(in_bright_week)
+  expect house.rename_scribe(0, "LOUKAS") fails HasMark { mark }
+  expect house == before
+}
+
+test "nor does he get those of a removed namesake by respelling his own name" {
+  var house = with_scribes(["Fr Loukas"], ["Fr Loukas", "FrLoukas"])
+  mark = marked(in_bright_week, 2028, "FrLoukas")
+  expect house.rename_scribe(0, "Fr Loukás") fails HasMark { mark }
+  house.rename_scribe(0, "Markos")
+  expect house == with_scribes(["Markos"], ["Markos", "FrLoukas"])
 }
 
 test "records that repeat a name still open, and just one of the two is renamed" {
@@ -321,7 +336,10 @@ test "a season that takes a removed one's name keeps its own marks, unless those
   for movable in [2, 3] { house.mark_begun(marked(Pair { fixed: 4, movable })) }
   house.mark_begun(marked(in_bright_week, scribe: "Markos"))
   house.remove_season(1)
-  house.save_season(Season { ..spring[0], id: 4 })
+  house.save_season(Season { ..spring[0], id: 4 }, agreed: [
+    Edition(in_holy_week),
+    Edition(in_bright_week),
+  ])
   expect house.begun == [marked(Pair { fixed: 4, movable: 3 })]
 }
 
@@ -392,4 +410,20 @@ test "a season that's drawn again gets the booklets of every removed one of that
   pair = Pair { fixed: 5, movable: 2 }
   expect house.made == [Edition(pair), Edition(pair, days: weekend)]
   expect house.begun == [marked(Pair { fixed: 5, movable: 3 }, scribe: "Scribe 4")]
+}
+
+test "a rename is asked about once for each booklet, and only those of its own cycle's namesakes" {
+  var house = house_of_namesakes()
+  house.mark_begun(marked(in_bright_week, 2028))
+  house.remove_season(1)
+  house.save_season(Season { ..namesakes[1], name: "Other" })
+  before = copy house
+  booklets: List<Edition> = [Edition(in_holy_week), Edition(in_bright_week)]
+  expect house.save_season(namesakes[1], agreed: booklets[..each(0, 1)]) fails TakesBooklets {
+    booklets,
+  }
+
+  expect house == before
+  house.save_season(Season { ..spring[1], name: namesakes[0].name })
+  expect house.made == before.made and house.begun == before.begun
 }

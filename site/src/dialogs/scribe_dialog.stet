@@ -1,8 +1,10 @@
 // The dialog in which a scribe is renamed.
 import unicode
+import ../begun { Mark }
 import ../editing { Problem }
-import ../house { NameTaken }
+import ../house { HasMark, House, NameTaken }
 import ../names { is_blank_name }
+import ../phrases
 import ../planner
 import ./parts { Buttons, FormDialog }
 
@@ -42,12 +44,22 @@ fn rename(former: Str, place: Size, name: Str) {
     // He has moved up the list if another tab has removed someone above him.
     so_far = house.scribes[..min(place + 1, house.scribes.size)]
     now_at = so_far.find_last_where(other => other == former) else fail gone(former)
-    house.rename_scribe(now_at, name)
-  }) catch NameTaken(_) {
-    fail Problem(name_taken)
-  }
+    house.rename_scribe(now_at, name) catch refusal {
+      fail match refusal {
+        NameTaken(_) => Problem(name_taken)
+        HasMark(found) => still_marked(house, found.mark)
+      }
+    }
+  })
 }
 
 fn gone(name: Str) -> Problem {
   Problem("{name} has been removed or renamed in another tab. Cancel, and look at the list again.")
+}
+
+fn still_marked(records: House, mark: Mark) -> Problem {
+  title = phrases.booklet_title(records, mark.edition())
+  Problem(
+    "{mark.scribe} was removed, but “{title}” is still marked as begun by him in {mark.year}. Choose another name, or take that mark off."
+  )
 }

@@ -1,9 +1,13 @@
 // The dialog in which a season is named, dated or removed.
 import unicode
+import widgets/dialog
 import widgets/toasts
 import ../editing { Problem }
-import ../house { NameTaken, NoSuchSeason }
+import ../editions { Edition }
+import ../house { NameTaken, NoSuchSeason, TakesBooklets }
 import ../names { is_blank_name }
+import ../phrases
+import ../planner
 import ../seasons { Anchor, Length, Season }
 import ./parts { Buttons, DateEntry, DateFields, FormDialog, OffsetEntry, OffsetFields }
 
@@ -38,7 +42,7 @@ pub view SeasonDialog(season: Season, is_new: Bool) {
 
   <FormDialog
     title={if is_new { "A new {season.cycle().name} season" } else { season.name }}
-    on.save={save(entered(), is_new) catch found { @problem = found.message }}
+    on.save={await save(entered(), is_new) catch found { @problem = found.message }}
   >
     <label>"Name"<input autofocus autocomplete="off" value={edit @name}/></label>
     <div class="fields">
@@ -58,16 +62,44 @@ pub view SeasonDialog(season: Season, is_new: Bool) {
 }
 
 fn save(season: Season, is_new: Bool) {
+  write(season, is_new, []) catch TakesBooklets(taken) {
+    if not await is_same_feast(season, taken.booklets) { return }
+
+    write(season, is_new, taken.booklets) catch TakesBooklets(_) {
+      fail Problem("Another tab has changed those booklets. Save again to see them.")
+    }
+  }
+}
+
+fn write(season: Season, is_new: Bool, agreed: [Edition]) {
   editing.finish(house => {
     // A new season's id is chosen only now, since another tab may have added one meanwhile.
-    house.save_season(Season { ..season, id: if is_new { house.unused_id() } else { season.id } })
+    id = if is_new { house.unused_id() } else { season.id }
+    house.save_season(Season { ..season, id }, agreed: agreed)
   }) catch refusal {
-    fail match refusal {
-      Problem(outdated) => outdated
-      NameTaken(_) => Problem("Another season already has that name.")
+    match refusal {
+      Problem(outdated) => fail outdated
+      TakesBooklets(taken) => fail taken
+      NameTaken(_) => fail Problem("Another season already has that name.")
       NoSuchSeason(_) => panic("the id is unused, or still this season's")
     }
   }
+}
+
+fn is_same_feast(season: Season, booklets: [Edition]) -> Bool {
+  removed = planner.records.name_of(booklets[0].pair().id_in(season.cycle()))
+  titles = booklets.map(edition => {
+    state = if planner.records.made.has(edition) { "made" } else { "begun" }
+    "“{phrases.booklet_title(planner.records, edition)}” ({state})"
+  })
+
+  await dialog.confirm(
+    "Is this the same feast as the removed {removed}?",
+    detail: "If so, it takes that feast’s booklets for good, even if it’s renamed again: {titles.join(", ")}.",
+    accept: "Yes, it’s the same",
+    decline: "No",
+    is_destructive: true,
+  )
 }
 
 fn remove(season: Season) {

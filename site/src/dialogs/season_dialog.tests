@@ -270,5 +270,8 @@ test "agreeing takes no booklet that another tab has brought in since the questi
   wait(1s)
   tab.click("Yes, it’s the same")
   expect tab.stored(:local, "house") == with_mark
+  expect tab.texts(css("dialog .alert"))
+    == ["Another tab has changed those booklets. Save again to see them."]
+  tab.click("Save")
   expect tab.has_text(question, "“Forty Martyrs with Cheesefare Week” (begun)")
 }
