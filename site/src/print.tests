@@ -1,0 +1,36 @@
+// These measure the page with its print styles, in a real browser.
+import test_tabs { BrowserTab, css, open_tab }
+
+with test_tabs
+
+// The width that print.css leaves on a sheet, in pixels.
+table Paper | width: Int {
+  a4        | 1047
+  letter    | 980
+}
+
+// This is all that the browser's own menu does.
+fn print_on(tab: BrowserTab, paper: Paper) {
+  tab.resize(paper.width, 720)
+  tab.set_printing(true)
+}
+
+fn expect_apart(tab: BrowserTab, selector: Str) {
+  sheet = tab.bounding_box(css("#chart"))
+  boxes = tab.bounding_boxes(css(selector))
+  for i, box in boxes {
+    expect sheet.x <= box.x and box.x + box.width <= sheet.x + sheet.width
+    expect not boxes[..i].any(other => other.overlaps(box))
+  }
+}
+
+test "printed from the browser's menu, the chart has the whole year, and all of it can be read" {
+  set_time_limit(120s)
+  tab = open_tab("/")
+  tab.click(each("Year", "Half year", "Days"))
+  print_on(tab, each(Paper.all))
+  expect tab.count(css(".month")) == 12 and tab.count(css(".season span")) == 24
+  expect_apart(tab, ".month b")
+  expect_apart(tab, ".season span, .stint span, .meeting .medal")
+  expect tab.texts(css(".month:nth-child(3) .tick")) == ["7", "14", "21", "28"]
+}
