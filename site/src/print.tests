@@ -1,5 +1,7 @@
 // These measure the page with its print styles, in a real browser.
-import test_tabs { BrowserTab, css, open_tab }
+import test_tabs { BoundingBox, BrowserTab, css, open_tab, wait }
+import ./chart/scale { Zoom }
+import ./visits { go_to_year }
 
 with test_tabs
 
@@ -27,10 +29,36 @@ fn expect_apart(tab: BrowserTab, selector: Str) {
 test "printed from the browser's menu, the chart has the whole year, and all of it can be read" {
   set_time_limit(120s)
   tab = open_tab("/")
-  tab.click(each("Year", "Half year", "Days"))
+  tab.click(each(Zoom.all).label)
   print_on(tab, each(Paper.all))
   expect tab.count(css(".month")) == 12 and tab.count(css(".season span")) == 24
   expect_apart(tab, ".month b")
   expect_apart(tab, ".season span, .stint span, .meeting .medal")
   expect tab.texts(css(".month:nth-child(3) .tick")) == ["7", "14", "21", "28"]
+}
+
+fn printed_chart(tab: BrowserTab) -> List<BoundingBox> {
+  print_on(tab, :letter)
+  top = tab.bounding_box(css("#chart")).y
+  boxes = tab.bounding_boxes(css("#chart *")).map(box => BoundingBox { ..box, y: box.y - top })
+  tab.set_printing(false)
+  boxes
+}
+
+test "every part of the chart prints where the Print button puts it, whatever the screen's scale" {
+  set_time_limit(120s)
+  tab = open_tab("/")
+  tab.set_reduced_motion(true)
+  go_to_year(tab, each(2027, 2038))
+  tab.click("Print")
+  wait(1s)
+  expected = printed_chart(tab)
+  for choice in Zoom.all {
+    tab.click(choice.label)
+    wait(1s)
+    expect printed_chart(tab) == expected
+
+    // The screen then has its own scale again.
+    expect tab.count(css(".zoom-{choice.name}")) == 1
+  }
 }
