@@ -38,6 +38,8 @@ test "printed from the browser's menu, the chart has the whole year, and all of 
 }
 
 fn printed_chart(tab: BrowserTab) -> List<BoundingBox> {
+  // A meeting that the pointer rests on would be lit, and its medal larger.
+  tab.hover(css("h1"))
   print_on(tab, :letter)
   top = tab.bounding_box(css("#chart")).y
   boxes = tab.bounding_boxes(css("#chart *")).map(box => BoundingBox { ..box, y: box.y - top })
