@@ -64,3 +64,19 @@ test "every part of the chart prints where the Print button puts it, whatever th
     expect tab.count(css(".zoom-{choice.name}")) == 1
   }
 }
+
+fn row_heights(tab: BrowserTab, selector: Str) -> List<F64> {
+  tab.bounding_boxes(css(selector)).map(box => box.height)
+}
+
+test "the sample's seasons are printed a line each, without the buttons that the screen has" {
+  set_time_limit(120s)
+  tab = open_tab("/")
+  for button in ["Seasons", "Print"] { tab.click(button) }
+  print_on(tab, each(Paper.all))
+  heights = row_heights(tab, ".ledger tbody tr")
+  expect heights.size == 24 and heights.all(height => (height - heights[0]).abs() <= 1.0)
+  expect tab.count(css(".ledger button", text: "Change")) == 0
+  tab.set_printing(false)
+  expect tab.is_visible("Change: Theophany") and tab.is_visible("Change: Pentecost")
+}
