@@ -1,6 +1,9 @@
 // These measure the page with its print styles, in a real browser.
+import json
 import test_tabs { BoundingBox, BrowserTab, css, open_tab, wait }
 import ./chart/scale { Zoom }
+import ./sample { sample_house }
+import ./seasons { Anchor, Season }
 import ./visits { go_to_year }
 
 with test_tabs
@@ -79,4 +82,43 @@ test "the sample's seasons are printed a line each, without the buttons that the
   expect tab.count(css(".ledger button", text: "Change")) == 0
   tab.set_printing(false)
   expect tab.is_visible("Change: Theophany") and tab.is_visible("Change: Pentecost")
+}
+
+// Each cycle begins with two seasons that differ only in their names, one of which is a letter.
+fn open_with_season_named(word: Str) -> BrowserTab {
+  var records = sample_house()
+  for i, anchor in [Anchor.date(1, 1), :pascha(-80)] {
+    for name in ["{i}", "{word}{i}"] {
+      records.save_season(Season { id: records.unused_id(), name, anchor }) catch _ {
+        panic("it's new")
+      }
+    }
+  }
+
+  tab = open_tab("/")
+  tab.store(:local, "house", json.encode(records))
+  wait(1s)
+  tab
+}
+
+test "a long word stays whole on paper, in either cycle's list" {
+  set_time_limit(120s)
+  tab = open_with_season_named(each("Μεσοπεντηκοστή", "ΚΩΝΣΤΑΝΤΙΝΟΥΠΟΛΕΩΣ"))
+  tab.click("Seasons")
+  print_on(tab, each(Paper.all))
+  for cycle in ["fixed", "movable"] {
+    heights = row_heights(tab, "section.{cycle} tbody tr")
+    expect (heights[1] - heights[0]).abs() <= 1.0
+  }
+}
+
+test "no list is printed with its rows' buttons, or runs off the sheet, however long a word is" {
+  set_time_limit(120s)
+  tab = open_with_season_named("W".repeat(200))
+  tab.click(each("Seasons", "House rules", "Shelf"))
+  buttons = css("tbody button:not(.link)")
+  expect tab.count(buttons) > 0
+  print_on(tab, :letter)
+  expect tab.count(buttons) == 0
+  expect_apart(tab, ".ledger table")
 }
