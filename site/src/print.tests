@@ -117,8 +117,8 @@ test "no list is printed with its rows' buttons, or runs off the sheet, however 
   tab = open_with_season_named("W".repeat(200))
   tab.click(each("Seasons", "House rules", "Shelf"))
   buttons = css("tbody button:not(.link)")
-  expect tab.count(buttons) > 0
+  expect tab.is_visible(buttons)
   print_on(tab, :letter)
-  expect tab.count(buttons) == 0
+  expect not tab.is_visible(buttons)
   expect_apart(tab, ".ledger table")
 }

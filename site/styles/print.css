@@ -11,5 +11,14 @@
   #chart { zoom: 0.85; box-shadow: none }
   #chart .year { --day: calc(100cqw / 366) }
   .chart { break-inside: avoid }
+  main { padding-bottom: 0 }
   section > header { break-after: avoid }
+
+  /* A list's columns take the room that their words need. Only a word too wide for any is broken. */
+  .ledger {
+    table { table-layout: auto; min-width: 0 }
+    :is(th, td) { width: auto; max-width: 14rem; padding-inline: 0.3rem; overflow-wrap: break-word }
+    .numeric { text-align: start }
+    :is(thead th:last-child, .table-actions) { display: none }
+  }
 }
