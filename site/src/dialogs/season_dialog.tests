@@ -275,3 +275,17 @@ test "agreeing takes no booklet that another tab has brought in since the questi
   tab.click("Save")
   expect tab.has_text(question, "“Forty Martyrs with Cheesefare Week” (begun)")
 }
+
+test "Enter pressed twice doesn't agree, and the focus then comes back to the name" {
+  set_time_limit(120s)
+  tab = open_tab("/")
+  remove_named(tab, "Forty Martyrs")
+  open_season(tab, "Annunciation")
+  tab.type("Name", "Forty Martyrs")
+  tab.press("enter")
+  expect tab.is_focused("No")
+  wait(1s)
+  tab.press("enter")
+  wait(1s)
+  expect tab.count(question) == 0 and tab.is_focused("Name")
+}
