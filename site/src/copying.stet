@@ -228,6 +228,7 @@ pub fn schedule(listed: [Job], scribes: Size, workdays: Workdays) -> List<Job> {
     jobs[i].stint = best_stint(jobs[i], jobs, jobs[i + 1..], scribes, workdays)
     proof stays_fitted_in(jobs[i], before + [jobs[i]], jobs, scribes, workdays)
     prove every k in i + 1..jobs.size { is_fitted_in(jobs[k], jobs, scribes, workdays) } by {
+      // One more stint makes no room for a job that has already been laid.
       stays_fitted_in(jobs[k], before, jobs, scribes, workdays)
     }
   }

@@ -166,7 +166,7 @@ pub fn House.unused_id(self) -> SeasonId {
 }
 
 // Returns the removed seasons whose place this one would take if it were saved. Older records may
-// have several of one name, or one beside a listed namesake, which a new name alone merges with it.
+// have several of one name, or a listed namesake, which takes nothing until it's renamed.
 fn House.formers_of(self, heir: Season) -> List<SeasonId> {
   spec keeps_name = (@seasons + @retired).any(was => was.id == heir.id and was.name == heir.name)
   claim every id: SeasonId {
@@ -611,8 +611,9 @@ pub fn House.rename_scribe(edit self, place: Size, name: Str) {
 
   has_the_marks = @scribes.find(former) == place
   @scribes[place] = name
-  for edit mark in @begun {
-    if has_the_marks and mark.scribe == former { mark.scribe = name }
+  if has_the_marks {
+    @begun =
+      @begun.map(mark => if mark.scribe == former { Mark { ..mark, scribe: name } } else { mark })
   }
 }
 

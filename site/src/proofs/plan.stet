@@ -75,5 +75,6 @@ proof fn ruled_is_provided(
     }
   }
 
+  // Each such day has a combined meeting, which is either served or has a job.
   ruled_is_combined(found, observances, rules, alignment)
 }
