@@ -1,11 +1,11 @@
 // Tries each button of each dialog, after another tab has changed the records under it.
-import json
 import test_tabs { BrowserTab, css, open_tab, wait }
 import ./fixtures { in_2027 }
 import ./house { House }
 import ./rules { Pair, Rule }
 import ./sample { sample_house }
 import ./seasons { Season }
+import ./visits { refusals, store_records, stored_records }
 
 with test_tabs
 
@@ -50,29 +50,22 @@ fn meddled(meddling: Meddling) -> House {
   house
 }
 
-fn store(tab: BrowserTab, records: House) {
-  tab.store(:local, "house", json.encode(records))
-  wait(1s)
-}
-
-fn stored(tab: BrowserTab) -> House? { house.from_json(try tab.stored(:local, "house")) }
-
 test "a dialog changes the records just if what it showed of them is still so" {
   set_time_limit(120s)
   (dialog, meddling, button) = (each(Dialog.all), each(Meddling.all), each("Save", "Remove"))
   tab = open_tab("/")
-  store(tab, first_records())
+  store_records(tab, first_records())
   tab.click(dialog.opener)
   tab.type(dialog.field, dialog.typed)
-  store(tab, meddled(meddling))
+  store_records(tab, meddled(meddling))
   tab.click(button)
   if is_outdated(dialog, meddling) {
-    expect stored(tab) == meddled(meddling)
-    expect tab.texts(css("dialog .alert"))
+    expect stored_records(tab) == meddled(meddling)
+    expect refusals(tab)
       == ["This has been changed since you opened it. Cancel, and open it again."]
   } else {
-    expect tab.count(css("dialog")) == 0 and stored(tab) != meddled(meddling)
+    expect tab.count(css("dialog")) == 0 and stored_records(tab) != meddled(meddling)
     tab.click("Undo")
-    expect stored(tab) == meddled(meddling)
+    expect stored_records(tab) == meddled(meddling)
   }
 }

@@ -1,5 +1,5 @@
 import test_tabs { BrowserTab, css, open_tab, wait }
-import ./visits { go_to_year }
+import ./visits { carry_to_another_desk, go_to_year }
 
 with test_tabs
 
@@ -87,12 +87,8 @@ test "begun booklets stay with their scribes, after a reload and in a copy, for 
   tab.reload()
   expect_both_begun(tab)
 
-  for button in ["Scriptorium", "Download a copy"] { tab.click(button) }
-  other = open_tab("/", browser: "another desk")
-  other.click("Scriptorium")
-  other.add_file("copy.json", "application/json", tab.downloads()[0].text().bytes)
-  other.type(css("input[type=file]"), "copy.json")
-  for button in ["Replace", "The year’s work"] { other.click(button) }
+  other = carry_to_another_desk(tab)
+  other.click("The year’s work")
   expect_both_begun(other)
 
   go_to_year(other, 2028)

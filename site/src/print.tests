@@ -4,7 +4,7 @@ import test_tabs { BoundingBox, BrowserTab, css, open_tab, wait }
 import ./chart/scale { Zoom }
 import ./sample { sample_house }
 import ./seasons { Anchor, Season }
-import ./visits { go_to_year }
+import ./visits { go_to_year, store_records }
 
 with test_tabs
 
@@ -96,8 +96,7 @@ fn open_with_season_named(word: Str) -> BrowserTab {
   }
 
   tab = open_tab("/")
-  tab.store(:local, "house", json.encode(records))
-  wait(1s)
+  store_records(tab, records)
   tab
 }
 

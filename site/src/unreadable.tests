@@ -1,4 +1,5 @@
 import test_tabs { BrowserTab, css, open_tab, wait }
+import ./visits { add_scribe }
 
 with test_tabs
 
@@ -17,19 +18,13 @@ fn downloaded_by(tab: BrowserTab, target: Str) -> Text? {
   tab.downloads().get(count).map(file => file.text())
 }
 
-fn add_scribe(tab: BrowserTab) {
-  tab.click("Scriptorium")
-  tab.type("Another scribe", "Fr Markos")
-  tab.click("Add")
-}
-
 test "unreadable records are downloaded exactly, beside the warning and after later changes" {
   text = each("broken records", "", " \{\"seasons\": [\r\n\t\"Εὐαγγελισμός\"\n")
   tab = open_with_saved(text)
   expect tab.has_text(css(".alert"), "They’ll be kept")
   expect downloaded_by(tab, button) == text
 
-  add_scribe(tab)
+  add_scribe(tab, "Fr Markos")
   expect tab.count(css(".alert")) == 0 and downloaded_by(tab, button) == text
   tab.reload()
   expect not tab.is_visible(button)
@@ -39,7 +34,7 @@ test "unreadable records are downloaded exactly, beside the warning and after la
 
 test "nothing is offered until the browser has unreadable records, which another tab may leave" {
   tab = open_tab("/")
-  add_scribe(tab)
+  add_scribe(tab, "Fr Markos")
   tab.reload()
   tab.click("Scriptorium")
   expect tab.count(button) == 0
@@ -56,7 +51,7 @@ test "records that were unreadable before are still offered, after any number of
     tab.store(:local, "house", "broken {number}")
     tab.reload()
     expect downloaded_by(tab, button) == "broken {number}"
-    add_scribe(tab)
+    add_scribe(tab, "Fr Markos")
   }
 
   tab.reload()
@@ -71,7 +66,7 @@ test "records that were unreadable before are still offered, after any number of
 test "unreadable records outlast a change that a full browser couldn't save" {
   tab = open_with_saved("broken records")
   tab.set_storage_full(true)
-  add_scribe(tab)
+  add_scribe(tab, "Fr Markos")
   tab.reload()
   expect downloaded_by(tab, button) == "broken records"
 }

@@ -1,9 +1,50 @@
 // What the page tests share. A test's clock starts on Monday 1 March 2027.
-import test_tabs { BrowserTab, css }
+import json
+import test_tabs { BrowserTab, css, open_tab, wait }
+import ./house { House }
 
 pub fn go_to_year(tab: BrowserTab, year: Int) {
   tab.type("Year shown", "{year}")
   tab.press("enter")
+}
+
+pub fn refusals(tab: BrowserTab) -> List<Text> { tab.texts(css("dialog .alert")) }
+
+// The page hears this as another tab's change.
+pub fn store_records(tab: BrowserTab, records: House) {
+  tab.store(:local, "house", json.encode(records))
+  wait(1s)
+}
+
+pub fn stored_records(tab: BrowserTab) -> House? {
+  house.from_json(try tab.stored(:local, "house"))
+}
+
+// This leaves Scriptorium open, and the page's question unanswered.
+pub fn open_copy(tab: BrowserTab, text: Str) {
+  tab.click("Scriptorium")
+  tab.add_file("copy.json", "application/json", text.bytes)
+  tab.type(css("input[type=file]"), "copy.json")
+}
+
+// Downloads a copy, and returns another browser's tab that has it. Both are left at Scriptorium.
+pub fn carry_to_another_desk(tab: BrowserTab) -> BrowserTab {
+  for button in ["Scriptorium", "Download a copy"] { tab.click(button) }
+  other = open_tab("/", browser: "another desk")
+  open_copy(other, tab.downloads()[0].text())
+  other.click("Replace")
+  other
+}
+
+// This leaves Scriptorium open.
+pub fn add_scribe(tab: BrowserTab, name: Str) {
+  tab.click("Scriptorium")
+  tab.type("Another scribe", name)
+  tab.click("Add")
+}
+
+pub fn listed_scribes(tab: BrowserTab) -> List<Text> {
+  tab.texts(css(".scribes li > :first-child"))
 }
 
 // These two begin and end at the year's work.

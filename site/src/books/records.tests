@@ -1,11 +1,7 @@
 import test_tabs { BrowserTab, css, open_tab }
+import ../visits { open_copy }
 
 with test_tabs
-
-fn open_copy(tab: BrowserTab, text: Str) {
-  tab.add_file("copy.json", "application/json", text.bytes)
-  tab.type(css("input[type=file]"), "copy.json")
-}
 
 test "a copy that was downloaded brings the house back" {
   tab = open_tab("/")
@@ -24,7 +20,6 @@ test "a copy that was downloaded brings the house back" {
 
 test "a wrong file, or a change of mind, leaves the records alone" {
   tab = open_tab("/")
-  tab.click("Scriptorium")
   open_copy(tab, `{"name": "a shopping list"}`)
   expect tab.has_text(css(".toast"), "Nothing was changed.")
   tab.click("Start an empty house")
@@ -52,7 +47,6 @@ test "an empty house has a sentence in place of each list" {
 
 test "a season can be added to a copy that has the largest id there is" {
   tab = open_tab("/")
-  tab.click("Scriptorium")
   season = `{"id": 9223372036854775807, "name": "Pascha", "anchor": {"pascha": 0}}`
   open_copy(tab, "\{\"seasons\": [{season}], \"scribes\": []}")
   for button in ["Replace", "Seasons", "Add a fixed season"] { tab.click(button) }

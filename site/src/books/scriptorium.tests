@@ -1,4 +1,5 @@
 import test_tabs { css, open_tab, role }
+import ../visits { add_scribe }
 
 with test_tabs
 
@@ -14,12 +15,7 @@ test "a lone scribe has to begin sooner, and with none there's no room" {
 
 test "a new scribe takes a share of the work, and can't be added twice" {
   tab = open_tab("/")
-  tab.click("Scriptorium")
-  for name in ["Fr Markos", " fr markos"] {
-    tab.type("Another scribe", name)
-    tab.click("Add")
-  }
-
+  for name in ["Fr Markos", " fr markos"] { add_scribe(tab, name) }
   expect tab.is_visible("The house already has a scribe of that name.")
   expect tab.texts(css(".desk b")) == ["Fr Ioasaph", "Fr Loukas", "Fr Markos"]
   expect tab.texts(css(".desk:last-child .stint")) == ["Forty Martyrs"]

@@ -1,7 +1,7 @@
 import test_tabs { BrowserTab, css, open_tab, role }
 import ../visits {
-  cells_after, choose_days_before_pascha, choose_weekdays, combine, days_field, go_to_year, jobs_of,
-  meetings_of, pick, save_rule, write_rule,
+  carry_to_another_desk, cells_after, choose_days_before_pascha, choose_weekdays, combine,
+  days_field, go_to_year, jobs_of, meetings_of, pick, save_rule, write_rule,
 }
 
 with test_tabs
@@ -76,14 +76,7 @@ test "booklets keep their days after a reload, and in a copy" {
   expect_both_made(tab)
   tab.reload()
   expect_both_made(tab)
-
-  for button in ["Scriptorium", "Download a copy"] { tab.click(button) }
-  other = open_tab("/", browser: "another desk")
-  other.click("Scriptorium")
-  other.add_file("copy.json", "application/json", tab.downloads()[0].text().bytes)
-  other.type(css("input[type=file]"), "copy.json")
-  other.click("Replace")
-  expect_both_made(other)
+  expect_both_made(carry_to_another_desk(tab))
 }
 
 test "the Saturday of the Akathist needs a third booklet, but for the year that decides otherwise" {

@@ -1,6 +1,7 @@
 import test_tabs { BrowserTab, css, open_tab }
 import ../visits {
-  cells_after, choose_days_before_pascha, choose_weekdays, days_field, go_to_year, write_rule,
+  cells_after, choose_days_before_pascha, choose_weekdays, days_field, go_to_year, refusals,
+  write_rule,
 }
 import ./parts
 
@@ -22,7 +23,7 @@ fn with_weekend_and_clean_week() -> BrowserTab {
 fn expect_refused(tab: BrowserTab, problem: Str) {
   before = tab.stored(:local, "house")
   tab.click("Save")
-  expect tab.texts(css("dialog .alert")) == [problem]
+  expect refusals(tab) == [problem]
   expect tab.stored(:local, "house") == before
 }
 

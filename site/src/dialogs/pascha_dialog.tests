@@ -1,5 +1,5 @@
 import test_tabs { css, open_tab }
-import ../visits { go_to_year }
+import ../visits { go_to_year, refusals }
 
 with test_tabs
 
@@ -27,7 +27,7 @@ test "a date that can't be Pascha is explained" {
   ] {
     tab.type("Day", day)
     tab.click("Save")
-    expect tab.texts(css("dialog .alert")) == [problem]
+    expect refusals(tab) == [problem]
   }
 }
 

@@ -1,6 +1,7 @@
 import test_tabs { BrowserTab, css, open_tab, role }
 import ../visits {
-  cells_after, choose_weekdays, combine, days_field, go_to_year, jobs_of, meetings_of, transfer_to,
+  cells_after, choose_weekdays, combine, days_field, go_to_year, jobs_of, meetings_of, refusals,
+  transfer_to,
 }
 
 with test_tabs
@@ -108,7 +109,7 @@ test "days of copying that are only a space are asked for" {
   tab.click("Decide: {forerunner}")
   tab.type("Days of copying", " ")
   tab.click("Save")
-  expect tab.texts(css("dialog .alert")) == ["Say how many days it takes to copy."]
+  expect refusals(tab) == ["Say how many days it takes to copy."]
 }
 
 test "whichever number a rule lacks, the dialog asks for that one" {
@@ -127,7 +128,7 @@ test "whichever number a rule lacks, the dialog asks for that one" {
 
   tab.type(field, " ")
   tab.click("Save")
-  expect tab.texts(css("dialog .alert")) == [problem] and tab.is_disabled("Undo")
+  expect refusals(tab) == [problem] and tab.is_disabled("Undo")
 }
 
 test "a feast can be transferred to the next or the previous weekday" {

@@ -1,7 +1,10 @@
 import json
 import test_tabs { BrowserTab, css, open_tab, wait }
+import ../house { House }
 import ../sample { sample_house }
-import ../visits { go_to_year }
+import ../visits {
+  add_scribe, carry_to_another_desk, go_to_year, listed_scribes, open_copy, refusals, store_records,
+}
 
 with test_tabs
 
@@ -21,19 +24,11 @@ fn save_name(tab: BrowserTab, former: Str, name: Str) {
   tab.click("Save")
 }
 
-fn add_scribe(tab: BrowserTab, name: Str) {
-  tab.type("Another scribe", name)
-  tab.click("Add")
-}
-
-fn listed(tab: BrowserTab) -> List<Text> { tab.texts(css(".scribes li > :first-child")) }
-
-fn refusals(tab: BrowserTab) -> List<Text> { tab.texts(css("dialog .alert")) }
-
 test "a scribe's new name shows wherever the old one did, in every year" {
   tab = open_scriptorium()
   save_name(tab, "Fr Ioasaph", " Fr Iakovos ")
-  expect listed(tab) == ["Fr Iakovos", "Fr Loukas"] and tab.texts(css(".desk b")) == listed(tab)
+  expect listed_scribes(tab) == ["Fr Iakovos", "Fr Loukas"]
+    and tab.texts(css(".desk b")) == listed_scribes(tab)
   tab.click("Rename: Fr Iakovos")
   expect tab.value("Name") == "Fr Iakovos"
   for button in ["Cancel", "The year’s work"] { tab.click(button) }
@@ -53,19 +48,13 @@ test "a rename is one step of Undo, and is there after a reload and in a copy" {
   tab = open_scriptorium()
   save_name(tab, "Fr Ioasaph", " Fr Iakovos ")
   tab.click("Undo")
-  expect listed(tab) == ["Fr Ioasaph", "Fr Loukas"] and tab.is_disabled("Undo")
+  expect listed_scribes(tab) == ["Fr Ioasaph", "Fr Loukas"] and tab.is_disabled("Undo")
   tab.click("Redo")
-  expect listed(tab) == ["Fr Iakovos", "Fr Loukas"]
+  expect listed_scribes(tab) == ["Fr Iakovos", "Fr Loukas"]
   tab.reload()
-  for button in ["Scriptorium", "Download a copy"] { tab.click(button) }
-  expect listed(tab) == ["Fr Iakovos", "Fr Loukas"]
-
-  other = open_tab("/", browser: "another desk")
-  other.click("Scriptorium")
-  other.add_file("copy.json", "application/json", tab.downloads()[0].text().bytes)
-  other.type(css("input[type=file]"), "copy.json")
-  other.click("Replace")
-  expect listed(other) == ["Fr Iakovos", "Fr Loukas"]
+  other = carry_to_another_desk(tab)
+  expect listed_scribes(tab) == ["Fr Iakovos", "Fr Loukas"]
+  expect listed_scribes(other) == ["Fr Iakovos", "Fr Loukas"]
 }
 
 test "a rename that's refused or cancelled changes nothing" {
@@ -77,7 +66,7 @@ test "a rename that's refused or cancelled changes nothing" {
   expect refusals(tab) == ["The house already has a scribe of that name."]
   tab.type("Name", "Fr Iakovos")
   tab.click("Cancel")
-  expect listed(tab) == ["Fr Ioasaph", "Fr Loukas"] and tab.is_disabled("Undo")
+  expect listed_scribes(tab) == ["Fr Ioasaph", "Fr Loukas"] and tab.is_disabled("Undo")
   expect tab.stored(:local, "house") is none
 }
 
@@ -98,7 +87,7 @@ test "a scribe's new name is taken, and his old one is free" {
   add_scribe(tab, "fr iakovos")
   expect tab.is_visible("The house already has a scribe of that name.")
   add_scribe(tab, "Fr Ioasaph")
-  expect listed(tab) == ["Fr Iakovos", "Fr Loukas", "Fr Ioasaph"]
+  expect listed_scribes(tab) == ["Fr Iakovos", "Fr Loukas", "Fr Ioasaph"]
 }
 
 test "a begun booklet stays with a scribe who's renamed, even when another takes his old name" {
@@ -121,7 +110,7 @@ test "Save is refused if another tab has removed him" {
     "Fr Ioasaph has been removed or renamed in another tab. Cancel, and look at the list again.",
   ]
   tab.click("Cancel")
-  for either in [tab, other] { expect listed(either) == ["Fr Loukas"] }
+  for either in [tab, other] { expect listed_scribes(either) == ["Fr Loukas"] }
 }
 
 test "a scribe is renamed from the keyboard, and the focus comes back to his button" {
@@ -134,7 +123,7 @@ test "a scribe is renamed from the keyboard, and the focus comes back to his but
   tab.press("enter")
   tab.type("Name", "Fr Markos")
   tab.press("enter")
-  expect listed(tab) == ["Fr Ioasaph", "Fr Markos"] and tab.is_focused("Rename: Fr Markos")
+  expect listed_scribes(tab) == ["Fr Ioasaph", "Fr Markos"] and tab.is_focused("Rename: Fr Markos")
 }
 
 test "a long name, its two buttons and its dialog fit a phone" {
@@ -192,7 +181,7 @@ test "Save is refused if another tab has removed or renamed him, whoever has his
   tab = save_after(steps)
   expect refusals(tab) == [loukas_is_gone]
   tab.click("Cancel")
-  expect listed(tab) == expected and tab.is_disabled("Undo")
+  expect listed_scribes(tab) == expected and tab.is_disabled("Undo")
 }
 
 test "Save renames the same man if another tab has only changed the others" {
@@ -203,7 +192,7 @@ test "Save renames the same man if another tab has only changed the others" {
     ([:rename("Fr Ioasaph", "Fr Markos")], ["Fr Markos", "Fr Iakovos"]),
   ]
   (steps, expected) = each(cases)
-  expect listed(save_after(steps)) == expected
+  expect listed_scribes(save_after(steps)) == expected
 }
 
 test "Save is refused if another tab has given someone else the name" {
@@ -211,29 +200,29 @@ test "Save is refused if another tab has given someone else the name" {
   expect refusals(tab) == ["The house already has a scribe of that name."]
 }
 
-fn store_scribes(tab: BrowserTab, scribes: [Text]) {
+fn sample_with(scribes: [Text]) -> House {
   var records = sample_house()
   records.scribes = scribes
-  tab.store(:local, "house", json.encode(records))
-  wait(1s)
+  records
 }
 
 test "a tab that hears two changes as one doesn't rename a newcomer who has his name" {
   tab = open_scriptorium()
   type_name(tab, "Fr Loukas", "Fr Iakovos")
-  store_scribes(tab, ["Fr Ioasaph", "Fr Markos", "Fr Loukas"])
+  store_records(tab, sample_with(["Fr Ioasaph", "Fr Markos", "Fr Loukas"]))
   tab.click("Save")
   expect refusals(tab) == ["This has been changed since you opened it. Cancel, and open it again."]
 }
 
 test "of two scribes with one name, the one whose button was pressed is renamed" {
   tab = open_scriptorium()
-  store_scribes(tab, ["Fr Loukas", "Fr Loukas"])
+  store_records(tab, sample_with(["Fr Loukas", "Fr Loukas"]))
   place = each(0, 1)
   tab.click(css(".scribes li:nth-child({place + 1}) button", text: "Rename"))
   tab.type("Name", "Fr Iakovos")
   tab.click("Save")
-  expect listed(tab)[place] == "Fr Iakovos" and listed(tab)[1 - place] == "Fr Loukas"
+  expect listed_scribes(tab)[place] == "Fr Iakovos"
+    and listed_scribes(tab)[1 - place] == "Fr Loukas"
 }
 
 test "spacing or a breathing doesn't make another scribe, and what can't be seen isn't a name" {
@@ -251,17 +240,14 @@ test "spacing or a breathing doesn't make another scribe, and what can't be seen
   tab.click("Save")
   expect refusals(tab) == ["Give the scribe a name."]
   tab.click("Cancel")
-  expect listed(tab) == ["Fr Ioasaph", "π. Λουκάς", "Ἰάκωβος"]
+  expect listed_scribes(tab) == ["Fr Ioasaph", "π. Λουκάς", "Ἰάκωβος"]
 }
 
 test "a copy whose scribes' names count as the same opens with them all" {
-  var records = sample_house()
-  records.scribes = ["π. Λουκάς", "π.Λουκάς"]
-  tab = open_scriptorium()
-  tab.add_file("copy.json", "application/json", json.encode(records).bytes)
-  tab.type(css("input[type=file]"), "copy.json")
+  tab = open_tab("/")
+  open_copy(tab, json.encode(sample_with(["π. Λουκάς", "π.Λουκάς"])))
   tab.click("Replace")
-  expect listed(tab) == ["π. Λουκάς", "π.Λουκάς"]
+  expect listed_scribes(tab) == ["π. Λουκάς", "π.Λουκάς"]
 }
 
 test "a scribe can't take the name of a removed one who has a booklet marked as begun" {

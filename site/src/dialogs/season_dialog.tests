@@ -1,6 +1,7 @@
-import json
 import test_tabs { BrowserTab, css, open_tab, role, wait }
-import ../visits { add_fixed_season, cells_after, go_to_year, meetings_of }
+import ../visits {
+  add_fixed_season, cells_after, go_to_year, meetings_of, refusals, store_records, stored_records,
+}
 
 with test_tabs
 
@@ -31,7 +32,7 @@ test "a season's mistakes are explained, and nothing is saved" {
     tab.type("Name", name)
     tab.type("Day", day)
     tab.click("Save")
-    expect tab.texts(css("dialog .alert")) == [problem]
+    expect refusals(tab) == [problem]
   }
 
   tab.click("Cancel")
@@ -77,8 +78,7 @@ test "a dialog that outlasts its records can't spoil the ones that replaced them
   other.click("Put on the shelf")
   wait(1s)
   one.click("Save")
-  expect one.texts(css("dialog .alert"))
-    == ["This has been changed since you opened it. Cancel, and open it again."]
+  expect refusals(one) == ["This has been changed since you opened it. Cancel, and open it again."]
   one.reload()
   one.click("Shelf")
   expect one.is_visible("Take off: Saint with Pascha")
@@ -259,19 +259,16 @@ test "agreeing takes no booklet that another tab has brought in since the questi
   tab = open_tab("/")
   tab.click("Mark as begun: Forty Martyrs with Cheesefare Week")
   remove_named(tab, "Forty Martyrs")
-  with_mark = tab.stored(:local, "house") else panic("it has been saved")
-  var records = house.from_json(with_mark) else panic("it reads back")
-  records.mark_not_begun(2027, records.begun[0].edition())
-  tab.store(:local, "house", json.encode(records))
-  wait(1s)
+  with_mark = stored_records(tab) else panic("it has been saved")
+  var unmarked = copy with_mark
+  unmarked.mark_not_begun(2027, with_mark.begun[0].edition())
+  store_records(tab, unmarked)
   save_name(tab, "Annunciation", "Forty Martyrs")
   expect tab.count(question) == 1 and not tab.has_text(question, "Cheesefare")
-  tab.store(:local, "house", with_mark)
-  wait(1s)
+  store_records(tab, with_mark)
   tab.click("Yes, it’s the same")
-  expect tab.stored(:local, "house") == with_mark
-  expect tab.texts(css("dialog .alert"))
-    == ["Another tab has changed those booklets. Save again to see them."]
+  expect stored_records(tab) == with_mark
+  expect refusals(tab) == ["Another tab has changed those booklets. Save again to see them."]
   tab.click("Save")
   expect tab.has_text(question, "“Forty Martyrs with Cheesefare Week” (begun)")
 }
