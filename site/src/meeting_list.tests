@@ -1,7 +1,7 @@
 import test_tabs { BrowserTab, css, open_tab }
 import ./visits {
   add_fixed_season, add_movable_season, choose_weekdays, combine, go_to_year, jobs_of, meetings_of,
-  save_rule, transfer_to, write_rule,
+  save_rule, transfer_after_pascha, transfer_to, write_rule,
 }
 
 with test_tabs
@@ -98,11 +98,9 @@ test "a rule that would cross New Year in one year works in another" {
 const george = "St George with Great Friday"
 
 fn transfer_george(tab: BrowserTab, days_after_pascha: Int, is_for_one_year: Bool) {
-  tab.click("Transfer one of them")
-  tab.type("To", "a day counted from Pascha")
-  tab.type("Days from Pascha", "{days_after_pascha}")
+  transfer_after_pascha(tab, days_after_pascha)
   if is_for_one_year { tab.click("In 2038 only") }
-  for button in ["Save", "The year’s work"] { tab.click(button) }
+  save_rule(tab)
 }
 
 // In 2038 St George is on Great Friday, and the rule for Holy Week would put him on Bright Monday.
@@ -110,10 +108,7 @@ fn transfer_george_from_great_friday(is_for_one_year: Bool) -> BrowserTab {
   tab = open_tab("/")
   add_movable_season(tab, "Great Friday", -2, 1)
   go_to_year(tab, 2038)
-  tab.click("House rules")
-  tab.type("A fixed season", "St George")
-  tab.type("A movable season", "Great Friday")
-  tab.click("Write a rule")
+  write_rule(tab, "St George", "Great Friday")
   transfer_george(tab, 2, is_for_one_year)
   tab
 }

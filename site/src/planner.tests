@@ -1,5 +1,5 @@
 import test_tabs { css, open_tab, wait }
-import ./visits { go_to_year }
+import ./visits { add_fixed_season, add_movable_season, go_to_year }
 
 with test_tabs
 
@@ -62,16 +62,14 @@ test "a booklet stays made through each kind of change to the records" {
     ["Enter Pascha’s date", "Save", "Enter Pascha’s date", "Remove"],
     ["Change rule: {annunciation}", "Remove", "Decide: {annunciation}", "Save"],
     ["Great Lent, 15 March – 23 April", "Save"],
-    ["Annunciation, Thursday 25 March", "Remove", "Seasons", "Add a fixed season"],
+    ["Annunciation, Thursday 25 March", "Remove"],
   ]
   for buttons in changes {
     for button in buttons { tab.click(button) }
   }
 
-  tab.type("Name", "Annunciation")
-  tab.type("Day", "25")
-  tab.type("Month", "March")
-  for button in ["Save", "Scriptorium", "Remove: Fr Loukas"] { tab.click(button) }
+  add_fixed_season(tab, "Annunciation", 25, "March")
+  for button in ["Scriptorium", "Remove: Fr Loukas"] { tab.click(button) }
   tab.type("Days for rehearsal", "3")
   tab.type("Calendar", "Old Calendar")
   tab.reload()
@@ -95,16 +93,8 @@ test "a season that's typed again with the keyboard's own apostrophe still has i
   tab = open_tab("/")
   go_to_year(tab, 2028)
   tab.click("Mark as made: Hypapante with Publican’s Week")
-  for button in ["Publican’s Week, 6–12 February", "Remove", "Seasons", "Add a movable season"] {
-    tab.click(button)
-  }
-
-  tab.type("Name", "Publican's Week")
-  tab.type("Days from Pascha", "70")
-  tab.type("Counted", "before Pascha")
-  for button in ["Save", "The year’s work", "Decide: Hypapante with Publican's Week", "Save"] {
-    tab.click(button)
-  }
-
+  for button in ["Publican’s Week, 6–12 February", "Remove"] { tab.click(button) }
+  add_movable_season(tab, "Publican's Week", -70, 1)
+  for button in ["Decide: Hypapante with Publican's Week", "Save"] { tab.click(button) }
   expect tab.texts(css(".jobs h3")) == [annunciation]
 }

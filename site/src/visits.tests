@@ -124,6 +124,12 @@ pub fn transfer_to(tab: BrowserTab, side: Str, weekday: Str) {
   tab.type("Weekday", weekday)
 }
 
+pub fn transfer_after_pascha(tab: BrowserTab, days: Int) {
+  tab.click("Transfer one of them")
+  tab.type("To", "a day counted from Pascha")
+  tab.type("Days from Pascha", "{days}")
+}
+
 pub const days_field = "For a meeting that begins on"
 
 // This clicks each one's box, so it clears any that's already ticked.

@@ -1,7 +1,7 @@
 import test_tabs { BrowserTab, css, open_tab, role }
 import ../visits {
   cells_after, choose_weekdays, combine, days_field, go_to_year, jobs_of, meetings_of, refusals,
-  transfer_to,
+  transfer_after_pascha, transfer_to,
 }
 
 with test_tabs
@@ -68,9 +68,7 @@ test "a rule that's unfinished, out of range or canceled changes nothing" {
   tab.click("Decide: {forerunner}")
   tab.type("Days of copying", "0")
   tab.click("Save")
-  tab.click("Transfer one of them")
-  tab.type("To", "a day counted from Pascha")
-  tab.type("Days from Pascha", "231")
+  transfer_after_pascha(tab, 231)
   tab.click("Save")
   expect tab.has_text(role(:alert), "230 days after")
   tab.press("escape")
@@ -80,9 +78,7 @@ test "a rule that's unfinished, out of range or canceled changes nothing" {
 test "a transfer that doesn't part two feasts leaves them for the scribe" {
   tab = open_tab("/")
   tab.click("Decide: {forerunner}")
-  tab.click("Transfer one of them")
-  tab.type("To", "a day counted from Pascha")
-  tab.type("Days from Pascha", "50")
+  transfer_after_pascha(tab, 50)
   tab.click("Save")
   expect tab.is_visible("1 for you to decide")
   expect tab.texts(css(".meetings .undecided .outcome"))
@@ -134,9 +130,8 @@ test "whichever number a rule lacks, the dialog asks for that one" {
 test "a feast can be transferred to the next or the previous weekday" {
   (side, kept) = each(("next", "Monday 28 June"), ("previous", "Monday 21 June"))
   tab = open_tab("/")
-  for button in ["Decide: {forerunner}", "Transfer one of them"] { tab.click(button) }
-  tab.type("To", "the {side} chosen weekday")
-  tab.type("Weekday", "Monday")
+  tab.click("Decide: {forerunner}")
+  transfer_to(tab, side, "Monday")
   for button in ["Save", "House rules"] { tab.click(button) }
   expect tab.is_visible("Birth of the Forerunner, {kept}, transferred from Thursday 24 June")
   expect tab.is_visible("Transfer Birth of the Forerunner to the {side} Monday")

@@ -1,6 +1,7 @@
 import test_tabs { BrowserTab, css, open_tab, role, wait }
 import ../visits {
-  add_fixed_season, cells_after, go_to_year, meetings_of, refusals, store_records, stored_records,
+  add_fixed_season, cells_after, go_to_year, meetings_of, pick, refusals, store_records,
+  stored_records,
 }
 
 with test_tabs
@@ -57,15 +58,16 @@ test "a season that's saved after another tab removed it comes back, with its bo
   expect one.has_text(css(".preview"), "The booklet is on the shelf.")
 }
 
-test "a dialog that outlasts its records can't spoil the ones that replaced them" {
+test "a dialog that outlasts its records can't spoil the new ones, or take their booklets" {
   set_time_limit(120s)
   (one, other) = (open_tab("/"), open_tab("/"))
-  one.click(charalambos)
+  one.click(each("Hypapante, 2–9 February", charalambos))
   for button in ["Scriptorium", "Start an empty house", "Replace", "Seasons"] {
     other.click(button)
   }
 
-  // The second of these is movable, and gets the id that St Charalambos had.
+  // The first gets the id that Hypapante had, in its own cycle. The second gets St Charalambos's,
+  // in the other.
   for (cycle, name) in [("fixed", "Saint"), ("movable", "Pascha")] {
     other.click("Add a {cycle} season")
     other.type("Name", name)
@@ -73,9 +75,7 @@ test "a dialog that outlasts its records can't spoil the ones that replaced them
   }
 
   other.click("Shelf")
-  other.type("A fixed season", "Saint")
-  other.type("A movable season", "Pascha")
-  other.click("Put on the shelf")
+  pick(other, "Saint", "Pascha", "Put on the shelf")
   wait(1s)
   one.click("Save")
   expect refusals(one) == ["This has been changed since you opened it. Cancel, and open it again."]
@@ -107,32 +107,6 @@ test "a new fixed season is dated by the house's calendar" {
   tab.type("Name", "Founder")
   tab.click("Save")
   expect tab.is_visible("Founder, Sunday 19 April")
-}
-
-test "a dialog that outlasts its records can't give another feast's booklet to its own" {
-  set_time_limit(120s)
-  (one, other) = (open_tab("/"), open_tab("/"))
-  one.click("Hypapante, 2–9 February")
-  for button in ["Scriptorium", "Start an empty house", "Replace", "Seasons"] {
-    other.click(button)
-  }
-
-  // The first of these is fixed, and gets the id that Hypapante had.
-  for (cycle, name) in [("fixed", "Saint"), ("movable", "Pascha")] {
-    other.click("Add a {cycle} season")
-    other.type("Name", name)
-    other.click("Save")
-  }
-
-  other.click("Shelf")
-  other.type("A fixed season", "Saint")
-  other.type("A movable season", "Pascha")
-  other.click("Put on the shelf")
-  wait(1s)
-  one.click("Save")
-  one.reload()
-  one.click("Shelf")
-  expect one.is_visible("Take off: Saint with Pascha")
 }
 
 test "renaming a season doesn't take back the days that another tab has given it" {
