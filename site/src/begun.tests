@@ -4,14 +4,11 @@ import ./house { House }
 import ./plan { plan_year }
 import ./random_houses { busy_house }
 import ./rules { Rule }
-import ./sample { sample_house }
+import ./sample {
+  annunciation_in_lent, forerunner_in_pentecost, martyrs_in_cheesefare, sample_house,
+}
 import ./seasons { Length, Season }
 import ./words { Dates }
-import ./seasons
-
-const forty_martyrs = Pair { fixed: 3, movable: 16 }
-const annunciation = Pair { fixed: 4, movable: 17 }
-const forerunner = Pair { fixed: 8, movable: 22 }
 
 fn mark_as_shown(edit house: House, year: Year, pair: Pair) {
   job = plan_year(house, year).jobs.first_where(job => job.booklet.edition.pair() == pair)
@@ -43,15 +40,15 @@ fn sample_with_begun(pairs: [Pair]) -> House {
 }
 
 test "deciding June's meeting leaves the scribes the booklets that they've begun" {
-  var house = sample_with_begun([forty_martyrs, annunciation])
-  combine(edit house, forerunner, 12)
+  var house = sample_with_begun([martyrs_in_cheesefare, annunciation_in_lent])
+  combine(edit house, forerunner_in_pentecost, 12)
   expect desks(house)[..2]
     == ["begun: Fr Ioasaph, 16 February – 1 March", "begun: Fr Loukas, 18 February – 17 March"]
 }
 
 test "a begun job fits until it would end on the day that it's due" {
-  var house = sample_with_begun([annunciation])
-  combine(edit house, annunciation, 25)
+  var house = sample_with_begun([annunciation_in_lent])
+  combine(edit house, annunciation_in_lent, 25)
   expect desks(house)[1] == "displaced: Fr Loukas, 17 February – 17 March"
   house.rehearsal_days = 6
   expect desks(house)[1] == "begun: Fr Loukas, 18 February – 18 March"
@@ -60,19 +57,25 @@ test "a begun job fits until it would end on the day that it's due" {
 test "of one scribe's begun jobs that come to overlap, the earlier keeps its place" {
   var house = sample_house()
   house.scribes = ["Fr Loukas"]
-  for pair in each([forty_martyrs, annunciation], [annunciation, forty_martyrs]) {
+  for pair in each(
+    [martyrs_in_cheesefare, annunciation_in_lent],
+    [annunciation_in_lent, martyrs_in_cheesefare],
+  ) {
     mark_as_shown(edit house, 2027, pair)
   }
 
   // What's left between them and 18 March is a day too short, so Annunciation goes before.
-  combine(edit house, forty_martyrs, 13)
+  combine(edit house, martyrs_in_cheesefare, 13)
   expect desks(house)[..2]
     == ["begun: Fr Loukas, 4–18 February", "displaced: Fr Loukas, 7 January – 3 February"]
 }
 
 test "of two that one scribe began on one day, the one marked last keeps its place" {
   var house = sample_house()
-  pairs = each([forty_martyrs, annunciation], [annunciation, forty_martyrs])
+  pairs = each(
+    [martyrs_in_cheesefare, annunciation_in_lent],
+    [annunciation_in_lent, martyrs_in_cheesefare],
+  )
   for pair in pairs {
     house.mark_begun(Mark { year: 2027, pair, scribe: "Fr Loukas", first: in_2027(2, 1) })
   }
@@ -84,19 +87,20 @@ test "of two that one scribe began on one day, the one marked last keeps its pla
 }
 
 test "a begun job keeps its first day when that becomes a day of rest, or has another date" {
-  var house = sample_with_begun([annunciation])
-  combine(edit house, annunciation, 20)
-  house.save_season(Season { id: 99, name: "Founder", anchor: :date(2, 18), is_rest: true })
+  var house = sample_with_begun([annunciation_in_lent])
+  combine(edit house, annunciation_in_lent, 20)
+  founder = Season { id: house.unused_id(), name: "Founder", anchor: :date(2, 18), is_rest: true }
+  house.save_season(founder)
   expect desks(house)[1] == "begun: Fr Loukas, 18 February – 13 March"
   house.calendar = :julian
   expect desks(house).has("begun: Fr Loukas, 5–28 February")
 }
 
 test "a mark waits while its booklet isn't needed" {
-  var house = sample_with_begun([annunciation])
-  house.revise_rule(none, Rule { pair: annunciation, ruling: :usual_books })
+  var house = sample_with_begun([annunciation_in_lent])
+  house.revise_rule(none, Rule { pair: annunciation_in_lent, ruling: :usual_books })
   expect desks(house).size == 2
-  combine(edit house, annunciation, 20)
+  combine(edit house, annunciation_in_lent, 20)
   expect desks(house)[1] == "begun: Fr Loukas, 18 February – 12 March"
 }
 

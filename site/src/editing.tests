@@ -3,7 +3,7 @@ import test_tabs { BrowserTab, css, open_tab, wait }
 import ./fixtures { in_2027 }
 import ./house { House }
 import ./rules { Pair, Rule }
-import ./sample { sample_house }
+import ./sample { annunciation, annunciation_in_lent, sample_house }
 import ./seasons { Season }
 import ./visits { refusals, store_records, stored_records }
 
@@ -25,8 +25,6 @@ table is_outdated(dialog: Dialog, meddling: Meddling) -> Bool {
   _                | _                                => false
 }
 
-const annunciation_in_lent = Pair { fixed: 4, movable: 17 }
-
 // Pascha is entered as 25 April, so that its dialog has a Remove button too.
 fn first_records() -> House {
   var house = sample_house()
@@ -40,7 +38,7 @@ fn meddled(meddling: Meddling) -> House {
     :other_feasts => for season in copy house.seasons {
       house.save_season(Season { ..season, name: "Feast {season.id}" })
     }
-    :longer_feast => house.save_season(Season { ..house.seasons[4], length: 2 })
+    :longer_feast => house.save_season(Season { ..annunciation, length: 2 })
     :other_rule => house.revise_rule(none, Rule { pair: annunciation_in_lent, ruling: :combine(5) })
     :other_pascha => house.paschalion.enter(2027, in_2027(4, 18))
     :other_calendar => house.calendar = :julian

@@ -4,7 +4,7 @@ import ./fixtures { in_2027, in_holy_week, spring }
 import ./model
 import ./random_houses { busy_house, random_house }
 import ./rules { Pair }
-import ./sample { sample_house }
+import ./sample { george, sample_house }
 import ./seasons { Season }
 
 fn is_kept_on(season: Season, day: Day, pascha: Day) -> Bool {
@@ -178,8 +178,8 @@ test "over a century, each booklet is copied once" {
 
 test "Great Friday's rule moves St George in 2038, whichever season was drawn first" {
   sample = sample_house()
-  friday = Season { id: 99, name: "Great Friday", anchor: :pascha(-2) }
-  pair = Pair { fixed: 5, movable: 99 }
+  friday = Season { id: sample.unused_id(), name: "Great Friday", anchor: :pascha(-2) }
+  pair = Pair { fixed: george.id, movable: friday.id }
   only_in: Year? = each(none, some(2038))
   house = House(
     each([friday] + sample.seasons, sample.seasons + [friday]),
@@ -188,7 +188,7 @@ test "Great Friday's rule moves St George in 2038, whichever season was drawn fi
   tuesday = Span.of_day(house.calendar.day_of(2038, 4, 27))
   parted = plan_year(house, 2038).meetings.filter(meeting => meeting.outcome is :transferred(_, _))
   expect parted.map(meeting => (meeting.pair, meeting.outcome))
-    == [(pair, :transferred(5, tuesday))]
+    == [(pair, :transferred(george.id, tuesday))]
 }
 
 test "copying that begins in the year before keeps that year's days of rest" {
