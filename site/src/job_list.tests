@@ -1,5 +1,5 @@
 import test_tabs { BrowserTab, css, open_tab, wait }
-import ./visits { carry_to_another_desk, go_to_year }
+import ./visits { add_scribe, carry_to_another_desk, go_to_year, job_at, listed_scribes }
 
 with test_tabs
 
@@ -59,11 +59,6 @@ test "a booklet is overdue for as long as its meeting lasts" {
 const forty_martyrs = "Forty Martyrs with Cheesefare Week"
 const annunciation = "Annunciation with Great Lent"
 const no_longer_fits = "Begun, but it no longer fits as planned"
-
-// Returns who copies the job in this row and when, and what's said of its mark.
-fn job_at(tab: BrowserTab, row: Int) -> List<Text> {
-  tab.texts(css(".jobs li:nth-child({row}) :is(.when, .begun)"))
-}
 
 fn set_copying_days(tab: BrowserTab, button: Str, days: Int) {
   tab.click(button)
@@ -140,6 +135,20 @@ test "a begun booklet whose scribe is removed is laid afresh, and says so" {
   tab = begin_annunciation_and_remove(["Fr Loukas"])
   expect job_at(tab, 2)
     == ["Fr Ioasaph, 18 February – 17 March (24 days of copying)", no_longer_fits]
+}
+
+test "a removed scribe's booklet is begun again by one who's added under his name, and by no other" {
+  set_time_limit(120s)
+  tab = begin_annunciation_and_remove(["Fr Loukas"])
+  add_scribe(tab, "FR.LOUKAS")
+  tab.click("The year’s work")
+  expect job_at(tab, 2).last() == no_longer_fits
+
+  tab.click("Undo")
+  add_scribe(tab, " FRLOUKÁS ")
+  expect listed_scribes(tab) == ["Fr Ioasaph", "FRLOUKÁS"]
+  tab.click("The year’s work")
+  expect job_at(tab, 2) == ["FRLOUKÁS, 18 February – 17 March (24 days of copying)", "Begun"]
 }
 
 test "a job with no copying time can't be marked, but its mark can be taken off" {

@@ -41,6 +41,19 @@ test "a medal on the chart leads to its meeting, whichever tab is open" {
   expect tab.is_focused(css("#meeting-2"))
 }
 
+test "the meeting under the pointer is lit in both lists and on the chart, until the pointer leaves" {
+  title = "Annunciation with Great Lent"
+  tab = open_tab("/")
+  tab.hover(css("#meeting-2"))
+  expect tab.count(css(".lit")) == 5
+  expect tab.texts(css(".meetings .lit h3")) == [title]
+    and tab.texts(css(".jobs .lit h3")) == [title]
+  expect tab.texts(css(".meeting.lit")) == ["2"] and tab.count(css(".shaft.lit")) == 1
+  expect tab.texts(css(".stint.lit")) == ["Annunciation"]
+  tab.hover(css("h1"))
+  expect tab.count(css(".lit")) == 0
+}
+
 const catherine = "St Catherine with Late Week"
 
 // In 2027 the Late Week is from 21 to 27 November. This leaves the dialog open.

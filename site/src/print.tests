@@ -68,6 +68,19 @@ test "every part of the chart prints where the Print button puts it, whatever th
   }
 }
 
+test "the Print button leaves the Year scale chosen, and the browser's menu leaves the choice alone" {
+  set_time_limit(120s)
+  pressed = css(".segmented [aria-pressed=true]")
+  tab = open_tab("/")
+  for button in ["Days", "Print"] { tab.click(button) }
+  wait(1s)
+  expect tab.texts(pressed) == ["Year"]
+  tab.click("Days")
+  print_on(tab, :a4)
+  tab.set_printing(false)
+  expect tab.texts(pressed) == ["Days"]
+}
+
 fn row_heights(tab: BrowserTab, selector: Str) -> List<F64> {
   tab.bounding_boxes(css(selector)).map(box => box.height)
 }

@@ -59,8 +59,7 @@ pub fn add_fixed_season(tab: BrowserTab, name: Str, day: Int, month: Str) {
 pub fn add_movable_season(tab: BrowserTab, name: Str, offset: Int, length: Int) {
   for button in ["Seasons", "Add a movable season"] { tab.click(button) }
   tab.type("Name", name)
-  tab.type("Days from Pascha", "{offset.abs()}")
-  tab.type("Counted", if offset < 0 { "before Pascha" } else { "after Pascha" })
+  type_offset(tab, "Days from Pascha", "Counted", offset)
   tab.type("Length in days", "{length}")
   for button in ["Save", "The year’s work"] { tab.click(button) }
 }
@@ -103,6 +102,11 @@ pub fn jobs_of(tab: BrowserTab, feast: Str) -> List<(Text, Text)> {
   found
 }
 
+// Returns who copies the job in this row and when, and what's said of its mark.
+pub fn job_at(tab: BrowserTab, row: Int) -> List<Text> {
+  tab.texts(css(".jobs li:nth-child({row}) :is(.when, .begun)"))
+}
+
 // This opens the dialog from House rules, and `save_rule` goes back to the year's work.
 pub fn write_rule(tab: BrowserTab, fixed: Str, movable: Str) {
   tab.click("House rules")
@@ -138,8 +142,14 @@ pub fn choose_weekdays(tab: BrowserTab, names: [Str]) {
   for name in names { tab.click(name) }
 }
 
-pub fn choose_days_before_pascha(tab: BrowserTab, first: Int, last: Int) {
+// The days are counted from Pascha, and are negative before it.
+pub fn choose_run(tab: BrowserTab, first: Int, last: Int) {
   tab.type(days_field, "a run of days, counted from Pascha")
-  tab.type("First day", "{first}")
-  tab.type("Last day", "{last}")
+  type_offset(tab, "First day", "First day counted", first)
+  type_offset(tab, "Last day", "Last day counted", last)
+}
+
+fn type_offset(tab: BrowserTab, days_label: Str, side_label: Str, offset: Int) {
+  tab.type(days_label, "{offset.abs()}")
+  tab.type(side_label, if offset < 0 { "before Pascha" } else { "after Pascha" })
 }

@@ -1,7 +1,7 @@
 import test_tabs { BrowserTab, css, open_tab, role }
 import ../visits {
-  carry_to_another_desk, cells_after, choose_days_before_pascha, choose_weekdays, combine,
-  days_field, go_to_year, jobs_of, meetings_of, pick, save_rule, write_rule,
+  carry_to_another_desk, cells_after, choose_run, choose_weekdays, combine, days_field, go_to_year,
+  jobs_of, meetings_of, pick, save_rule, write_rule,
 }
 
 with test_tabs
@@ -136,7 +136,7 @@ test "the shelf takes a booklet with any days, and each is taken off by itself" 
   pick(tab, "Annunciation", "Great Lent", "Put on the shelf")
   expect tab.has_text(css(".toast"), "Choose at least one weekday.") and tab.is_disabled("Undo")
   for button in ["Saturday", "Sunday", "Put on the shelf"] { tab.click(button) }
-  choose_days_before_pascha(tab, 15, 14)
+  choose_run(tab, -15, -14)
   tab.click("Put on the shelf")
 
   run = "{plain}, 15 to 14 days before Pascha"

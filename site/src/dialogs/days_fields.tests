@@ -1,7 +1,6 @@
 import test_tabs { BrowserTab, css, open_tab }
 import ../visits {
-  cells_after, choose_days_before_pascha, choose_weekdays, days_field, go_to_year, refusals,
-  write_rule,
+  cells_after, choose_run, choose_weekdays, days_field, go_to_year, refusals, write_rule,
 }
 import ./parts
 
@@ -15,7 +14,7 @@ fn with_weekend_and_clean_week() -> BrowserTab {
   choose_weekdays(tab, ["Saturday", "Sunday"])
   tab.click("Save")
   write_rule(tab, "Annunciation", "Great Lent")
-  choose_days_before_pascha(tab, 48, 44)
+  choose_run(tab, -48, -44)
   tab.click("Save")
   tab
 }
@@ -40,7 +39,7 @@ test "a rule that shares a day with one of its kind is refused, but is taken for
   for button in ["In 2029 only", "Save"] { tab.click(button) }
 
   write_rule(tab, "Annunciation", "Great Lent")
-  choose_days_before_pascha(tab, 44, 40)
+  choose_run(tab, -44, -40)
   expect_refused(
     tab,
     "This shares a day with the rule for 48 to 44 days before Pascha. Choose other days, or change that rule.",
@@ -66,9 +65,9 @@ test "no weekdays, all seven, a run that's backward and a day too far from Pasch
   expect_refused(tab, "Choose at least one weekday.")
   for weekday in words.week { tab.click(words.weekday_name(weekday)) }
   expect_refused(tab, "For all seven weekdays, choose “any day”.")
-  choose_days_before_pascha(tab, 44, 48)
+  choose_run(tab, -44, -48)
   expect_refused(tab, "The run of days ends before it begins.")
-  choose_days_before_pascha(tab, 81, 48)
+  choose_run(tab, -81, -48)
   expect_refused(tab, parts.offset_limits)
   tab.type(days_field, "one day, counted from Pascha")
   expect_refused(tab, parts.offset_limits)

@@ -62,3 +62,23 @@ test "a house on the Old Calendar enters Pascha by that calendar" {
   tab.type("Calendar", "New Calendar")
   expect tab.is_visible("Pascha, 25 April")
 }
+
+test "a refused date is forgotten, and entering the reckoned one is a change to the sample" {
+  set_time_limit(120s)
+  (source, note) = (css(".pascha-date p"), css(".sample-note"))
+  tab = open_tab("/")
+  tab.click("Enter Pascha’s date")
+  tab.type("Day", "3")
+  tab.click("Save")
+  expect refusals(tab) == ["Pascha is a Sunday, but 3 May 2027 is a Monday."]
+  for button in ["Cancel", "Enter Pascha’s date"] { tab.click(button) }
+  expect tab.value("Day") == "2" and tab.value("Month") == "5"
+  expect refusals(tab).is_empty() and not tab.is_visible("Remove")
+  tab.click("Save")
+  expect tab.texts(source) == ["New Calendar. Entered by the scribe."]
+
+  for button in ["Scriptorium", "Restore the sample", "Replace"] { tab.click(button) }
+  expect tab.texts(source) == ["New Calendar. Reckoned by the page."] and tab.count(note) == 1
+  tab.click("Undo")
+  expect tab.texts(source) == ["New Calendar. Entered by the scribe."] and tab.count(note) == 0
+}

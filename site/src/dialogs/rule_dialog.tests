@@ -1,7 +1,7 @@
-import test_tabs { BrowserTab, css, open_tab, role }
+import test_tabs { BrowserTab, css, open_tab, role, wait }
 import ../visits {
-  cells_after, choose_weekdays, combine, days_field, go_to_year, jobs_of, meetings_of, refusals,
-  transfer_after_pascha, transfer_to,
+  cells_after, choose_run, choose_weekdays, combine, days_field, go_to_year, jobs_of, meetings_of,
+  refusals, transfer_after_pascha, transfer_to,
 }
 
 with test_tabs
@@ -73,6 +73,20 @@ test "a rule that's unfinished, out of range or canceled changes nothing" {
   expect tab.has_text(role(:alert), "230 days after")
   tab.press("escape")
   expect tab.is_visible("1 for you to decide") and tab.is_disabled("Undo")
+}
+
+test "a rule is refused if another tab has removed its season, and the next dialog has no refusal" {
+  set_time_limit(120s)
+  (tab, other) = (open_tab("/"), open_tab("/"))
+  tab.click("Decide: {forerunner}")
+  for button in ["Pentecost, 20–26 June", "Remove"] { other.click(button) }
+  wait(1s)
+  tab.click("Save")
+  expect refusals(tab) == ["One of these seasons has been removed in another tab."]
+  for button in ["Cancel", "Change rule: Annunciation with Great Lent"] { tab.click(button) }
+  expect tab.is_visible("Save") and refusals(tab).is_empty()
+  for button in ["Cancel", "House rules"] { tab.click(button) }
+  expect tab.count(css("tbody tr")) == 10
 }
 
 test "a transfer that doesn't part two feasts leaves them for the scribe" {
@@ -266,6 +280,23 @@ test "where they still meet under a decision for the year, the new rule is for t
   expect tab.is_checked("In 2027 only")
   combine(tab, 12)
   tab.click("Save")
+  expect_combined_on_saturday(tab)
+}
+
+test "a second meeting that lies in its transfer's run of days can be decided for the year alone" {
+  set_time_limit(120s)
+  run = "50 to 55 days after Pascha"
+  tab = open_tab("/")
+  tab.click("Decide: {forerunner}")
+  choose_run(tab, 50, 55)
+  transfer_to(tab, "next", "Saturday")
+  for button in ["Save", "Decide: {forerunner}, {run} (Saturday 26 June)", "Save"] {
+    tab.click(button)
+  }
+
+  expect refusals(tab)
+    == ["This shares a day with the rule for {run}. Choose other days, or change that rule."]
+  for button in ["In 2027 only", "Save"] { tab.click(button) }
   expect_combined_on_saturday(tab)
 }
 

@@ -3,7 +3,8 @@ import test_tabs { BrowserTab, css, open_tab, wait }
 import ../house { House }
 import ../sample { sample_house }
 import ../visits {
-  add_scribe, carry_to_another_desk, go_to_year, listed_scribes, open_copy, refusals, store_records,
+  add_scribe, carry_to_another_desk, go_to_year, job_at, listed_scribes, open_copy, refusals,
+  store_records,
 }
 
 with test_tabs
@@ -96,8 +97,7 @@ test "a begun booklet stays with a scribe who's renamed, even when another takes
   save_name(tab, "Fr Loukas", "Fr Markos")
   save_name(tab, "Fr Ioasaph", "Fr Loukas")
   tab.click("The year’s work")
-  expect tab.texts(css(".jobs li:nth-child(2) :is(.when, .begun)"))
-    == ["Fr Markos, 18 February – 17 March (24 days of copying)", "Begun"]
+  expect job_at(tab, 2) == ["Fr Markos, 18 February – 17 March (24 days of copying)", "Begun"]
 }
 
 test "Save is refused if another tab has removed him" {
@@ -252,7 +252,6 @@ test "a copy whose scribes' names count as the same opens with them all" {
 
 test "a scribe can't take the name of a removed one who has a booklet marked as begun" {
   martyrs = "Forty Martyrs with Cheesefare Week"
-  annunciation = css(".jobs li:nth-child(2) :is(.when, .begun)")
   tab = open_tab("/")
   for button in [
     "Mark as begun: {martyrs}",
@@ -268,12 +267,10 @@ test "a scribe can't take the name of a removed one who has a booklet marked as 
     "Fr Ioasaph was removed, but “{martyrs}” is still marked as begun by him in 2027. Choose another name, or take that mark off.",
   ]
   for button in ["Cancel", "The year’s work"] { tab.click(button) }
-  expect tab.texts(annunciation)
-    == ["Fr Loukas, 18 February – 17 March (24 days of copying)", "Begun"]
+  expect job_at(tab, 2) == ["Fr Loukas, 18 February – 17 March (24 days of copying)", "Begun"]
 
   for button in ["Mark as not begun: {martyrs}", "Scriptorium"] { tab.click(button) }
   save_name(tab, "Fr Loukas", "fr ioasaph")
   tab.click("The year’s work")
-  expect tab.texts(annunciation)
-    == ["fr ioasaph, 18 February – 17 March (24 days of copying)", "Begun"]
+  expect job_at(tab, 2) == ["fr ioasaph, 18 February – 17 March (24 days of copying)", "Begun"]
 }

@@ -1,6 +1,6 @@
 import test_tabs { BrowserTab, css, open_tab, role, wait }
 import ../visits {
-  add_fixed_season, cells_after, go_to_year, meetings_of, pick, refusals, store_records,
+  add_fixed_season, cells_after, go_to_year, job_at, meetings_of, pick, refusals, store_records,
   stored_records,
 }
 
@@ -219,6 +219,36 @@ test "agreeing that it's the same feast takes its booklets, made or begun, in on
   for button in ["Decide: Forty Martyrs with Great Lent", "Save"] { tab.click(button) }
   expect meetings_of(tab, "Forty Martyrs with Great Lent")[0][1]
     == "Combined. The booklet is on the shelf."
+}
+
+test "a movable season that's renamed takes a removed one's booklet too, and Undo gives it back" {
+  set_time_limit(120s)
+  martyrs = "Forty Martyrs with Great Lent"
+  tab = open_tab("/")
+  remove_named(tab, "Bright Week")
+  expect tab.is_visible("Bright Week is removed, with its rules. Its booklets stay on the shelf.")
+  save_name(tab, "Ascension", "bright week")
+  expect tab.has_text(question, "Is this the same feast as the removed Bright Week?")
+  expect tab.has_text(question, ": “St John the Theologian with Bright Week” (made).")
+  tab.click("Yes, it’s the same")
+  expect shelf_of(tab) == [martyrs, "St John the Theologian with bright week"]
+  tab.click("Undo")
+  expect shelf_of(tab) == [martyrs, "St John the Theologian with Bright Week"]
+}
+
+test "a season keeps its booklets, made or begun, when its name is only spelled another way" {
+  set_time_limit(120s)
+  tab = open_tab("/")
+  tab.click("Mark as begun: Forty Martyrs with Cheesefare Week")
+  for (former, name) in [("Forty Martyrs", "FORTY-MARTYRS"), ("FORTY-MARTYRS", "Forty – Martyrs")] {
+    save_name(tab, former, name)
+    expect tab.count(css("dialog")) == 0
+  }
+
+  tab.click("The year’s work")
+  expect job_at(tab, 1) == ["Fr Ioasaph, 16 February – 1 March (12 days of copying)", "Begun"]
+  tab.click("Shelf")
+  expect cells_after(tab, "Forty – Martyrs with Great Lent", 1) == ["2028"]
 }
 
 test "nothing is asked of a rename to the name of a removed season that has no booklets" {
