@@ -1,6 +1,6 @@
 // Booklets that a scribe has begun.
 import json { Json }
-import ./booklets { Booklet }
+import ./needs { Need }
 import ./calendar { Calendar, Year }
 import ./chosen_days { ChosenDays }
 import ./copying { Job, Stint, Workdays, is_timely, none_clash }
@@ -41,18 +41,17 @@ pub fn have_own_jobs(marks: [Mark]) -> Bool {
 // Lists a job for each booklet, and gives each that's begun its stint, if that still fits. Of two
 // that one scribe began on one day, the one whose mark comes first keeps its place.
 pub fn list_jobs(
-  booklets: [Booklet],
+  needs: [Need],
   marks: [Mark],
   year: Year,
   scribes: [Text],
   workdays: Workdays,
 ) -> List<Job> {
-  proved require have_own_jobs(marks) and every later in 0..booklets.size {
-    every earlier in 0..later { booklets[earlier].edition != booklets[later].edition }
+  proved require have_own_jobs(marks) and every later in 0..needs.size {
+    every earlier in 0..later { needs[earlier].edition != needs[later].edition }
   }
 
-  claim result.size == booklets.size
-    and every i in 0..result.size { result[i].booklet == booklets[i] }
+  claim result.size == needs.size and every i in 0..result.size { result[i].need == needs[i] }
   claim none_clash(result)
   claim every job in result {
     is_timely(job, workdays) and (job.stint is none or job.start == :begun)
@@ -62,11 +61,10 @@ pub fn list_jobs(
     goes_by_its_mark(job, result, marks, year, scribes, workdays)
   }
 
-  var jobs = booklets.map(booklet => Job { booklet, stint: none })
+  var jobs = needs.map(need => Job { need, stint: none })
   in_turn = marks.sorted_by(mark => mark.first)
   for at, mark in in_turn {
-    invariant jobs.size == booklets.size
-      and every i in 0..jobs.size { jobs[i].booklet == booklets[i] }
+    invariant jobs.size == needs.size and every i in 0..jobs.size { jobs[i].need == needs[i] }
     invariant none_clash(jobs)
     invariant every job in jobs {
       is_timely(job, workdays) and (job.stint is none or job.start == :begun)
@@ -80,11 +78,11 @@ pub fn list_jobs(
       if job.stint is some(stint) { in_turn[at..].all(next => stint.span.first <= next.first) }
     }
 
-    index = jobs.find_where(job => mark.is_for(year, job.booklet.edition)) else continue
-    booklet = booklets[index]
-    stint = mark.stint(booklet, jobs, scribes, workdays)
+    index = jobs.find_where(job => mark.is_for(year, job.need.edition)) else continue
+    need = needs[index]
+    stint = mark.stint(need, jobs, scribes, workdays)
     spec before = jobs
-    jobs[index] = Job { booklet, stint, start: if stint is none { :displaced } else { :begun } }
+    jobs[index] = Job { need, stint, start: if stint is none { :displaced } else { :begun } }
     prove every job in before { job.stint is none or jobs.has(job) }
   }
 
@@ -92,13 +90,13 @@ pub fn list_jobs(
 }
 
 // Of `jobs`, only those that were begun no later have their stints yet.
-fn Mark.stint(self, booklet: Booklet, jobs: [Job], scribes: [Text], workdays: Workdays) -> Stint? {
+fn Mark.stint(self, need: Need, jobs: [Job], scribes: [Text], workdays: Workdays) -> Stint? {
   proved require every job in jobs {
     if job.stint is some(stint) { job.start == :begun and stint.span.first <= @first }
   }
 
-  spec kept = Job { booklet, stint: result, start: :begun }
-  claim if result is none { no_longer_fits(self, booklet, jobs, scribes, workdays) }
+  spec kept = Job { need, stint: result, start: :begun }
+  claim if result is none { no_longer_fits(self, need, jobs, scribes, workdays) }
   claim if result is some(stint) {
     scribes.get(stint.scribe) == @scribe
       and stint.span.first == @first
@@ -113,5 +111,5 @@ fn Mark.stint(self, booklet: Booklet, jobs: [Job], scribes: [Text], workdays: Wo
   )
   if is_busy { return none }
 
-  Stint { scribe, span: try workdays.run_from(@first, booklet.copying_days, booklet.due) }
+  Stint { scribe, span: try workdays.run_from(@first, need.copying_days, need.due) }
 }

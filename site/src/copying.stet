@@ -1,5 +1,5 @@
 // Lays copying time before each booklet, as late as the scribes' other work allows.
-import ./booklets { Booklet }
+import ./needs { Need }
 import ./days { Day, Span, is_sunday }
 import ./seasons { Length }
 
@@ -76,34 +76,34 @@ fn Workdays.last_run(self, count: Length, from: Day, end: Day) -> Span? {
 }
 
 // Returns the booklet's last run before it's due that lies clear of the spans that are `taken`.
-fn Workdays.last_free_run(self, booklet: Booklet, taken: [Span]) -> Span? {
-  claim if result is some(run) { is_room(run, booklet, taken, self) }
+fn Workdays.last_free_run(self, need: Need, taken: [Span]) -> Span? {
+  claim if result is some(run) { is_room(run, need, taken, self) }
   claim if result is some(run) {
-    workdays_between(self, run.first, run.last + 1) == booklet.copying_days
+    workdays_between(self, run.first, run.last + 1) == need.copying_days
   }
 
   claim every other: Span {
-    if is_room(other, booklet, taken, self) { result is some(run) and other.first <= run.first }
+    if is_room(other, need, taken, self) { result is some(run) and other.first <= run.first }
   }
 
   claim any edge: Day {
-    is_edge(edge, booklet, taken) and reaches(result, edge, booklet, self)
+    is_edge(edge, need, taken) and reaches(result, edge, need, self)
   }
 
-  var end = booklet.due
+  var end = need.due
   latest_first = taken.sorted_by(span => -span.last)
   for at, span in latest_first {
     // `end` is before all the work that has been passed, and there's no room from there on.
-    invariant is_edge(end, booklet, taken) and latest_first[..at].all(passed => end <= passed.first)
+    invariant is_edge(end, need, taken) and latest_first[..at].all(passed => end <= passed.first)
     invariant every other: Span {
-      if is_room(other, booklet, taken, self) { other.last < end }
+      if is_room(other, need, taken, self) { other.last < end }
     }
 
-    if @last_run(booklet.copying_days, span.last + 1, end) is some(run) { return run }
+    if @last_run(need.copying_days, span.last + 1, end) is some(run) { return run }
     end = min(end, span.first)
   }
 
-  @last_run(booklet.copying_days, @earliest, end)
+  @last_run(need.copying_days, @earliest, end)
 }
 
 // A scribe, by their place in the house's list, and the days that they give to one booklet.
@@ -113,15 +113,14 @@ pub data Stint { scribe: Size, span: Span }
 pub type Start = unmarked | begun | displaced
 
 // A job has no stint if there's no room for it.
-pub data Job { booklet: Booklet, stint: Stint?, start: Start = :unmarked }
+pub data Job { need: Need, stint: Stint?, start: Start = :unmarked }
 
 // The scribe has just the days that the booklet takes, and has finished before it's due. For a job
 // with no stint, see `is_fitted_in`.
 pub spec fn is_timely(job: Job, workdays: Workdays) -> Bool {
   stint = job.stint else return true
-  stint.span.last < job.booklet.due
-    and workdays_between(workdays, stint.span.first, stint.span.last + 1)
-      == job.booklet.copying_days
+  stint.span.last < job.need.due
+    and workdays_between(workdays, stint.span.first, stint.span.last + 1) == job.need.copying_days
 }
 
 pub spec fn clash(one: Job, other: Job) -> Bool {
@@ -155,8 +154,8 @@ pub spec fn is_fitted_in(job: Job, jobs: [Job], scribes: Size, workdays: Workday
 spec fn is_latest(job: Job, jobs: [Job], scribes: Size, workdays: Workdays) -> Bool {
   every scribe in 0..scribes {
     every span: Span {
-      is_enough = span.last < job.booklet.due
-        and workdays_between(workdays, span.first, span.last + 1) >= job.booklet.copying_days
+      is_enough = span.last < job.need.due
+        and workdays_between(workdays, span.first, span.last + 1) >= job.need.copying_days
       if is_enough and jobs.all(other => other == job or not is_in_the_way(other, scribe, span)) {
         job.stint is some(stint) and span.first <= stint.span.first
       }
@@ -176,11 +175,11 @@ spec fn is_in_the_way(job: Job, scribe: Int, span: Span) -> Bool {
 spec fn leaves_no_gap(job: Job, jobs: [Job], scribes: Size, workdays: Workdays) -> Bool {
   if job.stint is some(stint) {
     return has_begun(stint.scribe, jobs)
-      or is_busy(stint.scribe, stint.span.first, job.booklet.due, jobs, workdays)
+      or is_busy(stint.scribe, stint.span.first, job.need.due, jobs, workdays)
   }
 
   every scribe in 0..scribes {
-    has_begun(scribe, jobs) or lacks_time(scribe, job.booklet, jobs, workdays)
+    has_begun(scribe, jobs) or lacks_time(scribe, job.need, jobs, workdays)
   }
 }
 
@@ -188,10 +187,10 @@ spec fn has_begun(scribe: Int, jobs: [Job]) -> Bool {
   jobs.any(job => job.start == :begun and job.stint is some(stint) and stint.scribe == scribe)
 }
 
-spec fn lacks_time(scribe: Int, booklet: Booklet, jobs: [Job], workdays: Workdays) -> Bool {
+spec fn lacks_time(scribe: Int, need: Need, jobs: [Job], workdays: Workdays) -> Bool {
   any day: Day {
-    is_busy(scribe, day, booklet.due, jobs, workdays)
-      and workdays_between(workdays, workdays.earliest, day) < booklet.copying_days
+    is_busy(scribe, day, need.due, jobs, workdays)
+      and workdays_between(workdays, workdays.earliest, day) < need.copying_days
   }
 }
 
@@ -205,7 +204,7 @@ pub spec fn none_clash(jobs: [Job]) -> Bool {
 // So finishing the first booklet never disturbs the rest.
 pub fn schedule(listed: [Job], scribes: Size, workdays: Workdays) -> List<Job> {
   proved require none_clash(listed) and every later in 0..listed.size {
-    every earlier in 0..later { listed[earlier].booklet.due <= listed[later].booklet.due }
+    every earlier in 0..later { listed[earlier].need.due <= listed[later].need.due }
   }
 
   proved require every job in listed {
@@ -242,7 +241,7 @@ fn best_stint(job: Job, jobs: [Job], later: [Job], scribes: Size, workdays: Work
   proved require every other in jobs {
     other.stint is none
       or other.start == :begun
-      or (job.booklet.due <= other.booklet.due and leaves_no_gap(other, jobs, scribes, workdays))
+      or (job.need.due <= other.need.due and leaves_no_gap(other, jobs, scribes, workdays))
   }
 
   spec chosen = Job { ..job, stint: result }
@@ -255,34 +254,34 @@ fn best_stint(job: Job, jobs: [Job], later: [Job], scribes: Size, workdays: Work
   var offers = List<Stint>()
   for scribe in 0..scribes {
     invariant every offer in offers {
-      offer.scribe < scribe and is_offer(offer.scribe, offer.span, job.booklet, jobs, workdays)
+      offer.scribe < scribe and is_offer(offer.scribe, offer.span, job.need, jobs, workdays)
     }
 
     invariant every passed in 0..scribe {
       offers.any(offer => offer.scribe == passed)
-        or is_offer(passed, none, job.booklet, jobs, workdays)
+        or is_offer(passed, none, job.need, jobs, workdays)
     }
 
-    span = offer_of(scribe, job.booklet, jobs, workdays) else continue
+    span = offer_of(scribe, job.need, jobs, workdays) else continue
     offers.push(Stint { scribe, span })
   }
 
   offers.min_by(offer => (-offer.span.first, workload(later, offer.scribe)))
 }
 
-fn offer_of(scribe: Size, booklet: Booklet, jobs: [Job], workdays: Workdays) -> Span? {
+fn offer_of(scribe: Size, need: Need, jobs: [Job], workdays: Workdays) -> Span? {
   proved require every other in jobs {
     if other.stint is some(stint) and stint.scribe == scribe and not has_begun(scribe, jobs) {
-      is_busy(scribe, stint.span.first, booklet.due, jobs, workdays)
+      is_busy(scribe, stint.span.first, need.due, jobs, workdays)
     }
   }
 
-  claim is_offer(scribe, result, booklet, jobs, workdays)
+  claim is_offer(scribe, result, need, jobs, workdays)
 
   taken = jobs.filter_map(job => if job.stint?.scribe == scribe { job.stint?.span } else { none })
-  workdays.last_free_run(booklet, taken)
+  workdays.last_free_run(need, taken)
 }
 
 fn workload(jobs: [Job], scribe: Size) -> Int {
-  jobs.filter(job => job.stint?.scribe == scribe).sum(job => job.booklet.copying_days)
+  jobs.filter(job => job.stint?.scribe == scribe).sum(job => job.need.copying_days)
 }

@@ -6,12 +6,12 @@ fn march(day: Int) -> Day { in_2027(3, day) }
 
 const from_march = Workdays { earliest: march(1), latest: march(31), rests: [] }
 
-fn due_on(day: Int, copying_days: Length) -> Booklet {
-  Booklet { edition: Edition(in_holy_week), copying_days, first_sung: march(day), due: march(day) }
+fn due_on(day: Int, copying_days: Length) -> Need {
+  Need { edition: Edition(in_holy_week), copying_days, first_sung: march(day), due: march(day) }
 }
 
-fn desks(wanted: [Booklet], scribes: Size, workdays: Workdays, begun: [Job] = []) -> List<Text> {
-  listed = wanted.map(booklet => Job { booklet, stint: none }) + begun
+fn desks(wanted: [Need], scribes: Size, workdays: Workdays, begun: [Job] = []) -> List<Text> {
+  listed = wanted.map(need => Job { need, stint: none }) + begun
   schedule(listed, scribes, workdays).map(job => {
     stint = job.stint else return "no room"
     "{stint.scribe}: {stint.span.first - march(1) + 1}-{stint.span.last - march(1) + 1}"
@@ -46,7 +46,7 @@ test "a booklet for which there's no room is still listed" {
 
 test "a job isn't split round a begun one, and a shorter job takes the gap that it leaves" {
   stint = Stint { scribe: 0, span: Span.between(march(10), march(11)) }
-  begun = [Job { booklet: due_on(31, 2), stint, start: :begun }]
+  begun = [Job { need: due_on(31, 2), stint, start: :begun }]
   expect desks([due_on(16, 3)], 1, from_march, begun: begun) == ["0: 12-15", "0: 10-11"]
   expect desks([due_on(15, 2), due_on(16, 4)], 1, from_march, begun: begun)
     == ["0: 12-13", "0: 5-9", "0: 10-11"]

@@ -1,7 +1,7 @@
 // All that the scribe records, and the changes that can be made to it.
 import json { Json }
 import ./begun { Mark, have_own_jobs }
-import ./booklets { RehearsalDays }
+import ./needs { RehearsalDays }
 import ./calendar { Calendar, Year }
 import ./editions { Edition }
 import ./names { is_same_name }

@@ -20,14 +20,14 @@ pub view JobList() {
     <header>
       <h2>"Booklets to copy"</h2>
       if not @jobs.is_empty() {
-        <p>"{day_count(@jobs.sum(job => job.booklet.copying_days))} at the desk in all"</p>
+        <p>"{day_count(@jobs.sum(job => job.need.copying_days))} at the desk in all"</p>
       }
     </header>
     if @jobs.is_empty() {
       <p class="empty">"No combination in {planner.year} lacks a booklet."</p>
     }
     <ol class="entries">
-      for job in @jobs key row_key(job.booklet.edition) {
+      for job in @jobs key row_key(job.need.edition) {
         <JobEntry job={job}/>
       }
     </ol>
@@ -47,8 +47,8 @@ fn row_key(edition: Edition) -> Text {
 }
 
 view JobEntry(job: Job) {
-  live booklet = job.booklet
-  live edition = @booklet.edition
+  live need = job.need
+  live edition = @need.edition
   live standing =
     progress.progress(job, planner.shown.meetings, planner.shown.workdays, planner.today)
   live title = phrases.booklet_title(planner.records, @edition)
@@ -62,13 +62,13 @@ view JobEntry(job: Job) {
     <div>
       <h3><PairName pair={@edition.pair()}/><i>{phrases.days_suffix(@edition.days)}</i></h3>
       <p class="due">
-        <strong>"Ready by {planner.dates.with_weekday(@booklet.due)}"</strong>
-        ", to be sung on {planner.dates.date(@booklet.first_sung)}."
+        <strong>"Ready by {planner.dates.with_weekday(@need.due)}"</strong>
+        ", to be sung on {planner.dates.date(@need.first_sung)}."
       </p>
       if job.stint is some(stint) {
         <p class="when">
           "{planner.records.scribes[stint.scribe]}, {planner.dates.span(stint.span)} "
-          "({day_count(@booklet.copying_days)} of copying)"
+          "({day_count(@need.copying_days)} of copying)"
         </p>
       }
       match job.start {

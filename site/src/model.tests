@@ -1,7 +1,7 @@
 // A slow planner that walks through the year a day at a time, as README.md describes it. It has its
 // own calendar, and calls nothing of the real planner's but the date of Pascha.
 import ./begun { Mark }
-import ./booklets { Booklet }
+import ./needs { Need }
 import ./calendar { Calendar }
 import ./chosen_days { ChosenDays }
 import ./copying { Job, Stint }
@@ -213,27 +213,25 @@ pub fn jobs(house: House, year: Int, meetings: [Meeting], open: [Day]) -> List<J
     (pair, first_sung) = (meeting.pair, meeting.shared.first)
     days = meeting.rule?.days else panic("only a rule combines")
     edition = Edition { fixed: pair.fixed, movable: pair.movable, days }
-    if meeting.served_by is not none or listed.any(job => job.booklet.edition == edition) {
-      continue
-    }
+    if meeting.served_by is not none or listed.any(job => job.need.edition == edition) { continue }
 
     due = first_sung - house.rehearsal_days
-    listed.push(Job { booklet: Booklet { edition, copying_days, first_sung, due }, stint: none })
+    listed.push(Job { need: Need { edition, copying_days, first_sung, due }, stint: none })
   }
 
   // Each desk has the days that its scribe has given away.
   var desks = house.scribes.map(_ => Set<Day>())
   for mark in house.begun.filter(mark => mark.year == year).sorted_by(mark => mark.first) {
     marked = Edition { fixed: mark.pair.fixed, movable: mark.pair.movable, days: mark.days }
-    i = listed.find_where(job => job.booklet.edition == marked) else continue
-    listed[i].stint = carry_on(edit desks, mark, house, listed[i].booklet, open)
+    i = listed.find_where(job => job.need.edition == marked) else continue
+    listed[i].stint = carry_on(edit desks, mark, house, listed[i].need, open)
     listed[i].start = if listed[i].stint is none { :displaced } else { :begun }
   }
 
   var loads = house.scribes.map(_ => 0)
   for edit job in reverse listed {
-    if job.start != :begun { job.stint = book(edit desks, loads, job.booklet, open) }
-    if job.stint is some(stint) { loads[stint.scribe] += job.booklet.copying_days }
+    if job.start != :begun { job.stint = book(edit desks, loads, job.need, open) }
+    if job.stint is some(stint) { loads[stint.scribe] += job.need.copying_days }
   }
 
   listed
@@ -243,14 +241,14 @@ fn carry_on(
   edit desks: List<Set<Day>>,
   mark: Mark,
   house: House,
-  booklet: Booklet,
+  need: Need,
   open: [Day],
 ) -> Stint? {
   scribe = try house.scribes.find(mark.scribe)
-  ahead = open.filter(day => mark.first <= day < booklet.due)
-  if ahead.size < booklet.copying_days { return none }
+  ahead = open.filter(day => mark.first <= day < need.due)
+  if ahead.size < need.copying_days { return none }
 
-  taken = ahead[..booklet.copying_days]
+  taken = ahead[..need.copying_days]
   if taken.any(day => desks[scribe].has(day)) { return none }
 
   for day in taken { desks[scribe].add(day) }
@@ -258,13 +256,13 @@ fn carry_on(
 }
 
 // A scribe offers their last open days in a row, wherever those lie, with no other booklet between.
-fn book(edit desks: List<Set<Day>>, loads: [Int], booklet: Booklet, open: [Day]) -> Stint? {
+fn book(edit desks: List<Set<Day>>, loads: [Int], need: Need, open: [Day]) -> Stint? {
   var offers = List<(Size, List<Day>)>()
   for scribe, desk in desks {
     var run = List<Day>()
-    for day in reverse open.filter(day => day < booklet.due) {
+    for day in reverse open.filter(day => day < need.due) {
       if desk.has(day) { run.clear() } else { run.insert(0, day) }
-      if run.size == booklet.copying_days {
+      if run.size == need.copying_days {
         offers.push((scribe, run))
         break
       }

@@ -1,6 +1,6 @@
 // The plan for one year, which is worked out afresh from the house's records.
 import ./begun
-import ./booklets
+import ./needs
 import ./calendar { Year }
 import ./copying { Job, Workdays }
 import ./days { Day, Span }
@@ -80,7 +80,7 @@ pub fn plan_year(house: House, year: Year) -> Plan {
   }
 
   // A booklet that has been made is never scheduled again.
-  claim every job in result.jobs { not house.made.has(job.booklet.edition) }
+  claim every job in result.jobs { not house.made.has(job.need.edition) }
 
   // A meeting's booklet is said to be on the shelf just if one there serves it.
   claim every meeting in result.meetings {
@@ -91,7 +91,7 @@ pub fn plan_year(house: House, year: Year) -> Plan {
   claim every meeting in result.meetings {
     if meeting.outcome is :combined(_) {
       meeting.served_by is not none
-        or result.jobs.any(job => terms.lacks(meeting, job.booklet.edition))
+        or result.jobs.any(job => terms.lacks(meeting, job.need.edition))
     }
   }
 
@@ -99,14 +99,14 @@ pub fn plan_year(house: House, year: Year) -> Plan {
     every day: Day {
       if terms.is_to_be_combined(rule, day, result.observances, house.rules, aligned) {
         house.made.any(edition => terms.serves(edition, rule, day, result.pascha))
-          or result.jobs.any(job => terms.serves(job.booklet.edition, rule, day, result.pascha))
+          or result.jobs.any(job => terms.serves(job.need.edition, rule, day, result.pascha))
       }
     }
   }
 
   // Nobody copies a booklet that no rule asks for, or is still copying when rehearsals begin.
   claim every job in result.jobs {
-    terms.is_called_for(job.booklet, result.meetings, house.rehearsal_days)
+    terms.is_called_for(job.need, result.meetings, house.rehearsal_days)
   }
 
   claim every job in result.jobs { copying.is_timely(job, result.workdays) }
@@ -136,7 +136,7 @@ pub fn plan_year(house: House, year: Year) -> Plan {
   // No booklet is listed twice, and no scribe has two at once.
   claim every i, job in result.jobs {
     every j, other in result.jobs {
-      i == j or (job.booklet.edition != other.booklet.edition and not copying.clash(job, other))
+      i == j or (job.need.edition != other.need.edition and not copying.clash(job, other))
     }
   }
 
@@ -146,7 +146,7 @@ pub fn plan_year(house: House, year: Year) -> Plan {
   found = meetings.meetings(observances, house.rules, house.made, alignment)
   proof uncovered_is_undecided(found, observances, house.rules, alignment)
 
-  wanted = booklets.wanted(found, house.rehearsal_days)
+  wanted = needs.wanted(found, house.rehearsal_days)
   workdays = workdays_for(house, year, observances)
   listed = begun.list_jobs(wanted, house.begun, year, house.scribes, workdays)
   jobs = copying.schedule(listed, house.scribes.size, workdays)

@@ -14,16 +14,16 @@ pub type Progress =
 
 pub fn progress(job: Job, meetings: [Meeting], workdays: Workdays, today: Day) -> Progress {
   spec is_needed = any sung in meetings {
-    terms.lacks(sung, job.booklet.edition) and today <= sung.shared.last
+    terms.lacks(sung, job.need.edition) and today <= sung.shared.last
   }
 
   // From the day that it's due, a booklet is called late until the last service that needs it.
   claim (result == :missed) == not is_needed
-  claim (result is :late(_)) == (is_needed and today >= job.booklet.due)
+  claim (result is :late(_)) == (is_needed and today >= job.need.due)
 
-  services = meetings.filter(sung => sung.lacking() == job.booklet.edition)
+  services = meetings.filter(sung => sung.lacking() == job.need.edition)
   if services.all(sung => sung.shared.last < today) { return :missed }
-  if today >= job.booklet.due { return :late(today - job.booklet.due) }
+  if today >= job.need.due { return :late(today - job.need.due) }
 
   stint = job.stint else return :no_room
   if today < stint.span.first { return :ahead(stint.span.first - today) }

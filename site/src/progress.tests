@@ -1,11 +1,11 @@
-import ./booklets { Booklet }
+import ./needs { Need }
 import ./editions { Edition }
 import ./fixtures { in_2027, in_holy_week, weekend }
 import ./rules { Rule }
 
 test "a job goes from ahead to missed as the days pass" {
   workdays = Workdays { earliest: in_2027(1, 1), latest: in_2027(12, 31), rests: [] }
-  booklet = Booklet {
+  need = Need {
     edition: Edition(in_holy_week),
     copying_days: 7,
     first_sung: in_2027(3, 17),
@@ -14,12 +14,12 @@ test "a job goes from ahead to missed as the days pass" {
 
   sung = Meeting {
     pair: in_holy_week,
-    shared: days.Span.of_day(booklet.first_sung),
+    shared: days.Span.of_day(need.first_sung),
     rule: Rule { pair: in_holy_week, ruling: :combine(7) },
     outcome: :combined(7),
   }
 
-  job = copying.schedule([Job { booklet, stint: none }], 1, workdays)[0]
+  job = copying.schedule([Job { need, stint: none }], 1, workdays)[0]
   expect [5, 6, 13, 14, 15, 17, 18].map(
     day => progress(job, [sung], workdays, in_2027(3, day)).label()
   )
@@ -32,7 +32,7 @@ test "a job goes from ahead to missed as the days pass" {
       "Overdue by 2 days",
       "Its day has passed",
     ]
-  expect progress(Job { booklet, stint: none }, [sung], workdays, in_2027(3, 5)) == :no_room
+  expect progress(Job { need, stint: none }, [sung], workdays, in_2027(3, 5)) == :no_room
 
   // A later meeting of the pair keeps it late only if it lacks this very booklet.
   later = Meeting { ..sung, shared: days.Span.of_day(in_2027(3, 27)) }

@@ -82,7 +82,7 @@ fn mark_some(edit rng: Rng, edit house: House, year: Year) {
     scribe = if rng.chance(0.7) { house.scribes[stint.scribe] } else { other }
     days = stint.span.first + one_of(edit rng, [0, 0, 1, -1, -5, -20])
     first = days.clamp(plan.workdays.earliest, plan.workdays.latest)
-    edition = job.booklet.edition
+    edition = job.need.edition
     house.mark_begun(Mark { year, pair: edition.pair(), days: edition.days, scribe, first })
 
     // This one is for another booklet of the pair, which the plan seldom wants.

@@ -1,7 +1,7 @@
 // The words in which the claims about a plan are put. They restate README.md, and on purpose don't
 // share the planner's helpers for rules and spans, so that a slip in one can't hide in both.
 import ./begun { Mark }
-import ./booklets { Booklet }
+import ./needs { Need }
 import ./calendar { Year }
 import ./chosen_days { ChosenDays }
 import ./copying { Job, Workdays, workdays_between }
@@ -430,15 +430,15 @@ pub spec fn lacks(meeting: Meeting, edition: Edition) -> Bool {
 }
 
 // Some meeting lacks the booklet, and it's due in time for the first that does.
-pub spec fn is_called_for(booklet: Booklet, meetings: [Meeting], rehearsal_days: Int) -> Bool {
+pub spec fn is_called_for(need: Need, meetings: [Meeting], rehearsal_days: Int) -> Bool {
   is_sung = any sung in meetings {
-    lacks(sung, booklet.edition)
-      and sung.outcome == :combined(booklet.copying_days)
-      and sung.shared.first == booklet.first_sung
+    lacks(sung, need.edition)
+      and sung.outcome == :combined(need.copying_days)
+      and sung.shared.first == need.first_sung
   }
 
-  is_sung and booklet.due == booklet.first_sung - rehearsal_days and every sung in meetings {
-    if lacks(sung, booklet.edition) { booklet.first_sung <= sung.shared.first }
+  is_sung and need.due == need.first_sung - rehearsal_days and every sung in meetings {
+    if lacks(sung, need.edition) { need.first_sung <= sung.shared.first }
   }
 }
 
@@ -477,16 +477,16 @@ pub spec fn goes_by_its_mark(
   scribes: [Text],
   workdays: Workdays,
 ) -> Bool {
-  is_marked = marks.any(mark => is_mark_of(mark, year, job.booklet.edition))
+  is_marked = marks.any(mark => is_mark_of(mark, year, job.need.edition))
   is_marked == (job.start != :unmarked) and every mark in marks {
-    if is_mark_of(mark, year, job.booklet.edition) {
+    if is_mark_of(mark, year, job.need.edition) {
       if job.start == :begun {
         job.stint is some(stint)
           and scribes.get(stint.scribe) == mark.scribe
           and stint.span.first == mark.first
           and workdays.has(stint.span.last)
       } else {
-        no_longer_fits(mark, job.booklet, jobs, scribes, workdays)
+        no_longer_fits(mark, job.need, jobs, scribes, workdays)
       }
     }
   }
@@ -495,13 +495,13 @@ pub spec fn goes_by_its_mark(
 // Its scribe is gone, or it would end too late, or its scribe is then at a booklet begun no later.
 pub spec fn no_longer_fits(
   mark: Mark,
-  booklet: Booklet,
+  need: Need,
   jobs: [Job],
   scribes: [Text],
   workdays: Workdays,
 ) -> Bool {
   not scribes.has(mark.scribe)
-    or workdays_between(workdays, mark.first, booklet.due) < booklet.copying_days
+    or workdays_between(workdays, mark.first, need.due) < need.copying_days
     or any other in jobs {
       other.start == :begun
         and other.stint is some(stint)

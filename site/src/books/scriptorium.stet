@@ -1,6 +1,6 @@
 // Who copies, how early the choir needs its booklets, and which calendar the house keeps.
 import unicode
-import ../booklets { RehearsalDays }
+import ../needs { RehearsalDays }
 import ../calendar { Calendar }
 import ../dialogs/scribe_dialog { name_taken }
 import ../editing

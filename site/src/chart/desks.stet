@@ -1,6 +1,6 @@
 // The scribes' desks, under the two cycles. Each booklet has a bar for its copying, a diamond on
 // the day that it's due, and a thread that runs on to its feast.
-import ../booklets { Booklet }
+import ../needs { Need }
 import ../days { Span }
 import ../lanes
 import ../marks
@@ -21,22 +21,22 @@ pub view Desks(zoom: Zoom) {
   </div>
 }
 
-data Work { booklet: Booklet, span: Span, label: Text }
+data Work { need: Need, span: Span, label: Text }
 
 fn work_of(scribe: Size) -> List<Work> {
   planner.shown.jobs.filter_map(job => {
     stint = try job.stint
     if stint.scribe != scribe { return none }
-    edition = job.booklet.edition
+    edition = job.need.edition
     Work {
-      booklet: job.booklet,
+      need: job.need,
       span: stint.span,
       label: planner.records.name_of(edition.fixed) + phrases.days_suffix(edition.days),
     }
   })
 }
 
-fn Work.thread(self) -> Span { Span.between(@span.last, @booklet.first_sung) }
+fn Work.thread(self) -> Span { Span.between(@span.last, @need.first_sung) }
 
 view Desk(scribe: Size, name: Str, zoom: Zoom) {
   live works = work_of(scribe)
@@ -54,8 +54,8 @@ view Desk(scribe: Size, name: Str, zoom: Zoom) {
 
 view WorkBar(work: Work, lane: Size) {
   live origin = planner.shown.span.first
-  live pair = work.booklet.edition.pair()
-  live title = phrases.booklet_title(planner.records, work.booklet.edition)
+  live pair = work.need.edition.pair()
+  live title = phrases.booklet_title(planner.records, work.need.edition)
   live description = "Copy {@title}, {planner.dates.span(work.span)}"
 
   <Stretch class="thread arriving" span={work.thread()} origin={@origin} lane={lane}/>
@@ -75,9 +75,9 @@ view WorkBar(work: Work, lane: Size) {
   </Stretch>
   <Stretch
     class="deadline arriving"
-    span={Span.of_day(work.booklet.due)}
+    span={Span.of_day(work.need.due)}
     origin={@origin}
     lane={lane}
-    data-tip="Ready by {planner.dates.date(work.booklet.due)}"
+    data-tip="Ready by {planner.dates.date(work.need.due)}"
   />
 }

@@ -62,7 +62,7 @@ proof fn ruled_is_provided(
   require every meeting in found { terms.names_what_serves(meeting, made, alignment.pascha) }
   require every meeting in found {
     if meeting.outcome is :combined(_) {
-      meeting.served_by is not none or jobs.any(job => terms.lacks(meeting, job.booklet.edition))
+      meeting.served_by is not none or jobs.any(job => terms.lacks(meeting, job.need.edition))
     }
   }
 
@@ -70,7 +70,7 @@ proof fn ruled_is_provided(
     every day: Day {
       if terms.is_to_be_combined(rule, day, observances, rules, alignment) {
         made.any(edition => terms.serves(edition, rule, day, alignment.pascha))
-          or jobs.any(job => terms.serves(job.booklet.edition, rule, day, alignment.pascha))
+          or jobs.any(job => terms.serves(job.need.edition, rule, day, alignment.pascha))
       }
     }
   }

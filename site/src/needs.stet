@@ -5,20 +5,20 @@ import ./meetings { Meeting }
 import ./seasons { Length }
 import ./terms
 
-// The choir is to have it on the morning of the day that it's due.
-pub data Booklet { edition: Edition, copying_days: Length, first_sung: Day, due: Day }
+// A booklet that's wanted by a date. The choir is to have it on the morning that it's due.
+pub data Need { edition: Edition, copying_days: Length, first_sung: Day, due: Day }
   where due <= first_sung
 
 pub type RehearsalDays = Int where 0 <= it <= 365, "Give a number of days from 0 to 365."
 
-pub spec fn are_due_in_order(booklets: [Booklet]) -> Bool {
-  every later in 0..booklets.size {
-    every earlier in 0..later { booklets[earlier].due <= booklets[later].due }
+pub spec fn are_due_in_order(needs: [Need]) -> Bool {
+  every later in 0..needs.size {
+    every earlier in 0..later { needs[earlier].due <= needs[later].due }
   }
 }
 
 // `meetings` is in order of date, so a booklet that two of them lack is wanted for the first.
-pub fn wanted(meetings: [Meeting], rehearsal_days: RehearsalDays) -> List<Booklet> {
+pub fn wanted(meetings: [Meeting], rehearsal_days: RehearsalDays) -> List<Need> {
   proved require terms.are_in_order(meetings)
   claim are_due_in_order(result)
   claim every later in 0..result.size {
@@ -33,15 +33,15 @@ pub fn wanted(meetings: [Meeting], rehearsal_days: RehearsalDays) -> List<Bookle
 
   claim every listed in result { terms.is_called_for(listed, meetings, rehearsal_days) }
 
-  var booklets = List<Booklet>()
+  var needs = List<Need>()
   for meeting in meetings {
     :combined(copying_days) = meeting.outcome else continue
     edition = meeting.lacking() else continue
-    if booklets.any(booklet => booklet.edition == edition) { continue }
+    if needs.any(need => need.edition == edition) { continue }
 
     first_sung = meeting.shared.first
-    booklets.push(Booklet { edition, copying_days, first_sung, due: first_sung - rehearsal_days })
+    needs.push(Need { edition, copying_days, first_sung, due: first_sung - rehearsal_days })
   }
 
-  booklets
+  needs
 }
