@@ -1,11 +1,11 @@
 // Booklets that a scribe has begun.
 import json { Json }
-import ./needs { Need }
+import ./booklets { Booklet }
 import ./calendar { Calendar, Year }
 import ./chosen_days { ChosenDays }
 import ./copying { Job, Stint, Workdays, is_timely, none_clash }
 import ./days { Day, Span }
-import ./editions { Edition }
+import ./needs { Need }
 import ./rules { Pair }
 import ./terms { goes_by_its_mark, no_longer_fits }
 
@@ -21,10 +21,10 @@ fn copying_years(year: Year) -> Span {
   Span.between(Calendar.revised.day_of(year - 1, 1, 1), Calendar.julian.day_of(year, 12, 31))
 }
 
-pub fn Mark.edition(self) -> Edition { Edition(@pair, days: @days) }
+pub fn Mark.booklet(self) -> Booklet { Booklet(@pair, days: @days) }
 
-pub fn Mark.is_for(self, year: Year, edition: Edition) -> Bool {
-  @year == year and @edition() == edition
+pub fn Mark.is_for(self, year: Year, booklet: Booklet) -> Bool {
+  @year == year and @booklet() == booklet
 }
 
 // No booklet has two marks in one year's plan.
@@ -48,7 +48,7 @@ pub fn list_jobs(
   workdays: Workdays,
 ) -> List<Job> {
   proved require have_own_jobs(marks) and every later in 0..needs.size {
-    every earlier in 0..later { needs[earlier].edition != needs[later].edition }
+    every earlier in 0..later { needs[earlier].booklet != needs[later].booklet }
   }
 
   claim result.size == needs.size and every i in 0..result.size { result[i].need == needs[i] }
@@ -78,7 +78,7 @@ pub fn list_jobs(
       if job.stint is some(stint) { in_turn[at..].all(next => stint.span.first <= next.first) }
     }
 
-    index = jobs.find_where(job => mark.is_for(year, job.need.edition)) else continue
+    index = jobs.find_where(job => mark.is_for(year, job.need.booklet)) else continue
     need = needs[index]
     stint = mark.stint(need, jobs, scribes, workdays)
     spec before = jobs

@@ -11,7 +11,7 @@ import ./seasons { Length, Season }
 import ./words { Dates }
 
 fn mark_as_shown(edit house: House, year: Year, pair: Pair) {
-  job = plan_year(house, year).jobs.first_where(job => job.need.edition.pair() == pair)
+  job = plan_year(house, year).jobs.first_where(job => job.need.booklet.pair() == pair)
   stint = job?.stint else panic("only a job that has copying time is marked")
   house.mark_begun(Mark {
     year,
@@ -82,7 +82,7 @@ test "of two that one scribe began on one day, the one marked last keeps its pla
 
   expect plan_year(house, 2027).jobs
       .filter(job => job.start == :begun)
-      .map(job => job.need.edition.pair())
+      .map(job => job.need.booklet.pair())
     == [pairs[1]]
 }
 
@@ -111,7 +111,7 @@ test "marking a job as it's shown makes it begun, and moves nothing" (seed: Int)
     if job.stint is none { continue }
 
     var marked = copy house, expected = copy before
-    mark_as_shown(edit marked, 2027, job.need.edition.pair())
+    mark_as_shown(edit marked, 2027, job.need.booklet.pair())
     expected[i].start = :begun
     expect plan_year(marked, 2027).jobs == expected
   }

@@ -1,6 +1,6 @@
 // Lays copying time before each booklet, as late as the scribes' other work allows.
-import ./needs { Need }
 import ./days { Day, Span, is_sunday }
+import ./needs { Need }
 import ./seasons { Length }
 
 part proofs/copying

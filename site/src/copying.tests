@@ -1,4 +1,4 @@
-import ./editions { Edition }
+import ./booklets { Booklet }
 import ./fixtures { in_2027, in_holy_week }
 
 // In 2027, March begins on a Monday.
@@ -7,7 +7,7 @@ fn march(day: Int) -> Day { in_2027(3, day) }
 const from_march = Workdays { earliest: march(1), latest: march(31), rests: [] }
 
 fn due_on(day: Int, copying_days: Length) -> Need {
-  Need { edition: Edition(in_holy_week), copying_days, first_sung: march(day), due: march(day) }
+  Need { booklet: Booklet(in_holy_week), copying_days, first_sung: march(day), due: march(day) }
 }
 
 fn desks(wanted: [Need], scribes: Size, workdays: Workdays, begun: [Job] = []) -> List<Text> {

@@ -1,10 +1,10 @@
 // All that the scribe records, and the changes that can be made to it.
 import json { Json }
 import ./begun { Mark, have_own_jobs }
-import ./needs { RehearsalDays }
+import ./booklets { Booklet }
 import ./calendar { Calendar, Year }
-import ./editions { Edition }
 import ./names { is_same_name }
+import ./needs { RehearsalDays }
 import ./paschalion { Paschalion }
 import ./rules { Pair, Rule, have_own_scopes }
 import ./seasons { Alignment, Cycle, Season, SeasonId }
@@ -18,7 +18,7 @@ pub type House {
   // Seasons that have been removed are remembered, since their booklets stay on the shelf.
   pub readonly retired: List<Season> = [],
   pub readonly rules: List<Rule> = [],
-  pub readonly made: List<Edition> = [],
+  pub readonly made: List<Booklet> = [],
 
   // The newest mark is first.
   pub readonly begun: List<Mark> = [],
@@ -29,7 +29,7 @@ pub type House {
   claim have_own_ids(@seasons) and have_own_ids(@retired)
   claim have_own_scopes(@rules)
   claim every rule in @rules { is_among(rule.pair, @seasons) }
-  claim every edition in @made { is_known(edition.pair(), @seasons, @retired) }
+  claim every booklet in @made { is_known(booklet.pair(), @seasons, @retired) }
 
   // allow(slow-guard): a house has a few hundred seasons at most.
   claim every kept in @seasons {
@@ -46,7 +46,7 @@ pub type House {
   // A booklet that has been made has no mark.
   // allow(slow-guard): there are few marks, since they go when their booklet is made.
   claim every mark in @begun {
-    is_known(mark.pair, @seasons, @retired) and not @made.has(mark.edition())
+    is_known(mark.pair, @seasons, @retired) and not @made.has(mark.booklet())
   }
 
   // These cover any method that's added later, and no other file can write the shelf.
@@ -75,7 +75,7 @@ pub data NameTaken {}
 pub data NoSuchSeason {}
 pub data NotNeeded {}
 pub data HasMark { mark: Mark }
-pub data TakesBooklets { booklets: List<Edition> }
+pub data TakesBooklets { booklets: List<Booklet> }
 pub data SharesDay { other: Rule }
 
 fn have_own_ids(seasons: [Season]) -> Bool {
@@ -99,8 +99,8 @@ fn is_known(pair: Pair, kept: [Season], retired: [Season]) -> Bool {
 
 // Each booklet is still on the shelf, for the same two feasts and the same days.
 spec fn keeps_booklets(
-  before: [Edition],
-  after: [Edition],
+  before: [Booklet],
+  after: [Booklet],
   removed: [Season],
   drawn: [Season],
 ) -> Bool {
@@ -157,7 +157,7 @@ pub fn House.name_of(self, id: SeasonId) -> Text { @season(id)?.name else "A rem
 pub fn House.unused_id(self) -> SeasonId {
   // A new season never takes another's place, or seems to have booklets that were made for another.
   claim every season in @seasons + @retired { season.id != result }
-  claim every edition in @made { edition.fixed != result and edition.movable != result }
+  claim every booklet in @made { booklet.fixed != result and booklet.movable != result }
 
   var id = 1
   while @season(id) is not none { id += 1 }
@@ -186,21 +186,21 @@ fn House.formers_of(self, heir: Season) -> List<SeasonId> {
     .map(other => other.id)
 }
 
-spec fn is_booklet_of(edition: Edition, ids: [SeasonId]) -> Bool {
-  ids.has(edition.fixed) or ids.has(edition.movable)
+spec fn is_booklet_of(booklet: Booklet, ids: [SeasonId]) -> Bool {
+  ids.has(booklet.fixed) or ids.has(booklet.movable)
 }
 
 // Lists these seasons' booklets, made and then begun, with none twice.
-fn House.booklets_of(self, ids: [SeasonId]) -> List<Edition> {
-  claim every edition: Edition {
-    result.has(edition)
-      == (is_booklet_of(edition, ids)
-        and (@made.has(edition) or @begun.any(mark => mark.edition() == edition)))
+fn House.booklets_of(self, ids: [SeasonId]) -> List<Booklet> {
+  claim every booklet: Booklet {
+    result.has(booklet)
+      == (is_booklet_of(booklet, ids)
+        and (@made.has(booklet) or @begun.any(mark => mark.booklet() == booklet)))
   }
 
-  var found = List<Edition>()
-  for edition in @made + @begun.map(mark => mark.edition()) {
-    if ids.any(id => edition.pair().has(id)) and not found.has(edition) { found.push(edition) }
+  var found = List<Booklet>()
+  for booklet in @made + @begun.map(mark => mark.booklet()) {
+    if ids.any(id => booklet.pair().has(id)) and not found.has(booklet) { found.push(booklet) }
   }
 
   found
@@ -208,7 +208,7 @@ fn House.booklets_of(self, ids: [SeasonId]) -> List<Edition> {
 
 // Adds a season, or replaces the one that has its id. A rename takes a removed season's booklets
 // only if the scribe has agreed to each, and otherwise fails with the list to ask him about.
-pub fn House.save_season(edit self, season: Season, agreed: [Edition] = []) {
+pub fn House.save_season(edit self, season: Season, agreed: [Booklet] = []) {
   spec is_in_other_cycle = any other in old @seasons + old @retired {
     other.id == season.id and (other.anchor is :pascha(_)) != (season.anchor is :pascha(_))
   }
@@ -220,7 +220,7 @@ pub fn House.save_season(edit self, season: Season, agreed: [Edition] = []) {
   spec is_name_new = (old @seasons).all(was => was.id != season.id or was.name != season.name)
   spec inherited = (old self).formers_of(season)
   spec is_drawn = (old @seasons + old @retired).all(other => other.id != season.id)
-  spec is_agreed = (old self).booklets_of(inherited).all(edition => agreed.has(edition))
+  spec is_agreed = (old self).booklets_of(inherited).all(booklet => agreed.has(booklet))
 
   claim fails
     == (is_in_other_cycle or (is_name_new and is_name_taken) or not (is_drawn or is_agreed))
@@ -245,15 +245,15 @@ pub fn House.save_season(edit self, season: Season, agreed: [Edition] = []) {
 
   // Renaming a season moves no booklet, made or begun, that the scribe hasn't agreed to.
   claim if not is_drawn and agreed.is_empty() { @made == old @made and @begun == old @begun }
-  claim every edition in old @made { is_drawn or @made.has(edition) or agreed.has(edition) }
+  claim every booklet in old @made { is_drawn or @made.has(booklet) or agreed.has(booklet) }
   claim every mark in old @begun {
-    is_drawn or @begun.has(mark) or agreed.has(mark.edition()) or @made.has(mark.edition())
+    is_drawn or @begun.has(mark) or agreed.has(mark.booklet()) or @made.has(mark.booklet())
   }
 
   // No booklet is left behind under the name of a season that's drawn again.
   claim if succeeds and is_drawn {
     every former in old @retired {
-      if is_namesake(former, season) { @made.all(edition => not edition.pair().has(former.id)) }
+      if is_namesake(former, season) { @made.all(booklet => not booklet.pair().has(former.id)) }
     }
   }
 
@@ -270,7 +270,7 @@ pub fn House.save_season(edit self, season: Season, agreed: [Edition] = []) {
 
   formers = @formers_of(season)
   booklets = @booklets_of(formers)
-  if @season(season.id) is not none and not booklets.all(edition => agreed.has(edition)) {
+  if @season(season.id) is not none and not booklets.all(booklet => agreed.has(booklet)) {
     fail TakesBooklets { booklets }
   }
 
@@ -296,13 +296,13 @@ fn House.inherit_booklets(edit self, formers: [SeasonId], heir: Season) {
   claim is_handed_on(old @made, @made, formers, heir.id)
   claim keeps_booklets(old @made, @made, old @retired, @seasons)
   claim are_marks_handed_on(old @begun, @begun, @made, formers, heir.id)
-  claim every edition in old @made { @made.has(edition) or is_booklet_of(edition, formers) }
+  claim every booklet in old @made { @made.has(booklet) or is_booklet_of(booklet, formers) }
   claim every mark in old @begun {
-    @begun.has(mark) or is_booklet_of(mark.edition(), formers) or @made.has(mark.edition())
+    @begun.has(mark) or is_booklet_of(mark.booklet(), formers) or @made.has(mark.booklet())
   }
 
-  claim if (old @made).all(edition => not is_booklet_of(edition, formers))
-      and (old @begun).all(mark => not is_booklet_of(mark.edition(), formers)) {
+  claim if (old @made).all(booklet => not is_booklet_of(booklet, formers))
+      and (old @begun).all(mark => not is_booklet_of(mark.booklet(), formers)) {
     @made == old @made and @begun == old @begun
   }
 
@@ -326,15 +326,15 @@ spec fn with_heir(pair: Pair, formers: [SeasonId], heir: SeasonId) -> Pair {
   }
 }
 
-spec fn for_heir(edition: Edition, formers: [SeasonId], heir: SeasonId) -> Edition {
-  pair = with_heir(edition.pair(), formers, heir)
-  Edition { ..edition, fixed: pair.fixed, movable: pair.movable }
+spec fn for_heir(booklet: Booklet, formers: [SeasonId], heir: SeasonId) -> Booklet {
+  pair = with_heir(booklet.pair(), formers, heir)
+  Booklet { ..booklet, fixed: pair.fixed, movable: pair.movable }
 }
 
 // The heir gets all of their booklets, and the rest of the shelf is left alone.
 spec fn is_handed_on(
-  before: [Edition],
-  after: [Edition],
+  before: [Booklet],
+  after: [Booklet],
   formers: [SeasonId],
   heir: SeasonId,
 ) -> Bool {
@@ -342,20 +342,20 @@ spec fn is_handed_on(
     and after.all(kept => before.any(earlier => kept == for_heir(earlier, formers, heir)))
 }
 
-fn handed_on(made: [Edition], formers: [SeasonId], heir: SeasonId) -> List<Edition> {
+fn handed_on(made: [Booklet], formers: [SeasonId], heir: SeasonId) -> List<Booklet> {
   proved require every i in 0..made.size {
     every j in 0..i { made[i] != made[j] }
   }
 
   claim is_handed_on(made, result, formers, heir)
-  claim if made.all(edition => not is_booklet_of(edition, formers)) { result == made }
+  claim if made.all(booklet => not is_booklet_of(booklet, formers)) { result == made }
   claim every i in 0..result.size {
     every j in 0..i { result[i] != result[j] }
   }
 
-  var shelf = List<Edition>()
-  for edition in made {
-    renamed = Edition(edition.pair().replacing(formers, heir), days: edition.days)
+  var shelf = List<Booklet>()
+  for booklet in made {
+    renamed = Booklet(booklet.pair().replacing(formers, heir), days: booklet.days)
     if not shelf.has(renamed) { shelf.push(renamed) }
   }
 
@@ -367,16 +367,16 @@ fn handed_on(made: [Edition], formers: [SeasonId], heir: SeasonId) -> List<Editi
 spec fn are_marks_handed_on(
   before: [Mark],
   after: [Mark],
-  made: [Edition],
+  made: [Booklet],
   formers: [SeasonId],
   heir: SeasonId,
 ) -> Bool {
   keeps_each = every earlier in before {
     passed = Mark { ..earlier, pair: with_heir(earlier.pair, formers, heir) }
     after.has(passed)
-      or made.has(passed.edition())
+      or made.has(passed.booklet())
       or (passed.pair != earlier.pair
-        and after.any(other => is_mark_of(other, earlier.year, passed.edition())))
+        and after.any(other => is_mark_of(other, earlier.year, passed.booklet())))
   }
 
   keeps_each and every kept in after {
@@ -386,19 +386,19 @@ spec fn are_marks_handed_on(
 
 fn marks_handed_on(
   marks: [Mark],
-  made: [Edition],
+  made: [Booklet],
   formers: [SeasonId],
   heir: SeasonId,
 ) -> List<Mark> {
   proved require have_own_jobs(marks) and not formers.has(heir)
   claim are_marks_handed_on(marks, result, made, formers, heir)
   claim if marks.all(
-    mark => not is_booklet_of(mark.edition(), formers) and not made.has(mark.edition())
+    mark => not is_booklet_of(mark.booklet(), formers) and not made.has(mark.booklet())
   ) {
     result == marks
   }
 
-  claim have_own_jobs(result) and every mark in result { not made.has(mark.edition()) }
+  claim have_own_jobs(result) and every mark in result { not made.has(mark.booklet()) }
 
   var kept = List<Mark>()
   for at, mark in marks {
@@ -406,31 +406,31 @@ fn marks_handed_on(
       any i in 0..at {
         passed == Mark { ..marks[i], pair: with_heir(marks[i].pair, formers, heir) }
           and (passed.pair == marks[i].pair
-            or not marks.any(own => own.is_for(passed.year, passed.edition())))
+            or not marks.any(own => own.is_for(passed.year, passed.booklet())))
       }
     }
 
     invariant every earlier in marks[..at] {
       passed = Mark { ..earlier, pair: with_heir(earlier.pair, formers, heir) }
       kept.has(passed)
-        or made.has(passed.edition())
+        or made.has(passed.booklet())
         or (passed.pair != earlier.pair
-          and (marks.any(own => own.is_for(earlier.year, passed.edition()))
-            or kept.any(newer => newer.is_for(earlier.year, passed.edition()))))
+          and (marks.any(own => own.is_for(earlier.year, passed.booklet()))
+            or kept.any(newer => newer.is_for(earlier.year, passed.booklet()))))
     }
 
     renamed = Mark { ..mark, pair: mark.pair.replacing(formers, heir) }
     has_other = renamed.pair != mark.pair
-      and (marks.any(own => own.is_for(mark.year, renamed.edition()))
-        or kept.any(newer => newer.is_for(mark.year, renamed.edition())))
-    if not has_other and not made.has(renamed.edition()) { kept.push(renamed) }
+      and (marks.any(own => own.is_for(mark.year, renamed.booklet()))
+        or kept.any(newer => newer.is_for(mark.year, renamed.booklet())))
+    if not has_other and not made.has(renamed.booklet()) { kept.push(renamed) }
   }
 
   prove every own in marks {
     formers.has(own.pair.fixed)
       or formers.has(own.pair.movable)
       or kept.has(own)
-      or made.has(own.edition())
+      or made.has(own.booklet())
   }
 
   kept
@@ -502,45 +502,45 @@ pub fn House.remove_rule(edit self, rule: Rule) {
   @rules.retain(other => not other.has_scope_of(rule))
 }
 
-pub fn House.mark_made(edit self, edition: Edition) {
-  claim succeeds == is_known(edition.pair(), @seasons, @retired)
-  claim if succeeds { @made.has(edition) }
+pub fn House.mark_made(edit self, booklet: Booklet) {
+  claim succeeds == is_known(booklet.pair(), @seasons, @retired)
+  claim if succeeds { @made.has(booklet) }
   claim every earlier in old @made { @made.has(earlier) }
-  claim every kept in @made { kept == edition or (old @made).has(kept) }
-  claim @begun == (old @begun).filter(mark => not is_mark_of(mark, mark.year, edition))
+  claim every kept in @made { kept == booklet or (old @made).has(kept) }
+  claim @begun == (old @begun).filter(mark => not is_mark_of(mark, mark.year, booklet))
 
-  if not is_known(edition.pair(), @seasons, @retired) { fail NoSuchSeason {} }
-  if not @made.has(edition) { @made.push(edition) }
-  @begun.retain(mark => mark.edition() != edition)
+  if not is_known(booklet.pair(), @seasons, @retired) { fail NoSuchSeason {} }
+  if not @made.has(booklet) { @made.push(booklet) }
+  @begun.retain(mark => mark.booklet() != booklet)
 }
 
 // The mark takes the place of any other for that booklet in that year.
 pub fn House.mark_begun(edit self, mark: Mark) {
-  claim succeeds == (is_among(mark.pair, @seasons) and not @made.has(mark.edition()))
+  claim succeeds == (is_among(mark.pair, @seasons) and not @made.has(mark.booklet()))
   claim if succeeds {
     @begun
-      == [mark] + (old @begun).filter(other => not is_mark_of(other, mark.year, mark.edition()))
+      == [mark] + (old @begun).filter(other => not is_mark_of(other, mark.year, mark.booklet()))
   } else {
     identical(self, old self)
   }
 
-  if not is_among(mark.pair, @seasons) or @made.has(mark.edition()) { fail NotNeeded {} }
-  @mark_not_begun(mark.year, mark.edition())
+  if not is_among(mark.pair, @seasons) or @made.has(mark.booklet()) { fail NotNeeded {} }
+  @mark_not_begun(mark.year, mark.booklet())
   @begun.insert(0, mark)
 }
 
-pub fn House.mark_not_begun(edit self, year: Year, edition: Edition) {
-  claim @begun == (old @begun).filter(mark => not is_mark_of(mark, year, edition))
+pub fn House.mark_not_begun(edit self, year: Year, booklet: Booklet) {
+  claim @begun == (old @begun).filter(mark => not is_mark_of(mark, year, booklet))
 
-  @begun.retain(mark => not mark.is_for(year, edition))
+  @begun.retain(mark => not mark.is_for(year, booklet))
 }
 
-pub fn House.mark_lost(edit self, edition: Edition) {
-  claim every other: Edition {
-    @made.has(other) == ((old @made).has(other) and other != edition)
+pub fn House.mark_lost(edit self, booklet: Booklet) {
+  claim every other: Booklet {
+    @made.has(other) == ((old @made).has(other) and other != booklet)
   }
 
-  @made.retain(other => other != edition)
+  @made.retain(other => other != booklet)
 }
 
 // A scribe who was removed gets their marks back, however the name is typed this time.

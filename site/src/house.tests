@@ -7,7 +7,7 @@ fn small_house() -> House {
   House {
     seasons: spring,
     rules: [in_holy_week, in_bright_week].map(pair => Rule { pair, ruling: :combine(3) }),
-    made: [Edition(in_holy_week)],
+    made: [Booklet(in_holy_week)],
     scribes: ["Loukas"],
   }
 }
@@ -27,7 +27,7 @@ test "a season that's removed takes its rules with it, and leaves its booklets" 
   var house = small_house()
   house.remove_season(2)
   expect house.rules.map(rule => rule.pair) == [in_bright_week]
-  expect house.made == [Edition(in_holy_week)] and house.name_of(2) == "Holy Week"
+  expect house.made == [Booklet(in_holy_week)] and house.name_of(2) == "Holy Week"
 }
 
 test "a season that's drawn again gets its booklets back, even if it's misspelled at first" {
@@ -35,11 +35,11 @@ test "a season that's drawn again gets its booklets back, even if it's misspelle
   house.remove_season(1)
   again = Season { ..spring[0], id: house.unused_id() }
   house.save_season(Season { ..again, name: "Siant" })
-  expect house.made == [Edition(in_holy_week)]
-  booklets: List<Edition> = [Edition(in_holy_week)]
+  expect house.made == [Booklet(in_holy_week)]
+  booklets: List<Booklet> = [Booklet(in_holy_week)]
   expect house.save_season(again) fails TakesBooklets { booklets }
   house.save_season(again, agreed: booklets)
-  expect house.made == [Edition(Pair { fixed: 4, movable: 2 })] and house.retired.is_empty()
+  expect house.made == [Booklet(Pair { fixed: 4, movable: 2 })] and house.retired.is_empty()
 }
 
 test "a rule replaces only the one for the same years" {
@@ -96,7 +96,7 @@ test "a saved house reads back, unless its ids are muddled" {
   for muddled in [
     House { ..house, retired: spring },
     House { ..house, seasons: spring[..2] },
-    House { ..house, made: [Edition(Pair { fixed: 2, movable: 1 })] },
+    House { ..house, made: [Booklet(Pair { fixed: 2, movable: 1 })] },
     House { ..house, made: house.made + house.made },
     House { ..house, rules: house.rules + house.rules },
     House { ..house, rules: [on_days(weekend), on_days(on_weekdays([0, 1]))] },
@@ -118,7 +118,7 @@ test "a change that would leave the records unreadable is refused" {
   }
 
   for pair in [Pair { fixed: 1, movable: 9 }, Pair { fixed: 3, movable: 1 }] {
-    expect house.mark_made(Edition(pair)) fails NoSuchSeason {}
+    expect house.mark_made(Booklet(pair)) fails NoSuchSeason {}
     expect house.mark_begun(marked(pair)) fails NotNeeded {}
     expect house.revise_rule(none, Rule { pair, ruling: :usual_books }) fails NoSuchSeason {}
   }
@@ -150,7 +150,7 @@ fn apply(edit house: House, change: Change) {
   match change {
     :draw(name, cycle) => house.save_season(named(house.unused_id(), name, cycle))
     :save(id, name, cycle) => {
-      everything = house.made + house.begun.map(mark => mark.edition())
+      everything = house.made + house.begun.map(mark => mark.booklet())
       house.save_season(named(id, name, cycle), agreed: everything)
     }
     :remove(id) => house.remove_season(id)
@@ -159,7 +159,7 @@ fn apply(edit house: House, change: Change) {
       days: few_days[i],
       ruling: :combine(1),
     })
-    :make(fixed, movable, i) => house.mark_made(Edition { fixed, movable, days: few_days[i] })
+    :make(fixed, movable, i) => house.mark_made(Booklet { fixed, movable, days: few_days[i] })
     :begin(fixed, movable, i) =>
       house.mark_begun(Mark { ..marked(Pair { fixed, movable }), days: few_days[i] })
   }
@@ -187,10 +187,10 @@ test "a movable season gets its booklets back too, but a namesake in the other c
   var house = small_house()
   house.remove_season(2)
   house.save_season(Season { id: 4, name: "Holy Week", anchor: :date(4, 1) })
-  expect house.made == [Edition(in_holy_week)]
+  expect house.made == [Booklet(in_holy_week)]
   house.remove_season(4)
   house.save_season(Season { ..spring[1], id: 5, name: "HOLY WEEK" })
-  expect house.made == [Edition(Pair { fixed: 1, movable: 5 })]
+  expect house.made == [Booklet(Pair { fixed: 1, movable: 5 })]
 }
 
 // Each row has the ways in which a scribe might type one name.
@@ -212,7 +212,7 @@ test "a removed season's booklets go to any spelling of its name, and to no othe
   house.save_season(Season { ..spring[0], name: each(one) })
   house.remove_season(1)
   house.save_season(Season { ..spring[0], id: 4, name: each(other) })
-  expect house.made == [Edition(Pair { fixed: if one == other { 4 } else { 1 }, movable: 2 })]
+  expect house.made == [Booklet(Pair { fixed: if one == other { 4 } else { 1 }, movable: 2 })]
 }
 
 test "a new season can be added whatever ids the records have" (ids: Set<Int>) {
@@ -231,12 +231,12 @@ test "a mark is for one year, and making the booklet removes every year's" {
   again = marked(in_bright_week, scribe: "Markos")
   house.mark_begun(again)
   expect house.begun == [again, marked(in_bright_week, 2028)]
-  house.mark_not_begun(2028, Edition(in_bright_week))
+  house.mark_not_begun(2028, Booklet(in_bright_week))
   expect house.begun == [again]
 
   house.mark_begun(marked(in_bright_week, 2028))
-  house.mark_made(Edition(in_bright_week))
-  house.mark_lost(Edition(in_bright_week))
+  house.mark_made(Booklet(in_bright_week))
+  house.mark_lost(Booklet(in_bright_week))
   expect house.begun.is_empty()
 }
 
@@ -245,21 +245,21 @@ test "each of a pair's booklets has its own marks and its own place on the shelf
   (plain, special) = (marked(in_bright_week), Mark { ..marked(in_bright_week), days: weekend })
   for mark in [plain, special] { house.mark_begun(mark) }
   expect house.begun == [special, plain]
-  house.mark_made(special.edition())
+  house.mark_made(special.booklet())
   expect house.begun == [plain]
-  house.mark_made(plain.edition())
-  house.mark_lost(special.edition())
-  expect house.made == [Edition(in_holy_week), plain.edition()]
+  house.mark_made(plain.booklet())
+  house.mark_lost(special.booklet())
+  expect house.made == [Booklet(in_holy_week), plain.booklet()]
 }
 
 test "booklets and marks keep their days when their season comes back" {
   var house = small_house()
-  house.mark_made(Edition(in_holy_week, days: weekend))
+  house.mark_made(Booklet(in_holy_week, days: weekend))
   house.mark_begun(Mark { ..marked(in_holy_week), days: from_pascha(-4, -4) })
   house.remove_season(1)
   house.save_season(Season { ..spring[0], id: 4 })
   pair = Pair { fixed: 4, movable: 2 }
-  expect house.made == [Edition(pair), Edition(pair, days: weekend)]
+  expect house.made == [Booklet(pair), Booklet(pair, days: weekend)]
   expect house.begun == [Mark { ..marked(pair), days: from_pascha(-4, -4) }]
 }
 
@@ -337,8 +337,8 @@ test "a season that takes a removed one's name keeps its own marks, unless those
   house.mark_begun(marked(in_bright_week, scribe: "Markos"))
   house.remove_season(1)
   house.save_season(Season { ..spring[0], id: 4 }, agreed: [
-    Edition(in_holy_week),
-    Edition(in_bright_week),
+    Booklet(in_holy_week),
+    Booklet(in_bright_week),
   ])
   expect house.begun == [marked(Pair { fixed: 4, movable: 3 })]
 }
@@ -381,7 +381,7 @@ const namesakes: List<Season> = [
 fn house_of_namesakes() -> House {
   var house = House(namesakes + spring[1..], scribes: ["Loukas"])
   for (fixed, days) in [(1, ChosenDays.any_day), (4, weekend)] {
-    house.mark_made(Edition { fixed, movable: 2, days })
+    house.mark_made(Booklet { fixed, movable: 2, days })
     house.mark_begun(marked(Pair { fixed, movable: 3 }, scribe: "Scribe {fixed}"))
   }
 
@@ -408,7 +408,7 @@ test "a season that's drawn again gets the booklets of every removed one of that
   for id in each([1, 4], [4, 1]) { house.remove_season(id) }
   house.save_season(Season { ..namesakes[0], id: 5 })
   pair = Pair { fixed: 5, movable: 2 }
-  expect house.made == [Edition(pair), Edition(pair, days: weekend)]
+  expect house.made == [Booklet(pair), Booklet(pair, days: weekend)]
   expect house.begun == [marked(Pair { fixed: 5, movable: 3 }, scribe: "Scribe 4")]
 }
 
@@ -418,7 +418,7 @@ test "a rename is asked about once for each booklet, and only those of its own c
   house.remove_season(1)
   house.save_season(Season { ..namesakes[1], name: "Other" })
   before = copy house
-  booklets: List<Edition> = [Edition(in_holy_week), Edition(in_bright_week)]
+  booklets: List<Booklet> = [Booklet(in_holy_week), Booklet(in_bright_week)]
   expect house.save_season(namesakes[1], agreed: booklets[..each(0, 1)]) fails TakesBooklets {
     booklets,
   }

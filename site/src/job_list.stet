@@ -2,9 +2,9 @@
 import icons { Icon }
 import widgets/toasts
 import ./begun { Mark }
+import ./booklets { Booklet }
 import ./books/shelf
 import ./copying { Job, Stint }
-import ./editions { Edition }
 import ./marks { PairName }
 import ./outlook
 import ./phrases
@@ -27,7 +27,7 @@ pub view JobList() {
       <p class="empty">"No combination in {planner.year} lacks a booklet."</p>
     }
     <ol class="entries">
-      for job in @jobs key row_key(job.need.edition) {
+      for job in @jobs key row_key(job.need.booklet) {
         <JobEntry job={job}/>
       }
     </ol>
@@ -42,25 +42,25 @@ pub view JobList() {
   </section>
 }
 
-fn row_key(edition: Edition) -> Text {
-  "{edition.fixed} {edition.movable} {words.chosen_days(edition.days)}"
+fn row_key(booklet: Booklet) -> Text {
+  "{booklet.fixed} {booklet.movable} {words.chosen_days(booklet.days)}"
 }
 
 view JobEntry(job: Job) {
   live need = job.need
-  live edition = @need.edition
+  live booklet = @need.booklet
   live standing =
     progress.progress(job, planner.shown.meetings, planner.shown.workdays, planner.today)
-  live title = phrases.booklet_title(planner.records, @edition)
+  live title = phrases.booklet_title(planner.records, @booklet)
 
   <li
-    class.lit={marks.lit == @edition.pair()}
-    on.pointerenter={marks.light(@edition.pair())}
+    class.lit={marks.lit == @booklet.pair()}
+    on.pointerenter={marks.light(@booklet.pair())}
     on.pointerleave={marks.light(none)}
   >
     <span class="quill"><Icon name={icons.feather}/></span>
     <div>
-      <h3><PairName pair={@edition.pair()}/><i>{phrases.days_suffix(@edition.days)}</i></h3>
+      <h3><PairName pair={@booklet.pair()}/><i>{phrases.days_suffix(@booklet.days)}</i></h3>
       <p class="due">
         <strong>"Ready by {planner.dates.with_weekday(@need.due)}"</strong>
         ", to be sung on {planner.dates.date(@need.first_sung)}."
@@ -82,23 +82,23 @@ view JobEntry(job: Job) {
       }
     </div>
     <div class="actions" tabindex="-1">
-      <RowButton label="Mark as made" subject={@title} on.press={shelf.mark_made(@edition)}/>
+      <RowButton label="Mark as made" subject={@title} on.press={shelf.mark_made(@booklet)}/>
       if job.start != :begun and job.stint is some(stint) {
-        <RowButton label="Mark as begun" subject={@title} on.press={mark_begun(@edition, stint)}/>
+        <RowButton label="Mark as begun" subject={@title} on.press={mark_begun(@booklet, stint)}/>
       }
       if job.start != :unmarked {
-        <RowButton label="Mark as not begun" subject={@title} on.press={mark_not_begun(@edition)}/>
+        <RowButton label="Mark as not begun" subject={@title} on.press={mark_not_begun(@booklet)}/>
       }
     </div>
   </li>
 }
 
-fn mark_begun(edition: Edition, stint: Stint) {
+fn mark_begun(booklet: Booklet, stint: Stint) {
   scribe = planner.records.scribes[stint.scribe]
   mark = Mark {
     year: planner.year,
-    pair: edition.pair(),
-    days: edition.days,
+    pair: booklet.pair(),
+    days: booklet.days,
     scribe,
     first: stint.span.first,
   }
@@ -108,7 +108,7 @@ fn mark_begun(edition: Edition, stint: Stint) {
   }
 }
 
-fn mark_not_begun(edition: Edition) {
+fn mark_not_begun(booklet: Booklet) {
   year = planner.year
-  planner.change(house => house.mark_not_begun(year, edition))
+  planner.change(house => house.mark_not_begun(year, booklet))
 }

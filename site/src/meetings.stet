@@ -1,7 +1,7 @@
 // The meetings of a year, and what comes of each.
+import ./booklets { Booklet }
 import ./chosen_days { particularity }
 import ./days { Day, Span }
-import ./editions { Edition }
 import ./placing { Observance, Overlap, Transfer, is_real, overlaps }
 import ./rules { Pair, Rule, have_own_scopes, rule_for }
 import ./seasons { Alignment, Length, SeasonId }
@@ -22,22 +22,22 @@ pub data Meeting {
   shared: Span,
   rule: Rule?,
   outcome: Outcome,
-  served_by: Edition? = none,
+  served_by: Booklet? = none,
 }
 
 // Returns the booklet that has to be copied for this meeting, if one does.
-pub fn Meeting.lacking(self) -> Edition? {
-  claim every edition: Edition { (result == edition) == terms.lacks(self, edition) }
+pub fn Meeting.lacking(self) -> Booklet? {
+  claim every booklet: Booklet { (result == booklet) == terms.lacks(self, booklet) }
 
   if @outcome is not :combined(_) or @served_by is not none { return none }
-  Edition(@pair, days: (try @rule).days)
+  Booklet(@pair, days: (try @rule).days)
 }
 
 // Lists the meetings that transfers have parted, with those that still stand, in order of date.
 pub fn meetings(
   observances: [Observance],
   rules: [Rule],
-  made: [Edition],
+  made: [Booklet],
   alignment: Alignment,
 ) -> List<Meeting> {
   proved require have_own_scopes(rules) and terms.no_transfer_is_due(observances, rules, alignment)
@@ -81,7 +81,7 @@ fn judge(
   overlap: Overlap,
   observances: [Observance],
   rules: [Rule],
-  made: [Edition],
+  made: [Booklet],
   alignment: Alignment,
 ) -> Meeting {
   proved require is_real(overlap, observances)
@@ -115,15 +115,15 @@ fn judge(
 }
 
 // Of the booklets that serve, this is the most particular, and among those the rule's own.
-fn serving(made: [Edition], rule: Rule, day: Day, pascha: Day) -> Edition? {
-  claim (result is none) == made.all(edition => not terms.serves(edition, rule, day, pascha))
+fn serving(made: [Booklet], rule: Rule, day: Day, pascha: Day) -> Booklet? {
+  claim (result is none) == made.all(booklet => not terms.serves(booklet, rule, day, pascha))
   claim if result is some(found) { made.has(found) and terms.serves(found, rule, day, pascha) }
 
   made
     .filter(
-      edition => edition.pair() == rule.pair
-        and edition.days.covers(day, pascha)
-        and particularity(edition.days) >= particularity(rule.days)
+      booklet => booklet.pair() == rule.pair
+        and booklet.days.covers(day, pascha)
+        and particularity(booklet.days) >= particularity(rule.days)
     )
-    .min_by(edition => (-particularity(edition.days), edition.days != rule.days))
+    .min_by(booklet => (-particularity(booklet.days), booklet.days != rule.days))
 }

@@ -65,8 +65,8 @@ test "a booklet serves if it covers the day, and is at least as particular as th
   placed = placing.place(spring, [], year_2027)
   for (days, shelf, expected) in cases {
     rule = Rule { pair: in_holy_week, days, ruling: :combine(4) }
-    made = shelf.map(chosen => Edition(in_holy_week, days: chosen))
-      + [Edition(in_bright_week, days: days)]
+    made = shelf.map(chosen => Booklet(in_holy_week, days: chosen))
+      + [Booklet(in_bright_week, days: days)]
     expect meetings(placed, [rule], made, year_2027)[0].served_by?.days == expected
   }
 }

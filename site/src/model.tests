@@ -1,14 +1,14 @@
 // A slow planner that walks through the year a day at a time, as README.md describes it. It has its
 // own calendar, and calls nothing of the real planner's but the date of Pascha.
 import ./begun { Mark }
-import ./needs { Need }
+import ./booklets { Booklet }
 import ./calendar { Calendar }
 import ./chosen_days { ChosenDays }
 import ./copying { Job, Stint }
 import ./days { Day, Span }
-import ./editions { Edition }
 import ./house { House }
 import ./meetings { Meeting, Outcome }
+import ./needs { Need }
 import ./rules { Pair, Rule }
 import ./seasons { Season }
 
@@ -103,7 +103,7 @@ fn meeting_on(day: Day, pair: Pair, house: House, year: Int) -> Meeting {
     else => :undecided(:no_rule)
   }
 
-  var served_by: Edition? = none
+  var served_by: Booklet? = none
   if rule is some(asking) and asking.ruling is :combine(_) {
     for made in house.made {
       if (made.fixed, made.movable) != (pair.fixed, pair.movable) { continue }
@@ -212,18 +212,18 @@ pub fn jobs(house: House, year: Int, meetings: [Meeting], open: [Day]) -> List<J
     :combined(copying_days) = meeting.outcome else continue
     (pair, first_sung) = (meeting.pair, meeting.shared.first)
     days = meeting.rule?.days else panic("only a rule combines")
-    edition = Edition { fixed: pair.fixed, movable: pair.movable, days }
-    if meeting.served_by is not none or listed.any(job => job.need.edition == edition) { continue }
+    booklet = Booklet { fixed: pair.fixed, movable: pair.movable, days }
+    if meeting.served_by is not none or listed.any(job => job.need.booklet == booklet) { continue }
 
     due = first_sung - house.rehearsal_days
-    listed.push(Job { need: Need { edition, copying_days, first_sung, due }, stint: none })
+    listed.push(Job { need: Need { booklet, copying_days, first_sung, due }, stint: none })
   }
 
   // Each desk has the days that its scribe has given away.
   var desks = house.scribes.map(_ => Set<Day>())
   for mark in house.begun.filter(mark => mark.year == year).sorted_by(mark => mark.first) {
-    marked = Edition { fixed: mark.pair.fixed, movable: mark.pair.movable, days: mark.days }
-    i = listed.find_where(job => job.need.edition == marked) else continue
+    marked = Booklet { fixed: mark.pair.fixed, movable: mark.pair.movable, days: mark.days }
+    i = listed.find_where(job => job.need.booklet == marked) else continue
     listed[i].stint = carry_on(edit desks, mark, house, listed[i].need, open)
     listed[i].start = if listed[i].stint is none { :displaced } else { :begun }
   }

@@ -20,14 +20,14 @@ test "a combination that comes twice wants one booklet, unless that has been mad
     combined_on(100),
     combined_on(200),
   ]
-  edition = Edition(in_holy_week)
-  expect wanted(found, 7) == [Need { edition, copying_days: 4, first_sung: 100, due: 93 }]
-  expect wanted(found[2..].map(sung => Meeting { ..sung, served_by: edition }), 7).is_empty()
+  booklet = Booklet(in_holy_week)
+  expect wanted(found, 7) == [Need { booklet, copying_days: 4, first_sung: 100, due: 93 }]
+  expect wanted(found[2..].map(sung => Meeting { ..sung, served_by: booklet }), 7).is_empty()
 }
 
 test "each of a pair's booklets is wanted for the first meeting that lacks it" {
-  served = Meeting { ..combined_on(100), served_by: Edition(in_holy_week, days: weekend) }
+  served = Meeting { ..combined_on(100), served_by: Booklet(in_holy_week, days: weekend) }
   found = [served, combined_on(150), combined_on(199, chosen: weekend)]
-  expect wanted(found, 7).map(need => (need.edition.days, need.first_sung))
+  expect wanted(found, 7).map(need => (need.booklet.days, need.first_sung))
     == [(:any_day, 150), (weekend, 199)]
 }

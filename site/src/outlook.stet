@@ -1,7 +1,7 @@
 // Looks ahead, past the year that's shown.
+import ./booklets { Booklet }
 import ./calendar { Year }
 import ./days { Day }
-import ./editions { Edition }
 import ./house { House }
 import ./meetings { meetings }
 import ./placing { place }
@@ -11,12 +11,12 @@ import ./rules { Pair }
 pub const years_searched = 100
 
 // Finds the next year in which each of these combinations comes round on one of its days.
-pub fn next_meetings(house: House, today: Day, asked: [Edition]) -> Map<Edition, Year> {
-  var by_pair = Map<Pair, List<Edition>>()
-  for edition in asked { by_pair.get_or_insert(edition.pair(), []).push(edition) }
+pub fn next_meetings(house: House, today: Day, asked: [Booklet]) -> Map<Booklet, Year> {
+  var by_pair = Map<Pair, List<Booklet>>()
+  for booklet in asked { by_pair.get_or_insert(booklet.pair(), []).push(booklet) }
 
   this_year = house.calendar.date_of(today).year
-  var next = Map<Edition, Year>()
+  var next = Map<Booklet, Year>()
   for number in this_year..this_year + years_searched {
     year = Year.of(number) else continue
     alignment = house.alignment(year)
@@ -28,10 +28,10 @@ pub fn next_meetings(house: House, today: Day, asked: [Edition]) -> Map<Edition,
     ) {
       if meeting.shared.last < today { continue }
 
-      editions = by_pair.get(meeting.pair) else continue
-      for edition in editions {
-        if edition.days.covers(meeting.shared.first, alignment.pascha) and not next.has(edition) {
-          next[edition] = year
+      booklets = by_pair.get(meeting.pair) else continue
+      for booklet in booklets {
+        if booklet.days.covers(meeting.shared.first, alignment.pascha) and not next.has(booklet) {
+          next[booklet] = year
         }
       }
     }

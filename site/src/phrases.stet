@@ -1,6 +1,6 @@
 // How a house's rules and meetings are put into words.
+import ./booklets { Booklet }
 import ./chosen_days { ChosenDays }
-import ./editions { Edition }
 import ./house { House }
 import ./meetings { Meeting }
 import ./paschalion { reckoned }
@@ -20,8 +20,8 @@ pub fn days_suffix(chosen: ChosenDays) -> Text {
   }
 }
 
-pub fn booklet_title(house: House, edition: Edition) -> Text {
-  title(house, edition.pair(), days: edition.days)
+pub fn booklet_title(house: House, booklet: Booklet) -> Text {
+  title(house, booklet.pair(), days: booklet.days)
 }
 
 // Names a rule by its days and years, which tell it from its pair's others.

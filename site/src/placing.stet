@@ -3,8 +3,8 @@ import ./days { Span }
 import ./rules { Pair, Rule, have_own_scopes, rule_for }
 import ./seasons { Alignment, Season }
 import ./terms {
-  are_lawfully_moved, final_days, gives_way, goes_first, has_cause, is_due, is_in_force, is_pair_of,
-  is_shared_by, do_meet, lays_out, lies_within, no_transfer_is_due, stay_in_year,
+  are_lawfully_moved, do_meet, final_days, gives_way, goes_first, has_cause, is_due, is_in_force,
+  is_pair_of, is_shared_by, lays_out, lies_within, no_transfer_is_due, stay_in_year,
 }
 
 part proofs/placing

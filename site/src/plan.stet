@@ -1,12 +1,12 @@
 // The plan for one year, which is worked out afresh from the house's records.
 import ./begun
-import ./needs
+import ./booklets { Booklet }
 import ./calendar { Year }
 import ./copying { Job, Workdays }
 import ./days { Day, Span }
-import ./editions { Edition }
 import ./house { House }
 import ./meetings { Meeting }
+import ./needs
 import ./placing { Observance, place }
 import ./rules { Rule, have_own_scopes }
 import ./seasons { Alignment }
@@ -80,7 +80,7 @@ pub fn plan_year(house: House, year: Year) -> Plan {
   }
 
   // A booklet that has been made is never scheduled again.
-  claim every job in result.jobs { not house.made.has(job.need.edition) }
+  claim every job in result.jobs { not house.made.has(job.need.booklet) }
 
   // A meeting's booklet is said to be on the shelf just if one there serves it.
   claim every meeting in result.meetings {
@@ -91,15 +91,15 @@ pub fn plan_year(house: House, year: Year) -> Plan {
   claim every meeting in result.meetings {
     if meeting.outcome is :combined(_) {
       meeting.served_by is not none
-        or result.jobs.any(job => terms.lacks(meeting, job.need.edition))
+        or result.jobs.any(job => terms.lacks(meeting, job.need.booklet))
     }
   }
 
   claim every rule in house.rules {
     every day: Day {
       if terms.is_to_be_combined(rule, day, result.observances, house.rules, aligned) {
-        house.made.any(edition => terms.serves(edition, rule, day, result.pascha))
-          or result.jobs.any(job => terms.serves(job.need.edition, rule, day, result.pascha))
+        house.made.any(booklet => terms.serves(booklet, rule, day, result.pascha))
+          or result.jobs.any(job => terms.serves(job.need.booklet, rule, day, result.pascha))
       }
     }
   }
@@ -136,7 +136,7 @@ pub fn plan_year(house: House, year: Year) -> Plan {
   // No booklet is listed twice, and no scribe has two at once.
   claim every i, job in result.jobs {
     every j, other in result.jobs {
-      i == j or (job.need.edition != other.need.edition and not copying.clash(job, other))
+      i == j or (job.need.booklet != other.need.booklet and not copying.clash(job, other))
     }
   }
 

@@ -131,7 +131,7 @@ fn awkward_cases(plan: Plan) -> List<(Text, Bool)> {
     ),
     (
       "a begun job has days",
-      plan.jobs.any(job => job.start == :begun and job.need.edition.days != :any_day),
+      plan.jobs.any(job => job.start == :begun and job.need.booklet.days != :any_day),
     ),
     ("a job has no room", plan.jobs.any(job => job.stint is none)),
     ("a job is begun", plan.jobs.any(job => job.start == :begun)),
@@ -167,7 +167,7 @@ test "over a century, each booklet is copied once" {
   var house = sample_house(), copied = 0
   for year in 2027..2127 {
     for job in plan_year(house, year).jobs {
-      house.mark_made(job.need.edition)
+      house.mark_made(job.need.booklet)
       copied += 1
     }
   }

@@ -33,10 +33,10 @@ pub fn preview(house: House, original: Rule?, rule: Rule, year: Year) -> Preview
 
   present = plan_year(house, year)
   dropped = present.jobs.filter(
-    job => job.start != :unmarked and plan.jobs.all(kept => kept.need.edition != job.need.edition)
+    job => job.start != :unmarked and plan.jobs.all(kept => kept.need.booklet != job.need.booklet)
   )
   warnings = dropped.map(
-    job => "“{phrases.booklet_title(house, job.need.edition)}” is begun, but would no longer be needed in {year}."
+    job => "“{phrases.booklet_title(house, job.need.booklet)}” is begun, but would no longer be needed in {year}."
   )
   Preview {
     lines,

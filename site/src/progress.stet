@@ -14,14 +14,14 @@ pub type Progress =
 
 pub fn progress(job: Job, meetings: [Meeting], workdays: Workdays, today: Day) -> Progress {
   spec is_needed = any sung in meetings {
-    terms.lacks(sung, job.need.edition) and today <= sung.shared.last
+    terms.lacks(sung, job.need.booklet) and today <= sung.shared.last
   }
 
   // From the day that it's due, a booklet is called late until the last service that needs it.
   claim (result == :missed) == not is_needed
   claim (result is :late(_)) == (is_needed and today >= job.need.due)
 
-  services = meetings.filter(sung => sung.lacking() == job.need.edition)
+  services = meetings.filter(sung => sung.lacking() == job.need.booklet)
   if services.all(sung => sung.shared.last < today) { return :missed }
   if today >= job.need.due { return :late(today - job.need.due) }
 

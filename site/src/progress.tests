@@ -1,12 +1,12 @@
-import ./needs { Need }
-import ./editions { Edition }
+import ./booklets { Booklet }
 import ./fixtures { in_2027, in_holy_week, weekend }
+import ./needs { Need }
 import ./rules { Rule }
 
 test "a job goes from ahead to missed as the days pass" {
   workdays = Workdays { earliest: in_2027(1, 1), latest: in_2027(12, 31), rests: [] }
   need = Need {
-    edition: Edition(in_holy_week),
+    booklet: Booklet(in_holy_week),
     copying_days: 7,
     first_sung: in_2027(3, 17),
     due: in_2027(3, 15),
@@ -38,7 +38,7 @@ test "a job goes from ahead to missed as the days pass" {
   later = Meeting { ..sung, shared: days.Span.of_day(in_2027(3, 27)) }
   others = [
     later,
-    Meeting { ..later, served_by: Edition(in_holy_week, days: weekend) },
+    Meeting { ..later, served_by: Booklet(in_holy_week, days: weekend) },
     Meeting { ..later, rule: Rule { pair: in_holy_week, days: weekend, ruling: :combine(7) } },
   ]
   expect others.map(other => progress(job, [sung, other], workdays, in_2027(3, 18)))

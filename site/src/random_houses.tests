@@ -1,10 +1,10 @@
 // Houses for the tests to plan. Their seasons are crowded into the spring, so that many meet.
 import random { Rng }
 import ./begun { Mark }
+import ./booklets { Booklet }
 import ./calendar { Calendar, Year }
 import ./chosen_days { ChosenDays }
 import ./days
-import ./editions { Edition }
 import ./fixtures { from_pascha, on_weekdays }
 import ./house { House, SharesDay }
 import ./paschalion
@@ -40,11 +40,11 @@ pub fn random_house(seed: Int) -> (House, Year) {
         (days, only_in) = (random_days(edit rng), one_of(edit rng, scopes))
         rule = Rule { pair, days, only_in, ruling: random_ruling(edit rng) }
         house.revise_rule(none, rule) catch SharesDay(_) { continue }
-        if rng.chance(0.2) { house.mark_made(Edition(pair, days: days)) }
+        if rng.chance(0.2) { house.mark_made(Booklet(pair, days: days)) }
       }
 
-      if rng.chance(0.2) { house.mark_made(Edition(pair)) }
-      if rng.chance(0.3) { house.mark_made(Edition(pair, days: random_days(edit rng))) }
+      if rng.chance(0.2) { house.mark_made(Booklet(pair)) }
+      if rng.chance(0.3) { house.mark_made(Booklet(pair, days: random_days(edit rng))) }
     }
   }
 
@@ -82,12 +82,12 @@ fn mark_some(edit rng: Rng, edit house: House, year: Year) {
     scribe = if rng.chance(0.7) { house.scribes[stint.scribe] } else { other }
     days = stint.span.first + one_of(edit rng, [0, 0, 1, -1, -5, -20])
     first = days.clamp(plan.workdays.earliest, plan.workdays.latest)
-    edition = job.need.edition
-    house.mark_begun(Mark { year, pair: edition.pair(), days: edition.days, scribe, first })
+    booklet = job.need.booklet
+    house.mark_begun(Mark { year, pair: booklet.pair(), days: booklet.days, scribe, first })
 
     // This one is for another booklet of the pair, which the plan seldom wants.
-    stray = Mark { year, pair: edition.pair(), days: random_days(edit rng), scribe, first }
-    if not house.made.has(stray.edition()) { house.mark_begun(stray) }
+    stray = Mark { year, pair: booklet.pair(), days: random_days(edit rng), scribe, first }
+    if not house.made.has(stray.booklet()) { house.mark_begun(stray) }
   }
 }
 

@@ -1,5 +1,5 @@
 // The house that a first visit shows. Its feasts are real, but its rules are only an illustration.
-import ./editions { Edition }
+import ./booklets { Booklet }
 import ./house { House }
 import ./rules { Pair, Rule, Ruling }
 import ./seasons { Anchor, Length, Season }
@@ -59,7 +59,7 @@ pub fn sample_house() -> House {
     scribes: ["Fr Ioasaph", "Fr Loukas"],
   )
   for made in [pair(:forty_martyrs, :lent), pair(:theologian, :bright_week)] {
-    sample.mark_made(Edition(made)) catch _ { panic("the sample has these seasons") }
+    sample.mark_made(Booklet(made)) catch _ { panic("the sample has these seasons") }
   }
 
   sample

@@ -1,14 +1,14 @@
 // The words in which the claims about a plan are put. They restate README.md, and on purpose don't
 // share the planner's helpers for rules and spans, so that a slip in one can't hide in both.
 import ./begun { Mark }
-import ./needs { Need }
+import ./booklets { Booklet }
 import ./calendar { Year }
 import ./chosen_days { ChosenDays }
 import ./copying { Job, Workdays, workdays_between }
 import ./days { Day, Span, is_sunday }
-import ./editions { Edition }
 import ./house { House }
 import ./meetings { Meeting }
+import ./needs { Need }
 import ./placing { Observance, Transfer, place }
 import ./rules { Destination, Pair, Rule }
 import ./seasons { Alignment, Season }
@@ -399,46 +399,46 @@ pub spec fn are_in_order(meetings: [Meeting]) -> Bool {
 
 // Booklets
 
-spec fn is_for_pair(edition: Edition, pair: Pair) -> Bool {
-  edition.fixed == pair.fixed and edition.movable == pair.movable
+spec fn is_for_pair(booklet: Booklet, pair: Pair) -> Bool {
+  booklet.fixed == pair.fixed and booklet.movable == pair.movable
 }
 
 // The booklet will do for a meeting that the rule combines on this day.
-pub spec fn serves(edition: Edition, rule: Rule, day: Int, pascha: Day) -> Bool {
-  is_for_pair(edition, rule.pair)
-    and falls_on(day, edition.days, pascha)
-    and is_as_particular(edition.days, rule.days)
+pub spec fn serves(booklet: Booklet, rule: Rule, day: Int, pascha: Day) -> Bool {
+  is_for_pair(booklet, rule.pair)
+    and falls_on(day, booklet.days, pascha)
+    and is_as_particular(booklet.days, rule.days)
 }
 
 // A combined meeting names a booklet on the shelf that serves it, unless none does. No other
 // meeting names one.
-pub spec fn names_what_serves(meeting: Meeting, made: [Edition], pascha: Day) -> Bool {
+pub spec fn names_what_serves(meeting: Meeting, made: [Booklet], pascha: Day) -> Bool {
   if meeting.outcome is not :combined(_) { return meeting.served_by is none }
   rule = meeting.rule else return false
   day = meeting.shared.first
-  named = meeting.served_by else return made.all(edition => not serves(edition, rule, day, pascha))
+  named = meeting.served_by else return made.all(booklet => not serves(booklet, rule, day, pascha))
   made.has(named) and serves(named, rule, day, pascha)
 }
 
 // The meeting is combined, nothing serves it, and this is the booklet with its rule's days.
-pub spec fn lacks(meeting: Meeting, edition: Edition) -> Bool {
+pub spec fn lacks(meeting: Meeting, booklet: Booklet) -> Bool {
   meeting.outcome is :combined(_)
     and meeting.served_by is none
-    and is_for_pair(edition, meeting.pair)
+    and is_for_pair(booklet, meeting.pair)
     and meeting.rule is some(rule)
-    and edition.days == rule.days
+    and booklet.days == rule.days
 }
 
 // Some meeting lacks the booklet, and it's due in time for the first that does.
 pub spec fn is_called_for(need: Need, meetings: [Meeting], rehearsal_days: Int) -> Bool {
   is_sung = any sung in meetings {
-    lacks(sung, need.edition)
+    lacks(sung, need.booklet)
       and sung.outcome == :combined(need.copying_days)
       and sung.shared.first == need.first_sung
   }
 
   is_sung and need.due == need.first_sung - rehearsal_days and every sung in meetings {
-    if lacks(sung, need.edition) { need.first_sung <= sung.shared.first }
+    if lacks(sung, need.booklet) { need.first_sung <= sung.shared.first }
   }
 }
 
@@ -463,8 +463,8 @@ pub spec fn is_to_be_combined(
 
 // Begun booklets
 
-pub spec fn is_mark_of(mark: Mark, year: Year, edition: Edition) -> Bool {
-  mark.year == year and is_for_pair(edition, mark.pair) and mark.days == edition.days
+pub spec fn is_mark_of(mark: Mark, year: Year, booklet: Booklet) -> Bool {
+  mark.year == year and is_for_pair(booklet, mark.pair) and mark.days == booklet.days
 }
 
 // The job has its mark's scribe and first day, or else says that it no longer fits, with good
@@ -477,9 +477,9 @@ pub spec fn goes_by_its_mark(
   scribes: [Text],
   workdays: Workdays,
 ) -> Bool {
-  is_marked = marks.any(mark => is_mark_of(mark, year, job.need.edition))
+  is_marked = marks.any(mark => is_mark_of(mark, year, job.need.booklet))
   is_marked == (job.start != :unmarked) and every mark in marks {
-    if is_mark_of(mark, year, job.need.edition) {
+    if is_mark_of(mark, year, job.need.booklet) {
       if job.start == :begun {
         job.stint is some(stint)
           and scribes.get(stint.scribe) == mark.scribe

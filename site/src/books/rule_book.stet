@@ -1,9 +1,9 @@
 // All of the house's rules.
 import fields
 import extra/data_table { column }
+import ../booklets { booklet_of }
 import ../drafts { Draft }
 import ../editing
-import ../editions { edition_of }
 import ../outlook
 import ../phrases
 import ../planner
@@ -16,7 +16,7 @@ pub RuleRow is fields.Fields
 
 pub view RuleBook() {
   live next =
-    outlook.next_meetings(planner.records, planner.today, planner.records.rules.map(edition_of))
+    outlook.next_meetings(planner.records, planner.today, planner.records.rules.map(booklet_of))
   live rows = List.filled_by(planner.records.rules.size, index => {
     rule = planner.records.rules[index]
     RuleRow {
@@ -24,7 +24,7 @@ pub view RuleBook() {
       meeting: phrases.title(planner.records, rule.pair, days: rule.days),
       ruling: phrases.ruling(planner.records, rule),
       years: rule.only_in.map(year => "{year} only") else "Every year",
-      next: @next.get(edition_of(rule)),
+      next: @next.get(booklet_of(rule)),
     }
   })
 

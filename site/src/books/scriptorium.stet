@@ -1,10 +1,10 @@
 // Who copies, how early the choir needs its booklets, and which calendar the house keeps.
 import unicode
-import ../needs { RehearsalDays }
 import ../calendar { Calendar }
 import ../dialogs/scribe_dialog { name_taken }
 import ../editing
 import ../names { is_blank_name }
+import ../needs { RehearsalDays }
 import ../planner
 import ../row_button { RowButton }
 import ./records { Records }

@@ -2,8 +2,8 @@
 import fields
 import extra/data_table { column }
 import widgets/toasts
+import ../booklets { Booklet }
 import ../dialogs/days_fields { DaysEntry, DaysFields }
-import ../editions { Edition }
 import ../outlook
 import ../phrases
 import ../planner
@@ -17,11 +17,11 @@ pub BookletRow is fields.Fields
 pub view Shelf() {
   live next = outlook.next_meetings(planner.records, planner.today, planner.records.made)
   live rows = List.filled_by(planner.records.made.size, index => {
-    edition = planner.records.made[index]
+    booklet = planner.records.made[index]
     BookletRow {
       index,
-      title: phrases.booklet_title(planner.records, edition),
-      next: @next.get(edition),
+      title: phrases.booklet_title(planner.records, booklet),
+      next: @next.get(booklet),
     }
   })
 
@@ -74,7 +74,7 @@ view BookletPicker() {
       return
     }
 
-    mark_made(Edition(pair, days: days))
+    mark_made(Booklet(pair, days: days))
   }
 
   <PairPicker button="Put on the shelf" on.pick={put_on_shelf(value)}>
@@ -82,16 +82,16 @@ view BookletPicker() {
   </PairPicker>
 }
 
-pub fn mark_made(edition: Edition) {
-  planner.change(house => house.mark_made(edition)) catch _ {
+pub fn mark_made(booklet: Booklet) {
+  planner.change(house => house.mark_made(booklet)) catch _ {
     toasts.show("One of these seasons is no longer in the records.", kind: :error)
     return
   }
 
-  toasts.show("{phrases.booklet_title(planner.records, edition)} is on the shelf.", kind: :success)
+  toasts.show("{phrases.booklet_title(planner.records, booklet)} is on the shelf.", kind: :success)
 }
 
-fn take_off(edition: Edition) {
-  planner.change(house => house.mark_lost(edition))
-  toasts.show("{phrases.booklet_title(planner.records, edition)} is off the shelf.")
+fn take_off(booklet: Booklet) {
+  planner.change(house => house.mark_lost(booklet))
+  toasts.show("{phrases.booklet_title(planner.records, booklet)} is off the shelf.")
 }

@@ -1,9 +1,9 @@
 // The scribes' desks, under the two cycles. Each booklet has a bar for its copying, a diamond on
 // the day that it's due, and a thread that runs on to its feast.
-import ../needs { Need }
 import ../days { Span }
 import ../lanes
 import ../marks
+import ../needs { Need }
 import ../phrases
 import ../planner
 import ./scale { Stretch, Zoom }
@@ -27,11 +27,11 @@ fn work_of(scribe: Size) -> List<Work> {
   planner.shown.jobs.filter_map(job => {
     stint = try job.stint
     if stint.scribe != scribe { return none }
-    edition = job.need.edition
+    booklet = job.need.booklet
     Work {
       need: job.need,
       span: stint.span,
-      label: planner.records.name_of(edition.fixed) + phrases.days_suffix(edition.days),
+      label: planner.records.name_of(booklet.fixed) + phrases.days_suffix(booklet.days),
     }
   })
 }
@@ -54,8 +54,8 @@ view Desk(scribe: Size, name: Str, zoom: Zoom) {
 
 view WorkBar(work: Work, lane: Size) {
   live origin = planner.shown.span.first
-  live pair = work.need.edition.pair()
-  live title = phrases.booklet_title(planner.records, work.need.edition)
+  live pair = work.need.booklet.pair()
+  live title = phrases.booklet_title(planner.records, work.need.booklet)
   live description = "Copy {@title}, {planner.dates.span(work.span)}"
 
   <Stretch class="thread arriving" span={work.thread()} origin={@origin} lane={lane}/>

@@ -58,7 +58,7 @@ fn gone(name: Str) -> Problem {
 }
 
 fn still_marked(records: House, mark: Mark) -> Problem {
-  title = phrases.booklet_title(records, mark.edition())
+  title = phrases.booklet_title(records, mark.booklet())
   Problem(
     "{mark.scribe} was removed, but “{title}” is still marked as begun by him in {mark.year}. Choose another name, or take that mark off."
   )

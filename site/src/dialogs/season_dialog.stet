@@ -2,8 +2,8 @@
 import unicode
 import widgets/dialog
 import widgets/toasts
+import ../booklets { Booklet }
 import ../editing { Problem }
-import ../editions { Edition }
 import ../house { NameTaken, NoSuchSeason, TakesBooklets }
 import ../names { is_blank_name }
 import ../phrases
@@ -71,7 +71,7 @@ fn save(season: Season, is_new: Bool) {
   }
 }
 
-fn write(season: Season, is_new: Bool, agreed: [Edition]) {
+fn write(season: Season, is_new: Bool, agreed: [Booklet]) {
   editing.finish(house => {
     // A new season's id is chosen only now, since another tab may have added one meanwhile.
     id = if is_new { house.unused_id() } else { season.id }
@@ -86,11 +86,11 @@ fn write(season: Season, is_new: Bool, agreed: [Edition]) {
   }
 }
 
-fn is_same_feast(season: Season, booklets: [Edition]) -> Bool {
+fn is_same_feast(season: Season, booklets: [Booklet]) -> Bool {
   removed = planner.records.name_of(booklets[0].pair().id_in(season.cycle()))
-  titles = booklets.map(edition => {
-    state = if planner.records.made.has(edition) { "made" } else { "begun" }
-    "“{phrases.booklet_title(planner.records, edition)}” ({state})"
+  titles = booklets.map(booklet => {
+    state = if planner.records.made.has(booklet) { "made" } else { "begun" }
+    "“{phrases.booklet_title(planner.records, booklet)}” ({state})"
   })
 
   await dialog.confirm(

@@ -265,7 +265,7 @@ test "agreeing takes no booklet that another tab has brought in since the questi
   remove_named(tab, "Forty Martyrs")
   with_mark = stored_records(tab) else panic("it has been saved")
   var unmarked = copy with_mark
-  unmarked.mark_not_begun(2027, with_mark.begun[0].edition())
+  unmarked.mark_not_begun(2027, with_mark.begun[0].booklet())
   store_records(tab, unmarked)
   save_name(tab, "Annunciation", "Forty Martyrs")
   expect tab.count(question) == 1 and not tab.has_text(question, "Cheesefare")

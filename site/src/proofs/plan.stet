@@ -54,7 +54,7 @@ proof fn ruled_is_provided(
   observances: [Observance],
   jobs: [Job],
   rules: [Rule],
-  made: [Edition],
+  made: [Booklet],
   alignment: Alignment,
 ) {
   require have_own_scopes(rules) and terms.lists_each_meeting(found, observances)
@@ -62,15 +62,15 @@ proof fn ruled_is_provided(
   require every meeting in found { terms.names_what_serves(meeting, made, alignment.pascha) }
   require every meeting in found {
     if meeting.outcome is :combined(_) {
-      meeting.served_by is not none or jobs.any(job => terms.lacks(meeting, job.need.edition))
+      meeting.served_by is not none or jobs.any(job => terms.lacks(meeting, job.need.booklet))
     }
   }
 
   claim every rule in rules {
     every day: Day {
       if terms.is_to_be_combined(rule, day, observances, rules, alignment) {
-        made.any(edition => terms.serves(edition, rule, day, alignment.pascha))
-          or jobs.any(job => terms.serves(job.need.edition, rule, day, alignment.pascha))
+        made.any(booklet => terms.serves(booklet, rule, day, alignment.pascha))
+          or jobs.any(job => terms.serves(job.need.booklet, rule, day, alignment.pascha))
       }
     }
   }

@@ -1,18 +1,0 @@
-// What tells one booklet from another, whether it's wanted, begun or made.
-import json { Json }
-import ./chosen_days { ChosenDays }
-import ./rules { Pair, Rule }
-import ./seasons { SeasonId }
-
-// It doesn't hold a Pair, since older records have each booklet as just these two ids.
-pub data Edition { fixed: SeasonId, movable: SeasonId, days: ChosenDays = :any_day }
-pub Edition is Json
-
-pub fn Edition.new(pair: Pair, days: ChosenDays = :any_day) -> Edition {
-  Edition { fixed: pair.fixed, movable: pair.movable, days }
-}
-
-pub fn Edition.pair(self) -> Pair { Pair { fixed: @fixed, movable: @movable } }
-
-// A rule's pair and days, which are those of the booklet that it asks for if it combines.
-pub fn edition_of(rule: Rule) -> Edition { Edition(rule.pair, days: rule.days) }
