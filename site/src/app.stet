@@ -18,7 +18,7 @@ import ./unreadable { UnreadableWarning }
 import ./year_bar { YearBar }
 
 // Nothing on the page takes a booklet off the shelf but the button that says so.
-claim never uses House.mark_lost except [shelf.take_off]
+claim never uses House.take_off_shelf except [shelf.take_off]
 
 // No rename is told that the scribe has agreed until he has said so.
 claim before House.save_season(_, _, agreed) { agreed.is_empty() or dialog.confirm returned true }

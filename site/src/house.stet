@@ -50,8 +50,8 @@ pub type House {
   }
 
   // These cover any method that's added later, and no other file can write the shelf.
-  claim every pub method except [mark_made, mark_lost, save_season] { @made == old @made }
-  claim every pub method except [mark_lost] {
+  claim every pub method except [mark_made, take_off_shelf, save_season] { @made == old @made }
+  claim every pub method except [take_off_shelf] {
     keeps_booklets(old @made, @made, old @retired, @seasons)
   }
 
@@ -535,7 +535,7 @@ pub fn House.mark_not_begun(edit self, year: Year, booklet: Booklet) {
   @begun.retain(mark => not mark.is_for(year, booklet))
 }
 
-pub fn House.mark_lost(edit self, booklet: Booklet) {
+pub fn House.take_off_shelf(edit self, booklet: Booklet) {
   claim every other: Booklet {
     @made.has(other) == ((old @made).has(other) and other != booklet)
   }

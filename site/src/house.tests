@@ -236,7 +236,7 @@ test "a mark is for one year, and making the booklet removes every year's" {
 
   house.mark_begun(marked(in_bright_week, 2028))
   house.mark_made(Booklet(in_bright_week))
-  house.mark_lost(Booklet(in_bright_week))
+  house.take_off_shelf(Booklet(in_bright_week))
   expect house.begun.is_empty()
 }
 
@@ -248,7 +248,7 @@ test "each of a pair's booklets has its own marks and its own place on the shelf
   house.mark_made(special.booklet())
   expect house.begun == [plain]
   house.mark_made(plain.booklet())
-  house.mark_lost(special.booklet())
+  house.take_off_shelf(special.booklet())
   expect house.made == [Booklet(in_holy_week), plain.booklet()]
 }
 

@@ -5,8 +5,9 @@ import ./begun { Mark }
 import ./booklets { Booklet }
 import ./books/shelf
 import ./copying { Job, Stint }
-import ./marks { PairName }
+import ./highlight
 import ./outlook
+import ./pair_name { PairName }
 import ./phrases
 import ./planner
 import ./progress { tone }
@@ -54,9 +55,9 @@ view JobEntry(job: Job) {
   live title = phrases.booklet_title(planner.records, @booklet)
 
   <li
-    class.lit={marks.lit == @booklet.pair()}
-    on.pointerenter={marks.light(@booklet.pair())}
-    on.pointerleave={marks.light(none)}
+    class.lit={highlight.lit == @booklet.pair()}
+    on.pointerenter={highlight.light(@booklet.pair())}
+    on.pointerleave={highlight.light(none)}
   >
     <span class="quill"><Icon name={icons.feather}/></span>
     <div>

@@ -1,8 +1,9 @@
 // The year's meetings, numbered as they are on the chart.
 import ./drafts { draft_for }
 import ./editing
-import ./marks { PairName, outcome_class }
-import ./meetings { Meeting }
+import ./highlight
+import ./meetings { Meeting, Outcome }
+import ./pair_name { PairName }
 import ./phrases
 import ./planner
 import ./row_button { RowButton }
@@ -37,9 +38,9 @@ view MeetingEntry(number: Int, meeting: Meeting) {
     id="meeting-{number}"
     tabindex="-1"
     class={outcome_class(meeting.outcome)}
-    class.lit={marks.lit == meeting.pair}
-    on.pointerenter={marks.light(meeting.pair)}
-    on.pointerleave={marks.light(none)}
+    class.lit={highlight.lit == meeting.pair}
+    on.pointerenter={highlight.light(meeting.pair)}
+    on.pointerleave={highlight.light(none)}
   >
     <span class="medal">"{number}"</span>
     <div>
@@ -57,4 +58,11 @@ view MeetingEntry(number: Int, meeting: Meeting) {
       on.press={editing.open(:rule(draft_for(meeting, planner.shown)))}
     />
   </li>
+}
+
+// A meeting's medal has the same color here and on the chart.
+pub table outcome_class(outcome: Outcome) -> Literal {
+  :undecided(_)                      => "undecided"
+  :combined(_)                       => "combined"
+  :usual_books or :transferred(_, _) => "settled"
 }

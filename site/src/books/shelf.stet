@@ -92,6 +92,6 @@ pub fn mark_made(booklet: Booklet) {
 }
 
 fn take_off(booklet: Booklet) {
-  planner.change(house => house.mark_lost(booklet))
+  planner.change(house => house.take_off_shelf(booklet))
   toasts.show("{phrases.booklet_title(planner.records, booklet)} is off the shelf.")
 }

@@ -1,8 +1,8 @@
 // The scribes' desks, under the two cycles. Each booklet has a bar for its copying, a diamond on
 // the day that it's due, and a thread that runs on to its feast.
 import ../days { Span }
+import ../highlight
 import ../lanes
-import ../marks
 import ../needs { Need }
 import ../phrases
 import ../planner
@@ -61,15 +61,15 @@ view WorkBar(work: Work, lane: Size) {
   <Stretch class="thread arriving" span={work.thread()} origin={@origin} lane={lane}/>
   <Stretch
     class="stint arriving"
-    class.lit={marks.lit == @pair}
+    class.lit={highlight.lit == @pair}
     span={planner.shown.in_sight(work.span)}
     origin={@origin}
     lane={lane}
     role="img"
     aria-label={@description}
     data-tip={@description}
-    on.pointerenter={marks.light(@pair)}
-    on.pointerleave={marks.light(none)}
+    on.pointerenter={highlight.light(@pair)}
+    on.pointerleave={highlight.light(none)}
   >
     <span>{work.label}</span>
   </Stretch>

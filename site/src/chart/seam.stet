@@ -1,8 +1,9 @@
 // The band between the two cycles, where each meeting has a numbered medal.
 import ../books/books
 import ../days { Span }
+import ../highlight
 import ../lanes
-import ../marks { outcome_class }
+import ../meeting_list { outcome_class }
 import ../phrases
 import ../planner
 import ./scale { Stretch, Zoom }
@@ -18,7 +19,7 @@ pub view Seam(zoom: Zoom) {
       description = "Meeting {i + 1}: {phrases.title(planner.records, meeting.pair)}"
       <Stretch
         class="meeting arriving {outcome_class(meeting.outcome)}"
-        class.lit={marks.lit == meeting.pair}
+        class.lit={highlight.lit == meeting.pair}
         span={meeting.shared}
         origin={planner.shown.span.first}
         lane={@packed.of[i]}
@@ -28,8 +29,8 @@ pub view Seam(zoom: Zoom) {
           aria-label={description}
           data-tip={description}
           on.click={books.show_meeting(i + 1)}
-          on.pointerenter={marks.light(meeting.pair)}
-          on.pointerleave={marks.light(none)}
+          on.pointerenter={highlight.light(meeting.pair)}
+          on.pointerleave={highlight.light(none)}
         >
           "{i + 1}"
         </button>
@@ -49,7 +50,7 @@ pub view Shafts() {
     if meeting.outcome is not :transferred(_, _) {
       <Stretch
         class="shaft arriving"
-        class.lit={marks.lit == meeting.pair}
+        class.lit={highlight.lit == meeting.pair}
         span={meeting.shared}
         origin={planner.shown.span.first}
       />
