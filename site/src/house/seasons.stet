@@ -14,8 +14,86 @@ pub fn House.unused_id(self) -> SeasonId {
   id
 }
 
+// Adds a season, or replaces the one that has its id. A rename takes a removed season's booklets
+// only if the scribe has agreed to each, and otherwise fails with the list to ask him about.
+pub fn House.save_season(edit self, season: Season, agreed: [Booklet] = []) {
+  spec is_drawn = (old @seasons + old @retired).all(other => other.id != season.id)
+  spec inherited = (old self).formers_of(season)
+  spec at_stake = (old self).booklets_of(inherited)
+
+  // Renaming a season moves no booklet, made or begun, that the scribe hasn't agreed to.
+  claim is_drawn or moves_only(agreed, old self, self)
+
+  // It's saved unless there's a reason to refuse, and the other seasons and the rules stay.
+  claim succeeds == (fits_in(season, old self) and (is_drawn or at_stake.all(it => agreed.has(it))))
+  claim if succeeds { @seasons.has(season) } else { identical(self, old self) }
+  claim keeps_the_others(season, old self, self) and @rules == old @rules
+
+  // It gets every booklet of the seasons that it replaces. If there's none, nothing moves.
+  claim if succeeds { is_handed_on(old @made, @made, inherited, season.id) }
+  claim if succeeds {
+    are_marks_handed_on(old @begun, @begun, @made, inherited, season.id)
+  }
+
+  claim if succeeds and is_drawn { leaves_none_behind(season, old @retired, @made) }
+  claim if at_stake.is_empty() { @made == old @made and @begun == old @begun }
+
+  // An id stays in its cycle, since rules and booklets depend on that.
+  opposite = season.cycle().other()
+  if has_season(@seasons, season.id, opposite) or has_season(@retired, season.id, opposite) {
+    fail NoSuchSeason {}
+  }
+
+  // Older records may list two seasons of one name, and each may keep it. A removed season has
+  // given its name up, so if it comes back from a dialog that was left open, that has to be free.
+  if not keeps_its_name(season, @seasons)
+      and @seasons.any(other => other.id != season.id and is_same_name(other.name, season.name)) {
+    fail NameTaken {}
+  }
+
+  formers = @formers_of(season)
+  booklets = @booklets_of(formers)
+  if @season(season.id) is not none and not booklets.all(booklet => agreed.has(booklet)) {
+    fail TakesBooklets { booklets }
+  }
+
+  // So on a rename, each booklet that's about to be handed on has been agreed to.
+  prove is_drawn or every made in @made { agreed.has(made) or not is_booklet_of(made, formers) }
+  prove is_drawn or every mark in @begun {
+    agreed.has(mark.booklet()) or not is_booklet_of(mark.booklet(), formers)
+  }
+
+  match @seasons.find_where(other => other.id == season.id) {
+    some(index) => @seasons[index] = season
+    none => @seasons.push(season)
+  }
+
+  @retired.retain(other => other.id != season.id)
+  if not formers.is_empty() { @inherit_booklets(formers, season) }
+}
+
+pub fn House.remove_season(edit self, id: SeasonId) {
+  claim @made == old @made
+  claim every other in old @seasons { @seasons.has(other) == (other.id != id) }
+  claim every other in old @seasons { other.id != id or @retired.has(other) }
+  claim every other in old @retired { @retired.has(other) }
+  claim every other: Rule {
+    @rules.has(other)
+      == ((old @rules).has(other) and other.pair.fixed != id and other.pair.movable != id)
+  }
+
+  index = @seasons.find_where(season => season.id == id) else return
+  @retired.push(@seasons.remove(index))
+  @rules.retain(rule => not rule.pair.has(id))
+}
+
+// It's among these seasons already, under this very name.
+fn keeps_its_name(season: Season, among: [Season]) -> Bool {
+  among.any(was => was.id == season.id and was.name == season.name)
+}
+
 // Returns the removed seasons whose place this one would take if it were saved. Older records may
-// have several of one name, or a listed namesake, which takes nothing until it's renamed.
+// have several of one name.
 fn House.formers_of(self, heir: Season) -> List<SeasonId> {
   spec keeps_name = (@seasons + @retired).any(was => was.id == heir.id and was.name == heir.name)
   claim every id: SeasonId {
@@ -25,7 +103,10 @@ fn House.formers_of(self, heir: Season) -> List<SeasonId> {
         and @retired.any(other => other.id == id and is_namesake(other, heir)))
   }
 
-  if @season(heir.id)?.name == heir.name { return [] }
+  // Only a new name inherits. Unlike in `save_season`, a removed season's own name counts as kept,
+  // since coming back under it doesn't make it any of its namesakes.
+  if keeps_its_name(heir, @seasons) or keeps_its_name(heir, @retired) { return [] }
+
   @retired
     .filter(
       other => other.id != heir.id
@@ -49,83 +130,6 @@ fn House.booklets_of(self, ids: [SeasonId]) -> List<Booklet> {
   }
 
   found
-}
-
-// Adds a season, or replaces the one that has its id. A rename takes a removed season's booklets
-// only if the scribe has agreed to each, and otherwise fails with the list to ask him about.
-pub fn House.save_season(edit self, season: Season, agreed: [Booklet] = []) {
-  spec is_in_other_cycle = any other in old @seasons + old @retired {
-    other.id == season.id and (other.anchor is :pascha(_)) != (season.anchor is :pascha(_))
-  }
-
-  spec is_name_taken = any other in old @seasons {
-    other.id != season.id and is_same_name(other.name, season.name)
-  }
-
-  spec is_name_new = (old @seasons).all(was => was.id != season.id or was.name != season.name)
-  spec inherited = (old self).formers_of(season)
-  spec is_drawn = (old @seasons + old @retired).all(other => other.id != season.id)
-  spec is_agreed = (old self).booklets_of(inherited).all(booklet => agreed.has(booklet))
-
-  claim fails
-    == (is_in_other_cycle or (is_name_new and is_name_taken) or not (is_drawn or is_agreed))
-  claim if succeeds { @seasons.has(season) } else { identical(self, old self) }
-  claim every other in old @seasons { other.id == season.id or @seasons.has(other) }
-  claim every other in @seasons { other == season or (old @seasons).has(other) }
-  claim every other in old @retired {
-    @retired.has(other) or other.id == season.id or is_namesake(other, season)
-  }
-
-  claim @rules == old @rules
-  claim if inherited.is_empty() { @made == old @made and @begun == old @begun }
-  claim if succeeds { is_handed_on(old @made, @made, inherited, season.id) }
-  claim if succeeds {
-    are_marks_handed_on(old @begun, @begun, @made, inherited, season.id)
-  }
-
-  // Whatever the others are called, a season that keeps its name can be saved, and moves nothing.
-  claim if not is_name_new and not is_in_other_cycle {
-    succeeds and @made == old @made and @begun == old @begun
-  }
-
-  // Renaming a season moves no booklet, made or begun, that the scribe hasn't agreed to.
-  claim if not is_drawn and agreed.is_empty() { @made == old @made and @begun == old @begun }
-  claim every booklet in old @made { is_drawn or @made.has(booklet) or agreed.has(booklet) }
-  claim every mark in old @begun {
-    is_drawn or @begun.has(mark) or agreed.has(mark.booklet()) or @made.has(mark.booklet())
-  }
-
-  // No booklet is left behind under the name of a season that's drawn again.
-  claim if succeeds and is_drawn {
-    every former in old @retired {
-      if is_namesake(former, season) { @made.all(booklet => not booklet.pair().has(former.id)) }
-    }
-  }
-
-  // An id stays in its cycle, since rules and booklets depend on that.
-  opposite = season.cycle().other()
-  if has_season(@seasons, season.id, opposite) or has_season(@retired, season.id, opposite) {
-    fail NoSuchSeason {}
-  }
-
-  if not @seasons.any(was => was.id == season.id and was.name == season.name)
-      and @seasons.any(other => other.id != season.id and is_same_name(other.name, season.name)) {
-    fail NameTaken {}
-  }
-
-  formers = @formers_of(season)
-  booklets = @booklets_of(formers)
-  if @season(season.id) is not none and not booklets.all(booklet => agreed.has(booklet)) {
-    fail TakesBooklets { booklets }
-  }
-
-  match @seasons.find_where(other => other.id == season.id) {
-    some(index) => @seasons[index] = season
-    none => @seasons.push(season)
-  }
-
-  @retired.retain(other => other.id != season.id)
-  if not formers.is_empty() { @inherit_booklets(formers, season) }
 }
 
 // A season that's removed and then drawn again is still the same feast. It takes over the old one's
@@ -164,17 +168,42 @@ fn House.inherit_booklets(edit self, formers: [SeasonId], heir: Season) {
   @begun = heirs.marks_handed_on(@begun, @made, formers, heir.id)
 }
 
-pub fn House.remove_season(edit self, id: SeasonId) {
-  claim @made == old @made
-  claim every other in old @seasons { @seasons.has(other) == (other.id != id) }
-  claim every other in old @seasons { other.id != id or @retired.has(other) }
-  claim every other in old @retired { @retired.has(other) }
-  claim every other: Rule {
-    @rules.has(other)
-      == ((old @rules).has(other) and other.pair.fixed != id and other.pair.movable != id)
+// The rest are the words of the claims on `save_season`.
+
+// Any other booklet is still on the shelf, or still has its marks unless it's now made.
+spec fn moves_only(agreed: [Booklet], before: House, after: House) -> Bool {
+  before.made.all(booklet => after.made.has(booklet) or agreed.has(booklet))
+    and every mark in before.begun {
+      after.begun.has(mark) or agreed.has(mark.booklet()) or after.made.has(mark.booklet())
+    }
+}
+
+// Its id isn't the other cycle's, and its name is either free or the one that it's listed under.
+spec fn fits_in(season: Season, house: House) -> Bool {
+  is_in_other_cycle = any other in house.seasons + house.retired {
+    other.id == season.id and (other.anchor is :pascha(_)) != (season.anchor is :pascha(_))
   }
 
-  index = @seasons.find_where(season => season.id == id) else return
-  @retired.push(@seasons.remove(index))
-  @rules.retain(rule => not rule.pair.has(id))
+  is_name_taken = any other in house.seasons {
+    other.id != season.id and is_same_name(other.name, season.name)
+  }
+
+  is_name_new = house.seasons.all(was => was.id != season.id or was.name != season.name)
+  not is_in_other_cycle and not (is_name_new and is_name_taken)
+}
+
+// No other season comes or goes, and none that was removed is forgotten but its namesakes.
+spec fn keeps_the_others(season: Season, before: House, after: House) -> Bool {
+  before.seasons.all(other => other.id == season.id or after.seasons.has(other))
+    and after.seasons.all(other => other == season or before.seasons.has(other))
+    and every other in before.retired {
+      after.retired.has(other) or other.id == season.id or is_namesake(other, season)
+    }
+}
+
+// No booklet on the shelf is still under a removed season of this one's name.
+spec fn leaves_none_behind(season: Season, removed: [Season], made: [Booklet]) -> Bool {
+  every former in removed {
+    if is_namesake(former, season) { made.all(booklet => not booklet.pair().has(former.id)) }
+  }
 }

@@ -137,6 +137,18 @@ test "a season that's drawn again gets the booklets of every removed one of that
   expect house.begun == [marked(Pair { fixed: 5, movable: 3 }, scribe: "Scribe 4")]
 }
 
+test "a removed season is saved again only once its name is free, and takes no namesake's booklets" {
+  var house = house_of_namesakes()
+  house.remove_season(1)
+  expect house.save_season(namesakes[0]) fails NameTaken {}
+  house.remove_season(4)
+  before = copy house
+  house.save_season(namesakes[0])
+  expect house.retired == [namesakes[1]]
+    and house.made == before.made
+    and house.begun == before.begun
+}
+
 test "a rename is asked about once for each booklet, and only those of its own cycle's namesakes" {
   var house = house_of_namesakes()
   house.mark_begun(marked(in_bright_week, 2028))
