@@ -56,7 +56,7 @@ test "a begun job fits until it would end on the day that it's due" {
 
 test "of one scribe's begun jobs that come to overlap, the earlier keeps its place" {
   var house = sample_house()
-  house.scribes = ["Fr Loukas"]
+  house.remove_scribe("Fr Ioasaph")
   for pair in each(
     [martyrs_in_cheesefare, annunciation_in_lent],
     [annunciation_in_lent, martyrs_in_cheesefare],

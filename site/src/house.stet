@@ -25,7 +25,7 @@ pub type House {
 
   // The newest mark is first.
   pub readonly begun: List<Mark> = [],
-  pub scribes: List<Text>,
+  pub readonly scribes: List<Text>,
   pub rehearsal_days: RehearsalDays = 7,
 }
   // Saved records are refused unless these hold, so a change that broke one would lose the shelf.

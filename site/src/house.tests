@@ -21,6 +21,9 @@ fn on_days(days: ChosenDays, only_in: Year? = none) -> Rule {
   Rule { pair: in_holy_week, days, only_in, ruling: :usual_books }
 }
 
+// As a copy that was edited by hand might be, so the names may repeat.
+pub fn with_other_scribes(house: House, scribes: [Text]) -> House { House { ..house, scribes } }
+
 // Reading saved records.
 
 test "a saved house reads back, unless its ids are muddled" {

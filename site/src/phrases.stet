@@ -7,6 +7,8 @@ import ./paschalion { reckoned }
 import ./rules { Pair, Rule }
 import ./words { Dates, day_count }
 
+pub const scribe_name_taken = "The house already has a scribe of that name."
+
 pub fn title(house: House, pair: Pair, days: ChosenDays = :any_day) -> Text {
   "{house.name_of(pair.fixed)} with {house.name_of(pair.movable)}{days_suffix(days)}"
 }

@@ -281,7 +281,8 @@ test "giving a scribe a new name changes nothing in any year's plan" {
 
 test "nor does giving him a removed scribe's name, if that's accepted at all" {
   var house = busy_house(each(0..30))
-  removed = house.scribes.remove(0)
+  removed = copy house.scribes[0]
+  house.remove_scribe(removed)
   for place in 0..house.scribes.size {
     var renamed = copy house
     renamed.rename_scribe(place, removed.upper_ascii()) catch _ {

@@ -1,10 +1,10 @@
 // Who copies, how early the choir needs its booklets, and which calendar the house keeps.
 import unicode
 import ../calendar { Calendar }
-import ../dialogs/scribe_dialog { name_taken }
 import ../editing
 import ../names { is_blank_name }
 import ../needs { RehearsalDays }
+import ../phrases
 import ../planner
 import ../row_button { RowButton }
 import ./records { Records }
@@ -53,7 +53,7 @@ view Scribes() {
         <button disabled={is_blank_name(@typed)}>"Add"</button>
       </form>
       if @is_taken {
-        <p class="alert danger" role="alert">{name_taken}</p>
+        <p class="alert danger" role="alert">{phrases.scribe_name_taken}</p>
       }
     </div>
   </section>
@@ -90,9 +90,7 @@ view Customs() {
   </section>
 }
 
-fn remove_scribe(name: Str) {
-  planner.change(house => house.scribes.retain(other => other != name))
-}
+fn remove_scribe(name: Str) { planner.change(house => house.remove_scribe(name)) }
 
 fn set_rehearsal(days: RehearsalDays) { planner.change(house => house.rehearsal_days = days) }
 

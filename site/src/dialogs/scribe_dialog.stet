@@ -8,8 +8,6 @@ import ../phrases
 import ../planner
 import ./parts { Buttons, FormDialog }
 
-pub const name_taken = "The house already has a scribe of that name."
-
 pub view ScribeDialog(name: Str, place: Size) {
   var typed: Text = name
   var problem: Text? = none
@@ -46,7 +44,7 @@ fn rename(former: Str, place: Size, name: Str) {
     now_at = so_far.find_last_where(other => other == former) else fail gone(former)
     house.rename_scribe(now_at, name) catch refusal {
       fail match refusal {
-        NameTaken(_) => Problem(name_taken)
+        NameTaken(_) => Problem(phrases.scribe_name_taken)
         HasMark(found) => still_marked(house, found.mark)
       }
     }

@@ -200,11 +200,7 @@ test "Save is refused if another tab has given someone else the name" {
   expect refusals(tab) == ["The house already has a scribe of that name."]
 }
 
-fn sample_with(scribes: [Text]) -> House {
-  var records = sample_house()
-  records.scribes = scribes
-  records
-}
+fn sample_with(scribes: [Text]) -> House { house.with_other_scribes(sample_house(), scribes) }
 
 test "a tab that hears two changes as one doesn't rename a newcomer who has his name" {
   tab = open_scriptorium()

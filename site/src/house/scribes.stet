@@ -1,4 +1,4 @@
-// Adding and renaming scribes.
+// Adding, renaming and removing scribes.
 part of house
 
 pub data HasMark { mark: Mark }
@@ -75,4 +75,12 @@ pub fn House.rename_scribe(edit self, place: Size, name: Str) {
     @begun =
       @begun.map(mark => if mark.scribe == former { Mark { ..mark, scribe: name } } else { mark })
   }
+}
+
+// His marks stay, in case he comes back. If a copy that was edited by hand repeats his name, both
+// men go.
+pub fn House.remove_scribe(edit self, name: Str) {
+  claim @scribes == (old @scribes).filter(other => other != name)
+
+  @scribes.retain(other => other != name)
 }

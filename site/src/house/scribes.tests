@@ -16,7 +16,7 @@ test "a season or a scribe that comes back gets its marks back" {
   house.mark_begun(marked(in_bright_week))
   house.remove_season(1)
   house.save_season(Season { ..spring[0], id: 4 })
-  house.scribes.clear()
+  house.remove_scribe("Loukas")
   for name in ["Markos", "LOUKAS"] { house.add_scribe(name) }
   expect house.begun == [marked(Pair { fixed: 4, movable: 3 }, scribe: "LOUKAS")]
 }
@@ -65,4 +65,10 @@ test "records that repeat a name still open, and just one of the two is renamed"
     house.rename_scribe(place, name)
     expect house == expected
   }
+}
+
+test "removing a scribe leaves his marks, and takes any other who has his very name" {
+  var house = with_scribes(["Loukas", "Markos", "LOUKAS", "Loukas"], ["Loukas", "Markos"])
+  house.remove_scribe("Loukas")
+  expect house == with_scribes(["Markos", "LOUKAS"], ["Loukas", "Markos"])
 }
