@@ -65,6 +65,6 @@ view OpenDialog() {
     :new_season(season) => <SeasonDialog key={season.id} season={season} is_new={true}/>
     :season(season) => <SeasonDialog key={season.id} season={season} is_new={false}/>
     :pascha(year) => <PaschaDialog key={year} year={year}/>
-    :scribe(name, place) => <ScribeDialog key={place} name={name} place={place}/>
+    :scribe(chosen) => <ScribeDialog key={chosen.place} chosen={chosen}/>
   }
 }

@@ -1,5 +1,6 @@
 // Which dialog is open, and the one way in which a dialog can change the records.
 import ./calendar { Calendar, Year }
+import ./chosen_scribe { ChosenScribe }
 import ./days { Day }
 import ./drafts { Draft }
 import ./house { House }
@@ -12,24 +13,26 @@ pub type Editor =
   | new_season(Season)
   | season(Season)
   | pascha(Year)
-  | scribe(name: Text, place: Size)
+  | scribe(ChosenScribe)
 
 // What's wrong with a form, in words for the scribe.
 pub data Problem { message: Text }
 
 pub fn Problem.new(message: Str) -> Problem { Problem { message } }
 
+pub const outdated =
+  Problem("This has been changed since you opened it. Cancel, and open it again.")
+
 // The part of the records that a dialog is about.
 type Subject =
-  | nothing_yet
+  | nothing
   | season(Season?)
   | rules(fixed: Season?, movable: Season?, rules: List<Rule>)
   | pascha(calendar: Calendar, entered: Day?)
-  | scribe(namesakes_below: Int)
 
 fn subject_of(dialog: Editor, records: House) -> Subject {
   match dialog {
-    :new_season(_) => :nothing_yet
+    :new_season(_) => :nothing
     :season(season) => :season(records.season(season.id))
     :rule(draft) => :rules(
       records.season(draft.pair.fixed),
@@ -38,16 +41,13 @@ fn subject_of(dialog: Editor, records: House) -> Subject {
     )
     :pascha(year) => :pascha(records.calendar, records.paschalion.entered(year))
 
-    // A scribe has no id. If his name turns up further down the list, it may be a newcomer's.
-    :scribe(name, place) => {
-      below = records.scribes[min(place + 1, records.scribes.size)..]
-      :scribe(below.count(other => other == name))
-    }
+    // He has no id to be looked up by, so `ChosenScribe` looks for another tab's work itself.
+    :scribe(_) => :nothing
   }
 }
 
 pub var editor: Editor? = none
-var subject_at_opening: Subject = :nothing_yet
+var subject_at_opening: Subject = :nothing
 
 pub fn open(chosen: Editor) {
   @editor = chosen
@@ -62,10 +62,7 @@ pub fn finish<E>(make_change: pure fn(edit House) fails E) fails E | Problem {
   dialog = @editor else panic("only an open dialog has buttons")
   shown = copy @subject_at_opening
   planner.change(latest => {
-    if subject_of(dialog, latest) != shown {
-      fail Problem("This has been changed since you opened it. Cancel, and open it again.")
-    }
-
+    if subject_of(dialog, latest) != shown { fail outdated }
     make_change(edit latest)
   })
 

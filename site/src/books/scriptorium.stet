@@ -1,6 +1,7 @@
 // Who copies, how early the choir needs its booklets, and which calendar the house keeps.
 import unicode
 import ../calendar { Calendar }
+import ../chosen_scribe { ChosenScribe }
 import ../editing
 import ../names { is_blank_name }
 import ../needs { RehearsalDays }
@@ -41,7 +42,7 @@ view Scribes() {
           <li>
             <div>{name}</div>
             <div class="row">
-              <RowButton label="Rename" subject={name} on.press={editing.open(:scribe(name, i))}/>
+              <RowButton label="Rename" subject={name} on.press={open_rename(name, i)}/>
               // The key keeps the focus from passing to the Remove of whoever moves up.
               <RowButton key={name} label="Remove" subject={name} on.press={remove_scribe(name)}/>
             </div>
@@ -88,6 +89,10 @@ view Customs() {
       </label>
     </div>
   </section>
+}
+
+fn open_rename(name: Str, place: Size) {
+  editing.open(:scribe(ChosenScribe(name, place, planner.records.scribes)))
 }
 
 fn remove_scribe(name: Str) { planner.change(house => house.remove_scribe(name)) }

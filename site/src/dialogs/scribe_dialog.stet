@@ -1,6 +1,7 @@
 // The dialog in which a scribe is renamed.
 import unicode
 import ../begun { Mark }
+import ../chosen_scribe { ChosenScribe }
 import ../editing { Problem }
 import ../house { HasMark, House, NameTaken }
 import ../names { is_blank_name }
@@ -8,41 +9,44 @@ import ../phrases
 import ../planner
 import ./parts { Buttons, FormDialog }
 
-pub view ScribeDialog(name: Str, place: Size) {
-  var typed: Text = name
+pub view ScribeDialog(chosen: ChosenScribe) {
+  var scribe = chosen
+  var typed: Text = chosen.name
   var problem: Text? = none
-  var has_gone = false
 
-  // Once he's gone he stays gone, even if another tab then gives his name to someone else.
-  task notice_him_gone {
-    run while not planner.records.scribes.has(name)
+  task watch_the_list {
+    restart on planner.records.scribes
 
-    @has_gone = true
+    @scribe.watch(planner.records.scribes)
   }
 
-  fn save() {
-    if @has_gone { fail gone(name) }
-    rename(name, place, unicode.trim(@typed))
-  }
-
-  <FormDialog title="Rename {name}" on.save={save() catch found { @problem = found.message }}>
+  <FormDialog
+    title="Rename {chosen.name}"
+    on.save={rename(@scribe, unicode.trim(@typed)) catch found { @problem = found.message }}
+  >
     <label>"Name"<input autofocus autocomplete="off" value={edit @typed}/></label>
     <Buttons problem={@problem} can_remove={false}/>
   </FormDialog>
 }
 
-fn rename(former: Str, place: Size, name: Str) {
+fn rename(scribe: ChosenScribe, name: Str) {
+  // If he's known to be gone, that's said first, whatever has been typed.
+  if scribe.has_gone { fail gone(scribe.name) }
   if is_blank_name(name) { fail Problem("Give the scribe a name.") }
-  if name == former {
+  if name == scribe.name {
     editing.close()
     return
   }
 
   editing.finish(house => {
-    // He has moved up the list if another tab has removed someone above him.
-    so_far = house.scribes[..min(place + 1, house.scribes.size)]
-    now_at = so_far.find_last_where(other => other == former) else fail gone(former)
-    house.rename_scribe(now_at, name) catch refusal {
+    place = scribe.place_in(house.scribes) catch missing {
+      fail match missing {
+        :gone => gone(scribe.name)
+        :uncertain => editing.outdated
+      }
+    }
+
+    house.rename_scribe(place, name) catch refusal {
       fail match refusal {
         NameTaken(_) => Problem(phrases.scribe_name_taken)
         HasMark(found) => still_marked(house, found.mark)

@@ -210,6 +210,14 @@ test "a tab that hears two changes as one doesn't rename a newcomer who has his 
   expect refusals(tab) == ["This has been changed since you opened it. Cancel, and open it again."]
 }
 
+test "once he's gone, Save says so even of a name that's empty or unchanged" {
+  tab = open_scriptorium()
+  type_name(tab, "Fr Loukas", each(" ", "Fr Loukas"))
+  store_records(tab, sample_with(["Fr Ioasaph"]))
+  tab.click("Save")
+  expect refusals(tab) == [loukas_is_gone]
+}
+
 test "of two scribes with one name, the one whose button was pressed is renamed" {
   tab = open_scriptorium()
   store_records(tab, sample_with(["Fr Loukas", "Fr Loukas"]))
