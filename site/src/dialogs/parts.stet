@@ -5,26 +5,40 @@ import ../editing { Problem }
 import ../seasons { Offset }
 import ../words { month_name }
 
-// A click outside doesn't close it, since that would lose a form that's half filled.
-pub view FormDialog(title: Str, on.save, children: view()) {
+// If `save` or `remove` fails, the dialog stays open and shows the problem. A click outside doesn't
+// close it, since that would lose a form that's half filled.
+pub view FormDialog(
+  title: Str,
+  save: later fn() fails Problem,
+  can_remove: Bool = false,
+  remove: later fn() fails Problem = do_nothing,
+  children: view(),
+) {
+  var problem: Text? = none
+
+  action attempt(work: later fn() fails Problem) {
+    overlap if running
+
+    await work() catch found { @problem = found.message }
+  }
+
   <dialog.AlertDialog class="editor" aria-label={title} on.close={editing.close()}>
-    <form on.submit={on.save()}>
+    <form on.submit={attempt(save)}>
       <h2>{title}</h2>
       children()
+      if @problem is some(message) { <p class="alert danger" role="alert">{message}</p> }
+      <footer>
+        if can_remove {
+          <button type="button" class="ghost remove" on.click={attempt(remove)}>"Remove"</button>
+        }
+        <button type="button" on.click={editing.close()}>"Cancel"</button>
+        <button class="primary">"Save"</button>
+      </footer>
     </form>
   </dialog.AlertDialog>
 }
 
-pub view Buttons(problem: Text?, can_remove: Bool, on.remove) {
-  if problem is some(message) { <p class="alert danger" role="alert">{message}</p> }
-  <footer>
-    if can_remove {
-      <button type="button" class="ghost remove" on.click={on.remove()}>"Remove"</button>
-    }
-    <button type="button" on.click={editing.close()}>"Cancel"</button>
-    <button class="primary">"Save"</button>
-  </footer>
-}
+fn do_nothing() {}
 
 pub type Side = before | after
 pub type Distance = Int where 0 <= it <= 999, "Give a number of days, with no sign."

@@ -5,26 +5,22 @@ import ../editing { Problem }
 import ../paschalion
 import ../planner
 import ../words
-import ./parts { Buttons, DateEntry, DateFields, FormDialog }
+import ./parts { DateEntry, DateFields, FormDialog }
 
 pub view PaschaDialog(year: Year) {
   var entry = current_date(year)
-  var problem: Text? = none
 
   <FormDialog
     title="Pascha in {year}"
-    on.save={enter(year, @entry) catch found { @problem = found.message }}
+    save={() => enter(year, @entry)}
+    can_remove={planner.records.paschalion.entered(year) is not none}
+    remove={() => forget(year)}
   >
     <p>
       "Enter its date by the {planner.records.calendar.label}. Without an entry, the page reckons it "
       "as {planner.dates_in(year).date(paschalion.reckoned(year))}."
     </p>
     <div class="fields"><DateFields entry={edit @entry}/></div>
-    <Buttons
-      problem={@problem}
-      can_remove={planner.records.paschalion.entered(year) is not none}
-      on.remove={forget(year) catch found { @problem = found.message }}
-    />
   </FormDialog>
 }
 

@@ -8,14 +8,13 @@ import ../planner
 import ../preview { preview }
 import ../rules { Rule }
 import ./days_fields { DaysEntry, DaysFields }
-import ./parts { Buttons, FormDialog }
+import ./parts { FormDialog }
 import ./ruling_fields { RulingEntry, RulingFields }
 
 pub view RuleDialog(draft: Draft) {
   var entry = draft.original.map(rule => RulingEntry(rule.ruling)) else RulingEntry {}
   var days_entry = DaysEntry(draft.days)
   var is_for_one_year = draft.only_in is not none
-  var problem: Text? = none
 
   live year = draft.only_in else planner.year
   live rule: Rule? = entered() catch _ { none }
@@ -51,7 +50,9 @@ pub view RuleDialog(draft: Draft) {
 
   <FormDialog
     title={phrases.title(planner.records, draft.pair, days: draft.original?.days else :any_day)}
-    on.save={save() catch found { @problem = found.message }}
+    save={() => save()}
+    can_remove={draft.original is not none}
+    remove={() => remove()}
   >
     <DaysFields entry={edit @days_entry}/>
     <RulingFields pair={draft.pair} entry={edit @entry}/>
@@ -63,10 +64,5 @@ pub view RuleDialog(draft: Draft) {
         for i, warning in shown.warnings key i { <p class="urgent">{warning}</p> }
       </div>
     }
-    <Buttons
-      problem={@problem}
-      can_remove={draft.original is not none}
-      on.remove={remove() catch found { @problem = found.message }}
-    />
   </FormDialog>
 }

@@ -7,12 +7,11 @@ import ../house { HasMark, House, NameTaken }
 import ../names { is_blank_name }
 import ../phrases
 import ../planner
-import ./parts { Buttons, FormDialog }
+import ./parts { FormDialog }
 
 pub view ScribeDialog(chosen: ChosenScribe) {
   var scribe = chosen
   var typed: Text = chosen.name
-  var problem: Text? = none
 
   task watch_the_list {
     restart on planner.records.scribes
@@ -20,12 +19,8 @@ pub view ScribeDialog(chosen: ChosenScribe) {
     @scribe.watch(planner.records.scribes)
   }
 
-  <FormDialog
-    title="Rename {chosen.name}"
-    on.save={rename(@scribe, unicode.trim(@typed)) catch found { @problem = found.message }}
-  >
+  <FormDialog title="Rename {chosen.name}" save={() => rename(@scribe, unicode.trim(@typed))}>
     <label>"Name"<input autofocus autocomplete="off" value={edit @typed}/></label>
-    <Buttons problem={@problem} can_remove={false}/>
   </FormDialog>
 }
 

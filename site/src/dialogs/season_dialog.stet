@@ -9,7 +9,7 @@ import ../names { is_blank_name }
 import ../phrases
 import ../planner
 import ../seasons { Anchor, Length, Season }
-import ./parts { Buttons, DateEntry, DateFields, FormDialog, OffsetEntry, OffsetFields }
+import ./parts { DateEntry, DateFields, FormDialog, OffsetEntry, OffsetFields }
 
 // A season stays in the cycle that it was drawn in, since its rules and booklets depend on that.
 pub view SeasonDialog(season: Season, is_new: Bool) {
@@ -23,7 +23,6 @@ pub view SeasonDialog(season: Season, is_new: Bool) {
   var from_pascha = OffsetEntry(if season.anchor is :pascha(offset) { offset } else { 0 })
   var length: Length? = season.length
   var is_rest = season.is_rest
-  var problem: Text? = none
 
   fn entered() -> Season {
     trimmed = unicode.trim(@name)
@@ -42,7 +41,9 @@ pub view SeasonDialog(season: Season, is_new: Bool) {
 
   <FormDialog
     title={if is_new { "A new {season.cycle().name} season" } else { season.name }}
-    on.save={await save(entered(), is_new) catch found { @problem = found.message }}
+    save={() => await save(entered(), is_new)}
+    can_remove={not is_new}
+    remove={() => remove(season)}
   >
     <label>"Name"<input autofocus autocomplete="off" value={edit @name}/></label>
     <div class="fields">
@@ -53,11 +54,6 @@ pub view SeasonDialog(season: Season, is_new: Bool) {
       <label>"Length in days"<input inputmode="numeric" required value={edit @length}/></label>
     </div>
     <label><input type="checkbox" checked={edit @is_rest}/>"Nobody copies on these days"</label>
-    <Buttons
-      problem={@problem}
-      can_remove={not is_new}
-      on.remove={remove(season) catch found { @problem = found.message }}
-    />
   </FormDialog>
 }
 
