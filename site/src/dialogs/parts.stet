@@ -16,20 +16,20 @@ pub view FormDialog(
 ) {
   var problem: Text? = none
 
-  action attempt(work: later fn() fails Problem) {
-    overlap if running
-
+  fn attempt(work: fn() fails Problem) {
     await work() catch found { @problem = found.message }
   }
 
   <dialog.AlertDialog class="editor" aria-label={title} on.close={editing.close()}>
-    <form on.submit={attempt(save)}>
+    <form on.submit={await attempt(save)}>
       <h2>{title}</h2>
       children()
       if @problem is some(message) { <p class="alert danger" role="alert">{message}</p> }
       <footer>
         if can_remove {
-          <button type="button" class="ghost remove" on.click={attempt(remove)}>"Remove"</button>
+          <button type="button" class="ghost remove" on.click={await attempt(remove)}>
+            "Remove"
+          </button>
         }
         <button type="button" on.click={editing.close()}>"Cancel"</button>
         <button class="primary">"Save"</button>

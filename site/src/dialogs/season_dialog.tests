@@ -184,6 +184,7 @@ test "a rename asks before it takes a removed season's booklets, and declining c
   expect tab.count(question) == 1
   expect tab.has_text(question, "Is this the same feast as the removed Forty Martyrs?")
   expect tab.has_text(question, "“Forty Martyrs with Great Lent” (made).")
+  expect tab.count(css(".editor form[aria-busy]")) == 1
   if each(true, false) { tab.click("No") } else { tab.press("escape") }
   expect tab.count(question) == 0 and tab.value("Name") == "Forty Martyrs"
   for button in ["Cancel", "The year’s work"] { tab.click(button) }
