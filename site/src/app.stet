@@ -62,8 +62,7 @@ view OpenDialog() {
 
   match editor {
     :rule(draft) => <RuleDialog draft={draft}/>
-    :new_season(season) => <SeasonDialog key={season.id} season={season} is_new={true}/>
-    :season(season) => <SeasonDialog key={season.id} season={season} is_new={false}/>
+    :season(draft) => <SeasonDialog key={draft.id} draft={draft}/>
     :pascha(year) => <PaschaDialog key={year} year={year}/>
     :scribe(chosen) => <ScribeDialog key={chosen.place} chosen={chosen}/>
   }

@@ -6,14 +6,10 @@ import ./drafts { Draft }
 import ./house { House }
 import ./planner
 import ./rules { Rule }
+import ./season_drafts { SeasonDraft }
 import ./seasons { Season }
 
-pub type Editor =
-  | rule(Draft)
-  | new_season(Season)
-  | season(Season)
-  | pascha(Year)
-  | scribe(ChosenScribe)
+pub type Editor = rule(Draft) | season(SeasonDraft) | pascha(Year) | scribe(ChosenScribe)
 
 // What's wrong with a form, in words for the scribe.
 pub data Problem { message: Text }
@@ -32,8 +28,7 @@ type Subject =
 
 fn subject_of(dialog: Editor, records: House) -> Subject {
   match dialog {
-    :new_season(_) => :nothing
-    :season(season) => :season(records.season(season.id))
+    :season(draft) => if draft.id is some(id) { :season(records.season(id)) } else { :nothing }
     :rule(draft) => :rules(
       records.season(draft.pair.fixed),
       records.season(draft.pair.movable),

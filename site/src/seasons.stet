@@ -27,6 +27,13 @@ pub fn Cycle.other(self) -> Cycle {
 // What a season's first day is tied to.
 pub type Anchor = date(month: Month, day: Int) | pascha(offset: Offset)
 
+pub fn Anchor.cycle(self) -> Cycle {
+  match self {
+    :date(_, _) => :fixed
+    :pascha(_) => :movable
+  }
+}
+
 pub fn Anchor.has_room_for(self, length: Length) -> Bool {
   match self {
     :date(month, day) => 1 <= day <= longest_month(month)
@@ -45,12 +52,7 @@ pub data Season {
 
 pub Season is Json
 
-pub fn Season.cycle(self) -> Cycle {
-  match @anchor {
-    :date(_, _) => :fixed
-    :pascha(_) => :movable
-  }
-}
+pub fn Season.cycle(self) -> Cycle { @anchor.cycle() }
 
 // A number by which the seasons of one cycle can be put in order.
 pub fn Season.place_in_cycle(self) -> Int {
@@ -81,16 +83,4 @@ pub fn Alignment.extent(self, cycle: Cycle) -> Span {
     :fixed => @calendar.year_span(@year)
     :movable => Span.between(@pascha - max_days_before, @pascha + max_days_after)
   }
-}
-
-// Returns a season that takes just these days in this year, and has no name or id yet.
-pub fn Alignment.season_over(self, span: Span, cycle: Cycle) -> Season? {
-  date = @calendar.date_of(span.first)
-  anchor: Anchor = match cycle {
-    :fixed => :date(date.month, date.day)
-    :movable => :pascha(try Offset.of(span.first - @pascha))
-  }
-
-  length = try Length.of(span.length())
-  if anchor.has_room_for(length) { Season { id: 0, name: "", anchor, length } } else { none }
 }

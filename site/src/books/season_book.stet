@@ -5,6 +5,7 @@ import ../days { Span }
 import ../editing
 import ../planner
 import ../row_button { RowButton }
+import ../season_drafts { SeasonDraft, draft_over }
 import ../seasons { Cycle, Season }
 import ../words
 
@@ -51,7 +52,7 @@ view CycleTable(cycle: Cycle, title: Str) {
           "actions" => <RowButton
             label="Change"
             subject={row.name}
-            on.press={editing.open(:season(season))}
+            on.press={editing.open(:season(SeasonDraft(season)))}
           />
           else => "{@table.cell_text(row, field)}"
         }
@@ -73,7 +74,7 @@ fn length_of(season: Season) -> Text {
 
 fn add_season(cycle: Cycle) {
   alignment = planner.records.alignment(planner.year)
-  season = alignment.season_over(Span.of_day(alignment.pascha), cycle)
+  draft = draft_over(Span.of_day(alignment.pascha), cycle, alignment)
     else panic("Pascha is in both cycles")
-  editing.open(:new_season(season))
+  editing.open(:season(draft))
 }

@@ -4,6 +4,7 @@ import ../editing
 import ../lanes
 import ../placing { Observance }
 import ../planner
+import ../season_drafts { SeasonDraft }
 import ../seasons { Cycle }
 import ./scale { Stretch, Zoom }
 import ./sketch { Sketch }
@@ -77,7 +78,7 @@ view Bar(placed: Observance, origin: Day, lane: Size, is_flipped: Bool) {
       class="plain"
       aria-label={@description}
       data-tip={@description}
-      on.click={editing.open(:season(placed.season))}
+      on.click={editing.open(:season(SeasonDraft(placed.season)))}
     >
       <span class.flipped={is_flipped}>{placed.season.name}</span>
     </button>

@@ -2,6 +2,7 @@
 import ../days { Day, Span }
 import ../editing
 import ../planner
+import ../season_drafts { draft_over }
 import ../seasons { Cycle }
 import ../words { day_count }
 import ./scale { Stretch }
@@ -20,8 +21,8 @@ pub view Sketch(cycle: Cycle, origin: Day) {
 
   fn finish() {
     (start, end) = @stroke.take() else return
-    if @alignment.season_over(Span.between(start, end), cycle) is some(season) {
-      editing.open(:new_season(season))
+    if draft_over(Span.between(start, end), cycle, @alignment) is some(draft) {
+      editing.open(:season(draft))
     }
   }
 

@@ -8,46 +8,44 @@ import ../house { NameTaken, NoSuchSeason, TakesBooklets }
 import ../names { is_blank_name }
 import ../phrases
 import ../planner
-import ../seasons { Anchor, Length, Season }
+import ../season_drafts { SeasonDraft }
+import ../seasons { Anchor, Cycle, Length }
 import ./parts { DateEntry, DateFields, FormDialog, OffsetEntry, OffsetFields }
 
 // A season stays in the cycle that it was drawn in, since its rules and booklets depend on that.
-pub view SeasonDialog(season: Season, is_new: Bool) {
-  var name: Text = season.name
-  var date = if season.anchor is :date(month, day) {
-    DateEntry { month, day }
-  } else {
-    DateEntry {}
-  }
+pub view SeasonDialog(draft: SeasonDraft) {
+  var name: Text = draft.name
+  var date = if draft.anchor is :date(month, day) { DateEntry { month, day } } else { DateEntry {} }
+  var from_pascha = OffsetEntry(if draft.anchor is :pascha(offset) { offset } else { 0 })
+  var length: Length? = draft.length
+  var is_rest = draft.is_rest
 
-  var from_pascha = OffsetEntry(if season.anchor is :pascha(offset) { offset } else { 0 })
-  var length: Length? = season.length
-  var is_rest = season.is_rest
+  live cycle = draft.anchor.cycle()
 
-  fn entered() -> Season {
+  fn entered() -> SeasonDraft {
     trimmed = unicode.trim(@name)
     if is_blank_name(trimmed) { fail Problem("Give the season a name.") }
 
     days = @length else fail Problem("Say how many days it lasts.")
-    anchor: Anchor = match season.cycle() {
+    anchor: Anchor = match @cycle {
       :fixed => :date(@date.month, @date.checked_day())
       :movable => :pascha(@from_pascha.offset())
     }
 
     if not anchor.has_room_for(days) { fail Problem(parts.offset_limits) }
 
-    Season { id: season.id, name: trimmed, anchor, length: days, is_rest: @is_rest }
+    SeasonDraft { id: draft.id, name: trimmed, anchor, length: days, is_rest: @is_rest }
   }
 
   <FormDialog
-    title={if is_new { "A new {season.cycle().name} season" } else { season.name }}
-    save={() => await save(entered(), is_new)}
-    can_remove={not is_new}
-    remove={() => remove(season)}
+    title={if draft.id is none { "A new {@cycle.name} season" } else { draft.name }}
+    save={() => await save(entered())}
+    can_remove={draft.id is not none}
+    remove={() => remove(draft)}
   >
     <label>"Name"<input autofocus autocomplete="off" value={edit @name}/></label>
     <div class="fields">
-      match season.cycle() {
+      match @cycle {
         :fixed => <DateFields entry={edit @date}/>
         :movable => <OffsetFields entry={edit @from_pascha}/>
       }
@@ -57,22 +55,18 @@ pub view SeasonDialog(season: Season, is_new: Bool) {
   </FormDialog>
 }
 
-fn save(season: Season, is_new: Bool) {
-  write(season, is_new, []) catch TakesBooklets(taken) {
-    if not await is_same_feast(season, taken.booklets) { return }
+fn save(draft: SeasonDraft) {
+  write(draft, []) catch TakesBooklets(taken) {
+    if not await is_same_feast(draft.anchor.cycle(), taken.booklets) { return }
 
-    write(season, is_new, taken.booklets) catch TakesBooklets(_) {
+    write(draft, taken.booklets) catch TakesBooklets(_) {
       fail Problem("Another tab has changed those booklets. Save again to see them.")
     }
   }
 }
 
-fn write(season: Season, is_new: Bool, agreed: [Booklet]) {
-  editing.finish(house => {
-    // A new season's id is chosen only now, since another tab may have added one meanwhile.
-    id = if is_new { house.unused_id() } else { season.id }
-    house.save_season(Season { ..season, id }, agreed: agreed)
-  }) catch refusal {
+fn write(draft: SeasonDraft, agreed: [Booklet]) {
+  editing.finish(house => house.save_season(draft.season_in(house), agreed: agreed)) catch refusal {
     match refusal {
       Problem(outdated) => fail outdated
       TakesBooklets(taken) => fail taken
@@ -82,8 +76,8 @@ fn write(season: Season, is_new: Bool, agreed: [Booklet]) {
   }
 }
 
-fn is_same_feast(season: Season, booklets: [Booklet]) -> Bool {
-  removed = planner.records.name_of(booklets[0].pair().id_in(season.cycle()))
+fn is_same_feast(cycle: Cycle, booklets: [Booklet]) -> Bool {
+  removed = planner.records.name_of(booklets[0].pair().id_in(cycle))
   titles = booklets.map(booklet => {
     state = if planner.records.made.has(booklet) { "made" } else { "begun" }
     "“{phrases.booklet_title(planner.records, booklet)}” ({state})"
@@ -98,7 +92,8 @@ fn is_same_feast(season: Season, booklets: [Booklet]) -> Bool {
   )
 }
 
-fn remove(season: Season) {
-  editing.finish(house => house.remove_season(season.id))
-  toasts.show("{season.name} is removed, with its rules. Its booklets stay on the shelf.")
+fn remove(draft: SeasonDraft) {
+  id = draft.id else return
+  editing.finish(house => house.remove_season(id))
+  toasts.show("{draft.name} is removed, with its rules. Its booklets stay on the shelf.")
 }
