@@ -1,7 +1,7 @@
 // The commands that apply to the whole page, with their buttons and their keys.
 import icons { Icon }
 import widgets/shortcuts
-import ./chart/chart
+import ./chart/zooming
 import ./planner
 
 pub type Command = previous_year | next_year | undo | redo | print
@@ -20,7 +20,7 @@ pub fn run(command: Command) {
     :next_year => planner.show_year(planner.year + 1)
     :undo => planner.undo_change()
     :redo => planner.redo_change()
-    :print => chart.print()
+    :print => zooming.print_whole_year()
   }
 }
 

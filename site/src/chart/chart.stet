@@ -8,80 +8,45 @@ import ./layer { Layer }
 import ./rulers { MonthRuler, PaschaRuler }
 import ./scale { Stretch, Zoom }
 import ./seam { Seam, Shafts }
+import ./zooming
 
 // How far across the window Pascha is put, which leaves room for Lent and its copying.
 const pascha_percent = 65
 
-var zoom = Zoom.half
-
-// Paper has the whole year, so the labels are first given the room that they need at that scale.
-// This can't be left to `notice_printing`, since no task runs until `Window.print` has returned.
-pub action print() {
-  skip if running
-
-  @zoom = :year
-  await next_draw()
-  Window.print()
-}
-
 pub view Chart() {
-  var is_printing = false
-
-  live drawn = if @is_printing { Zoom.year } else { @zoom }
+  live zoom = zooming.drawn
   live new_year = planner.shown.span.first
   live pascha_day = planner.shown.pascha - @new_year
 
-  // A browser doesn't always say that printing is over.
-  fn choose(choice: Zoom) {
-    @zoom = choice
-    @is_printing = false
-  }
-
-  // The browser's own menu prints without asking the page. These are two tasks since both events
-  // can come before either task has run, and one that waited for them in turn would miss the end.
-  task notice_printing {
-    loop {
-      await Window.wait_for(["beforeprint"])
-      @is_printing = true
-    }
-  }
-
-  task notice_printed {
-    loop {
-      await Window.wait_for(["afterprint"])
-      @is_printing = false
-    }
-  }
-
   task bring_pascha_into_view {
-    restart on @drawn
+    restart on @zoom
 
     _ = await Window.next_frame()
     (width, _) = Window.size()
-    pascha_left = max(@pascha_day * @drawn.least_pixels, @pascha_day * width / @drawn.days_across)
+    pascha_left = max(@pascha_day * @zoom.least_pixels, @pascha_day * width / @zoom.days_across)
     Window.scroll("chart", max(0, pascha_left - width * pascha_percent / 100), 0)
   }
 
   <section class="chart" aria-label="Chart of the year">
     <div id="chart" tabindex="0" role="group" aria-label="The two cycles">
       <div
-        class="year zoom-{@drawn.name}"
-        style.--across={@drawn.days_across}
-        style.--least="{@drawn.least_pixels}px"
+        class="year zoom-{@zoom.name}"
+        style.--across={@zoom.days_across}
+        style.--least="{@zoom.least_pixels}px"
         style.--pascha={@pascha_day}
       >
-        <MonthRuler zoom={@drawn}/>
+        <MonthRuler zoom={@zoom}/>
         <div class="cycles">
           <Overlay/>
           <Shafts/>
-          <div class="cycle fixed"><Layer cycle={:fixed} origin={@new_year} zoom={@drawn}/></div>
-          <Seam zoom={@drawn}/>
+          <div class="cycle fixed"><Layer cycle={:fixed} origin={@new_year} zoom={@zoom}/></div>
+          <Seam zoom={@zoom}/>
           <div class="cycle movable sliding">
-            <Layer cycle={:movable} origin={planner.shown.pascha} zoom={@drawn}/>
+            <Layer cycle={:movable} origin={planner.shown.pascha} zoom={@zoom}/>
             <PaschaRuler/>
           </div>
         </div>
-        <Desks zoom={@drawn}/>
+        <Desks zoom={@zoom}/>
         if planner.shown.span.has(planner.today) {
           <Stretch class="today" span={Span.of_day(planner.today)} origin={@new_year}>
             <span>"Today"</span>
@@ -101,7 +66,11 @@ pub view Chart() {
       <p class="hint">"Drag along either cycle to draw a season."</p>
       <div class="segmented" role="group" aria-label="Scale">
         for choice in Zoom.all {
-          <button class="small" aria-pressed={choice == @zoom} on.click={choose(choice)}>
+          <button
+            class="small"
+            aria-pressed={choice == zooming.chosen}
+            on.click={zooming.choose(choice)}
+          >
             {choice.label}
           </button>
         }
