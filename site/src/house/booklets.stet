@@ -5,7 +5,7 @@ pub data NotNeeded {}
 
 pub fn House.mark_made(edit self, booklet: Booklet) {
   claim succeeds == is_known(booklet.pair(), @seasons, @retired)
-  claim if succeeds { @made.has(booklet) }
+  claim if succeeds { @made.has(booklet) } else { identical(self, old self) }
   claim every earlier in old @made { @made.has(earlier) }
   claim every kept in @made { kept == booklet or (old @made).has(kept) }
   claim @begun == (old @begun).filter(mark => not is_mark_of(mark, mark.year, booklet))
