@@ -1,7 +1,32 @@
 import test_tabs { css, open_tab }
-import ./visits { go_to_year }
+import ./visits { cells_after, go_to_year, job_at, meetings_of }
 
 with test_tabs
+
+test "README.md's example takes a meeting from undecided to the shelf" {
+  set_time_limit(120s)
+  title = "Birth of the Forerunner with Pentecost"
+  laid = "Fr Ioasaph, 3–16 June (12 days of copying)"
+  tab = open_tab("/")
+  go_to_year(tab, 2027)
+  expect tab.texts(css(".meetings h3")).last() == title
+  expect meetings_of(tab, title) == [["Thursday 24 June", "No rule covers this meeting."]]
+
+  tab.click("Decide: {title}")
+  expect tab.is_checked("Combine them, with a booklet") and tab.value("Days of copying") == "12"
+  tab.click("Save")
+  expect tab.texts(css(".jobs li:last-child :is(h3, .due strong, .when)"))
+    == [title, "Ready by Thursday 17 June", laid]
+
+  tab.click("Mark as begun: {title}")
+  expect job_at(tab, 4) == [laid, "Begun"]
+
+  tab.click("Mark as made: {title}")
+  expect not tab.texts(css(".jobs h3")).has(title)
+  expect meetings_of(tab, title)[0][1] == "Combined. The booklet is on the shelf."
+  tab.click("Shelf")
+  expect cells_after(tab, title, 1) == ["2027"]
+}
 
 test "changing the year changes Pascha" {
   tab = open_tab("/")
